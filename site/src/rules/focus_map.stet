@@ -1,0 +1,96 @@
+// Where each key sends the focus in one mode. A control is known here by its position in a list.
+import ./keys { Key }
+
+// The control that each key's wire leads to, in the order of `Key.all`. A key that goes nowhere
+// has a wire back to its own control.
+pub type Wires = [Size; 6]
+
+pub type FocusMap { pub readonly wires: List<Wires>, pub readonly can_focus: List<Bool> }
+  claim @can_focus.size == @wires.size
+  claim every at in 0..@wires.size {
+    every slot in 0..6 { @wires[at][slot] < @wires.size }
+  }
+
+pub fn FocusMap.new(take wires: List<Wires>, take can_focus: List<Bool>) -> FocusMap {
+  require can_focus.size == wires.size
+  require wires.all(targets => targets.all(target => target < wires.size))
+  claim result.wires == wires and result.can_focus == can_focus
+
+  FocusMap { wires, can_focus }
+}
+
+pub fn FocusMap.size(self) -> Size { @wires.size }
+
+pub fn FocusMap.wire(self, from: Size, key: Key) -> Size {
+  require from < @size()
+
+  @wires[from][Int(key)]
+}
+
+// The control that's this many wires along, whether or not it can take the focus.
+pub spec fn FocusMap.along(self, from: Size, key: Key, hops: Int) -> Size {
+  require from < @size()
+  claim result < @size()
+
+  if hops <= 0 { from } else { @wire(@along(from, key, hops - 1), key) }
+}
+
+// Where the focus is after one key. It passes over a control that can't take it, and goes on along
+// that control's wire for the same key. If that never leads to one that can, it stays where it was.
+pub fn FocusMap.press(self, from: Size, key: Key) -> Size {
+  require from < @size()
+  claim result < @size()
+  claim result == from or @can_focus[result]
+  claim every hops in 1..=@size() {
+    if @can_focus[@along(from, key, hops)] and @passes_over(from, key, hops - 1) {
+      result == @along(from, key, hops)
+    }
+  }
+
+  claim if @passes_over(from, key, @size()) { result == from }
+
+  // After as many hops as there are controls, the wires can only be going round in a circle.
+  var at = from
+  for hops in 0..@size() {
+    invariant at == @along(from, key, hops) and @passes_over(from, key, hops)
+
+    at = @wire(at, key)
+    if @can_focus[at] { return at }
+  }
+
+  from
+}
+
+// None of the first `count` controls along the wires can take the focus.
+pub spec fn FocusMap.passes_over(self, from: Size, key: Key, count: Int) -> Bool {
+  require from < @size()
+
+  every hops in 1..=count { not @can_focus[@along(from, key, hops)] }
+}
+
+// Where the focus is after a run of keys.
+pub spec fn FocusMap.after(self, from: Size, keys: [Key]) -> Size {
+  require from < @size()
+  claim result < @size()
+  claim result == from or @can_focus[result]
+
+  last = keys.last() else return from
+  @press(@after(from, keys[..keys.size - 1]), last)
+}
+
+// Every control that the focus visits during a run of keys, beginning with `from`.
+pub fn FocusMap.trail(self, from: Size, keys: [Key]) -> List<Size> {
+  require from < @size()
+  claim result.size == keys.size + 1
+  claim every count in 0..=keys.size { result[count] == @after(from, keys[..count]) }
+
+  var trail: List<Size> = [from]
+  for count, key in keys {
+    invariant trail.size == count + 1
+    invariant every done in 0..=count { trail[done] == @after(from, keys[..done]) }
+
+    trail.push(@press(trail[count], key))
+  }
+
+  trail
+}
