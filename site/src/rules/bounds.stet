@@ -1,0 +1,27 @@
+// Rectangles on the mockup, in its own pixels, with y running downward.
+import json { Json }
+
+pub data Point { x: Int, y: Int }
+
+pub data Bounds { x: Int, y: Int, width: Int, height: Int }
+pub Bounds is Json
+
+// The stretch that a rectangle covers along one axis.
+pub data Span { from: Int, to: Int }
+
+pub fn Bounds.right(self) -> Int { @x + @width }
+pub fn Bounds.bottom(self) -> Int { @y + @height }
+pub fn Bounds.across(self) -> Span { Span { from: @x, to: @right() } }
+pub fn Bounds.down(self) -> Span { Span { from: @y, to: @bottom() } }
+
+// The distance between two spans, which is negative if they overlap.
+pub fn Span.gap(self, other: Span) -> Int { max(other.from - @to, @from - other.to) }
+
+// The smallest rectangle that holds them all.
+pub fn around(parts: [Bounds]) -> Bounds? {
+  x = try parts.map(part => part.x).min()
+  y = try parts.map(part => part.y).min()
+  right = try parts.map(part => part.right()).max()
+  bottom = try parts.map(part => part.bottom()).max()
+  Bounds { x, y, width: right - x, height: bottom - y }
+}

@@ -1,0 +1,81 @@
+// A design is all that the designer makes and saves: a panel's controls, its wires and its modes.
+import json { Json }
+import ./bounds { Bounds }
+import ./keys { Key }
+
+// Controls, groups, popups and modes all draw their ids from one series.
+pub type Id = Int
+
+pub table Kind | label: Str   | width: Int | height: Int {
+  button       | "Button"     | 96         | 32
+  checkbox     | "Checkbox"   | 176        | 24
+  radio        | "Radio"      | 176        | 24
+  field        | "Text field" | 176        | 32
+  dropdown     | "Dropdown"   | 176        | 32
+  slider       | "Slider"     | 208        | 24
+  list         | "List"       | 176        | 96
+  tab          | "Page tab"   | 96         | 32
+}
+
+// A control with no `popup` is on the panel itself.
+pub data Control {
+  key id: Id,
+  kind: Kind,
+  label: Text,
+  bounds: Bounds,
+  group: Id? = none,
+  popup: Id? = none,
+}
+
+// Tab stops only once in a group that `is_one_stop`, such as a set of radios or a toolbar.
+pub data Group { key id: Id, name: Text, is_one_stop: Bool = false }
+
+pub data Popup { key id: Id, name: Text }
+
+// `popup` is the modal popup that's open, and `start` is where the designer asked the focus to
+// begin.
+pub data Mode {
+  key id: Id,
+  name: Text,
+  popup: Id? = none,
+  start: Id? = none,
+  disabled: List<Id> = [],
+  hidden: List<Id> = [],
+}
+
+// A wire from a control to itself means that the key goes nowhere.
+pub data Wire { from: Id, key: Key, to: Id }
+
+// `wires` has only those that were set by hand, since the rest are guessed from the layout.
+// `intended` has the backward jumps that the designer has accepted.
+pub data Design {
+  title: Text = "Settings",
+  width: Int = 720,
+  height: Int = 480,
+  controls: List<Control> = [],
+  groups: List<Group> = [],
+  popups: List<Popup> = [],
+  modes: List<Mode> = [Mode { id: 1, name: "Everyday" }],
+  wires: List<Wire> = [],
+  intended: List<Wire> = [],
+}
+
+pub Design is Json
+
+pub fn Design.position_of(self, id: Id) -> Size? {
+  @controls.find_where(control => control.id == id)
+}
+
+pub fn Design.group(self, id: Id?) -> read Group? { @groups.first_where(group => group.id == id) }
+
+pub fn Design.is_one_stop(self, group: Id?) -> Bool { @group(group)?.is_one_stop else false }
+
+// The positions of the controls that pass a test.
+pub fn Design.positions_where(self, passes: fn(Control) -> Bool) -> List<Size> {
+  var found = List<Size>()
+  for at, control in @controls {
+    if passes(control) { found.push(at) }
+  }
+
+  found
+}
