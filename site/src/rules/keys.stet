@@ -11,3 +11,16 @@ pub table Key | label: Str    | symbol: Str {
 }
 
 pub Key is Json
+
+pub fn Key.is_arrow(self) -> Bool { self is not :tab | :shift_tab }
+
+pub fn Key.opposite(self) -> Key {
+  match self {
+    :tab => :shift_tab
+    :shift_tab => :tab
+    :left => :right
+    :right => :left
+    :up => :down
+    :down => :up
+  }
+}
