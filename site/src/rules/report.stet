@@ -1,0 +1,121 @@
+// What happens to the focus in one mode. The page's three promises are the claims of `Report.of`.
+import ./design { Control, Design, Mode }
+import ./focus_map { FocusMap }
+import ./routes { Route, are_real, are_shortest, routes_from }
+import ./traps { Trap, find_traps, is_accounted_for, is_real }
+import ./wiring { Wiring }
+
+// A control is `covered` when it's on the panel and a popup is open. It's `closed` when it's in a
+// popup that isn't open.
+pub type Status = enabled | disabled | hidden | covered | closed
+
+pub fn status_of(control: Control, mode: Mode) -> Status {
+  if control.popup != mode.popup and control.popup is not none { return :closed }
+  if mode.hidden.has(control.id) { return :hidden }
+  if control.popup != mode.popup { return :covered }
+  if mode.disabled.has(control.id) { :disabled } else { :enabled }
+}
+
+// `start` is none if no control can take the focus.
+pub type Report {
+  pub readonly map: FocusMap,
+  pub readonly start: Size?,
+  pub readonly routes: List<Route?>,
+  pub readonly traps: List<Trap>,
+}
+  claim @routes.size == @map.size()
+  claim if @start is some(start) { start < @map.size() and @map.can_focus[start] }
+
+pub fn Report.of(design: Design, wiring: Wiring, mode: Mode) -> Report {
+  require wiring.wires.size == design.controls.size
+  claim result.map.wires == wiring.wires
+
+  // The focus never lands on a hidden or disabled control, and never leaves an open popup.
+  claim if result.start is some(start) {
+    every keys: Route {
+      may_have_focus(design.controls[result.map.after(start, keys)], mode)
+    }
+  }
+
+  // Nothing else is kept from it, and it has a start if any control may have it.
+  claim every at, control in design.controls {
+    result.map.can_focus[at] == may_have_focus(control, mode)
+  }
+
+  claim if result.start is none {
+    every control in design.controls { not may_have_focus(control, mode) }
+  }
+
+  // Each route leads to its control, and no run of keys gets there sooner.
+  claim if result.start is some(start) {
+    are_real(result.map, start, result.routes) and are_shortest(result.map, start, result.routes)
+  }
+
+  claim if result.start is none {
+    result.traps.is_empty() and every route in result.routes { route is none }
+  }
+
+  // Each trap's keys lead into it, no keys lead out, and no trap is missed.
+  claim if result.start is some(start) {
+    every trap in result.traps { is_real(result.map, start, trap) }
+  }
+
+  claim if result.start is some(start) {
+    every at in 0..design.controls.size {
+      if result.routes[at] is not none { is_accounted_for(result.map, start, result.traps, at) }
+    }
+  }
+
+  can_focus = design.controls.map(control => status_of(control, mode) == :enabled)
+  map = FocusMap(wiring.wires, can_focus)
+  start = first_focus(map, preferred_starts(design, wiring, mode))
+    else return Report { map, start: none, routes: List.filled(map.size(), none), traps: [] }
+
+  routes = routes_from(map, start)
+  traps = find_traps(map, start, routes)
+  Report { map, start, routes, traps }
+}
+
+// This is the rule as the brief gives it, and shares nothing with `status_of`.
+pub spec fn may_have_focus(control: Control, mode: Mode) -> Bool {
+  not mode.hidden.has(control.id) and not mode.disabled.has(control.id) and match mode.popup {
+    some(open) => control.popup == open
+    none => control.popup is none
+  }
+}
+
+fn preferred_starts(design: Design, wiring: Wiring, mode: Mode) -> List<Size> {
+  design.positions_where(control => control.id == mode.start) + wiring.reading_order()
+}
+
+fn first_focus(map: FocusMap, preferred: [Size]) -> Size? {
+  claim match result {
+    some(at) => at < map.size() and map.can_focus[at]
+    none => every can_focus in map.can_focus { not can_focus }
+  }
+
+  if preferred.first_where(at => map.can_focus[at]) is some(at) { return at }
+  map.can_focus.find(true)
+}
+
+pub fn Report.keystrokes(self, at: Size) -> Size? { @routes[at]?.size }
+
+// The controls that could take the focus, but that no keys lead to.
+pub fn Report.unreachable(self) -> List<Size> {
+  claim every at in result {
+    at < @map.size() and @map.can_focus[at] and @routes[at] is none
+  }
+
+  claim every at in 0..@map.size() {
+    if @map.can_focus[at] and @routes[at] is none { result.has(at) }
+  }
+
+  var found = List<Size>()
+  for at, route in @routes {
+    if route is none and @map.can_focus[at] { found.push(at) }
+  }
+
+  found
+}
+
+pub fn Report.is_trapped(self, at: Size) -> Bool { @traps.any(trap => trap.members.has(at)) }
