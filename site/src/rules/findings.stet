@@ -1,0 +1,42 @@
+// All that's wrong in a mode, as one list with the worst first.
+import ./design { Design, Mode }
+import ./jumps { Jump, find_jumps }
+import ./report { Report }
+import ./routes { Route }
+import ./traps { Trap }
+import ./wiring { Wiring }
+
+pub type Finding = trap(Trap) | unreachable(List<Size>) | jump(Jump)
+
+pub data Checkup { mode: Mode, report: Report, findings: List<Finding> }
+
+pub fn check_every_mode(design: Design, wiring: Wiring) -> List<Checkup> {
+  design.modes.map(mode => check(design, wiring, mode))
+}
+
+pub fn check(design: Design, wiring: Wiring, mode: Mode) -> Checkup {
+  report = Report.of(design, wiring, mode)
+  var findings = report.traps.map(trap => Finding.trap(trap))
+  unreachable = report.unreachable()
+  if not unreachable.is_empty() { findings.push(:unreachable(unreachable)) }
+  for jump in find_jumps(design, wiring, report) { findings.push(:jump(jump)) }
+  Checkup { mode, report, findings }
+}
+
+// The controls that a finding is about.
+pub fn Finding.controls(self) -> List<Size> {
+  match self {
+    :trap(trap) => trap.members
+    :unreachable(controls) => controls
+    :jump(jump) => [jump.from, jump.to]
+  }
+}
+
+// The keys that show the problem, when they're pressed from the start.
+pub fn Finding.keys(self, report: Report) -> Route? {
+  match self {
+    :trap(trap) => trap.keys
+    :unreachable(_) => none
+    :jump(jump) => (try report.routes[jump.from]) + [jump.key]
+  }
+}

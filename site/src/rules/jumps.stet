@@ -1,0 +1,70 @@
+// Finds the keys that send the focus backward, against what a person would expect of them.
+import ./arrows { bearing }
+import ./design { Design, Wire }
+import ./keys { Key }
+import ./reading_order { Stop, flatten }
+import ./report { Report }
+import ./wiring { Wiring }
+
+// `to` is where the focus lands, after passing over any controls that can't take it.
+pub data Jump { from: Size, key: Key, to: Size }
+
+// A jump as a design saves it, once it's accepted.
+pub fn Jump.as_wire(self, design: Design) -> Wire {
+  Wire { from: design.controls[@from].id, key: @key, to: design.controls[@to].id }
+}
+
+// The jumps that a person could really make, in reading order, apart from those that are intended.
+pub fn find_jumps(design: Design, wiring: Wiring, report: Report) -> List<Jump> {
+  stops = wiring.stops
+    .map(stop => stop.filter(at => report.routes[at] is not none))
+    .filter(stop => not stop.is_empty())
+  order = flatten(stops)
+
+  var jumps = List<Jump>()
+  for from in order {
+    for key in Key.all {
+      jump = Jump { from, key, to: report.map.press(from, key) }
+      is_surprising = match key {
+        :tab => goes_back(stops, order, jump.from, jump.to)
+        :shift_tab => goes_back(stops, order, jump.to, jump.from)
+        else => goes_against_arrow(design, order, jump)
+      }
+
+      if is_surprising and not design.intended.has(jump.as_wire(design)) { jumps.push(jump) }
+    }
+  }
+
+  jumps
+}
+
+// Going round from the last stop to the first is expected.
+fn goes_back(stops: [Stop], order: [Size], from: Size, to: Size) -> Bool {
+  wraps = stops[stops.size - 1].has(from) and stops[0].has(to)
+  not wraps and place_in(order, to) < place_in(order, from)
+}
+
+fn place_in(order: [Size], at: Size) -> Size {
+  order.find(at) else panic("a key only leads to a control that can be reached")
+}
+
+// Going round from one edge of a group to the other, in a straight line, is expected.
+fn goes_against_arrow(design: Design, order: [Size], jump: Jump) -> Bool {
+  (from, to) = (design.controls[jump.from], design.controls[jump.to])
+  behind = bearing(from.bounds, jump.key.opposite(), to.bounds)
+  if behind.ahead < 0 { return false }
+
+  wraps = from.group == to.group
+    and behind.is_straight_ahead()
+    and is_at_edge(design, order, jump.from, jump.key)
+    and is_at_edge(design, order, jump.to, jump.key.opposite())
+  not wraps
+}
+
+fn is_at_edge(design: Design, order: [Size], at: Size, key: Key) -> Bool {
+  control = design.controls[at]
+  not order.any(place => {
+    other = design.controls[place]
+    other.group == control.group and bearing(control.bounds, key, other.bounds).is_straight_ahead()
+  })
+}

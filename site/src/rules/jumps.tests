@@ -1,0 +1,55 @@
+import ./design { Mode }
+import ./design_samples { cell, design_of, radios, section }
+
+fn jumps_of(design: Design, disabled: List<Int> = []) -> List<Jump> {
+  wiring = Wiring.of(design)
+  find_jumps(design, wiring, Report.of(design, wiring, Mode { id: 1, name: "", disabled }))
+}
+
+fn row_with(wires: [(Int, Key, Int)]) -> Design {
+  design = design_of(List.filled_by(4, column => cell(column, 0)))
+  Design {
+    ..design,
+    wires: wires.map(((from, key, to)) => Wire { from: 100 + from, key, to: 100 + to }),
+  }
+}
+
+test "Tab to an earlier control is a jump, and so is Shift+Tab to a later one" {
+  expect jumps_of(row_with([(2, :tab, 1)])) == [Jump { from: 2, key: :tab, to: 1 }]
+  expect jumps_of(row_with([(1, :shift_tab, 3)])) == [Jump { from: 1, key: :shift_tab, to: 3 }]
+}
+
+test "skipping ahead, or going nowhere, isn't a jump" {
+  expect jumps_of(row_with([(0, :tab, 2), (1, :tab, 1), (1, :down, 0)])) == []
+}
+
+test "wrapping round is expected only from the very end to the very beginning" {
+  expect jumps_of(row_with([(3, :right, 0)])) == []
+  expect jumps_of(row_with([(3, :tab, 1)])).size == 1
+  expect jumps_of(row_with([(2, :tab, 0)])).size == 1
+  expect jumps_of(row_with([(3, :right, 1)])) == [Jump { from: 3, key: :right, to: 1 }]
+  expect jumps_of(row_with([(2, :right, 0)])) == [Jump { from: 2, key: :right, to: 0 }]
+}
+
+test "the end is the last control that can be reached in this mode" {
+  expect jumps_of(row_with([(2, :tab, 0), (2, :right, 0)]), disabled: [103]) == []
+}
+
+test "a jump can come from passing over a disabled control" {
+  expect jumps_of(row_with([(3, :tab, 1)]), disabled: [103]) == [Jump { from: 2, key: :tab, to: 1 }]
+}
+
+test "a jump that's intended isn't reported, until it lands somewhere else" {
+  var design = row_with([(2, :tab, 1), (1, :tab, 0)])
+  design.intended = design.wires
+  expect jumps_of(design) == []
+  expect jumps_of(design, disabled: [101]) == [Jump { from: 2, key: :tab, to: 0 }]
+}
+
+type Cell = Int where 0 <= it < 5
+
+test "the guesses alone never jump backward" (cells: [(Cell, Cell, Cell)]) {
+  groups: List<Int?> = [none, none, section, radios, radios]
+  design = design_of(cells.map(((column, row, group)) => cell(column, row, group: groups[group])))
+  expect jumps_of(design) == []
+}
