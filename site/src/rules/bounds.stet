@@ -25,3 +25,13 @@ pub fn around(parts: [Bounds]) -> Bounds? {
   bottom = try parts.map(part => part.bottom()).max()
   Bounds { x, y, width: right - x, height: bottom - y }
 }
+
+// The same rectangle with a margin round it, and more above for a heading.
+pub fn Bounds.padded(self, margin: Int, heading: Int = 0) -> Bounds {
+  Bounds {
+    x: @x - margin,
+    y: @y - margin - heading,
+    width: @width + 2 * margin,
+    height: @height + 2 * margin + heading,
+  }
+}

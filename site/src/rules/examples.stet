@@ -54,11 +54,11 @@ fn panel_controls() -> List<Control> {
     control(5, :radio, "Network drive", (56, 304, 256, 24), group: destination),
     control(6, :radio, "External disk", (56, 344, 256, 24), group: destination),
     control(7, :checkbox, "Encrypt backups", (400, 64, 280, 24), group: encryption),
-    control(8, :field, "Passphrase", (400, 112, 168, 32), group: encryption),
-    control(9, :button, "Show", (600, 112, 80, 32), group: encryption),
-    control(skipped_folders, :list, "Skipped folders", (400, 224, 168, 144), group: skipping),
-    control(add_folder, :button, "Add…", (600, 224, 80, 32), group: skipping),
-    control(remove_folder, :button, "Remove", (600, 280, 80, 32), group: skipping),
+    control(8, :field, "Passphrase", (400, 112, 280, 32), group: encryption),
+    control(9, :checkbox, "Show passphrase", (400, 168, 280, 24), group: encryption),
+    control(skipped_folders, :list, "Skipped folders", (400, 264, 160, 104), group: skipping),
+    control(add_folder, :button, "Add…", (600, 264, 80, 32), group: skipping),
+    control(remove_folder, :button, "Remove", (600, 320, 80, 32), group: skipping),
     control(13, :button, "Restore defaults…", (40, 424, 152, 32)),
     control(14, :button, "Cancel", (480, 424, 96, 32)),
     control(15, :button, "Save", (600, 424, 96, 32)),

@@ -40,3 +40,14 @@ pub fn Finding.keys(self, report: Report) -> Route? {
     :jump(jump) => (try report.routes[jump.from]) + [jump.key]
   }
 }
+
+// How much is wrong in a mode. `unreachable` counts controls.
+pub data Tally { traps: Int, unreachable: Int, jumps: Int }
+
+pub fn Checkup.tally(self) -> Tally {
+  Tally {
+    traps: @report.traps.size,
+    unreachable: @report.unreachable().size,
+    jumps: @findings.count(finding => finding is :jump(_)),
+  }
+}

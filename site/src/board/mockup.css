@@ -1,0 +1,14 @@
+.pane rect { fill: var(--paper); stroke: var(--pencil); filter: drop-shadow(0 3px 6px rgb(20 30 60 / 0.14)) }
+.pane path { stroke: var(--border) }
+.pane text { fill: var(--ink); font-size: 14px; font-weight: 650; dominant-baseline: central }
+.scrim { fill: light-dark(rgb(60 72 96 / 0.38), rgb(0 0 0 / 0.6)) }
+
+.group rect { fill: none; stroke: var(--pencil); stroke-opacity: 0.55 }
+.group text { fill: var(--muted-foreground); font-size: 13px; font-weight: 650; dominant-baseline: central }
+.group tspan { font-weight: 400 }
+.group.ghost { opacity: 0.4; stroke-dasharray: 4 4 }
+
+.outline { fill: transparent }
+.piece[data-status="disabled"] .sketch { opacity: 0.36 }
+.piece[data-status="hidden"] .sketch { opacity: 0.13 }
+.piece[data-status="hidden"] .outline { stroke: var(--pencil); stroke-dasharray: 4 4 }

@@ -1,0 +1,77 @@
+// The panel as it looks in the current mode, with the open popup over it.
+import ../rules/bounds { Bounds }
+import ../rules/design { Control, Group, Id }
+import ../rules/frames { title_height }
+import ../rules/names { shortened }
+import ../rules/report { status_of }
+import ../state/workspace
+import ./sketch { Sketch }
+
+pub view Mockup() {
+  design = workspace.design
+  panel = frames.panel_frame(design)
+
+  <Pane frame={panel} title={names.of_panel(design)}/>
+  <Layer popup={none}/>
+  if design.popups.first_where(popup => popup.id == workspace.mode.popup) is some(popup) {
+    <rect class="scrim" y={panel.y} width={panel.width} height={panel.height} rx="10"/>
+    if frames.popup_frame(design, popup.id) is some(frame) {
+      <Pane frame={frame} title={names.of_popup(popup)}/>
+    }
+    <Layer popup={popup.id}/>
+  }
+}
+
+view Pane(frame: Bounds, title: Str) {
+  <g class="pane" transform="translate({frame.x} {frame.y})">
+    <rect width={frame.width} height={frame.height} rx="10"/>
+    <path d="M0 {title_height} h{frame.width}"/>
+    <text x="16" y={title_height / 2}>{shortened(title, frame.width - 32)}</text>
+  </g>
+}
+
+// Hidden controls are drawn first, as ghosts, so that they never get in the way of the others.
+view Layer(popup: Id?) {
+  live controls = workspace.design.controls.filter(control => control.popup == popup)
+
+  for group in workspace.design.groups {
+    if frames.group_frame(workspace.design, group.id, popup) is some(frame) {
+      <GroupFrame group={group} frame={frame}/>
+    }
+  }
+  for control in @controls {
+    if workspace.mode.hidden.has(control.id) { <Piece control={control}/> }
+  }
+  for control in @controls {
+    if not workspace.mode.hidden.has(control.id) { <Piece control={control}/> }
+  }
+}
+
+view GroupFrame(group: Group, frame: Bounds) {
+  live is_hidden = workspace.design.controls.all(control => {
+    control.group != group.id or workspace.mode.hidden.has(control.id)
+  })
+
+  <g class="group" class.ghost={@is_hidden} transform="translate({frame.x} {frame.y})">
+    <rect width={frame.width} height={frame.height} rx="8"/>
+    <text x="32" y="15">
+      {shortened(names.of_group(group), frame.width - 40)}
+      if group.is_one_stop and frame.width >= 200 { <tspan>" · one Tab stop"</tspan> }
+    </text>
+  </g>
+}
+
+view Piece(control: Control) {
+  live status = status_of(control, workspace.mode)
+  place = control.bounds
+
+  <g
+    class="piece"
+    id="control-{control.id}"
+    data-status={@status.name}
+    transform="translate({place.x} {place.y})"
+  >
+    <rect class="outline" width={place.width} height={place.height} rx="6"/>
+    <g class="sketch"><Sketch control={control}/></g>
+  </g>
+}

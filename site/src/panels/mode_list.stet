@@ -1,0 +1,59 @@
+// The modes, each with a summary of what's wrong in it.
+import icons { Icon }
+import ../rules/findings { Checkup }
+import ../rules/names
+import ../state/workspace
+
+pub view ModeList() {
+  <section>
+    <header><h2>"Modes"</h2></header>
+    <ul class="modes">
+      for checkup in workspace.checkups key checkup.mode.id { <ModeRow checkup={checkup}/> }
+    </ul>
+  </section>
+}
+
+view ModeRow(checkup: Checkup) {
+  tally = checkup.tally()
+
+  <li>
+    <button
+      class="plain"
+      aria-pressed={checkup.mode.id == workspace.mode.id}
+      on.click={workspace.show_mode(checkup.mode.id)}
+    >
+      <span class="name">{names.of_mode(checkup.mode)}</span>
+      <Mark
+        kind="trap"
+        icon={icons.lock}
+        count={tally.traps}
+        words={tally.traps.with_noun("trap", "traps")}
+      />
+      <Mark
+        kind="unreachable"
+        icon={icons.unplug}
+        count={tally.unreachable}
+        words="{tally.unreachable} unreachable"
+      />
+      <Mark
+        kind="jump"
+        icon={icons.undo_2}
+        count={tally.jumps}
+        words={tally.jumps.with_noun("jump", "jumps")}
+      />
+      if checkup.findings.is_empty() {
+        <span class="mark" data-kind="clear" role="img" aria-label="clear">
+          <Icon name={icons.check}/>
+        </span>
+      }
+    </button>
+  </li>
+}
+
+view Mark(kind: Str, icon: icons.Drawing, count: Int, words: Str) {
+  if count > 0 {
+    <span class="mark" data-kind={kind} role="img" aria-label={words} title={words}>
+      <Icon name={icon}/>"{count}"
+    </span>
+  }
+}

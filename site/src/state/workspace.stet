@@ -1,0 +1,18 @@
+// The design as it's shown right now, and what the checks say about it.
+import ../rules/design { Id }
+import ../rules/examples
+import ../rules/findings { check_every_mode }
+import ../rules/wiring { Wiring }
+
+var chosen_mode: Id? = none
+
+pub live design = examples.backup_settings()
+pub live wiring = Wiring.of(@design)
+pub live checkups = check_every_mode(@design, @wiring)
+
+// The first mode stands in for one that has gone.
+pub live checkup = @checkups[@checkups.find_where(each => each.mode.id == @chosen_mode) else 0]
+pub live mode = @checkup.mode
+pub live report = @checkup.report
+
+pub fn show_mode(id: Id) { @chosen_mode = id }
