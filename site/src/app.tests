@@ -1,5 +1,5 @@
 import test_tabs { css, open_tab }
-import ./page_steps { badges, show_mode, summary }
+import ./page_steps { badges, show_mode, summary, wire_tone }
 
 with test_tabs
 
@@ -29,4 +29,23 @@ test "the mockup shows what's disabled, hidden or open in the mode" {
   expect tab.texts(css(".pane")) == ["Backup settings", "Restore the defaults?"]
   expect tab.texts(css("[data-status=enabled]"))
     == ["Keep my skipped folders", "Not now", "Restore"]
+}
+
+test "a wire is drawn to where the focus lands in this mode" {
+  tab = open_tab("/")
+  expect tab.count(css(".wire")) == 14
+  expect wire_tone(tab, "9 tab 4") == "guess" and wire_tone(tab, "11 tab 10") == "jump"
+  show_mode(tab, "Offline")
+  expect wire_tone(tab, "9 tab 4") is none
+  expect tab.attribute(css(".wire.passing"), "data-wire") == "9 tab 10"
+}
+
+test "each key's wires can be shown in turn" {
+  tab = open_tab("/")
+  tab.click("Shift+Tab")
+  expect wire_tone(tab, "1 shift_tab 15") == "guess" and wire_tone(tab, "1 tab 2") is none
+  tab.click("Arrows")
+  expect wire_tone(tab, "6 down 4") == "guess" and wire_tone(tab, "14 right 15") == "guess"
+  tab.click("None")
+  expect tab.count(css(".wire")) == 0
 }

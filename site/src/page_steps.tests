@@ -10,3 +10,9 @@ pub fn badges(tab: BrowserTab) -> Text { tab.texts(css(".count")).join(" ") }
 pub fn summary(tab: BrowserTab, mode: Str) -> Text {
   tab.name_of(css(".modes button", showing: mode))
 }
+
+// How a wire is drawn, if it is. It's given by its controls' ids, as in "1 tab 2".
+pub fn wire_tone(tab: BrowserTab, wire: Str) -> Text? {
+  target = css("[data-wire='{wire}']")
+  if tab.count(target) == 0 { none } else { tab.attribute(target, "data-tone") }
+}

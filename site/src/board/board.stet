@@ -3,6 +3,7 @@ import ../rules/frames
 import ../state/workspace
 import ./counts { Counts }
 import ./mockup { Mockup }
+import ./wires { Wires }
 
 pub view Board() {
   live area = frames.panel_frame(workspace.design).padded(4)
@@ -15,6 +16,7 @@ pub view Board() {
       aria-label="Mockup"
     >
       <Mockup/>
+      <Wires/>
       <Counts/>
     </svg>
   </div>

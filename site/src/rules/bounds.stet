@@ -35,3 +35,5 @@ pub fn Bounds.padded(self, margin: Int, heading: Int = 0) -> Bounds {
     height: @height + 2 * margin + heading,
   }
 }
+
+pub fn Bounds.corner(self) -> Point { Point { x: @x, y: @y } }

@@ -79,3 +79,8 @@ pub fn Design.positions_where(self, passes: fn(Control) -> Bool) -> List<Size> {
 
   found
 }
+
+// Where a key leads from a control, if that was set by hand.
+pub fn Design.hand_wire(self, from: Id, key: Key) -> Id? {
+  @wires.last_where(wire => wire.from == from and wire.key == key)?.to
+}

@@ -2,9 +2,11 @@
 import ../rules/design { Id }
 import ../rules/examples
 import ../rules/findings { check_every_mode }
+import ../rules/strokes { Overlay }
 import ../rules/wiring { Wiring }
 
 var chosen_mode: Id? = none
+pub var overlay = Overlay.tab
 
 pub live design = examples.backup_settings()
 pub live wiring = Wiring.of(@design)
@@ -16,3 +18,4 @@ pub live mode = @checkup.mode
 pub live report = @checkup.report
 
 pub fn show_mode(id: Id) { @chosen_mode = id }
+pub fn show_overlay(shown: Overlay) { @overlay = shown }

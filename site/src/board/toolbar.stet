@@ -1,0 +1,30 @@
+// The bar above the board, and the legend below it.
+import ../rules/strokes { Overlay }
+import ../state/workspace
+
+pub view Toolbar() {
+  <div class="row toolbar">
+    <span class="muted" id="overlay-label">"Wires"</span>
+    <div class="segmented" role="group" aria-labelledby="overlay-label">
+      for overlay in Overlay.all {
+        <button
+          class="small"
+          aria-pressed={overlay == workspace.overlay}
+          on.click={workspace.show_overlay(overlay)}
+        >
+          {overlay.label}
+        </button>
+      }
+    </div>
+  </div>
+}
+
+pub view Legend() {
+  <ul class="legend" aria-label="Legend">
+    <li><span class="badge-sample">"3"</span>"Fewest keystrokes"</li>
+    <li><span class="line guess"></span>"Guessed"</li>
+    <li><span class="line by-hand"></span>"Set by hand"</li>
+    <li><span class="line backward"></span>"Backward jump"</li>
+    <li><span class="line passing"></span>"Passes over a control"</li>
+  </ul>
+}

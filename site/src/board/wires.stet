@@ -1,0 +1,37 @@
+// The wires, drawn over the mockup.
+import ../rules/strokes { Stroke }
+import ../state/workspace
+import ./arcs { Arc }
+
+pub view Wires() {
+  live shown = strokes.strokes(workspace.design, workspace.checkup, workspace.overlay)
+
+  for stroke in @shown key (stroke.from, stroke.key) { <WireLine stroke={stroke}/> }
+}
+
+view WireLine(stroke: Stroke) {
+  from = workspace.design.controls[stroke.from]
+  to = workspace.design.controls[stroke.to]
+  (start, end) = (from.bounds.corner(), to.bounds.corner())
+  goes_up = (end.y, end.x) < (start.y, start.x)
+  swings_wide = not stroke.key.is_arrow() and goes_up == (stroke.key == :tab)
+
+  <g
+    class="wire"
+    class.passing={stroke.passes_over}
+    class.faint={swings_wide and stroke.tone == :guess}
+    data-tone={stroke.tone.name}
+    data-wire="{from.id} {stroke.key.name} {to.id}"
+  >
+    <Arrow
+      arc={
+        if from.id == to.id { arcs.dead_end(start) } else { arcs.between(start, end, swings_wide) }
+      }
+    />
+  </g>
+}
+
+view Arrow(arc: Arc) {
+  <path class="line" d={arc.line}/>
+  <path class="head" d={arc.head}/>
+}
