@@ -38,3 +38,16 @@
 [data-kind="unreachable"] { --tone: var(--unreachable) }
 [data-kind="jump"] { --tone: var(--jump) }
 [data-kind="clear"] { --tone: var(--clear) }
+
+kbd {
+  display: inline-block;
+  min-width: 22px;
+  padding: 0 5px;
+  border: 1px solid var(--pencil);
+  border-bottom-width: 2px;
+  border-radius: 5px;
+  background: var(--paper);
+  color: var(--ink);
+  font: 600 0.86rem / 19px var(--font-sans);
+  text-align: center;
+}

@@ -5,6 +5,7 @@
 
 .group rect { fill: none; stroke: var(--pencil); stroke-opacity: 0.55 }
 .group text { fill: var(--muted-foreground); font-size: 13px; font-weight: 650; dominant-baseline: central }
+.group text { stroke: var(--paper); stroke-width: 8; stroke-linejoin: round; paint-order: stroke; stroke-dasharray: none }
 .group tspan { font-weight: 400 }
 .group.ghost { opacity: 0.4; stroke-dasharray: 4 4 }
 
@@ -12,3 +13,4 @@
 .piece[data-status="disabled"] .sketch { opacity: 0.36 }
 .piece[data-status="hidden"] .sketch { opacity: 0.13 }
 .piece[data-status="hidden"] .outline { stroke: var(--pencil); stroke-dasharray: 4 4 }
+.halo { fill: var(--tone); fill-opacity: 0.13; stroke: var(--tone); stroke-width: 1.5; stroke-opacity: 0.6 }

@@ -54,7 +54,7 @@ view GroupFrame(group: Group, frame: Bounds) {
 
   <g class="group" class.ghost={@is_hidden} transform="translate({frame.x} {frame.y})">
     <rect width={frame.width} height={frame.height} rx="8"/>
-    <text x="32" y="15">
+    <text x="12">
       {shortened(names.of_group(group), frame.width - 40)}
       if group.is_one_stop and frame.width >= 200 { <tspan>" · one Tab stop"</tspan> }
     </text>
@@ -62,6 +62,7 @@ view GroupFrame(group: Group, frame: Bounds) {
 }
 
 view Piece(control: Control) {
+  live at = workspace.design.position_of(control.id)
   live status = status_of(control, workspace.mode)
   place = control.bounds
 
@@ -71,6 +72,17 @@ view Piece(control: Control) {
     data-status={@status.name}
     transform="translate({place.x} {place.y})"
   >
+    if workspace.open_finding is some(finding) and finding.controls().any(other => other == @at) {
+      <rect
+        class="halo"
+        data-kind={finding.kind()}
+        x="-5"
+        y="-5"
+        width={place.width + 10}
+        height={place.height + 10}
+        rx="9"
+      />
+    }
     <rect class="outline" width={place.width} height={place.height} rx="6"/>
     <g class="sketch"><Sketch control={control}/></g>
   </g>

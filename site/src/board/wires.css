@@ -1,5 +1,5 @@
 .wire { pointer-events: none; color: var(--guess); opacity: 0.8 }
-.wire.faint { opacity: 0.3 }
+.wire.long { opacity: 0.42 }
 .line { fill: none; stroke: currentColor; stroke-width: 1.6; stroke-linecap: round }
 .head { fill: currentColor }
 

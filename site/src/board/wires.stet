@@ -19,7 +19,7 @@ view WireLine(stroke: Stroke) {
   <g
     class="wire"
     class.passing={stroke.passes_over}
-    class.faint={swings_wide and stroke.tone == :guess}
+    class.long={(end.x - start.x).abs() + (end.y - start.y).abs() > 280}
     data-tone={stroke.tone.name}
     data-wire="{from.id} {stroke.key.name} {to.id}"
   >

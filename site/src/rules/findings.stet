@@ -23,6 +23,14 @@ pub fn check(design: Design, wiring: Wiring, mode: Mode) -> Checkup {
   Checkup { mode, report, findings }
 }
 
+pub fn Finding.kind(self) -> Str {
+  match self {
+    :trap(_) => "trap"
+    :unreachable(_) => "unreachable"
+    :jump(_) => "jump"
+  }
+}
+
 // The controls that a finding is about.
 pub fn Finding.controls(self) -> List<Size> {
   match self {

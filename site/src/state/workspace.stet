@@ -1,11 +1,12 @@
 // The design as it's shown right now, and what the checks say about it.
 import ../rules/design { Id }
 import ../rules/examples
-import ../rules/findings { check_every_mode }
+import ../rules/findings { Finding, check_every_mode }
 import ../rules/strokes { Overlay }
 import ../rules/wiring { Wiring }
 
 var chosen_mode: Id? = none
+var chosen_finding: Finding? = none
 pub var overlay = Overlay.tab
 
 pub live design = examples.backup_settings()
@@ -17,5 +18,18 @@ pub live checkup = @checkups[@checkups.find_where(each => each.mode.id == @chose
 pub live mode = @checkup.mode
 pub live report = @checkup.report
 
-pub fn show_mode(id: Id) { @chosen_mode = id }
+// When the chosen finding has been mended, the worst of the rest opens.
+pub live open_finding: Finding? = if @chosen_finding is some(chosen)
+    and @checkup.findings.has(chosen) {
+  chosen
+} else {
+  @checkup.findings.first()
+}
+
+pub fn show_finding(finding: Finding) {
+  @chosen_finding = finding
+  if finding is :jump(jump) { @overlay = Overlay.of(jump.key) }
+}
+
+pub fn show_mode(id: Id) { (@chosen_mode, @chosen_finding) = (id, none) }
 pub fn show_overlay(shown: Overlay) { @overlay = shown }

@@ -1,0 +1,52 @@
+// What's wrong in the current mode. One finding is open at a time, and is lit up on the board.
+import icons { Icon }
+import ../rules/findings { Finding }
+import ../rules/wording
+import ../state/workspace
+import ./key_run { KeyRun }
+
+pub view FindingList() {
+  <section id="findings" tabindex="-1">
+    <h2>"Problems in this mode"</h2>
+    for at, finding in workspace.checkup.findings key at { <FindingCard finding={finding}/> }
+    if workspace.report.start is none {
+      <p class="verdict muted">"Nothing can take the focus in this mode."</p>
+    } else if workspace.checkup.findings.is_empty() {
+      <AllClear/>
+    }
+  </section>
+}
+
+view AllClear() {
+  farthest = workspace.report.routes.filter_map(route => route?.size).max() else 0
+
+  <div class="verdict note" data-kind="clear">
+    <strong><Icon name={icons.circle_check}/>"None found"</strong>
+    <p>
+      "Every control that can take the focus is within "
+      "{farthest.with_noun("keystroke", "keystrokes")} of the start, and has a way back."
+    </p>
+  </div>
+}
+
+view FindingCard(finding: Finding) {
+  live is_open = workspace.open_finding == finding
+
+  <article class="finding note" class.open={@is_open} data-kind={finding.kind()}>
+    <button class="plain" aria-expanded={@is_open} on.click={workspace.show_finding(finding)}>
+      <strong><Icon name={icon_for(finding)}/>{wording.title(workspace.design, finding)}</strong>
+      <span>{wording.explanation(workspace.design, finding)}</span>
+    </button>
+    if finding.keys(workspace.report) is some(keys) and (@is_open or finding is :trap(_)) {
+      <p class="way-in"><span class="muted">"From the start: "</span><KeyRun keys={keys}/></p>
+    }
+  </article>
+}
+
+fn icon_for(finding: Finding) -> icons.Drawing {
+  match finding {
+    :trap(_) => icons.lock
+    :unreachable(_) => icons.unplug
+    :jump(_) => icons.undo_2
+  }
+}

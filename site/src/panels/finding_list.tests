@@ -1,0 +1,33 @@
+import test_tabs { css, open_tab }
+import ../page_steps { show_mode, wire_tone }
+
+with test_tabs
+
+test "a trap is listed first, with the keys that lead into it" {
+  tab = open_tab("/")
+  expect tab.texts(css(".finding strong"))
+    == ["Trap at “Add…”", "Shift+Tab jumps backward", "Tab jumps backward"]
+  expect tab.is_visible("No key takes the focus out of “Skipped folders” and “Add…”.")
+  expect tab.texts(css(".way-in kbd")) == ["⇧Tab"] and tab.has_text(css(".way-in"), "×4")
+  expect tab.texts(css(".piece:has(.halo)")) == ["Skipped folders", "Add…"]
+}
+
+test "unreachable controls are named and lit up" {
+  tab = open_tab("/")
+  show_mode(tab, "Offline")
+  expect tab.is_visible("No keys lead to “Network drive” and “External disk”.")
+  expect tab.texts(css(".piece:has(.halo)")) == ["Network drive", "External disk"]
+}
+
+test "opening a jump shows its key's wires, and a trap keeps its keys on show" {
+  tab = open_tab("/")
+  tab.click(css(".finding > button", showing: "Shift+Tab jumps"))
+  expect wire_tone(tab, "10 shift_tab 11") == "jump"
+  expect tab.count(css(".finding[data-kind=trap] .way-in")) == 1
+}
+
+test "a mode with no problems says how far its farthest control is" {
+  tab = open_tab("/")
+  show_mode(tab, "Confirming")
+  expect tab.count(css(".finding")) == 0 and tab.has_text(css(".verdict"), "within 1 keystroke of")
+}

@@ -1,0 +1,47 @@
+// The sentences that describe keys and findings, on the page and in the hand-off notes.
+import ./design { Design }
+import ./findings { Finding }
+import ./keys { Key }
+import ./names
+
+// One key that's pressed several times in a row.
+pub data Run { key: Key, times: Int }
+
+pub fn runs(keys: [Key]) -> List<Run> {
+  var found = List<Run>()
+  for at, key in keys {
+    if at > 0 and keys[at - 1] == key {
+      found[found.size - 1].times += 1
+    } else {
+      found.push(Run { key, times: 1 })
+    }
+  }
+
+  found
+}
+
+pub fn quoted(design: Design, at: Size) -> Text { "“{names.of_control(design.controls[at])}”" }
+
+// Names a few controls, and counts the rest.
+pub fn listed(design: Design, controls: [Size]) -> Text {
+  var parts = controls.map(at => quoted(design, at))
+  if parts.size > 4 { parts = parts[..3] + ["{parts.size - 3} others"] }
+  last = parts.pop() else return ""
+  if parts.is_empty() { last } else { "{parts.join(", ")} and {last}" }
+}
+
+pub fn title(design: Design, finding: Finding) -> Text {
+  match finding {
+    :trap(trap) => "Trap at {quoted(design, trap.entry)}"
+    :unreachable(controls) => controls.size.with_noun("unreachable control", "unreachable controls")
+    :jump(jump) => "{jump.key.label} jumps backward"
+  }
+}
+
+pub fn explanation(design: Design, finding: Finding) -> Text {
+  match finding {
+    :trap(trap) => "No key takes the focus out of {listed(design, trap.members)}."
+    :unreachable(controls) => "No keys lead to {listed(design, controls)}."
+    :jump(jump) => "It goes from {quoted(design, jump.from)} to {quoted(design, jump.to)}."
+  }
+}

@@ -1,0 +1,14 @@
+import ./examples { backup_settings }
+
+test "only neighboring presses of a key are counted together" {
+  expect runs([:tab, :tab, :down, :tab]).map(run => (run.key, run.times))
+    == [(:tab, 2), (:down, 1), (:tab, 1)]
+  expect runs([]) == []
+}
+
+test "a long list of controls is cut short" {
+  design = backup_settings()
+  expect listed(design, [14]) == "“Save”"
+  expect listed(design, [10, 11, 13, 14]) == "“Add…”, “Remove”, “Cancel” and “Save”"
+  expect listed(design, [10, 11, 13, 14, 0]) == "“Add…”, “Remove”, “Cancel” and 2 others"
+}
