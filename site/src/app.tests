@@ -16,7 +16,8 @@ test "the list of modes sums up what's wrong in each" {
   tab = open_tab("/")
   expect summary(tab, "First run") == "First run 1 trap 2 jumps"
   expect summary(tab, "Offline") == "Offline 2 unreachable 2 jumps"
-  expect summary(tab, "Managed by IT") == "Managed by IT clear"
+  expect summary(tab, "Managed by IT") == "Managed by IT 4 dead ends"
+  expect summary(tab, "Confirming") == "Confirming clear"
 }
 
 test "the mockup shows what's disabled, hidden or open in the mode" {

@@ -24,7 +24,7 @@ pub view Legend() {
     <li><span class="badge-sample">"3"</span>"Fewest keystrokes"</li>
     <li><span class="line guess"></span>"Guessed"</li>
     <li><span class="line by-hand"></span>"Set by hand"</li>
-    <li><span class="line backward"></span>"Backward jump"</li>
+    <li><span class="line backward"></span>"Surprising"</li>
     <li><span class="line passing"></span>"Passes over a control"</li>
   </ul>
 }

@@ -47,6 +47,6 @@ fn icon_for(finding: Finding) -> icons.Drawing {
   match finding {
     :trap(_) => icons.lock
     :unreachable(_) => icons.unplug
-    :jump(_) => icons.undo_2
+    :jump(jump) => if jump.is_dead_end() { icons.ban } else { icons.undo_2 }
   }
 }

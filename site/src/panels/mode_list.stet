@@ -41,6 +41,12 @@ view ModeRow(checkup: Checkup) {
         count={tally.jumps}
         words={tally.jumps.with_noun("jump", "jumps")}
       />
+      <Mark
+        kind="jump"
+        icon={icons.ban}
+        count={tally.dead_ends}
+        words={tally.dead_ends.with_noun("dead end", "dead ends")}
+      />
       if checkup.findings.is_empty() {
         <span class="mark" data-kind="clear" role="img" aria-label="clear">
           <Icon name={icons.check}/>

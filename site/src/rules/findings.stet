@@ -50,12 +50,13 @@ pub fn Finding.keys(self, report: Report) -> Route? {
 }
 
 // How much is wrong in a mode. `unreachable` counts controls.
-pub data Tally { traps: Int, unreachable: Int, jumps: Int }
+pub data Tally { traps: Int, unreachable: Int, jumps: Int, dead_ends: Int }
 
 pub fn Checkup.tally(self) -> Tally {
   Tally {
     traps: @report.traps.size,
     unreachable: @report.unreachable().size,
-    jumps: @findings.count(finding => finding is :jump(_)),
+    jumps: @findings.count(finding => finding is :jump(jump) and not jump.is_dead_end()),
+    dead_ends: @findings.count(finding => finding is :jump(jump) and jump.is_dead_end()),
   }
 }

@@ -1,4 +1,4 @@
-// Finds the keys that send the focus backward, against what a person would expect of them.
+// Finds the keys that do what a person wouldn't expect: jump backward, or stop dead.
 import ./arrows { bearing }
 import ./design { Design, Wire }
 import ./keys { Key }
@@ -8,6 +8,8 @@ import ./wiring { Wiring }
 
 // `to` is where the focus lands, after passing over any controls that can't take it.
 pub data Jump { from: Size, key: Key, to: Size }
+
+pub fn Jump.is_dead_end(self) -> Bool { @to == @from }
 
 // A jump as a design saves it, once it's accepted.
 pub fn Jump.as_wire(self, design: Design) -> Wire {
@@ -26,6 +28,7 @@ pub fn find_jumps(design: Design, wiring: Wiring, report: Report) -> List<Jump> 
     for key in Key.all {
       jump = Jump { from, key, to: report.map.press(from, key) }
       is_surprising = match key {
+        :tab | :shift_tab if jump.is_dead_end() => stops.size > 1
         :tab => goes_back(stops, order, jump.from, jump.to)
         :shift_tab => goes_back(stops, order, jump.to, jump.from)
         else => goes_against_arrow(design, order, jump)

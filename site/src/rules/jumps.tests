@@ -19,8 +19,14 @@ test "Tab to an earlier control is a jump, and so is Shift+Tab to a later one" {
   expect jumps_of(row_with([(1, :shift_tab, 3)])) == [Jump { from: 1, key: :shift_tab, to: 3 }]
 }
 
-test "skipping ahead, or going nowhere, isn't a jump" {
-  expect jumps_of(row_with([(0, :tab, 2), (1, :tab, 1), (1, :down, 0)])) == []
+test "skipping ahead, or an arrow that goes nowhere, isn't a jump" {
+  expect jumps_of(row_with([(0, :tab, 2), (1, :right, 1), (1, :down, 0)])) == []
+}
+
+test "a Tab that goes nowhere is a dead end, unless there's nowhere else to go" {
+  expect jumps_of(row_with([(1, :tab, 1)])) == [Jump { from: 1, key: :tab, to: 1 }]
+  expect jumps_of(row_with([(1, :tab, 1)]), disabled: [101]) == [Jump { from: 0, key: :tab, to: 0 }]
+  expect jumps_of(row_with([]), disabled: [101, 102, 103]) == []
 }
 
 test "wrapping round is expected only from the very end to the very beginning" {
@@ -43,7 +49,8 @@ test "a jump that's intended isn't reported, until it lands somewhere else" {
   var design = row_with([(2, :tab, 1), (1, :tab, 0)])
   design.intended = design.wires
   expect jumps_of(design) == []
-  expect jumps_of(design, disabled: [101]) == [Jump { from: 2, key: :tab, to: 0 }]
+  expect jumps_of(design, disabled: [101])
+    == [Jump { from: 0, key: :tab, to: 0 }, Jump { from: 2, key: :tab, to: 0 }]
 }
 
 type Cell = Int where 0 <= it < 5

@@ -34,6 +34,7 @@ pub fn title(design: Design, finding: Finding) -> Text {
   match finding {
     :trap(trap) => "Trap at {quoted(design, trap.entry)}"
     :unreachable(controls) => controls.size.with_noun("unreachable control", "unreachable controls")
+    :jump(jump) if jump.is_dead_end() => "{jump.key.label} stops dead"
     :jump(jump) => "{jump.key.label} jumps backward"
   }
 }
@@ -42,6 +43,7 @@ pub fn explanation(design: Design, finding: Finding) -> Text {
   match finding {
     :trap(trap) => "No key takes the focus out of {listed(design, trap.members)}."
     :unreachable(controls) => "No keys lead to {listed(design, controls)}."
+    :jump(jump) if jump.is_dead_end() => "It does nothing at {quoted(design, jump.from)}."
     :jump(jump) => "It goes from {quoted(design, jump.from)} to {quoted(design, jump.to)}."
   }
 }
