@@ -1,19 +1,25 @@
 // A mockup of a dialog, wired for Tab and the arrow keys, and checked in each of its modes.
 import ./board/board { Board }
+import ./board/keypad { Keypad }
 import ./board/toolbar { Legend, Toolbar }
 import ./panels/finding_list { FindingList }
 import ./panels/mode_list { ModeList }
 import ./panels/top_bar { TopBar }
+import ./panels/trial_log { TrialLog }
+import ./state/commands
+import ./state/trial
 
 view Page() {
-  <div class="app">
+  <div class="app" on.keydown={commands.hear(event)}>
     <TopBar/>
     <aside class="sidebar checks" aria-label="Checks"><ModeList/><FindingList/></aside>
     <main class="desk">
       <Toolbar/>
       <Board/>
-      <Legend/>
+      if trial.is_on { <Keypad/> } else { <Legend/> }
     </main>
-    <aside class="sidebar details" aria-label="Details"></aside>
+    <aside class="sidebar details" aria-label="Details">
+      if trial.is_on { <TrialLog/> }
+    </aside>
   </div>
 }

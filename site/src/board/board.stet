@@ -2,13 +2,14 @@
 import ../rules/frames
 import ../state/workspace
 import ./counts { Counts }
+import ./focus_ring { FocusRing }
 import ./mockup { Mockup }
 import ./wires { Wires }
 
 pub view Board() {
   live area = frames.panel_frame(workspace.design).padded(4)
 
-  <div class="board" id="board" style.--shape={F64(@area.width) / F64(@area.height)}>
+  <div class="board" id="board" tabindex="-1" style.--shape={F64(@area.width) / F64(@area.height)}>
     <svg
       id="drawing"
       viewBox="{@area.x} {@area.y} {@area.width} {@area.height}"
@@ -16,6 +17,7 @@ pub view Board() {
       aria-label="Mockup"
     >
       <Mockup/>
+      <FocusRing/>
       <Wires/>
       <Counts/>
     </svg>

@@ -1,10 +1,15 @@
 // The wires, drawn over the mockup.
 import ../rules/strokes { Stroke }
+import ../state/trial
 import ../state/workspace
 import ./arcs { Arc }
 
 pub view Wires() {
-  live shown = strokes.strokes(workspace.design, workspace.checkup, workspace.overlay)
+  live shown = if trial.is_on {
+    strokes.along_trail(workspace.design, workspace.checkup, trial.trail, trial.keys)
+  } else {
+    strokes.strokes(workspace.design, workspace.checkup, workspace.overlay)
+  }
 
   for stroke in @shown key (stroke.from, stroke.key) { <WireLine stroke={stroke}/> }
 }

@@ -2,6 +2,7 @@
 import icons { Icon }
 import ../rules/findings { Finding }
 import ../rules/wording
+import ../state/trial
 import ../state/workspace
 import ./key_run { KeyRun }
 
@@ -40,7 +41,18 @@ view FindingCard(finding: Finding) {
     if finding.keys(workspace.report) is some(keys) and (@is_open or finding is :trap(_)) {
       <p class="way-in"><span class="muted">"From the start: "</span><KeyRun keys={keys}/></p>
     }
+    if @is_open { <Remedies finding={finding}/> }
   </article>
+}
+
+view Remedies(finding: Finding) {
+  <div class="row">
+    if finding.keys(workspace.report) is some(keys) {
+      <button class="small" on.click={trial.play(keys)}>
+        <Icon name={icons.play}/>"Play the keys"
+      </button>
+    }
+  </div>
 }
 
 fn icon_for(finding: Finding) -> icons.Drawing {

@@ -2,6 +2,7 @@
 import icons { Icon }
 import ../rules/findings { Checkup }
 import ../rules/names
+import ../state/trial
 import ../state/workspace
 
 pub view ModeList() {
@@ -20,7 +21,10 @@ view ModeRow(checkup: Checkup) {
     <button
       class="plain"
       aria-pressed={checkup.mode.id == workspace.mode.id}
-      on.click={workspace.show_mode(checkup.mode.id)}
+      on.click={
+        workspace.show_mode(checkup.mode.id)
+        trial.forget_keys()
+      }
     >
       <span class="name">{names.of_mode(checkup.mode)}</span>
       <Mark

@@ -24,3 +24,15 @@ pub fn Key.opposite(self) -> Key {
     :down => :up
   }
 }
+
+// `name` is the browser's name for a key.
+pub fn Key.from_browser(name: Str, is_shifted: Bool) -> Key? {
+  match name {
+    "Tab" => if is_shifted { :shift_tab } else { :tab }
+    "ArrowLeft" => :left
+    "ArrowRight" => :right
+    "ArrowUp" => :up
+    "ArrowDown" => :down
+    else => none
+  }
+}

@@ -52,3 +52,14 @@ pub fn strokes(design: Design, checkup: Checkup, overlay: Overlay) -> List<Strok
 
   found.sorted_by(stroke => Int(stroke.tone))
 }
+
+// The moves of a trial, where `trail` has one more control than there are keys.
+pub fn along_trail(design: Design, checkup: Checkup, trail: [Size], keys: [Key]) -> List<Stroke> {
+  var found = List<Stroke>()
+  for step in 1..trail.size {
+    stroke = Stroke { ..stroke_for(design, checkup, trail[step - 1], keys[step - 1]), tone: :trail }
+    if stroke.to != stroke.from and not found.has(stroke) { found.push(stroke) }
+  }
+
+  found
+}
