@@ -13,7 +13,7 @@ pub view Mockup() {
 
   <Pane frame={panel} title={names.of_panel(design)}/>
   <Layer popup={none}/>
-  if design.popups.first_where(popup => popup.id == workspace.mode.popup) is some(popup) {
+  if design.popup(workspace.mode.popup) is some(popup) {
     <rect class="scrim" y={panel.y} width={panel.width} height={panel.height} rx="10"/>
     if frames.popup_frame(design, popup.id) is some(frame) {
       <Pane frame={frame} title={names.of_popup(popup)}/>

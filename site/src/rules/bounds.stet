@@ -37,3 +37,7 @@ pub fn Bounds.padded(self, margin: Int, heading: Int = 0) -> Bounds {
 }
 
 pub fn Bounds.corner(self) -> Point { Point { x: @x, y: @y } }
+
+pub fn Bounds.overlaps(self, other: Bounds) -> Bool {
+  @across().gap(other.across()) < 0 and @down().gap(other.down()) < 0
+}

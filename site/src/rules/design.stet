@@ -52,7 +52,7 @@ pub data Design {
   title: Text = "Settings",
   width: Int = 720,
   height: Int = 480,
-  controls: List<Control> = [],
+  controls: List<Control>,
   groups: List<Group> = [],
   popups: List<Popup> = [],
   modes: List<Mode> = [Mode { id: 1, name: "Everyday" }],
@@ -66,7 +66,15 @@ pub fn Design.position_of(self, id: Id) -> Size? {
   @controls.find_where(control => control.id == id)
 }
 
-pub fn Design.group(self, id: Id?) -> read Group? { @groups.first_where(group => group.id == id) }
+pub fn Design.control(self, id: Id) -> edit Control? {
+  @controls.first_where(control => control.id == id)
+}
+
+pub fn Design.mode(self, id: Id) -> edit Mode? { @modes.first_where(mode => mode.id == id) }
+
+pub fn Design.popup(self, id: Id?) -> edit Popup? { @popups.first_where(popup => popup.id == id) }
+
+pub fn Design.group(self, id: Id?) -> edit Group? { @groups.first_where(group => group.id == id) }
 
 pub fn Design.is_one_stop(self, group: Id?) -> Bool { @group(group)?.is_one_stop else false }
 
@@ -83,4 +91,18 @@ pub fn Design.positions_where(self, passes: fn(Control) -> Bool) -> List<Size> {
 // Where a key leads from a control, if that was set by hand.
 pub fn Design.hand_wire(self, from: Id, key: Key) -> Id? {
   @wires.last_where(wire => wire.from == from and wire.key == key)?.to
+}
+
+pub fn Design.ids(self) -> List<Id> {
+  @controls.map(control => control.id)
+    + @groups.map(group => group.id)
+    + @popups.map(popup => popup.id)
+    + @modes.map(mode => mode.id)
+}
+
+pub fn Design.unused_id(self) -> Id {
+  used = Set.of(@ids())
+  var id = 1
+  while used.has(id) { id += 1 }
+  id
 }

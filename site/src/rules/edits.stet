@@ -1,0 +1,86 @@
+// Changes to a design's controls, groups and wires.
+import ./design { Control, Design, Group, Id, Kind, Wire }
+import ./keys { Key }
+import ./placing
+
+pub fn add_control(edit design: Design, kind: Kind, popup: Id?) -> Id {
+  id = design.unused_id()
+  label = numbered(kind.label, design.controls.map(control => control.label))
+  bounds = placing.free_place(design, popup, kind.width, kind.height)
+  design.controls.push(Control { id, kind, label, bounds, popup })
+  id
+}
+
+// The first of "Button 1", "Button 2" and so on that isn't taken.
+pub fn numbered(noun: Str, taken: [Text]) -> Text {
+  var number = 1
+  while taken.has("{noun} {number}") { number += 1 }
+  "{noun} {number}"
+}
+
+// The copies go below the originals, in the same groups and with the same states in each mode.
+pub fn duplicate(edit design: Design, ids: [Id]) -> List<Id> {
+  var copies = List<Id>()
+  for original in design.controls.filter(control => ids.has(control.id)) {
+    id = design.unused_id()
+    label = numbered(original.kind.label, design.controls.map(control => control.label))
+    design.controls.push(Control { ..original, id, label })
+    copies.push(id)
+    for edit mode in design.modes {
+      if mode.disabled.has(original.id) { mode.disabled.push(id) }
+      if mode.hidden.has(original.id) { mode.hidden.push(id) }
+    }
+  }
+
+  height = placing.bounds_of(design, copies)?.height else 0
+  placing.move(edit design, copies, 0, height + 2 * placing.grid)
+  copies
+}
+
+// A wire that led to one of them goes back to being guessed.
+pub fn remove_controls(edit design: Design, ids: [Id]) {
+  design.controls.retain(control => not ids.has(control.id))
+  design.wires.retain(wire => not ids.has(wire.from) and not ids.has(wire.to))
+  design.intended.retain(wire => not ids.has(wire.from) and not ids.has(wire.to))
+  for edit mode in design.modes {
+    mode.disabled.retain(id => not ids.has(id))
+    mode.hidden.retain(id => not ids.has(id))
+    if mode.start is some(start) and ids.has(start) { mode.start = none }
+  }
+
+  drop_empty_frames(edit design)
+}
+
+// A new group of nothing but radios, or nothing but page tabs, is one Tab stop.
+pub fn make_group(edit design: Design, ids: [Id]) {
+  kinds = design.controls.filter(control => ids.has(control.id)).map(control => control.kind)
+  is_one_stop = kinds.all(kind => kind == :radio) or kinds.all(kind => kind == :tab)
+  id = design.unused_id()
+  name = numbered("Group", design.groups.map(group => group.name))
+  design.groups.push(Group { id, name, is_one_stop })
+  set_group(edit design, ids, id)
+}
+
+pub fn set_group(edit design: Design, ids: [Id], group: Id?) {
+  for edit control in design.controls {
+    if ids.has(control.id) { control.group = group }
+  }
+
+  drop_empty_frames(edit design)
+}
+
+// With no `to`, the wire goes back to being guessed.
+pub fn set_wire(edit design: Design, from: Id, key: Key, to: Id?) {
+  if design.hand_wire(from, key) == to { return }
+  design.wires.retain(wire => wire.from != from or wire.key != key)
+  if to is some(target) { design.wires.push(Wire { from, key, to: target }) }
+}
+
+// A group or a popup goes with its last control.
+fn drop_empty_frames(edit design: Design) {
+  design.groups.retain(group => design.controls.any(control => control.group == group.id))
+  design.popups.retain(popup => design.controls.any(control => control.popup == popup.id))
+  for edit mode in design.modes {
+    if not design.popups.any(popup => popup.id == mode.popup) { mode.popup = none }
+  }
+}
