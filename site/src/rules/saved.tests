@@ -1,0 +1,89 @@
+import ./design { Kind }
+import ./edits
+import ./examples { backup_settings }
+import ./findings
+import ./keys { Key }
+import ./mode_edits { Setting }
+import ./wiring { Wiring }
+
+test "a design reads back as it was written" {
+  expect read(write(backup_settings())) == backup_settings()
+}
+
+test "other JSON isn't taken for an empty design" {
+  expect read(each("", `{}`, "[]", `{"name":"parcel"}`)) is none
+}
+
+test "a design that makes no sense is refused" {
+  text = write(backup_settings())
+  for (good, bad) in [
+    (`"id":2,`, `"id":1,`),
+    (`"x":56`, `"x":9223372036854775807`),
+    (`"width":256`, `"width":-1`),
+    (`"height":480`, `"height":300`),
+    (`"to":10`, `"to":99`),
+    (`"group":31`, `"group":41`),
+    (`"popup":41`, `"popup":31`),
+    (`"start":17`, `"start":99`),
+  ] {
+    expect text.contains(good) and read(text.replace(good, bad)) is none
+  }
+
+  expect read(write(Design { controls: [], modes: [] })) is none
+}
+
+// A step picks its controls and its mode by number, counting round those that there are.
+type Step =
+  | add(Kind)
+  | remove(List<u8>)
+  | duplicate(List<u8>)
+  | move(List<u8>, i16, i16)
+  | stretch(u8, i16, i16)
+  | resize(i16, i16)
+  | group(List<u8>)
+  | wire(u8, Key, u8)
+  | set(List<u8>, Setting)
+  | add_mode
+  | remove_mode
+  | add_popup
+
+fn picked(design: Design, picks: [u8]) -> List<Id> {
+  if design.controls.is_empty() { return [] }
+  picks[..min(picks.size, 4)].map(pick => design.controls[Int(pick) % design.controls.size].id)
+}
+
+fn take_step(edit design: Design, mode_number: u8, step: Step) {
+  at = Int(mode_number) % design.modes.size
+  (before, mode) = (copy design, copy design.modes[at])
+  match step {
+    :add(kind) => _ = edits.add_control(edit design, kind, mode.popup)
+    :remove(picks) => edits.remove_controls(edit design, picked(before, picks))
+    :duplicate(picks) => _ = edits.duplicate(edit design, picked(before, picks))
+    :move(picks, across, down) => placing.move(edit design, picked(before, picks), across, down)
+    :stretch(pick, across, down) => for id in picked(before, [pick]) {
+      placing.stretch(edit design, id, across, down)
+    }
+    :resize(width, height) => placing.resize_panel(edit design, width, height)
+    :group(picks) => edits.make_group(edit design, picked(before, picks))
+    :wire(from, key, to) => if picked(before, [from, to]) is [source, target] {
+      edits.set_wire(edit design, source, key, target)
+    }
+    :set(picks, setting) =>
+      mode_edits.apply_setting(edit design.modes[at], picked(before, picks), setting)
+    :add_mode => _ = mode_edits.add_mode(edit design, mode)
+    :remove_mode => mode_edits.remove_mode(edit design, mode.id)
+    :add_popup => _ = mode_edits.add_popup(edit design, mode)
+  }
+}
+
+test "whatever is done to a design, it can be saved, read back and checked" (steps: [(u8, Step)]) {
+  set_time_limit(120s)
+  var design = backup_settings()
+  for (mode_number, step) in steps {
+    take_step(edit design, mode_number, step)
+    expect is_sound(design)
+  }
+
+  expect read(write(design)) == design
+  expect findings.check_every_mode(design, Wiring.of(design)).size == design.modes.size
+}
