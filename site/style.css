@@ -51,3 +51,6 @@ kbd {
   font: 600 0.86rem / 19px var(--font-sans);
   text-align: center;
 }
+
+/* A label that stands to the left of its field. */
+.beside { display: grid; grid-template-columns: 62px minmax(0, 1fr); align-items: center; gap: 8px }

@@ -1,12 +1,16 @@
 // A mockup of a dialog, wired for Tab and the arrow keys, and checked in each of its modes.
+import widgets/tooltips { Tooltips }
 import ./board/board { Board }
 import ./board/keypad { Keypad }
+import ./board/palette { Palette }
 import ./board/toolbar { Legend, Toolbar }
 import ./panels/finding_list { FindingList }
+import ./panels/inspector { Inspector }
 import ./panels/mode_list { ModeList }
 import ./panels/top_bar { TopBar }
 import ./panels/trial_log { TrialLog }
 import ./state/commands
+import ./state/selection
 import ./state/trial
 
 view Page() {
@@ -16,10 +20,11 @@ view Page() {
     <main class="desk">
       <Toolbar/>
       <Board/>
-      if trial.is_on { <Keypad/> } else { <Legend/> }
+      if trial.is_on { <Keypad/> } else { <Legend/><Palette/> }
     </main>
     <aside class="sidebar details" aria-label="Details">
-      if trial.is_on { <TrialLog/> }
+      if trial.is_on { <TrialLog/> } else if not selection.ids.is_empty() { <Inspector/> }
     </aside>
+    <Tooltips/>
   </div>
 }

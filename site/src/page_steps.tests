@@ -16,3 +16,9 @@ pub fn wire_tone(tab: BrowserTab, wire: Str) -> Text? {
   target = css("[data-wire='{wire}']")
   if tab.count(target) == 0 { none } else { tab.attribute(target, "data-tone") }
 }
+
+pub fn piece(id: Int) -> Text { css("#control-{id}") }
+
+pub fn select(tab: BrowserTab, id: Int) { tab.press_in(piece(id), "enter") }
+
+pub fn selected(tab: BrowserTab) -> List<Text> { tab.texts(css(".piece[aria-pressed=true]")) }

@@ -14,3 +14,9 @@
 .piece[data-status="hidden"] .sketch { opacity: 0.13 }
 .piece[data-status="hidden"] .outline { stroke: var(--pencil); stroke-dasharray: 4 4 }
 .halo { fill: var(--tone); fill-opacity: 0.13; stroke: var(--tone); stroke-width: 1.5; stroke-opacity: 0.6 }
+
+.piece { outline: none }
+.piece[tabindex="0"] { cursor: move }
+.piece[tabindex="0"]:hover .outline { stroke: var(--guess) }
+.piece[tabindex="0"][aria-pressed="true"] .outline { stroke: var(--by-hand); stroke-width: 5; stroke-dasharray: none; fill: var(--paper); paint-order: stroke }
+.piece[tabindex="0"]:focus-visible:not([aria-pressed="true"]) .outline { stroke: var(--ink); stroke-width: 5; stroke-dasharray: 5 3 }

@@ -4,6 +4,8 @@ import ../rules/design { Control, Group, Id }
 import ../rules/frames { title_height }
 import ../rules/names { shortened }
 import ../rules/report { status_of }
+import ../state/selection
+import ../state/trial
 import ../state/workspace
 import ./sketch { Sketch }
 
@@ -64,13 +66,30 @@ view GroupFrame(group: Group, frame: Bounds) {
 view Piece(control: Control) {
   live at = workspace.design.position_of(control.id)
   live status = status_of(control, workspace.mode)
+  live is_selected = selection.ids.has(control.id)
+  live can_select = control.popup == workspace.mode.popup and not trial.is_on
   place = control.bounds
+
+  fn pick(adds: Bool) {
+    if not @can_select { return }
+    if adds { selection.toggle(control.id) } else { selection.select([control.id]) }
+  }
 
   <g
     class="piece"
     id="control-{control.id}"
     data-status={@status.name}
     transform="translate({place.x} {place.y})"
+    role="button"
+    tabindex={if @can_select { 0 } else { -1 }}
+    aria-label="{names.of_control(control)}, {@status.name} {control.kind.label.lower_ascii()}"
+    aria-pressed={@is_selected}
+    on.click={pick(event.shift)}
+    on.keydown={
+      if event.key != "Enter" and event.key != " " { return }
+      event.prevent_default()
+      pick(event.shift)
+    }
   >
     if workspace.open_finding is some(finding) and finding.controls().any(other => other == @at) {
       <rect

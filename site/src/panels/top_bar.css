@@ -9,6 +9,7 @@ header {
 
 h1 { margin: 0; font-size: 1.15rem; line-height: 1.15 }
 p { margin: 0 }
+.tools { display: flex; gap: 2px; margin-left: auto }
 
 .logo {
   display: grid;

@@ -1,10 +1,31 @@
 // The bar along the top of the page.
 import icons { Icon }
+import ../state/document
 
 pub view TopBar() {
   <header>
     <span class="logo"><Icon name={icons.keyboard}/></span>
     <h1>"Keyboard Focus Wiring"</h1>
     <p class="muted">"Does this panel work without a mouse, in every mode?"</p>
+    <div class="tools">
+      <button
+        class="ghost icon"
+        aria-label="Undo"
+        data-tip="Undo"
+        disabled={not document.can_undo}
+        on.click={document.undo()}
+      >
+        <Icon name={icons.undo_2}/>
+      </button>
+      <button
+        class="ghost icon"
+        aria-label="Redo"
+        data-tip="Redo"
+        disabled={not document.can_redo}
+        on.click={document.redo()}
+      >
+        <Icon name={icons.redo_2}/>
+      </button>
+    </div>
   </header>
 }

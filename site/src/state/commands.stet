@@ -1,9 +1,28 @@
 // What the page does with a key that's pressed anywhere on it.
+import widgets/shortcuts { Command }
 import ../rules/keys { Key }
+import ./document
+import ./selection
 import ./trial
+import ./workspace
+
+pub type Action = undo | redo | select_all | deselect | duplicate | remove | try_keys
+
+pub const commands: List<Command<Action>> = [
+  Command { id: :try_keys, label: "Try the keys", keys: "t" },
+  Command { id: :select_all, label: "Select every control", keys: "mod+a" },
+  Command { id: :deselect, label: "Deselect", keys: "escape" },
+  Command { id: :duplicate, label: "Duplicate", keys: "mod+d" },
+  Command { id: :remove, label: "Delete", keys: "delete" },
+  Command { id: :undo, label: "Undo", keys: "mod+z" },
+  Command { id: :redo, label: "Redo", keys: "mod+shift+z" },
+]
+
+var listener = shortcuts.Listener()
 
 pub fn hear(event: KeyEvent) {
-  if trial.is_on { hear_in_trial(event) }
+  if trial.is_on { return hear_in_trial(event) }
+  if @listener.press(event, commands) is some(chosen) { run(chosen) }
 }
 
 fn hear_in_trial(event: KeyEvent) {
@@ -11,4 +30,16 @@ fn hear_in_trial(event: KeyEvent) {
   if event.ctrl or event.alt or event.meta { return }
   trial.press(Key.from_browser(event.key, event.shift) else return)
   event.prevent_default()
+}
+
+fn run(chosen: Action) {
+  match chosen {
+    :try_keys => trial.begin()
+    :select_all => selection.select(workspace.design.controls.map(control => control.id))
+    :deselect => selection.select([])
+    :duplicate => selection.duplicate()
+    :remove => selection.remove()
+    :undo => document.undo()
+    :redo => document.redo()
+  }
 }

@@ -1,15 +1,15 @@
 // The design as it's shown right now, and what the checks say about it.
-import ../rules/design { Id }
-import ../rules/examples
+import ../rules/design { Id, Mode }
 import ../rules/findings { Finding, check_every_mode }
 import ../rules/strokes { Overlay }
 import ../rules/wiring { Wiring }
+import ./document
 
 var chosen_mode: Id? = none
 var chosen_finding: Finding? = none
 pub var overlay = Overlay.tab
 
-pub live design = examples.backup_settings()
+pub live design = document.design
 pub live wiring = Wiring.of(@design)
 pub live checkups = check_every_mode(@design, @wiring)
 
@@ -33,3 +33,11 @@ pub fn show_finding(finding: Finding) {
 
 pub fn show_mode(id: Id) { (@chosen_mode, @chosen_finding) = (id, none) }
 pub fn show_overlay(shown: Overlay) { @overlay = shown }
+
+// Changes the mode that's on show.
+pub fn change_mode(make_change: fn(edit Mode), part: Str? = none) {
+  document.change(
+    changed => if edit changed.mode(@mode.id) is some(shown) { make_change(edit shown) },
+    part: part,
+  )
+}

@@ -1,0 +1,102 @@
+// The details of the selected controls.
+import icons { Icon }
+import ../rules/design { Control, Kind }
+import ../rules/mode_edits { Setting, setting_of }
+import ../rules/names
+import ../state/document
+import ../state/selection
+import ../state/workspace
+import ./key_run { KeyRun }
+
+pub view Inspector() {
+  <section>
+    <header>
+      <h2>
+        if selection.ids.size == 1 { "Control" } else { "{selection.ids.size} controls" }
+      </h2>
+      <div class="tools">
+        <button
+          class="ghost icon small"
+          aria-label="Duplicate"
+          data-tip="Duplicate"
+          on.click={selection.duplicate()}
+        >
+          <Icon name={icons.copy_icon}/>
+        </button>
+        <button
+          class="ghost icon small"
+          aria-label="Delete"
+          data-tip="Delete"
+          on.click={selection.remove()}
+        >
+          <Icon name={icons.trash_2}/>
+        </button>
+        <button
+          class="ghost icon small"
+          aria-label="Deselect"
+          data-tip="Deselect"
+          on.click={selection.select([])}
+        >
+          <Icon name={icons.x}/>
+        </button>
+      </div>
+    </header>
+    if selection.controls is [control] { <Identity control={control} key={control.id}/> }
+    <SettingChoice/>
+    if selection.only is some(at) { <Distance at={at}/> }
+  </section>
+}
+
+view Identity(control: Control) {
+  fn relabel(label: Str) {
+    document.change(
+      design => if edit design.control(control.id) is some(own) { own.label = label },
+      part: "label {control.id}",
+    )
+  }
+
+  fn set_kind(kind: Kind) {
+    document.change(design => if edit design.control(control.id) is some(own) { own.kind = kind })
+  }
+
+  <label class="beside">
+    "Label" <input id="label" value={control.label} on.input={relabel(value)}/>
+  </label>
+  <label class="beside">
+    "Kind"
+    <select value={control.kind} on.change={set_kind(value)}>
+      for kind in Kind.all { <option value={kind.name}>{kind.label}</option> }
+    </select>
+  </label>
+}
+
+view SettingChoice() {
+  <div class="setting">
+    <span id="setting-label">"In “{names.of_mode(workspace.mode)}”"</span>
+    <div class="segmented" role="group" aria-labelledby="setting-label">
+      for setting in Setting.all {
+        <button
+          class="small"
+          aria-pressed={selection.ids.all(id => setting_of(workspace.mode, id) == setting)}
+          on.click={selection.apply_setting(setting)}
+        >
+          {setting.label}
+        </button>
+      }
+    </div>
+  </div>
+}
+
+view Distance(at: Size) {
+  <p id="distance">
+    match workspace.report.routes[at] {
+      some([]) => "The focus starts here."
+      some(route) => {
+        "{route.size.with_noun("keystroke", "keystrokes")}: "
+        <KeyRun keys={route}/>
+      }
+      none if workspace.report.map.can_focus[at] => <strong>"No keys lead here."</strong>
+      none => <span class="muted">"The focus passes over it in this mode."</span>
+    }
+  </p>
+}
