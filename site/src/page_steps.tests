@@ -22,3 +22,17 @@ pub fn piece(id: Int) -> Text { css("#control-{id}") }
 pub fn select(tab: BrowserTab, id: Int) { tab.press_in(piece(id), "enter") }
 
 pub fn selected(tab: BrowserTab) -> List<Text> { tab.texts(css(".piece[aria-pressed=true]")) }
+
+// These take points in the mockup's own pixels.
+pub fn point_at(tab: BrowserTab, x: Int, y: Int) { tab.point_at(css("#drawing"), F64(x), F64(y)) }
+
+pub fn hold_and_move(tab: BrowserTab, from: (Int, Int), to: (Int, Int)) {
+  point_at(tab, from.0, from.1)
+  tab.pointer_down()
+  point_at(tab, to.0, to.1)
+}
+
+pub fn drag(tab: BrowserTab, from: (Int, Int), to: (Int, Int)) {
+  hold_and_move(tab, from, to)
+  tab.pointer_up()
+}

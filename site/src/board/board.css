@@ -6,4 +6,4 @@
   outline: none;
 }
 
-svg { display: block; width: 100%; overflow: visible; user-select: none }
+svg { display: block; width: 100%; overflow: visible; user-select: none; touch-action: none }

@@ -1,25 +1,59 @@
 // The drawing in the middle of the page.
+import ../rules/bounds { Point }
 import ../rules/frames
+import ../rules/keys { Key }
+import ../state/pointer
+import ../state/selection
+import ../state/trial
 import ../state/workspace
 import ./counts { Counts }
 import ./focus_ring { FocusRing }
+import ./handles { Handles }
 import ./mockup { Mockup }
 import ./wires { Wires }
 
-pub view Board() {
-  live area = frames.panel_frame(workspace.design).padded(4)
+live area = frames.panel_frame(workspace.design).padded(4)
 
-  <div class="board" id="board" tabindex="-1" style.--shape={F64(@area.width) / F64(@area.height)}>
+pub view Board() {
+  <div
+    class="board"
+    id="board"
+    tabindex="-1"
+    style.--shape={F64(@area.width) / F64(@area.height)}
+    on.keydown={hear_arrow(event)}
+  >
     <svg
       id="drawing"
       viewBox="{@area.x} {@area.y} {@area.width} {@area.height}"
       role="group"
       aria-label="Mockup"
+      on.pointerdown={pointer.press(event, point_of(event))}
+      on.pointermove={pointer.move(event, point_of(event))}
+      on.pointerup={pointer.release(event)}
+      on.pointercancel={pointer.cancel()}
     >
       <Mockup/>
       <FocusRing/>
       <Wires/>
       <Counts/>
+      if not trial.is_on { <Handles/> }
     </svg>
   </div>
+}
+
+// Where an event is in the mockup's own pixels.
+fn point_of(event: PointerEvent) -> Point {
+  scale = F64(@area.width) / max(event.width, 1.0)
+  Point {
+    x: @area.x + (event.x * scale).round().to_int_clamped(-100_000, 100_000),
+    y: @area.y + (event.y * scale).round().to_int_clamped(-100_000, 100_000),
+  }
+}
+
+fn hear_arrow(event: KeyEvent) {
+  key = Key.from_browser(event.key, event.shift) else return
+  if trial.is_on or pointer.drag is not none or selection.ids.is_empty() { return }
+  if not key.is_arrow() or event.alt or event.ctrl or event.meta { return }
+  event.prevent_default()
+  selection.nudge(key, stretches: event.shift)
 }

@@ -20,3 +20,4 @@
 .piece[tabindex="0"]:hover .outline { stroke: var(--guess) }
 .piece[tabindex="0"][aria-pressed="true"] .outline { stroke: var(--by-hand); stroke-width: 5; stroke-dasharray: none; fill: var(--paper); paint-order: stroke }
 .piece[tabindex="0"]:focus-visible:not([aria-pressed="true"]) .outline { stroke: var(--ink); stroke-width: 5; stroke-dasharray: 5 3 }
+.group text { cursor: move }

@@ -4,6 +4,7 @@ import ../rules/design { Control, Group, Id }
 import ../rules/frames { title_height }
 import ../rules/names { shortened }
 import ../rules/report { status_of }
+import ../state/pointer
 import ../state/selection
 import ../state/trial
 import ../state/workspace
@@ -56,7 +57,7 @@ view GroupFrame(group: Group, frame: Bounds) {
 
   <g class="group" class.ghost={@is_hidden} transform="translate({frame.x} {frame.y})">
     <rect width={frame.width} height={frame.height} rx="8"/>
-    <text x="12">
+    <text x="12" on.pointerdown={pointer.aim_at(:group(group.id))}>
       {shortened(names.of_group(group), frame.width - 40)}
       if group.is_one_stop and frame.width >= 200 { <tspan>" · one Tab stop"</tspan> }
     </text>
@@ -84,7 +85,9 @@ view Piece(control: Control) {
     tabindex={if @can_select { 0 } else { -1 }}
     aria-label="{names.of_control(control)}, {@status.name} {control.kind.label.lower_ascii()}"
     aria-pressed={@is_selected}
-    on.click={pick(event.shift)}
+    on.pointerdown={if @can_select { pointer.aim_at(:control(control.id)) }}
+    // A screen reader's click comes with no pointer events, and has a count of 0.
+    on.click={if event.click_count == 0 { pick(event.shift) }}
     on.keydown={
       if event.key != "Enter" and event.key != " " { return }
       event.prevent_default()

@@ -78,6 +78,10 @@ pub fn Design.group(self, id: Id?) -> edit Group? { @groups.first_where(group =>
 
 pub fn Design.is_one_stop(self, group: Id?) -> Bool { @group(group)?.is_one_stop else false }
 
+pub fn Design.members_of(self, group: Id) -> List<Id> {
+  @controls.filter(control => control.group == group).map(control => control.id)
+}
+
 // The positions of the controls that pass a test.
 pub fn Design.positions_where(self, passes: fn(Control) -> Bool) -> List<Size> {
   var found = List<Size>()

@@ -2,6 +2,7 @@
 import widgets/shortcuts { Command }
 import ../rules/keys { Key }
 import ./document
+import ./pointer
 import ./selection
 import ./trial
 import ./workspace
@@ -22,6 +23,7 @@ var listener = shortcuts.Listener()
 
 pub fn hear(event: KeyEvent) {
   if trial.is_on { return hear_in_trial(event) }
+  if pointer.drag is not none { return hear_in_drag(event) }
   if @listener.press(event, commands) is some(chosen) { run(chosen) }
 }
 
@@ -30,6 +32,11 @@ fn hear_in_trial(event: KeyEvent) {
   if event.ctrl or event.alt or event.meta { return }
   trial.press(Key.from_browser(event.key, event.shift) else return)
   event.prevent_default()
+}
+
+// No command may change the design from under a drag.
+fn hear_in_drag(event: KeyEvent) {
+  if event.key == "Escape" { pointer.cancel() }
 }
 
 fn run(chosen: Action) {

@@ -1,7 +1,9 @@
 // The controls that are selected, and what can be done to them.
 import ../rules/design { Id, Kind }
 import ../rules/edits
+import ../rules/keys { Key }
 import ../rules/mode_edits { Setting }
+import ../rules/placing { grid }
 import ./document
 import ./workspace
 
@@ -39,4 +41,25 @@ pub fn remove() {
 
 pub fn apply_setting(setting: Setting) {
   workspace.change_mode(mode => mode_edits.apply_setting(edit mode, @ids, setting))
+}
+
+// Moves the selection by one square of the grid, or else stretches it by that much.
+pub fn nudge(arrow: Key, stretches: Bool = false) {
+  (across, down) = match arrow {
+    :left => (-grid, 0)
+    :right => (grid, 0)
+    :up => (0, -grid)
+    else => (0, grid)
+  }
+
+  document.change(
+    design => {
+      if stretches {
+        for id in @ids { placing.stretch(edit design, id, across, down) }
+      } else {
+        placing.move(edit design, @ids, across, down)
+      }
+    },
+    part: "nudge {@ids.map(id => "{id}").join(" ")}",
+  )
 }

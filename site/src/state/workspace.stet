@@ -1,15 +1,16 @@
 // The design as it's shown right now, and what the checks say about it.
-import ../rules/design { Id, Mode }
+import ../rules/design { Design, Id, Mode }
 import ../rules/findings { Finding, check_every_mode }
 import ../rules/strokes { Overlay }
 import ../rules/wiring { Wiring }
 import ./document
+import ./pointer
 
 var chosen_mode: Id? = none
 var chosen_finding: Finding? = none
 pub var overlay = Overlay.tab
 
-pub live design = document.design
+pub live design = with_drag(document.design)
 pub live wiring = Wiring.of(@design)
 pub live checkups = check_every_mode(@design, @wiring)
 
@@ -40,4 +41,10 @@ pub fn change_mode(make_change: fn(edit Mode), part: Str? = none) {
     changed => if edit changed.mode(@mode.id) is some(shown) { make_change(edit shown) },
     part: part,
   )
+}
+
+// The wires and the checks follow a drag before it's saved.
+fn with_drag(take shown: Design) -> Design {
+  if pointer.drag is some(held) { held.apply(edit shown) }
+  shown
 }

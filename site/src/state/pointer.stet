@@ -1,0 +1,55 @@
+// What the pointer is doing on the board.
+import ../rules/bounds { Point }
+import ../rules/design { Id }
+import ../rules/gesture { Gesture, Hold }
+import ./document
+import ./selection
+import ./trial
+
+pub type Target = background | control(Id) | group(Id) | corner(Id)
+
+// A part of the drawing hears a press first, and says what it is before the board hears it.
+var target = Target.background
+
+pub var drag: Gesture? = none
+
+pub fn aim_at(part: Target) { @target = part }
+
+pub fn press(event: PointerEvent, at: Point) {
+  pressed = replace(edit @target, :background)
+  if event.button != 0 or trial.is_on { return }
+  if @drag is some(held) and held.pointer != event.id { return }
+  @drag = Gesture { pointer: event.id, hold: take_hold(pressed, event.shift), from: at, to: at }
+}
+
+fn take_hold(pressed: Target, adds: Bool) -> Hold {
+  kept: List<Id> = if adds { selection.ids } else { [] }
+  match pressed {
+    :background => {
+      selection.select(kept)
+      return :lasso(kept)
+    }
+    :corner(id) => return :stretch(id)
+    :group(id) => selection.select(kept + document.design.members_of(id))
+    :control(id) if adds => selection.toggle(id)
+    :control(id) => if not selection.ids.has(id) { selection.select([id]) }
+  }
+
+  :move(selection.ids)
+}
+
+pub fn move(event: PointerEvent, at: Point) {
+  held = @drag else return
+  if held.pointer != event.id { return }
+  moved = Gesture { ..held, to: at }
+  @drag = moved
+  if moved.hold is :lasso(kept) { selection.select(kept + moved.touched(document.design)) }
+}
+
+pub fn release(event: PointerEvent) {
+  if @drag?.pointer != event.id { return }
+  ended = @drag.take() else return
+  document.change(design => ended.apply(edit design))
+}
+
+pub fn cancel() { @drag = none }
