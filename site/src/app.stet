@@ -1,4 +1,5 @@
 // A mockup of a dialog, wired for Tab and the arrow keys, and checked in each of its modes.
+import widgets/toasts { ToastList }
 import widgets/tooltips { Tooltips }
 import ./board/board { Board }
 import ./board/keypad { Keypad }
@@ -9,6 +10,7 @@ import ./panels/inspector { Inspector }
 import ./panels/mode_list { ModeList }
 import ./panels/top_bar { TopBar }
 import ./panels/trial_log { TrialLog }
+import ./panels/wire_editor { WireEditor }
 import ./state/commands
 import ./state/selection
 import ./state/trial
@@ -23,8 +25,18 @@ view Page() {
       if trial.is_on { <Keypad/> } else { <Legend/><Palette/> }
     </main>
     <aside class="sidebar details" aria-label="Details">
-      if trial.is_on { <TrialLog/> } else if not selection.ids.is_empty() { <Inspector/> }
+      <Details/>
     </aside>
     <Tooltips/>
+    <ToastList/>
   </div>
+}
+
+view Details() {
+  if trial.is_on {
+    <TrialLog/>
+  } else if not selection.ids.is_empty() {
+    <Inspector/>
+    if selection.only is some(at) { <WireEditor at={at}/> }
+  }
 }

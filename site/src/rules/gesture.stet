@@ -1,20 +1,21 @@
 // A drag on the board. It changes nothing until it ends, so it can be dropped at any moment.
 import ./bounds { Bounds, Point }
-import ./design { Design, Id }
+import ./design { Control, Design, Id, Mode }
+import ./keys { Key }
 import ./placing { snapped }
 
 // A lasso adds to the controls that it holds.
-pub type Hold = move(List<Id>) | stretch(Id) | lasso(List<Id>)
+pub type Hold = move(List<Id>) | stretch(Id) | lasso(List<Id>) | wire(Id, Key)
 
 pub data Gesture { pointer: Int, hold: Hold, from: Point, to: Point }
 
-// Makes the change that the drag would make if it ended now.
+// Moves or stretches things as far as the drag has gone.
 pub fn Gesture.apply(self, edit design: Design) {
   (across, down) = (snapped(@to.x - @from.x), snapped(@to.y - @from.y))
   match @hold {
     :move(ids) => placing.move(edit design, ids, across, down)
     :stretch(id) => placing.stretch(edit design, id, across, down)
-    :lasso(_) => {}
+    :lasso(_) | :wire(_, _) => {}
   }
 }
 
@@ -29,4 +30,17 @@ pub fn Gesture.area(self) -> Bounds {
 
 pub fn Gesture.touched(self, design: Design) -> List<Id> {
   design.controls.filter(control => control.bounds.overlaps(@area())).map(control => control.id)
+}
+
+// The control that a wire would join if it were dropped now. One that shows beats a hidden one.
+pub fn Gesture.wire_target(self, design: Design, mode: Mode) -> Control? {
+  :wire(source, _) = @hold else return none
+  reach = Bounds { x: @to.x, y: @to.y, width: 0, height: 0 }.padded(4)
+  under = design.controls.filter(
+    control => control.id != source
+      and control.popup == mode.popup
+      and control.bounds.overlaps(reach)
+  )
+  if under.last_where(control => not mode.hidden.has(control.id)) is some(shown) { return shown }
+  under.last()
 }

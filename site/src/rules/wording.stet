@@ -1,8 +1,9 @@
 // The sentences that describe keys and findings, on the page and in the hand-off notes.
 import ./design { Design }
-import ./findings { Finding }
+import ./findings { Checkup, Finding }
 import ./keys { Key }
 import ./names
+import ./report { status_of }
 
 // One key that's pressed several times in a row.
 pub data Run { key: Key, times: Int }
@@ -46,4 +47,21 @@ pub fn explanation(design: Design, finding: Finding) -> Text {
     :jump(jump) if jump.is_dead_end() => "It does nothing at {quoted(design, jump.from)}."
     :jump(jump) => "It goes from {quoted(design, jump.from)} to {quoted(design, jump.to)}."
   }
+}
+
+// Says why a key doesn't land where its wire points in this mode, if it doesn't.
+pub fn detour(design: Design, checkup: Checkup, from: Size, key: Key) -> Text? {
+  map = checkup.report.map
+  if not map.can_focus[from] { return none }
+  (target, landing) = (map.wire(from, key), map.press(from, key))
+  reason = match status_of(design.controls[target], checkup.mode) {
+    :enabled => return none
+    :disabled => "disabled"
+    :hidden => "hidden"
+    :covered => "behind the popup"
+    :closed => "in a closed popup"
+  }
+
+  outcome = if landing == from { "stays put" } else { "goes on to {quoted(design, landing)}" }
+  "That's {reason}, so the focus {outcome}."
 }

@@ -1,12 +1,16 @@
 // What the pointer is doing on the board.
+import widgets/toasts
 import ../rules/bounds { Point }
 import ../rules/design { Id }
 import ../rules/gesture { Gesture, Hold }
+import ../rules/keys { Key }
+import ../rules/strokes { Overlay }
 import ./document
 import ./selection
 import ./trial
+import ./workspace
 
-pub type Target = background | control(Id) | group(Id) | corner(Id)
+pub type Target = background | control(Id) | group(Id) | corner(Id) | handle(Id, Key)
 
 // A part of the drawing hears a press first, and says what it is before the board hears it.
 var target = Target.background
@@ -30,6 +34,10 @@ fn take_hold(pressed: Target, adds: Bool) -> Hold {
       return :lasso(kept)
     }
     :corner(id) => return :stretch(id)
+    :handle(id, key) => {
+      workspace.show_overlay(Overlay.of(key))
+      return :wire(id, key)
+    }
     :group(id) => selection.select(kept + document.design.members_of(id))
     :control(id) if adds => selection.toggle(id)
     :control(id) => if not selection.ids.has(id) { selection.select([id]) }
@@ -49,7 +57,12 @@ pub fn move(event: PointerEvent, at: Point) {
 pub fn release(event: PointerEvent) {
   if @drag?.pointer != event.id { return }
   ended = @drag.take() else return
-  document.change(design => ended.apply(edit design))
+  :wire(from, key) = ended.hold else return document.change(design => ended.apply(edit design))
+  if ended.wire_target(document.design, workspace.mode) is some(to) {
+    workspace.set_wire(from, key, to.id)
+  } else {
+    toasts.show("To wire a key, drag it onto another control.")
+  }
 }
 
 pub fn cancel() { @drag = none }

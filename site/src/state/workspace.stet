@@ -1,6 +1,8 @@
 // The design as it's shown right now, and what the checks say about it.
 import ../rules/design { Design, Id, Mode }
+import ../rules/edits
 import ../rules/findings { Finding, check_every_mode }
+import ../rules/keys { Key }
 import ../rules/strokes { Overlay }
 import ../rules/wiring { Wiring }
 import ./document
@@ -34,6 +36,12 @@ pub fn show_finding(finding: Finding) {
 
 pub fn show_mode(id: Id) { (@chosen_mode, @chosen_finding) = (id, none) }
 pub fn show_overlay(shown: Overlay) { @overlay = shown }
+
+// With no `to`, the wire goes back to being guessed.
+pub fn set_wire(from: Id, key: Key, to: Id?) {
+  document.change(changed => edits.set_wire(edit changed, from, key, to))
+  @overlay = Overlay.of(key)
+}
 
 // Changes the mode that's on show.
 pub fn change_mode(make_change: fn(edit Mode), part: Str? = none) {

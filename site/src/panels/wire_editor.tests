@@ -1,0 +1,56 @@
+import test_tabs { css, open_tab }
+import ../page_steps { badges, drag, select, show_mode, summary, wire_tone }
+
+with test_tabs
+
+test "a wire that's set by hand shortens the counts, and can go back to its guess" {
+  tab = open_tab("/")
+  select(tab, 1)
+  tab.type("Right arrow goes to", "Cloud storage")
+  expect badges(tab) == "0 1 2 1 2 2 3 3 2 2 3 3 2 1" and wire_tone(tab, "1 right 4") == "by_hand"
+  tab.type("Right arrow goes to", "Guess: nowhere")
+  expect badges(tab) == "0 1 2 6 7 7 3 4 5 5 4 3 2 1"
+}
+
+test "the way back is offered until it's wired" {
+  tab = open_tab("/")
+  select(tab, 1)
+  tab.type("Right arrow goes to", "Encrypt backups")
+  tab.click("Wire Left arrow back to here")
+  expect wire_tone(tab, "7 left 1") == "by_hand"
+    and not tab.is_visible("Wire Left arrow back to here")
+}
+
+test "a wire to a disabled control says where the focus goes instead" {
+  tab = open_tab("/")
+  show_mode(tab, "Offline")
+  select(tab, 9)
+  expect tab.texts(css(".detour"))
+    == ["That's disabled, so the focus goes on to “Skipped folders”."]
+}
+
+test "a wire out of an open popup is never followed" {
+  tab = open_tab("/")
+  show_mode(tab, "Confirming")
+  select(tab, 17)
+  tab.type("Down arrow goes to", "Save")
+  expect tab.texts(css(".detour")) == ["That's behind the popup, so the focus stays put."]
+  tab.click("Try the keys")
+  tab.press("down")
+  expect tab.attribute(css(".focus-ring"), "data-on") == "17"
+}
+
+test "dragging a key onto a control wires it, and frees the trap" {
+  tab = open_tab("/")
+  tab.click(css("#control-11"))
+  tab.drag(css(".handle[data-key=tab]"), css("#control-14"))
+  expect wire_tone(tab, "11 tab 14") == "by_hand" and tab.value("Tab goes to") == "14"
+  expect summary(tab, "First run") == "First run 1 jump"
+}
+
+test "a key that's dropped on nothing changes nothing" {
+  tab = open_tab("/")
+  tab.click(css("#control-11"))
+  drag(tab, (704, 249), (300, 440))
+  expect tab.is_visible("To wire a key, drag it onto another control.") and tab.is_disabled("Undo")
+}
