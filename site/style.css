@@ -54,3 +54,4 @@ kbd {
 
 /* A label that stands to the left of its field. */
 .beside { display: grid; grid-template-columns: 62px minmax(0, 1fr); align-items: center; gap: 8px }
+.beside > :is(input, select) { grid-column: 2; margin: 0; width: 100% }

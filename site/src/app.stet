@@ -6,8 +6,11 @@ import ./board/keypad { Keypad }
 import ./board/palette { Palette }
 import ./board/toolbar { Legend, Toolbar }
 import ./panels/finding_list { FindingList }
+import ./panels/group_editor { GroupEditor }
 import ./panels/inspector { Inspector }
+import ./panels/mode_editor { ModeEditor }
 import ./panels/mode_list { ModeList }
+import ./panels/panel_editor { PanelEditor }
 import ./panels/top_bar { TopBar }
 import ./panels/trial_log { TrialLog }
 import ./panels/wire_editor { WireEditor }
@@ -38,5 +41,9 @@ view Details() {
   } else if not selection.ids.is_empty() {
     <Inspector/>
     if selection.only is some(at) { <WireEditor at={at}/> }
+    <GroupEditor/>
+  } else {
+    <ModeEditor/>
+    <PanelEditor/>
   }
 }

@@ -2,6 +2,7 @@
 import icons { Icon }
 import ../rules/design { Kind }
 import ../state/selection
+import ../state/workspace
 
 pub view Palette() {
   <div class="tiles" role="group" aria-label="Add to the mockup">
@@ -11,6 +12,9 @@ pub view Palette() {
         {kind.label}
       </button>
     }
+    <button aria-label="Add a popup" on.click={workspace.add_popup()}>
+      <Icon name={icons.app_window}/>"Popup"
+    </button>
   </div>
 }
 

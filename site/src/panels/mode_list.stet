@@ -2,16 +2,28 @@
 import icons { Icon }
 import ../rules/findings { Checkup }
 import ../rules/names
+import ../state/selection
 import ../state/trial
 import ../state/workspace
 
 pub view ModeList() {
   <section>
-    <header><h2>"Modes"</h2></header>
+    <header>
+      <h2>"Modes"</h2>
+      <button class="small" on.click={add_mode()}><Icon name={icons.plus}/>"New mode"</button>
+    </header>
     <ul class="modes">
       for checkup in workspace.checkups key checkup.mode.id { <ModeRow checkup={checkup}/> }
     </ul>
   </section>
+}
+
+// The mode's own settings only show while nothing else does.
+fn add_mode() {
+  trial.end()
+  selection.select([])
+  workspace.add_mode()
+  Window.focus("mode-name")
 }
 
 view ModeRow(checkup: Checkup) {
@@ -21,10 +33,7 @@ view ModeRow(checkup: Checkup) {
     <button
       class="plain"
       aria-pressed={checkup.mode.id == workspace.mode.id}
-      on.click={
-        workspace.show_mode(checkup.mode.id)
-        trial.forget_keys()
-      }
+      on.click={workspace.show_mode(checkup.mode.id)}
     >
       <span class="name">{names.of_mode(checkup.mode)}</span>
       <Mark

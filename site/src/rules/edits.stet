@@ -54,6 +54,7 @@ pub fn remove_controls(edit design: Design, ids: [Id]) {
 // A new group of nothing but radios, or nothing but page tabs, is one Tab stop.
 pub fn make_group(edit design: Design, ids: [Id]) {
   kinds = design.controls.filter(control => ids.has(control.id)).map(control => control.kind)
+  if kinds.is_empty() { return }
   is_one_stop = kinds.all(kind => kind == :radio) or kinds.all(kind => kind == :tab)
   id = design.unused_id()
   name = numbered("Group", design.groups.map(group => group.name))

@@ -7,13 +7,14 @@ import ./selection
 import ./trial
 import ./workspace
 
-pub type Action = undo | redo | select_all | deselect | duplicate | remove | try_keys
+pub type Action = undo | redo | select_all | deselect | duplicate | group | remove | try_keys
 
 pub const commands: List<Command<Action>> = [
   Command { id: :try_keys, label: "Try the keys", keys: "t" },
   Command { id: :select_all, label: "Select every control", keys: "mod+a" },
   Command { id: :deselect, label: "Deselect", keys: "escape" },
   Command { id: :duplicate, label: "Duplicate", keys: "mod+d" },
+  Command { id: :group, label: "Make a group", keys: "mod+g" },
   Command { id: :remove, label: "Delete", keys: "delete" },
   Command { id: :undo, label: "Undo", keys: "mod+z" },
   Command { id: :redo, label: "Redo", keys: "mod+shift+z" },
@@ -45,6 +46,7 @@ fn run(chosen: Action) {
     :select_all => selection.select(workspace.design.controls.map(control => control.id))
     :deselect => selection.select([])
     :duplicate => selection.duplicate()
+    :group => selection.make_group()
     :remove => selection.remove()
     :undo => document.undo()
     :redo => document.redo()

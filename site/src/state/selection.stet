@@ -39,6 +39,14 @@ pub fn remove() {
   Window.focus("board")
 }
 
+pub fn make_group() {
+  document.change(design => edits.make_group(edit design, @ids))
+}
+
+pub fn set_group(group: Id?) {
+  document.change(design => edits.set_group(edit design, @ids, group))
+}
+
 pub fn apply_setting(setting: Setting) {
   workspace.change_mode(mode => mode_edits.apply_setting(edit mode, @ids, setting))
 }

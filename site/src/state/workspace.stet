@@ -3,10 +3,12 @@ import ../rules/design { Design, Id, Mode }
 import ../rules/edits
 import ../rules/findings { Finding, check_every_mode }
 import ../rules/keys { Key }
+import ../rules/mode_edits
 import ../rules/strokes { Overlay }
 import ../rules/wiring { Wiring }
 import ./document
 import ./pointer
+import ./trial
 
 var chosen_mode: Id? = none
 var chosen_finding: Finding? = none
@@ -34,8 +36,24 @@ pub fn show_finding(finding: Finding) {
   if finding is :jump(jump) { @overlay = Overlay.of(jump.key) }
 }
 
-pub fn show_mode(id: Id) { (@chosen_mode, @chosen_finding) = (id, none) }
+pub fn show_mode(id: Id) {
+  (@chosen_mode, @chosen_finding) = (id, none)
+  trial.forget_keys()
+}
+
 pub fn show_overlay(shown: Overlay) { @overlay = shown }
+
+pub fn add_mode() {
+  show_mode(document.change(changed => mode_edits.add_mode(edit changed, @mode)))
+}
+
+pub fn add_popup() {
+  show_mode(document.change(changed => mode_edits.add_popup(edit changed, @mode)))
+}
+
+pub fn remove_mode() {
+  document.change(changed => mode_edits.remove_mode(edit changed, @mode.id))
+}
 
 // With no `to`, the wire goes back to being guessed.
 pub fn set_wire(from: Id, key: Key, to: Id?) {

@@ -1,0 +1,97 @@
+// The settings of the current mode.
+import icons { Icon }
+import ../rules/design { Id, Popup }
+import ../rules/mode_edits
+import ../rules/names
+import ../state/document
+import ../state/workspace
+
+pub view ModeEditor() {
+  mode = workspace.mode
+
+  <section>
+    <header>
+      <h2>"This mode"</h2>
+      <button
+        class="ghost icon small"
+        aria-label="Delete this mode"
+        data-tip="Delete this mode"
+        disabled={workspace.design.modes.size == 1}
+        on.click={workspace.remove_mode()}
+      >
+        <Icon name={icons.trash_2}/>
+      </button>
+    </header>
+    <label class="beside">
+      "Name"
+      <input
+        id="mode-name"
+        aria-label="Mode name"
+        key={mode.id}
+        value={mode.name}
+        on.input={workspace.change_mode(own => own.name = value, part: "mode {mode.id}")}
+      />
+    </label>
+    <StartChoice/>
+    <PopupChoice/>
+    if workspace.design.popup(mode.popup) is some(popup) {
+      <PopupTitle popup={popup} key={popup.id}/>
+    }
+    for popup in mode_edits.unopened_popups(workspace.design) {
+      <p class="alert warning">"No mode opens “{names.of_popup(popup)}”, so it isn't checked."</p>
+    }
+  </section>
+}
+
+fn option_for(id: Id?) -> Text {
+  if id is some(number) { "{number}" } else { "none" }
+}
+
+view StartChoice() {
+  <label class="beside">
+    "Starts on"
+    <select
+      value={option_for(workspace.mode.start)}
+      on.change={workspace.change_mode(own => own.start = value.to_int())}
+    >
+      <option value="none">"The first control"</option>
+      for at in workspace.wiring.reading_order() {
+        control = workspace.design.controls[at]
+        if workspace.report.map.can_focus[at] {
+          <option value="{control.id}">{names.of_control(control)}</option>
+        } else if workspace.mode.start == control.id {
+          <option value="{control.id}">
+            "{names.of_control(control)} (can't, so the first control)"
+          </option>
+        }
+      }
+    </select>
+  </label>
+}
+
+view PopupChoice() {
+  <label class="beside">
+    "Popup"
+    <select
+      aria-label="Open popup"
+      value={option_for(workspace.mode.popup)}
+      on.change={workspace.change_mode(own => (own.popup, own.start) = (value.to_int(), none))}
+    >
+      <option value="none">"None is open"</option>
+      for popup in workspace.design.popups {
+        <option value="{popup.id}">{names.of_popup(popup)}</option>
+      }
+    </select>
+  </label>
+}
+
+view PopupTitle(popup: Popup) {
+  fn rename(name: Str) {
+    document.change(
+      design => if edit design.popup(popup.id) is some(own) { own.name = name },
+      part: "popup {popup.id}",
+    )
+  }
+
+  <label class="beside">"Its title" <input value={popup.name} on.input={rename(value)}/></label>
+}
