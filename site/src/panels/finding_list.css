@@ -17,5 +17,3 @@ section { outline: none }
 .note > button { display: grid; gap: 2px; width: 100%; text-align: start; white-space: normal }
 strong { display: flex; align-items: center; gap: 6px; color: var(--tone) }
 strong :global(svg) { flex: none }
-.row { --gap: 6px }
-.row:empty { display: none }

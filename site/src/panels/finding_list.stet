@@ -2,9 +2,9 @@
 import icons { Icon }
 import ../rules/findings { Finding }
 import ../rules/wording
-import ../state/trial
 import ../state/workspace
 import ./key_run { KeyRun }
+import ./remedies { Intended, Remedies }
 
 pub view FindingList() {
   <section id="findings" tabindex="-1">
@@ -15,6 +15,7 @@ pub view FindingList() {
     } else if workspace.checkup.findings.is_empty() {
       <AllClear/>
     }
+    <Intended/>
   </section>
 }
 
@@ -43,16 +44,6 @@ view FindingCard(finding: Finding) {
     }
     if @is_open { <Remedies finding={finding}/> }
   </article>
-}
-
-view Remedies(finding: Finding) {
-  <div class="row">
-    if finding.keys(workspace.report) is some(keys) {
-      <button class="small" on.click={trial.play(keys)}>
-        <Icon name={icons.play}/>"Play the keys"
-      </button>
-    }
-  </div>
 }
 
 fn icon_for(finding: Finding) -> icons.Drawing {

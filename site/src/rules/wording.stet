@@ -1,9 +1,11 @@
 // The sentences that describe keys and findings, on the page and in the hand-off notes.
 import ./design { Design }
 import ./findings { Checkup, Finding }
+import ./fixes { Fix }
 import ./keys { Key }
 import ./names
 import ./report { status_of }
+import ./wiring { Wiring }
 
 // One key that's pressed several times in a row.
 pub data Run { key: Key, times: Int }
@@ -64,4 +66,11 @@ pub fn detour(design: Design, checkup: Checkup, from: Size, key: Key) -> Text? {
 
   outcome = if landing == from { "stays put" } else { "goes on to {quoted(design, landing)}" }
   "That's {reason}, so the focus {outcome}."
+}
+
+pub fn advice(design: Design, wiring: Wiring, fix: Fix) -> Text {
+  wire = "{fix.key.label} from {quoted(design, fix.from)}"
+  if fix.to is some(to) { return "Wire {wire} to {quoted(design, to)}." }
+  guess = wiring.guesses[fix.from][Int(fix.key)]
+  "Put {wire} back to its guess, {if guess == fix.from { "nowhere" } else { quoted(design, guess) }}."
 }

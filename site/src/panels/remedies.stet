@@ -1,0 +1,74 @@
+// What can be done about the open finding.
+import icons { Icon }
+import widgets/toasts
+import ../rules/findings { Finding }
+import ../rules/fixes { Fix }
+import ../rules/jumps { Jump }
+import ../rules/strokes { Overlay }
+import ../rules/wording
+import ../state/document
+import ../state/trial
+import ../state/workspace
+
+pub view Remedies(finding: Finding) {
+  // The search is too slow to repeat at each step of a drag.
+  live is_settled = workspace.design == document.design
+  live suggestion: Fix? = if @is_settled {
+    fixes.suggest(workspace.design, workspace.checkup, finding)
+  } else {
+    none
+  }
+
+  if @suggestion is some(fix) {
+    <p class="suggestion">{wording.advice(workspace.design, workspace.wiring, fix)}</p>
+  } else if @is_settled {
+    <p class="suggestion muted">"No simple fix was found. Select a control to change its wires."</p>
+  }
+
+  <div class="row">
+    if @suggestion is some(fix) {
+      <button class="small fix" on.click={apply(fix)}>
+        <Icon name={icons.wrench}/>"Fix it"
+      </button>
+    }
+    if finding.keys(workspace.report) is some(keys) {
+      <button class="small" on.click={trial.play(keys)}>
+        <Icon name={icons.play}/>"Play the keys"
+      </button>
+    }
+    if finding is :jump(jump) {
+      <button class="small" on.click={accept(jump)}>"It's intended"</button>
+    }
+  </div>
+}
+
+fn apply(fix: Fix) {
+  before = problem_count()
+  trial.end()
+  document.change(design => fix.apply(edit design))
+  workspace.show_overlay(Overlay.of(fix.key))
+  toasts.show("Rewired. Problems across all modes: {before} → {problem_count()}.", kind: :success)
+  Window.focus("findings")
+}
+
+fn problem_count() -> Int { workspace.checkups.sum(checkup => checkup.findings.size) }
+
+fn accept(jump: Jump) {
+  wire = jump.as_wire(document.design)
+  document.change(design => design.intended.push(wire))
+  Window.focus("findings")
+}
+
+// The jumps that were accepted, which can be put back.
+pub view Intended() {
+  count = workspace.design.intended.size
+
+  if count == 0 { return }
+
+  <p class="intended muted">
+    "{count.with_noun("surprise is", "surprises are")} marked as intended. "
+    <button class="link" on.click={document.change(design => design.intended.clear())}>
+      "Report again"
+    </button>
+  </p>
+}

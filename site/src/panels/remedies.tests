@@ -1,0 +1,35 @@
+import test_tabs { css, open_tab }
+import ../page_steps { show_mode, summary, wire_tone }
+
+with test_tabs
+
+test "three fixes clear the example, and each does what it says" {
+  tab = open_tab("/")
+  expect tab.texts(css(".suggestion")) == ["Put Tab from “Add…” back to its guess, “Remove”."]
+  tab.click("Fix it")
+  expect tab.is_visible("Rewired. Problems across all modes: 12 → 5.")
+  expect wire_tone(tab, "11 tab 13") == "guess"
+  tab.click("Fix it")
+  show_mode(tab, "Offline")
+  expect tab.texts(css(".suggestion")) == ["Wire Tab from “Show passphrase” to “Network drive”."]
+  tab.click("Fix it")
+  expect wire_tone(tab, "9 tab 5") == "by_hand" and tab.count(css(".modes [data-kind=clear]")) == 5
+}
+
+test "a double click makes one fix, and not the next as well" {
+  tab = open_tab("/")
+  show_mode(tab, "Everyday")
+  tab.double_click("Fix it")
+  expect summary(tab, "Everyday") == "Everyday 1 jump"
+}
+
+test "a jump can be accepted in every mode, but that doesn't hide the trap" {
+  tab = open_tab("/")
+  show_mode(tab, "Everyday")
+  tab.click("It's intended")
+  tab.click("It's intended")
+  expect summary(tab, "Everyday") == "Everyday clear"
+  expect summary(tab, "First run") == "First run 1 trap"
+  tab.click("Report again")
+  expect summary(tab, "Everyday") == "Everyday 2 jumps"
+}

@@ -1,0 +1,106 @@
+// Suggests one wire to change for a finding. Likely changes are proposed, and each is judged by
+// checking every mode again.
+import ./design { Design }
+import ./edits
+import ./findings { Checkup, Finding, check, check_every_mode }
+import ./keys { Key }
+import ./wiring { Wiring }
+
+// Each one that's tried costs a check of the design.
+const most_tries = 16
+
+// With no `to`, the wire goes back to its guess.
+pub data Fix { from: Size, key: Key, to: Size? }
+
+pub fn Fix.apply(self, edit design: Design) {
+  to = @to.map(at => design.controls[at].id)
+  from = design.controls[@from].id
+  edits.set_wire(edit design, from, @key, to)
+}
+
+// The first proposal that mends the finding, and that makes no mode worse.
+pub fn suggest(design: Design, checkup: Checkup, finding: Finding) -> Fix? {
+  wiring = Wiring.of(design)
+  before = check_every_mode(design, wiring)
+  fixes = proposals(design, wiring, checkup, finding)
+  for fix in fixes[..min(fixes.size, most_tries)] {
+    var changed = copy design
+    fix.apply(edit changed)
+    rewired = Wiring.of(changed)
+    if not is_mended(finding, check(changed, rewired, checkup.mode)) { continue }
+    if before.all(was => is_no_worse(was, check(changed, rewired, was.mode))) { return fix }
+  }
+
+  none
+}
+
+fn is_usable(checkup: Checkup, at: Size) -> Bool {
+  checkup.report.routes[at] is not none and not checkup.report.is_trapped(at)
+}
+
+fn is_mended(finding: Finding, now: Checkup) -> Bool {
+  match finding {
+    :trap(trap) => is_usable(now, trap.entry)
+    :unreachable(controls) => controls.any(at => is_usable(now, at))
+    :jump(jump) => not now.findings.any(
+      other => other is :jump(again) and (again.from, again.key) == (jump.from, jump.key)
+    )
+  }
+}
+
+// Controls that are freed may bring their own jumps to light, which isn't held against a fix.
+fn is_no_worse(was: Checkup, now: Checkup) -> Bool {
+  for at in 0..was.report.routes.size {
+    if is_usable(was, at) and not is_usable(now, at) { return false }
+  }
+
+  now.findings.all(
+    finding => was.findings.has(finding) or not finding.controls().all(at => is_usable(was, at))
+  )
+}
+
+// Undoing a wire comes first, since that leaves the design simpler, and then making a new one.
+fn proposals(design: Design, wiring: Wiring, checkup: Checkup, finding: Finding) -> List<Fix> {
+  involved = finding.controls()
+  suspects = design.wires
+    .filter_map(wire => Fix { from: try design.position_of(wire.from), key: wire.key, to: none })
+    .filter(fix => is_suspect(wiring, checkup, involved, fix))
+    .sorted_by(fix => (not involved.has(fix.from), Int(fix.key)))
+  suspects[..min(suspects.size, most_tries / 2)] + new_wires(wiring, checkup, finding)
+}
+
+// A wire matters if it leaves the controls involved, if its guess would lead to them, or if the
+// focus may be passing along it on its way to somewhere else.
+fn is_suspect(wiring: Wiring, checkup: Checkup, involved: [Size], fix: Fix) -> Bool {
+  involved.has(fix.from)
+    or involved.has(wiring.guesses[fix.from][Int(fix.key)])
+    or not checkup.report.map.can_focus[fix.from]
+}
+
+// These join a control to its usable neighbors in reading order.
+fn new_wires(wiring: Wiring, checkup: Checkup, finding: Finding) -> List<Fix> {
+  order = wiring.reading_order()
+  var fixes = List<Fix>()
+  for at in order.filter(at => finding.controls().has(at)) {
+    for key in [Key.tab, :shift_tab] {
+      if finding is :unreachable(_) {
+        fixes.push(Fix {
+          from: neighbor(order, checkup, at, key.opposite()) else continue,
+          key,
+          to: at,
+        })
+      } else {
+        fixes.push(Fix { from: at, key, to: neighbor(order, checkup, at, key) else continue })
+      }
+    }
+  }
+
+  fixes
+}
+
+fn neighbor(order: [Size], checkup: Checkup, at: Size, key: Key) -> Size? {
+  place = try order.find(at)
+  onward = order[place + 1..] + order[..place]
+  usable = onward.filter(other => is_usable(checkup, other))
+  try if key == :tab { usable.first() } else { usable.last() }
+}

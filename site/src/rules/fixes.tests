@@ -1,0 +1,58 @@
+import ./design { Mode }
+import ./design_samples { cell, design_of }
+import ./examples { backup_settings }
+
+fn checkups_of(design: Design) -> List<Checkup> { check_every_mode(design, Wiring.of(design)) }
+
+fn first_fix(design: Design, mode: Size) -> Fix? {
+  checkup = copy checkups_of(design)[mode]
+  suggest(design, checkup, checkup.findings[0])
+}
+
+test "a trap is mended by undoing the wire that made it" {
+  expect first_fix(backup_settings(), 0) == Fix { from: 10, key: :tab, to: none }
+}
+
+test "a dead end is traced to the hidden control whose wire causes it" {
+  expect first_fix(backup_settings(), 3) == Fix { from: 10, key: :tab, to: none }
+}
+
+test "following the suggestions clears every mode of the example" {
+  var design = backup_settings(), count = 0
+  while checkups_of(design).find_where(checkup => not checkup.findings.is_empty()) is some(mode) {
+    fix = first_fix(design, mode) else panic("there's a suggestion")
+    fix.apply(edit design)
+    count += 1
+    expect count <= 3
+  }
+}
+
+type Spot = Int where 0 <= it < 6
+
+test "a suggestion never costs a control in any mode" (
+  wires: [(Spot, Key, Spot)],
+  off: [Spot],
+  more_off: [Spot],
+) {
+  var design = design_of(List.filled_by(6, at => cell(at, 0, kind: :field)))
+  for (from, key, to) in wires { edits.set_wire(edit design, 100 + from, key, 100 + to) }
+  design.modes = [
+    Mode { id: 1, name: "", disabled: off[..min(off.size, 2)].map(at => 100 + at) },
+    Mode { id: 2, name: "", hidden: more_off[..min(more_off.size, 2)].map(at => 100 + at) },
+  ]
+
+  before = checkups_of(design)
+  for finding in before[0].findings {
+    var changed = copy design
+    (suggest(design, before[0], finding) else continue).apply(edit changed)
+    after = checkups_of(changed)
+    expect not after[0].findings.has(finding)
+    for mode, was in before {
+      for at in 0..6 {
+        if was.report.keystrokes(at) is none or was.report.is_trapped(at) { continue }
+        expect after[mode].report.keystrokes(at) is not none
+          and not after[mode].report.is_trapped(at)
+      }
+    }
+  }
+}
