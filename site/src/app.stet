@@ -5,6 +5,7 @@ import ./board/board { Board }
 import ./board/keypad { Keypad }
 import ./board/palette { Palette }
 import ./board/toolbar { Legend, Toolbar }
+import ./panels/count_table { CountTable }
 import ./panels/finding_list { FindingList }
 import ./panels/group_editor { GroupEditor }
 import ./panels/inspector { Inspector }
@@ -26,6 +27,7 @@ view Page() {
       <Toolbar/>
       <Board/>
       if trial.is_on { <Keypad/> } else { <Legend/><Palette/> }
+      <CountTable/>
     </main>
     <aside class="sidebar details" aria-label="Details">
       <Details/>

@@ -1,0 +1,25 @@
+import test_tabs { css, open_tab }
+import ../page_steps { select }
+
+with test_tabs
+
+test "the table has each control's count in each mode, in reading order" {
+  tab = open_tab("/")
+  expect tab.texts(css(".sheet thead tr"))
+    == ["Control First run Everyday Offline Managed by IT Confirming Worst"]
+  rows = tab.texts(css(".sheet tbody tr"))
+  expect rows.size == 18
+  expect rows[3] == "Encrypt backups 3 3 3 disabled – 3"
+  expect rows[7] == "Network drive 7 7 ∞ 6 – ∞"
+  expect rows[10] == "Add… 4, trap 5 5 hidden – 5"
+  expect rows[17] == "Restore – – – – 1 1"
+}
+
+test "the table follows a change, and sorts the worst to the top" {
+  tab = open_tab("/")
+  select(tab, 4)
+  tab.click("Delete")
+  tab.click("Worst")
+  tab.click("Worst")
+  expect tab.texts(css(".sheet tbody tr"))[0] == "External disk 7 7 7 6 – 7"
+}

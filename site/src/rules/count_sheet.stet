@@ -1,0 +1,65 @@
+// The keystrokes to every control in every mode, for the table and for the hand-off notes.
+import fields
+import ./design { Design }
+import ./findings { Checkup }
+import ./names
+import ./report { status_of }
+import ./wiring { Wiring }
+
+pub type Cell = count(Int) | trapped(Int) | unreachable | disabled | hidden | elsewhere
+
+// `worst` is the highest count in any mode, and is `never_reached` if some mode cuts it off.
+pub data Row { at: Int, control: Text, worst: Int }
+pub Row is fields.Fields
+
+const never_reached = Int.max_value()
+const never_enabled = -1
+
+pub fn cell(design: Design, checkup: Checkup, at: Size) -> Cell {
+  match status_of(design.controls[at], checkup.mode) {
+    :disabled => :disabled
+    :hidden => :hidden
+    :covered | :closed => :elsewhere
+    :enabled => {
+      count = checkup.report.keystrokes(at) else return :unreachable
+      if checkup.report.is_trapped(at) { :trapped(count) } else { :count(count) }
+    }
+  }
+}
+
+pub fn Cell.text(self) -> Text {
+  match self {
+    :count(count) => "{count}"
+    :trapped(count) => "{count}, trap"
+    :unreachable => "∞"
+    :disabled => "disabled"
+    :hidden => "hidden"
+    :elsewhere => "–"
+  }
+}
+
+fn Cell.cost(self) -> Int {
+  match self {
+    :count(count) | :trapped(count) => count
+    :unreachable => never_reached
+    :disabled | :hidden | :elsewhere => never_enabled
+  }
+}
+
+pub fn rows(design: Design, wiring: Wiring, checkups: [Checkup]) -> List<Row> {
+  wiring.reading_order().map(at => Row {
+    at,
+    control: names.of_control(design.controls[at]),
+    worst: checkups.map(checkup => cell(design, checkup, at).cost()).max() else never_enabled,
+  })
+}
+
+pub fn Row.worst_cell(self) -> Cell {
+  if @worst == never_reached {
+    :unreachable
+  } else if @worst == never_enabled {
+    :elsewhere
+  } else {
+    :count(@worst)
+  }
+}
