@@ -16,6 +16,7 @@ import ./panels/top_bar { TopBar }
 import ./panels/trial_log { TrialLog }
 import ./panels/wire_editor { WireEditor }
 import ./state/commands
+import ./state/document
 import ./state/selection
 import ./state/trial
 
@@ -24,6 +25,11 @@ view Page() {
     <TopBar/>
     <aside class="sidebar checks" aria-label="Checks"><ModeList/><FindingList/></aside>
     <main class="desk">
+      if document.is_unreadable {
+        <p class="alert warning">
+          "The panel that was saved here couldn't be read, so this is the example."
+        </p>
+      }
       <Toolbar/>
       <Board/>
       if trial.is_on { <Keypad/> } else { <Legend/><Palette/> }

@@ -1,6 +1,7 @@
 // The bar along the top of the page.
 import icons { Icon }
 import ../state/document
+import ./file_menu { FileMenu }
 
 pub view TopBar() {
   <header>
@@ -26,6 +27,7 @@ pub view TopBar() {
       >
         <Icon name={icons.redo_2}/>
       </button>
+      <FileMenu/>
     </div>
   </header>
 }

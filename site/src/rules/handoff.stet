@@ -1,0 +1,86 @@
+// Notes in Markdown for whoever builds the panel: its wires, its counts and what's still wrong.
+import ./count_sheet
+import ./design { Design }
+import ./findings { Checkup }
+import ./keys { Key }
+import ./names
+import ./wiring { Wiring }
+import ./wording
+
+pub fn notes(design: Design) -> Text {
+  wiring = Wiring.of(design)
+  checkups = findings.check_every_mode(design, wiring)
+  lines: List<Text> = ["# {escaped(names.of_panel(design))}: keyboard focus"]
+    + wire_lines(design, wiring)
+    + count_lines(design, wiring, checkups)
+    + checkups.flat_map(checkup => mode_lines(design, checkup))
+  lines.join("\n") + "\n"
+}
+
+fn wire_lines(design: Design, wiring: Wiring) -> List<Text> {
+  var lines: List<Text> = [
+    "",
+    "## Wires",
+    "",
+    "If a wire leads to a control that can't take the focus, follow that control's wire for the same key, and so on. If none can take it, the focus stays.",
+    "",
+  ]
+  lines.extend(heading_rows(["From"] + Key.all.map(key => Text(key.label))))
+  for from in wiring.reading_order() {
+    targets = wiring.wires[from].map(to => if to == from {
+      "–"
+    } else {
+      names.of_control(design.controls[to])
+    })
+
+    lines.push(table_row([names.of_control(design.controls[from])] + targets))
+  }
+
+  lines
+}
+
+fn count_lines(design: Design, wiring: Wiring, checkups: [Checkup]) -> List<Text> {
+  var lines: List<Text> = ["", "## Fewest keystrokes", ""]
+  lines.extend(heading_rows(["Control"] + design.modes.map(names.of_mode)))
+  for at in wiring.reading_order() {
+    cells = checkups.map(checkup => count_sheet.cell(design, checkup, at).text())
+    lines.push(table_row([names.of_control(design.controls[at])] + cells))
+  }
+
+  lines
+}
+
+fn mode_lines(design: Design, checkup: Checkup) -> List<Text> {
+  var lines: List<Text> = ["", "## Mode: {escaped(names.of_mode(checkup.mode))}", ""]
+  start = checkup.report.start else return lines + ["Nothing can take the focus."]
+  lines.push("The focus starts on {escaped(wording.quoted(design, start))}.")
+  lines.push("")
+  for finding in checkup.findings {
+    var line = escaped("{wording.title(design, finding)}. {wording.explanation(design, finding)}")
+    if finding.keys(checkup.report) is some(keys) {
+      line.add(" From the start: {keys.map(key => key.label).join(", ")}.")
+    }
+
+    lines.push("- {line}")
+  }
+
+  if checkup.findings.is_empty() { lines.push("No problems were found.") }
+  lines
+}
+
+fn heading_rows(titles: [Text]) -> List<Text> {
+  [table_row(titles), "|" + "-|".repeat(titles.size)]
+}
+
+fn table_row(cells: [Text]) -> Text { "| {cells.map(cell => escaped(cell)).join(" | ")} |" }
+
+// Keeps a label from being read as Markdown.
+fn escaped(text: Str) -> Text {
+  var safe = ""
+  for letter in text.chars {
+    if letter is '\\' | '|' | '*' | '_' | '`' | '<' | '[' { safe.push('\\') }
+    safe.push_char(if letter == '\n' { ' ' } else { letter })
+  }
+
+  safe
+}

@@ -1,0 +1,19 @@
+import ./examples { backup_settings }
+
+test "the notes have the wires, the counts and each trap's keys" {
+  lines = notes(backup_settings()).lines().map(line => Text(line))
+  expect lines.has("| From | Tab | Shift+Tab | Left arrow | Right arrow | Up arrow | Down arrow |")
+  expect lines.has(
+    "| Add… | Skipped folders | Skipped folders | Skipped folders | – | – | Remove |"
+  )
+  expect lines.has("| Network drive | 7 | 7 | ∞ | 6 | – |")
+  expect lines.has(
+    "- Trap at “Add…”. No key takes the focus out of “Skipped folders” and “Add…”. From the start: Shift+Tab, Shift+Tab, Shift+Tab, Shift+Tab."
+  )
+  expect lines[lines.size - 3..]
+    == ["The focus starts on “Not now”.", "", "No problems were found."]
+}
+
+test "a label can't break the table" {
+  expect table_row(["On | off", "a*b"]) == `| On \| off | a\*b |`
+}

@@ -1,0 +1,57 @@
+import test_tabs { BrowserTab, becomes_true, css, open_blank_tab, open_tab }
+import ../page_steps { badges, piece, summary }
+
+with test_tabs
+
+fn choose(tab: BrowserTab, item: Str) {
+  tab.click("File")
+  tab.click(item)
+}
+
+fn open_file(tab: BrowserTab, contents: [u8]) {
+  tab.add_file("panel.json", "application/json", contents)
+  choose(tab, "Open a file…")
+  tab.drop_files(css(".drop-zone"), ["panel.json"])
+}
+
+test "a panel can be built from nothing, and Undo goes back to the one before" {
+  tab = open_tab("/")
+  choose(tab, "New empty panel")
+  for kind in ["checkbox", "dropdown", "button"] { tab.click("Add a {kind}") }
+  expect badges(tab) == "0 1 1" and summary(tab, "Everyday") == "Everyday clear"
+  for _ in 0..4 { tab.click("Undo") }
+  expect tab.texts(css(".pane")) == ["Backup settings"]
+}
+
+test "a downloaded design opens in another browser" {
+  tab = open_tab("/")
+  tab.click("Add a slider")
+  choose(tab, "Download the design")
+  choose(tab, "Download notes for developers")
+  downloads = tab.downloads()
+  expect downloads.map(file => file.name)
+    == ["Backup settings.focus.json", "Backup settings.focus.md"]
+  expect downloads[1].body.contains("| Slider 1 |")
+
+  other = open_tab("/", browser: "other")
+  open_file(other, downloads[0].body)
+  expect becomes_true(2s, () => other.texts(piece(19)) == ["Slider 1"])
+  expect badges(other) == badges(tab)
+}
+
+test "a file that isn't a design changes nothing" {
+  tab = open_tab("/")
+  open_file(tab, `{"controls":[],"modes":[]}`)
+  expect becomes_true(
+    2s,
+    () => tab.is_visible("That file isn't a design from this page, so nothing was changed."),
+  )
+  expect tab.is_disabled("Undo")
+}
+
+test "a damaged save is owned up to" {
+  tab = open_blank_tab()
+  tab.store(:local, "design", `{"controls":[],"width":-1}`)
+  tab.visit("/")
+  expect tab.is_visible("The panel that was saved here couldn't be read, so this is the example.")
+}
