@@ -39,7 +39,7 @@
 [data-kind="jump"] { --tone: var(--jump) }
 [data-kind="clear"] { --tone: var(--clear) }
 
-kbd {
+kbd:not(.shortcut) {
   display: inline-block;
   min-width: 22px;
   padding: 0 5px;

@@ -8,6 +8,7 @@ import ./board/toolbar { Legend, Toolbar }
 import ./panels/count_table { CountTable }
 import ./panels/finding_list { FindingList }
 import ./panels/group_editor { GroupEditor }
+import ./panels/help { FirstSteps, Help }
 import ./panels/inspector { Inspector }
 import ./panels/mode_editor { ModeEditor }
 import ./panels/mode_list { ModeList }
@@ -25,21 +26,28 @@ view Page() {
     <TopBar/>
     <aside class="sidebar checks" aria-label="Checks"><ModeList/><FindingList/></aside>
     <main class="desk">
-      if document.is_unreadable {
-        <p class="alert warning">
-          "The panel that was saved here couldn't be read, so this is the example."
-        </p>
-      }
-      <Toolbar/>
-      <Board/>
-      if trial.is_on { <Keypad/> } else { <Legend/><Palette/> }
-      <CountTable/>
+      <Stage/>
+      <div class="counts"><CountTable/></div>
     </main>
     <aside class="sidebar details" aria-label="Details">
       <Details/>
     </aside>
+    if commands.shows_help { <Help on.close={commands.close_help()}/> }
     <Tooltips/>
     <ToastList/>
+  </div>
+}
+
+view Stage() {
+  <div class="stage">
+    if document.is_unreadable {
+      <p class="alert warning">
+        "The panel that was saved here couldn't be read, so this is the example."
+      </p>
+    }
+    <Toolbar/>
+    <Board/>
+    if trial.is_on { <Keypad/> } else { <Legend/><Palette/> }
   </div>
 }
 
@@ -53,5 +61,6 @@ view Details() {
   } else {
     <ModeEditor/>
     <PanelEditor/>
+    <FirstSteps/>
   }
 }

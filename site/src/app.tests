@@ -1,5 +1,5 @@
 import test_tabs { css, open_tab }
-import ./page_steps { badges, show_mode, summary, wire_tone }
+import ./page_steps { badges, select, show_mode, summary, wire_tone }
 
 with test_tabs
 
@@ -49,4 +49,30 @@ test "each key's wires can be shown in turn" {
   expect wire_tone(tab, "6 down 4") == "guess" and wire_tone(tab, "14 right 15") == "guess"
   tab.click("None")
   expect tab.count(css(".wire")) == 0
+}
+
+test "the shortcuts reach the help, a control's details and the trial" {
+  tab = open_tab("/")
+  tab.press("?")
+  expect tab.is_visible("Passing over")
+  tab.click("Close")
+  select(tab, 1)
+  tab.press("e")
+  expect tab.is_focused("Label") and tab.value("Label") == "Back up automatically"
+  tab.press("escape")
+  tab.press("t")
+  expect tab.is_visible("Your keys")
+}
+
+test "the page fits a phone, and the table fits a laptop" {
+  tab = open_tab("/")
+  expect not tab.overflows_horizontally(css(".desk, .sheet, .sheet div"))
+  tab.resize(390, 800)
+  select(tab, 15)
+  expect not tab.overflows_horizontally(css("html"))
+}
+
+test "random use never breaks the page" {
+  set_time_limit(3m)
+  open_tab("/").run_random_steps(120)
 }

@@ -3,7 +3,7 @@
 
 .handle { cursor: crosshair }
 .handle rect { fill: var(--paper); stroke: var(--by-hand); stroke-width: 1.2 }
-.handle text { fill: var(--by-hand); font-size: 12px; font-weight: 700; text-anchor: middle; dominant-baseline: central }
+.handle text { fill: var(--by-hand); font-size: 13px; font-weight: 700; text-anchor: middle; dominant-baseline: central }
 .handle:is(.by-hand, :hover) rect { fill: var(--by-hand) }
 .handle:is(.by-hand, :hover) text { fill: var(--paper) }
 

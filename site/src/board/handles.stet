@@ -53,8 +53,8 @@ view KeyHandle(control: Control, wired: Key) {
 fn handle_center(place: Bounds, key: Key) -> Point {
   (middle_x, middle_y) = (place.x + place.width / 2, place.y + place.height / 2)
   (x, y) = match key {
-    :tab => (place.right() + 24, place.y - 15)
-    :shift_tab => (place.x - 24, place.bottom() + 15)
+    :tab => (max(place.right() - 10, middle_x + 34), place.y - 15)
+    :shift_tab => (min(place.x + 10, middle_x - 34), place.bottom() + 15)
     :left => (place.x - 22, middle_y)
     :right => (place.right() + 18, middle_y)
     :up => (middle_x, place.y - 15)

@@ -23,7 +23,7 @@ pub view Toolbar() {
 }
 
 view OverlayChoice() {
-  <span class="muted" id="overlay-label">"Wires"</span>
+  <span class="muted wide-only" id="overlay-label">"Wires"</span>
   <div class="segmented" role="group" aria-labelledby="overlay-label">
     for overlay in Overlay.all {
       <button

@@ -9,3 +9,6 @@
 .wire:not([data-tone="guess"]) { opacity: 1 }
 .wire:not([data-tone="guess"]) .line { stroke-width: 2.6 }
 .passing .line { stroke-dasharray: 5 6 }
+
+/* While one control is selected, its own wires stand out. */
+.wire.wire.in-background { opacity: 0.2 }

@@ -1,5 +1,6 @@
 // The wires, drawn over the mockup.
 import ../rules/strokes { Stroke }
+import ../state/selection
 import ../state/trial
 import ../state/workspace
 import ./arcs { Arc }
@@ -23,8 +24,11 @@ view WireLine(stroke: Stroke) {
 
   <g
     class="wire"
+    class.in-background={
+      not trial.is_on and selection.only is some(at) and at != stroke.from and at != stroke.to
+    }
     class.passing={stroke.passes_over}
-    class.long={(end.x - start.x).abs() + (end.y - start.y).abs() > 280}
+    class.long={selection.only is none and (end.x - start.x).abs() + (end.y - start.y).abs() > 280}
     data-tone={stroke.tone.name}
     data-wire="{from.id} {stroke.key.name} {to.id}"
   >

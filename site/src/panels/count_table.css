@@ -23,3 +23,4 @@ h2 { margin: 0 0 8px; font-size: 1rem }
 
 .problem { --depth: 12%; color: var(--tone); font-weight: 650 }
 .absent { color: var(--muted-foreground); font-size: 0.88rem }
+.sheet :global(th:last-child) { width: 72px }

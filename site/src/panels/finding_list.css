@@ -14,6 +14,6 @@ section { outline: none }
   background: color-mix(in srgb, var(--tone) 6%, var(--background));
 }
 
-.note > button { display: grid; gap: 2px; width: 100%; text-align: start; white-space: normal }
+.note > button { display: grid; justify-content: start; gap: 2px; width: 100%; text-align: start; white-space: normal }
 strong { display: flex; align-items: center; gap: 6px; color: var(--tone) }
 strong :global(svg) { flex: none }

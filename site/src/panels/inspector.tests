@@ -41,7 +41,7 @@ test "Delete removes the selection, but not while its label is being typed" {
   select(tab, 11)
   tab.press_in("Label", "delete")
   expect tab.count(piece(11)) == 1
-  tab.press_in(piece(11), "delete")
+  tab.press_in(piece(11), "backspace")
   expect tab.count(piece(11)) == 0 and summary(tab, "First run") == "First run clear"
   tab.press("ctrl+z")
   expect badges(tab) == before

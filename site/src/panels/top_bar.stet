@@ -1,5 +1,6 @@
 // The bar along the top of the page.
 import icons { Icon }
+import ../state/commands
 import ../state/document
 import ./file_menu { FileMenu }
 
@@ -28,6 +29,14 @@ pub view TopBar() {
         <Icon name={icons.redo_2}/>
       </button>
       <FileMenu/>
+      <button
+        class="ghost icon"
+        aria-label="How it works"
+        data-tip="How it works"
+        on.click={commands.run(:help)}
+      >
+        <Icon name={icons.circle_question_mark}/>
+      </button>
     </div>
   </header>
 }

@@ -51,6 +51,6 @@ test "dragging a key onto a control wires it, and frees the trap" {
 test "a key that's dropped on nothing changes nothing" {
   tab = open_tab("/")
   tab.click(css("#control-11"))
-  drag(tab, (704, 249), (300, 440))
+  drag(tab, (674, 249), (300, 440))
   expect tab.is_visible("To wire a key, drag it onto another control.") and tab.is_disabled("Undo")
 }

@@ -7,10 +7,21 @@ import ./selection
 import ./trial
 import ./workspace
 
-pub type Action = undo | redo | select_all | deselect | duplicate | group | remove | try_keys
+pub type Action =
+  | undo
+  | redo
+  | select_all
+  | deselect
+  | duplicate
+  | group
+  | remove
+  | try_keys
+  | describe
+  | help
 
 pub const commands: List<Command<Action>> = [
   Command { id: :try_keys, label: "Try the keys", keys: "t" },
+  Command { id: :describe, label: "Go to the selected control's details", keys: "e" },
   Command { id: :select_all, label: "Select every control", keys: "mod+a" },
   Command { id: :deselect, label: "Deselect", keys: "escape" },
   Command { id: :duplicate, label: "Duplicate", keys: "mod+d" },
@@ -18,14 +29,21 @@ pub const commands: List<Command<Action>> = [
   Command { id: :remove, label: "Delete", keys: "delete" },
   Command { id: :undo, label: "Undo", keys: "mod+z" },
   Command { id: :redo, label: "Redo", keys: "mod+shift+z" },
+  Command { id: :help, label: "Show this help", keys: "?" },
 ]
 
+// The key that a Mac calls Delete is Backspace.
+const backspace = Command { id: Action.remove, label: "Delete", keys: "backspace" }
+
 var listener = shortcuts.Listener()
+pub var shows_help = false
+
+pub fn close_help() { @shows_help = false }
 
 pub fn hear(event: KeyEvent) {
   if trial.is_on { return hear_in_trial(event) }
   if pointer.drag is not none { return hear_in_drag(event) }
-  if @listener.press(event, commands) is some(chosen) { run(chosen) }
+  if @listener.press(event, commands + [backspace]) is some(chosen) { run(chosen) }
 }
 
 fn hear_in_trial(event: KeyEvent) {
@@ -40,7 +58,7 @@ fn hear_in_drag(event: KeyEvent) {
   if event.key == "Escape" { pointer.cancel() }
 }
 
-fn run(chosen: Action) {
+pub fn run(chosen: Action) {
   match chosen {
     :try_keys => trial.begin()
     :select_all => selection.select(workspace.design.controls.map(control => control.id))
@@ -48,6 +66,8 @@ fn run(chosen: Action) {
     :duplicate => selection.duplicate()
     :group => selection.make_group()
     :remove => selection.remove()
+    :describe => Window.focus("label")
+    :help => @shows_help = true
     :undo => document.undo()
     :redo => document.redo()
   }

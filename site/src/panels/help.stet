@@ -1,0 +1,62 @@
+// First steps, and the rules behind what the page reports.
+import widgets/dialog { Dialog }
+import widgets/shortcuts
+import ../state/commands
+
+pub view FirstSteps() {
+  <section>
+    <h2>"Getting started"</h2>
+    <ol class="steps">
+      <li>
+        "Add controls with the tiles under the mockup, and drag them into place. The wires are guessed."
+      </li>
+      <li>"Click a control to rewire it, or to disable or hide it in this mode."</li>
+      <li>"Shift-click, or drag round several, to group them."</li>
+      <li>"Work through the problems until every mode has a tick."</li>
+    </ol>
+  </section>
+}
+
+pub view Help(on.close) {
+  <Dialog class="help" aria-label="How it works" on.close={on.close()}>
+    <header>
+      <h2>"How it works"</h2>
+      <button class="small" on.click={on.close()}>"Close"</button>
+    </header>
+    <div class="sheets">
+      <dl class="terms">
+        <dt>"Guesses"</dt>
+        <dd>
+          "Tab reads across and then down, and finishes a group before it moves on. An arrow goes to "
+          "the nearest control that way in the same group, unless the control needs that key itself."
+        </dd>
+        <dt>"Passing over"</dt>
+        <dd>
+          "The wires are the same in every mode. If one leads to a control that's disabled, hidden or "
+          "outside the open popup, the focus carries on along that control's wire for the same key. "
+          "If that leads nowhere, it stays put."
+        </dd>
+        <dt>"Trap"</dt>
+        <dd>
+          "Controls that the focus can get into, and from which no keys lead back to the start."
+        </dd>
+        <dt>"Backward jump"</dt>
+        <dd>
+          "Tab goes to an earlier control, Shift+Tab to a later one, or an arrow against its own "
+          "direction. Wrapping round from one end to the other is fine."
+        </dd>
+        <dt>"Keystrokes"</dt>
+        <dd>
+          "The fewest from the mode's start, using any of the six keys. Shift+Tab counts as one."
+        </dd>
+      </dl>
+      <div>
+        <shortcuts.Sheet commands={commands.commands}/>
+        <p class="muted">
+          "On the mockup, Enter selects a control and Shift+Enter adds one. The arrows move the "
+          "selection, or resize it with Shift."
+        </p>
+      </div>
+    </div>
+  </Dialog>
+}
