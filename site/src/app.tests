@@ -1,5 +1,8 @@
-import test_tabs { css, open_tab }
+import test_tabs { css, open_blank_tab, open_tab }
 import ./page_steps { badges, select, show_mode, summary, wire_tone }
+import ./rules/bounds { Bounds }
+import ./rules/design { Control, Design, Mode, Wire }
+import ./rules/saved
 
 with test_tabs
 
@@ -75,4 +78,35 @@ test "the page fits a phone, and the table fits a laptop" {
 test "random use never breaks the page" {
   set_time_limit(3m)
   open_tab("/").run_random_steps(120)
+}
+
+// A grid of fields, in several modes, with a dead end to look for a fix for.
+fn large_design(count: Size) -> Design {
+  controls = List.filled_by(count, at => Control {
+    id: 100 + at,
+    kind: :field,
+    label: "Field {at}",
+    bounds: Bounds { x: 16 + at % 10 * 112, y: 16 + at / 10 * 40, width: 96, height: 32 },
+  })
+
+  modes = List.filled_by(8, at => Mode { id: 1 + at, name: "Mode {at}", disabled: [110 + at] })
+  Design {
+    width: 1200,
+    height: 960,
+    controls,
+    modes,
+    wires: [Wire { from: 105, key: :tab, to: 105 }],
+  }
+}
+
+test "a panel of 200 controls in eight modes can be edited" {
+  set_time_limit(2m)
+  tab = open_blank_tab()
+  tab.store(:local, "design", saved.write(large_design(200)))
+  tab.visit("/")
+  select(tab, 299)
+  expect tab.texts(css("#distance")) == ["1 keystroke: ⇧Tab"]
+  tab.type("Label", "The last field")
+  tab.click("Fix it")
+  expect summary(tab, "Mode 7") == "Mode 7 clear"
 }
