@@ -63,6 +63,7 @@ test "the shortcuts reach the help, a control's details and the trial" {
   tab.press("e")
   expect tab.is_focused("Label") and tab.value("Label") == "Back up automatically"
   tab.press("escape")
+  expect tab.is_focused(css("#control-1"))
   tab.press("t")
   expect tab.is_visible("Your keys")
 }

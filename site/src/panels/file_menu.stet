@@ -11,16 +11,21 @@ import ../state/trial
 pub view FileMenu() {
   var is_opening = false
 
-  // A trial would take the arrow keys from the menu.
-  <Menu class="ghost" on.pointerdown={trial.end()}>
-    view label() { "File" <Icon name={icons.chevron_down}/> }
-    <MenuItem on.click={files.switch_to(Design { controls: [] })}>"New empty panel"</MenuItem>
-    <MenuItem on.click={files.switch_to(examples.backup_settings())}>"Open the example"</MenuItem>
-    <MenuItem on.click={@is_opening = true}>"Open a file…"</MenuItem>
-    <hr/>
-    <MenuItem on.click={files.download_design()}>"Download the design"</MenuItem>
-    <MenuItem on.click={files.download_notes()}>"Download notes for developers"</MenuItem>
-  </Menu>
+  // The menu needs the plain keys, so neither a trial nor the page's shortcuts may have them.
+  <div
+    on.pointerdown={trial.end()}
+    on.keydown={if not event.ctrl and not event.meta { event.stop_propagation() }}
+  >
+    <Menu class="ghost">
+      view label() { "File" <Icon name={icons.chevron_down}/> }
+      <MenuItem on.click={files.switch_to(Design { controls: [] })}>"New empty panel"</MenuItem>
+      <MenuItem on.click={files.switch_to(examples.backup_settings())}>"Open the example"</MenuItem>
+      <MenuItem on.click={@is_opening = true}>"Open a file…"</MenuItem>
+      <hr/>
+      <MenuItem on.click={files.download_design()}>"Download the design"</MenuItem>
+      <MenuItem on.click={files.download_notes()}>"Download notes for developers"</MenuItem>
+    </Menu>
+  </div>
   if @is_opening { <OpenDialog on.close={@is_opening = false}/> }
 }
 

@@ -35,7 +35,7 @@ pub view Inspector() {
           class="ghost icon small"
           aria-label="Deselect"
           data-tip="Deselect"
-          on.click={selection.select([])}
+          on.click={selection.clear()}
         >
           <Icon name={icons.x}/>
         </button>

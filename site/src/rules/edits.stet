@@ -73,6 +73,9 @@ pub fn set_group(edit design: Design, ids: [Id], group: Id?) {
 // With no `to`, the wire goes back to being guessed.
 pub fn set_wire(edit design: Design, from: Id, key: Key, to: Id?) {
   if design.hand_wire(from, key) == to { return }
+
+  // Another tab may have deleted a control while its wire was being dragged.
+  if design.control(from) is none or design.control(to else from) is none { return }
   design.wires.retain(wire => wire.from != from or wire.key != key)
   if to is some(target) { design.wires.push(Wire { from, key, to: target }) }
 }

@@ -36,3 +36,10 @@ test "a copy is disabled and hidden wherever its original is" {
   expect design.modes.map(mode => mode.disabled.has(19)) == [true, false, false, false, false]
   expect design.modes.map(mode => mode.hidden.has(19)) == [false, false, false, true, false]
 }
+
+test "a wire needs a control at each end" {
+  var design = backup_settings()
+  set_wire(edit design, 99, :tab, 1)
+  set_wire(edit design, 1, :tab, 99)
+  expect design == backup_settings()
+}

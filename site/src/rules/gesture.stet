@@ -19,6 +19,10 @@ pub fn Gesture.apply(self, edit design: Design) {
   }
 }
 
+pub fn Gesture.has_traveled(self) -> Bool {
+  snapped(@to.x - @from.x) != 0 or snapped(@to.y - @from.y) != 0
+}
+
 pub fn Gesture.area(self) -> Bounds {
   Bounds {
     x: min(@from.x, @to.x),

@@ -62,7 +62,7 @@ pub fn run(chosen: Action) {
   match chosen {
     :try_keys => trial.begin()
     :select_all => selection.select(workspace.design.controls.map(control => control.id))
-    :deselect => selection.select([])
+    :deselect => selection.clear()
     :duplicate => selection.duplicate()
     :group => selection.make_group()
     :remove => selection.remove()

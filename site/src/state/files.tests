@@ -55,3 +55,13 @@ test "a damaged save is owned up to" {
   tab.visit("/")
   expect tab.is_visible("The panel that was saved here couldn't be read, so this is the example.")
 }
+
+test "keys in the File menu don't reach the mockup" {
+  tab = open_tab("/")
+  tab.press_in(piece(1), "enter")
+  tab.click("File")
+  for key in ["down", "t", "delete"] { tab.press(key) }
+  expect tab.is_visible("New empty panel")
+    and tab.is_visible("Try the keys")
+    and tab.is_disabled("Undo")
+}

@@ -15,6 +15,10 @@ pub type Target = background | control(Id) | group(Id) | corner(Id) | handle(Id,
 // A part of the drawing hears a press first, and says what it is before the board hears it.
 var target = Target.background
 
+// A press on one of several selected controls may be the start of a drag of them all. If it turns
+// out to be a click, it selects just that one.
+var clicked: Id? = none
+
 pub var drag: Gesture? = none
 
 pub fn aim_at(part: Target) { @target = part }
@@ -23,6 +27,7 @@ pub fn press(event: PointerEvent, at: Point) {
   pressed = replace(edit @target, :background)
   if event.button != 0 or trial.is_on { return }
   if @drag is some(held) and held.pointer != event.id { return }
+  @clicked = if pressed is :control(id) and not event.shift { id } else { none }
   @drag = Gesture { pointer: event.id, hold: take_hold(pressed, event.shift), from: at, to: at }
 }
 
@@ -51,12 +56,14 @@ pub fn move(event: PointerEvent, at: Point) {
   if held.pointer != event.id { return }
   moved = Gesture { ..held, to: at }
   @drag = moved
+  if moved.has_traveled() { @clicked = none }
   if moved.hold is :lasso(kept) { selection.select(kept + moved.touched(document.design)) }
 }
 
 pub fn release(event: PointerEvent) {
   if @drag?.pointer != event.id { return }
   ended = @drag.take() else return
+  if @clicked is some(id) { return selection.select([id]) }
   :wire(from, key) = ended.hold else return document.change(design => ended.apply(edit design))
   if ended.wire_target(document.design, workspace.mode) is some(to) {
     workspace.set_wire(from, key, to.id)

@@ -41,6 +41,9 @@ test "a lasso selects what it touches, and they move together as far as the edge
   expect selected(tab) == ["Cancel", "Save"]
   drag(tab, on_save, (719, 440))
   expect place_of(tab, 14) == "translate(504 424)" and place_of(tab, 15) == "translate(624 424)"
+  expect selected(tab) == ["Cancel", "Save"]
+  tab.click(piece(14))
+  expect selected(tab) == ["Cancel"]
   drag(tab, (300, 440), (300, 440))
   expect selected(tab) == []
 }

@@ -21,6 +21,12 @@ pub live only: Size? = if @ids is [id] { workspace.design.position_of(id) } else
 
 pub fn select(chosen: [Id]) { @picked = chosen }
 
+// The page's own focus goes back to the mockup, since the details that had it are about to go.
+pub fn clear() {
+  if @ids.first() is some(id) { Window.focus("control-{id}") }
+  @picked = []
+}
+
 pub fn toggle(id: Id) {
   @picked = if @ids.has(id) { @ids.filter(other => other != id) } else { @ids + [id] }
 }
