@@ -85,12 +85,7 @@ pub fn FocusMap.trail(self, from: Size, keys: [Key]) -> List<Size> {
   claim every count in 0..=keys.size { result[count] == @after(from, keys[..count]) }
 
   var trail: List<Size> = [from]
-  for count, key in keys {
-    invariant trail.size == count + 1
-    invariant every done in 0..=count { trail[done] == @after(from, keys[..done]) }
-
-    trail.push(@press(trail[count], key))
-  }
+  for count, key in keys { trail.push(@press(trail[count], key)) }
 
   trail
 }

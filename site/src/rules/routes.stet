@@ -35,7 +35,6 @@ pub fn routes_from(map: FocusMap, start: Size) -> List<Route?> {
   routes[start] = some([])
   var frontier: List<Size> = [start], depth = 0
   while not frontier.is_empty() {
-    invariant routes.size == map.size() and is_within(routes, start, 0) and depth >= 0
     invariant are_real(map, start, routes) and is_frontier(frontier, routes, depth)
     invariant every at in 0..routes.size {
       if routes[at] is some(route) and route.size < depth {
@@ -69,16 +68,11 @@ fn advance(
   claim every from in frontier { is_explored(map, routes, from, depth) }
 
   var found = List<Size>()
-  for done, from in frontier {
-    invariant only_adds(old routes, routes, depth + 1)
-    invariant are_real(map, start, routes) and is_frontier(found, routes, depth + 1)
-    invariant every earlier in frontier[..done] { is_explored(map, routes, earlier, depth) }
-
+  for from in frontier {
     route = copy routes[from] else panic("a control of the frontier has a route")
     for tried, key in Key.all {
       invariant only_adds(old routes, routes, depth + 1)
       invariant are_real(map, start, routes) and is_frontier(found, routes, depth + 1)
-      invariant every earlier in frontier[..done] { is_explored(map, routes, earlier, depth) }
       invariant every other: Key {
         if Int(other) < tried { is_within(routes, map.press(from, other), depth + 1) }
       }

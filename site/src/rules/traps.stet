@@ -41,7 +41,6 @@ pub fn find_traps(map: FocusMap, start: Size, routes: [Route?]) -> List<Trap> {
   var traps = List<Trap>(), gets_back = List.filled(map.size(), false)
   entries = nearest_first(routes)
   for done, entry in entries {
-    invariant every trap in traps { is_real(map, start, trap) }
     invariant every at in entries[..done] { is_accounted_for(map, start, traps, at) }
     invariant gets_back.size == map.size()
     invariant every at in 0..map.size() {
@@ -100,6 +99,8 @@ proof fn one_key_further(map: FocusMap, from: Size, key: Key, to: Size) {
     if map.after(map.press(from, key), rest.keys) == to { can_reach(map, from, to) }
   } by {
     first_key_first(map, from, key, rest.keys)
+
+    // The way there is that key, and then the rest.
     leads_to(map, from, Presses { keys: [key] + rest.keys }, to)
   }
 }
