@@ -73,3 +73,22 @@ test "Undo in one tab can't erase what another has done since" {
   expect first.texts(piece(20)) == ["Slider 1"] and second.texts(piece(19)) == ["Button 1"]
   expect first.is_disabled("Undo")
 }
+
+test "a hidden control is passed over, and its copy is hidden too" {
+  tab = open_tab("/")
+  select(tab, 2)
+  tab.click("Hidden")
+  expect wire_tone(tab, "1 tab 3") == "guess"
+  tab.click("Duplicate")
+  expect tab.texts(css("[data-status=hidden]")) == ["Every evening", "Dropdown 1"]
+  expect selected(tab) == ["Dropdown 1"]
+}
+
+test "a control's kind decides which arrows it keeps for itself" {
+  tab = open_tab("/")
+  select(tab, 14)
+  tab.click("Arrows")
+  expect wire_tone(tab, "14 right 15") == "guess"
+  tab.type("Kind", "Text field")
+  expect wire_tone(tab, "14 right 15") is none and selected(tab) == ["Cancel"]
+}
