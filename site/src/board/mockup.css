@@ -1,6 +1,7 @@
 .pane rect { fill: var(--paper); stroke: var(--pencil); filter: drop-shadow(0 3px 6px rgb(20 30 60 / 0.14)) }
 .pane path { stroke: var(--border) }
 .pane text { fill: var(--ink); font-size: 14px; font-weight: 650; dominant-baseline: central }
+.invitation { fill: var(--muted-foreground); font-size: 17px; text-anchor: middle }
 .scrim { fill: light-dark(rgb(60 72 96 / 0.38), rgb(0 0 0 / 0.6)) }
 
 .group rect { fill: none; stroke: var(--pencil); stroke-opacity: 0.55 }

@@ -16,6 +16,11 @@ pub view Mockup() {
 
   <Pane frame={panel} title={names.of_panel(design)}/>
   <Layer popup={none}/>
+  if design.controls.all(control => control.popup is not none) {
+    <text class="invitation" x={design.width / 2} y={design.height / 2}>
+      "Pick a control from the tiles below."
+    </text>
+  }
   if design.popup(workspace.mode.popup) is some(popup) {
     <rect class="scrim" y={panel.y} width={panel.width} height={panel.height} rx="10"/>
     if frames.popup_frame(design, popup.id) is some(frame) {

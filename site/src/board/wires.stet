@@ -27,7 +27,7 @@ view WireLine(stroke: Stroke) {
     class.in-background={
       not trial.is_on and selection.only is some(at) and at != stroke.from and at != stroke.to
     }
-    class.passing={stroke.passes_over}
+    class.passing={stroke.passes_over and from.id != to.id}
     class.long={selection.only is none and (end.x - start.x).abs() + (end.y - start.y).abs() > 280}
     data-tone={stroke.tone.name}
     data-wire="{from.id} {stroke.key.name} {to.id}"

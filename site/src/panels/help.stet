@@ -40,10 +40,11 @@ pub view Help(on.close) {
         <dd>
           "Controls that the focus can get into, and from which no keys lead back to the start."
         </dd>
-        <dt>"Backward jump"</dt>
+        <dt>"Backward jump, or dead end"</dt>
         <dd>
           "Tab goes to an earlier control, Shift+Tab to a later one, or an arrow against its own "
-          "direction. Wrapping round from one end to the other is fine."
+          "direction. Wrapping round from one end to the other is fine. A dead end is a Tab or a "
+          "Shift+Tab that does nothing."
         </dd>
         <dt>"Keystrokes"</dt>
         <dd>

@@ -61,6 +61,8 @@ test "a design with nothing in it says so" {
   tab.press("ctrl+a")
   tab.click("Delete")
   expect tab.is_visible("Nothing can take the focus in this mode.") and badges(tab) == ""
+  expect summary(tab, "First run") == "First run no focus"
+  expect tab.is_visible("Pick a control from the tiles below.")
   tab.click("Try the keys")
   tab.press("tab")
   expect tab.count(css(".focus-ring")) == 0

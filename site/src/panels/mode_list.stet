@@ -60,7 +60,9 @@ view ModeRow(checkup: Checkup) {
         count={tally.dead_ends}
         words={tally.dead_ends.with_noun("dead end", "dead ends")}
       />
-      if checkup.findings.is_empty() {
+      if checkup.report.start is none {
+        <span class="mark" data-kind="jump">"no focus"</span>
+      } else if checkup.findings.is_empty() {
         <span class="mark" data-kind="clear" role="img" aria-label="clear">
           <Icon name={icons.check}/>
         </span>
