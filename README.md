@@ -15,7 +15,7 @@ It opens on an example with a few faults in it. Press **Play the keys** to watch
 - **Try the keys** with your own keyboard. Esc gives them back to the page.
 - **File** downloads the design, or notes for developers with every wire, count and problem.
 
-The design is saved in the browser, every change can be undone, and the page itself works from the keyboard. Press `?` for the shortcuts.
+The design is saved in the browser, the last 200 changes of a visit can be undone, and the page itself works from the keyboard. Press `?` for the shortcuts.
 
 ## The rules that it keeps
 These three are proved, for any wires, any mode and any run of keys. They're the claims of `Report.of`, in site/src/rules/report.stet.
