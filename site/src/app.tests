@@ -1,8 +1,7 @@
-import test_tabs { css, open_blank_tab, open_tab }
-import ./page_steps { badges, select, show_mode, summary, wire_tone }
+import test_tabs { css, open_tab }
+import ./page_steps { badges, open_design, select, show_mode, summary, wire_tone }
 import ./rules/bounds { Bounds }
 import ./rules/design { Control, Design, Mode, Wire }
-import ./rules/saved
 
 with test_tabs
 
@@ -102,9 +101,7 @@ fn large_design(count: Size) -> Design {
 
 test "a panel of 200 controls in eight modes can be edited" {
   set_time_limit(2m)
-  tab = open_blank_tab()
-  tab.store(:local, "design", saved.write(large_design(200)))
-  tab.visit("/")
+  tab = open_design(large_design(200))
   select(tab, 299)
   expect tab.texts(css("#distance")) == ["1 keystroke: ⇧Tab"]
   tab.type("Label", "The last field")

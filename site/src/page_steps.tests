@@ -1,5 +1,14 @@
 // Steps and questions that the page tests share.
-import test_tabs { BrowserTab, css }
+import test_tabs { BrowserTab, css, open_blank_tab }
+import ./rules/design { Design }
+import ./rules/saved
+
+pub fn open_design(design: Design) -> BrowserTab {
+  tab = open_blank_tab()
+  tab.store(:local, "design", saved.write(design))
+  tab.visit("/")
+  tab
+}
 
 pub fn show_mode(tab: BrowserTab, name: Str) { tab.click(css(".modes button", showing: name)) }
 

@@ -1,5 +1,6 @@
 import test_tabs { css, open_tab }
-import ../page_steps { show_mode, wire_tone }
+import ../page_steps { badges, open_design, show_mode, summary, wire_tone }
+import ../rules/design_samples { along_the_rows, down_the_columns, two_pages }
 
 with test_tabs
 
@@ -30,4 +31,19 @@ test "a mode with no problems says how far its farthest control is" {
   tab = open_tab("/")
   show_mode(tab, "Confirming")
   expect tab.count(css(".finding")) == 0 and tab.has_text(css(".verdict"), "within 1 keystroke of")
+}
+
+test "a page that's wired as it reads gets a tick, whatever another page has in its space" {
+  tab = open_design(two_pages(along_the_rows))
+  expect summary(tab, "General") == "General clear" and badges(tab) == "0 1 1 1"
+  expect tab.count(css(".finding")) == 0 and wire_tone(tab, "101 tab 102") == "by_hand"
+}
+
+test "a page that's wired against how it reads has its jumps listed, counted and colored" {
+  tab = open_design(two_pages(down_the_columns))
+  expect summary(tab, "General") == "General 2 jumps"
+  expect tab.texts(css(".finding strong")) == ["Shift+Tab jumps backward", "Tab jumps backward"]
+  expect tab.texts(css(".finding > button > span"))
+    == ["It goes from “Last name” to “Email”.", "It goes from “Email” to “Last name”."]
+  expect wire_tone(tab, "102 tab 101") == "jump" and wire_tone(tab, "100 tab 102") == "by_hand"
 }

@@ -1,5 +1,6 @@
 import test_tabs { css, open_tab }
-import ../page_steps { show_mode, summary, wire_tone }
+import ../page_steps { open_design, show_mode, summary, wire_tone }
+import ../rules/design_samples { two_pages }
 
 with test_tabs
 
@@ -32,4 +33,13 @@ test "a jump can be accepted in every mode, but that doesn't hide the trap" {
   expect summary(tab, "First run") == "First run 1 trap"
   tab.click("Report again")
   expect summary(tab, "Everyday") == "Everyday 2 jumps"
+}
+
+test "the fixes for guesses that jump backward follow what the mode shows" {
+  tab = open_design(two_pages([]))
+  expect tab.texts(css(".suggestion")) == ["Wire Shift+Tab from “Last name” to “First name”."]
+  tab.click("Fix it")
+  expect tab.texts(css(".suggestion")) == ["Wire Tab from “Email” to “Phone”."]
+  tab.click("Fix it")
+  expect summary(tab, "General") == "General clear"
 }

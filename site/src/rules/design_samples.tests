@@ -1,7 +1,7 @@
 // Small designs for the tests. A control's id is its position plus 100, so that a test notices when
 // one is taken for the other.
 import ./bounds { Bounds }
-import ./design { Control, Design, Group, Id, Kind, Popup }
+import ./design { Control, Design, Group, Id, Kind, Mode, Popup, Wire }
 
 pub const section = 10
 pub const radios = 11
@@ -30,3 +30,30 @@ pub fn design_of(take controls: List<Control>) -> Design {
     popups: [Popup { id: question, name: "Question" }],
   }
 }
+
+pub fn placed(kind: Kind, label: Str, x: Int, y: Int, width: Int, height: Int) -> Control {
+  Control { id: 0, kind, label, bounds: Bounds { x, y, width, height } }
+}
+
+// A form of two rows, and in the same space another page's list, which the mode hides. Tab is wired
+// by hand round the positions in `ring`, and Shift+Tab the other way.
+pub fn two_pages(ring: [Size]) -> Design {
+  var design = design_of([
+    placed(:field, "First name", 32, 104, 296, 32),
+    placed(:field, "Last name", 376, 104, 296, 32),
+    placed(:field, "Email", 32, 160, 296, 32),
+    placed(:field, "Phone", 376, 160, 296, 32),
+    placed(:list, "Accounts", 32, 104, 296, 200),
+  ])
+  design.modes = [Mode { id: 1, name: "General", hidden: [104] }]
+  for place, at in ring {
+    (from, to) = (100 + at, 100 + ring[(place + 1) % ring.size])
+    design.wires.push(Wire { from, key: :tab, to })
+    design.wires.push(Wire { from: to, key: :shift_tab, to: from })
+  }
+
+  design
+}
+
+pub const along_the_rows: List<Size> = [0, 1, 2, 3]
+pub const down_the_columns: List<Size> = [0, 2, 1, 3]

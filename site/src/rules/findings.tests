@@ -1,3 +1,6 @@
+import ./design_samples {
+  along_the_rows, design_of, down_the_columns, placed, question, section, two_pages,
+}
 import ./examples { backup_settings }
 import ./keys { Key }
 
@@ -27,4 +30,69 @@ test "each of the example's modes has the problems that it was built to show" {
 test "the keys that show a jump end with the jump itself" {
   report = example_checkups()[0].report
   expect add_loops_back.keys(report) == some([:shift_tab, :shift_tab, :shift_tab, :shift_tab, :tab])
+}
+
+fn first_checkup(design: Design) -> Checkup { check(design, Wiring.of(design), design.modes[0]) }
+
+fn counts(checkup: Checkup) -> List<Size?> { checkup.report.routes.map(route => route?.size) }
+
+// The jumps between the second control and the third, when Tab takes them the wrong way round.
+const swapped_pair: List<Finding> = [
+  :jump(Jump { from: 1, key: :shift_tab, to: 2 }),
+  :jump(Jump { from: 2, key: :tab, to: 1 }),
+]
+
+test "Tab along a form's rows is no problem, though a hidden list lies over both" {
+  general = first_checkup(two_pages(along_the_rows))
+  expect general.findings == []
+  expect counts(general) == [0, 1, 1, 1, none]
+}
+
+test "Tab down a form's columns jumps backward, though a hidden list lies over one" {
+  expect first_checkup(two_pages(down_the_columns)).findings == swapped_pair
+}
+
+test "the guesses still go by a hidden control, so they can jump backward" {
+  general = first_checkup(two_pages([]))
+  expect general.report.map.trail(0, [:tab, :tab, :tab]) == down_the_columns
+  expect counts(general) == [0, 2, 1, 1, none]
+  expect general.findings == swapped_pair
+}
+
+test "a hidden member doesn't stretch its group" {
+  var design = two_pages(along_the_rows)
+  for at in [0, 4] { design.controls[at].group = section }
+  expect first_checkup(design).findings == []
+}
+
+test "a popup is read without its hidden controls too" {
+  var design = two_pages(along_the_rows)
+  for edit control in design.controls { control.popup = question }
+  design.modes[0].popup = question
+  expect first_checkup(design).findings == []
+}
+
+test "a list keeps two columns apart when it's disabled, but not when it's hidden" {
+  design = design_of([
+    placed(:field, "A", 32, 104, 176, 32),
+    placed(:field, "B", 32, 160, 176, 32),
+    placed(:field, "C", 464, 104, 176, 32),
+    placed(:field, "D", 464, 160, 176, 32),
+    placed(:list, "List", 248, 104, 176, 200),
+  ])
+  wiring = Wiring.of(design)
+  expect check(design, wiring, Mode { id: 1, name: "", disabled: [104] }).findings == []
+  expect check(design, wiring, Mode { id: 1, name: "", hidden: [104] }).findings
+    == [:jump(Jump { from: 2, key: :shift_tab, to: 1 }), :jump(Jump { from: 1, key: :tab, to: 2 })]
+}
+
+test "Tab may wrap round only from the last control that the mode shows" {
+  // The hidden list reaches down beside Email, and would have that read before Last name.
+  var design = two_pages([0, 1, 2])
+  design.modes[0].hidden.push(103)
+  expect first_checkup(design).findings == []
+  design.wires = two_pages([0, 2, 1]).wires
+  expect first_checkup(design).findings
+    == [:jump(Jump { from: 0, key: :shift_tab, to: 1 }), :jump(Jump { from: 1, key: :tab, to: 0 })]
+      + swapped_pair
 }

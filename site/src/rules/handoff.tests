@@ -1,3 +1,4 @@
+import ./design_samples { down_the_columns, two_pages }
 import ./examples { backup_settings }
 
 test "the notes have the wires, the counts and each trap's keys" {
@@ -12,6 +13,13 @@ test "the notes have the wires, the counts and each trap's keys" {
   )
   expect lines[lines.size - 3..]
     == ["The focus starts on “Not now”.", "", "No problems were found."]
+}
+
+test "the notes give a mode's jumps by the order of what it shows" {
+  expect notes(two_pages(down_the_columns)).lines().filter(line => line.starts_with("- ")) == [
+    "- Shift+Tab jumps backward. It goes from “Last name” to “Email”. From the start: Tab, Tab, Shift+Tab.",
+    "- Tab jumps backward. It goes from “Email” to “Last name”. From the start: Tab, Tab.",
+  ]
 }
 
 test "a label can't break the table" {
