@@ -1,7 +1,10 @@
+import ./design { Wire }
 import ./design_samples {
   along_the_rows, design_of, down_the_columns, placed, question, section, two_pages,
 }
+import ./edits
 import ./examples { backup_settings }
+import ./hiding_samples { Sample, without_hidden }
 import ./keys { Key }
 
 const list_loops_on = Finding.jump(Jump { from: 9, key: :shift_tab, to: 10 })
@@ -95,4 +98,31 @@ test "Tab may wrap round only from the last control that the mode shows" {
   expect first_checkup(design).findings
     == [:jump(Jump { from: 0, key: :shift_tab, to: 1 }), :jump(Jump { from: 1, key: :tab, to: 0 })]
       + swapped_pair
+}
+
+// By id, since deleting a control changes the positions of the rest.
+fn reported_jumps(design: Design) -> List<Wire> {
+  first_checkup(design).findings.filter_map(finding => match finding {
+    :jump(jump) => some(jump.as_wire(design))
+    else => none
+  })
+}
+
+test "a mode reports the jumps that it would if its hidden controls were deleted" (sample: Sample) {
+  design = sample.design()
+  expect reported_jumps(design) == reported_jumps(without_hidden(design))
+}
+
+// The guesses go by disabled controls too, so this fails if those are left out of the order.
+test "no Tab is called backward that would be guessed from what the mode shows" (sample: Sample) {
+  var design = sample.design()
+  bare = without_hidden(design)
+  design.wires.clear()
+  for from, guesses in Wiring.of(bare).guesses {
+    for key in [Key.tab, :shift_tab] {
+      edits.set_wire(edit design, bare.controls[from].id, key, bare.controls[guesses[Int(key)]].id)
+    }
+  }
+
+  expect reported_jumps(design).filter(jump => design.wires.has(jump)) == []
 }

@@ -1,6 +1,7 @@
 import ./design { Mode }
 import ./design_samples { cell, design_of }
 import ./examples { backup_settings }
+import ./hiding_samples { Sample, without_hidden }
 
 fn checkups_of(design: Design) -> List<Checkup> { check_every_mode(design, Wiring.of(design)) }
 
@@ -54,5 +55,22 @@ test "a suggestion never costs a control in any mode" (
           and not after[mode].report.is_trapped(at)
       }
     }
+  }
+}
+
+test "a suggested wire skips no usable control, in the order of what the mode shows" (
+  sample: Sample,
+) {
+  design = sample.design()
+  checkup = copy checkups_of(design)[0]
+  bare = without_hidden(design)
+  shown = Wiring.of(bare).reading_order().filter_map(at => design.position_of(bare.controls[at].id))
+  for finding in checkup.findings {
+    fix = suggest(design, checkup, finding) else continue
+    to = fix.to else continue
+    ring = shown.filter(at => at == fix.from or at == to or is_usable(checkup, at))
+    place = ring.find(fix.from) else panic("a wire is only suggested from a control that shows")
+    step = if fix.key == :tab { 1 } else { -1 }
+    expect ring[(place + step).floor_mod(ring.size)] == to
   }
 }
