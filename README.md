@@ -31,7 +31,7 @@ The proofs begin with a finished set of wires, and end with a mode's report. The
 - backward jumps, dead ends and suggested fixes
 - editing, saving, files, and all that the page draws or says, including copying the counts into the badges, the table and the notes
 
-The tests compare the counts and the traps with a second method on generated wires, read figures back from the page, and use it at random. The largest panel that they try has 200 controls in eight modes.
+The tests compare the counts and the traps with a second method on generated wires, read figures back from the page, and use it at random. On generated panels, they check that a mode reports the same jumps once its hidden controls are deleted, given the same start and with each key landing where it did. The largest panel that they try has 200 controls in eight modes.
 
 ## What was decided
 The brief left these open.
@@ -39,7 +39,9 @@ The brief left these open.
 - **One set of wires serves every mode.** If a wire leads to a control that can't take the focus, the focus goes on along that control's wire for the same key. If that leads nowhere, it stays put. A toolkit that skips controls in another way may behave differently.
 - **A trap** is somewhere from which no keys, of any of the six, lead back to the mode's start. So if the focus can't leave the start, the rest is reported as unreachable. Two ways into the same dead end can be reported as two traps.
 - **A backward jump** is Tab to an earlier control in reading order, Shift+Tab to a later one, or an arrow against its direction. Wrapping from one end to the other isn't one. A Tab or a Shift+Tab that does nothing is reported too, as a dead end. Either can be marked as intended.
+- **Each mode has its own reading order,** that of what it shows, as if its hidden controls had been deleted. A hidden member doesn't stretch its group, though the mockup still draws the frame round it. A disabled control is seen, so it still counts. Backward jumps and suggested fixes go by that order, in a popup too, and Tab may wrap round between its first and last stops that can be reached.
 - **Guesses** read across and then down, and finish a group before moving on. Arrows stay within a group. Text fields and sliders keep left and right for themselves, and dropdowns and lists keep up and down.
+- **The guesses come from all the controls, hidden or not,** and so does the start of a mode that doesn't name one. So a guessed wire may be reported as a backward jump in a mode that hides something. Rewire it, or mark it as intended.
 - **A one-stop group,** such as a set of radios, is entered at its first control. Disabling that one cuts off the rest, until you wire another way in.
 - **Every popup is modal,** and a mode has at most one open. Enter and Escape aren't wired, so keys never change the mode.
 - **Shift+Tab is one keystroke.**

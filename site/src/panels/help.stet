@@ -43,7 +43,8 @@ pub view Help(on.close) {
         <dt>"Backward jump, or dead end"</dt>
         <dd>
           "Tab goes to an earlier control, Shift+Tab to a later one, or an arrow against its own "
-          "direction. Wrapping round from one end to the other is fine. A dead end is a Tab or a "
+          "direction. Each mode is read without its hidden controls, so even a guess can jump "
+          "backward. Wrapping round from one end to the other is fine. A dead end is a Tab or a "
           "Shift+Tab that does nothing."
         </dd>
         <dt>"Keystrokes"</dt>

@@ -1,10 +1,9 @@
 // Finds the keys that do what a person wouldn't expect: jump backward, or stop dead.
 import ./arrows { bearing }
-import ./design { Design, Wire }
+import ./design { Design, Mode, Wire }
 import ./keys { Key }
-import ./reading_order { Stop, flatten }
+import ./reading_order { Stop, flatten, shown_stops }
 import ./report { Report }
-import ./wiring { Wiring }
 
 // `to` is where the focus lands, after passing over any controls that can't take it.
 pub data Jump { from: Size, key: Key, to: Size }
@@ -16,9 +15,10 @@ pub fn Jump.as_wire(self, design: Design) -> Wire {
   Wire { from: design.controls[@from].id, key: @key, to: design.controls[@to].id }
 }
 
-// The jumps that a person could really make, in reading order, apart from those that are intended.
-pub fn find_jumps(design: Design, wiring: Wiring, report: Report) -> List<Jump> {
-  stops = wiring.stops
+// The jumps that a person could really make, in the reading order of what the mode shows, apart
+// from those that are intended.
+pub fn find_jumps(design: Design, mode: Mode, report: Report) -> List<Jump> {
+  stops = shown_stops(design, mode)
     .map(stop => stop.filter(at => report.routes[at] is not none))
     .filter(stop => not stop.is_empty())
   order = flatten(stops)

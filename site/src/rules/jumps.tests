@@ -1,9 +1,9 @@
-import ./design { Mode }
 import ./design_samples { cell, design_of, radios, section }
+import ./wiring { Wiring }
 
 fn jumps_of(design: Design, disabled: List<Int> = []) -> List<Jump> {
-  wiring = Wiring.of(design)
-  find_jumps(design, wiring, Report.of(design, wiring, Mode { id: 1, name: "", disabled }))
+  mode = Mode { id: 1, name: "", disabled }
+  find_jumps(design, mode, Report.of(design, Wiring.of(design), mode))
 }
 
 fn row_with(wires: [(Int, Key, Int)]) -> Design {
@@ -55,7 +55,9 @@ test "a jump that's intended isn't reported, until it lands somewhere else" {
 
 type Cell = Int where 0 <= it < 5
 
-test "the guesses alone never jump backward" (cells: [(Cell, Cell, Cell)]) {
+test "the guesses alone never jump backward while every control is enabled" (
+  cells: [(Cell, Cell, Cell)],
+) {
   groups: List<Int?> = [none, none, section, radios, radios]
   design = design_of(cells.map(((column, row, group)) => cell(column, row, group: groups[group])))
   expect jumps_of(design) == []

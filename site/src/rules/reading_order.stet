@@ -1,6 +1,6 @@
 // The order in which a person would read a panel, which is the order that Tab is expected to take.
 import ./bounds { Bounds, Span }
-import ./design { Design, Id }
+import ./design { Design, Id, Mode }
 
 // Neighbors that overlap by no more than this still count as separate rows or columns.
 const slack = 8
@@ -11,11 +11,16 @@ pub type Stop = List<Size>
 // A control or a whole group, which is read to its end before anything else.
 data Block { bounds: Bounds, stops: List<Stop> }
 
-// The Tab stops of one popup, or else of the panel itself.
-pub fn tab_stops(design: Design, popup: Id?) -> List<Stop> {
-  var blocks = control_blocks(design, popup, none)
+// The Tab stops as someone in this mode sees them. A disabled control is seen, so it's among them.
+pub fn shown_stops(design: Design, mode: Mode) -> List<Stop> {
+  tab_stops(design, mode.popup, without: mode.hidden)
+}
+
+// The Tab stops of one popup, or else of the panel itself, as if `without` had been deleted.
+pub fn tab_stops(design: Design, popup: Id?, without: [Id] = []) -> List<Stop> {
+  var blocks = control_blocks(design, popup, none, without)
   for group in design.groups {
-    members = control_blocks(design, popup, group.id)
+    members = control_blocks(design, popup, group.id, without)
     frame = bounds.around(members.map(member => member.bounds)) else continue
     stops = read_through(members)
     blocks.push(Block {
@@ -29,9 +34,10 @@ pub fn tab_stops(design: Design, popup: Id?) -> List<Stop> {
 
 pub fn flatten(stops: [Stop]) -> List<Size> { stops.flat_map(stop => stop) }
 
-fn control_blocks(design: Design, popup: Id?, group: Id?) -> List<Block> {
+fn control_blocks(design: Design, popup: Id?, group: Id?, without: [Id]) -> List<Block> {
   design
     .positions_where(control => control.popup == popup and control.group == group)
+    .filter(at => not without.has(design.controls[at].id))
     .map(at => Block { bounds: design.controls[at].bounds, stops: [[at]] })
 }
 

@@ -28,6 +28,7 @@ pub fn Wiring.of(design: Design) -> Wiring {
   Wiring { stops, guesses, wires }
 }
 
+// This has every control, hidden or not. To judge a mode, use `shown_stops`.
 pub fn Wiring.reading_order(self) -> List<Size> { flatten(@stops) }
 
 // Tab goes to the first control of the next stop, and round from the last stop to the first.
