@@ -19,7 +19,7 @@ pub fn check(design: Design, wiring: Wiring, mode: Mode) -> Checkup {
   var findings = report.traps.map(trap => Finding.trap(trap))
   unreachable = report.unreachable()
   if not unreachable.is_empty() { findings.push(:unreachable(unreachable)) }
-  for jump in find_jumps(design, mode, report) { findings.push(:jump(jump)) }
+  for jump in find_jumps(design, wiring, mode, report) { findings.push(:jump(jump)) }
   Checkup { mode, report, findings }
 }
 

@@ -4,7 +4,7 @@ import ./design { Design }
 import ./edits
 import ./findings { Checkup, Finding, check, check_every_mode }
 import ./keys { Key }
-import ./reading_order { flatten, shown_stops }
+import ./reading_order { flatten }
 import ./wiring { Wiring }
 
 // Each one that's tried costs a check of the design.
@@ -67,7 +67,7 @@ fn proposals(design: Design, wiring: Wiring, checkup: Checkup, finding: Finding)
     .filter_map(wire => Fix { from: try design.position_of(wire.from), key: wire.key, to: none })
     .filter(fix => is_suspect(wiring, checkup, involved, fix))
     .sorted_by(fix => (not involved.has(fix.from), Int(fix.key)))
-  suspects[..min(suspects.size, most_tries / 2)] + new_wires(design, checkup, finding)
+  suspects[..min(suspects.size, most_tries / 2)] + new_wires(design, wiring, checkup, finding)
 }
 
 // A wire matters if it leaves the controls involved, if its guess would lead to them, or if the
@@ -79,8 +79,8 @@ fn is_suspect(wiring: Wiring, checkup: Checkup, involved: [Size], fix: Fix) -> B
 }
 
 // These join a control to its usable neighbors in the reading order of what the mode shows.
-fn new_wires(design: Design, checkup: Checkup, finding: Finding) -> List<Fix> {
-  order = flatten(shown_stops(design, checkup.mode))
+fn new_wires(design: Design, wiring: Wiring, checkup: Checkup, finding: Finding) -> List<Fix> {
+  order = flatten(wiring.shown_stops(design, checkup.mode))
   var fixes = List<Fix>()
   for at in order.filter(at => finding.controls().has(at)) {
     for key in [Key.tab, :shift_tab] {

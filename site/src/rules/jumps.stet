@@ -2,8 +2,9 @@
 import ./arrows { bearing }
 import ./design { Design, Mode, Wire }
 import ./keys { Key }
-import ./reading_order { Stop, flatten, shown_stops }
+import ./reading_order { Stop, flatten }
 import ./report { Report }
+import ./wiring { Wiring }
 
 // `to` is where the focus lands, after passing over any controls that can't take it.
 pub data Jump { from: Size, key: Key, to: Size }
@@ -17,8 +18,8 @@ pub fn Jump.as_wire(self, design: Design) -> Wire {
 
 // The jumps that a person could really make, in the reading order of what the mode shows, apart
 // from those that are intended.
-pub fn find_jumps(design: Design, mode: Mode, report: Report) -> List<Jump> {
-  stops = shown_stops(design, mode)
+pub fn find_jumps(design: Design, wiring: Wiring, mode: Mode, report: Report) -> List<Jump> {
+  stops = wiring.shown_stops(design, mode)
     .map(stop => stop.filter(at => report.routes[at] is not none))
     .filter(stop => not stop.is_empty())
   order = flatten(stops)

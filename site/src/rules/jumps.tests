@@ -1,9 +1,9 @@
 import ./design_samples { cell, design_of, radios, section }
-import ./wiring { Wiring }
 
 fn jumps_of(design: Design, disabled: List<Int> = []) -> List<Jump> {
   mode = Mode { id: 1, name: "", disabled }
-  find_jumps(design, mode, Report.of(design, Wiring.of(design), mode))
+  wiring = Wiring.of(design)
+  find_jumps(design, wiring, mode, Report.of(design, wiring, mode))
 }
 
 fn row_with(wires: [(Int, Key, Int)]) -> Design {

@@ -1,6 +1,6 @@
 // The order in which a person would read a panel, which is the order that Tab is expected to take.
 import ./bounds { Bounds, Span }
-import ./design { Design, Id, Mode }
+import ./design { Design, Id }
 
 // Neighbors that overlap by no more than this still count as separate rows or columns.
 const slack = 8
@@ -10,11 +10,6 @@ pub type Stop = List<Size>
 
 // A control or a whole group, which is read to its end before anything else.
 data Block { bounds: Bounds, stops: List<Stop> }
-
-// The Tab stops as someone in this mode sees them. A disabled control is seen, so it's among them.
-pub fn shown_stops(design: Design, mode: Mode) -> List<Stop> {
-  tab_stops(design, mode.popup, without: mode.hidden)
-}
 
 // The Tab stops of one popup, or else of the panel itself, as if `without` had been deleted.
 pub fn tab_stops(design: Design, popup: Id?, without: [Id] = []) -> List<Stop> {

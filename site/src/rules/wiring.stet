@@ -1,7 +1,7 @@
 // A design's wires: a guess from the layout for every key, under those that were set by hand.
 // They're the same in every mode.
 import ./arrows { bearing }
-import ./design { Design, Kind }
+import ./design { Design, Kind, Mode }
 import ./focus_map { Wires }
 import ./keys { Key }
 import ./reading_order { Stop, flatten, tab_stops }
@@ -30,6 +30,14 @@ pub fn Wiring.of(design: Design) -> Wiring {
 
 // This has every control, hidden or not. To judge a mode, use `shown_stops`.
 pub fn Wiring.reading_order(self) -> List<Size> { flatten(@stops) }
+
+// The Tab stops as someone in this mode sees them. A disabled control is seen, so it's among them.
+pub fn Wiring.shown_stops(self, design: Design, mode: Mode) -> List<Stop> {
+  if not mode.hidden.is_empty() { return tab_stops(design, mode.popup, without: mode.hidden) }
+
+  // With nothing hidden, the layout needn't be read again.
+  @stops.filter(stop => design.controls[stop[0]].popup == mode.popup)
+}
 
 // Tab goes to the first control of the next stop, and round from the last stop to the first.
 fn guess_tabs(stops: [Stop], edit guesses: List<Wires>) {
