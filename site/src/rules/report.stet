@@ -2,7 +2,9 @@
 import ./design { Control, Design, Mode }
 import ./focus_map { FocusMap }
 import ./routes { Route, are_real, are_shortest, routes_from }
-import ./traps { Trap, find_traps, is_accounted_for, is_real }
+import ./traps {
+  Trap, ends_at_no_return, find_traps, is_accounted_for, is_real, lists_only_the_stuck,
+}
 import ./wiring { Wiring }
 
 // A control is `covered` when it's on the panel and a popup is open. It's `closed` when it's in a
@@ -63,6 +65,15 @@ pub fn Report.of(design: Design, wiring: Wiring, mode: Mode) -> Report {
   claim if result.start is some(start) {
     every at in 0..design.controls.size {
       if result.routes[at] is not none { is_accounted_for(result.map, start, result.traps, at) }
+    }
+  }
+
+  // A trap lists no control that has a way back, and its keys stop at the point of no return.
+  claim if result.start is some(start) {
+    every trap in result.traps {
+      lists_only_the_stuck(result.map, start, trap)
+        and ends_at_no_return(result.map, start, trap.keys)
+        and result.routes[trap.entry] == trap.keys
     }
   }
 

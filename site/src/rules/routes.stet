@@ -30,6 +30,11 @@ pub fn routes_from(map: FocusMap, start: Size) -> List<Route?> {
   claim result.size == map.size()
   claim are_real(map, start, result)
   claim are_shortest(map, start, result)
+  claim every at in 0..map.size() {
+    if result[at] is not none {
+      every key: Key { result[map.press(at, key)] is not none }
+    }
+  }
 
   var routes = List<Route?>.filled(map.size(), none)
   routes[start] = some([])
