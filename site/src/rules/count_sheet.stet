@@ -3,7 +3,7 @@ import fields
 import ./design { Design }
 import ./findings { Checkup }
 import ./names
-import ./report { status_of }
+import ./report { may_have_focus, status_of }
 import ./wiring { Wiring }
 
 pub type Cell = count(Int) | trapped(Int) | unreachable | disabled | hidden | elsewhere
@@ -16,6 +16,18 @@ const never_reached = Int.max_value()
 const never_enabled = -1
 
 pub fn cell(design: Design, checkup: Checkup, at: Size) -> Cell {
+  spec report = checkup.report
+  claim may_have_focus(design.controls[at], checkup.mode)
+    == (result is :count(_) | :trapped(_) | :unreachable)
+  claim match result {
+    :count(count) => report.takes_exactly(at, count) and not report.strands(at)
+    :trapped(count) => report.takes_exactly(at, count) and report.strands(at)
+    :unreachable => not report.leads_to(at)
+    :disabled => checkup.mode.disabled.has(design.controls[at].id)
+    :hidden => checkup.mode.hidden.has(design.controls[at].id)
+    :elsewhere => design.controls[at].popup != checkup.mode.popup
+  }
+
   match status_of(design.controls[at], checkup.mode) {
     :disabled => :disabled
     :hidden => :hidden

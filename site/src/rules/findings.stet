@@ -8,13 +8,52 @@ import ./wiring { Wiring }
 
 pub type Finding = trap(Trap) | unreachable(List<Size>) | jump(Jump)
 
-pub data Checkup { mode: Mode, report: Report, findings: List<Finding> }
+pub type Checkup {
+  pub readonly mode: Mode,
+  pub readonly report: Report,
+  pub readonly findings: List<Finding>,
+}
+  // The list begins with the report's traps, each with its keys, and has no others.
+  claim @findings.size >= @report.traps.size
+  claim every place, finding in @findings {
+    if place < @report.traps.size {
+      finding == :trap(@report.traps[place])
+    } else {
+      finding is not :trap(_)
+    }
+  }
+  // It calls a control unreachable just when that could take the focus, and no keys lead to it.
+  claim every finding in @findings {
+    if finding is :unreachable(controls) {
+      not controls.is_empty() and every at in controls { @report.cuts_off(at) }
+    }
+  }
+  claim every at in 0..@report.map.size() {
+    if @report.cuts_off(at) {
+      any finding in @findings { finding is :unreachable(controls) and controls.has(at) }
+    }
+  }
+
+// A mode with no findings earns a tick. Every control that can take the focus can then be reached,
+// and has a way back.
+pub proof fn a_tick_is_earned(checkup: Checkup, at: Size) {
+  require checkup.findings.is_empty()
+  require at < checkup.report.map.size() and checkup.report.map.can_focus[at]
+  claim checkup.report.leads_to(at) and not checkup.report.strands(at)
+}
 
 pub fn check_every_mode(design: Design, wiring: Wiring) -> List<Checkup> {
+  claim result.size == design.modes.size
+  claim every place, mode in design.modes {
+    result[place].mode == mode and result[place].report.is_about(design, wiring, mode)
+  }
+
   design.modes.map(mode => check(design, wiring, mode))
 }
 
 pub fn check(design: Design, wiring: Wiring, mode: Mode) -> Checkup {
+  claim result.mode == mode and result.report.is_about(design, wiring, mode)
+
   report = Report.of(design, wiring, mode)
   var findings = report.traps.map(trap => Finding.trap(trap))
   unreachable = report.unreachable()
@@ -33,6 +72,9 @@ pub fn Finding.kind(self) -> Str {
 
 // The controls that a finding is about.
 pub fn Finding.controls(self) -> List<Size> {
+  claim if self is :trap(trap) { result == trap.members }
+  claim if self is :unreachable(controls) { result == controls }
+
   match self {
     :trap(trap) => trap.members
     :unreachable(controls) => controls
@@ -42,6 +84,8 @@ pub fn Finding.controls(self) -> List<Size> {
 
 // The keys that show the problem, when they're pressed from the start.
 pub fn Finding.keys(self, report: Report) -> Route? {
+  claim if self is :trap(trap) { result == trap.keys }
+
   match self {
     :trap(trap) => trap.keys
     :unreachable(_) => none
@@ -53,6 +97,8 @@ pub fn Finding.keys(self, report: Report) -> Route? {
 pub data Tally { traps: Int, unreachable: Int, jumps: Int, dead_ends: Int }
 
 pub fn Checkup.tally(self) -> Tally {
+  claim result.traps == @findings.count(finding => finding is :trap(_))
+
   Tally {
     traps: @report.traps.size,
     unreachable: @report.unreachable().size,

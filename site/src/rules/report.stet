@@ -1,7 +1,8 @@
-// What happens to the focus in one mode. The page's three promises are the claims of `Report.of`.
+// What happens to the focus in one mode. The page's three promises are the claims of `Report` and
+// `Report.of`.
 import ./design { Control, Design, Mode }
 import ./focus_map { FocusMap }
-import ./routes { Route, are_real, are_shortest, routes_from }
+import ./routes { Route, are_complete, are_real, are_shortest, can_reach, routes_from }
 import ./traps {
   Trap, ends_at_no_return, find_traps, is_accounted_for, is_real, lists_only_the_stuck,
 }
@@ -27,9 +28,36 @@ pub type Report {
 }
   claim @routes.size == @map.size()
   claim if @start is some(start) { start < @map.size() and @map.can_focus[start] }
+  // Each route leads to its control, and no run of keys gets there sooner.
+  claim if @start is some(start) {
+    are_real(@map, start, @routes)
+      and are_shortest(@map, start, @routes)
+      and are_complete(@map, start, @routes)
+  }
+  claim if @start is none {
+    @traps.is_empty() and every route in @routes { route is none }
+  }
+  // Each trap's keys lead into it, no keys lead out, and no trap is missed.
+  claim if @start is some(start) {
+    every trap in @traps { is_real(@map, start, trap) }
+  }
+  claim if @start is some(start) {
+    every at in 0..@map.size() {
+      if @routes[at] is not none { is_accounted_for(@map, start, @traps, at) }
+    }
+  }
+  // A trap lists no control that has a way back, and its keys stop at the point of no return.
+  claim if @start is some(start) {
+    every trap in @traps {
+      lists_only_the_stuck(@map, start, trap)
+        and ends_at_no_return(@map, start, trap.keys)
+        and @routes[trap.entry] == trap.keys
+    }
+  }
 
 pub fn Report.of(design: Design, wiring: Wiring, mode: Mode) -> Report {
   require wiring.wires.size == design.controls.size
+  claim result.is_about(design, wiring, mode)
   claim result.map.wires == wiring.wires
 
   // The focus never lands on a hidden or disabled control, and never leaves an open popup.
@@ -48,35 +76,6 @@ pub fn Report.of(design: Design, wiring: Wiring, mode: Mode) -> Report {
     every control in design.controls { not may_have_focus(control, mode) }
   }
 
-  // Each route leads to its control, and no run of keys gets there sooner.
-  claim if result.start is some(start) {
-    are_real(result.map, start, result.routes) and are_shortest(result.map, start, result.routes)
-  }
-
-  claim if result.start is none {
-    result.traps.is_empty() and every route in result.routes { route is none }
-  }
-
-  // Each trap's keys lead into it, no keys lead out, and no trap is missed.
-  claim if result.start is some(start) {
-    every trap in result.traps { is_real(result.map, start, trap) }
-  }
-
-  claim if result.start is some(start) {
-    every at in 0..design.controls.size {
-      if result.routes[at] is not none { is_accounted_for(result.map, start, result.traps, at) }
-    }
-  }
-
-  // A trap lists no control that has a way back, and its keys stop at the point of no return.
-  claim if result.start is some(start) {
-    every trap in result.traps {
-      lists_only_the_stuck(result.map, start, trap)
-        and ends_at_no_return(result.map, start, trap.keys)
-        and result.routes[trap.entry] == trap.keys
-    }
-  }
-
   can_focus = design.controls.map(control => status_of(control, mode) == :enabled)
   map = FocusMap(wiring.wires, can_focus)
   start = first_focus(map, preferred_starts(design, wiring, mode))
@@ -85,6 +84,13 @@ pub fn Report.of(design: Design, wiring: Wiring, mode: Mode) -> Report {
   routes = routes_from(map, start)
   traps = find_traps(map, start, routes)
   Report { map, start, routes, traps }
+}
+
+// The report goes by these wires, and by what this mode lets have the focus.
+pub spec fn Report.is_about(self, design: Design, wiring: Wiring, mode: Mode) -> Bool {
+  @map.wires == wiring.wires
+    and @map.size() == design.controls.size
+    and every at, control in design.controls { @map.can_focus[at] == may_have_focus(control, mode) }
 }
 
 // This is the rule as the brief gives it, and shares nothing with `status_of`.
@@ -109,12 +115,41 @@ fn first_focus(map: FocusMap, preferred: [Size]) -> Size? {
   map.can_focus.find(true)
 }
 
-pub fn Report.keystrokes(self, at: Size) -> Size? { @routes[at]?.size }
+// Some run of keys leads from the start to this control.
+pub spec fn Report.leads_to(self, at: Size) -> Bool {
+  @start is some(start) and can_reach(@map, start, at)
+}
+
+// The focus can get here, and then can't get back.
+pub spec fn Report.strands(self, at: Size) -> Bool {
+  at < @map.size() and @leads_to(at) and @start is some(start) and not can_reach(@map, at, start)
+}
+
+// This control could take the focus, but no keys lead to it.
+pub spec fn Report.cuts_off(self, at: Size) -> Bool {
+  at < @map.size() and @map.can_focus[at] and not @leads_to(at)
+}
+
+// A run of this many keys leads from the start to this control, and no shorter one does.
+pub spec fn Report.takes_exactly(self, at: Size, count: Int) -> Bool {
+  @start is some(start)
+    and (any keys: Route { keys.size == count and @map.after(start, keys) == at })
+    and every keys: Route { keys.size >= count or @map.after(start, keys) != at }
+}
+
+pub fn Report.keystrokes(self, at: Size) -> Size? {
+  claim match result {
+    some(count) => @leads_to(at) and @takes_exactly(at, count)
+    none => not @leads_to(at)
+  }
+
+  @routes[at]?.size
+}
 
 // The controls that could take the focus, but that no keys lead to.
 pub fn Report.unreachable(self) -> List<Size> {
   claim every at in result {
-    at < @map.size() and @map.can_focus[at] and @routes[at] is none
+    at < @map.size() and @map.can_focus[at] and @routes[at] is none and @cuts_off(at)
   }
 
   claim every at in 0..@map.size() {
@@ -129,4 +164,8 @@ pub fn Report.unreachable(self) -> List<Size> {
   found
 }
 
-pub fn Report.is_trapped(self, at: Size) -> Bool { @traps.any(trap => trap.members.has(at)) }
+pub fn Report.is_trapped(self, at: Size) -> Bool {
+  claim result == @strands(at)
+
+  @traps.any(trap => trap.members.has(at))
+}

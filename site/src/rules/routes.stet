@@ -4,6 +4,15 @@ import ./keys { Key }
 
 pub type Route = List<Key>
 
+// A run of keys of any length. A Route has a limit, so a proof couldn't always add a key to one.
+pub spec data Presses { keys: List<Key> }
+
+pub spec fn can_reach(map: FocusMap, from: Size, to: Size) -> Bool {
+  require from < map.size()
+
+  any presses: Presses { map.after(from, presses.keys) == to }
+}
+
 // Pressing a route's keys really does end at its control.
 pub spec fn are_real(map: FocusMap, start: Size, routes: [Route?]) -> Bool {
   require start < map.size()
@@ -20,6 +29,13 @@ pub spec fn are_shortest(map: FocusMap, start: Size, routes: [Route?]) -> Bool {
   every keys: Route { is_within(routes, map.after(start, keys), keys.size) }
 }
 
+// A control has a route just when some run of keys leads to it.
+pub spec fn are_complete(map: FocusMap, start: Size, routes: [Route?]) -> Bool {
+  require start < map.size()
+
+  every at in 0..routes.size { can_reach(map, start, at) == (routes[at] is not none) }
+}
+
 pub spec fn is_within(routes: [Route?], at: Size, count: Int) -> Bool {
   at < routes.size and routes[at] is some(route) and route.size <= count
 }
@@ -30,6 +46,7 @@ pub fn routes_from(map: FocusMap, start: Size) -> List<Route?> {
   claim result.size == map.size()
   claim are_real(map, start, result)
   claim are_shortest(map, start, result)
+  claim are_complete(map, start, result)
   claim every at in 0..map.size() {
     if result[at] is not none {
       every key: Key { result[map.press(at, key)] is not none }
@@ -53,6 +70,16 @@ pub fn routes_from(map: FocusMap, start: Size) -> List<Route?> {
 
   prove every keys: Route { is_within(routes, map.after(start, keys), keys.size) } by {
     no_shortcut(map, start, routes, keys)
+  }
+
+  prove every presses: Presses { routes[map.after(start, presses.keys)] is not none } by {
+    no_shortcut(map, start, routes, presses.keys)
+  }
+
+  prove every at in 0..routes.size {
+    if routes[at] is not none { can_reach(map, start, at) }
+  } by {
+    if routes[at] is some(keys) { leads_to(map, start, Presses { keys }, at) }
   }
 
   routes
@@ -127,4 +154,9 @@ proof fn no_shortcut(map: FocusMap, start: Size, routes: [Route?], keys: [Key]) 
   claim is_within(routes, map.after(start, keys), keys.size)
 
   if keys.size > 0 { no_shortcut(map, start, routes, keys[..keys.size - 1]) }
+}
+
+pub proof fn leads_to(map: FocusMap, from: Size, presses: Presses, to: Size) {
+  require from < map.size() and map.after(from, presses.keys) == to
+  claim can_reach(map, from, to)
 }

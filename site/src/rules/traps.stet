@@ -1,7 +1,9 @@
 // Finds the places that the focus can get into, and from which it can never get back to the start.
 import ./focus_map { FocusMap }
 import ./keys { Key }
-import ./routes { Route, are_real, are_shortest, is_within, routes_from }
+import ./routes {
+  Presses, Route, are_real, are_shortest, can_reach, is_within, leads_to, routes_from,
+}
 
 // `keys` lead from the start to `entry`, and from there the focus can only reach `members`.
 pub data Trap { keys: Route, entry: Size, members: List<Size> }
@@ -14,19 +16,13 @@ pub spec fn is_real(map: FocusMap, start: Size, trap: Trap) -> Bool {
     and every more: Route { trap.members.has(map.after(trap.entry, more)) }
 }
 
-// A run of keys of any length. A Route has a limit, so a proof couldn't always add a key to one.
-pub spec data Presses { keys: List<Key> }
-
-pub spec fn can_reach(map: FocusMap, from: Size, to: Size) -> Bool {
-  require from < map.size()
-
-  any presses: Presses { map.after(from, presses.keys) == to }
-}
-
 // The focus can get to each member from the entry, and none of them has a way back.
 pub spec fn lists_only_the_stuck(map: FocusMap, start: Size, trap: Trap) -> Bool {
-  trap.entry < map.size() and every at in trap.members {
-    at < map.size() and can_reach(map, trap.entry, at) and not can_reach(map, at, start)
+  start < map.size() and trap.entry < map.size() and every at in trap.members {
+    at < map.size()
+      and can_reach(map, start, at)
+      and can_reach(map, trap.entry, at)
+      and not can_reach(map, at, start)
   }
 }
 
@@ -92,8 +88,14 @@ pub fn find_traps(map: FocusMap, start: Size, routes: [Route?]) -> List<Trap> {
         no_way_out(map, trap.members, at, start)
       }
 
-      prove every at in trap.members { can_reach(map, entry, at) } by {
-        if onward[at] is some(route) { leads_to(map, entry, Presses { keys: route }, at) }
+      prove every at in trap.members {
+        can_reach(map, entry, at) and can_reach(map, start, at)
+      } by {
+        if onward[at] is some(route) {
+          leads_to(map, entry, Presses { keys: route }, at)
+          in_two_parts(map, start, keys + route, keys.size)
+          leads_to(map, start, Presses { keys: keys + route }, at)
+        }
       }
 
       prove every count in 0..keys.size {
@@ -193,9 +195,4 @@ proof fn first_key_first(map: FocusMap, from: Size, key: Key, keys: [Key]) {
   claim map.after(from, [key] + keys) == map.after(map.press(from, key), keys)
 
   if keys.size > 0 { first_key_first(map, from, key, keys[..keys.size - 1]) }
-}
-
-proof fn leads_to(map: FocusMap, from: Size, presses: Presses, to: Size) {
-  require from < map.size() and map.after(from, presses.keys) == to
-  claim can_reach(map, from, to)
 }

@@ -10,9 +10,21 @@ import ./wiring { Wiring }
 // One key that's pressed several times in a row.
 pub data Run { key: Key, times: Int }
 
+// What someone would press, going by these runs.
+pub spec fn spelled_out(runs: [Run]) -> [Key] {
+  runs.flat_map(run => range_list(0, run.times).map(_ => run.key))
+}
+
 pub fn runs(keys: [Key]) -> List<Run> {
+  claim spelled_out(result) == keys
+
   var found = List<Run>()
   for at, key in keys {
+    invariant spelled_out(found) == keys[..at]
+    invariant if at > 0 {
+      found.last() is some(run) and run.key == keys[at - 1] and run.times >= 1
+    }
+
     if at > 0 and keys[at - 1] == key {
       found[found.size - 1].times += 1
     } else {
