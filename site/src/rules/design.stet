@@ -84,6 +84,11 @@ pub fn Design.members_of(self, group: Id) -> List<Id> {
 
 // The positions of the controls that pass a test.
 pub fn Design.positions_where(self, passes: fn(Control) -> Bool) -> List<Size> {
+  claim every at in result { at < @controls.size and passes(@controls[at]) }
+  claim every at, control in @controls {
+    if passes(control) { result.has(at) }
+  }
+
   var found = List<Size>()
   for at, control in @controls {
     if passes(control) { found.push(at) }
@@ -95,6 +100,16 @@ pub fn Design.positions_where(self, passes: fn(Control) -> Bool) -> List<Size> {
 // Where a key leads from a control, if that was set by hand.
 pub fn Design.hand_wire(self, from: Id, key: Key) -> Id? {
   @wires.last_where(wire => wire.from == from and wire.key == key)?.to
+}
+
+pub spec fn Design.has_control(self, id: Id) -> Bool {
+  any control in @controls { control.id == id }
+}
+
+// No two controls share an id, and every wire joins two controls.
+pub spec fn Design.is_wired_up(self) -> Bool {
+  @controls.all_distinct(control => control.id)
+    and every wire in @wires { @has_control(wire.from) and @has_control(wire.to) }
 }
 
 pub fn Design.ids(self) -> List<Id> {

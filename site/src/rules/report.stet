@@ -76,9 +76,13 @@ pub fn Report.of(design: Design, wiring: Wiring, mode: Mode) -> Report {
     every control in design.controls { not may_have_focus(control, mode) }
   }
 
+  // It starts where the mode asks, or else at the first control in reading order that may have it.
+  claim starts_as_asked(design, mode, result.start)
+  claim starts_first_otherwise(design, mode, wiring.reading_order(), result.start)
+
   can_focus = design.controls.map(control => status_of(control, mode) == :enabled)
   map = FocusMap(wiring.wires, can_focus)
-  start = first_focus(map, preferred_starts(design, wiring, mode))
+  start = first_focus(design, wiring, mode, map)
     else return Report { map, start: none, routes: List.filled(map.size(), none), traps: [] }
 
   routes = routes_from(map, start)
@@ -90,7 +94,32 @@ pub fn Report.of(design: Design, wiring: Wiring, mode: Mode) -> Report {
 pub spec fn Report.is_about(self, design: Design, wiring: Wiring, mode: Mode) -> Bool {
   @map.wires == wiring.wires
     and @map.size() == design.controls.size
+    and starts_as_asked(design, mode, @start)
     and every at, control in design.controls { @map.can_focus[at] == may_have_focus(control, mode) }
+}
+
+// If the mode names a control that may have the focus, the start is that one.
+pub spec fn starts_as_asked(design: Design, mode: Mode, start: Size?) -> Bool {
+  every control in design.controls {
+    if control.id == mode.start and may_have_focus(control, mode) {
+      start is some(at) and at < design.controls.size and design.controls[at].id == control.id
+    }
+  }
+}
+
+// If it names none that may, the start is the first in `order` that may.
+pub spec fn starts_first_otherwise(
+  design: Design,
+  mode: Mode,
+  order: [Size],
+  start: Size?,
+) -> Bool {
+  (any control in design.controls { control.id == mode.start and may_have_focus(control, mode) })
+    or if order.first_where(
+      at => at < design.controls.size and may_have_focus(design.controls[at], mode)
+    ) is some(first) {
+      start == first
+    }
 }
 
 // This is the rule as the brief gives it, and shares nothing with `status_of`.
@@ -101,17 +130,23 @@ pub spec fn may_have_focus(control: Control, mode: Mode) -> Bool {
   }
 }
 
-fn preferred_starts(design: Design, wiring: Wiring, mode: Mode) -> List<Size> {
-  design.positions_where(control => control.id == mode.start) + wiring.reading_order()
-}
+fn first_focus(design: Design, wiring: Wiring, mode: Mode, map: FocusMap) -> Size? {
+  proved require map.size() == design.controls.size
+  proved require every at, control in design.controls {
+    map.can_focus[at] == may_have_focus(control, mode)
+  }
 
-fn first_focus(map: FocusMap, preferred: [Size]) -> Size? {
   claim match result {
     some(at) => at < map.size() and map.can_focus[at]
     none => every can_focus in map.can_focus { not can_focus }
   }
 
-  if preferred.first_where(at => map.can_focus[at]) is some(at) { return at }
+  claim starts_as_asked(design, mode, result)
+  claim starts_first_otherwise(design, mode, wiring.reading_order(), result)
+
+  asked = design.positions_where(control => control.id == mode.start)
+  if asked.first_where(at => map.can_focus[at]) is some(at) { return at }
+  if wiring.reading_order().first_where(at => map.can_focus[at]) is some(at) { return at }
   map.can_focus.find(true)
 }
 

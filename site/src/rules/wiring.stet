@@ -10,6 +10,21 @@ import ./reading_order { Stop, flatten, tab_stops }
 pub data Wiring { stops: List<Stop>, guesses: List<Wires>, wires: List<Wires> }
 
 pub fn Wiring.of(design: Design) -> Wiring {
+  claim result.wires.size == design.controls.size == result.guesses.size
+
+  // A wire that was set by hand wins over its guess, and changes no other.
+  claim if design.is_wired_up() {
+    every from, control in design.controls {
+      every key: Key {
+        spec to = result.wires[from][Int(key)]
+        match design.hand_wire(control.id, key) {
+          some(id) => to < design.controls.size and design.controls[to].id == id
+          none => to == result.guesses[from][Int(key)]
+        }
+      }
+    }
+  }
+
   var stops = List<Stop>()
   var guesses: List<Wires> = List.filled_by(design.controls.size, at => [at; 6])
   for popup in [none] + design.popups.map(popup => some(popup.id)) {
@@ -20,7 +35,22 @@ pub fn Wiring.of(design: Design) -> Wiring {
   }
 
   var wires = copy guesses
-  for wire in design.wires {
+  for done, wire in design.wires {
+    invariant wires.size == guesses.size
+    invariant if design.is_wired_up() {
+      every from, control in design.controls {
+        every key: Key {
+          spec to = wires[from][Int(key)]
+          match design.wires[..done].last_where(
+            wire => wire.from == control.id and wire.key == key
+          ) {
+            some(set) => to < design.controls.size and design.controls[to].id == set.to
+            none => to == guesses[from][Int(key)]
+          }
+        }
+      }
+    }
+
     from = design.position_of(wire.from) else continue
     wires[from][Int(wire.key)] = design.position_of(wire.to) else continue
   }
