@@ -72,12 +72,21 @@ pub fn set_group(edit design: Design, ids: [Id], group: Id?) {
 
 // With no `to`, the wire goes back to being guessed.
 pub fn set_wire(edit design: Design, from: Id, key: Key, to: Id?) {
+  claim differ_in_one_wire(old design, design, from, key)
+
   if design.hand_wire(from, key) == to { return }
 
   // Another tab may have deleted a control while its wire was being dragged.
   if design.control(from) is none or design.control(to else from) is none { return }
   design.wires.retain(wire => wire.from != from or wire.key != key)
   if to is some(target) { design.wires.push(Wire { from, key, to: target }) }
+}
+
+// Nothing differs but the wire for this key from this control.
+pub spec fn differ_in_one_wire(was: Design, now: Design, from: Id, key: Key) -> Bool {
+  now == Design { ..was, wires: now.wires }
+    and now.wires.filter(wire => wire.from != from or wire.key != key)
+      == was.wires.filter(wire => wire.from != from or wire.key != key)
 }
 
 // A group or a popup goes with its last control.

@@ -48,11 +48,16 @@ pub fn check_every_mode(design: Design, wiring: Wiring) -> List<Checkup> {
     result[place].mode == mode and result[place].report.is_about(design, wiring, mode)
   }
 
+  claim every place, mode in design.modes {
+    if Report.of(design, wiring, mode) returns report { identical(result[place].report, report) }
+  }
+
   design.modes.map(mode => check(design, wiring, mode))
 }
 
 pub fn check(design: Design, wiring: Wiring, mode: Mode) -> Checkup {
   claim result.mode == mode and result.report.is_about(design, wiring, mode)
+  claim if Report.of(design, wiring, mode) returns report { identical(result.report, report) }
 
   report = Report.of(design, wiring, mode)
   var findings = report.traps.map(trap => Finding.trap(trap))

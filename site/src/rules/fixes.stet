@@ -5,6 +5,7 @@ import ./edits
 import ./findings { Checkup, Finding, check, check_every_mode }
 import ./keys { Key }
 import ./reading_order { flatten }
+import ./report { Report }
 import ./wiring { Wiring }
 
 // Each one that's tried costs a check of the design.
@@ -14,32 +15,75 @@ const most_tries = 16
 pub data Fix { from: Size, key: Key, to: Size? }
 
 pub fn Fix.apply(self, edit design: Design) {
+  claim edits.differ_in_one_wire(old design, design, (old design).controls[@from].id, @key)
+
   to = @to.map(at => design.controls[at].id)
   from = design.controls[@from].id
   edits.set_wire(edit design, from, @key, to)
 }
 
+// The design as it would be with the fix.
+pub fn Fix.applied_to(self, design: Design) -> Design {
+  var changed = copy design
+  @apply(edit changed)
+  changed
+}
+
 // The first proposal that mends the finding, and that makes no mode worse.
 pub fn suggest(design: Design, checkup: Checkup, finding: Finding) -> Fix? {
+  // In every mode, the focus can still get to each control that it could, and back from it.
+  claim if result is some(fix) and fix.applied_to(design) returns changed {
+    every mode in design.modes {
+      if Report.of(design, Wiring.of(design), mode) returns was
+          and Report.of(changed, Wiring.of(changed), mode) returns now {
+        serves_no_fewer(was, now)
+      }
+    }
+  }
+
+  // It frees a trap's entry, or one of the controls that were cut off.
+  claim if result is some(fix)
+      and fix.applied_to(design) returns changed
+      and Report.of(changed, Wiring.of(changed), checkup.mode) returns now {
+    frees(finding, now)
+  }
+
   wiring = Wiring.of(design)
   before = check_every_mode(design, wiring)
   fixes = proposals(design, wiring, checkup, finding)
   for fix in fixes[..min(fixes.size, most_tries)] {
-    var changed = copy design
-    fix.apply(edit changed)
+    changed = fix.applied_to(design)
     rewired = Wiring.of(changed)
     if not is_mended(finding, check(changed, rewired, checkup.mode)) { continue }
-    if before.all(was => is_no_worse(was, check(changed, rewired, was.mode))) { return fix }
+    if spares_every_mode(before, changed, rewired) { return fix }
   }
 
   none
 }
 
+pub spec fn serves_no_fewer(was: Report, now: Report) -> Bool {
+  every at in 0..was.map.size() {
+    if was.serves(at) { now.serves(at) }
+  }
+}
+
+pub spec fn frees(finding: Finding, now: Report) -> Bool {
+  match finding {
+    :trap(trap) => now.serves(trap.entry)
+    :unreachable(controls) => any at in controls { now.serves(at) }
+    :jump(_) => true
+  }
+}
+
 fn is_usable(checkup: Checkup, at: Size) -> Bool {
+  claim result == checkup.report.serves(at)
+
   checkup.report.routes[at] is not none and not checkup.report.is_trapped(at)
 }
 
 fn is_mended(finding: Finding, now: Checkup) -> Bool {
+  claim if result { frees(finding, now.report) }
+
   match finding {
     :trap(trap) => is_usable(now, trap.entry)
     :unreachable(controls) => controls.any(at => is_usable(now, at))
@@ -49,8 +93,24 @@ fn is_mended(finding: Finding, now: Checkup) -> Bool {
   }
 }
 
+fn spares_every_mode(before: [Checkup], changed: Design, rewired: Wiring) -> Bool {
+  claim if result {
+    every was in before {
+      if Report.of(changed, rewired, was.mode) returns now { serves_no_fewer(was.report, now) }
+    }
+  }
+
+  for was in before {
+    if not is_no_worse(was, check(changed, rewired, was.mode)) { return false }
+  }
+
+  true
+}
+
 // Controls that are freed may bring their own jumps to light, which isn't held against a fix.
 fn is_no_worse(was: Checkup, now: Checkup) -> Bool {
+  claim if result { serves_no_fewer(was.report, now.report) }
+
   for at in 0..was.report.routes.size {
     if is_usable(was, at) and not is_usable(now, at) { return false }
   }

@@ -160,6 +160,9 @@ pub spec fn Report.strands(self, at: Size) -> Bool {
   at < @map.size() and @leads_to(at) and @start is some(start) and not can_reach(@map, at, start)
 }
 
+// The focus can get here, and back again.
+pub spec fn Report.serves(self, at: Size) -> Bool { @leads_to(at) and not @strands(at) }
+
 // This control could take the focus, but no keys lead to it.
 pub spec fn Report.cuts_off(self, at: Size) -> Bool {
   at < @map.size() and @map.can_focus[at] and not @leads_to(at)
