@@ -106,6 +106,18 @@ pub spec fn Design.has_control(self, id: Id) -> Bool {
   any control in @controls { control.id == id }
 }
 
+pub spec fn Design.has_group(self, id: Id) -> Bool {
+  any group in @groups { group.id == id }
+}
+
+pub spec fn Design.has_popup(self, id: Id) -> Bool {
+  any popup in @popups { popup.id == id }
+}
+
+pub spec fn Design.has_mode(self, id: Id) -> Bool {
+  any mode in @modes { mode.id == id }
+}
+
 // No two controls share an id, and every wire joins two controls.
 pub spec fn Design.is_wired_up(self) -> Bool {
   @controls.all_distinct(control => control.id)

@@ -3,23 +3,41 @@ import json
 import ./bounds { Bounds }
 import ./design { Design, Id }
 import ./placing { narrowest_panel, shortest_panel, smallest_control, tallest_panel, widest_panel }
+import ./soundness { has_unique_ids, is_well_formed, names_only_what_exists }
 
 pub fn read(text: Str) -> Design? {
+  claim if result is some(design) { is_well_formed(design) }
+
   design = try json.try_decode<Design>(text)
   if is_sound(design) { design } else { none }
 }
 
 pub fn write(design: Design) -> Text { json.encode(design) }
 
+// A design comes back just as it was, from the browser's storage or from a downloaded file.
+pub proof fn reads_back(design: Design) {
+  require is_well_formed(design)
+  claim read(write(design)) == design
+  claim read(json.pretty(write(design))) == design
+}
+
 // Every design that the page can make is sound.
 pub fn is_sound(design: Design) -> Bool {
-  ids = design.ids()
-  Set.of(ids).size == ids.size
+  claim result == is_well_formed(design)
+
+  repeats_no_id(design)
     and not design.modes.is_empty()
     and narrowest_panel <= design.width <= widest_panel
     and shortest_panel <= design.height <= tallest_panel
     and design.controls.all(control => fits(control.bounds, design))
     and has_no_loose_ends(design)
+}
+
+fn repeats_no_id(design: Design) -> Bool {
+  claim result == has_unique_ids(design)
+
+  ids = design.ids()
+  Set.of(ids).size == ids.size
 }
 
 fn fits(place: Bounds, design: Design) -> Bool {
@@ -30,8 +48,14 @@ fn fits(place: Bounds, design: Design) -> Bool {
 }
 
 fn has_no_loose_ends(design: Design) -> Bool {
+  claim result == names_only_what_exists(design)
+
   controls = Set.of(design.controls.map(control => control.id))
-  mentioned_controls(design).all(id => controls.has(id))
+  design.wires.all(wire => controls.has(wire.from) and controls.has(wire.to))
+    and design.intended.all(wire => controls.has(wire.from) and controls.has(wire.to))
+    and design.modes.all(mode => mode.disabled.all(id => controls.has(id)))
+    and design.modes.all(mode => mode.hidden.all(id => controls.has(id)))
+    and design.modes.all(mode => mode.start is not some(id) or controls.has(id))
     and design.controls.all(
       control => control.group is none or design.group(control.group) is not none
     )
@@ -39,10 +63,4 @@ fn has_no_loose_ends(design: Design) -> Bool {
       control => control.popup is none or design.popup(control.popup) is not none
     )
     and design.modes.all(mode => mode.popup is none or design.popup(mode.popup) is not none)
-}
-
-fn mentioned_controls(design: Design) -> List<Id> {
-  (design.wires + design.intended).flat_map(wire => [wire.from, wire.to])
-    + design.modes.flat_map(mode => mode.disabled + mode.hidden)
-    + design.modes.filter_map(mode => mode.start)
 }

@@ -25,6 +25,9 @@ test "a design that makes no sense is refused" {
     (`"group":31`, `"group":41`),
     (`"popup":41`, `"popup":31`),
     (`"start":17`, `"start":99`),
+    (`"disabled":[12]`, `"disabled":[99]`),
+    (`"hidden":[10,`, `"hidden":[99,`),
+    (`"intended":[]`, `"intended":[{"from":99,"key":"tab","to":1}]`),
   ] {
     expect text.contains(good) and read(text.replace(good, bad)) is none
   }
