@@ -19,6 +19,24 @@ pub fn Span.gap(self, other: Span) -> Int { max(other.from - @to, @from - other.
 
 // The smallest rectangle that holds them all.
 pub fn around(parts: [Bounds]) -> Bounds? {
+  claim (result is none) == parts.is_empty()
+  claim if result is some(all) {
+    every part in parts {
+      all.x <= part.x
+        and part.x + part.width <= all.x + all.width
+        and all.y <= part.y
+        and part.y + part.height <= all.y + all.height
+    }
+  }
+
+  // Each of its edges is an edge of one of them.
+  claim if result is some(all) {
+    (any part in parts { part.x == all.x })
+      and (any part in parts { part.y == all.y })
+      and (any part in parts { part.x + part.width == all.x + all.width })
+      and any part in parts { part.y + part.height == all.y + all.height }
+  }
+
   x = try parts.map(part => part.x).min()
   y = try parts.map(part => part.y).min()
   right = try parts.map(part => part.right()).max()

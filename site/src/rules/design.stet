@@ -132,6 +132,8 @@ pub fn Design.ids(self) -> List<Id> {
 }
 
 pub fn Design.unused_id(self) -> Id {
+  claim not (@has_control(result) or @has_group(result) or @has_popup(result) or @has_mode(result))
+
   used = Set.of(@ids())
   var id = 1
   while used.has(id) { id += 1 }

@@ -2,12 +2,16 @@
 import ./design { Control, Design, Group, Id, Kind, Wire }
 import ./keys { Key }
 import ./placing
+import ./soundness { has_unique_ids, is_well_formed, names_only_what_exists, suits }
 
+// It goes on the panel itself if the popup has gone.
 pub fn add_control(edit design: Design, kind: Kind, popup: Id?) -> Id {
+  claim if is_well_formed(old design) { is_well_formed(design) }
+
   id = design.unused_id()
   label = numbered(kind.label, design.controls.map(control => control.label))
   bounds = placing.free_place(design, popup, kind.width, kind.height)
-  design.controls.push(Control { id, kind, label, bounds, popup })
+  design.controls.push(Control { id, kind, label, bounds, popup: design.popup(popup)?.id })
   id
 }
 
@@ -20,6 +24,8 @@ pub fn numbered(noun: Str, taken: [Text]) -> Text {
 
 // The copies go below the originals, in the same groups and with the same states in each mode.
 pub fn duplicate(edit design: Design, ids: [Id]) -> List<Id> {
+  claim if is_well_formed(old design) { is_well_formed(design) }
+
   var copies = List<Id>()
   for original in design.controls.filter(control => ids.has(control.id)) {
     id = design.unused_id()
@@ -39,20 +45,37 @@ pub fn duplicate(edit design: Design, ids: [Id]) -> List<Id> {
 
 // A wire that led to one of them goes back to being guessed.
 pub fn remove_controls(edit design: Design, ids: [Id]) {
+  claim if is_well_formed(old design) { is_well_formed(design) }
+
   design.controls.retain(control => not ids.has(control.id))
   design.wires.retain(wire => not ids.has(wire.from) and not ids.has(wire.to))
   design.intended.retain(wire => not ids.has(wire.from) and not ids.has(wire.to))
-  for edit mode in design.modes {
+  spec before = design
+  for done, edit mode in design.modes {
+    invariant design.modes.size == before.modes.size
+    invariant every at in 0..design.modes.size {
+      design.modes[at].id == before.modes[at].id
+        and design.modes[at].popup == before.modes[at].popup
+    }
+
+    invariant if is_well_formed(old design) {
+      every at in 0..done { suits(design.modes[at], before) }
+    }
+
     mode.disabled.retain(id => not ids.has(id))
     mode.hidden.retain(id => not ids.has(id))
     if mode.start is some(start) and ids.has(start) { mode.start = none }
   }
 
+  prove if is_well_formed(old design) { has_unique_ids(design) }
+  prove if is_well_formed(old design) { names_only_what_exists(design) }
   drop_empty_frames(edit design)
 }
 
 // A new group of nothing but radios, or nothing but page tabs, is one Tab stop.
 pub fn make_group(edit design: Design, ids: [Id]) {
+  claim if is_well_formed(old design) { is_well_formed(design) }
+
   kinds = design.controls.filter(control => ids.has(control.id)).map(control => control.kind)
   if kinds.is_empty() { return }
   is_one_stop = kinds.all(kind => kind == :radio) or kinds.all(kind => kind == :tab)
@@ -63,6 +86,9 @@ pub fn make_group(edit design: Design, ids: [Id]) {
 }
 
 pub fn set_group(edit design: Design, ids: [Id], group: Id?) {
+  claim if is_well_formed(old design) { is_well_formed(design) }
+
+  if group is not none and design.group(group) is none { return }
   for edit control in design.controls {
     if ids.has(control.id) { control.group = group }
   }
@@ -73,6 +99,7 @@ pub fn set_group(edit design: Design, ids: [Id], group: Id?) {
 // With no `to`, the wire goes back to being guessed.
 pub fn set_wire(edit design: Design, from: Id, key: Key, to: Id?) {
   claim differ_in_one_wire(old design, design, from, key)
+  claim if is_well_formed(old design) { is_well_formed(design) }
 
   if design.hand_wire(from, key) == to { return }
 
@@ -91,6 +118,8 @@ pub spec fn differ_in_one_wire(was: Design, now: Design, from: Id, key: Key) -> 
 
 // A group or a popup goes with its last control.
 fn drop_empty_frames(edit design: Design) {
+  claim if is_well_formed(old design) { is_well_formed(design) }
+
   design.groups.retain(group => design.controls.any(control => control.group == group.id))
   design.popups.retain(popup => design.controls.any(control => control.popup == popup.id))
   for edit mode in design.modes {

@@ -43,3 +43,12 @@ test "a wire needs a control at each end" {
   set_wire(edit design, 1, :tab, 99)
   expect design == backup_settings()
 }
+
+// Another tab may have deleted it a moment ago.
+test "nothing joins a group or a popup that has gone" {
+  var design = backup_settings()
+  set_group(edit design, [14], 99)
+  expect design == backup_settings()
+  id = add_control(edit design, :button, 99)
+  expect design.control(id) is some(added) and added.popup is none
+}

@@ -2,6 +2,7 @@
 import ./bounds { Bounds, Point }
 import ./design { Design, Id }
 import ./frames
+import ./soundness { is_on_panel, is_well_formed }
 
 pub const grid = 8
 pub const smallest_control = 24
@@ -15,6 +16,8 @@ pub fn snapped(distance: Int) -> Int { (distance + grid / 2).floor_div(grid) * g
 
 // The controls move as one, and all stop when the first of them meets an edge.
 pub fn move(edit design: Design, ids: [Id], across: Int, down: Int) {
+  claim if is_well_formed(old design) { is_well_formed(design) }
+
   all = bounds_of(design, ids) else return
   for edit control in design.controls {
     if not ids.has(control.id) { continue }
@@ -24,6 +27,8 @@ pub fn move(edit design: Design, ids: [Id], across: Int, down: Int) {
 }
 
 pub fn stretch(edit design: Design, id: Id, across: Int, down: Int) {
+  claim if is_well_formed(old design) { is_well_formed(design) }
+
   (width, height) = (design.width, design.height)
   if edit design.control(id) is some(control) {
     edit place = control.bounds
@@ -34,6 +39,8 @@ pub fn stretch(edit design: Design, id: Id, across: Int, down: Int) {
 
 // The panel doesn't shrink past its controls.
 pub fn resize_panel(edit design: Design, width: Int, height: Int) {
+  claim if is_well_formed(old design) { is_well_formed(design) }
+
   all = bounds.around(design.controls.map(control => control.bounds))
   design.width = width.clamp(max(all?.right() else 0, narrowest_panel), widest_panel)
   design.height = height.clamp(max(all?.bottom() else 0, shortest_panel), tallest_panel)
@@ -48,6 +55,12 @@ pub fn bounds_of(design: Design, ids: [Id]) -> Bounds? {
 // The first place with room for a new control, going down each column from the top left corner of
 // the panel or the popup. If there's none, it goes in the middle.
 pub fn free_place(design: Design, popup: Id?, width: Int, height: Int) -> Bounds {
+  claim if is_well_formed(design)
+      and 24 <= width <= design.width
+      and 24 <= height <= design.height {
+    is_on_panel(result, design.width, design.height)
+  }
+
   neighbors =
     design.controls.filter(control => control.popup == popup).map(control => control.bounds)
   taken = neighbors + design.groups.filter_map(group => frames.group_frame(design, group.id, popup))
