@@ -21,6 +21,9 @@ import ./state/document
 import ./state/selection
 import ./state/trial
 
+// The design is only saved by way of the test that it can be read back.
+claim never uses Storage.set except [document.save]
+
 view Page() {
   <div class="app" on.keydown={commands.hear(event)}>
     <TopBar/>

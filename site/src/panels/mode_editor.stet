@@ -29,7 +29,7 @@ pub view ModeEditor() {
         aria-label="Mode name"
         key={mode.id}
         value={mode.name}
-        on.input={workspace.change_mode(own => own.name = value, part: "mode {mode.id}")}
+        on.input={workspace.rename_mode(value)}
       />
     </label>
     <StartChoice/>
@@ -52,7 +52,7 @@ view StartChoice() {
     "Starts on"
     <select
       value={option_for(workspace.mode.start)}
-      on.change={workspace.change_mode(own => own.start = value.to_int())}
+      on.change={workspace.set_start(value.to_int())}
     >
       <option value="none">"The first control"</option>
       for at in workspace.wiring.reading_order() {
@@ -75,7 +75,7 @@ view PopupChoice() {
     <select
       aria-label="Open popup"
       value={option_for(workspace.mode.popup)}
-      on.change={workspace.change_mode(own => (own.popup, own.start) = (value.to_int(), none))}
+      on.change={workspace.open_popup(value.to_int())}
     >
       <option value="none">"None is open"</option>
       for popup in workspace.design.popups {

@@ -1,6 +1,7 @@
 // What can be done about the open finding.
 import icons { Icon }
 import widgets/toasts
+import ../rules/edits
 import ../rules/findings { Finding }
 import ../rules/fixes { Fix }
 import ../rules/jumps { Jump }
@@ -55,7 +56,7 @@ fn problem_count() -> Int { workspace.checkups.sum(checkup => checkup.findings.s
 
 fn accept(jump: Jump) {
   wire = jump.as_wire(document.design)
-  document.change(design => design.intended.push(wire))
+  document.change(design => edits.mark_intended(edit design, wire))
   Window.focus("findings")
 }
 

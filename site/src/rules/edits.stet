@@ -4,6 +4,14 @@ import ./keys { Key }
 import ./placing
 import ./soundness { has_unique_ids, is_well_formed, names_only_what_exists, suits }
 
+// Every change that the page makes goes through here. The claim is proved for each function that's
+// passed, so a new edit can't be released until it's known to keep the design readable.
+pub fn make<R: Owned>(edit design: Design, change: fn(edit Design) -> R) -> R {
+  claim if is_well_formed(old design) { is_well_formed(design) }
+
+  change(edit design)
+}
+
 // It goes on the panel itself if the popup has gone.
 pub fn add_control(edit design: Design, kind: Kind, popup: Id?) -> Id {
   claim if is_well_formed(old design) { is_well_formed(design) }
@@ -107,6 +115,14 @@ pub fn set_wire(edit design: Design, from: Id, key: Key, to: Id?) {
   if design.control(from) is none or design.control(to else from) is none { return }
   design.wires.retain(wire => wire.from != from or wire.key != key)
   if to is some(target) { design.wires.push(Wire { from, key, to: target }) }
+}
+
+// Stops a jump from being reported.
+pub fn mark_intended(edit design: Design, jump: Wire) {
+  claim if is_well_formed(old design) { is_well_formed(design) }
+
+  if design.control(jump.from) is none or design.control(jump.to) is none { return }
+  design.intended.push(jump)
 }
 
 // Nothing differs but the wire for this key from this control.

@@ -17,6 +17,10 @@ pub fn setting_of(mode: Mode, id: Id) -> Setting {
 }
 
 pub fn apply_setting(edit mode: Mode, ids: [Id], setting: Setting) {
+  claim mode == Mode { ..old mode, disabled: mode.disabled, hidden: mode.hidden }
+  claim every id in mode.disabled { ids.has(id) or (old mode).disabled.has(id) }
+  claim every id in mode.hidden { ids.has(id) or (old mode).hidden.has(id) }
+
   for id in ids {
     if setting_of(mode, id) == setting { continue }
     mode.disabled.retain(other => other != id)
@@ -29,13 +33,44 @@ pub fn apply_setting(edit mode: Mode, ids: [Id], setting: Setting) {
   }
 }
 
+// Enables, disables or hides controls in one of a design's modes.
+pub fn set_controls(edit design: Design, mode: Id, ids: [Id], setting: Setting) {
+  claim if is_well_formed(old design) { is_well_formed(design) }
+
+  known = ids.filter(id => design.control(id) is not none)
+  if edit design.mode(mode) is some(own) { apply_setting(edit own, known, setting) }
+}
+
+// With no `start`, or one that has gone, the mode starts at its first control.
+pub fn set_start(edit design: Design, mode: Id, start: Id?) {
+  claim if is_well_formed(old design) { is_well_formed(design) }
+
+  known = design.controls.first_where(control => control.id == start)?.id
+  if edit design.mode(mode) is some(own) { own.start = known }
+}
+
+// The old start is forgotten, since it can't have the focus any more.
+pub fn open_popup(edit design: Design, mode: Id, popup: Id?) {
+  claim if is_well_formed(old design) { is_well_formed(design) }
+
+  known = design.popup(popup)?.id
+  if edit design.mode(mode) is some(own) { (own.popup, own.start) = (known, none) }
+}
+
+// The first mode stands in for one that has gone.
+fn mode_or_first(design: Design, id: Id) -> Mode {
+  claim if is_well_formed(design) { suits(result, design) }
+
+  design.mode(id) else design.modes[0]
+}
+
 // A new mode begins as a copy of another.
-pub fn add_mode(edit design: Design, like: Mode) -> Id {
-  claim if is_well_formed(old design) and suits(like, old design) { is_well_formed(design) }
+pub fn add_mode(edit design: Design, like: Id) -> Id {
+  claim if is_well_formed(old design) { is_well_formed(design) }
 
   id = design.unused_id()
   name = numbered("Mode", design.modes.map(mode => mode.name))
-  design.modes.push(Mode { ..like, id, name })
+  design.modes.push(Mode { ..mode_or_first(design, like), id, name })
   id
 }
 
@@ -47,8 +82,8 @@ pub fn remove_mode(edit design: Design, id: Id) {
 }
 
 // Adds a popup with two buttons, and returns the id of a new mode in which it's open.
-pub fn add_popup(edit design: Design, over: Mode) -> Id {
-  claim if is_well_formed(old design) and suits(over, old design) { is_well_formed(design) }
+pub fn add_popup(edit design: Design, over: Id) -> Id {
+  claim if is_well_formed(old design) { is_well_formed(design) }
 
   popup = design.unused_id()
   name = numbered("Popup", design.popups.map(other => other.name))
@@ -58,7 +93,6 @@ pub fn add_popup(edit design: Design, over: Mode) -> Id {
   (width, height) = (Kind.button.width, Kind.button.height)
   for (label, x) in [("Cancel", middle - width - 16), ("OK", middle + 16)] {
     invariant if is_well_formed(old design) { is_well_formed(design) and design.has_popup(popup) }
-    invariant if suits(over, old design) { suits(over, design) }
     invariant design.width == old design.width and design.height == old design.height
 
     bounds = Bounds { x, y, width, height }
@@ -67,7 +101,14 @@ pub fn add_popup(edit design: Design, over: Mode) -> Id {
   }
 
   id = design.unused_id()
-  design.modes.push(Mode { ..over, id, name: "{name} open", popup, start: none })
+  design.modes.push(Mode {
+    ..mode_or_first(design, over),
+    id,
+    name: "{name} open",
+    popup,
+    start: none,
+  })
+
   id
 }
 

@@ -1,4 +1,4 @@
-import ./design { Kind }
+import ./design { Kind, Wire }
 import ./edits
 import ./examples { backup_settings }
 import ./findings
@@ -35,7 +35,8 @@ test "a design that makes no sense is refused" {
   expect read(write(Design { controls: [], modes: [] })) is none
 }
 
-// A step picks its controls and its mode by number, counting round those that there are.
+// A step picks its controls and its mode by number, counting round those that there are. The last
+// four kinds take ids instead, which may be of things that have gone.
 type Step =
   | add(Kind)
   | remove(List<u8>)
@@ -49,6 +50,10 @@ type Step =
   | add_mode
   | remove_mode
   | add_popup
+  | set_group(List<u8>, u8?)
+  | set_start(u8?)
+  | open_popup(u8?)
+  | intend(u8, Key, u8)
 
 fn picked(design: Design, picks: [u8]) -> List<Id> {
   if design.controls.is_empty() { return [] }
@@ -72,10 +77,15 @@ fn take_step(edit design: Design, mode_number: u8, step: Step) {
       edits.set_wire(edit design, source, key, target)
     }
     :set(picks, setting) =>
-      mode_edits.apply_setting(edit design.modes[at], picked(before, picks), setting)
-    :add_mode => _ = mode_edits.add_mode(edit design, mode)
+      mode_edits.set_controls(edit design, mode.id, picked(before, picks), setting)
+    :add_mode => _ = mode_edits.add_mode(edit design, mode.id)
     :remove_mode => mode_edits.remove_mode(edit design, mode.id)
-    :add_popup => _ = mode_edits.add_popup(edit design, mode)
+    :add_popup => _ = mode_edits.add_popup(edit design, mode.id)
+    :set_group(picks, id) =>
+      edits.set_group(edit design, picked(before, picks), id.map(n => Int(n)))
+    :set_start(id) => mode_edits.set_start(edit design, mode.id, id.map(n => Int(n)))
+    :open_popup(id) => mode_edits.open_popup(edit design, mode.id, id.map(n => Int(n)))
+    :intend(from, key, to) => edits.mark_intended(edit design, Wire { from, key, to })
   }
 }
 

@@ -2,6 +2,7 @@
 import storage
 import extra/undo
 import ../rules/design { Design }
+import ../rules/edits
 import ../rules/examples
 import ../rules/saved
 
@@ -15,6 +16,7 @@ live slot = storage.slot(
   "design",
   examples.backup_settings(),
   from_text: saved.read,
+  to_text: saved.write,
   on.outside_change: forget_history(),
 )
 
@@ -26,11 +28,11 @@ pub live can_redo = @history.can_redo()
 // Changes in a row with the same `part`, such as the letters of a name, are undone together.
 pub fn change<R: Owned>(make_change: fn(edit Design) -> R, part: Str? = none) -> R {
   var changed = copy @design
-  outcome = make_change(edit changed)
+  outcome = edits.make(edit changed, make_change)
   if changed != @design {
     if part is none or part != @burst { @history.record(@design) }
     @burst = part
-    @slot.set(changed)
+    save(changed)
   }
 
   outcome
@@ -38,14 +40,21 @@ pub fn change<R: Owned>(make_change: fn(edit Design) -> R, part: Str? = none) ->
 
 pub fn undo() {
   var earlier = copy @design
-  if @history.undo(edit earlier) { @slot.set(earlier) }
+  if @history.undo(edit earlier) { save(earlier) }
   @burst = none
 }
 
 pub fn redo() {
   var later = copy @design
-  if @history.redo(edit later) { @slot.set(later) }
+  if @history.redo(edit later) { save(later) }
   @burst = none
+}
+
+// The next visit would lose a design that can't be read back, so that's never written.
+fn save(changed: Design) {
+  require saved.is_sound(changed)
+
+  @slot.set(changed)
 }
 
 fn forget_history() {

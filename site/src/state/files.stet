@@ -15,7 +15,7 @@ pub fn switch_to(opened: Design) {
   trial.end()
   selection.select([])
   if opened == document.design { return }
-  document.change(design => design = opened)
+  document.change(design => if saved.is_sound(opened) { design = opened })
   workspace.show_mode(opened.modes[0].id)
   toasts.show("Opened “{names.of_panel(opened)}”. Undo brings back the panel that was here.")
 }

@@ -54,7 +54,7 @@ pub fn set_group(group: Id?) {
 }
 
 pub fn apply_setting(setting: Setting) {
-  workspace.change_mode(mode => mode_edits.apply_setting(edit mode, @ids, setting))
+  document.change(design => mode_edits.set_controls(edit design, workspace.mode.id, @ids, setting))
 }
 
 // Moves the selection by one square of the grid, or else stretches it by that much.

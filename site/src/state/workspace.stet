@@ -1,5 +1,5 @@
 // The design as it's shown right now, and what the checks say about it.
-import ../rules/design { Design, Id, Mode }
+import ../rules/design { Design, Id }
 import ../rules/edits
 import ../rules/findings { Finding, check_every_mode }
 import ../rules/keys { Key }
@@ -44,11 +44,11 @@ pub fn show_mode(id: Id) {
 pub fn show_overlay(shown: Overlay) { @overlay = shown }
 
 pub fn add_mode() {
-  show_mode(document.change(changed => mode_edits.add_mode(edit changed, @mode)))
+  show_mode(document.change(changed => mode_edits.add_mode(edit changed, @mode.id)))
 }
 
 pub fn add_popup() {
-  show_mode(document.change(changed => mode_edits.add_popup(edit changed, @mode)))
+  show_mode(document.change(changed => mode_edits.add_popup(edit changed, @mode.id)))
 }
 
 pub fn remove_mode() {
@@ -61,12 +61,19 @@ pub fn set_wire(from: Id, key: Key, to: Id?) {
   @overlay = Overlay.of(key)
 }
 
-// Changes the mode that's on show.
-pub fn change_mode(make_change: fn(edit Mode), part: Str? = none) {
+pub fn rename_mode(name: Str) {
   document.change(
-    changed => if edit changed.mode(@mode.id) is some(shown) { make_change(edit shown) },
-    part: part,
+    changed => if edit changed.mode(@mode.id) is some(shown) { shown.name = name },
+    part: "mode {@mode.id}",
   )
+}
+
+pub fn set_start(start: Id?) {
+  document.change(changed => mode_edits.set_start(edit changed, @mode.id, start))
+}
+
+pub fn open_popup(popup: Id?) {
+  document.change(changed => mode_edits.open_popup(edit changed, @mode.id, popup))
 }
 
 // The wires and the checks follow a drag before it's saved.
