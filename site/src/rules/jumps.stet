@@ -4,6 +4,7 @@ import ./design { Design, Mode, Wire }
 import ./keys { Key }
 import ./reading_order { Stop, flatten }
 import ./report { Report }
+import ./scene { Scene, Sight, differ_only_in, same_scene, scene_of }
 import ./wiring { Wiring }
 
 // `to` is where the focus lands, after passing over any controls that can't take it.
@@ -19,7 +20,30 @@ pub fn Jump.as_wire(self, design: Design) -> Wire {
 // The jumps that a person could really make, in the reading order of what the mode shows, apart
 // from those that are intended.
 pub fn find_jumps(design: Design, wiring: Wiring, mode: Mode, report: Report) -> List<Jump> {
-  stops = wiring.shown_stops(design, mode)
+  scene = scene_of(design, mode.popup, mode.hidden)
+  jumps_in(scene, wiring.shown_stops(design, mode), design.intended, report)
+}
+
+// Wherever a mode's hidden controls are, even in a closed popup, and whatever was guessed from
+// them, the same moves of the focus are reported as jumps.
+pub proof fn hidden_controls_have_no_say(
+  a: Design,
+  b: Design,
+  wiring_a: Wiring,
+  wiring_b: Wiring,
+  mode: Mode,
+  report: Report,
+) {
+  require not mode.hidden.is_empty() and differ_only_in(a, b, mode.hidden)
+  require a.groups == b.groups and a.intended == b.intended
+  require report.is_about(a, wiring_a, mode)
+  claim find_jumps(a, wiring_a, mode, report) == find_jumps(b, wiring_b, mode, report)
+
+  same_scene(a, b, mode.popup, mode.hidden)
+}
+
+fn jumps_in(scene: Scene, shown: [Stop], intended: [Wire], report: Report) -> List<Jump> {
+  stops = shown
     .map(stop => stop.filter(at => report.routes[at] is not none))
     .filter(stop => not stop.is_empty())
   order = flatten(stops)
@@ -32,10 +56,12 @@ pub fn find_jumps(design: Design, wiring: Wiring, mode: Mode, report: Report) ->
         :tab | :shift_tab if jump.is_dead_end() => stops.size > 1
         :tab => goes_back(stops, order, jump.from, jump.to)
         :shift_tab => goes_back(stops, order, jump.to, jump.from)
-        else => goes_against_arrow(design, order, jump)
+        else => goes_against_arrow(scene, order, jump)
       }
 
-      if is_surprising and not design.intended.has(jump.as_wire(design)) { jumps.push(jump) }
+      if not is_surprising { continue }
+      wire = Wire { from: sight_at(scene, from).id, key, to: sight_at(scene, jump.to).id }
+      if not intended.has(wire) { jumps.push(jump) }
     }
   }
 
@@ -52,23 +78,27 @@ fn place_in(order: [Size], at: Size) -> Size {
   order.find(at) else panic("a key only leads to a control that can be reached")
 }
 
+fn sight_at(scene: Scene, at: Size) -> Sight {
+  scene[at] else panic("a control that can be reached is on show")
+}
+
 // Going round from one edge of a group to the other, in a straight line, is expected.
-fn goes_against_arrow(design: Design, order: [Size], jump: Jump) -> Bool {
-  (from, to) = (design.controls[jump.from], design.controls[jump.to])
+fn goes_against_arrow(scene: Scene, order: [Size], jump: Jump) -> Bool {
+  (from, to) = (sight_at(scene, jump.from), sight_at(scene, jump.to))
   behind = bearing(from.bounds, jump.key.opposite(), to.bounds)
   if behind.ahead < 0 { return false }
 
   wraps = from.group == to.group
     and behind.is_straight_ahead()
-    and is_at_edge(design, order, jump.from, jump.key)
-    and is_at_edge(design, order, jump.to, jump.key.opposite())
+    and is_at_edge(scene, order, jump.from, jump.key)
+    and is_at_edge(scene, order, jump.to, jump.key.opposite())
   not wraps
 }
 
-fn is_at_edge(design: Design, order: [Size], at: Size, key: Key) -> Bool {
-  control = design.controls[at]
+fn is_at_edge(scene: Scene, order: [Size], at: Size, key: Key) -> Bool {
+  control = sight_at(scene, at)
   not order.any(place => {
-    other = design.controls[place]
+    other = sight_at(scene, place)
     other.group == control.group and bearing(control.bounds, key, other.bounds).is_straight_ahead()
   })
 }

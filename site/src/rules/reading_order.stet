@@ -1,6 +1,7 @@
 // The order in which a person would read a panel, which is the order that Tab is expected to take.
 import ./bounds { Bounds, Span }
-import ./design { Design, Id }
+import ./design { Design, Group, Id }
+import ./scene { Scene, scene_of }
 
 // Neighbors that overlap by no more than this still count as separate rows or columns.
 const slack = 8
@@ -13,9 +14,13 @@ data Block { bounds: Bounds, stops: List<Stop> }
 
 // The Tab stops of one popup, or else of the panel itself, as if `without` had been deleted.
 pub fn tab_stops(design: Design, popup: Id?, without: [Id] = []) -> List<Stop> {
-  var blocks = control_blocks(design, popup, none, without)
-  for group in design.groups {
-    members = control_blocks(design, popup, group.id, without)
+  stops_in(scene_of(design, popup, without), design.groups)
+}
+
+fn stops_in(scene: Scene, groups: [Group]) -> List<Stop> {
+  var blocks = control_blocks(scene, none)
+  for group in groups {
+    members = control_blocks(scene, group.id)
     frame = bounds.around(members.map(member => member.bounds)) else continue
     stops = read_through(members)
     blocks.push(Block {
@@ -29,11 +34,15 @@ pub fn tab_stops(design: Design, popup: Id?, without: [Id] = []) -> List<Stop> {
 
 pub fn flatten(stops: [Stop]) -> List<Size> { stops.flat_map(stop => stop) }
 
-fn control_blocks(design: Design, popup: Id?, group: Id?, without: [Id]) -> List<Block> {
-  design
-    .positions_where(control => control.popup == popup and control.group == group)
-    .filter(at => not without.has(design.controls[at].id))
-    .map(at => Block { bounds: design.controls[at].bounds, stops: [[at]] })
+fn control_blocks(scene: Scene, group: Id?) -> List<Block> {
+  var blocks = List<Block>()
+  for at, seen in scene {
+    if seen is some(sight) and sight.group == group {
+      blocks.push(Block { bounds: sight.bounds, stops: [[at]] })
+    }
+  }
+
+  blocks
 }
 
 // Cuts the blocks into rows wherever a gap runs right across, or else into columns, and then reads
