@@ -59,6 +59,8 @@ fn Cell.cost(self) -> Int {
 }
 
 pub fn rows(design: Design, wiring: Wiring, checkups: [Checkup]) -> List<Row> {
+  claim result.map(row => row.at) == wiring.reading_order()
+
   wiring.reading_order().map(at => Row {
     at,
     control: names.of_control(design.controls[at]),

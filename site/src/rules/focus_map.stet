@@ -89,3 +89,38 @@ pub fn FocusMap.trail(self, from: Size, keys: [Key]) -> List<Size> {
 
   trail
 }
+
+// `press` gives up after as many hops as there are controls, and would find nothing further on.
+pub proof fn giving_up_is_right(map: FocusMap, from: Size, key: Key, hops: Int) {
+  require from < map.size() and map.passes_over(from, key, map.size()) and hops >= 1
+  claim not map.can_focus[map.along(from, key, hops)]
+
+  // Some control comes up twice, and from then on the wires go round in a circle.
+  spec visits = range_list(0, map.size() + 1).map(count => map.along(from, key, count))
+  if visits.all_distinct(at => Int(at)) {
+    pigeonhole_in_range(visits, at => Int(at), 0, map.size())
+  }
+
+  prove every later in 0..visits.size {
+    every earlier in 0..later {
+      if visits[earlier] == visits[later] { not map.can_focus[map.along(from, key, hops)] }
+    }
+  } by {
+    circles(map, from, key, earlier, later, hops)
+  }
+}
+
+proof fn circles(map: FocusMap, from: Size, key: Key, earlier: Int, later: Int, hops: Int) {
+  require from < map.size() and 0 <= earlier < later and hops >= 1
+  require map.along(from, key, earlier) == map.along(from, key, later)
+  claim any sooner in 1..=later { map.along(from, key, hops) == map.along(from, key, sooner) }
+
+  if hops <= later { return }
+  circles(map, from, key, earlier, later, hops - 1)
+  prove every sooner in 1..=later {
+    if map.along(from, key, hops - 1) == map.along(from, key, sooner) {
+      map.along(from, key, hops)
+        == map.along(from, key, if sooner == later { earlier + 1 } else { sooner + 1 })
+    }
+  }
+}

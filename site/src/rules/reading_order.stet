@@ -14,12 +14,39 @@ data Block { bounds: Bounds, stops: List<Stop> }
 
 // The Tab stops of one popup, or else of the panel itself, as if `without` had been deleted.
 pub fn tab_stops(design: Design, popup: Id?, without: [Id] = []) -> List<Stop> {
+  claim every at: Size {
+    if is_among(result, at) {
+      at < design.controls.size
+        and design.controls[at].popup == popup
+        and not without.has(design.controls[at].id)
+    }
+  }
+
+  claim every at, control in design.controls {
+    if control.popup == popup
+        and not without.has(control.id)
+        and (control.group is not some(id) or design.has_group(id)) {
+      is_among(result, at)
+    }
+  }
+
   stops_in(scene_of(design, popup, without), design.groups)
 }
 
 fn stops_in(scene: Scene, groups: [Group]) -> List<Stop> {
+  claim every at: Size {
+    is_among(result, at)
+      == (is_in_group(scene, at, none) or any group in groups { is_in_group(scene, at, group.id) })
+  }
+
   var blocks = control_blocks(scene, none)
-  for group in groups {
+  for done, group in groups {
+    invariant every at: Size {
+      holds(blocks, at)
+        == (is_in_group(scene, at, none)
+          or any other in groups[..done] { is_in_group(scene, at, other.id) })
+    }
+
     members = control_blocks(scene, group.id)
     frame = bounds.around(members.map(member => member.bounds)) else continue
     stops = read_through(members)
@@ -32,11 +59,33 @@ fn stops_in(scene: Scene, groups: [Group]) -> List<Stop> {
   read_through(blocks)
 }
 
-pub fn flatten(stops: [Stop]) -> List<Size> { stops.flat_map(stop => stop) }
+pub fn flatten(stops: [Stop]) -> List<Size> {
+  claim every at: Size { result.has(at) == is_among(stops, at) }
+
+  stops.flat_map(stop => stop)
+}
+
+pub spec fn is_among(stops: [Stop], at: Size) -> Bool {
+  any stop in stops { stop.has(at) }
+}
+
+spec fn holds(blocks: [Block], at: Size) -> Bool {
+  any block in blocks { is_among(block.stops, at) }
+}
+
+spec fn is_in_group(scene: Scene, at: Size, group: Id?) -> Bool {
+  at < scene.size and scene[at] is some(sight) and sight.group == group
+}
 
 fn control_blocks(scene: Scene, group: Id?) -> List<Block> {
+  claim every at: Size { holds(result, at) == is_in_group(scene, at, group) }
+
   var blocks = List<Block>()
   for at, seen in scene {
+    invariant every other: Size {
+      holds(blocks, other) == (other < at and is_in_group(scene, other, group))
+    }
+
     if seen is some(sight) and sight.group == group {
       blocks.push(Block { bounds: sight.bounds, stops: [[at]] })
     }
@@ -48,15 +97,41 @@ fn control_blocks(scene: Scene, group: Id?) -> List<Block> {
 // Cuts the blocks into rows wherever a gap runs right across, or else into columns, and then reads
 // each piece in the same way. Blocks that can't be cut apart are read from the top down.
 fn read_through(blocks: [Block]) -> List<Stop> {
+  claim every at: Size { is_among(result, at) == holds(blocks, at) }
+
   rows = cut(blocks, block => block.bounds.down())
   pieces = if rows.size > 1 { rows } else { cut(blocks, block => block.bounds.across()) }
-  if pieces.size > 1 { return pieces.flat_map(piece => read_through(piece)) }
+  if pieces.size <= 1 { return read_downward(blocks) }
+
+  var stops = List<Stop>()
+  for done, piece in pieces {
+    invariant every at: Size {
+      is_among(stops, at) == any other in pieces[..done] { holds(other, at) }
+    }
+
+    stops.append(read_through(piece))
+  }
+
+  stops
+}
+
+fn read_downward(blocks: [Block]) -> List<Stop> {
+  claim every at: Size { is_among(result, at) == holds(blocks, at) }
+
   blocks.sorted_by(block => (block.bounds.y, block.bounds.x)).flat_map(block => block.stops)
 }
 
 fn cut(blocks: [Block], span_of: fn(Block) -> Span) -> List<List<Block>> {
+  claim is_permutation(result.flat_map(piece => piece), blocks)
+  claim every at: Size {
+    holds(blocks, at) == any piece in result { holds(piece, at) }
+  }
+
   var pieces = List<List<Block>>(), reach = 0
-  for block in blocks.sorted_by(block => span_of(block).from) {
+  sorted = blocks.sorted_by(block => span_of(block).from)
+  for done, block in sorted {
+    invariant identical(pieces.flat_map(piece => piece), sorted[..done])
+
     span = span_of(block)
     if pieces.is_empty() or span.from >= reach - slack {
       pieces.push([block])

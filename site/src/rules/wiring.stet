@@ -1,16 +1,22 @@
 // A design's wires: a guess from the layout for every key, under those that were set by hand.
 // They're the same in every mode.
 import ./arrows { bearing }
-import ./design { Design, Kind, Mode }
+import ./design { Design, Id, Kind, Mode }
 import ./focus_map { Wires }
 import ./keys { Key }
-import ./reading_order { Stop, flatten, tab_stops }
+import ./reading_order { Stop, flatten, is_among, tab_stops }
+import ./soundness { names_only_what_exists }
 
 // `stops` has the panel's Tab stops in reading order, and then each popup's.
 pub data Wiring { stops: List<Stop>, guesses: List<Wires>, wires: List<Wires> }
 
 pub fn Wiring.of(design: Design) -> Wiring {
   claim result.wires.size == design.controls.size == result.guesses.size
+
+  // The reading order leaves out no control.
+  claim if names_only_what_exists(design) {
+    every at in 0..design.controls.size { is_among(result.stops, at) }
+  }
 
   // A wire that was set by hand wins over its guess, and changes no other.
   claim if design.is_wired_up() {
@@ -27,7 +33,14 @@ pub fn Wiring.of(design: Design) -> Wiring {
 
   var stops = List<Stop>()
   var guesses: List<Wires> = List.filled_by(design.controls.size, at => [at; 6])
-  for popup in [none] + design.popups.map(popup => some(popup.id)) {
+  layers: List<Id?> = [none] + design.popups.map(popup => some(popup.id))
+  for done, popup in layers {
+    invariant if names_only_what_exists(design) {
+      every at, control in design.controls {
+        if layers[..done].has(control.popup) { is_among(stops, at) }
+      }
+    }
+
     layer = tab_stops(design, popup)
     guess_tabs(layer, edit guesses)
     guess_arrows(design, flatten(layer), edit guesses)
