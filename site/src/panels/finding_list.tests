@@ -1,6 +1,7 @@
-import test_tabs { css, open_tab }
+import test_tabs { css, open_tab, wait }
 import ../page_steps { badges, open_design, show_mode, summary, wire_tone }
 import ../rules/design_samples { along_the_rows, down_the_columns, two_pages }
+import ../rules/walk_samples { two_traps }
 
 with test_tabs
 
@@ -46,4 +47,15 @@ test "a page that's wired against how it reads has its jumps listed, counted and
   expect tab.texts(css(".finding > button > span"))
     == ["It goes from “Last name” to “Email”.", "It goes from “Email” to “Last name”."]
   expect wire_tone(tab, "102 tab 101") == "jump" and wire_tone(tab, "100 tab 102") == "by_hand"
+}
+
+test "each of two traps has its own keys, and playing them ends in it" {
+  tab = open_design(two_traps.design())
+  expect tab.texts(css(".finding[data-kind=trap] strong")) == ["Trap at “C3”", "Trap at “C2”"]
+  expect tab.texts(css(".finding[data-kind=trap] .key-run")) == ["↑", "Tab ↑"]
+  expect summary(tab, "M0").starts_with("M0 2 traps 1 unreachable ")
+  tab.click(css(".finding > button", showing: "Trap at “C2”"))
+  tab.click("Play the keys")
+  wait(3s)
+  expect tab.attribute(css(".focus-ring.trapped"), "data-on") == "102"
 }

@@ -1,5 +1,6 @@
 import ./design_samples { down_the_columns, two_pages }
 import ./examples { backup_settings }
+import ./walk_samples { Maze, expected_cell, two_traps }
 
 test "the notes have the wires, the counts and each trap's keys" {
   lines = notes(backup_settings()).lines().map(line => Text(line))
@@ -24,4 +25,21 @@ test "the notes give a mode's jumps by the order of what it shows" {
 
 test "a label can't break the table" {
   expect table_row(["On | off", "a*b"]) == `| On \| off | a\*b |`
+}
+
+test "the notes' counts agree with a slow model" (maze: Maze) {
+  design = maze.design()
+  text = notes(design)
+  for control in design.controls {
+    cells = design.modes.map(mode => expected_cell(design, mode, control.id))
+    expect text.contains("\n| {control.label} | {cells.join(" | ")} |\n")
+  }
+}
+
+test "the notes give every trap of every mode its own keys" {
+  expect notes(two_traps.design()).lines().filter(line => line.starts_with("- Trap")) == [
+    "- Trap at “C3”. No key takes the focus out of “C3”. From the start: Up arrow.",
+    "- Trap at “C2”. No key takes the focus out of “C2”. From the start: Tab, Up arrow.",
+    "- Trap at “C0”. No key takes the focus out of “C0”, “C1” and “C2”. From the start: Tab.",
+  ]
 }
