@@ -13,6 +13,8 @@ test "the table has each control's count in each mode, in reading order" {
   expect rows[7] == "Network drive 7 7 ∞ 6 – ∞"
   expect rows[10] == "Add… 4, trap 5 5 hidden – 5"
   expect rows[17] == "Restore – – – – 1 1"
+  expect tab.texts(css(".sheet [data-kind=trap]")) == ["5, trap", "4, trap"]
+  expect tab.texts(css(".sheet [data-kind=unreachable]")) == ["∞", "∞", "∞", "∞"]
 }
 
 test "the table follows a change, and sorts the worst to the top" {

@@ -1,6 +1,6 @@
 import test_tabs { css, open_tab, wait }
 import ../page_steps { badges, open_design, show_mode, summary, wire_tone }
-import ../rules/design_samples { along_the_rows, down_the_columns, two_pages }
+import ../rules/design_samples { along_the_rows, cell, design_of, down_the_columns, two_pages }
 import ../rules/walk_samples { two_traps }
 
 with test_tabs
@@ -32,6 +32,11 @@ test "a mode with no problems says how far its farthest control is" {
   tab = open_tab("/")
   show_mode(tab, "Confirming")
   expect tab.count(css(".finding")) == 0 and tab.has_text(css(".verdict"), "within 1 keystroke of")
+}
+
+test "the farthest control needn't be the last" {
+  tab = open_design(design_of(List.filled_by(6, row => cell(0, row))))
+  expect badges(tab) == "0 1 2 3 2 1" and tab.has_text(css(".verdict"), "within 3 keystrokes of")
 }
 
 test "a page that's wired as it reads gets a tick, whatever another page has in its space" {

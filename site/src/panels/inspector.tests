@@ -25,6 +25,19 @@ test "a control is disabled in just the mode that's on show" {
   expect summary(tab, "Offline") == "Offline 2 unreachable 2 jumps"
 }
 
+test "a control's details give the keys to it, or say that there are none" {
+  tab = open_tab("/")
+  show_mode(tab, "Offline")
+  for (id, words) in [
+    (1, "The focus starts here."),
+    (3, "2 keystrokes: Tab ×2"),
+    (5, "No keys lead here."),
+  ] {
+    select(tab, id)
+    expect tab.texts(css("#distance")) == [words]
+  }
+}
+
 test "a name that was typed is undone in one step, and can be redone" {
   tab = open_tab("/")
   select(tab, 15)

@@ -2,6 +2,7 @@ import ./design { Mode }
 import ./design_samples { cell, design_of }
 import ./examples { backup_settings }
 import ./hiding_samples { Sample, without_hidden }
+import ./walk_samples { Maze, expected_cell }
 
 fn checkups_of(design: Design) -> List<Checkup> { check_every_mode(design, Wiring.of(design)) }
 
@@ -72,5 +73,23 @@ test "a suggested wire skips no usable control, in the order of what the mode sh
     place = ring.find(fix.from) else panic("a wire is only suggested from a control that shows")
     step = if fix.key == :tab { 1 } else { -1 }
     expect ring[(place + step).floor_mod(ring.size)] == to
+  }
+}
+
+// By the model, whose cell for such a control is a plain number.
+fn works(design: Design, mode: Mode, at: Size) -> Bool {
+  expected_cell(design, mode, design.controls[at].id).to_int() is not none
+}
+
+test "a suggestion brings no new problem to the controls that worked" (maze: Maze) {
+  design = maze.design()
+  before = checkups_of(design)
+  for finding in before[0].findings {
+    changed = (suggest(design, before[0], finding) else continue).applied_to(design)
+    for place, now in checkups_of(changed) {
+      for other in now.findings.filter(other => not before[place].findings.has(other)) {
+        expect other.controls().any(at => not works(design, now.mode, at))
+      }
+    }
   }
 }

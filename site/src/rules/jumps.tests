@@ -37,6 +37,14 @@ test "wrapping round is expected only from the very end to the very beginning" {
   expect jumps_of(row_with([(2, :right, 0)])) == [Jump { from: 2, key: :right, to: 0 }]
 }
 
+test "an arrow may wrap round within a group, but not into another" {
+  var design = row_with([(3, :right, 0)])
+  design.controls[3].group = section
+  expect jumps_of(design) == [Jump { from: 3, key: :right, to: 0 }]
+  for edit control in design.controls { control.group = section }
+  expect jumps_of(design) == []
+}
+
 test "the end is the last control that can be reached in this mode" {
   expect jumps_of(row_with([(2, :tab, 0), (2, :right, 0)]), disabled: [103]) == []
 }

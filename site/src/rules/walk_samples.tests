@@ -10,26 +10,29 @@ pub type Spot = Int where 0 <= it < 7
 pub data Settings { is_open: Bool, start: Spot?, disabled: Spot?, hidden: Spot? }
 
 // Each control's Tab and Up arrow lead where they're told, and `more` rewires any key.
-pub data Maze {
-  targets: [(Spot, Spot); 7],
-  more: List<(Spot, Key, Spot)>,
-  modes: [Settings; 2],
-}
+pub data Maze { targets: [(Spot, Spot); 7], more: List<(Spot, Key, Spot)>, modes: [Settings; 2] }
 
 // A column of five controls, and two more in a popup. Every wire is set by hand.
 pub fn Maze.design(self) -> Design {
-  var design = design_of(
-    List.filled_by(7, row => cell(0, row, popup: if row >= 5 { question } else { none }))
-  )
+  var design =
+    design_of(List.filled_by(7, row => cell(0, row, popup: if row >= 5 { question } else { none })))
   for at, (tab, up) in @targets {
     design.controls[at].label = "C{at}"
     for key in Key.all {
-      to = match key { :tab => tab; :up => up; else => at }
+      to = match key {
+        :tab => tab
+        :up => up
+        else => at
+      }
+
       design.wires.push(Wire { from: 100 + at, key, to: 100 + to })
     }
   }
 
-  for (from, key, to) in @more { design.wires.push(Wire { from: 100 + from, key, to: 100 + to }) }
+  for (from, key, to) in @more {
+    design.wires.push(Wire { from: 100 + from, key, to: 100 + to })
+  }
+
   design.modes = List.filled_by(2, at => @modes[at].mode(at))
   design
 }
@@ -48,7 +51,10 @@ fn Settings.mode(self, at: Size) -> Mode {
 pub fn maze_from(seed: Int) -> Maze {
   var rng = random.new(u64(seed)), maze = two_traps
   for edit pair in maze.targets { pair = (rng.below(7), rng.below(7)) }
-  for _ in 0..4 { maze.more.push((rng.below(7), Key.all[rng.below(6)], rng.below(7))) }
+  for _ in 0..4 {
+    maze.more.push((rng.below(7), Key.all[rng.below(6)], rng.below(7)))
+  }
+
   for edit mode in maze.modes {
     mode = Settings {
       is_open: rng.below(5) == 0,
@@ -75,7 +81,8 @@ pub fn landing(design: Design, mode: Mode, from: Id, key: Key) -> Id {
   var at = from, passed = List<Id>()
   while not passed.has(at) {
     passed.push(at)
-    at = design.wires.reversed().first_where(wire => wire.from == at and wire.key == key)?.to else at
+    at = design.wires.reversed().first_where(wire => wire.from == at and wire.key == key)?.to
+      else at
     if takes_focus(design, mode, at) { return at }
   }
 
