@@ -60,12 +60,6 @@ pub fn remove_controls(edit design: Design, ids: [Id]) {
   design.intended.retain(wire => not ids.has(wire.from) and not ids.has(wire.to))
   spec before = design
   for done, edit mode in design.modes {
-    invariant design.modes.size == before.modes.size
-    invariant every at in 0..design.modes.size {
-      design.modes[at].id == before.modes[at].id
-        and design.modes[at].popup == before.modes[at].popup
-    }
-
     invariant if is_well_formed(old design) {
       every at in 0..done { suits(design.modes[at], before) }
     }

@@ -39,6 +39,7 @@ pub proof fn hidden_controls_have_no_say(
   require report.is_about(a, wiring_a, mode)
   claim find_jumps(a, wiring_a, mode, report) == find_jumps(b, wiring_b, mode, report)
 
+  // The order and the jumps read the controls only through the scene.
   same_scene(a, b, mode.popup, mode.hidden)
 }
 

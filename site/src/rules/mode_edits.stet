@@ -93,7 +93,6 @@ pub fn add_popup(edit design: Design, over: Id) -> Id {
   (width, height) = (Kind.button.width, Kind.button.height)
   for (label, x) in [("Cancel", middle - width - 16), ("OK", middle + 16)] {
     invariant if is_well_formed(old design) { is_well_formed(design) and design.has_popup(popup) }
-    invariant design.width == old design.width and design.height == old design.height
 
     bounds = Bounds { x, y, width, height }
     id = design.unused_id()

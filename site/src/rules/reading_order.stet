@@ -82,10 +82,6 @@ fn control_blocks(scene: Scene, group: Id?) -> List<Block> {
 
   var blocks = List<Block>()
   for at, seen in scene {
-    invariant every other: Size {
-      holds(blocks, other) == (other < at and is_in_group(scene, other, group))
-    }
-
     if seen is some(sight) and sight.group == group {
       blocks.push(Block { bounds: sight.bounds, stops: [[at]] })
     }

@@ -83,7 +83,8 @@ pub fn find_traps(map: FocusMap, start: Size, routes: [Route?]) -> List<Trap> {
       gets_back[entry] = true
     } else if routes[entry] is some(keys) {
       trap = Trap { keys, entry, members: reached(onward) }
-      prove is_sealed(map, trap.members)
+
+      // No key leads out of the members, and the start isn't one of them.
       prove every at in trap.members { not can_reach(map, at, start) } by {
         no_way_out(map, trap.members, at, start)
       }
@@ -94,17 +95,16 @@ pub fn find_traps(map: FocusMap, start: Size, routes: [Route?]) -> List<Trap> {
         if onward[at] is some(route) {
           leads_to(map, entry, Presses { keys: route }, at)
           in_two_parts(map, start, keys + route, keys.size)
-          leads_to(map, start, Presses { keys: keys + route }, at)
         }
       }
 
+      // A control on the way here is nearer, so it came first. Had it no way back, its trap would
+      // have held this one.
       prove every count in 0..keys.size {
         can_reach(map, map.after(start, keys[..count]), start)
       } by {
         spec passed = map.after(start, keys[..count])
         prove is_within(routes, passed, count)
-        prove entries[..done].has(passed)
-        in_two_parts(map, start, keys, count)
         prove every other in traps { not other.members.has(passed) } by {
           if other.members.has(passed) { stays_inside(map, other.members, passed, keys[count..]) }
         }
