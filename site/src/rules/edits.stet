@@ -101,6 +101,10 @@ pub fn set_group(edit design: Design, ids: [Id], group: Id?) {
 // With no `to`, the wire goes back to being guessed.
 pub fn set_wire(edit design: Design, from: Id, key: Key, to: Id?) {
   claim differ_in_one_wire(old design, design, from, key)
+  claim if (old design).has_control(from) and (old design).has_control(to else from) {
+    design.hand_wire(from, key) == to
+  }
+
   claim if is_well_formed(old design) { is_well_formed(design) }
 
   if design.hand_wire(from, key) == to { return }
