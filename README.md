@@ -18,20 +18,27 @@ It opens on an example with a few faults in it. Press **Play the keys** to watch
 The design is saved in the browser, the last 200 changes of a visit can be undone, and the page itself works from the keyboard. Press `?` for the shortcuts.
 
 ## The rules that it keeps
-These three are proved, for any wires, any mode and any run of keys. They're the claims of `Report.of`, in site/src/rules/report.stet.
+These are proved, for any wires, any mode and any run of keys. The files are in site/src/rules. The proofs are about calls that return, so that the page never panics is only tested.
 
-1. **The focus never lands on a hidden or disabled control, and never leaves an open popup.** Nor does it enter a closed one. No other control is barred from it, and a key goes to the first control along its wires that may have it.
-2. **Keystroke counts are the true minimum.** The keys given for a control do lead to it, no shorter run does, and a control is called unreachable just when it could take the focus and no keys lead to it.
-3. **Every trap comes with the keys that lead into it.** After those keys, no others lead back to the start, or to a control that the trap doesn't list. None is missed: a control that can be reached either has a way back or is in a reported trap.
+1. **The focus never lands on a hidden or disabled control, and never leaves an open popup.** Nor does it enter a closed one. No other control is barred from it, and a key goes to the first control along its wires that may have it (report.stet, focus_map.stet).
+2. **Keystroke counts are the true minimum.** The keys given for a control do lead to it, no shorter run does, and a control is called unreachable just when it could take the focus and no keys lead to it (report.stet).
+3. **Every trap comes with the keys that lead into it.** After those keys, no others lead back to the start, or to a control that the trap doesn't list. Until the last of them, there's still a way back. A trap lists only controls that the focus can get to and can't get back from, and none of those is missed (report.stet, traps.stet).
+4. **The figures handed to the page are those ones.** The count for a badge or for a mode's cell in the table is the true minimum, and a control gets the trap mark just when it can be reached and has no way back. The list of problems has every trap with its keys, and every unreachable control, so a mode with an empty list has neither. Writing keys as "Tab ×4" changes none of them (report.stet, count_sheet.stet, findings.stet, wording.stet). Drawing all this is only tested.
+5. **A wire that's set by hand wins over its guess,** and changes no other wire. **The focus starts where the mode asks** if that control may have it, and otherwise on the first in reading order that may (edits.stet, wiring.stet, report.stet). The reading order is proved to leave out no control. That it reads across and then down is only tested, and so are the guesses.
+6. **A suggested fix changes one wire, and traps or cuts off no usable control in any mode.** One for a trap frees its entry, and one for unreachable controls frees at least one of them. Each suggestion is checked against every mode before it's offered, and what's proved is that none gets past that check wrongly (fixes.stet). That a fix is ever found is only tested.
+7. **Every edit leaves a design that can be saved and read back,** unchanged, from the browser or from a downloaded file (soundness.stet, saved.stet). It's proved of each change that's passed to `edits.make`, as all the page's edits are, so a new one has to be proved too. That an edit does what was asked is only tested, apart from setting a wire.
+8. **A hidden control has no say in which jumps are backward.** Given the same start and the same wires, a mode reports the same jumps wherever its hidden controls are, whatever their sizes and groups, and even if they're moved to a closed popup (jumps.stet). They can still change the guesses and the start, as decided below. That deleting them gives the same jumps too is only tested.
 
-The proofs begin with a finished set of wires, and end with a mode's report. These parts are only tested:
+**Checked at run time:** a design is tested for soundness when it's opened, and again whenever it's saved, which covers Undo and Redo. The compiler checks that nothing is saved in any other way.
 
-- guessing the wires, laying yours over them, and choosing which control the focus starts on
-- that a trap lists no control that has a way back, and that its keys stop at the point of no return
-- backward jumps, dead ends and suggested fixes
-- editing, saving, files, and all that the page draws or says, including copying the counts into the badges, the table and the notes
+**Only tested,** besides what's named above:
 
-The tests compare the counts and the traps with a second method on generated wires, read figures back from the page, and use it at random. On generated panels, they check that a mode reports the same jumps once its hidden controls are deleted, given the same start and with each key landing where it did. The largest panel that they try has 200 controls in eight modes.
+- which moves count as backward jumps or dead ends, and that a fix mends one and adds no new one among the usable controls
+- the Worst column, and the tallies of unreachable controls and of jumps
+- that the page gives these rules the design and the mode that are on show
+- all that the page draws or says, the notes for developers, and the browser's part in saving and in files
+
+The tests compare the counts and the traps with a second method on generated wires. They compare the badges, the table, the notes and a trial with a slow model that shares no code with the checks, and they use the page at random. The largest panel that they try has 200 controls in eight modes.
 
 ## What was decided
 The brief left these open.
