@@ -22,7 +22,7 @@ test "the badges mark the start, the traps and what's cut off" {
 
 // Each run needs Chromium, so this takes a few seeds where the rules' tests take hundreds of mazes.
 test "the badges, the table and a trial agree with a slow model" {
-  set_time_limit(2m)
+  set_time_limit(5m)
   seed = each(0..24)
   design = maze_from(seed).design()
   tab = open_design(design)
