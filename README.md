@@ -15,7 +15,7 @@ It opens on an example with a few faults in it. Press **Play the keys** to watch
 - **Try the keys** with your own keyboard. Esc gives them back to the page.
 - **File** downloads the design, or notes for developers with every wire, count and problem.
 
-The design is saved in the browser, the last 200 changes of a visit can be undone, and the page itself works from the keyboard. Press `?` for the shortcuts.
+The browser saves one design, which all its tabs share. The last 200 changes of a visit can be undone, until another tab changes the design. The page itself works from the keyboard, and `?` lists the shortcuts.
 
 ## The rules that it keeps
 These are proved, for any wires, any mode and any run of keys. The files are in site/src/rules. The proofs are about calls that return, so that the page never panics is only tested.

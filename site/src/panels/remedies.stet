@@ -44,9 +44,20 @@ pub view Remedies(finding: Finding) {
 }
 
 fn apply(fix: Fix) {
-  before = problem_count()
+  (checked, before) = (copy document.design, problem_count())
   trial.end()
-  document.change(design => fix.apply(edit design))
+
+  // A fix is only known to be safe for the design that it was checked against.
+  is_applied = document.change(design => {
+    if design != checked { return false }
+    fix.apply(edit design)
+    true
+  })
+
+  if not is_applied {
+    return toasts.show("Another tab has changed the panel, so nothing was rewired.")
+  }
+
   workspace.show_overlay(Overlay.of(fix.key))
   toasts.show("Rewired. Problems across all modes: {before} → {problem_count()}.", kind: :success)
   Window.focus("findings")

@@ -27,6 +27,7 @@ pub live can_redo = @history.can_redo()
 
 // Changes in a row with the same `part`, such as the letters of a name, are undone together.
 pub fn change<R: Owned>(make_change: fn(edit Design) -> R, part: Str? = none) -> R {
+  catch_up()
   var changed = copy @design
   outcome = edits.make(edit changed, make_change)
   if changed != @design {
@@ -39,16 +40,21 @@ pub fn change<R: Owned>(make_change: fn(edit Design) -> R, part: Str? = none) ->
 }
 
 pub fn undo() {
+  catch_up()
   var earlier = copy @design
   if @history.undo(edit earlier) { save(earlier) }
   @burst = none
 }
 
 pub fn redo() {
+  catch_up()
   var later = copy @design
   if @history.redo(edit later) { save(later) }
   @burst = none
 }
+
+// A tab that was frozen, or kept for the Back button, hasn't heard what the others have saved.
+fn catch_up() { @slot.read_again() }
 
 // The next visit would lose a design that can't be read back, so that's never written.
 fn save(changed: Design) {
