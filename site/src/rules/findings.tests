@@ -89,6 +89,21 @@ test "a list keeps two columns apart when it's disabled, but not when it's hidde
     == [:jump(Jump { from: 2, key: :shift_tab, to: 1 }), :jump(Jump { from: 1, key: :tab, to: 2 })]
 }
 
+// The same form, with the list on show down its left side.
+fn with_sidebar(ring: [Size]) -> Design {
+  var design = Design { ..two_pages(ring), width: 880 }
+  for at in 0..4 { design.controls[at].bounds.x += 160 }
+  design.controls[4].bounds.width = 128
+  design.modes[0].hidden.clear()
+  design
+}
+
+test "a form is read along its rows, though a list runs down beside it" {
+  expect first_checkup(with_sidebar([4, 0, 1, 2, 3])).findings == []
+  expect first_checkup(with_sidebar([4, 0, 2, 1, 3])).findings == swapped_pair
+  expect first_checkup(with_sidebar([])).report.map.trail(4, [:tab; 4]) == [4, 0, 1, 2, 3]
+}
+
 test "Tab may wrap round only from the last control that the mode shows" {
   // The hidden list reaches down beside Email, and would have that read before Last name.
   var design = two_pages([0, 1, 2])
