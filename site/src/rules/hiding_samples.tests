@@ -44,7 +44,7 @@ pub fn Sample.design(self) -> Design {
   design
 }
 
-fn Piece.control(self, popup: Id?) -> Control {
+pub fn Piece.control(self, popup: Id?) -> Control {
   group: Id? = match @grouping {
     :loose => none
     :in_section => section

@@ -1,4 +1,5 @@
-import ./design_samples { cell, design_of, question, radios, section }
+import ./design_samples { cell, design_of, placed, question, radios, section }
+import ./hiding_samples { Piece }
 
 test "loose controls are read row by row, whatever order they were made in" {
   design = design_of([cell(1, 1), cell(0, 1), cell(1, 0), cell(0, 0)])
@@ -37,4 +38,20 @@ test "every control is read once, even in a pile" (places: [(u8, u8, Bool)]) {
   }
 
   expect flatten(tab_stops(design, none)).sorted() == design.positions_where(_ => true)
+}
+
+type Sides = left | right | both
+
+test "what runs down the whole side of a form doesn't change how the form is read" (
+  pieces: [Piece; 5],
+  sides: Sides,
+) {
+  form = pieces.map(piece => piece.control(none))
+  (left, right) = (placed(:list, "", -200, 0, 128, 960), placed(:list, "", 1000, 0, 128, 960))
+  stops = tab_stops(design_of(form), none)
+  match sides {
+    :left => expect tab_stops(design_of(form + [left]), none) == [[5]] + stops
+    :right => expect tab_stops(design_of(form + [right]), none) == stops + [[5]]
+    :both => expect tab_stops(design_of(form + [left, right]), none) == [[5]] + stops + [[6]]
+  }
 }
