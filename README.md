@@ -47,7 +47,7 @@ The brief left these open.
 - **A trap** is somewhere from which no keys, of any of the six, lead back to the mode's start. So if the focus can't leave the start, the rest is reported as unreachable. Two ways into the same dead end can be reported as two traps.
 - **A backward jump** is Tab to an earlier control in reading order, Shift+Tab to a later one, or an arrow against its direction. Wrapping from one end to the other isn't one. A Tab or a Shift+Tab that does nothing is reported too, as a dead end. Either can be marked as intended.
 - **Each mode has its own reading order,** that of what it shows, as if its hidden controls had been deleted. A hidden member doesn't stretch its group, though the mockup still draws the frame round it. A disabled control is seen, so it still counts. Backward jumps and suggested fixes go by that order, in a popup too, and Tab may wrap round between its first and last stops that can be reached.
-- **Guesses** read across and then down, and finish a group before moving on. Arrows stay within a group. Text fields and sliders keep left and right for themselves, and dropdowns and lists keep up and down.
+- **Guesses** read across and then down, and finish a group before moving on. A tall control or group is read between what's to its left and what's to its right, and each side keeps its own rows. Arrows stay within a group. Text fields and sliders keep left and right for themselves, and dropdowns and lists keep up and down.
 - **The guesses come from all the controls, hidden or not,** and so does the start of a mode that doesn't name one. So a guessed wire may be reported as a backward jump in a mode that hides something. Rewire it, or mark it as intended.
 - **A one-stop group,** such as a set of radios, is entered at its first control. Disabling that one cuts off the rest, until you wire another way in.
 - **Every popup is modal,** and a mode has at most one open. Enter and Escape aren't wired, so keys never change the mode.

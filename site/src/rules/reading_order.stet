@@ -95,8 +95,8 @@ fn control_blocks(scene: Scene, group: Id?) -> List<Block> {
 fn read_through(blocks: [Block]) -> List<Stop> {
   claim every at: Size { is_among(result, at) == holds(blocks, at) }
 
-  rows = cut(blocks, block => block.bounds.down())
-  pieces = if rows.size > 1 { rows } else { cut(blocks, block => block.bounds.across()) }
+  rows = rows_of(blocks)
+  pieces = if rows.size > 1 { rows } else { columns_of(blocks) }
   if pieces.size <= 1 { return read_downward(blocks) }
 
   var stops = List<Stop>()
@@ -110,6 +110,32 @@ fn read_through(blocks: [Block]) -> List<Stop> {
 
   stops
 }
+
+fn rows_of(blocks: [Block]) -> List<List<Block>> { cut(blocks, block => block.bounds.down()) }
+
+// Makes one cut, after as many columns as can be read in rows together, or else after the first. So
+// a tall list is cut off by itself, and the form beside it keeps its rows.
+fn columns_of(blocks: [Block]) -> List<List<Block>> {
+  claim every at: Size {
+    holds(blocks, at) == any piece in result { holds(piece, at) }
+  }
+
+  columns = cut(blocks, block => block.bounds.across())
+
+  // A single line has no rows to keep, and making all its cuts at once is much quicker.
+  if columns.size <= 1 or are_in_line(blocks) { return columns }
+
+  var count = columns.size - 1
+  while count > 1 and rows_of(joined(columns[..count])).size == 1 { count -= 1 }
+  [joined(columns[..count]), joined(columns[count..])]
+}
+
+fn are_in_line(blocks: [Block]) -> Bool {
+  lowest_top = blocks.map(block => block.bounds.y).max() else return true
+  blocks.all(block => block.bounds.bottom() - slack > lowest_top)
+}
+
+fn joined(pieces: [List<Block>]) -> List<Block> { pieces.flat_map(piece => piece) }
 
 fn read_downward(blocks: [Block]) -> List<Stop> {
   claim every at: Size { is_among(result, at) == holds(blocks, at) }
