@@ -1,5 +1,5 @@
-import ./design { Mode }
-import ./design_samples { cell, design_of }
+import ./design { Mode, Wire }
+import ./design_samples { cell, design_of, radios }
 import ./examples { backup_settings }
 import ./hiding_samples { Sample, without_hidden }
 import ./walk_samples { Maze, expected_cell }
@@ -27,6 +27,24 @@ test "following the suggestions clears every mode of the example" {
     count += 1
     expect count <= 3
   }
+}
+
+test "a way in isn't suggested if it leads on to a trap" {
+  // The group's first control is disabled, and its last keeps every key for itself.
+  var design = design_of([
+    cell(0, 0),
+    cell(0, 1, group: radios),
+    cell(0, 2, group: radios),
+    cell(0, 3, group: radios, kind: :dropdown),
+    cell(0, 4),
+  ])
+  design.modes[0].disabled = [101]
+  design.wires = [Key.tab, :shift_tab].map(key => Wire { from: 103, key, to: 103 })
+  expect checkups_of(design)[0].findings == [:unreachable([2, 3])]
+  expect first_fix(design, 0) is none
+
+  design.wires.clear()
+  expect first_fix(design, 0) == Fix { from: 0, key: :tab, to: 2 }
 }
 
 type Spot = Int where 0 <= it < 6
