@@ -41,6 +41,16 @@ pub fn suggest(design: Design, checkup: Checkup, finding: Finding) -> Fix? {
     }
   }
 
+  // In no mode can the focus get stuck anywhere that it couldn't before.
+  claim if result is some(fix) and fix.applied_to(design) returns changed {
+    every mode in design.modes {
+      if Report.of(design, Wiring.of(design), mode) returns was
+          and Report.of(changed, Wiring.of(changed), mode) returns now {
+        strands_no_more(was, now)
+      }
+    }
+  }
+
   // It frees a trap's entry, or one of the controls that were cut off.
   claim if result is some(fix)
       and fix.applied_to(design) returns changed
@@ -64,6 +74,12 @@ pub fn suggest(design: Design, checkup: Checkup, finding: Finding) -> Fix? {
 pub spec fn serves_no_fewer(was: Report, now: Report) -> Bool {
   every at in 0..was.map.size() {
     if was.serves(at) { now.serves(at) }
+  }
+}
+
+pub spec fn strands_no_more(was: Report, now: Report) -> Bool {
+  every at in 0..was.map.size() {
+    if now.strands(at) { was.strands(at) }
   }
 }
 
