@@ -25,7 +25,7 @@ These are proved, for any wires, any mode and any run of keys. The files are in 
 3. **Every trap comes with the keys that lead into it.** After those keys, no others lead back to the start, or to a control that the trap doesn't list. Until the last of them, there's still a way back. A trap lists only controls that the focus can get to and can't get back from, and none of those is missed (report.stet, traps.stet).
 4. **The figures handed to the page are those ones.** The count for a badge or for a mode's cell in the table is the true minimum, and a control gets the trap mark just when it can be reached and has no way back. The list of problems has every trap with its keys, and every unreachable control, so a mode with an empty list has neither. Writing keys as "Tab ×4" changes none of them (report.stet, count_sheet.stet, findings.stet, wording.stet). Drawing all this is only tested.
 5. **A wire that's set by hand wins over its guess,** and changes no other wire. **The focus starts where the mode asks** if that control may have it, and otherwise on the first in reading order that may (edits.stet, wiring.stet, report.stet). The reading order is proved to leave out no control. That it reads across and then down is only tested, and so are the guesses.
-6. **A suggested fix changes one wire, and traps or cuts off no usable control in any mode.** One for a trap frees its entry, and one for unreachable controls frees at least one of them. Each suggestion is checked against every mode before it's offered, and what's proved is that none gets past that check wrongly (fixes.stet). That a fix is ever found is only tested.
+6. **A suggested fix changes one wire. In no mode does it trap a control that wasn't trapped already, or cut off one that was usable,** which means that the focus could get there and back. One for a trap frees its entry, and one for unreachable controls frees at least one of them. Each suggestion is checked against every mode before it's offered, and what's proved is that none gets past that check wrongly (fixes.stet). That a fix is ever found is only tested.
 7. **Every edit leaves a design that can be saved and read back,** unchanged, from the browser or from a downloaded file (soundness.stet, saved.stet). It's proved of each change that's passed to `edits.make`, as all the page's edits are, so a new one has to be proved too. That an edit does what was asked is only tested, apart from setting a wire.
 8. **A hidden control has no say in which jumps are backward.** Given the same start and the same wires, a mode reports the same jumps wherever its hidden controls are, whatever their sizes and groups, and even if they're moved to a closed popup (jumps.stet). They can still change the guesses and the start, as decided below. That deleting them gives the same jumps too is only tested.
 
@@ -52,7 +52,7 @@ The brief left these open.
 - **A one-stop group,** such as a set of radios, is entered at its first control. Disabling that one cuts off the rest, until you wire another way in.
 - **Every popup is modal,** and a mode has at most one open. Enter and Escape aren't wired, so keys never change the mode.
 - **Shift+Tab is one keystroke.**
-- **A suggested fix** changes one wire, and is offered only if it traps or cuts off no control that was usable, in any mode. Only a few likely ones are tried, so there may be a fix when none is found.
+- **A suggested fix** changes one wire, and is offered only if it keeps rule 6. It may cut off a control that was in a trap, or bring a freed control's own jumps to light. Only a few likely ones are tried, so there may be a fix when none is found.
 - **A panel** is from 400 × 240 to 1200 × 960 pixels, and things move on a grid of 8.
 
 ## The code

@@ -112,7 +112,9 @@ fn is_mended(finding: Finding, now: Checkup) -> Bool {
 fn spares_every_mode(before: [Checkup], changed: Design, rewired: Wiring) -> Bool {
   claim if result {
     every was in before {
-      if Report.of(changed, rewired, was.mode) returns now { serves_no_fewer(was.report, now) }
+      if Report.of(changed, rewired, was.mode) returns now {
+        serves_no_fewer(was.report, now) and strands_no_more(was.report, now)
+      }
     }
   }
 
@@ -126,9 +128,11 @@ fn spares_every_mode(before: [Checkup], changed: Design, rewired: Wiring) -> Boo
 // Controls that are freed may bring their own jumps to light, which isn't held against a fix.
 fn is_no_worse(was: Checkup, now: Checkup) -> Bool {
   claim if result { serves_no_fewer(was.report, now.report) }
+  claim if result { strands_no_more(was.report, now.report) }
 
   for at in 0..was.report.routes.size {
     if is_usable(was, at) and not is_usable(now, at) { return false }
+    if now.report.is_trapped(at) and not was.report.is_trapped(at) { return false }
   }
 
   now.findings.all(
