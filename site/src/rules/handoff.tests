@@ -1,4 +1,4 @@
-import ./design_samples { down_the_columns, two_pages }
+import ./design_samples { design_of, down_the_columns, placed, two_pages }
 import ./examples { backup_settings }
 import ./walk_samples { Maze, expected_cell, two_traps }
 
@@ -21,6 +21,19 @@ test "the notes give a mode's jumps by the order of what it shows" {
     "- Shift+Tab jumps backward. It goes from “Last name” to “Email”. From the start: Tab, Tab, Shift+Tab.",
     "- Tab jumps backward. It goes from “Email” to “Last name”. From the start: Tab, Tab.",
   ]
+}
+
+test "the notes tell apart two buttons with one label" {
+  lines = notes(design_of([
+    placed(:field, "Source", 32, 40, 296, 32),
+    placed(:field, "Target", 32, 96, 296, 32),
+    placed(:button, "Browse…", 344, 96, 96, 32),
+    placed(:button, "Browse…", 344, 40, 96, 32),
+  ]))
+    .lines()
+    .map(line => Text(line))
+  expect lines.has("| Source | Browse… #1 | Browse… #2 | – | – | – | Target |")
+  expect lines.has("| Target | Browse… #2 | Browse… #1 | – | – | Source | – |")
 }
 
 test "a label can't break the table" {
