@@ -1,6 +1,6 @@
-import ./design_samples { design_of, down_the_columns, placed, two_pages }
+import ./design_samples { design_of, down_the_columns, placed, section, two_pages }
 import ./examples { backup_settings }
-import ./walk_samples { Maze, expected_cell, two_traps }
+import ./walk_samples { Maze, Spot, expected_cell, two_traps }
 
 test "the notes have the wires, the counts and each trap's keys" {
   lines = notes(backup_settings()).lines().map(line => Text(line))
@@ -55,4 +55,40 @@ test "the notes give every trap of every mode its own keys" {
     "- Trap at “C2”. No key takes the focus out of “C2”. From the start: Tab, Up arrow.",
     "- Trap at “C0”. No key takes the focus out of “C0”, “C1” and “C2”. From the start: Tab.",
   ]
+}
+
+// Labels that look like each other, or like something that the page would write.
+const awkward_labels: List<Text> = ["OK", " OK", "OK #1", "OK (Section)", "", "Unnamed button", "–"]
+
+// The cells of each row of a table in the notes, below its heading.
+fn rows_under(text: Str, heading: Str) -> List<List<Text>> {
+  section_text =
+    (text.cut_text("## {heading}\n").1 else panic("it has that heading")).cut_text("\n## ").0
+  rows = section_text.lines().filter(line => line.starts_with("| "))
+  rows[1..].map(row => row[2..row.size - 2].split_text(" | ").list().map(cell => Text(cell)))
+}
+
+test "every wire can be read back from the notes, whatever the controls are called" (
+  maze: Maze,
+  labels: [(Spot, Bool); 7],
+) {
+  var design = maze.design()
+  for at, (label, is_grouped) in labels {
+    design.controls[at].label = awkward_labels[label]
+    if is_grouped { design.controls[at].group = section }
+  }
+
+  wiring = Wiring.of(design)
+  order = wiring.reading_order()
+  (wires, counts) =
+    (rows_under(notes(design), "Wires"), rows_under(notes(design), "Fewest keystrokes"))
+  named = wires.map(row => row[0])
+  expect named.size == 7 and Set.of(named + ["–"]).size == 8 and counts.map(row => row[0]) == named
+  for place, row in wires {
+    for key in Key.all {
+      cell = row[1 + Int(key)]
+      to = if cell == "–" { place } else { named.find(cell) else panic("{cell} has no row") }
+      expect order[to] == wiring.wires[order[place]][Int(key)]
+    }
+  }
 }
