@@ -52,6 +52,7 @@ The brief left these open.
 - **A one-stop group,** such as a set of radios, is entered at its first control. Disabling that one cuts off the rest, until you wire another way in.
 - **Every popup is modal,** and a mode has at most one open. Enter and Escape aren't wired, so keys never change the mode.
 - **Shift+Tab is one keystroke.**
+- **Controls may share a label.** Outside the mockup they're told apart by their popup or their group, as in "Cancel (Sign in)", or else numbered from the top down, as in "Browse… #2".
 - **A suggested fix** changes one wire, and is offered only if it keeps rule 6. It may cut off a control that was in a trap, or bring a freed control's own jumps to light. Only a few likely ones are tried, so there may be a fix when none is found.
 - **A panel** is from 400 × 240 to 1200 × 960 pixels, and things move on a grid of 8.
 

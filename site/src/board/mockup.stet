@@ -71,6 +71,7 @@ view GroupFrame(group: Group, frame: Bounds) {
 
 view Piece(control: Control) {
   live at = workspace.design.position_of(control.id)
+  live name = if @at is some(at) { workspace.control_names[at] } else { "" }
   live status = status_of(control, workspace.mode)
   live is_selected = selection.ids.has(control.id)
   live can_select = control.popup == workspace.mode.popup and not trial.is_on
@@ -88,7 +89,7 @@ view Piece(control: Control) {
     transform="translate({place.x} {place.y})"
     role="button"
     tabindex={if @can_select { 0 } else { -1 }}
-    aria-label="{names.of_control(control)}, {@status.name} {control.kind.label.lower_ascii()}"
+    aria-label="{@name}, {@status.name} {control.kind.label.lower_ascii()}"
     aria-pressed={@is_selected}
     on.pointerdown={if @can_select { pointer.aim_at(:control(control.id)) }}
     // A screen reader's click comes with no pointer events, and has a count of 0.

@@ -5,7 +5,7 @@ import ../rules/names { shortened }
 pub view Sketch(control: Control) {
   (width, height) = (control.bounds.width, control.bounds.height)
   middle = height / 2
-  label = names.of_control(control)
+  label = names.caption(control)
 
   match control.kind {
     :button => {

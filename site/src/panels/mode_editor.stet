@@ -58,10 +58,10 @@ view StartChoice() {
       for at in workspace.wiring.reading_order() {
         control = workspace.design.controls[at]
         if workspace.report.map.can_focus[at] {
-          <option value="{control.id}">{names.of_control(control)}</option>
+          <option value="{control.id}">{workspace.control_names[at]}</option>
         } else if workspace.mode.start == control.id {
           <option value="{control.id}">
-            "{names.of_control(control)} (can't, so the first control)"
+            "{workspace.control_names[at]} (can't, so the first control)"
           </option>
         }
       }

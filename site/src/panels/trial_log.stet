@@ -1,5 +1,4 @@
 // The keys of a trial, and where each one took the focus.
-import ../rules/names
 import ../state/trial
 import ../state/workspace
 import ./key_run { KeyRun }
@@ -19,7 +18,7 @@ pub view TrialLog() {
           if step > 0 and trial.trail[step - 1] == at {
             <span class="muted">"stays put"</span>
           } else {
-            <span>{names.of_control(workspace.design.controls[at])}</span>
+            <span>{workspace.control_names[at]}</span>
           }
         </li>
       }

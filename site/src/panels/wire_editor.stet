@@ -27,7 +27,7 @@ view WireRow(at: Size, wired: Key) {
       on.change={workspace.set_wire(control.id, wired, value.to_int())}
     >
       <option value="guess">
-        "Guess: {if guess == at { "nowhere" } else { names.of_control(design.controls[guess]) }}"
+        "Guess: {if guess == at { "nowhere" } else { workspace.control_names[guess] }}"
       </option>
       <option value="{control.id}">"Nowhere"</option>
       <Targets from={control} popup={none} label={names.of_panel(design)}/>
@@ -49,7 +49,7 @@ view Targets(from: Control, popup: Id?, label: Str) {
     for at in workspace.wiring.reading_order() {
       target = workspace.design.controls[at]
       if target.popup == popup and target.id != from.id {
-        <option value="{target.id}">{names.of_control(target)}</option>
+        <option value="{target.id}">{workspace.control_names[at]}</option>
       }
     }
   </optgroup>

@@ -54,3 +54,18 @@ test "a key that's dropped on nothing changes nothing" {
   drag(tab, (674, 249), (300, 440))
   expect tab.is_visible("To wire a key, drag it onto another control.") and tab.is_disabled("Undo")
 }
+
+test "controls that share a label are told apart in words, but not on the mockup" {
+  tab = open_tab("/")
+  tab.click("Add a popup")
+  expect tab.texts(css("[data-status=enabled]")) == ["Cancel", "OK"]
+  expect tab.name_of(css("#control-20")) == "Cancel (Popup 1), enabled button"
+  expect tab.texts(css(".sheet tbody tr", showing: "Cancel"))
+    == ["Cancel 2 2 2 2 – – 2", "Cancel (Popup 1) – – – – – 0 0"]
+  select(tab, 21)
+  tab.type("Down arrow goes to", "Cancel (Popup 1)")
+  expect wire_tone(tab, "21 down 20") == "by_hand"
+  tab.click("Try the keys")
+  expect tab.texts(css(".log li")) == ["Start Cancel (Popup 1)"]
+  expect tab.has_text(css("#whereabouts"), "starts on “Cancel (Popup 1)”.")
+}

@@ -61,9 +61,10 @@ fn Cell.cost(self) -> Int {
 pub fn rows(design: Design, wiring: Wiring, checkups: [Checkup]) -> List<Row> {
   claim result.map(row => row.at) == wiring.reading_order()
 
+  named = names.of_controls(design)
   wiring.reading_order().map(at => Row {
     at,
-    control: names.of_control(design.controls[at]),
+    control: named[at],
     worst: checkups.map(checkup => cell(design, checkup, at).cost()).max() else never_enabled,
   })
 }

@@ -24,16 +24,14 @@ fn wire_lines(design: Design, wiring: Wiring) -> List<Text> {
     "",
     "If a wire leads to a control that can't take the focus, follow that control's wire for the same key, and so on. If none can take it, the focus stays.",
     "",
+    "Controls that share a label are told apart by their popup or their group, or else numbered from the top down.",
+    "",
   ]
   lines.extend(heading_rows(["From"] + Key.all.map(key => Text(key.label))))
+  named = names.of_controls(design)
   for from in wiring.reading_order() {
-    targets = wiring.wires[from].map(to => if to == from {
-      "–"
-    } else {
-      names.of_control(design.controls[to])
-    })
-
-    lines.push(table_row([names.of_control(design.controls[from])] + targets))
+    targets = wiring.wires[from].map(to => if to == from { Text(names.nowhere) } else { named[to] })
+    lines.push(table_row([named[from]] + targets))
   }
 
   lines
@@ -42,9 +40,10 @@ fn wire_lines(design: Design, wiring: Wiring) -> List<Text> {
 fn count_lines(design: Design, wiring: Wiring, checkups: [Checkup]) -> List<Text> {
   var lines: List<Text> = ["", "## Fewest keystrokes", ""]
   lines.extend(heading_rows(["Control"] + design.modes.map(names.of_mode)))
+  named = names.of_controls(design)
   for at in wiring.reading_order() {
     cells = checkups.map(checkup => count_sheet.cell(design, checkup, at).text())
-    lines.push(table_row([names.of_control(design.controls[at])] + cells))
+    lines.push(table_row([named[at]] + cells))
   }
 
   lines

@@ -5,8 +5,55 @@ fn or_unnamed(name: Str, noun: Str) -> Text {
   if name.is_blank() { "Unnamed {noun}" } else { name.trim() }
 }
 
-pub fn of_control(control: Control) -> Text {
+// What's drawn on a control. Several may have the same, so refer to one by `of_controls`.
+pub fn caption(control: Control) -> Text {
   or_unnamed(control.label, control.kind.label.lower_ascii())
+}
+
+// What the notes write where a key leads to no control.
+pub const nowhere = "–"
+
+// A different name for each control. Those that share a caption are told apart by their popup or
+// their group, and failing that by a number that counts from the top down.
+pub fn of_controls(design: Design) -> List<Text> {
+  shared = repeated(design.controls.map(caption))
+  var named = design.controls.map(control => {
+    if shared.has(caption(control)) { with_frame(design, control) } else { caption(control) }
+  })
+
+  still_shared = repeated(named)
+  var taken = Set.of(named)
+  for at in from_the_top(design).filter(at => still_shared.has(named[at])) {
+    var number = 1
+    while taken.has("{named[at]} #{number}") { number += 1 }
+    named[at] = "{named[at]} #{number}"
+    taken.add(named[at])
+  }
+
+  named
+}
+
+// The names that could be taken for another, or for `nowhere`.
+fn repeated(all: [Text]) -> Set<Text> {
+  var seen = Set<Text>(), found = Set<Text>()
+  for name in all {
+    if seen.has(name) or name == nowhere { found.add(name) }
+    seen.add(name)
+  }
+
+  found
+}
+
+fn with_frame(design: Design, control: Control) -> Text {
+  if design.popup(control.popup) is some(popup) { return "{caption(control)} ({of_popup(popup)})" }
+  if design.group(control.group) is some(group) { return "{caption(control)} ({of_group(group)})" }
+  caption(control)
+}
+
+fn from_the_top(design: Design) -> List<Size> {
+  design
+    .positions_where(_ => true)
+    .sorted_by(at => (design.controls[at].bounds.y, design.controls[at].bounds.x))
 }
 
 pub fn of_group(group: Group) -> Text { or_unnamed(group.name, "group") }

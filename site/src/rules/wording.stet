@@ -35,12 +35,13 @@ pub fn runs(keys: [Key]) -> List<Run> {
   found
 }
 
-pub fn quoted(design: Design, at: Size) -> Text { "“{names.of_control(design.controls[at])}”" }
+pub fn quoted(design: Design, at: Size) -> Text { "“{names.of_controls(design)[at]}”" }
 
 // Names a few controls, and counts the rest.
 pub fn listed(design: Design, controls: [Size]) -> Text {
-  var parts = controls.map(at => quoted(design, at))
-  if parts.size > 4 { parts = parts[..3] + ["{parts.size - 3} others"] }
+  shown = if controls.size > 4 { 3 } else { controls.size }
+  var parts = controls[..shown].map(at => quoted(design, at))
+  if shown < controls.size { parts.push("{controls.size - shown} others") }
   last = parts.pop() else return ""
   if parts.is_empty() { last } else { "{parts.join(", ")} and {last}" }
 }

@@ -4,6 +4,7 @@ import ../rules/edits
 import ../rules/findings { Finding, check_every_mode }
 import ../rules/keys { Key }
 import ../rules/mode_edits
+import ../rules/names
 import ../rules/strokes { Overlay }
 import ../rules/wiring { Wiring }
 import ./document
@@ -15,6 +16,7 @@ var chosen_finding: Finding? = none
 pub var overlay = Overlay.tab
 
 pub live design = with_drag(document.design)
+pub live control_names = names.of_controls(@design)
 pub live wiring = Wiring.of(@design)
 pub live checkups = check_every_mode(@design, @wiring)
 
