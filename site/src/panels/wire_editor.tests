@@ -69,3 +69,14 @@ test "controls that share a label are told apart in words, but not on the mockup
   expect tab.texts(css(".log li")) == ["Start Cancel (Popup 1)"]
   expect tab.has_text(css("#whereabouts"), "starts on “Cancel (Popup 1)”.")
 }
+
+test "a click on a key that lies over the next control doesn't wire it there" {
+  tab = open_tab("/")
+  tab.click(css("#control-4"))
+
+  // This is the next radio's button, with the Shift+Tab key over its edge.
+  drag(tab, (76, 311), (76, 311))
+  expect tab.value("Shift+Tab goes to") == "guess" and tab.is_disabled("Undo")
+  drag(tab, (76, 311), (120, 316))
+  expect tab.value("Shift+Tab goes to") == "5"
+}
