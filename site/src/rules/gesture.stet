@@ -47,6 +47,7 @@ pub fn Gesture.wire_target(self, design: Design, mode: Mode) -> Control? {
   claim if @is_click() { result is none }
 
   :wire(source, _) = @hold else return none
+  if not @has_traveled() { return none }
   reach = Bounds { x: @to.x, y: @to.y, width: 0, height: 0 }.padded(4)
   under = design.controls.filter(
     control => control.id != source
