@@ -48,3 +48,9 @@ test "the panel can grow, but can't shrink past its controls" {
     expect tab.attribute(css(".pane rect"), "width") == given and tab.value("Width") == given
   }
 }
+
+test "a double click deletes one mode, and not the next as well" {
+  tab = open_tab("/")
+  tab.double_click("Delete this mode")
+  expect tab.texts(css(".modes .name")) == ["Everyday", "Offline", "Managed by IT", "Confirming"]
+}
