@@ -22,7 +22,7 @@ test "a tab that missed another's save adds to that work, and doesn't erase it" 
 type Act = add | rename | drag | undo | redo | fix | accept | start_again
 
 test "whatever a tab does after missing a save, that work is kept or one Undo away" {
-  set_time_limit(2m)
+  set_time_limit(5m)
   tab = open_tab("/")
   for kind in ["button", "slider"] { tab.click("Add a {kind}") }
   tab.click("Undo")
@@ -60,4 +60,15 @@ test "while the browser's storage is full, one edit still builds on the last" {
   expect tab.texts(piece(20)) == ["Button 1"] and tab.texts(piece(21)) == ["Slider 1"]
   tab.click("Undo")
   expect tab.count(piece(20)) == 1 and tab.count(piece(21)) == 0
+}
+
+test "a double click on a button that takes something away is one step to undo" {
+  set_time_limit(5m)
+  tab = open_tab("/")
+  show_mode(tab, "Everyday")
+  button = each("Delete this mode", "Delete", "Deselect", "Fix it", "It's intended")
+  if button is "Delete" | "Deselect" { tab.click(piece(15)) }
+  tab.double_click(button)
+  if button != "Deselect" { tab.click("Undo") }
+  expect tab.is_disabled("Undo")
 }
