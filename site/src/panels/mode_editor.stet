@@ -17,7 +17,8 @@ pub view ModeEditor() {
         aria-label="Delete this mode"
         data-tip="Delete this mode"
         disabled={workspace.design.modes.size == 1}
-        on.click={workspace.remove_mode()}
+        // The second half of a double click would delete the mode that takes this one's place.
+        on.click={if event.click_count <= 1 { workspace.remove_mode() }}
       >
         <Icon name={icons.trash_2}/>
       </button>
