@@ -6,6 +6,16 @@ A web page for making a settings panel work without a mouse. You sketch the pane
     stet prove
     stet release        # writes the site to site/dist
 
+## Open questions
+The brief doesn't settle these, so they're for the owner. Each says what the page does today.
+
+1. **Should replacing a panel ask first?** New, Open and the example replace the one saved design, in every tab. Only Undo brings the old one back, and a reload or an edit in another tab ends that. The page could ask, or keep the last design that it replaced.
+2. **Should a save that can't be read be offered as a download?** The page warns and shows the example. The first edit takes the warning away, and the old text is then only in the browser's storage, under `design.unread`.
+3. **Is a loop that holds the start a trap?** Start the example's First run on Add…, and it has 12 unreachable controls and no trap, though the focus is stuck in the same two controls.
+4. **Should the notes say what wasn't checked or was waved through?** They can say "No problems were found" with no word of the jumps marked as intended, or of a popup that no mode opens. Such a popup costs no mode its tick either.
+5. **Should "It's intended" apply to one mode?** It silences that move in all of them, and the marks can only be taken back all at once.
+6. **Should a popup outlive its last control?** Deleting that removes the popup, and its mode then shows the plain panel under its old name.
+
 ## Using it
 It opens on an example with a few faults in it. Press **Play the keys** to watch the focus fall into a trap, and **Fix it** to free it.
 
@@ -23,11 +33,12 @@ These are proved, for any wires, any mode and any run of keys. The files are in 
 1. **The focus never lands on a hidden or disabled control, and never leaves an open popup.** Nor does it enter a closed one. No other control is barred from it, and a key goes to the first control along its wires that may have it (report.stet, focus_map.stet).
 2. **Keystroke counts are the true minimum.** The keys given for a control do lead to it, no shorter run does, and a control is called unreachable just when it could take the focus and no keys lead to it (report.stet).
 3. **Every trap comes with the keys that lead into it.** After those keys, no others lead back to the start, or to a control that the trap doesn't list. Until the last of them, there's still a way back. A trap lists only controls that the focus can get to and can't get back from, and none of those is missed (report.stet, traps.stet).
-4. **The figures handed to the page are those ones.** The count for a badge or for a mode's cell in the table is the true minimum, and a control gets the trap mark just when it can be reached and has no way back. The list of problems has every trap with its keys, and every unreachable control, so a mode with an empty list has neither. Writing keys as "Tab ×4" changes none of them (report.stet, count_sheet.stet, findings.stet, wording.stet). Drawing all this is only tested.
+4. **The figures handed to the page are those ones.** The count for a badge or for a mode's cell in the table is the true minimum, and a control gets the trap mark just when it can be reached and has no way back. The list of problems has every trap with its keys, and every unreachable control, so a mode with an empty list has neither. Writing keys as "Tab ×4" changes none of them (report.stet, count_sheet.stet, findings.stet, wording.stet). Drawing all this is only tested, and a problem with more than four controls names three and counts the rest.
 5. **A wire that's set by hand wins over its guess,** and changes no other wire. **The focus starts where the mode asks** if that control may have it, and otherwise on the first in reading order that may (edits.stet, wiring.stet, report.stet). The reading order is proved to leave out no control. That it reads across and then down is only tested, and so are the guesses.
 6. **A suggested fix changes one wire. In no mode does it trap a control that wasn't trapped already, or cut off one that was usable,** which means that the focus could get there and back. One for a trap frees its entry, and one for unreachable controls frees at least one of them. Each suggestion is checked against every mode before it's offered, and what's proved is that none gets past that check wrongly (fixes.stet). That a fix is ever found is only tested.
 7. **Every edit leaves a design that can be saved and read back,** unchanged, from the browser or from a downloaded file (soundness.stet, saved.stet). It's proved of each change that's passed to `edits.make`, as all the page's edits are, so a new one has to be proved too. That an edit does what was asked is only tested, apart from setting a wire.
 8. **A hidden control has no say in which jumps are backward.** Given the same start and the same wires, a mode reports the same jumps wherever its hidden controls are, whatever their sizes and groups, and even if they're moved to a closed popup (jumps.stet). They can still change the guesses and the start, as decided below. That deleting them gives the same jumps too is only tested.
+9. **A click on the mockup moves, stretches and rewires nothing,** even if the hand slips by three of its pixels (gesture.stet). Following the pointer is only tested.
 
 **Checked at run time:** a design is tested for soundness when it's opened, and again whenever it's saved, which covers Undo and Redo. The compiler checks that nothing is saved in any other way.
 
@@ -36,6 +47,8 @@ These are proved, for any wires, any mode and any run of keys. The files are in 
 - which moves count as backward jumps or dead ends, and that a fix mends one and adds no new one among the usable controls
 - the Worst column, and the tallies of unreachable controls and of jumps
 - that the page gives these rules the design and the mode that are on show
+- that no two controls get the same name
+- that one tab doesn't erase another's work. If two save within a few milliseconds, one change may be lost
 - all that the page draws or says, the notes for developers, and the browser's part in saving and in files
 
 The tests compare the counts and the traps with a second method on generated wires. They compare the badges, the table, the notes and a trial with a slow model that shares no code with the checks, and they use the page at random. The largest panel that they try has 200 controls in eight modes.
@@ -54,7 +67,7 @@ The brief left these open.
 - **Shift+Tab is one keystroke.**
 - **Controls may share a label.** Outside the mockup they're told apart by their popup or their group, as in "Cancel (Sign in)", or else numbered from the top down, as in "Browse… #2".
 - **A suggested fix** changes one wire, and is offered only if it keeps rule 6. It may cut off a control that was in a trap, or bring a freed control's own jumps to light. Only a few likely ones are tried, so there may be a fix when none is found.
-- **A panel** is from 400 × 240 to 1200 × 960 pixels, and things move on a grid of 8.
+- **A panel** is from 400 × 240 to 1200 × 960 pixels. Things move in steps of 8 and stop at its edges, so a size that isn't a multiple of 8 can leave one off the grid. A copy or a new control that finds no room lies over another.
 
 ## The code
 In site/src, rules/ has plain functions with no vars or views, state/ has the vars, board/ draws the mockup, and panels/ has what's round it.
