@@ -30,7 +30,7 @@ pub view Keypad() {
 }
 
 view Whereabouts(at: Size) {
-  name = wording.quoted(workspace.design, at)
+  name = wording.quoted(workspace.control_names, at)
   pressed = trial.keys.size
 
   if pressed == 0 {

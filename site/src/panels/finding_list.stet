@@ -36,8 +36,10 @@ view FindingCard(finding: Finding) {
 
   <article class="finding note" class.open={@is_open} data-kind={finding.kind()}>
     <button class="plain" aria-expanded={@is_open} on.click={workspace.show_finding(finding)}>
-      <strong><Icon name={icon_for(finding)}/>{wording.title(workspace.design, finding)}</strong>
-      <span>{wording.explanation(workspace.design, finding)}</span>
+      <strong>
+        <Icon name={icon_for(finding)}/>{wording.title(workspace.control_names, finding)}
+      </strong>
+      <span>{wording.explanation(workspace.control_names, finding)}</span>
     </button>
     if finding.keys(workspace.report) is some(keys) and (@is_open or finding is :trap(_)) {
       <p class="way-in"><span class="muted">"From the start: "</span><KeyRun keys={keys}/></p>

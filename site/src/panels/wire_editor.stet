@@ -35,7 +35,8 @@ view WireRow(at: Size, wired: Key) {
         <Targets from={control} popup={popup.id} label={names.of_popup(popup)}/>
       }
     </select>
-    if wording.detour(design, workspace.checkup, at, wired) is some(detour) {
+    if wording.detour(design, workspace.control_names, workspace.checkup, at, wired)
+        is some(detour) {
       <small class="detour">{detour}</small>
     }
     if by_hand is some(to) and to != control.id {

@@ -9,15 +9,16 @@ import ./wording
 
 pub fn notes(design: Design) -> Text {
   wiring = Wiring.of(design)
+  named = names.of_controls(design)
   checkups = findings.check_every_mode(design, wiring)
   lines: List<Text> = ["# {escaped(names.of_panel(design))}: keyboard focus"]
-    + wire_lines(design, wiring)
-    + count_lines(design, wiring, checkups)
-    + checkups.flat_map(checkup => mode_lines(design, checkup))
+    + wire_lines(named, wiring)
+    + count_lines(design, named, wiring, checkups)
+    + checkups.flat_map(checkup => mode_lines(named, checkup))
   lines.join("\n") + "\n"
 }
 
-fn wire_lines(design: Design, wiring: Wiring) -> List<Text> {
+fn wire_lines(named: [Text], wiring: Wiring) -> List<Text> {
   var lines: List<Text> = [
     "",
     "## Wires",
@@ -28,7 +29,6 @@ fn wire_lines(design: Design, wiring: Wiring) -> List<Text> {
     "",
   ]
   lines.extend(heading_rows(["From"] + Key.all.map(key => Text(key.label))))
-  named = names.of_controls(design)
   for from in wiring.reading_order() {
     targets = wiring.wires[from].map(to => if to == from { Text(names.nowhere) } else { named[to] })
     lines.push(table_row([named[from]] + targets))
@@ -37,10 +37,9 @@ fn wire_lines(design: Design, wiring: Wiring) -> List<Text> {
   lines
 }
 
-fn count_lines(design: Design, wiring: Wiring, checkups: [Checkup]) -> List<Text> {
+fn count_lines(design: Design, named: [Text], wiring: Wiring, checkups: [Checkup]) -> List<Text> {
   var lines: List<Text> = ["", "## Fewest keystrokes", ""]
   lines.extend(heading_rows(["Control"] + design.modes.map(names.of_mode)))
-  named = names.of_controls(design)
   for at in wiring.reading_order() {
     cells = checkups.map(checkup => count_sheet.cell(design, checkup, at).text())
     lines.push(table_row([named[at]] + cells))
@@ -49,13 +48,13 @@ fn count_lines(design: Design, wiring: Wiring, checkups: [Checkup]) -> List<Text
   lines
 }
 
-fn mode_lines(design: Design, checkup: Checkup) -> List<Text> {
+fn mode_lines(named: [Text], checkup: Checkup) -> List<Text> {
   var lines: List<Text> = ["", "## Mode: {escaped(names.of_mode(checkup.mode))}", ""]
   start = checkup.report.start else return lines + ["Nothing can take the focus."]
-  lines.push("The focus starts on {escaped(wording.quoted(design, start))}.")
+  lines.push("The focus starts on {escaped(wording.quoted(named, start))}.")
   lines.push("")
   for finding in checkup.findings {
-    var line = escaped("{wording.title(design, finding)}. {wording.explanation(design, finding)}")
+    var line = escaped("{wording.title(named, finding)}. {wording.explanation(named, finding)}")
     if finding.keys(checkup.report) is some(keys) {
       line.add(" From the start: {keys.map(key => key.label).join(", ")}.")
     }

@@ -3,7 +3,6 @@ import ./design { Design }
 import ./findings { Checkup, Finding }
 import ./fixes { Fix }
 import ./keys { Key }
-import ./names
 import ./report { status_of }
 import ./wiring { Wiring }
 
@@ -35,37 +34,37 @@ pub fn runs(keys: [Key]) -> List<Run> {
   found
 }
 
-pub fn quoted(design: Design, at: Size) -> Text { "“{names.of_controls(design)[at]}”" }
+// Here and below, `named` is what `names.of_controls` gives for the design.
+pub fn quoted(named: [Text], at: Size) -> Text { "“{named[at]}”" }
 
 // Names a few controls, and counts the rest.
-pub fn listed(design: Design, controls: [Size]) -> Text {
-  shown = if controls.size > 4 { 3 } else { controls.size }
-  var parts = controls[..shown].map(at => quoted(design, at))
-  if shown < controls.size { parts.push("{controls.size - shown} others") }
+pub fn listed(named: [Text], controls: [Size]) -> Text {
+  var parts = controls.map(at => quoted(named, at))
+  if parts.size > 4 { parts = parts[..3] + ["{parts.size - 3} others"] }
   last = parts.pop() else return ""
   if parts.is_empty() { last } else { "{parts.join(", ")} and {last}" }
 }
 
-pub fn title(design: Design, finding: Finding) -> Text {
+pub fn title(named: [Text], finding: Finding) -> Text {
   match finding {
-    :trap(trap) => "Trap at {quoted(design, trap.entry)}"
+    :trap(trap) => "Trap at {quoted(named, trap.entry)}"
     :unreachable(controls) => controls.size.with_noun("unreachable control", "unreachable controls")
     :jump(jump) if jump.is_dead_end() => "{jump.key.label} stops dead"
     :jump(jump) => "{jump.key.label} jumps backward"
   }
 }
 
-pub fn explanation(design: Design, finding: Finding) -> Text {
+pub fn explanation(named: [Text], finding: Finding) -> Text {
   match finding {
-    :trap(trap) => "No key takes the focus out of {listed(design, trap.members)}."
-    :unreachable(controls) => "No keys lead to {listed(design, controls)}."
-    :jump(jump) if jump.is_dead_end() => "It does nothing at {quoted(design, jump.from)}."
-    :jump(jump) => "It goes from {quoted(design, jump.from)} to {quoted(design, jump.to)}."
+    :trap(trap) => "No key takes the focus out of {listed(named, trap.members)}."
+    :unreachable(controls) => "No keys lead to {listed(named, controls)}."
+    :jump(jump) if jump.is_dead_end() => "It does nothing at {quoted(named, jump.from)}."
+    :jump(jump) => "It goes from {quoted(named, jump.from)} to {quoted(named, jump.to)}."
   }
 }
 
 // Says why a key doesn't land where its wire points in this mode, if it doesn't.
-pub fn detour(design: Design, checkup: Checkup, from: Size, key: Key) -> Text? {
+pub fn detour(design: Design, named: [Text], checkup: Checkup, from: Size, key: Key) -> Text? {
   map = checkup.report.map
   if not map.can_focus[from] { return none }
   (target, landing) = (map.wire(from, key), map.press(from, key))
@@ -77,13 +76,13 @@ pub fn detour(design: Design, checkup: Checkup, from: Size, key: Key) -> Text? {
     :closed => "in a closed popup"
   }
 
-  outcome = if landing == from { "stays put" } else { "goes on to {quoted(design, landing)}" }
+  outcome = if landing == from { "stays put" } else { "goes on to {quoted(named, landing)}" }
   "That's {reason}, so the focus {outcome}."
 }
 
-pub fn advice(design: Design, wiring: Wiring, fix: Fix) -> Text {
-  wire = "{fix.key.label} from {quoted(design, fix.from)}"
-  if fix.to is some(to) { return "Wire {wire} to {quoted(design, to)}." }
+pub fn advice(named: [Text], wiring: Wiring, fix: Fix) -> Text {
+  wire = "{fix.key.label} from {quoted(named, fix.from)}"
+  if fix.to is some(to) { return "Wire {wire} to {quoted(named, to)}." }
   guess = wiring.guesses[fix.from][Int(fix.key)]
-  "Put {wire} back to its guess, {if guess == fix.from { "nowhere" } else { quoted(design, guess) }}."
+  "Put {wire} back to its guess, {if guess == fix.from { "nowhere" } else { quoted(named, guess) }}."
 }

@@ -1,4 +1,5 @@
 import ./examples { backup_settings }
+import ./names
 
 test "only neighboring presses of a key are counted together" {
   expect runs([:tab, :tab, :down, :tab]).map(run => (run.key, run.times))
@@ -7,8 +8,8 @@ test "only neighboring presses of a key are counted together" {
 }
 
 test "a long list of controls is cut short" {
-  design = backup_settings()
-  expect listed(design, [14]) == "“Save”"
-  expect listed(design, [10, 11, 13, 14]) == "“Add…”, “Remove”, “Cancel” and “Save”"
-  expect listed(design, [10, 11, 13, 14, 0]) == "“Add…”, “Remove”, “Cancel” and 2 others"
+  named = names.of_controls(backup_settings())
+  expect listed(named, [14]) == "“Save”"
+  expect listed(named, [10, 11, 13, 14]) == "“Add…”, “Remove”, “Cancel” and “Save”"
+  expect listed(named, [10, 11, 13, 14, 0]) == "“Add…”, “Remove”, “Cancel” and 2 others"
 }
