@@ -6,16 +6,6 @@ A web page for making a settings panel work without a mouse. You sketch the pane
     stet prove
     stet release        # writes the site to site/dist
 
-## Open questions
-The brief doesn't settle these, so they're for the owner. Each says what the page does today.
-
-1. **Should replacing a panel ask first?** New, Open and the example replace the one saved design, in every tab. Only Undo brings the old one back, and a reload or an edit in another tab ends that. The page could ask, or keep the last design that it replaced.
-2. **Should a save that can't be read be offered as a download?** The page warns and shows the example. The first edit takes the warning away, and the old text is then only in the browser's storage, under `design.unread`.
-3. **Is a loop that holds the start a trap?** Start the example's First run on Add…, and it has 12 unreachable controls and no trap, though the focus is stuck in the same two controls.
-4. **Should the notes say what wasn't checked or was waved through?** They can say "No problems were found" with no word of the jumps marked as intended, or of a popup that no mode opens. Such a popup costs no mode its tick either.
-5. **Should "It's intended" apply to one mode?** It silences that move in all of them, and the marks can only be taken back all at once.
-6. **Should a popup outlive its last control?** Deleting that removes the popup, and its mode then shows the plain panel under its old name.
-
 ## Using it
 It opens on an example with a few faults in it. Press **Play the keys** to watch the focus fall into a trap, and **Fix it** to free it.
 
@@ -57,13 +47,18 @@ The tests compare the counts and the traps with a second method on generated wir
 The brief left these open.
 
 - **One set of wires serves every mode.** If a wire leads to a control that can't take the focus, the focus goes on along that control's wire for the same key. If that leads nowhere, it stays put. A toolkit that skips controls in another way may behave differently.
-- **A trap** is somewhere from which no keys, of any of the six, lead back to the mode's start. So if the focus can't leave the start, the rest is reported as unreachable. Two ways into the same dead end can be reported as two traps.
+- **A trap** is somewhere from which no keys, of any of the six, lead back to the mode's start. So a loop that holds the start isn't a trap, since no keys lead into it, and the rest is reported as unreachable. Two ways into the same dead end can be reported as two traps.
+- **Tab skips a control** if some keys reach it, but pressing Tab over and over from the mode's start never lands on it. The start counts as landed on, and landing on one member of a one-stop group counts for all of them. A mode's skipped controls make one problem, listed after the unreachable controls and before the jumps. It can't be marked as intended, since a one-stop group says that. No suggested fix may make Tab skip a control that was usable and not skipped, in any mode.
 - **A backward jump** is Tab to an earlier control in reading order, Shift+Tab to a later one, or an arrow against its direction. Wrapping from one end to the other isn't one. A Tab or a Shift+Tab that does nothing is reported too, as a dead end. Either can be marked as intended.
+- **"It's intended" applies to that move in every mode,** as the wires do.
 - **Each mode has its own reading order,** that of what it shows, as if its hidden controls had been deleted. A hidden member doesn't stretch its group, though the mockup still draws the frame round it. A disabled control is seen, so it still counts. Backward jumps and suggested fixes go by that order, in a popup too, and Tab may wrap round between its first and last stops that can be reached.
 - **Guesses** read across and then down, and finish a group before moving on. A tall control or group is read between what's to its left and what's to its right, and each side keeps its own rows. Arrows stay within a group. Text fields and sliders keep left and right for themselves, and dropdowns and lists keep up and down.
 - **The guesses come from all the controls, hidden or not,** and so does the start of a mode that doesn't name one. So a guessed wire may be reported as a backward jump in a mode that hides something. Rewire it, or mark it as intended.
 - **A one-stop group,** such as a set of radios, is entered at its first control. Disabling that one cuts off the rest, until you wire another way in.
 - **Every popup is modal,** and a mode has at most one open. Enter and Escape aren't wired, so keys never change the mode.
+- **A popup goes with its last control.** One that no mode opens costs no mode its tick.
+- **The notes for developers** name every control of a problem, where the page may name three and count the rest. Under each mode they list the intended moves that would otherwise be problems there, and they name each popup that no mode opens as not checked.
+- **A save that can't be read** gets a warning, which offers that exact text as a download. It stays through edits and reloads until it's dismissed.
 - **Shift+Tab is one keystroke.**
 - **Controls may share a label.** Outside the mockup they're told apart by their popup or their group, as in "Cancel (Sign in)", or else numbered from the top down, as in "Browse… #2".
 - **A suggested fix** changes one wire, and is offered only if it keeps rule 6. It may cut off a control that was in a trap, or bring a freed control's own jumps to light. Only a few likely ones are tried, so there may be a fix when none is found.
