@@ -12,6 +12,11 @@ pub fn open_design(design: Design) -> BrowserTab {
 
 pub fn show_mode(tab: BrowserTab, name: Str) { tab.click(css(".modes button", showing: name)) }
 
+pub fn choose(tab: BrowserTab, item: Str) {
+  tab.click("File")
+  tab.click(item)
+}
+
 // The badges on the board, in the order that the controls were made.
 pub fn badges(tab: BrowserTab) -> Text { tab.texts(css(".count")).join(" ") }
 

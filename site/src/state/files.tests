@@ -1,12 +1,7 @@
 import test_tabs { BrowserTab, becomes_true, css, open_blank_tab, open_tab }
-import ../page_steps { badges, piece, summary }
+import ../page_steps { badges, choose, piece, summary }
 
 with test_tabs
-
-fn choose(tab: BrowserTab, item: Str) {
-  tab.click("File")
-  tab.click(item)
-}
 
 fn open_file(tab: BrowserTab, contents: [u8]) {
   tab.add_file("panel.json", "application/json", contents)
@@ -21,6 +16,23 @@ test "a panel can be built from nothing, and Undo goes back to the one before" {
   expect badges(tab) == "0 1 1" and summary(tab, "Everyday") == "Everyday clear"
   for _ in 0..4 { tab.click("Undo") }
   expect tab.texts(css(".pane")) == ["Backup settings"]
+}
+
+test "New empty panel asks before it replaces my work, so a reload doesn't lose that" {
+  tab = open_tab("/")
+  tab.click("Add a list")
+  choose(tab, "New empty panel")
+  expect tab.texts(css("dialog h2")) == ["Replace “Backup settings”?"]
+  tab.click(css("dialog button", text: "Cancel"))
+  tab.reload()
+  expect tab.texts(piece(19)) == ["List 1"]
+
+  choose(tab, "New empty panel")
+  tab.click("Download and replace")
+  expect tab.count(css(".piece")) == 0
+  open_file(tab, tab.downloads()[0].body)
+  expect becomes_true(2s, () => tab.texts(piece(19)) == ["List 1"])
+  expect tab.count(css("dialog")) == 0
 }
 
 test "a downloaded design opens in another browser" {
