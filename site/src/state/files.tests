@@ -1,5 +1,6 @@
 import test_tabs { BrowserTab, becomes_true, css, open_blank_tab, open_tab }
-import ../page_steps { badges, choose, piece, summary }
+import ../page_steps { badges, choose, open_design, piece, select, selected, summary }
+import ../rules/examples
 
 with test_tabs
 
@@ -35,6 +36,92 @@ test "New empty panel asks before it replaces my work, so a reload doesn't lose 
   expect tab.count(css("dialog")) == 0
 }
 
+type Way = new_panel | example | file
+
+// The design that's asked for.
+fn Way.design(self) -> Design {
+  match self {
+    :new_panel => Design { controls: [] }
+    :example => examples.backup_settings()
+    :file => titled("From a file")
+  }
+}
+
+fn Way.ask(self, tab: BrowserTab) {
+  match self {
+    :new_panel => choose(tab, "New empty panel")
+    :example => choose(tab, "Open the example")
+    :file => open_file(tab, saved.write(@design()))
+  }
+}
+
+fn titled(title: Str) -> Design { Design { ..examples.backup_settings(), title } }
+
+fn is_saved(tab: BrowserTab, design: Design) -> Bool {
+  tab.stored(:local, "design") == saved.write(design)
+}
+
+fn asks_about(tab: BrowserTab, title: Str) -> Bool {
+  becomes_true(2s, () => tab.texts(css("dialog h2")) == ["Replace “{title}”?"])
+}
+
+test "whichever tab saved my work, nothing in the File menu replaces it until I agree" {
+  set_time_limit(5m)
+  (tab, way, work) = (open_tab("/"), each(Way.all), titled("An hour's work"))
+  match each("this tab", "another tab", "another tab, unheard") {
+    "this tab" => tab.type("Title", work.title)
+    saver => tab.store(:local, "design", saved.write(work), is_heard: saver == "another tab")
+  }
+
+  way.ask(tab)
+  expect asks_about(tab, work.title) and is_saved(tab, work)
+  tab.press("escape")
+  expect tab.count(css("dialog")) == 0 and is_saved(tab, work)
+
+  for answer in ["Replace", "Download and replace"] {
+    way.ask(tab)
+    expect asks_about(tab, work.title) and tab.downloads().is_empty()
+    tab.click(answer)
+    expect tab.count(css("dialog")) == 0 and is_saved(tab, way.design())
+    tab.click("Undo")
+    expect is_saved(tab, work)
+  }
+
+  expect tab.downloads().map(file => saved.read(file.text())) == [some(work)]
+}
+
+test "my answer doesn't cover what another tab saved after the question" {
+  set_time_limit(3m)
+  (tab, later) = (open_design(titled("Morning")), titled("Afternoon"))
+  choose(tab, "New empty panel")
+  tab.store(:local, "design", saved.write(later), is_heard: each(true, false))
+  tab.double_click(each("Replace", "Download and replace"))
+  expect asks_about(tab, later.title) and is_saved(tab, later) and tab.downloads().is_empty()
+  tab.click("Download and replace")
+  expect tab.downloads().map(file => saved.read(file.text())) == [some(later)]
+  expect is_saved(tab, Way.new_panel.design())
+}
+
+test "nothing is asked if what's saved now has no controls, or is the untouched example" {
+  set_time_limit(3m)
+  (tab, way) = (open_design(titled("Long gone")), each(Way.all))
+  spare = each(Design { title: "Only a title", controls: [] }, examples.backup_settings())
+  tab.store(:local, "design", saved.write(spare), is_heard: false)
+  way.ask(tab)
+  expect becomes_true(2s, () => is_saved(tab, way.design())) and tab.count(css("dialog")) == 0
+}
+
+test "Cancel keeps the selection and the history, and Enter alone cancels" {
+  tab = open_tab("/")
+  for kind in ["list", "button"] { tab.click("Add a {kind}") }
+  tab.click("Undo")
+  select(tab, 19)
+  choose(tab, "Open the example")
+  expect asks_about(tab, "Backup settings")
+  tab.press("enter")
+  expect tab.count(css("dialog")) == 0 and selected(tab) == ["List 1"] and tab.is_enabled("Redo")
+}
+
 test "a downloaded design opens in another browser" {
   tab = open_tab("/")
   tab.click("Add a slider")
@@ -51,14 +138,14 @@ test "a downloaded design opens in another browser" {
   expect badges(other) == badges(tab)
 }
 
-test "a file that isn't a design changes nothing" {
-  tab = open_tab("/")
+test "a file that isn't a design changes nothing, and raises no question" {
+  tab = open_design(titled("An hour's work"))
   open_file(tab, `{"controls":[],"modes":[]}`)
   expect becomes_true(
     2s,
     () => tab.is_visible("That file isn't a design from this page, so nothing was changed."),
   )
-  expect tab.is_disabled("Undo")
+  expect tab.is_disabled("Undo") and tab.count(css("dialog")) == 0
 }
 
 test "a damaged save is owned up to" {
