@@ -24,6 +24,9 @@ import ./state/trial
 // The design is only saved by way of the test that it can be read back.
 claim never uses Storage.set except [document.save]
 
+// Another panel is only put in place once what's saved has been found free to go.
+claim before document.replace_with(_) { document.may_replace returned true }
+
 view Page() {
   <div class="app" on.keydown={commands.hear(event)}>
     <TopBar/>

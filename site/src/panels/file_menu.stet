@@ -1,11 +1,13 @@
 // The menu for starting again, and for getting a design in and out.
 import icons { Icon }
 import uploads { DropZone, FileButton }
-import widgets/dialog { Dialog }
+import widgets/dialog { AlertDialog, Dialog }
 import widgets/menus { Menu, MenuItem }
 import ../rules/design { Design }
 import ../rules/examples
-import ../state/files
+import ../rules/names
+import ../state/document
+import ../state/files { Question }
 import ../state/trial
 
 pub view FileMenu() {
@@ -27,6 +29,7 @@ pub view FileMenu() {
     </Menu>
   </div>
   if @is_opening { <OpenDialog on.close={@is_opening = false}/> }
+  if files.question is some(question) { <ReplaceDialog question={question}/> }
 }
 
 view OpenDialog(on.close) {
@@ -45,4 +48,28 @@ view OpenDialog(on.close) {
     </DropZone>
     <footer><button on.click={on.close()}>"Cancel"</button></footer>
   </Dialog>
+}
+
+view ReplaceDialog(question: Question) {
+  // The second half of a double click would answer a repeated question before it's been read.
+  fn agree(click_count: Int, downloads_first: Bool) {
+    if click_count <= 1 { files.agree(downloads_first) }
+  }
+
+  <AlertDialog aria-labelledby="replace-title" on.close={files.cancel()}>
+    <h2 id="replace-title">"Replace “{names.of_panel(document.design)}”?"</h2>
+    <p>"This browser saves only one panel. Undo can bring this one back, but not after a reload."</p>
+    if question.is_repeated {
+      <p class="alert warning" role="alert">
+        "Another tab changed it after you were asked, so it hasn't been replaced yet."
+      </p>
+    }
+    <footer>
+      <button autofocus on.click={files.cancel()}>"Cancel"</button>
+      <button on.click={agree(event.click_count, false)}>"Replace"</button>
+      <button class="primary" on.click={agree(event.click_count, true)}>
+        "Download and replace"
+      </button>
+    </footer>
+  </AlertDialog>
 }

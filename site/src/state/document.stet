@@ -39,6 +39,17 @@ pub fn change<R: Owned>(make_change: fn(edit Design) -> R, part: Str? = none) ->
   outcome
 }
 
+// Goes by what's saved now. `agreed` is the design that the person has agreed to lose, if any.
+pub fn may_replace(agreed: Design?) -> Bool {
+  catch_up()
+  @design.controls.is_empty() or @design == examples.backup_settings() or @design == agreed
+}
+
+// Puts another panel in this one's place.
+pub fn replace_with(opened: Design) {
+  change(design => if saved.is_sound(opened) { design = opened })
+}
+
 pub fn undo() {
   catch_up()
   var earlier = copy @design

@@ -1,5 +1,5 @@
 import test_tabs { BrowserTab, css, open_tab }
-import ../page_steps { drag, piece, show_mode }
+import ../page_steps { choose, drag, piece, show_mode }
 
 with test_tabs
 
@@ -43,8 +43,8 @@ test "whatever a tab does after missing a save, that work is kept or one Undo aw
     :fix => tab.click("Fix it")
     :accept => tab.click("It's intended")
     :start_again => {
-      tab.click("File")
-      tab.click("New empty panel")
+      choose(tab, "New empty panel")
+      tab.click("Replace")
     }
   }
 

@@ -11,11 +11,32 @@ import ./selection
 import ./trial
 import ./workspace
 
-pub fn switch_to(opened: Design) {
+// Whether `opened` may replace `at_stake`, which is what was saved when the person was asked.
+// It's repeated if another tab saved something else before she answered.
+pub data Question { opened: Design, at_stake: Design, is_repeated: Bool }
+
+pub var question: Question? = none
+
+pub fn switch_to(opened: Design) { switch_or_ask(opened, none) }
+
+pub fn cancel() { @question = none }
+
+pub fn agree(downloads_first: Bool) {
+  asked = @question.take() else return
+  if downloads_first and document.may_replace(asked.at_stake) { download_design() }
+  switch_or_ask(asked.opened, asked.at_stake)
+}
+
+fn switch_or_ask(opened: Design, agreed: Design?) {
+  if not document.may_replace(agreed) {
+    @question = Question { opened, at_stake: document.design, is_repeated: agreed is not none }
+    return
+  }
+
   trial.end()
   selection.select([])
   if opened == document.design { return }
-  document.change(design => if saved.is_sound(opened) { design = opened })
+  document.replace_with(opened)
   workspace.show_mode(opened.modes[0].id)
   toasts.show("Opened “{names.of_panel(opened)}”. Undo brings back the panel that was here.")
 }
