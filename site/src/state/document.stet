@@ -5,8 +5,13 @@ import ../rules/design { Design }
 import ../rules/edits
 import ../rules/examples
 import ../rules/saved
+import ./selection
 
-var history = undo.History<Design>.new(200)
+// `panel` goes up each time that New or Open puts another panel in place.
+data Version { design: Design, panel: Int }
+
+var history = undo.History<Version>.new(200)
+var panel = 0
 
 // What the latest change was to, if more of the same belongs in that step.
 var burst: Text? = none
@@ -17,8 +22,11 @@ live slot = storage.slot(
   examples.backup_settings(),
   from_text: saved.read,
   to_text: saved.write,
-  on.outside_change: forget_history(),
+  on.outside_change: follow_other_tab(),
 )
+
+// The slot doesn't say what it held before another tab's save.
+var last_known = copy @slot.value
 
 pub live design = @slot.value
 pub live is_unreadable = @slot.is_unreadable
@@ -31,7 +39,7 @@ pub fn change<R: Owned>(make_change: fn(edit Design) -> R, part: Str? = none) ->
   var changed = copy @design
   outcome = edits.make(edit changed, make_change)
   if changed != @design {
-    if part is none or part != @burst { @history.record(@design) }
+    if part is none or part != @burst { @history.record(version()) }
     @burst = part
     save(changed)
   }
@@ -48,20 +56,34 @@ pub fn may_replace(agreed: Design?) -> Bool {
 // Puts another panel in this one's place.
 pub fn replace_with(opened: Design) {
   change(design => if saved.is_sound(opened) { design = opened })
+  @panel += 1
 }
 
 pub fn undo() {
   catch_up()
-  var earlier = copy @design
-  if @history.undo(edit earlier) { save(earlier) }
+  var earlier = version()
+  if @history.undo(edit earlier) { restore(earlier) }
   @burst = none
 }
 
 pub fn redo() {
   catch_up()
-  var later = copy @design
-  if @history.redo(edit later) { save(later) }
+  var later = version()
+  if @history.redo(edit later) { restore(later) }
   @burst = none
+}
+
+fn version() -> Version { Version { design: @design, panel: @panel } }
+
+fn restore(other: Version) {
+  if other.panel == @panel {
+    selection.follow_step(@design, other.design)
+  } else {
+    selection.select([])
+  }
+
+  @panel = other.panel
+  save(other.design)
 }
 
 // A tab that was frozen, or kept for the Back button, hasn't heard what the others have saved.
@@ -72,9 +94,12 @@ fn save(changed: Design) {
   require saved.is_sound(changed)
 
   @slot.set(changed)
+  @last_known = changed
 }
 
-fn forget_history() {
+fn follow_other_tab() {
   @history.clear()
   @burst = none
+  selection.keep_namesakes(@last_known, @design)
+  @last_known = @design
 }

@@ -1,5 +1,5 @@
 // The controls that are selected, and what can be done to them.
-import ../rules/design { Id, Kind }
+import ../rules/design { Control, Design, Id, Kind }
 import ../rules/edits
 import ../rules/keys { Key }
 import ../rules/mode_edits { Setting }
@@ -8,6 +8,9 @@ import ./document
 import ./workspace
 
 var picked: List<Id> = []
+
+// The selected controls that Undo or Redo has removed. They're selected again if they come back.
+var undone: List<Control> = []
 
 // A control that has gone, or that isn't in front in this mode, drops out.
 pub live controls = workspace.design.controls.filter(
@@ -19,29 +22,47 @@ pub live ids = @controls.map(control => control.id)
 // The position of the selected control, if there's just one.
 pub live only: Size? = if @ids is [id] { workspace.design.position_of(id) } else { none }
 
-pub fn select(chosen: [Id]) { @picked = chosen }
+pub fn select(chosen: [Id]) {
+  @picked = chosen
+  @undone.clear()
+}
+
+// Follows an Undo or a Redo within one panel. Ids are reused, so a control that comes back may not
+// be the one that was selected under its id.
+pub fn follow_step(was: Design, now: Design) {
+  chosen = was.controls.filter(control => @picked.has(control.id))
+  @picked = now.controls
+    .filter(control => chosen.any(other => other.id == control.id) or @undone.has(control))
+    .map(control => control.id)
+  @undone = (@undone + chosen).filter(control => not @picked.has(control.id))
+}
+
+// Another tab may have opened another panel, and then only the labels tell its controls from these.
+pub fn keep_namesakes(was: Design, now: Design) {
+  select(@picked.filter(id => was.control(id)?.label == now.control(id)?.label))
+}
 
 // The page's own focus goes back to the mockup, since the details that had it are about to go.
 pub fn clear() {
   if @ids.first() is some(id) { Window.focus("control-{id}") }
-  @picked = []
+  select([])
 }
 
 pub fn toggle(id: Id) {
-  @picked = if @ids.has(id) { @ids.filter(other => other != id) } else { @ids + [id] }
+  select(if @ids.has(id) { @ids.filter(other => other != id) } else { @ids + [id] })
 }
 
 pub fn add(kind: Kind) {
-  @picked = [document.change(design => edits.add_control(edit design, kind, workspace.mode.popup))]
+  select([document.change(design => edits.add_control(edit design, kind, workspace.mode.popup))])
 }
 
 pub fn duplicate() {
-  @picked = document.change(design => edits.duplicate(edit design, @ids))
+  select(document.change(design => edits.duplicate(edit design, @ids)))
 }
 
 pub fn remove() {
   document.change(design => edits.remove_controls(edit design, @ids))
-  @picked = []
+  select([])
   Window.focus("board")
 }
 

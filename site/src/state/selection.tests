@@ -61,15 +61,14 @@ test "however an id comes to be reused, Undo and Redo select only the control th
 
 test "another tab's save leaves selected only the controls that I chose" {
   set_time_limit(2m)
-  tab = open_tab("/")
-  tab.click("Add a list")
+  (tab, is_heard) = (open_tab("/"), each(true, false))
+  if not is_heard { tab.click("Add a list") }
   page_steps.select(tab, 2)
   tab.press_in(piece(3), "shift+enter")
 
   var other = examples.backup_settings()
   other.controls[1].label = "A stranger"
   other.controls[2].bounds.x += 8
-  is_heard = each(true, false)
   tab.store(:local, "design", saved.write(other), is_heard: is_heard)
   if not is_heard { tab.click("Undo") }
   expect selected(tab) == ["Keep 90 days"]
