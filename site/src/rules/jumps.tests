@@ -1,4 +1,5 @@
-import ./design_samples { cell, design_of, radios, section }
+import ./design { Control, Id }
+import ./design_samples { cell, design_of, placed, radios, section }
 
 fn jumps_of(design: Design, disabled: List<Int> = []) -> List<Jump> {
   mode = Mode { id: 1, name: "", disabled }
@@ -42,6 +43,24 @@ test "an arrow may wrap round within a group, but not into another" {
   design.controls[3].group = section
   expect jumps_of(design) == [Jump { from: 3, key: :right, to: 0 }]
   for edit control in design.controls { control.group = section }
+  expect jumps_of(design) == []
+}
+
+// Only B is straight above D, and A is above B.
+fn uneven(group: Id?) -> Design {
+  design_of(
+    [
+      placed(:radio, "A", 32, 32, 64, 24),
+      placed(:radio, "B", 32, 72, 176, 24),
+      placed(:radio, "C", 32, 112, 64, 24),
+      placed(:radio, "D", 112, 112, 64, 24),
+    ].map(control => Control { ..control, group })
+  )
+}
+
+test "the arrow that's guessed round an uneven one-stop group isn't a jump" {
+  design = uneven(radios)
+  expect Wiring.of(design).wires[3][Int(Key.down)] == 1
   expect jumps_of(design) == []
 }
 
