@@ -1,5 +1,6 @@
 import ./design { Control, Id }
 import ./design_samples { cell, design_of, placed, radios, section }
+import ./hiding_samples { Piece }
 
 fn jumps_of(design: Design, disabled: List<Int> = []) -> List<Jump> {
   mode = Mode { id: 1, name: "", disabled }
@@ -64,6 +65,33 @@ test "the arrow that's guessed round an uneven one-stop group isn't a jump" {
   expect jumps_of(design) == []
 }
 
+test "any group may wrap round to the farthest member behind, but only from its edge" {
+  down = Wire { from: 103, key: :down, to: 101 }
+  expect jumps_of(Design { ..uneven(section), wires: [down] }) == []
+  expect jumps_of(Design { ..uneven(none), wires: [down] }) == [Jump { from: 3, key: :down, to: 1 }]
+
+  // B is straight above C too, but A is farther.
+  expect jumps_of(Design { ..uneven(section), wires: [Wire { ..down, from: 102 }] })
+    == [Jump { from: 2, key: :down, to: 1 }]
+
+  var longer = Design { ..uneven(section), wires: [down] }
+  longer.controls.push(Control { ..placed(:radio, "E", 112, 152, 64, 24), id: 104, group: section })
+  expect jumps_of(longer) == [Jump { from: 3, key: :down, to: 1 }]
+  expect jumps_of(longer, disabled: [104]) == []
+}
+
+test "an arrow may wrap round to a member at the other edge, though another is farther" {
+  var design = design_of(
+    [
+      placed(:radio, "Near", 32, 72, 64, 24),
+      placed(:radio, "Far", 112, 32, 64, 24),
+      placed(:radio, "Wide", 32, 112, 176, 24),
+    ].map(control => Control { ..control, group: section })
+  )
+  design.wires = [Wire { from: 102, key: :down, to: 100 }]
+  expect jumps_of(design) == []
+}
+
 test "the end is the last control that can be reached in this mode" {
   expect jumps_of(row_with([(2, :tab, 0), (2, :right, 0)]), disabled: [103]) == []
 }
@@ -87,5 +115,14 @@ test "the guesses alone never jump backward while every control is enabled" (
 ) {
   groups: List<Int?> = [none, none, section, radios, radios]
   design = design_of(cells.map(((column, row, group)) => cell(column, row, group: groups[group])))
+  expect jumps_of(design) == []
+}
+
+test "the guesses don't jump backward whatever the controls' sizes" (pieces: [Piece; 12]) {
+  var design = design_of(pieces.map(piece => piece.control(none)))
+  expect jumps_of(design) == []
+
+  // Guesses only wrap round in a one-stop group.
+  for edit control in design.controls { control.group = radios }
   expect jumps_of(design) == []
 }
