@@ -49,7 +49,7 @@ The brief left these open.
 - **One set of wires serves every mode.** If a wire leads to a control that can't take the focus, the focus goes on along that control's wire for the same key. If that leads nowhere, it stays put. A toolkit that skips controls in another way may behave differently.
 - **A trap** is somewhere from which no keys, of any of the six, lead back to the mode's start. So a loop that holds the start isn't a trap, since no keys lead into it, and the rest is reported as unreachable. Two ways into the same dead end can be reported as two traps.
 - **Tab skips a control** if some keys reach it, but pressing Tab over and over from the mode's start never lands on it. The start counts as landed on, and landing on one member of a one-stop group counts for all of them. A mode's skipped controls make one problem, listed after the unreachable controls and before the jumps. It can't be marked as intended, since a one-stop group says that. No suggested fix may make Tab skip a control that was usable and not skipped, in any mode.
-- **A backward jump** is Tab to an earlier control in reading order, Shift+Tab to a later one, or an arrow against its direction. Wrapping from one end to the other isn't one. A Tab or a Shift+Tab that does nothing is reported too, as a dead end. Either can be marked as intended.
+- **A backward jump** is Tab to an earlier control in reading order, Shift+Tab to a later one, or an arrow against its direction. Wrapping from one end to the other isn't one, and nor is an arrow from a group's edge to the farthest member straight behind it. A Tab or a Shift+Tab that does nothing is reported too, as a dead end. Either can be marked as intended.
 - **"It's intended" applies to that move in every mode,** as the wires do.
 - **Each mode has its own reading order,** that of what it shows, as if its hidden controls had been deleted. A hidden member doesn't stretch its group, though the mockup still draws the frame round it. A disabled control is seen, so it still counts. Backward jumps and suggested fixes go by that order, in a popup too, and Tab may wrap round between its first and last stops that can be reached.
 - **Guesses** read across and then down, and finish a group before moving on. A tall control or group is read between what's to its left and what's to its right, and each side keeps its own rows. Arrows stay within a group. Text fields and sliders keep left and right for themselves, and dropdowns and lists keep up and down.

@@ -83,7 +83,8 @@ fn sight_at(scene: Scene, at: Size) -> Sight {
   scene[at] else panic("a control that can be reached is on show")
 }
 
-// Going round from one edge of a group to the other, in a straight line, is expected.
+// Going round from a group's edge in a straight line is expected, if that's to its other edge or to
+// the farthest member in that line.
 fn goes_against_arrow(scene: Scene, order: [Size], jump: Jump) -> Bool {
   (from, to) = (sight_at(scene, jump.from), sight_at(scene, jump.to))
   behind = bearing(from.bounds, jump.key.opposite(), to.bounds)
@@ -92,14 +93,27 @@ fn goes_against_arrow(scene: Scene, order: [Size], jump: Jump) -> Bool {
   wraps = from.group == to.group
     and behind.is_straight_ahead()
     and is_at_edge(scene, order, jump.from, jump.key)
-    and is_at_edge(scene, order, jump.to, jump.key.opposite())
+    and (is_at_edge(scene, order, jump.to, jump.key.opposite())
+      or (from.group is not none and is_farthest_behind(scene, order, jump)))
   not wraps
 }
 
 fn is_at_edge(scene: Scene, order: [Size], at: Size, key: Key) -> Bool {
+  not has_member_ahead(scene, order, at, key, 0)
+}
+
+fn is_farthest_behind(scene: Scene, order: [Size], jump: Jump) -> Bool {
+  back = jump.key.opposite()
+  gap = bearing(sight_at(scene, jump.from).bounds, back, sight_at(scene, jump.to).bounds).ahead
+  not has_member_ahead(scene, order, jump.from, back, gap + 1)
+}
+
+// Whether one of a control's group is straight ahead of it, and at least `gap` away.
+fn has_member_ahead(scene: Scene, order: [Size], at: Size, key: Key, gap: Int) -> Bool {
   control = sight_at(scene, at)
-  not order.any(place => {
+  order.any(place => {
     other = sight_at(scene, place)
-    other.group == control.group and bearing(control.bounds, key, other.bounds).is_straight_ahead()
+    way = bearing(control.bounds, key, other.bounds)
+    other.group == control.group and way.is_straight_ahead() and way.ahead >= gap
   })
 }
