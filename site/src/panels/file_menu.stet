@@ -58,7 +58,9 @@ view ReplaceDialog(question: Question) {
 
   <AlertDialog aria-labelledby="replace-title" on.close={files.cancel()}>
     <h2 id="replace-title">"Replace “{names.of_panel(document.design)}”?"</h2>
-    <p>"This browser saves only one panel. Undo can bring this one back, but not after a reload."</p>
+    <p>
+      "This browser saves only one panel. Undo can bring this one back, but not after a reload."
+    </p>
     if question.is_repeated {
       <p class="alert warning" role="alert">
         "Another tab changed it after you were asked, so it hasn't been replaced yet."

@@ -78,6 +78,11 @@ pub fn Design.group(self, id: Id?) -> edit Group? { @groups.first_where(group =>
 
 pub fn Design.is_one_stop(self, group: Id?) -> Bool { @group(group)?.is_one_stop else false }
 
+// A control's group, if that's one Tab stop.
+pub fn Design.one_stop_of(self, control: Control) -> Id? {
+  if @is_one_stop(control.group) { control.group } else { none }
+}
+
 pub fn Design.members_of(self, group: Id) -> List<Id> {
   @controls.filter(control => control.group == group).map(control => control.id)
 }

@@ -44,14 +44,16 @@ pub fn Sample.design(self) -> Design {
   design
 }
 
-pub fn Piece.control(self, popup: Id?) -> Control {
-  group: Id? = match @grouping {
+pub fn Grouping.group(self) -> Id? {
+  match self {
     :loose => none
     :in_section => section
     :in_radios => radios
   }
+}
 
-  first = cell(@column, @row, group: group, popup: popup)
+pub fn Piece.control(self, popup: Id?) -> Control {
+  first = cell(@column, @row, group: @grouping.group(), popup: popup)
   last = cell(@column + @more_columns, @row + @more_rows)
   Control { ..first, bounds: bounds.around([first.bounds, last.bounds]) else panic("it has two") }
 }

@@ -1,8 +1,9 @@
 // What happens to the focus in one mode. The page's three promises are the claims of `Report` and
 // `Report.of`.
-import ./design { Control, Design, Mode }
+import ./design { Control, Design, Id, Mode }
 import ./focus_map { FocusMap }
 import ./routes { Route, are_complete, are_real, are_shortest, can_reach, routes_from }
+import ./tabbing { can_tab_to, tab_landings }
 import ./traps {
   Trap, ends_at_no_return, find_traps, is_accounted_for, is_real, lists_only_the_stuck,
 }
@@ -19,14 +20,16 @@ pub fn status_of(control: Control, mode: Mode) -> Status {
   if mode.disabled.has(control.id) { :disabled } else { :enabled }
 }
 
-// `start` is none if no control can take the focus.
+// `start` is none if no control can take the focus. `one_stops` has each control's group, if that's
+// one Tab stop.
 pub type Report {
   pub readonly map: FocusMap,
+  pub readonly one_stops: List<Id?>,
   pub readonly start: Size?,
   pub readonly routes: List<Route?>,
   pub readonly traps: List<Trap>,
 }
-  claim @routes.size == @map.size()
+  claim @routes.size == @map.size() == @one_stops.size
   claim if @start is some(start) { start < @map.size() and @map.can_focus[start] }
   // Each route leads to its control, and no run of keys gets there sooner.
   claim if @start is some(start) {
@@ -82,19 +85,26 @@ pub fn Report.of(design: Design, wiring: Wiring, mode: Mode) -> Report {
 
   can_focus = design.controls.map(control => status_of(control, mode) == :enabled)
   map = FocusMap(wiring.wires, can_focus)
-  start = first_focus(design, wiring, mode, map)
-    else return Report { map, start: none, routes: List.filled(map.size(), none), traps: [] }
+  one_stops = design.controls.map(control => design.one_stop_of(control))
+  start = first_focus(design, wiring, mode, map) else return Report {
+    map,
+    one_stops,
+    start: none,
+    routes: List.filled(map.size(), none),
+    traps: [],
+  }
 
   routes = routes_from(map, start)
   traps = find_traps(map, start, routes)
-  Report { map, start, routes, traps }
+  Report { map, one_stops, start, routes, traps }
 }
 
-// The report goes by these wires, and by what this mode lets have the focus.
+// The report goes by these wires and groups, and by what this mode lets have the focus.
 pub spec fn Report.is_about(self, design: Design, wiring: Wiring, mode: Mode) -> Bool {
   @map.wires == wiring.wires
     and @map.size() == design.controls.size
     and starts_as_asked(design, mode, @start)
+    and (every at, control in design.controls { @one_stops[at] == design.one_stop_of(control) })
     and every at, control in design.controls { @map.can_focus[at] == may_have_focus(control, mode) }
 }
 
@@ -168,6 +178,17 @@ pub spec fn Report.cuts_off(self, at: Size) -> Bool {
   at < @map.size() and @map.can_focus[at] and not @leads_to(at)
 }
 
+// Tab alone gets from the start to this control, or to a member of its one-stop group.
+pub spec fn Report.tabs_to(self, at: Size) -> Bool {
+  at < @map.size() and @start is some(start) and any other in 0..@map.size() {
+    can_tab_to(@map, start, other)
+      and (other == at or (@one_stops[at] is not none and @one_stops[other] == @one_stops[at]))
+  }
+}
+
+// Some keys lead to this control, but Tab alone doesn't.
+pub spec fn Report.skips(self, at: Size) -> Bool { @leads_to(at) and not @tabs_to(at) }
+
 // A run of this many keys leads from the start to this control, and no shorter one does.
 pub spec fn Report.takes_exactly(self, at: Size, count: Int) -> Bool {
   @start is some(start)
@@ -197,6 +218,32 @@ pub fn Report.unreachable(self) -> List<Size> {
   var found = List<Size>()
   for at, route in @routes {
     if route is none and @map.can_focus[at] { found.push(at) }
+  }
+
+  found
+}
+
+pub fn Report.skipped(self) -> List<Size> {
+  claim every at: Size { result.has(at) == @skips(at) }
+
+  start = @start else return []
+  landed = tab_landings(@map, start)
+  var entered = Set<Id>()
+  for at, group in @one_stops {
+    invariant every id: Id {
+      entered.has(id) == any other in 0..at { landed[other] and @one_stops[other] == id }
+    }
+
+    if landed[at] and group is some(id) { entered.add(id) }
+  }
+
+  var found = List<Size>()
+  for at, route in @routes {
+    invariant every other: Size { found.has(other) == (other < at and @skips(other)) }
+
+    is_covered = landed[at] or (@one_stops[at] is some(id) and entered.has(id))
+    prove is_covered == @tabs_to(at)
+    if route is not none and not is_covered { found.push(at) }
   }
 
   found

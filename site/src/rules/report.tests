@@ -1,5 +1,7 @@
 import ./design { Wire }
-import ./design_samples { cell, design_of, question, radios }
+import ./design_samples { cell, design_of, question, radios, section }
+import ./hiding_samples { Grouping }
+import ./walk_samples { Maze, is_skipped }
 
 const everyday = Mode { id: 1, name: "Everyday" }
 
@@ -53,4 +55,31 @@ test "a trap appears when its only way out is disabled" {
   expect report_of(design, everyday).traps == []
   expect report_of(design, Mode { ..everyday, disabled: [102] }).traps
     == [Trap { keys: [:tab], entry: 1, members: [1] }]
+}
+
+test "landing on one member counts for all of a one-stop group, but not for another group" {
+  var design = design_of([cell(0, 0), cell(0, 1, group: radios), cell(0, 2, group: radios)])
+  design.wires = [Wire { from: 100, key: :tab, to: 102 }]
+  expect report_of(design, everyday).skipped() == []
+  for at in [1, 2] { design.controls[at].group = section }
+  expect report_of(design, everyday).skipped() == [1]
+}
+
+test "the start counts as landed on, for its group too, though Tab never comes back to it" {
+  var design = design_of([cell(0, 0, group: radios), cell(0, 1, group: radios), cell(0, 2)])
+  design.wires = [Wire { from: 102, key: :tab, to: 102 }]
+  expect report_of(design, everyday).skipped() == []
+  expect report_of(design, Mode { ..everyday, start: 102 }).skipped() == [0, 1]
+  expect report_of(design_of([]), everyday).skipped() == []
+}
+
+test "the skipped controls agree with a slow model" (maze: Maze, groupings: [Grouping; 7]) {
+  design = maze.grouped(groupings)
+  for mode in design.modes {
+    // The model doesn't know the reading order of groups, so it's told the start.
+    report = report_of(design, mode)
+    started = Mode { ..mode, start: report.start.map(at => design.controls[at].id) }
+    expect report.skipped()
+      == design.positions_where(control => is_skipped(design, started, control.id))
+  }
 }

@@ -3,6 +3,7 @@
 import random
 import ./design { Design, Id, Mode, Wire }
 import ./design_samples { cell, design_of, question }
+import ./hiding_samples { Grouping }
 import ./keys { Key }
 
 pub type Spot = Int where 0 <= it < 7
@@ -34,6 +35,13 @@ pub fn Maze.design(self) -> Design {
   }
 
   design.modes = List.filled_by(2, at => @modes[at].mode(at))
+  design
+}
+
+// The same, with some of the controls in a one-stop group and some in a plain one.
+pub fn Maze.grouped(self, groupings: [Grouping; 7]) -> Design {
+  var design = @design()
+  for at, grouping in groupings { design.controls[at].group = grouping.group() }
   design
 }
 
@@ -99,6 +107,19 @@ pub fn fewest_keys(design: Design, mode: Mode, from: Id, to: Id) -> Int? {
   }
 
   none
+}
+
+pub fn is_skipped(design: Design, mode: Mode, id: Id) -> Bool {
+  var at = start_of(design, mode) else return false
+  if fewest_keys(design, mode, at, id) is none { return false }
+  group = design.control(id)?.group
+  is_one_stop = design.groups.any(other => other.id == group and other.is_one_stop)
+  for _ in design.controls {
+    if at == id or (is_one_stop and design.control(at)?.group == group) { return false }
+    at = landing(design, mode, at, :tab)
+  }
+
+  true
 }
 
 // What the table and the notes should say of a control.
