@@ -51,6 +51,16 @@ pub fn suggest(design: Design, checkup: Checkup, finding: Finding) -> Fix? {
     }
   }
 
+  // In no mode does Tab come to skip a control that was usable and not skipped.
+  claim if result is some(fix) and fix.applied_to(design) returns changed {
+    every mode in design.modes {
+      if Report.of(design, Wiring.of(design), mode) returns was
+          and Report.of(changed, Wiring.of(changed), mode) returns now {
+        skips_no_more(was, now)
+      }
+    }
+  }
+
   // It frees a trap's entry, or one of the controls that were cut off.
   claim if result is some(fix)
       and fix.applied_to(design) returns changed
@@ -80,6 +90,12 @@ pub spec fn serves_no_fewer(was: Report, now: Report) -> Bool {
 pub spec fn strands_no_more(was: Report, now: Report) -> Bool {
   every at in 0..was.map.size() {
     if now.strands(at) { was.strands(at) }
+  }
+}
+
+pub spec fn skips_no_more(was: Report, now: Report) -> Bool {
+  every at in 0..was.map.size() {
+    if was.serves(at) and not was.skips(at) { not now.skips(at) }
   }
 }
 
@@ -113,7 +129,9 @@ fn spares_every_mode(before: [Checkup], changed: Design, rewired: Wiring) -> Boo
   claim if result {
     every was in before {
       if Report.of(changed, rewired, was.mode) returns now {
-        serves_no_fewer(was.report, now) and strands_no_more(was.report, now)
+        serves_no_fewer(was.report, now)
+          and strands_no_more(was.report, now)
+          and skips_no_more(was.report, now)
       }
     }
   }
@@ -129,11 +147,15 @@ fn spares_every_mode(before: [Checkup], changed: Design, rewired: Wiring) -> Boo
 fn is_no_worse(was: Checkup, now: Checkup) -> Bool {
   claim if result { serves_no_fewer(was.report, now.report) }
   claim if result { strands_no_more(was.report, now.report) }
+  claim if result { skips_no_more(was.report, now.report) }
 
   for at in 0..was.report.routes.size {
     if is_usable(was, at) and not is_usable(now, at) { return false }
     if now.report.is_trapped(at) and not was.report.is_trapped(at) { return false }
   }
+
+  skipped = was.report.skipped()
+  if now.report.skipped().any(at => is_usable(was, at) and not skipped.has(at)) { return false }
 
   now.findings.all(
     finding => was.findings.has(finding) or not finding.controls().all(at => is_usable(was, at))

@@ -2,7 +2,7 @@ import ./design { Mode, Wire }
 import ./design_samples { cell, design_of, radios }
 import ./examples { backup_settings }
 import ./hiding_samples { Sample, without_hidden }
-import ./walk_samples { Maze, expected_cell }
+import ./walk_samples { Maze, expected_cell, is_skipped }
 
 fn checkups_of(design: Design) -> List<Checkup> { check_every_mode(design, Wiring.of(design)) }
 
@@ -107,6 +107,42 @@ test "a suggestion brings no new problem to the controls that worked" (maze: Maz
     for place, now in checkups_of(changed) {
       for other in now.findings.filter(other => not before[place].findings.has(other)) {
         expect other.controls().any(at => not works(design, now.mode, at))
+      }
+    }
+  }
+}
+
+test "a way in isn't suggested if Tab would then skip a control in another mode" {
+  // The first mode can't enter the radios, and in the second a field comes before them.
+  var design = design_of([
+    cell(0, 0),
+    cell(0, 1, kind: :field),
+    cell(0, 2, group: radios),
+    cell(0, 3, group: radios),
+    cell(0, 4),
+  ])
+  design.modes[0].disabled = [101, 102]
+  expect first_fix(design, 0) == Fix { from: 0, key: :tab, to: 3 }
+  design.modes.push(Mode { id: 2, name: "" })
+  expect first_fix(design, 0) == Fix { from: 4, key: :shift_tab, to: 3 }
+}
+
+// The model knows nothing of guesses, so a wire that goes back to its guess is set there by hand.
+fn spelled_out(fix: Fix, design: Design) -> Fix {
+  Fix { ..fix, to: fix.to else Wiring.of(design).guesses[fix.from][Int(fix.key)] }
+}
+
+test "no suggestion makes Tab skip a control that worked, in any mode" (maze: Maze) {
+  design = maze.design()
+  for checkup in checkups_of(design) {
+    for finding in checkup.findings {
+      fix = suggest(design, checkup, finding) else continue
+      changed = spelled_out(fix, design).applied_to(design)
+      for mode in design.modes {
+        for at, control in design.controls {
+          if not works(design, mode, at) or is_skipped(design, mode, control.id) { continue }
+          expect not is_skipped(changed, mode, control.id)
+        }
       }
     }
   }
