@@ -11,6 +11,7 @@
   --by-hand: light-dark(#8636d6, #c79bff);
   --trap: light-dark(#cf2430, #ff8189);
   --unreachable: light-dark(#b81f86, #ff8fd4);
+  --skipped: light-dark(#0b7285, #66d9e8);
   --jump: light-dark(#b05f00, #ffb84d);
   --clear: light-dark(#14794a, #62d69c);
 
@@ -36,6 +37,7 @@
 
 [data-kind="trap"] { --tone: var(--trap) }
 [data-kind="unreachable"] { --tone: var(--unreachable) }
+[data-kind="skipped"] { --tone: var(--skipped) }
 [data-kind="jump"] { --tone: var(--jump) }
 [data-kind="clear"] { --tone: var(--clear) }
 

@@ -16,9 +16,9 @@ test "each mode shows its own keystroke counts" {
 
 test "the list of modes sums up what's wrong in each" {
   tab = open_tab("/")
-  expect summary(tab, "First run") == "First run 1 trap 2 jumps"
-  expect summary(tab, "Offline") == "Offline 2 unreachable 2 jumps"
-  expect summary(tab, "Managed by IT") == "Managed by IT 4 dead ends"
+  expect summary(tab, "First run") == "First run 1 trap 3 skipped 2 jumps"
+  expect summary(tab, "Offline") == "Offline 2 unreachable 4 skipped 2 jumps"
+  expect summary(tab, "Managed by IT") == "Managed by IT 2 skipped 4 dead ends"
   expect summary(tab, "Confirming") == "Confirming clear"
 }
 

@@ -17,6 +17,10 @@ pub fn choose(tab: BrowserTab, item: Str) {
   tab.click(item)
 }
 
+pub fn open_finding(tab: BrowserTab, words: Str) {
+  tab.click(css(".finding > button", showing: words))
+}
+
 // The badges on the board, in the order that the controls were made.
 pub fn badges(tab: BrowserTab) -> Text { tab.texts(css(".count")).join(" ") }
 

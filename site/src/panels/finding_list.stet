@@ -52,6 +52,7 @@ fn icon_for(finding: Finding) -> icons.Drawing {
   match finding {
     :trap(_) => icons.lock
     :unreachable(_) => icons.unplug
+    :skipped(_) => icons.redo_dot
     :jump(jump) => if jump.is_dead_end() { icons.ban } else { icons.undo_2 }
   }
 }

@@ -1,6 +1,9 @@
 import test_tabs { css, open_tab, wait }
 import ../page_steps { badges, open_design, show_mode, summary, wire_tone }
-import ../rules/design_samples { along_the_rows, cell, design_of, down_the_columns, two_pages }
+import ../rules/design { Design, Wire }
+import ../rules/design_samples {
+  along_the_rows, cell, design_of, down_the_columns, form, two_pages,
+}
 import ../rules/walk_samples { two_traps }
 
 with test_tabs
@@ -8,7 +11,7 @@ with test_tabs
 test "a trap is listed first, with the keys that lead into it" {
   tab = open_tab("/")
   expect tab.texts(css(".finding strong"))
-    == ["Trap at “Add…”", "Shift+Tab jumps backward", "Tab jumps backward"]
+    == ["Trap at “Add…”", "Tab skips 3 controls", "Shift+Tab jumps backward", "Tab jumps backward"]
   expect tab.is_visible("No key takes the focus out of “Skipped folders” and “Add…”.")
   expect tab.texts(css(".way-in kbd")) == ["⇧Tab"] and tab.has_text(css(".way-in"), "×4")
   expect tab.texts(css(".piece:has(.halo)")) == ["Skipped folders", "Add…"]
@@ -19,6 +22,17 @@ test "unreachable controls are named and lit up" {
   show_mode(tab, "Offline")
   expect tab.is_visible("No keys lead to “Network drive” and “External disk”.")
   expect tab.texts(css(".piece:has(.halo)")) == ["Network drive", "External disk"]
+}
+
+test "a field that Tab skips costs the tick, and can't be marked as intended" {
+  tab = open_design(Design { ..form([]), wires: [Wire { from: 100, key: :tab, to: 102 }] })
+  expect summary(tab, "General") == "General 1 skipped" and badges(tab) == "0 2 1 1"
+  expect tab.texts(css(".finding strong")) == ["Tab skips 1 control"]
+  expect tab.is_visible("Tab alone never gets to “Last name”.")
+  expect tab.texts(css(".piece:has(.halo)")) == ["Last name"]
+  expect tab.texts(css(".finding .row button")) == ["Fix it"]
+  tab.click("Fix it")
+  expect wire_tone(tab, "100 tab 101") == "guess" and summary(tab, "General") == "General clear"
 }
 
 test "opening a jump shows its key's wires, and a trap keeps its keys on show" {

@@ -21,7 +21,7 @@ test "a control that leaves a one-stop group gets a Tab stop of its own" {
   select(tab, 4)
   expect tab.value("Part of") == "32"
   tab.type("Part of", "No group")
-  expect summary(tab, "Offline") == "Offline 2 jumps"
+  expect summary(tab, "Offline") == "Offline 4 skipped 2 jumps"
 }
 
 test "controls from several groups show as such" {

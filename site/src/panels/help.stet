@@ -40,6 +40,11 @@ pub view Help(on.close) {
         <dd>
           "Controls that the focus can get into, and from which no keys lead back to the start."
         </dd>
+        <dt>"Skipped by Tab"</dt>
+        <dd>
+          "Controls that some keys reach, but that Tab alone never gets to from the start. Landing on "
+          "one member of a one-stop group counts for all of them."
+        </dd>
         <dt>"Backward jump, or dead end"</dt>
         <dd>
           "Tab goes to an earlier control, Shift+Tab to a later one, or an arrow against its own "

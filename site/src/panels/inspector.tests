@@ -21,8 +21,8 @@ test "a control is disabled in just the mode that's on show" {
   expect tab.texts(css("#distance")) == ["4 keystrokes: ⇧Tab ×4"]
   tab.click("Disabled")
   expect tab.texts(css("#distance")) == ["The focus passes over it in this mode."]
-  expect summary(tab, "Everyday") == "Everyday 1 trap 2 jumps"
-  expect summary(tab, "Offline") == "Offline 2 unreachable 2 jumps"
+  expect summary(tab, "Everyday") == "Everyday 1 trap 3 skipped 2 jumps"
+  expect summary(tab, "Offline") == "Offline 2 unreachable 4 skipped 2 jumps"
 }
 
 test "a control's details give the keys to it, or say that there are none" {

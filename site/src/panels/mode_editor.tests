@@ -8,11 +8,11 @@ test "a new mode begins as a copy, and then goes its own way" {
   tab.click("New mode")
   expect tab.is_focused("Mode name")
   tab.type("Mode name", "Guest")
-  expect summary(tab, "Guest") == "Guest 1 trap 2 jumps"
+  expect summary(tab, "Guest") == "Guest 1 trap 3 skipped 2 jumps"
   select(tab, 12)
   tab.click("Enabled")
-  expect summary(tab, "Guest") == "Guest 2 jumps"
-  expect summary(tab, "First run") == "First run 1 trap 2 jumps"
+  expect summary(tab, "Guest") == "Guest 4 skipped 2 jumps"
+  expect summary(tab, "First run") == "First run 1 trap 3 skipped 2 jumps"
 }
 
 test "the counts begin at the mode's start, or at the first control if that's disabled" {

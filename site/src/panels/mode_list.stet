@@ -49,6 +49,12 @@ view ModeRow(checkup: Checkup) {
         words="{tally.unreachable} unreachable"
       />
       <Mark
+        kind="skipped"
+        icon={icons.redo_dot}
+        count={tally.skipped}
+        words="{tally.skipped} skipped"
+      />
+      <Mark
         kind="jump"
         icon={icons.undo_2}
         count={tally.jumps}

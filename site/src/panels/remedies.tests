@@ -1,5 +1,5 @@
 import test_tabs { css, open_tab }
-import ../page_steps { open_design, show_mode, summary, wire_tone }
+import ../page_steps { open_design, open_finding, show_mode, summary, wire_tone }
 import ../rules/design_samples { two_pages }
 
 with test_tabs
@@ -8,8 +8,9 @@ test "three fixes clear the example, and each does what it says" {
   tab = open_tab("/")
   expect tab.texts(css(".suggestion")) == ["Put Tab from “Add…” back to its guess, “Remove”."]
   tab.click("Fix it")
-  expect tab.is_visible("Rewired. Problems across all modes: 12 → 5.")
+  expect tab.is_visible("Rewired. Problems across all modes: 16 → 5.")
   expect wire_tone(tab, "11 tab 13") == "guess"
+    and tab.count(css(".modes [data-kind=skipped]")) == 0
   tab.click("Fix it")
   show_mode(tab, "Offline")
   expect tab.texts(css(".suggestion")) == ["Wire Tab from “Show passphrase” to “Network drive”."]
@@ -24,22 +25,28 @@ test "a double click makes one fix, and not the next as well" {
   expect summary(tab, "Everyday") == "Everyday 1 jump"
 }
 
-test "a jump can be accepted in every mode, but that doesn't hide the trap" {
+test "a jump can be accepted in every mode, but that doesn't hide the trap or the skips" {
   tab = open_tab("/")
   show_mode(tab, "Everyday")
-  tab.click("It's intended")
-  tab.click("It's intended")
-  expect summary(tab, "Everyday") == "Everyday clear"
-  expect summary(tab, "First run") == "First run 1 trap"
+  for jump in ["to “Add…”", "from “Add…”"] {
+    open_finding(tab, jump)
+    tab.click("It's intended")
+  }
+
+  expect summary(tab, "Everyday") == "Everyday 4 skipped"
+  expect summary(tab, "First run") == "First run 1 trap 3 skipped"
   tab.click("Report again")
-  expect summary(tab, "Everyday") == "Everyday 2 jumps"
+  expect summary(tab, "Everyday") == "Everyday 4 skipped 2 jumps"
 }
 
 test "the fixes for guesses that jump backward follow what the mode shows" {
   tab = open_design(two_pages([]))
   expect tab.texts(css(".suggestion")) == ["Wire Shift+Tab from “Last name” to “First name”."]
   tab.click("Fix it")
-  expect tab.texts(css(".suggestion")) == ["Wire Tab from “Email” to “Phone”."]
-  tab.click("Fix it")
+
+  // Tab from Email to Phone would mend the other jump, but would then skip Last name.
+  expect summary(tab, "General") == "General 1 jump"
+  expect tab.is_visible("No simple fix was found. Select a control to change its wires.")
+  tab.click("It's intended")
   expect summary(tab, "General") == "General clear"
 }

@@ -45,7 +45,7 @@ test "dragging a key onto a control wires it, and frees the trap" {
   tab.click(css("#control-11"))
   tab.drag(css(".handle[data-key=tab]"), css("#control-14"))
   expect wire_tone(tab, "11 tab 14") == "by_hand" and tab.value("Tab goes to") == "14"
-  expect summary(tab, "First run") == "First run 1 jump"
+  expect summary(tab, "First run") == "First run 1 skipped 1 jump"
 }
 
 test "a key that's dropped on nothing changes nothing" {

@@ -55,5 +55,13 @@ pub fn two_pages(ring: [Size]) -> Design {
   design
 }
 
+// The same form with nothing hidden behind it.
+pub fn form(ring: [Size]) -> Design {
+  var design = two_pages(ring)
+  design.controls.truncate(4)
+  design.modes[0].hidden.clear()
+  design
+}
+
 pub const along_the_rows: List<Size> = [0, 1, 2, 3]
 pub const down_the_columns: List<Size> = [0, 2, 1, 3]

@@ -1,5 +1,5 @@
-// The design that a first visit opens. It has a trap, some unreachable controls and a backward
-// jump, of the kinds that real panels have.
+// The design that a first visit opens. It has a trap, some unreachable and skipped controls and
+// a backward jump, of the kinds that real panels have.
 import ./bounds { Bounds }
 import ./design { Control, Design, Group, Id, Kind, Mode, Popup, Wire }
 

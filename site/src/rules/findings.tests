@@ -21,12 +21,22 @@ test "each of the example's modes has the problems that it was built to show" {
   [first_run, everyday, offline, managed, confirming] =
     example_checkups() else panic("it has five modes")
   keys: Route = [:shift_tab, :shift_tab, :shift_tab, :shift_tab]
-  expect first_run.findings
-    == [:trap(Trap { keys, entry: 10, members: [9, 10] }), list_loops_on, add_loops_back]
-  expect everyday.findings == [list_loops_on, add_loops_back]
-  expect offline.findings == [:unreachable([4, 5]), list_loops_on, add_loops_back]
-  expect managed.findings
-    == [dead_end(3, :tab), dead_end(4, :tab), dead_end(5, :tab), dead_end(13, :shift_tab)]
+  expect first_run.findings == [
+    :trap(Trap { keys, entry: 10, members: [9, 10] }),
+    :skipped([12, 13, 14]),
+    list_loops_on,
+    add_loops_back,
+  ]
+  expect everyday.findings == [:skipped([11, 12, 13, 14]), list_loops_on, add_loops_back]
+  expect offline.findings
+    == [:unreachable([4, 5]), :skipped([11, 12, 13, 14]), list_loops_on, add_loops_back]
+  expect managed.findings == [
+    :skipped([13, 14]),
+    dead_end(3, :tab),
+    dead_end(4, :tab),
+    dead_end(5, :tab),
+    dead_end(13, :shift_tab),
+  ]
   expect confirming.findings == []
 }
 
@@ -36,6 +46,12 @@ test "the keys that show a jump end with the jump itself" {
 }
 
 fn first_checkup(design: Design) -> Checkup { check(design, Wiring.of(design), design.modes[0]) }
+
+test "a loop that holds the start is no trap, and what it cuts off isn't skipped as well" {
+  var design = backup_settings()
+  design.modes[0].start = 11
+  expect first_checkup(design).findings == [:unreachable([0, 1, 2, 3, 4, 5, 6, 7, 8, 12, 13, 14])]
+}
 
 fn counts(checkup: Checkup) -> List<Size?> { checkup.report.routes.map(route => route?.size) }
 

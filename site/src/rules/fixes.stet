@@ -61,7 +61,7 @@ pub fn suggest(design: Design, checkup: Checkup, finding: Finding) -> Fix? {
     }
   }
 
-  // It frees a trap's entry, or one of the controls that were cut off.
+  // It frees a trap's entry, or one of the controls that were cut off or skipped.
   claim if result is some(fix)
       and fix.applied_to(design) returns changed
       and Report.of(changed, Wiring.of(changed), checkup.mode) returns now {
@@ -103,6 +103,7 @@ pub spec fn frees(finding: Finding, now: Report) -> Bool {
   match finding {
     :trap(trap) => now.serves(trap.entry)
     :unreachable(controls) => any at in controls { now.serves(at) }
+    :skipped(controls) => any at in controls { now.serves(at) and now.tabs_to(at) }
     :jump(_) => true
   }
 }
@@ -119,6 +120,10 @@ fn is_mended(finding: Finding, now: Checkup) -> Bool {
   match finding {
     :trap(trap) => is_usable(now, trap.entry)
     :unreachable(controls) => controls.any(at => is_usable(now, at))
+    :skipped(controls) => {
+      still_skipped = now.report.skipped()
+      controls.any(at => is_usable(now, at) and not still_skipped.has(at))
+    }
     :jump(jump) => not now.findings.any(
       other => other is :jump(again) and (again.from, again.key) == (jump.from, jump.key)
     )
@@ -157,9 +162,12 @@ fn is_no_worse(was: Checkup, now: Checkup) -> Bool {
   skipped = was.report.skipped()
   if now.report.skipped().any(at => is_usable(was, at) and not skipped.has(at)) { return false }
 
-  now.findings.all(
-    finding => was.findings.has(finding) or not finding.controls().all(at => is_usable(was, at))
-  )
+  // The skipped controls have been judged one by one, since a shorter list is no new problem.
+  now.findings
+    .filter(finding => finding is not :skipped(_))
+    .all(
+      finding => was.findings.has(finding) or not finding.controls().all(at => is_usable(was, at))
+    )
 }
 
 // Undoing a wire comes first, since that leaves the design simpler, and then making a new one.

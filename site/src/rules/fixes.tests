@@ -107,6 +107,8 @@ test "a suggestion brings no new problem to the controls that worked" (maze: Maz
     for place, now in checkups_of(changed) {
       for other in now.findings.filter(other => not before[place].findings.has(other)) {
         expect other.controls().any(at => not works(design, now.mode, at))
+          or (other is :skipped(controls)
+            and controls.all(at => is_skipped(design, now.mode, design.controls[at].id)))
       }
     }
   }

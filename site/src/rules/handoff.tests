@@ -12,6 +12,7 @@ test "the notes have the wires, the counts and each trap's keys" {
   expect lines.has(
     "- Trap at “Add…”. No key takes the focus out of “Skipped folders” and “Add…”. From the start: Shift+Tab, Shift+Tab, Shift+Tab, Shift+Tab."
   )
+  expect lines.has("- Tab skips 2 controls. Tab alone never gets to “Cancel” and “Save”.")
   expect lines[lines.size - 3..]
     == ["The focus starts on “Not now”.", "", "No problems were found."]
 }

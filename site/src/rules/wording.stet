@@ -49,6 +49,7 @@ pub fn title(named: [Text], finding: Finding) -> Text {
   match finding {
     :trap(trap) => "Trap at {quoted(named, trap.entry)}"
     :unreachable(controls) => controls.size.with_noun("unreachable control", "unreachable controls")
+    :skipped(controls) => "Tab skips {controls.size.with_noun("control", "controls")}"
     :jump(jump) if jump.is_dead_end() => "{jump.key.label} stops dead"
     :jump(jump) => "{jump.key.label} jumps backward"
   }
@@ -58,6 +59,7 @@ pub fn explanation(named: [Text], finding: Finding) -> Text {
   match finding {
     :trap(trap) => "No key takes the focus out of {listed(named, trap.members)}."
     :unreachable(controls) => "No keys lead to {listed(named, controls)}."
+    :skipped(controls) => "Tab alone never gets to {listed(named, controls)}."
     :jump(jump) if jump.is_dead_end() => "It does nothing at {quoted(named, jump.from)}."
     :jump(jump) => "It goes from {quoted(named, jump.from)} to {quoted(named, jump.to)}."
   }

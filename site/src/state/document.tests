@@ -1,5 +1,5 @@
 import test_tabs { BrowserTab, css, open_tab }
-import ../page_steps { choose, drag, piece, show_mode }
+import ../page_steps { choose, drag, open_finding, piece, show_mode }
 
 with test_tabs
 
@@ -28,6 +28,7 @@ test "whatever a tab does after missing a save, that work is kept or one Undo aw
   tab.click("Undo")
   tab.press("escape")
   show_mode(tab, "Everyday")
+  open_finding(tab, "Shift+Tab jumps")
 
   // Its controls aren't at the positions in the list that this tab knows.
   var work = titled("An hour's work")
@@ -66,6 +67,7 @@ test "a double click on a button that takes something away is one step to undo" 
   set_time_limit(5m)
   tab = open_tab("/")
   show_mode(tab, "Everyday")
+  open_finding(tab, "Shift+Tab jumps")
   button = each("Delete this mode", "Delete", "Deselect", "Fix it", "It's intended")
   if button is "Delete" | "Deselect" { tab.click(piece(15)) }
   tab.double_click(button)
