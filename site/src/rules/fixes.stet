@@ -6,6 +6,7 @@ import ./findings { Checkup, Finding, check, check_every_mode }
 import ./keys { Key }
 import ./reading_order { flatten }
 import ./report { Report }
+import ./tabbing { tab_landings }
 import ./wiring { Wiring }
 
 // Each one that's tried costs a check of the design.
@@ -173,11 +174,21 @@ fn is_no_worse(was: Checkup, now: Checkup) -> Bool {
 // Undoing a wire comes first, since that leaves the design simpler, and then making a new one.
 fn proposals(design: Design, wiring: Wiring, checkup: Checkup, finding: Finding) -> List<Fix> {
   involved = finding.controls()
-  suspects = design.wires
-    .filter_map(wire => Fix { from: try design.position_of(wire.from), key: wire.key, to: none })
+  undoings = design.wires.filter_map(wire => Fix {
+    from: try design.position_of(wire.from),
+    key: wire.key,
+    to: none,
+  })
+
+  order = flatten(wiring.shown_stops(design, checkup.mode))
+  if finding is :skipped(_) {
+    return tab_proposals(wiring, checkup.report, order, involved, undoings)
+  }
+
+  suspects = undoings
     .filter(fix => is_suspect(wiring, checkup, involved, fix))
     .sorted_by(fix => (not involved.has(fix.from), Int(fix.key)))
-  suspects[..min(suspects.size, most_tries / 2)] + new_wires(design, wiring, checkup, finding)
+  suspects[..min(suspects.size, most_tries / 2)] + new_wires(order, checkup, finding)
 }
 
 // A wire matters if it leaves the controls involved, if its guess would lead to them, or if the
@@ -189,8 +200,7 @@ fn is_suspect(wiring: Wiring, checkup: Checkup, involved: [Size], fix: Fix) -> B
 }
 
 // These join a control to its usable neighbors in the reading order of what the mode shows.
-fn new_wires(design: Design, wiring: Wiring, checkup: Checkup, finding: Finding) -> List<Fix> {
-  order = flatten(wiring.shown_stops(design, checkup.mode))
+fn new_wires(order: [Size], checkup: Checkup, finding: Finding) -> List<Fix> {
   var fixes = List<Fix>()
   for at in order.filter(at => finding.controls().has(at)) {
     for key in [Key.tab, :shift_tab] {
@@ -214,4 +224,32 @@ fn neighbor(order: [Size], checkup: Checkup, at: Size, key: Key) -> Size? {
   onward = order[place + 1..] + order[..place]
   usable = onward.filter(other => is_usable(checkup, other))
   try if key == :tab { usable.first() } else { usable.last() }
+}
+
+// Only a Tab wire that Tab really follows can help. A new one leads to a skipped control from the
+// last one before it that Tab lands on, and the shortest steps come first.
+fn tab_proposals(
+  wiring: Wiring,
+  report: Report,
+  order: [Size],
+  skipped: [Size],
+  undoings: [Fix],
+) -> List<Fix> {
+  landed = tab_landings(report.map, report.start else return [])
+  suspects = undoings.filter(fix => {
+    guess = wiring.guesses[fix.from][Int(Key.tab)]
+    is_followed = landed[fix.from] or not report.map.can_focus[fix.from]
+    fix.key == :tab and is_followed and not landed[guess]
+  })
+
+  var steps = List<(Int, Fix)>()
+  for place, at in order {
+    if not skipped.has(at) { continue }
+    earlier = (order[place + 1..] + order[..place]).reversed()
+    distance = earlier.find_where(other => landed[other]) else continue
+    steps.push((distance, Fix { from: earlier[distance], key: :tab, to: at }))
+  }
+
+  suspects[..min(suspects.size, most_tries / 2)]
+    + steps.sorted_by(step => step.0).map(step => step.1)
 }

@@ -19,6 +19,29 @@ test "a dead end is traced to the hidden control whose wire causes it" {
   expect first_fix(backup_settings(), 3) == Fix { from: 10, key: :tab, to: none }
 }
 
+test "in every mode of the example, the skips are traced to the wire that makes them" {
+  design = backup_settings()
+  checkup = copy checkups_of(design)[each(0..4)]
+  skips = checkup.findings.first_where(finding => finding is :skipped(_)) else panic("it has some")
+  expect suggest(design, checkup, skips) == Fix { from: 10, key: :tab, to: none }
+}
+
+test "a skipped control is wired from the radio that Tab lands on, not from the one before it" {
+  var design = design_of([
+    cell(0, 0, group: radios),
+    cell(0, 1, group: radios),
+    cell(0, 2),
+    cell(0, 3),
+    cell(0, 4),
+  ])
+
+  // The guess would lead to a disabled control, whose own wire skips the fourth as well.
+  design.modes = [Mode { id: 1, name: "", disabled: [102] }]
+  design.wires = [Wire { from: 100, key: :tab, to: 104 }, Wire { from: 102, key: :tab, to: 104 }]
+  expect checkups_of(design)[0].findings == [:skipped([3])]
+  expect first_fix(design, 0) == Fix { from: 0, key: :tab, to: 3 }
+}
+
 test "following the suggestions clears every mode of the example" {
   var design = backup_settings(), count = 0
   while checkups_of(design).find_where(checkup => not checkup.findings.is_empty()) is some(mode) {
@@ -87,7 +110,14 @@ test "a suggested wire skips no usable control, in the order of what the mode sh
   for finding in checkup.findings {
     fix = suggest(design, checkup, finding) else continue
     to = fix.to else continue
-    ring = shown.filter(at => at == fix.from or at == to or is_usable(checkup, at))
+
+    // A wire for skipped controls may pass those that Tab was passing anyway.
+    landings = checkup.report.map.trail(checkup.report.start else return, [:tab; 8])
+    ring = shown.filter(
+      at => at == fix.from
+        or at == to
+        or if finding is :skipped(_) { landings.has(at) } else { is_usable(checkup, at) }
+    )
     place = ring.find(fix.from) else panic("a wire is only suggested from a control that shows")
     step = if fix.key == :tab { 1 } else { -1 }
     expect ring[(place + step).floor_mod(ring.size)] == to
@@ -148,4 +178,20 @@ test "no suggestion makes Tab skip a control that worked, in any mode" (maze: Ma
       }
     }
   }
+}
+
+type Row = Int where 0 <= it < 24
+
+test "one stray Tab wire that skips controls is always mended, in one step" (
+  from: Row,
+  to: Row,
+  start: Row,
+) {
+  var design = design_of(List.filled_by(24, row => cell(0, row)))
+  design.modes[0].start = 100 + start
+  design.wires = [Wire { from: 100 + from, key: :tab, to: 100 + to }]
+  checkup = copy checkups_of(design)[0]
+  skips = checkup.findings.first_where(finding => finding is :skipped(_)) else return
+  fix = suggest(design, checkup, skips) else panic("there's a suggestion")
+  expect checkups_of(fix.applied_to(design))[0].findings == []
 }
