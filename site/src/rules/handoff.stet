@@ -1,7 +1,9 @@
-// Notes in Markdown for whoever builds the panel: its wires, its counts and what's still wrong.
+// Notes in Markdown for whoever builds the panel: its wires, its counts, what's still wrong, and
+// what was accepted or never checked.
 import ./count_sheet
 import ./design { Design }
 import ./findings { Checkup }
+import ./jumps { intended_jumps }
 import ./keys { Key }
 import ./names
 import ./wiring { Wiring }
@@ -14,7 +16,10 @@ pub fn notes(design: Design) -> Text {
   lines: List<Text> = ["# {escaped(names.of_panel(design))}: keyboard focus"]
     + wire_lines(named, wiring)
     + count_lines(design, named, wiring, checkups)
-    + checkups.flat_map(checkup => mode_lines(named, checkup))
+    + checkups.flat_map(
+      checkup => mode_lines(named, checkup) + intended_lines(design, named, wiring, checkup)
+    )
+    + unchecked_lines(design)
   lines.join("\n") + "\n"
 }
 
@@ -54,7 +59,8 @@ fn mode_lines(named: [Text], checkup: Checkup) -> List<Text> {
   lines.push("The focus starts on {escaped(wording.quoted(named, start))}.")
   lines.push("")
   for finding in checkup.findings {
-    var line = escaped("{wording.title(named, finding)}. {wording.explanation(named, finding)}")
+    explanation = wording.explanation(named, finding, in_full: true)
+    var line = escaped("{wording.title(named, finding)}. {explanation}")
     if finding.keys(checkup.report) is some(keys) {
       line.add(" From the start: {keys.map(key => key.label).join(", ")}.")
     }
@@ -64,6 +70,28 @@ fn mode_lines(named: [Text], checkup: Checkup) -> List<Text> {
 
   if checkup.findings.is_empty() { lines.push("No problems were found.") }
   lines
+}
+
+fn intended_lines(design: Design, named: [Text], wiring: Wiring, checkup: Checkup) -> List<Text> {
+  moves = intended_jumps(design, wiring, checkup.mode, checkup.report)
+  list_under("Marked as intended:", moves.map(jump => wording.move(named, jump)))
+}
+
+fn unchecked_lines(design: Design) -> List<Text> {
+  unopened = design.popups.filter(popup => not design.modes.any(mode => mode.popup == popup.id))
+  list_under(
+    "## Not checked",
+    unopened.map(
+      popup => "The popup “{names.of_popup(popup)}” wasn't checked, since no mode opens it."
+    ),
+  )
+}
+
+// With no items, the heading is left out too.
+fn list_under(heading: Str, items: [Text]) -> List<Text> {
+  if items.is_empty() { return [] }
+  lines: List<Text> = ["", heading, ""]
+  lines + items.map(item => "- {escaped(item)}")
 }
 
 fn heading_rows(titles: [Text]) -> List<Text> {

@@ -1,4 +1,5 @@
-import ./design_samples { design_of, down_the_columns, placed, section, two_pages }
+import ./design { Control, Mode, Popup, Wire }
+import ./design_samples { design_of, down_the_columns, form, placed, question, section, two_pages }
 import ./examples { backup_settings }
 import ./walk_samples { Maze, Spot, expected_cell, two_traps }
 
@@ -21,6 +22,7 @@ test "the notes give a mode's jumps by the order of what it shows" {
   expect notes(two_pages(down_the_columns)).lines().filter(line => line.starts_with("- ")) == [
     "- Shift+Tab jumps backward. It goes from “Last name” to “Email”. From the start: Tab, Tab, Shift+Tab.",
     "- Tab jumps backward. It goes from “Email” to “Last name”. From the start: Tab, Tab.",
+    "- The popup “Question” wasn't checked, since no mode opens it.",
   ]
 }
 
@@ -92,4 +94,81 @@ test "every wire can be read back from the notes, whatever the controls are call
       expect order[to] == wiring.wires[order[place]][Int(key)]
     }
   }
+}
+
+fn from_heading(text: Str, heading: Str) -> List<Text> {
+  rest = text.cut_text("## {heading}\n").1 else panic("it has that heading")
+  rest.lines().filter(line => not line.is_empty()).map(line => Text(line))
+}
+
+test "a mode with a tick still owns up to its intended jumps, and to a popup that no mode opens" {
+  var design = form(down_the_columns)
+  design.intended = [
+    Wire { from: 102, key: :tab, to: 101 },
+    Wire { from: 101, key: :shift_tab, to: 102 },
+  ]
+  design.popups = [Popup { id: question, name: "Sign in" }]
+  design.controls.push(Control {
+    ..placed(:button, "OK", 32, 32, 96, 32),
+    id: 104,
+    popup: question,
+  })
+
+  expect findings.check(design, Wiring.of(design), design.modes[0]).findings == []
+  expect from_heading(notes(design), "Mode: General") == [
+    "The focus starts on “First name”.",
+    "No problems were found.",
+    "Marked as intended:",
+    "- Shift+Tab from “Last name” to “Email”.",
+    "- Tab from “Email” to “Last name”.",
+    "## Not checked",
+    "- The popup “Sign in” wasn't checked, since no mode opens it.",
+  ]
+
+  design.modes.push(Mode { id: 2, name: "Signing in", popup: question })
+  expect from_heading(notes(design), "Mode: Signing in")
+    == ["The focus starts on “OK”.", "No problems were found."]
+}
+
+test "an intended move is listed only under the modes where it would be a problem" {
+  var design = backup_settings()
+  design.intended = [Wire { from: 14, key: :shift_tab, to: 14 }, Wire { from: 1, key: :tab, to: 2 }]
+  text = notes(design)
+  expect text.lines().count(line => line == "Marked as intended:") == 1
+  expect text.contains(
+    "\n\nMarked as intended:\n\n- Shift+Tab from “Cancel” does nothing.\n\n## Mode: Confirming\n"
+  )
+}
+
+test "marking jumps as intended takes no line out of any mode's notes" (maze: Maze, marks: [Bool]) {
+  var design = maze.design()
+  before = notes(design)
+  jumps = findings.check(design, Wiring.of(design), design.modes[0]).findings
+  for at, finding in jumps {
+    if finding is :jump(jump) and marks.get(at) != false {
+      design.intended.push(jump.as_wire(design))
+    }
+  }
+
+  for mode in ["Mode: M0", "Mode: M1"] {
+    expect from_heading(notes(design), mode).count(line => line.starts_with("- "))
+      == from_heading(before, mode).count(line => line.starts_with("- "))
+  }
+}
+
+test "the notes name every control of a problem" {
+  var design = backup_settings()
+  design.modes[0].start = 11
+  expect from_heading(notes(design), "Mode: First run")[1]
+    == "- 12 unreachable controls. No keys lead to “Back up automatically”, “Every evening”, “Keep 90 days”, “Cloud storage”, “Network drive”, “External disk”, “Encrypt backups”, “Passphrase”, “Show passphrase”, “Restore defaults…”, “Cancel” and “Save”."
+
+  // Tab stops at the second control, and the rest are one large trap.
+  design = backup_settings()
+  design.wires = [Key.tab, :shift_tab].map(key => Wire { from: 2, key, to: 2 })
+  design.wires.push(Wire { from: 15, key: :tab, to: 7 })
+  design.wires.push(Wire { from: 3, key: :shift_tab, to: 3 })
+  text = notes(design)
+  expect text.contains("- Trap at")
+    and text.contains("- Tab skips 12")
+    and not text.contains(" others")
 }

@@ -24,6 +24,13 @@ pub fn find_jumps(design: Design, wiring: Wiring, mode: Mode, report: Report) ->
   jumps_in(scene, wiring.shown_stops(design, mode), design.intended, report)
 }
 
+// The moves that would be jumps in this mode, if they weren't marked as intended.
+pub fn intended_jumps(design: Design, wiring: Wiring, mode: Mode, report: Report) -> List<Jump> {
+  scene = scene_of(design, mode.popup, mode.hidden)
+  jumps_in(scene, wiring.shown_stops(design, mode), [], report)
+    .filter(jump => design.intended.has(jump.as_wire(design)))
+}
+
 // Wherever a mode's hidden controls are, even in a closed popup, and whatever was guessed from
 // them, the same moves of the focus are reported as jumps.
 pub proof fn hidden_controls_have_no_say(

@@ -2,6 +2,7 @@
 import ./design { Design }
 import ./findings { Checkup, Finding }
 import ./fixes { Fix }
+import ./jumps { Jump }
 import ./keys { Key }
 import ./report { status_of }
 import ./wiring { Wiring }
@@ -37,10 +38,10 @@ pub fn runs(keys: [Key]) -> List<Run> {
 // Here and below, `named` is what `names.of_controls` gives for the design.
 pub fn quoted(named: [Text], at: Size) -> Text { "“{named[at]}”" }
 
-// Names a few controls, and counts the rest.
-pub fn listed(named: [Text], controls: [Size]) -> Text {
+// Unless it's `in_full`, it names a few controls and counts the rest.
+pub fn listed(named: [Text], controls: [Size], in_full: Bool = false) -> Text {
   var parts = controls.map(at => quoted(named, at))
-  if parts.size > 4 { parts = parts[..3] + ["{parts.size - 3} others"] }
+  if parts.size > 4 and not in_full { parts = parts[..3] + ["{parts.size - 3} others"] }
   last = parts.pop() else return ""
   if parts.is_empty() { last } else { "{parts.join(", ")} and {last}" }
 }
@@ -55,14 +56,20 @@ pub fn title(named: [Text], finding: Finding) -> Text {
   }
 }
 
-pub fn explanation(named: [Text], finding: Finding) -> Text {
+pub fn explanation(named: [Text], finding: Finding, in_full: Bool = false) -> Text {
+  controls = listed(named, finding.controls(), in_full: in_full)
   match finding {
-    :trap(trap) => "No key takes the focus out of {listed(named, trap.members)}."
-    :unreachable(controls) => "No keys lead to {listed(named, controls)}."
-    :skipped(controls) => "Tab alone never gets to {listed(named, controls)}."
+    :trap(_) => "No key takes the focus out of {controls}."
+    :unreachable(_) => "No keys lead to {controls}."
+    :skipped(_) => "Tab alone never gets to {controls}."
     :jump(jump) if jump.is_dead_end() => "It does nothing at {quoted(named, jump.from)}."
     :jump(jump) => "It goes from {quoted(named, jump.from)} to {quoted(named, jump.to)}."
   }
+}
+
+pub fn move(named: [Text], jump: Jump) -> Text {
+  wire = "{jump.key.label} from {quoted(named, jump.from)}"
+  if jump.is_dead_end() { "{wire} does nothing." } else { "{wire} to {quoted(named, jump.to)}." }
 }
 
 // Says why a key doesn't land where its wire points in this mode, if it doesn't.
