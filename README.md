@@ -60,7 +60,7 @@ The brief left these open.
 - **The notes for developers** name every control of a problem, where the page may name three and count the rest. Under each mode they list the intended moves that would otherwise be problems there, and they name each popup that no mode opens as not checked.
 - **New and Open ask before they replace a panel,** unless it has no controls or is the untouched example. They go by what's saved now, whichever tab saved it, and ask again if another tab saves before the answer. A file that's refused raises no question.
 - **When Undo or Redo swaps one panel for another, nothing is selected.** Within a panel the selection stays, and never passes to another control. After another tab's save, a control stays selected only if it has the same label.
-- **A save that can't be read** gets a warning, which offers that exact text as a download. It stays through edits and reloads until it's dismissed.
+- **A save that can't be read** gets a warning, which offers that exact text as a download. It stays through edits and reloads, in every tab, until it's dismissed, which discards the text. Each such save has its own warning.
 - **Shift+Tab is one keystroke.**
 - **Controls may share a label.** Outside the mockup they're told apart by their popup or their group, as in "Cancel (Sign in)", or else numbered from the top down, as in "Browse… #2".
 - **A suggested fix** changes one wire, and is offered only if it keeps rule 6. It may cut off a control that was in a trap, or bring a freed control's own jumps to light. Only a few likely ones are tried, so there may be a fix when none is found.

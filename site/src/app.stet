@@ -15,14 +15,16 @@ import ./panels/mode_list { ModeList }
 import ./panels/panel_editor { PanelEditor }
 import ./panels/top_bar { TopBar }
 import ./panels/trial_log { TrialLog }
+import ./panels/unread_warnings { UnreadWarnings }
 import ./panels/wire_editor { WireEditor }
 import ./state/commands
 import ./state/document
 import ./state/selection
 import ./state/trial
+import ./state/unread
 
-// The design is only saved by way of the test that it can be read back.
-claim never uses Storage.set except [document.save]
+// The design is only saved by way of the test that it can be read back. `discard` only removes.
+claim never uses Storage.set except [document.save, unread.discard]
 
 // Another panel is only put in place once what's saved has been found free to go.
 claim before document.replace_with(_) { document.may_replace returned true }
@@ -46,11 +48,7 @@ view Page() {
 
 view Stage() {
   <div class="stage">
-    if document.is_unreadable {
-      <p class="alert warning">
-        "The panel that was saved here couldn't be read, so this is the example."
-      </p>
-    }
+    <UnreadWarnings/>
     <Toolbar/>
     <Board/>
     if trial.is_on { <Keypad/> } else { <Legend/><Palette/> }

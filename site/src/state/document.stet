@@ -6,6 +6,7 @@ import ../rules/edits
 import ../rules/examples
 import ../rules/saved
 import ./selection
+import ./unread
 
 // `panel` goes up each time that New or Open puts another panel in place.
 data Version { design: Design, panel: Int }
@@ -59,6 +60,15 @@ pub fn replace_with(opened: Design) {
   @panel += 1
 }
 
+// Discards a save that couldn't be read. If that's the latest, what's on show takes its place, since
+// it may have edits that there was no room for.
+pub fn dismiss(text: Str) {
+  catch_up()
+  (shown, was_unreadable) = (copy @design, copy @is_unreadable)
+  unread.discard(text)
+  if was_unreadable { save(shown) }
+}
+
 pub fn undo() {
   catch_up()
   var earlier = version()
@@ -87,7 +97,10 @@ fn restore(other: Version) {
 }
 
 // A tab that was frozen, or kept for the Back button, hasn't heard what the others have saved.
-fn catch_up() { @slot.read_again() }
+fn catch_up() {
+  @slot.read_again()
+  if @is_unreadable { unread.look_again() }
+}
 
 // The next visit would lose a design that can't be read back, so that's never written.
 fn save(changed: Design) {

@@ -57,6 +57,8 @@ pub fn download_design() {
 
 pub fn download_notes() { download(handoff.notes(document.design), "focus.md") }
 
+pub fn download_unread(text: Str) { Files.download(File([text], "Unreadable panel.txt")) }
+
 fn download(text: Str, ending: Str) {
   Files.download(File([text], "{names.of_panel(document.design)}.{ending}"))
 }
