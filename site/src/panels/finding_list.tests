@@ -42,6 +42,14 @@ test "opening a jump shows its key's wires, and a trap keeps its keys on show" {
   expect tab.count(css(".finding[data-kind=trap] .way-in")) == 1
 }
 
+test "opening the skipped controls shows Tab's wires" {
+  tab = open_tab("/")
+  tab.click("Arrows")
+  tab.click(css(".finding > button", showing: "Tab skips"))
+  expect wire_tone(tab, "11 tab 10") == "jump"
+  expect tab.texts(css(".piece:has(.halo)")) == ["Restore defaults…", "Cancel", "Save"]
+}
+
 test "a mode with no problems says how far its farthest control is" {
   tab = open_tab("/")
   show_mode(tab, "Confirming")
