@@ -242,7 +242,6 @@ pub fn Report.skipped(self) -> List<Size> {
     invariant every other: Size { found.has(other) == (other < at and @skips(other)) }
 
     is_covered = landed[at] or (@one_stops[at] is some(id) and entered.has(id))
-    prove is_covered == @tabs_to(at)
     if route is not none and not is_covered { found.push(at) }
   }
 

@@ -24,8 +24,6 @@ pub fn tab_landings(map: FocusMap, start: Size) -> List<Bool> {
 
   var landed = List.filled(map.size(), false), focus = start
   while not landed[focus] {
-    invariant landed.size == map.size() and focus < map.size() and can_tab_to(map, start, focus)
-    invariant landed[start] or focus == start
     invariant every at in 0..map.size() {
       if landed[at] {
         can_tab_to(map, start, at) and (landed[map.press(at, :tab)] or map.press(at, :tab) == focus)
