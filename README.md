@@ -1,5 +1,5 @@
 # Keyboard Focus Wiring
-A web page for making a settings panel work without a mouse. You sketch the panel, and it guesses where Tab, Shift+Tab and the arrows should send the focus. In each of the panel's modes it finds traps, unreachable controls and surprising jumps, and counts the keystrokes to every control. It has no server, and is written in Stet, whose pages are experimental. It has only been tried in Chromium.
+A web page for making a settings panel work without a mouse. You sketch the panel, and it guesses where Tab, Shift+Tab and the arrows should send the focus. In each of the panel's modes it finds traps, unreachable controls, controls that Tab skips and surprising jumps, and counts the keystrokes to every control. It has no server, and is written in Stet, whose pages are experimental. It has only been tried in Chromium.
 
     stet run --watch    # serves it at http://127.0.0.1:8080
     stet test           # some of the tests need Chromium
@@ -23,32 +23,37 @@ These are proved, for any wires, any mode and any run of keys. The files are in 
 1. **The focus never lands on a hidden or disabled control, and never leaves an open popup.** Nor does it enter a closed one. No other control is barred from it, and a key goes to the first control along its wires that may have it (report.stet, focus_map.stet).
 2. **Keystroke counts are the true minimum.** The keys given for a control do lead to it, no shorter run does, and a control is called unreachable just when it could take the focus and no keys lead to it (report.stet).
 3. **Every trap comes with the keys that lead into it.** After those keys, no others lead back to the start, or to a control that the trap doesn't list. Until the last of them, there's still a way back. A trap lists only controls that the focus can get to and can't get back from, and none of those is missed (report.stet, traps.stet).
-4. **The figures handed to the page are those ones.** The count for a badge or for a mode's cell in the table is the true minimum, and a control gets the trap mark just when it can be reached and has no way back. The list of problems has every trap with its keys, and every unreachable control, so a mode with an empty list has neither. Writing keys as "Tab ×4" changes none of them (report.stet, count_sheet.stet, findings.stet, wording.stet). Drawing all this is only tested, and a problem with more than four controls names three and counts the rest.
+4. **The figures handed to the page are those ones.** The count for a badge or for a mode's cell in the table is the true minimum, and a control gets the trap mark just when it can be reached and has no way back. The list of problems has every trap with its keys, and every unreachable control, so a mode with an empty list has neither. Writing keys as "Tab ×4" changes none of them (report.stet, count_sheet.stet, findings.stet, wording.stet). Drawing all this is only tested, and on the page a problem with more than four controls names three and counts the rest.
 5. **A wire that's set by hand wins over its guess,** and changes no other wire. **The focus starts where the mode asks** if that control may have it, and otherwise on the first in reading order that may (edits.stet, wiring.stet, report.stet). The reading order is proved to leave out no control. That it reads across and then down is only tested, and so are the guesses.
-6. **A suggested fix changes one wire. In no mode does it trap a control that wasn't trapped already, or cut off one that was usable,** which means that the focus could get there and back. One for a trap frees its entry, and one for unreachable controls frees at least one of them. Each suggestion is checked against every mode before it's offered, and what's proved is that none gets past that check wrongly (fixes.stet). That a fix is ever found is only tested.
+6. **A suggested fix changes one wire. In no mode does it trap a control that wasn't trapped already, or cut off one that was usable,** which means that the focus could get there and back. **Nor does it make Tab skip a usable control that it didn't skip.** One for a trap frees its entry, and one for unreachable or skipped controls frees at least one of them. Each suggestion is checked against every mode before it's offered, and what's proved is that none gets past that check wrongly (fixes.stet). That a fix is ever found is only tested.
 7. **Every edit leaves a design that can be saved and read back,** unchanged, from the browser or from a downloaded file (soundness.stet, saved.stet). It's proved of each change that's passed to `edits.make`, as all the page's edits are, so a new one has to be proved too. That an edit does what was asked is only tested, apart from setting a wire.
 8. **A hidden control has no say in which jumps are backward.** Given the same start and the same wires, a mode reports the same jumps wherever its hidden controls are, whatever their sizes and groups, and even if they're moved to a closed popup (jumps.stet). They can still change the guesses and the start, as decided below. That deleting them gives the same jumps too is only tested.
 9. **A click on the mockup moves, stretches and rewires nothing,** even if the hand slips by three of its pixels (gesture.stet). Following the pointer is only tested.
+10. **In a mode with a tick, Tab alone gets from the start to every control that can take the focus, or to its one-stop group.** A control is listed as skipped just when some keys reach it and Tab alone gets neither to it nor to its one-stop group (tabbing.stet, report.stet, findings.stet). That the tick is drawn only for an empty list of problems is only tested.
 
-**Checked at run time:** a design is tested for soundness when it's opened, and again whenever it's saved, which covers Undo and Redo. The compiler checks that nothing is saved in any other way.
+**Checked at run time:** a design is tested for soundness when it's opened, and again whenever it's saved, which covers Undo and Redo. The compiler checks that nothing is saved in any other way, apart from discarding an unreadable save, which is proved to write nothing new.
+
+**A panel with work in it is never replaced by New or Open until you've agreed.** That's checked against what's saved on every New and Open, and it's proved that the function which replaces a panel is only called once that check has passed (app.stet). The check itself, and the question, are only tested.
 
 **Only tested,** besides what's named above:
 
 - which moves count as backward jumps or dead ends, and that a fix mends one and adds no new one among the usable controls
-- the Worst column, and the tallies of unreachable controls and of jumps
+- the Worst column, and the tallies of unreachable and skipped controls and of jumps
 - that the page gives these rules the design and the mode that are on show
+- what's selected after Undo, Redo or another tab's save
+- that an unreadable save is kept, and downloaded unchanged
 - that no two controls get the same name
 - that one tab doesn't erase another's work. If two save within a few milliseconds, one change may be lost
 - all that the page draws or says, the notes for developers, and the browser's part in saving and in files
 
-The tests compare the counts and the traps with a second method on generated wires. They compare the badges, the table, the notes and a trial with a slow model that shares no code with the checks, and they use the page at random. The largest panel that they try has 200 controls in eight modes.
+The tests compare the counts and the traps with a second method on generated wires. They compare the badges, the skipped controls, the table, the notes and a trial with a slow model that shares no code with the checks, and they use the page at random. The largest panel that they try has 200 controls in eight modes.
 
 ## What was decided
 The brief left these open.
 
 - **One set of wires serves every mode.** If a wire leads to a control that can't take the focus, the focus goes on along that control's wire for the same key. If that leads nowhere, it stays put. A toolkit that skips controls in another way may behave differently.
 - **A trap** is somewhere from which no keys, of any of the six, lead back to the mode's start. So a loop that holds the start isn't a trap, since no keys lead into it, and the rest is reported as unreachable. Two ways into the same dead end can be reported as two traps.
-- **Tab skips a control** if some keys reach it, but pressing Tab over and over from the mode's start never lands on it. The start counts as landed on, and landing on one member of a one-stop group counts for all of them. A mode's skipped controls make one problem, listed after the unreachable controls and before the jumps. It can't be marked as intended, since a one-stop group says that. No suggested fix may make Tab skip a control that was usable and not skipped, in any mode.
+- **Tab skips a control** if some keys reach it, but pressing Tab over and over from the mode's start never lands on it. The start counts as landed on, and landing on one member of a one-stop group counts for all of them. A mode's skipped controls make one problem, listed after the unreachable controls and before the jumps. It can't be marked as intended, since a one-stop group says that.
 - **A backward jump** is Tab to an earlier control in reading order, Shift+Tab to a later one, or an arrow against its direction. Wrapping from one end to the other isn't one, and nor is an arrow from a group's edge to the farthest member straight behind it. A Tab or a Shift+Tab that does nothing is reported too, as a dead end. Either can be marked as intended.
 - **"It's intended" applies to that move in every mode,** as the wires do.
 - **Each mode has its own reading order,** that of what it shows, as if its hidden controls had been deleted. A hidden member doesn't stretch its group, though the mockup still draws the frame round it. A disabled control is seen, so it still counts. Backward jumps and suggested fixes go by that order, in a popup too, and Tab may wrap round between its first and last stops that can be reached.
@@ -63,7 +68,7 @@ The brief left these open.
 - **A save that can't be read** gets a warning, which offers that exact text as a download. It stays through edits and reloads, in every tab, until it's dismissed, which discards the text. Each such save has its own warning.
 - **Shift+Tab is one keystroke.**
 - **Controls may share a label.** Outside the mockup they're told apart by their popup or their group, as in "Cancel (Sign in)", or else numbered from the top down, as in "Browse… #2".
-- **A suggested fix** changes one wire, and is offered only if it keeps rule 6. It may cut off a control that was in a trap, or bring a freed control's own jumps to light. Only a few likely ones are tried, so there may be a fix when none is found.
+- **A suggested fix** changes one wire, and is offered only if it keeps rule 6. It may cut off a control that was in a trap, or bring a freed control's own jumps to light, or leave that control skipped by Tab. Only a few likely ones are tried, so there may be a fix when none is found.
 - **A panel** is from 400 × 240 to 1200 × 960 pixels. Things move in steps of 8 and stop at its edges, so a size that isn't a multiple of 8 can leave one off the grid. A copy or a new control that finds no room lies over another.
 
 ## The code
