@@ -60,8 +60,8 @@ pub fn replace_with(opened: Design) {
   @panel += 1
 }
 
-// Discards a save that couldn't be read. If that's the latest, what's on show takes its place, since
-// it may have edits that there was no room for.
+// Discards a save that couldn't be read. If that's the latest, what's on show takes its place,
+// since it may have edits that there was no room for.
 pub fn dismiss(text: Str) {
   catch_up()
   (shown, was_unreadable) = (copy @design, copy @is_unreadable)
