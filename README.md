@@ -71,6 +71,30 @@ The brief left these open.
 - **A suggested fix** changes one wire, and is offered only if it keeps rule 6. It may cut off a control that was in a trap, or bring a freed control's own jumps to light, or leave that control skipped by Tab. Only a few likely ones are tried, so there may be a fix when none is found.
 - **A panel** is from 400 × 240 to 1200 × 960 pixels. Things move in steps of 8 and stop at its edges, so a size that isn't a multiple of 8 can leave one off the grid. A copy or a new control that finds no room lies over another.
 
+## Pages
+A panel may have one **strip**, which is a one-stop group of page tabs alone, outside any popup. Each of its tabs has a page. Every other control on the panel is on one page or is **shared** by all, as the tabs are. Popups belong to no page. A panel with no strip is checked just as if there were no such thing.
+
+- **Landing on a tab shows its page,** at no extra keystroke, and no other move changes the page. If a mode disables or hides a tab, its page's controls count as hidden there. If no page can show, the shared controls remain.
+- **A mode starts** on the page of the tab or control that it names, if that may have the focus. Otherwise, or if it names another shared control, it starts on the first page in reading order that can show.
+- **Each page is guessed and wired as if the other pages' controls were deleted.** A guessed Tab or Shift+Tab into the strip goes to the showing page's tab.
+- **A shared control's key may have a wire into each page,** and one to a shared control, which holds on the remaining pages. No wire joins two pages, and moving a control drops any that would.
+- **A count** is the fewest keys from the start, whichever page is showing when they arrive. **A trap** has no way back to the start with the starting page showing, and a shared control gets the mark if it's trapped on any page. A control is **unreachable** if no keys reach it on any page.
+- **Skips, jumps and dead ends are judged on each page that keys can show,** and name their pages. Tab is pressed from the start on the starting page, and from its own tab on any other. Each page's skips are one problem, and a jump on several pages is listed once.
+- **Deleting a tab deletes its page's controls.**
+
+The ticket for pages left these open.
+
+- **A shared control that keys reach on one page, but not on another, is skipped by Tab on that other.** So a tick means that it works on every page. If a wire takes Tab to another page, what it lands on there doesn't count for this one, apart from the strip.
+- **A trial only says "Trapped"** if the focus is trapped on the page that's showing.
+- **Wiring a shared control's key to a shared control, or to nowhere,** also drops its wire into the showing page, which would otherwise win. Taking away a wire into a page brings back the one that holds on the remaining pages, or else the guess. A popup's controls are wired as shared ones are.
+- **If moving a control would give a key two wires on one page,** the one that already held there stays. A move that was marked as intended is forgotten once its ends are on two pages.
+- **"It's intended" applies to that move on every page.**
+- **A tab stays in the strip until it's deleted,** and its kind can't be changed. The strip stays one Tab stop, takes in only page tabs, and goes with its last tab. The tile "Page tab" still adds a plain shape.
+- **Making the strip leaves every control shared.** A copy is on its original's page, or shared if that is, and a copy of a tab has an empty page. A group may have members on several pages, and each page has just its own.
+- **The mockup follows the selection,** even after a move or an Undo. With several tabs selected, or a tab and some of a page's controls, it stays where it is. With nothing selected, choosing a mode or its start shows its starting page. Leaving a trial goes back to the page that was being edited.
+- **Opening a problem** stays on the showing page if that's one of its own. A problem that opens by itself doesn't turn the page.
+- **A page that can't show in the mode** is drawn with hidden controls and no wires when you select its tab.
+
 ## The code
 In site/src, rules/ has plain functions with no vars or views, state/ has the vars, board/ draws the mockup, and panels/ has what's round it.
 
