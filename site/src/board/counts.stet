@@ -1,11 +1,17 @@
 // A badge at each control's corner, with the fewest keystrokes that reach it.
+import ../rules/report { status_of }
 import ../state/workspace
+
+// The positions of the controls that have one.
+live badged = workspace.design.positions_where(control => status_of(control, workspace.mode) == :enabled)
+
+pub live centers = @badged.map(at => workspace.design.controls[at].bounds.corner())
 
 pub view Counts() {
   report = workspace.report
 
-  for at, control in workspace.design.controls {
-    if not report.map.can_focus[at] { continue }
+  for at in @badged key workspace.design.controls[at].id {
+    control = workspace.design.controls[at]
     <g
       class="count"
       id="count-{control.id}"

@@ -7,6 +7,7 @@ import ../state/pointer
 import ../state/selection
 import ../state/workspace
 import ./arcs
+import ./counts
 
 pub view Handles() {
   if pointer.drag is some(held) and held.hold is :lasso(_) {
@@ -33,8 +34,8 @@ view Corner(control: Control) {
 }
 
 view KeyHandle(control: Control, wired: Key) {
-  center = handle_center(control.bounds, wired)
-  width = if wired.is_arrow() { 20 } else { 42 }
+  center = handle_center(control.bounds, wired, counts.centers)
+  width = handle_width(wired)
 
   <g
     class="handle"
@@ -49,12 +50,16 @@ view KeyHandle(control: Control, wired: Key) {
   </g>
 }
 
+fn handle_width(key: Key) -> Int {
+  if key.is_arrow() { 20 } else { 42 }
+}
+
 // The top left corner is left for the badge.
-fn handle_center(place: Bounds, key: Key) -> Point {
+fn handle_center(place: Bounds, key: Key, badges: [Point]) -> Point {
   (middle_x, middle_y) = (place.x + place.width / 2, place.y + place.height / 2)
   (x, y) = match key {
     :tab => (max(place.right() - 10, middle_x + 34), place.y - 15)
-    :shift_tab => (min(place.x + 10, middle_x - 34), place.bottom() + 15)
+    :shift_tab => (shift_tab_x(place, badges), place.bottom() + 15)
     :left => (place.x - 22, middle_y)
     :right => (place.right() + 18, middle_y)
     :up => (middle_x, place.y - 15)
@@ -62,6 +67,28 @@ fn handle_center(place: Bounds, key: Key) -> Point {
   }
 
   Point { x, y }
+}
+
+// The first place along the control's lower edge that's clear of the badges and of the Down key, or
+// else the first to the left of it.
+fn shift_tab_x(place: Bounds, badges: [Point]) -> Int {
+  down = handle_center(place, :down, badges)
+  taken = (badges + [down]).map(center => around(center, 24, 24))
+  for x in place.x + 34..=place.right() + 34 by 2 {
+    if is_clear(Point { x, y: down.y }, taken) { return x }
+  }
+
+  var x = place.x + 34
+  while not is_clear(Point { x, y: down.y }, taken) { x -= 2 }
+  x
+}
+
+fn is_clear(center: Point, taken: [Bounds]) -> Bool {
+  not taken.any(other => other.overlaps(around(center, handle_width(:shift_tab) + 2, 22)))
+}
+
+fn around(center: Point, width: Int, height: Int) -> Bounds {
+  Bounds { x: center.x - width / 2, y: center.y - height / 2, width, height }
 }
 
 view LooseWire(held: Gesture) {
