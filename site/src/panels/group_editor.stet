@@ -1,5 +1,6 @@
 // The group that the selected controls are in.
 import ../rules/design { Group, Id }
+import ../rules/edits
 import ../rules/frames
 import ../rules/names
 import ../state/document
@@ -42,22 +43,22 @@ view GroupFields(group: Group) {
     <input
       aria-label="Group name"
       value={group.name}
-      on.input={change(group.id, own => own.name = value, part: "group {group.id}")}
+      on.input={rename(group.id, value)}
     />
   </label>
   <label>
     <input
       type="checkbox"
       checked={group.is_one_stop}
-      on.change={change(group.id, own => own.is_one_stop = checked)}
+      on.change={document.change(design => edits.set_one_stop(edit design, group.id, checked))}
     />
     "One Tab stop, with arrows inside"
   </label>
 }
 
-fn change(id: Id, make_change: fn(edit Group), part: Str? = none) {
+fn rename(id: Id, name: Str) {
   document.change(
-    design => if edit design.group(id) is some(group) { make_change(edit group) },
-    part: part,
+    design => if edit design.group(id) is some(group) { group.name = name },
+    part: "group {id}",
   )
 }

@@ -1,6 +1,7 @@
 // The details of the selected controls.
 import icons { Icon }
 import ../rules/design { Control, Kind }
+import ../rules/edits
 import ../rules/mode_edits { Setting, setting_of }
 import ../rules/names
 import ../state/document
@@ -56,7 +57,7 @@ view Identity(control: Control) {
   }
 
   fn set_kind(kind: Kind) {
-    document.change(design => if edit design.control(control.id) is some(own) { own.kind = kind })
+    document.change(design => edits.set_kind(edit design, control.id, kind))
   }
 
   <label class="beside">

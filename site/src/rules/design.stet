@@ -17,7 +17,8 @@ pub table Kind | label: Str   | width: Int | height: Int {
   tab          | "Page tab"   | 96         | 32
 }
 
-// A control with no `popup` is on the panel itself.
+// A control with no `popup` is on the panel itself. A page is known by the id of its tab, and a
+// control with no `page` is shared by them all, or else is in a popup.
 pub data Control {
   key id: Id,
   kind: Kind,
@@ -25,7 +26,11 @@ pub data Control {
   bounds: Bounds,
   group: Id? = none,
   popup: Id? = none,
+  page: Id? = none,
 }
+
+// Whether it's there while this page is showing, or while none is.
+pub fn Control.is_on(self, page: Id?) -> Bool { @page is none or @page == page }
 
 // Tab stops only once in a group that `is_one_stop`, such as a set of radios or a toolbar.
 pub data Group { key id: Id, name: Text, is_one_stop: Bool = false }
@@ -47,7 +52,8 @@ pub data Mode {
 pub data Wire { from: Id, key: Key, to: Id }
 
 // `wires` has only those that were set by hand, since the rest are guessed from the layout.
-// `intended` has the backward jumps that the designer has accepted.
+// `intended` has the backward jumps that the designer has accepted. `strip` is the group whose
+// tabs have pages.
 pub data Design {
   title: Text = "Settings",
   width: Int = 720,
@@ -58,6 +64,7 @@ pub data Design {
   modes: List<Mode> = [Mode { id: 1, name: "Everyday" }],
   wires: List<Wire> = [],
   intended: List<Wire> = [],
+  strip: Id? = none,
 }
 
 pub Design is Json
@@ -87,6 +94,21 @@ pub fn Design.members_of(self, group: Id) -> List<Id> {
   @controls.filter(control => control.group == group).map(control => control.id)
 }
 
+pub fn Design.is_in_strip(self, control: Control) -> Bool {
+  @strip is not none and control.group == @strip
+}
+
+pub fn Design.has_page(self, page: Id) -> Bool {
+  @controls.any(control => control.id == page and @is_in_strip(control))
+}
+
+pub fn Design.page_of(self, id: Id) -> Id? { @control(id)?.page }
+
+// The panel without the other pages' controls, for drawing and for placing things.
+pub fn Design.on_page(self, page: Id?) -> Design {
+  Design { ..self, controls: @controls.filter(control => control.is_on(page)) }
+}
+
 // The positions of the controls that pass a test.
 pub fn Design.positions_where(self, passes: fn(Control) -> Bool) -> List<Size> {
   claim every at in result { at < @controls.size and passes(@controls[at]) }
@@ -102,9 +124,28 @@ pub fn Design.positions_where(self, passes: fn(Control) -> Bool) -> List<Size> {
   found
 }
 
-// Where a key leads from a control, if that was set by hand.
-pub fn Design.hand_wire(self, from: Id, key: Key) -> Id? {
-  @wires.last_where(wire => wire.from == from and wire.key == key)?.to
+pub fn Design.joins_two_pages(self, wire: Wire) -> Bool {
+  @page_of(wire.from) is some(one) and @page_of(wire.to) is some(other) and one != other
+}
+
+// The page that a wire leads into from outside. It holds on that page alone.
+pub fn Design.page_entered(self, wire: Wire) -> Id? {
+  if @page_of(wire.from) is none { @page_of(wire.to) } else { none }
+}
+
+// A key has one wire `into` each page, and one into none.
+pub fn Design.is_wire_for(self, wire: Wire, from: Id, key: Key, into: Id?) -> Bool {
+  wire.from == from and wire.key == key and @page_entered(wire) == into
+}
+
+// Where one of a key's wires leads, if that was set by hand.
+pub fn Design.hand_wire(self, from: Id, key: Key, into: Id? = none) -> Id? {
+  @wires.last_where(wire => @is_wire_for(wire, from, key, into))?.to
+}
+
+// Where a key leads while this page is showing, if that was set by hand.
+pub fn Design.hand_wire_on(self, page: Id?, from: Id, key: Key) -> Id? {
+  if @hand_wire(from, key, into: page) is some(to) { to } else { @hand_wire(from, key) }
 }
 
 pub spec fn Design.has_control(self, id: Id) -> Bool {

@@ -12,14 +12,20 @@ pub fn make<R: Owned>(edit design: Design, change: fn(edit Design) -> R) -> R {
   change(edit design)
 }
 
-// It goes on the panel itself if the popup has gone.
-pub fn add_control(edit design: Design, kind: Kind, popup: Id?) -> Id {
+// It goes on the panel itself if the popup has gone, and is shared if the page has.
+pub fn add_control(edit design: Design, kind: Kind, popup: Id?, showing: Id? = none) -> Id {
   claim if is_well_formed(old design) { is_well_formed(design) }
 
   id = design.unused_id()
   label = numbered(kind.label, design.controls.map(control => control.label))
-  bounds = placing.free_place(design, popup, kind.width, kind.height)
-  design.controls.push(Control { id, kind, label, bounds, popup: design.popup(popup)?.id })
+  page = if popup is none and showing is some(tab) and design.has_page(tab) {
+    showing
+  } else {
+    none
+  }
+
+  bounds = placing.free_place(design.on_page(page), popup, kind.width, kind.height)
+  design.controls.push(Control { id, kind, label, bounds, popup: design.popup(popup)?.id, page })
   id
 }
 
@@ -30,7 +36,8 @@ pub fn numbered(noun: Str, taken: [Text]) -> Text {
   "{noun} {number}"
 }
 
-// The copies go below the originals, in the same groups and with the same states in each mode.
+// The copies go below the originals, in the same groups, on the same pages and with the same states
+// in each mode.
 pub fn duplicate(edit design: Design, ids: [Id]) -> List<Id> {
   claim if is_well_formed(old design) { is_well_formed(design) }
 
@@ -51,10 +58,14 @@ pub fn duplicate(edit design: Design, ids: [Id]) -> List<Id> {
   copies
 }
 
-// A wire that led to one of them goes back to being guessed.
-pub fn remove_controls(edit design: Design, ids: [Id]) {
+// A tab takes its page's controls with it. A wire that led to one of them goes back to being
+// guessed.
+pub fn remove_controls(edit design: Design, chosen: [Id]) {
   claim if is_well_formed(old design) { is_well_formed(design) }
 
+  ids = design.controls
+    .filter(control => chosen.has(control.id) or (control.page is some(page) and chosen.has(page)))
+    .map(control => control.id)
   design.controls.retain(control => not ids.has(control.id))
   design.wires.retain(wire => not ids.has(wire.from) and not ids.has(wire.to))
   design.intended.retain(wire => not ids.has(wire.from) and not ids.has(wire.to))
@@ -78,7 +89,9 @@ pub fn remove_controls(edit design: Design, ids: [Id]) {
 pub fn make_group(edit design: Design, ids: [Id]) {
   claim if is_well_formed(old design) { is_well_formed(design) }
 
-  kinds = design.controls.filter(control => ids.has(control.id)).map(control => control.kind)
+  kinds = design.controls
+    .filter(control => ids.has(control.id) and not design.is_in_strip(control))
+    .map(control => control.kind)
   if kinds.is_empty() { return }
   is_one_stop = kinds.all(kind => kind == :radio) or kinds.all(kind => kind == :tab)
   id = design.unused_id()
@@ -87,32 +100,77 @@ pub fn make_group(edit design: Design, ids: [Id]) {
   set_group(edit design, ids, id)
 }
 
+// No tab leaves the strip, since its page would be lost. To join it, see `page_edits`.
 pub fn set_group(edit design: Design, ids: [Id], group: Id?) {
   claim if is_well_formed(old design) { is_well_formed(design) }
 
-  if group is not none and design.group(group) is none { return }
+  strip = copy design.strip
+  if group is not none and (design.group(group) is none or group == strip) { return }
   for edit control in design.controls {
-    if ids.has(control.id) { control.group = group }
+    if ids.has(control.id) and (strip is none or control.group != strip) { control.group = group }
   }
 
   drop_empty_frames(edit design)
 }
 
-// With no `to`, the wire goes back to being guessed.
-pub fn set_wire(edit design: Design, from: Id, key: Key, to: Id?) {
-  claim differ_in_one_wire(old design, design, from, key)
-  claim if (old design).has_control(from) and (old design).has_control(to else from) {
-    design.hand_wire(from, key) == to
+// The strip stays one Tab stop.
+pub fn set_one_stop(edit design: Design, id: Id, is_one_stop: Bool) {
+  claim if is_well_formed(old design) { is_well_formed(design) }
+
+  if design.strip == id { return }
+  if edit design.group(id) is some(group) { group.is_one_stop = is_one_stop }
+}
+
+// A tab of the strip stays a tab.
+pub fn set_kind(edit design: Design, id: Id, kind: Kind) {
+  claim if is_well_formed(old design) { is_well_formed(design) }
+
+  if design.has_page(id) { return }
+  if edit design.control(id) is some(control) { control.kind = kind }
+}
+
+// Sets one of a key's wires. With no `to`, it takes away the one that leads `into` a page, or else
+// the one that leads into none.
+pub fn set_wire(edit design: Design, from: Id, key: Key, to: Id?, into: Id? = none) {
+  spec entered = page_for_wire(old design, from, key, to, into)
+  claim differ_in_one_wire(old design, design, from, key, entered)
+  claim if (old design).has_control(from)
+      and (old design).has_control(to else from)
+      and not (old design).joins_two_pages(Wire { from, key, to: to else from }) {
+    design.hand_wire(from, key, into: entered) == to
   }
 
   claim if is_well_formed(old design) { is_well_formed(design) }
 
-  if design.hand_wire(from, key) == to { return }
+  page = page_for_wire(design, from, key, to, into)
+  if design.hand_wire(from, key, into: page) == to { return }
 
-  // Another tab may have deleted a control while its wire was being dragged.
+  // Another tab may have deleted or moved a control while its wire was being dragged.
   if design.control(from) is none or design.control(to else from) is none { return }
-  design.wires.retain(wire => wire.from != from or wire.key != key)
+  if design.joins_two_pages(Wire { from, key, to: to else from }) { return }
+  design.wires = design.wires.filter(wire => not design.is_wire_for(wire, from, key, page))
   if to is some(target) { design.wires.push(Wire { from, key, to: target }) }
+}
+
+// Says which of a key's wires `set_wire` changes.
+pub fn page_for_wire(design: Design, from: Id, key: Key, to: Id?, into: Id?) -> Id? {
+  if to is some(target) { design.page_entered(Wire { from, key, to: target }) } else { into }
+}
+
+// Changes where a key leads on the page that's showing. With no `to`, it takes away the wire that
+// holds there.
+pub fn rewire_on(edit design: Design, showing: Id?, from: Id, key: Key, to: Id?) {
+  claim if is_well_formed(old design) { is_well_formed(design) }
+
+  // A wire into this page would win over a new one to a shared control.
+  if design.hand_wire(from, key, into: showing) is some(target)
+      and to != target
+      and showing is not none {
+    set_wire(edit design, from, key, none, into: showing)
+    if to is none { return }
+  }
+
+  set_wire(edit design, from, key, to)
 }
 
 // Stops a jump from being reported.
@@ -123,18 +181,19 @@ pub fn mark_intended(edit design: Design, jump: Wire) {
   design.intended.push(jump)
 }
 
-// Nothing differs but the wire for this key from this control.
-pub spec fn differ_in_one_wire(was: Design, now: Design, from: Id, key: Key) -> Bool {
+// Nothing differs but the one wire for this key from this control into this page, or into none.
+pub spec fn differ_in_one_wire(was: Design, now: Design, from: Id, key: Key, into: Id?) -> Bool {
   now == Design { ..was, wires: now.wires }
-    and now.wires.filter(wire => wire.from != from or wire.key != key)
-      == was.wires.filter(wire => wire.from != from or wire.key != key)
+    and now.wires.filter(wire => not was.is_wire_for(wire, from, key, into))
+      == was.wires.filter(wire => not was.is_wire_for(wire, from, key, into))
 }
 
-// A group or a popup goes with its last control.
-fn drop_empty_frames(edit design: Design) {
+// A group, the strip or a popup goes with its last control.
+pub fn drop_empty_frames(edit design: Design) {
   claim if is_well_formed(old design) { is_well_formed(design) }
 
   design.groups.retain(group => design.controls.any(control => control.group == group.id))
+  if design.group(design.strip) is none { design.strip = none }
   design.popups.retain(popup => design.controls.any(control => control.popup == popup.id))
   for edit mode in design.modes {
     if not design.popups.any(popup => popup.id == mode.popup) { mode.popup = none }

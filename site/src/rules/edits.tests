@@ -1,4 +1,7 @@
 import ./examples { backup_settings }
+import ./page_samples {
+  accounts, add, cancel, dialog, general, host, labels_on, network, ok, phone, port, proxies, strip,
+}
 
 test "a removed control takes its wires and its part in each mode with it" {
   var design = backup_settings()
@@ -51,4 +54,67 @@ test "nothing joins a group or a popup that has gone" {
   expect design == backup_settings()
   id = add_control(edit design, :button, 99)
   expect design.control(id) is some(added) and added.popup is none
+}
+
+test "a deleted tab takes its page's controls and their wires, and the last takes the strip" {
+  var design = dialog(wires: [(cancel, :tab, add), (cancel, :tab, host)])
+  design.modes[0].start = add
+  remove_controls(edit design, [accounts])
+  expect design.controls.size == 15 and labels_on(design, accounts) == []
+  expect design.wires == [Wire { from: cancel, key: :tab, to: host }]
+    and design.modes[0].start is none
+  remove_controls(edit design, [general, network])
+  expect design.controls.map(control => control.label) == ["Cancel", "OK"]
+  expect design.strip is none and design.groups == []
+}
+
+test "a new control goes on the showing page, clear of what that shows" {
+  var design = dialog()
+  id = add_control(edit design, :button, none, showing: general)
+  expect design.page_of(id) == general and design.control(id)?.bounds.y == 272
+  gone = add_control(edit design, :button, none, showing: cancel)
+  expect design.page_of(gone) is none
+  copies = duplicate(edit design, [host, ok, network])
+  expect copies.map(each => design.page_of(each)) == [none, none, network]
+  expect design.has_page(copies[0]) and labels_on(design, copies[0]) == []
+}
+
+test "no change to a group or a kind spoils the strip" {
+  var design = dialog()
+  set_kind(edit design, general, :button)
+  set_one_stop(edit design, strip, false)
+  set_group(edit design, [general], each(none, some(proxies)))
+  set_group(edit design, [ok], strip)
+  make_group(edit design, [general, network])
+  expect design == dialog()
+}
+
+fn on_each_page(design: Design) -> List<Id?> {
+  [general, network, accounts].map(page => design.hand_wire_on(page, cancel, :shift_tab))
+}
+
+test "a shared control's key has a wire into each page, and one for the remaining pages" {
+  var design = dialog()
+  rewire_on(edit design, general, cancel, :shift_tab, ok)
+  rewire_on(edit design, network, cancel, :shift_tab, host)
+  rewire_on(edit design, accounts, cancel, :shift_tab, add)
+  expect on_each_page(design) == [ok, host, add]
+  rewire_on(edit design, network, cancel, :shift_tab, port)
+  expect on_each_page(design) == [ok, port, add] and design.wires.size == 3
+  rewire_on(edit design, network, cancel, :shift_tab, none)
+  expect on_each_page(design) == [ok, ok, add]
+  rewire_on(edit design, accounts, cancel, :shift_tab, cancel)
+  expect on_each_page(design) == [cancel, cancel, cancel]
+  rewire_on(edit design, accounts, cancel, :shift_tab, none)
+  expect design == dialog()
+}
+
+test "a page's control has one wire for a key, which can't lead to another page" {
+  var design = dialog()
+  set_wire(edit design, host, :tab, phone)
+  expect design == dialog()
+  for to in [port, ok, port] {
+    rewire_on(edit design, network, host, :tab, to)
+    expect design.wires == [Wire { from: host, key: :tab, to }]
+  }
 }

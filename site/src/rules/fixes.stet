@@ -1,6 +1,6 @@
 // Suggests one wire to change for a finding. Likely changes are proposed, and each is judged by
 // checking every mode again.
-import ./design { Design }
+import ./design { Design, Id }
 import ./edits
 import ./findings { Checkup, Finding, check, check_every_mode }
 import ./keys { Key }
@@ -16,7 +16,9 @@ const most_tries = 16
 pub data Fix { from: Size, key: Key, to: Size? }
 
 pub fn Fix.apply(self, edit design: Design) {
-  claim edits.differ_in_one_wire(old design, design, (old design).controls[@from].id, @key)
+  claim any into: Id? {
+    edits.differ_in_one_wire(old design, design, (old design).controls[@from].id, @key, into)
+  }
 
   to = @to.map(at => design.controls[at].id)
   from = design.controls[@from].id

@@ -3,7 +3,7 @@ import json
 import ./bounds { Bounds }
 import ./design { Design, Id }
 import ./placing { narrowest_panel, shortest_panel, smallest_control, tallest_panel, widest_panel }
-import ./soundness { has_unique_ids, is_well_formed, names_only_what_exists }
+import ./soundness { has_sound_pages, has_unique_ids, is_well_formed, names_only_what_exists }
 
 pub fn read(text: Str) -> Design? {
   claim if result is some(design) { is_well_formed(design) }
@@ -31,6 +31,21 @@ pub fn is_sound(design: Design) -> Bool {
     and shortest_panel <= design.height <= tallest_panel
     and design.controls.all(control => fits(control.bounds, design))
     and has_no_loose_ends(design)
+    and has_proper_pages(design)
+    and (design.strip is none or not design.wires.any(wire => design.joins_two_pages(wire)))
+}
+
+fn has_proper_pages(design: Design) -> Bool {
+  claim result == has_sound_pages(design)
+
+  tabs = design.controls.filter(control => design.is_in_strip(control))
+  (design.strip is none
+      or design.groups.any(group => group.id == design.strip and group.is_one_stop))
+    and tabs.all(tab => tab.kind == :tab and tab.popup is none and tab.page is none)
+    and design.controls.all(
+      control => control.page is none
+        or (control.popup is none and tabs.any(tab => tab.id == control.page))
+    )
 }
 
 fn repeats_no_id(design: Design) -> Bool {

@@ -1,9 +1,10 @@
-import ./design { Kind, Wire }
+import ./design { Kind, Popup, Wire }
 import ./edits
 import ./examples { backup_settings }
 import ./findings
 import ./keys { Key }
 import ./mode_edits { Setting }
+import ./page_samples { dialog, flat_dialog, host, phone }
 import ./wiring { Wiring }
 
 test "a design reads back as it was written" {
@@ -33,6 +34,31 @@ test "a design that makes no sense is refused" {
   }
 
   expect read(write(Design { controls: [], modes: [] })) is none
+}
+
+test "pages read back, and a panel with none is written as it always was" {
+  expect read(write(dialog())) == dialog()
+  text = write(flat_dialog())
+  expect read(text) == flat_dialog() and not text.contains(`"page"`) and not text.contains("strip")
+}
+
+test "pages that make no sense are refused" {
+  text = write(Design { ..dialog(), popups: [Popup { id: 20, name: "" }] })
+  expect read(text) is not none
+  for (good, bad) in [
+    (`"strip":10`, `"strip":99`),
+    (`,"strip":10`, ""),
+    (`"is_one_stop":true`, `"is_one_stop":false`),
+    (`"kind":"tab"`, `"kind":"button"`),
+    (`"group":10`, `"group":10,"popup":20`),
+    (`"group":10`, `"group":10,"page":100`),
+    (`"page":102`, `"page":103`),
+    (`"page":102`, `"page":102,"popup":20`),
+  ] {
+    expect text.contains(good) and read(text.replace(good, bad)) is none
+  }
+
+  expect read(write(dialog(wires: [(host, :tab, phone)]))) is none
 }
 
 // A step picks its controls and its mode by number, counting round those that there are. The last

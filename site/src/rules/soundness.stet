@@ -12,6 +12,23 @@ pub spec fn is_well_formed(design: Design) -> Bool {
       is_on_panel(control.bounds, design.width, design.height)
     })
     and names_only_what_exists(design)
+    and has_sound_pages(design)
+    and every wire in design.wires { not design.joins_two_pages(wire) }
+}
+
+// The strip is a one-stop group of shared page tabs, and each page is one of theirs.
+pub spec fn has_sound_pages(design: Design) -> Bool {
+  (if design.strip is some(id) {
+    any group in design.groups { group.id == id and group.is_one_stop }
+  })
+    and (every control in design.controls {
+      if design.is_in_strip(control) {
+        control.kind == :tab and control.popup is none and control.page is none
+      }
+    })
+    and every control in design.controls {
+      if control.page is some(page) { control.popup is none and design.has_page(page) }
+    }
 }
 
 pub spec fn is_on_panel(place: Bounds, width: Int, height: Int) -> Bool {

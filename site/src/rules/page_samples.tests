@@ -1,0 +1,74 @@
+// A dialog of three pages, for the tests. A control's id is its position plus 100.
+import ./design { Control, Design, Group, Id, Wire }
+import ./design_samples { placed }
+import ./keys { Key }
+
+pub const strip = 10
+pub const proxies = 11
+
+pub const general = 100
+pub const network = 101
+pub const accounts = 102
+pub const cancel = 103
+pub const ok = 104
+pub const first_name = 105
+pub const phone = 108
+pub const no_proxy = 111
+pub const host = 114
+pub const port = 115
+pub const add = 117
+
+pub fn dialog(wires: [(Id, Key, Id)] = []) -> Design {
+  tabs = [
+    placed(:tab, "General", 32, 32, 96, 32),
+    placed(:tab, "Network", 136, 32, 96, 32),
+    placed(:tab, "Accounts", 240, 32, 96, 32),
+  ]
+  buttons = [placed(:button, "Cancel", 480, 424, 96, 32), placed(:button, "OK", 600, 424, 96, 32)]
+  on_general = [
+    placed(:field, "First name", 32, 104, 296, 32),
+    placed(:field, "Last name", 376, 104, 296, 32),
+    placed(:field, "Email", 32, 160, 296, 32),
+    placed(:field, "Phone", 376, 160, 296, 32),
+    placed(:dropdown, "Language", 32, 216, 296, 32),
+    placed(:dropdown, "Time zone", 376, 216, 296, 32),
+  ]
+  radios = [
+    placed(:radio, "No proxy", 48, 112, 176, 24),
+    placed(:radio, "System proxy", 48, 144, 176, 24),
+    placed(:radio, "Manual proxy", 48, 176, 176, 24),
+  ]
+  on_network = [placed(:field, "Host", 32, 240, 296, 32), placed(:field, "Port", 376, 240, 96, 32)]
+  on_accounts = [
+    placed(:list, "Accounts list", 32, 104, 296, 200),
+    placed(:button, "Add", 376, 104, 96, 32),
+    placed(:button, "Remove", 376, 160, 96, 32),
+  ]
+
+  var controls = tabs.map(control => Control { ..control, group: strip })
+    + buttons
+    + on_general.map(control => Control { ..control, page: general })
+    + radios.map(control => Control { ..control, page: network, group: proxies })
+    + on_network.map(control => Control { ..control, page: network })
+    + on_accounts.map(control => Control { ..control, page: accounts })
+  for at in 0..controls.size { controls[at].id = 100 + at }
+  Design {
+    controls,
+    groups: [
+      Group { id: strip, name: "Pages", is_one_stop: true },
+      Group { id: proxies, name: "Proxy", is_one_stop: true },
+    ],
+    strip,
+    wires: wires.map(((from, key, to)) => Wire { from, key, to }),
+  }
+}
+
+// The same, as it would have been drawn before there were pages.
+pub fn flat_dialog() -> Design {
+  design = dialog()
+  Design { ..design, strip: none, controls: design.controls.map(control => Control { ..control, page: none }) }
+}
+
+pub fn labels_on(design: Design, page: Id?) -> List<Text> {
+  design.controls.filter(control => control.page == page).map(control => control.label)
+}
