@@ -4,6 +4,7 @@ import ./examples { backup_settings }
 import ./findings
 import ./keys { Key }
 import ./mode_edits { Setting }
+import ./page_edits
 import ./page_samples { dialog, flat_dialog, host, phone }
 import ./wiring { Wiring }
 
@@ -76,6 +77,11 @@ type Step =
   | add_mode
   | remove_mode
   | add_popup
+  | add_page
+  | add_to_page(Kind, u8)
+  | move_to_page(List<u8>, u8?)
+  | join_strip(List<u8>)
+  | set_kind(u8, Kind)
   | set_group(List<u8>, u8?)
   | set_start(u8?)
   | open_popup(u8?)
@@ -84,6 +90,11 @@ type Step =
 fn picked(design: Design, picks: [u8]) -> List<Id> {
   if design.controls.is_empty() { return [] }
   picks[..min(picks.size, 4)].map(pick => design.controls[Int(pick) % design.controls.size].id)
+}
+
+fn picked_page(design: Design, pick: u8?) -> Id? {
+  tabs = design.members_of(try design.strip)
+  tabs[Int(try pick) % tabs.size]
 }
 
 fn take_step(edit design: Design, mode_number: u8, step: Step) {
@@ -107,6 +118,15 @@ fn take_step(edit design: Design, mode_number: u8, step: Step) {
     :add_mode => _ = mode_edits.add_mode(edit design, mode.id)
     :remove_mode => mode_edits.remove_mode(edit design, mode.id)
     :add_popup => _ = mode_edits.add_popup(edit design, mode.id)
+    :add_page => _ = page_edits.add_page(edit design)
+    :add_to_page(kind, page) =>
+      _ = edits.add_control(edit design, kind, mode.popup, showing: picked_page(before, page))
+    :move_to_page(picks, page) =>
+      page_edits.move_to_page(edit design, picked(before, picks), picked_page(before, page))
+    :join_strip(picks) => page_edits.join_strip(edit design, picked(before, picks))
+    :set_kind(pick, kind) => for id in picked(before, [pick]) {
+      edits.set_kind(edit design, id, kind)
+    }
     :set_group(picks, id) =>
       edits.set_group(edit design, picked(before, picks), id.map(n => Int(n)))
     :set_start(id) => mode_edits.set_start(edit design, mode.id, id.map(n => Int(n)))
@@ -115,9 +135,12 @@ fn take_step(edit design: Design, mode_number: u8, step: Step) {
   }
 }
 
-test "whatever is done to a design, it can be saved, read back and checked" (steps: [(u8, Step)]) {
+test "whatever is done to a design, it can be saved, read back and checked" (
+  steps: [(u8, Step)],
+  has_pages: Bool,
+) {
   set_time_limit(120s)
-  var design = backup_settings()
+  var design = if has_pages { dialog() } else { backup_settings() }
   for (mode_number, step) in steps {
     take_step(edit design, mode_number, step)
     expect is_sound(design)
