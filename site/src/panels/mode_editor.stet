@@ -56,7 +56,7 @@ view StartChoice() {
       on.change={workspace.set_start(value.to_int())}
     >
       <option value="none">"The first control"</option>
-      for at in workspace.wiring.reading_order() {
+      for at in workspace.wiring.order {
         control = workspace.design.controls[at]
         if workspace.report.map.can_focus[at] {
           <option value="{control.id}">{workspace.control_names[at]}</option>

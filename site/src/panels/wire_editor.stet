@@ -17,7 +17,7 @@ view WireRow(at: Size, wired: Key) {
   design = workspace.design
   control = design.controls[at]
   by_hand = design.hand_wire(control.id, wired)
-  guess = workspace.wiring.guesses[at][Int(wired)]
+  guess = workspace.wiring.on(none).guesses[at][Int(wired)]
 
   <div class="wire-row" class.by-hand={by_hand is not none}>
     <kbd aria-hidden="true">{wired.symbol}</kbd>
@@ -47,7 +47,7 @@ view WireRow(at: Size, wired: Key) {
 
 view Targets(from: Control, popup: Id?, label: Str) {
   <optgroup label={label}>
-    for at in workspace.wiring.reading_order() {
+    for at in workspace.wiring.order {
       target = workspace.design.controls[at]
       if target.popup == popup and target.id != from.id {
         <option value="{target.id}">{workspace.control_names[at]}</option>

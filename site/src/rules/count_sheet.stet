@@ -59,10 +59,10 @@ fn Cell.cost(self) -> Int {
 }
 
 pub fn rows(design: Design, wiring: Wiring, checkups: [Checkup]) -> List<Row> {
-  claim result.map(row => row.at) == wiring.reading_order()
+  claim result.map(row => row.at) == wiring.order
 
   named = names.of_controls(design)
-  wiring.reading_order().map(at => Row {
+  wiring.order.map(at => Row {
     at,
     control: named[at],
     worst: checkups.map(checkup => cell(design, checkup, at).cost()).max() else never_enabled,

@@ -149,7 +149,7 @@ test "no Tab is called backward that would be guessed from what the mode shows" 
   var design = sample.design()
   bare = without_hidden(design)
   design.wires.clear()
-  for from, guesses in Wiring.of(bare).guesses {
+  for from, guesses in Wiring.of(bare).on(none).guesses {
     for key in [Key.tab, :shift_tab] {
       edits.set_wire(edit design, bare.controls[from].id, key, bare.controls[guesses[Int(key)]].id)
     }

@@ -182,7 +182,7 @@ fn proposals(design: Design, wiring: Wiring, checkup: Checkup, finding: Finding)
     to: none,
   })
 
-  order = flatten(wiring.shown_stops(design, checkup.mode))
+  order = flatten(wiring.on(none).shown_stops(design, checkup.mode))
   if finding is :skipped(_) {
     return tab_proposals(wiring, checkup.report, order, involved, undoings)
   }
@@ -197,7 +197,7 @@ fn proposals(design: Design, wiring: Wiring, checkup: Checkup, finding: Finding)
 // focus may be passing along it on its way to somewhere else.
 fn is_suspect(wiring: Wiring, checkup: Checkup, involved: [Size], fix: Fix) -> Bool {
   involved.has(fix.from)
-    or involved.has(wiring.guesses[fix.from][Int(fix.key)])
+    or involved.has(wiring.on(none).guesses[fix.from][Int(fix.key)])
     or not checkup.report.map.can_focus[fix.from]
 }
 
@@ -239,7 +239,7 @@ fn tab_proposals(
 ) -> List<Fix> {
   landed = tab_landings(report.map, report.start else return [])
   suspects = undoings.filter(fix => {
-    guess = wiring.guesses[fix.from][Int(Key.tab)]
+    guess = wiring.on(none).guesses[fix.from][Int(Key.tab)]
     is_followed = landed[fix.from] or not report.map.can_focus[fix.from]
     fix.key == :tab and is_followed and not landed[guess]
   })

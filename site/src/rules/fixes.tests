@@ -106,7 +106,7 @@ test "a suggested wire skips no usable control, in the order of what the mode sh
   design = sample.design()
   checkup = copy checkups_of(design)[0]
   bare = without_hidden(design)
-  shown = Wiring.of(bare).reading_order().filter_map(at => design.position_of(bare.controls[at].id))
+  shown = Wiring.of(bare).order.filter_map(at => design.position_of(bare.controls[at].id))
   for finding in checkup.findings {
     fix = suggest(design, checkup, finding) else continue
     to = fix.to else continue
@@ -161,7 +161,7 @@ test "a way in isn't suggested if Tab would then skip a control in another mode"
 
 // The model knows nothing of guesses, so a wire that goes back to its guess is set there by hand.
 fn spelled_out(fix: Fix, design: Design) -> Fix {
-  Fix { ..fix, to: fix.to else Wiring.of(design).guesses[fix.from][Int(fix.key)] }
+  Fix { ..fix, to: fix.to else Wiring.of(design).on(none).guesses[fix.from][Int(fix.key)] }
 }
 
 test "no suggestion makes Tab skip a control that worked, in any mode" (maze: Maze) {

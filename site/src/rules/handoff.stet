@@ -34,8 +34,9 @@ fn wire_lines(named: [Text], wiring: Wiring) -> List<Text> {
     "",
   ]
   lines.extend(heading_rows(["From"] + Key.all.map(key => Text(key.label))))
-  for from in wiring.reading_order() {
-    targets = wiring.wires[from].map(to => if to == from { Text(names.nowhere) } else { named[to] })
+  for from in wiring.order {
+    targets = wiring.on(none).wires[from]
+      .map(to => if to == from { Text(names.nowhere) } else { named[to] })
     lines.push(table_row([named[from]] + targets))
   }
 
@@ -45,7 +46,7 @@ fn wire_lines(named: [Text], wiring: Wiring) -> List<Text> {
 fn count_lines(design: Design, named: [Text], wiring: Wiring, checkups: [Checkup]) -> List<Text> {
   var lines: List<Text> = ["", "## Fewest keystrokes", ""]
   lines.extend(heading_rows(["Control"] + design.modes.map(names.of_mode)))
-  for at in wiring.reading_order() {
+  for at in wiring.order {
     cells = checkups.map(checkup => count_sheet.cell(design, checkup, at).text())
     lines.push(table_row([named[at]] + cells))
   }

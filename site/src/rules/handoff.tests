@@ -82,7 +82,7 @@ test "every wire can be read back from the notes, whatever the controls are call
   }
 
   wiring = Wiring.of(design)
-  order = wiring.reading_order()
+  order = wiring.order
   (wires, counts) =
     (rows_under(notes(design), "Wires"), rows_under(notes(design), "Fewest keystrokes"))
   named = wires.map(row => row[0])
@@ -91,7 +91,7 @@ test "every wire can be read back from the notes, whatever the controls are call
     for key in Key.all {
       cell = row[1 + Int(key)]
       to = if cell == "–" { place } else { named.find(cell) else panic("{cell} has no row") }
-      expect order[to] == wiring.wires[order[place]][Int(key)]
+      expect order[to] == wiring.on(none).wires[order[place]][Int(key)]
     }
   }
 }

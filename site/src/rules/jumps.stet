@@ -4,7 +4,7 @@ import ./design { Design, Mode, Wire }
 import ./keys { Key }
 import ./reading_order { Stop, flatten }
 import ./report { Report }
-import ./scene { Scene, Sight, differ_only_in, same_scene, scene_of }
+import ./scene { Scene, differ_only_in, same_scene, scene_of, sight_at }
 import ./wiring { Wiring }
 
 // `to` is where the focus lands, after passing over any controls that can't take it.
@@ -20,14 +20,14 @@ pub fn Jump.as_wire(self, design: Design) -> Wire {
 // The jumps that a person could really make, in the reading order of what the mode shows, apart
 // from those that are intended.
 pub fn find_jumps(design: Design, wiring: Wiring, mode: Mode, report: Report) -> List<Jump> {
-  scene = scene_of(design, mode.popup, mode.hidden)
-  jumps_in(scene, wiring.shown_stops(design, mode), design.intended, report)
+  scene = scene_of(design, mode.popup, none, mode.hidden)
+  jumps_in(scene, wiring.on(none).shown_stops(design, mode), design.intended, report)
 }
 
 // The moves that would be jumps in this mode, if they weren't marked as intended.
 pub fn intended_jumps(design: Design, wiring: Wiring, mode: Mode, report: Report) -> List<Jump> {
-  scene = scene_of(design, mode.popup, mode.hidden)
-  jumps_in(scene, wiring.shown_stops(design, mode), [], report)
+  scene = scene_of(design, mode.popup, none, mode.hidden)
+  jumps_in(scene, wiring.on(none).shown_stops(design, mode), [], report)
     .filter(jump => design.intended.has(jump.as_wire(design)))
 }
 
@@ -47,7 +47,7 @@ pub proof fn hidden_controls_have_no_say(
   claim find_jumps(a, wiring_a, mode, report) == find_jumps(b, wiring_b, mode, report)
 
   // The order and the jumps read the controls only through the scene.
-  same_scene(a, b, mode.popup, mode.hidden)
+  same_scene(a, b, mode.popup, none, mode.hidden)
 }
 
 fn jumps_in(scene: Scene, shown: [Stop], intended: [Wire], report: Report) -> List<Jump> {
@@ -84,10 +84,6 @@ fn goes_back(stops: [Stop], order: [Size], from: Size, to: Size) -> Bool {
 
 fn place_in(order: [Size], at: Size) -> Size {
   order.find(at) else panic("a key only leads to a control that can be reached")
-}
-
-fn sight_at(scene: Scene, at: Size) -> Sight {
-  scene[at] else panic("a control that can be reached is on show")
 }
 
 // Going round from a group's edge in a straight line is expected, if that's to its other edge or to

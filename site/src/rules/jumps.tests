@@ -61,7 +61,7 @@ fn uneven(group: Id?) -> Design {
 
 test "the arrow that's guessed round an uneven one-stop group isn't a jump" {
   design = uneven(radios)
-  expect Wiring.of(design).wires[3][Int(Key.down)] == 1
+  expect Wiring.of(design).on(none).wires[3][Int(Key.down)] == 1
   expect jumps_of(design) == []
 }
 

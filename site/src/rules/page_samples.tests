@@ -66,7 +66,11 @@ pub fn dialog(wires: [(Id, Key, Id)] = []) -> Design {
 // The same, as it would have been drawn before there were pages.
 pub fn flat_dialog() -> Design {
   design = dialog()
-  Design { ..design, strip: none, controls: design.controls.map(control => Control { ..control, page: none }) }
+  Design {
+    ..design,
+    strip: none,
+    controls: design.controls.map(control => Control { ..control, page: none }),
+  }
 }
 
 pub fn labels_on(design: Design, page: Id?) -> List<Text> {

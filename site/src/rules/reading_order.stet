@@ -12,25 +12,28 @@ pub type Stop = List<Size>
 // A control or a whole group, which is read to its end before anything else.
 data Block { bounds: Bounds, stops: List<Stop> }
 
-// The Tab stops of one popup, or else of the panel itself, as if `without` had been deleted.
-pub fn tab_stops(design: Design, popup: Id?, without: [Id] = []) -> List<Stop> {
+// The Tab stops of one popup, or else of the panel itself, as if `without` and the other pages'
+// controls had been deleted.
+pub fn tab_stops(design: Design, popup: Id?, page: Id? = none, without: [Id] = []) -> List<Stop> {
   claim every at: Size {
     if is_among(result, at) {
       at < design.controls.size
         and design.controls[at].popup == popup
+        and design.controls[at].is_on(page)
         and not without.has(design.controls[at].id)
     }
   }
 
   claim every at, control in design.controls {
     if control.popup == popup
+        and control.is_on(page)
         and not without.has(control.id)
         and (control.group is not some(id) or design.has_group(id)) {
       is_among(result, at)
     }
   }
 
-  stops_in(scene_of(design, popup, without), design.groups)
+  stops_in(scene_of(design, popup, page, without), design.groups)
 }
 
 fn stops_in(scene: Scene, groups: [Group]) -> List<Stop> {

@@ -59,9 +59,9 @@ pub type Report {
   }
 
 pub fn Report.of(design: Design, wiring: Wiring, mode: Mode) -> Report {
-  require wiring.wires.size == design.controls.size
+  require wiring.on(none).wires.size == design.controls.size
   claim result.is_about(design, wiring, mode)
-  claim result.map.wires == wiring.wires
+  claim result.map.wires == wiring.on(none).wires
 
   // The focus never lands on a hidden or disabled control, and never leaves an open popup.
   claim if result.start is some(start) {
@@ -81,10 +81,10 @@ pub fn Report.of(design: Design, wiring: Wiring, mode: Mode) -> Report {
 
   // It starts where the mode asks, or else at the first control in reading order that may have it.
   claim starts_as_asked(design, mode, result.start)
-  claim starts_first_otherwise(design, mode, wiring.reading_order(), result.start)
+  claim starts_first_otherwise(design, mode, wiring.order, result.start)
 
   can_focus = design.controls.map(control => status_of(control, mode) == :enabled)
-  map = FocusMap(wiring.wires, can_focus)
+  map = FocusMap(wiring.on(none).wires, can_focus)
   one_stops = design.controls.map(control => design.one_stop_of(control))
   start = first_focus(design, wiring, mode, map) else return Report {
     map,
@@ -101,7 +101,7 @@ pub fn Report.of(design: Design, wiring: Wiring, mode: Mode) -> Report {
 
 // The report goes by these wires and groups, and by what this mode lets have the focus.
 pub spec fn Report.is_about(self, design: Design, wiring: Wiring, mode: Mode) -> Bool {
-  @map.wires == wiring.wires
+  @map.wires == wiring.on(none).wires
     and @map.size() == design.controls.size
     and starts_as_asked(design, mode, @start)
     and (every at, control in design.controls { @one_stops[at] == design.one_stop_of(control) })
@@ -152,11 +152,11 @@ fn first_focus(design: Design, wiring: Wiring, mode: Mode, map: FocusMap) -> Siz
   }
 
   claim starts_as_asked(design, mode, result)
-  claim starts_first_otherwise(design, mode, wiring.reading_order(), result)
+  claim starts_first_otherwise(design, mode, wiring.order, result)
 
   asked = design.positions_where(control => control.id == mode.start)
   if asked.first_where(at => map.can_focus[at]) is some(at) { return at }
-  if wiring.reading_order().first_where(at => map.can_focus[at]) is some(at) { return at }
+  if wiring.order.first_where(at => map.can_focus[at]) is some(at) { return at }
   map.can_focus.find(true)
 }
 

@@ -1,39 +1,48 @@
-// What a person sees of the panel or of one popup. The reading order and the jumps are worked out
-// from this alone, so a control that's left out of it can have no say in them.
+// What a person sees of one page of the panel, or of one popup. The reading order, the guesses and
+// the jumps are worked out from this alone, so a control that's left out of it can have no say in
+// them.
 import ./bounds { Bounds }
-import ./design { Design, Id }
+import ./design { Control, Design, Id, Kind }
 
-pub data Sight { id: Id, bounds: Bounds, group: Id? }
+pub data Sight { id: Id, kind: Kind, bounds: Bounds, group: Id? }
 
 // It has an item for each of the design's controls, which is none if that control is left out.
 pub type Scene = List<Sight?>
 
-pub fn scene_of(design: Design, popup: Id?, without: [Id]) -> Scene {
+pub fn scene_of(design: Design, popup: Id?, page: Id?, without: [Id]) -> Scene {
   claim result.size == design.controls.size
   claim every at, control in design.controls {
-    if control.popup == popup and not without.has(control.id) {
-      result[at] == Sight { id: control.id, bounds: control.bounds, group: control.group }
+    if control.popup == popup and control.is_on(page) and not without.has(control.id) {
+      result[at] == sight_of(control)
     } else {
       result[at] is none
     }
   }
 
-  design.controls.map(control => if control.popup == popup and not without.has(control.id) {
-    some(Sight { id: control.id, bounds: control.bounds, group: control.group })
+  design.controls.map(control => if control.popup == popup and control.is_on(page) and not without.has(control.id) {
+    some(sight_of(control))
   } else {
     none
   })
 }
 
-// The controls with these ids may have any place, size, kind, group or popup. The rest are the
-// same.
+fn sight_of(control: Control) -> Sight {
+  Sight { id: control.id, kind: control.kind, bounds: control.bounds, group: control.group }
+}
+
+pub fn sight_at(scene: Scene, at: Size) -> read Sight {
+  scene[at] else panic("only a control that's on show is looked at")
+}
+
+// The controls with these ids may have any place, size, kind, group, page or popup. The rest are
+// the same.
 pub spec fn differ_only_in(a: Design, b: Design, ids: [Id]) -> Bool {
   a.controls.size == b.controls.size and every at, control in a.controls {
     b.controls[at].id == control.id and (ids.has(control.id) or b.controls[at] == control)
   }
 }
 
-pub proof fn same_scene(a: Design, b: Design, popup: Id?, without: [Id]) {
+pub proof fn same_scene(a: Design, b: Design, popup: Id?, page: Id?, without: [Id]) {
   require differ_only_in(a, b, without)
-  claim identical(scene_of(a, popup, without), scene_of(b, popup, without))
+  claim identical(scene_of(a, popup, page, without), scene_of(b, popup, page, without))
 }

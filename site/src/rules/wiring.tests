@@ -1,9 +1,11 @@
-import ./design { Wire }
+import ./design { Control, Group, Wire }
 import ./design_samples { cell, design_of, question, radios, section }
+import ./hiding_samples { Piece }
+import ./page_samples { accounts, add, cancel, dialog, general, host, network, ok }
 
 // Where one key's wire leads from each control.
 fn targets(design: Design, key: Key) -> List<Size> {
-  Wiring.of(design).wires.map(wires => wires[Int(key)])
+  Wiring.of(design).on(none).wires.map(wires => wires[Int(key)])
 }
 
 test "Tab follows the reading order and wraps round, and Shift+Tab goes the other way" {
@@ -57,5 +59,66 @@ test "a wire that's set by hand replaces just its own guess" {
   var design = design_of([cell(0, 0), cell(1, 0), cell(2, 0)])
   design.wires = [Wire { from: 100, key: :tab, to: 102 }, Wire { from: 101, key: :tab, to: 101 }]
   expect targets(design, :tab) == [2, 1, 0] and targets(design, :shift_tab) == [2, 0, 1]
-  expect Wiring.of(design).guesses[0][Int(Key.tab)] == 1
+  expect Wiring.of(design).on(none).guesses[0][Int(Key.tab)] == 1
+}
+
+fn target(design: Design, page: Id?, from: Id, key: Key) -> Id {
+  100 + Wiring.of(design).on(page).wires[from - 100][Int(key)]
+}
+
+test "Tab and Shift+Tab enter the strip at the showing page's tab" {
+  page = each(general, network, accounts)
+  first = target(dialog(), page, page, :tab)
+  expect dialog().page_of(first) == page
+  expect target(dialog(), page, ok, :tab) == page
+    and target(dialog(), page, first, :shift_tab) == page
+  expect target(dialog(), none, ok, :tab) == general
+    and target(dialog(), none, page, :tab) == cancel
+}
+
+test "a wire into a page wins there, whichever was set first" {
+  design = dialog(wires: [(cancel, :up, host), (cancel, :up, ok), (cancel, :up, add)])
+  pages: List<Id?> = [general, network, accounts, none]
+  expect pages.map(page => target(design, page, cancel, :up)) == [ok, host, add, ok]
+}
+
+test "the pages are in their tabs' order, and each one's controls are listed after its tab" {
+  var design = dialog()
+  design.controls[0].bounds.x = 344
+  wiring = Wiring.of(design)
+  expect wiring.pages.map(each => each.page) == [none, network, accounts, general]
+  expect wiring.order == [1, 11, 12, 13, 14, 15, 2, 16, 17, 18, 0, 5, 6, 7, 8, 9, 10, 3, 4]
+}
+
+type Home = Int where 0 <= it <= 3
+
+test "each page is guessed as a plain panel would be, with the other pages deleted" (
+  pieces: [(Piece, Home); 9],
+) {
+  var design = design_of(
+    dialog().controls[..3] + pieces.map(((piece, home)) => Control {
+      ..piece.control(none),
+      page: if home == 3 { none } else { general + home },
+    })
+  )
+  design.groups.push(Group { id: 12, name: "Pages", is_one_stop: true })
+  design.strip = 12
+  for at in 0..3 { design.controls[at].group = 12 }
+
+  for page in [general, network, accounts] {
+    shown = design.controls.filter(control => control.page is none or control.page == page)
+    plain = Design {
+      ..design,
+      strip: none,
+      controls: shown.map(control => Control { ..control, page: none }),
+    }
+
+    for from, guesses in Wiring.of(plain).on(none).guesses {
+      for key in Key.all {
+        to = shown[guesses[Int(key)]].id
+        expect target(design, page, shown[from].id, key)
+          == if to == general and not key.is_arrow() { page } else { to }
+      }
+    }
+  }
 }

@@ -92,6 +92,6 @@ pub fn detour(design: Design, named: [Text], checkup: Checkup, from: Size, key: 
 pub fn advice(named: [Text], wiring: Wiring, fix: Fix) -> Text {
   wire = "{fix.key.label} from {quoted(named, fix.from)}"
   if fix.to is some(to) { return "Wire {wire} to {quoted(named, to)}." }
-  guess = wiring.guesses[fix.from][Int(fix.key)]
+  guess = wiring.on(none).guesses[fix.from][Int(fix.key)]
   "Put {wire} back to its guess, {if guess == fix.from { "nowhere" } else { quoted(named, guess) }}."
 }
