@@ -1,5 +1,5 @@
 // A badge at each control's corner, with the fewest keystrokes that reach it.
-import ../rules/report { status_of }
+import ../rules/status { status_of }
 import ../state/workspace
 
 // The positions of the controls that have one.

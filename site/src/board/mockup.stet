@@ -3,7 +3,7 @@ import ../rules/bounds { Bounds }
 import ../rules/design { Control, Group, Id }
 import ../rules/frames { title_height }
 import ../rules/names { shortened }
-import ../rules/report { status_of }
+import ../rules/status { status_of }
 import ../state/pointer
 import ../state/selection
 import ../state/trial

@@ -3,7 +3,7 @@ import fields
 import ./design { Design }
 import ./findings { Checkup }
 import ./names
-import ./report { may_have_focus, status_of }
+import ./status { may_have_focus, status_of }
 import ./wiring { Wiring }
 
 pub type Cell = count(Int) | trapped(Int) | unreachable | disabled | hidden | elsewhere

@@ -102,6 +102,11 @@ pub fn Design.has_page(self, page: Id) -> Bool {
   @controls.any(control => control.id == page and @is_in_strip(control))
 }
 
+// The page that a control is on, or that it's the tab of.
+pub fn Design.home_of(self, control: Control) -> Id? {
+  if @is_in_strip(control) { control.id } else { control.page }
+}
+
 pub fn Design.page_of(self, id: Id) -> Id? { @control(id)?.page }
 
 // The panel without the other pages' controls, for drawing and for placing things.

@@ -1,8 +1,9 @@
 // All that's wrong in a mode, as one list with the worst first.
 import ./design { Control, Design, Mode }
 import ./jumps { Jump, find_jumps }
-import ./report { Report, may_have_focus }
+import ./report { Report }
 import ./routes { Presses, Route }
+import ./status { may_have_focus }
 import ./tabbing { are_all_tabs }
 import ./traps { Trap }
 import ./wiring { Wiring }

@@ -1,4 +1,5 @@
-// Where each key sends the focus in one mode. A control is known here by its position in a list.
+// Where each key sends the focus in one mode. A control is known here by its position in a list. In
+// the searches on this map, a shared control is a different one on each page (see states.stet).
 import ./keys { Key }
 
 // The control that each key's wire leads to, in the order of `Key.all`. A key that goes nowhere

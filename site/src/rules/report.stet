@@ -1,24 +1,14 @@
 // What happens to the focus in one mode. The page's three promises are the claims of `Report` and
 // `Report.of`.
-import ./design { Control, Design, Id, Mode }
+import ./design { Design, Id, Mode }
 import ./focus_map { FocusMap }
 import ./routes { Route, are_complete, are_real, are_shortest, can_reach, routes_from }
+import ./status { may_have_focus, status_of }
 import ./tabbing { can_tab_to, tab_landings }
 import ./traps {
   Trap, ends_at_no_return, find_traps, is_accounted_for, is_real, lists_only_the_stuck,
 }
 import ./wiring { Wiring }
-
-// A control is `covered` when it's on the panel and a popup is open. It's `closed` when it's in a
-// popup that isn't open.
-pub type Status = enabled | disabled | hidden | covered | closed
-
-pub fn status_of(control: Control, mode: Mode) -> Status {
-  if control.popup != mode.popup and control.popup is not none { return :closed }
-  if mode.hidden.has(control.id) { return :hidden }
-  if control.popup != mode.popup { return :covered }
-  if mode.disabled.has(control.id) { :disabled } else { :enabled }
-}
 
 // `start` is none if no control can take the focus. `one_stops` has each control's group, if that's
 // one Tab stop.
@@ -130,14 +120,6 @@ pub spec fn starts_first_otherwise(
     ) is some(first) {
       start == first
     }
-}
-
-// This is the rule as the brief gives it, and shares nothing with `status_of`.
-pub spec fn may_have_focus(control: Control, mode: Mode) -> Bool {
-  not mode.hidden.has(control.id) and not mode.disabled.has(control.id) and match mode.popup {
-    some(open) => control.popup == open
-    none => control.popup is none
-  }
 }
 
 fn first_focus(design: Design, wiring: Wiring, mode: Mode, map: FocusMap) -> Size? {

@@ -4,7 +4,7 @@ import ./findings { Checkup, Finding }
 import ./fixes { Fix }
 import ./jumps { Jump }
 import ./keys { Key }
-import ./report { status_of }
+import ./status { status_of }
 import ./wiring { Wiring }
 
 // One key that's pressed several times in a row.

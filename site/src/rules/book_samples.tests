@@ -1,0 +1,162 @@
+// Generated panels with three pages, and a slow model of the focus in them. The model goes by ids
+// and by the ticket's words. It takes its guesses and its reading order from a plain panel, which
+// has no strip, and shares no other code with the checks.
+import random
+import ./design { Control, Design, Group, Id, Mode, Wire }
+import ./design_samples { cell, design_of, question }
+import ./hiding_samples { Grouping }
+import ./keys { Key }
+import ./wiring { Wiring }
+
+// The first three are the tabs, and the last two are in a popup.
+pub type Pick = Int where 0 <= it < 11
+
+// The fourth stands for shared.
+pub type Home = Int where 0 <= it <= 3
+
+pub data Setup { is_open: Bool, start: Pick?, disabled: [Pick?; 2], hidden: Pick? }
+
+// With no target, a wire goes nowhere.
+pub data Book {
+  body: [(Home, Grouping); 6],
+  strip_row: Home,
+  wires: List<(Pick, Key, Pick?)>,
+  modes: [Setup; 2],
+}
+
+const strip = 12
+
+pub fn Book.design(self) -> Design {
+  tabs = List.filled_by(3, at => cell((at + 1) % 3, @strip_row * 2, group: strip, kind: :tab))
+  body = List.filled_by(6, at => Control {
+    ..cell(at % 2, 1 + at / 2 * 2, group: @body[at].1.group()),
+    page: if @body[at].0 == 3 { none } else { 100 + @body[at].0 },
+  })
+
+  var design = design_of(tabs + body + [cell(0, 0, popup: question), cell(1, 0, popup: question)])
+  for at in 0..11 { design.controls[at].label = "C{at}" }
+  design.groups.push(Group { id: strip, name: "Pages", is_one_stop: true })
+  design.strip = strip
+  for (from, key, target) in @wires {
+    to = target else from
+    pages = [from, to].filter_map(at => design.controls[at].page)
+    if pages.all(page => page == pages[0]) {
+      design.wires.push(Wire { from: 100 + from, key, to: 100 + to })
+    }
+  }
+
+  design.modes = List.filled_by(2, at => Mode {
+    id: 1 + at,
+    name: "M{at}",
+    popup: if @modes[at].is_open { question } else { none },
+    start: @modes[at].start.map(pick => 100 + pick),
+    disabled: @modes[at].disabled.filter_map(pick => 100 + try pick),
+    hidden: [@modes[at].hidden].filter_map(pick => 100 + try pick),
+  })
+
+  design
+}
+
+// These have many more wires than most generated ones, and so more traps.
+pub fn book_from(seed: Int) -> Book {
+  var rng = random.new(u64(seed))
+  setup = Setup { is_open: false, start: none, disabled: [none, none], hidden: none }
+  var book = Book { body: [(0, :loose); 6], strip_row: rng.below(4), wires: [], modes: [setup; 2] }
+  for edit part in book.body { part = (rng.below(4), Grouping.all[rng.below(3)]) }
+  for _ in 0..rng.below(60) {
+    to: Pick? = if rng.below(2) == 0 { none } else { rng.below(11) }
+    book.wires.push((rng.below(11), Key.all[rng.below(6)], to))
+  }
+
+  book.modes[0].start = rng.below(11)
+  book.modes[1] = Setup {
+    is_open: rng.below(6) == 0,
+    start: rng.below(11),
+    disabled: [rng.below(3), rng.below(11)],
+    hidden: rng.below(6),
+  }
+
+  book
+}
+
+// The page that's showing, and the control that has the focus.
+pub type Stand = (Id?, Id)
+
+// `moves` has where each key leads, from each place where the focus may be.
+pub data Model { design: Design, mode: Mode, start: Stand?, moves: Map<Stand, List<Stand>> }
+
+pub fn Model.of(design: Design, mode: Mode) -> Model {
+  var model = Model { design, mode, start: none, moves: Map() }
+  pages = model.pages()
+  for page in pages {
+    plain = model.plain(page)
+    guesses = copy Wiring.of(plain).on(none).guesses
+    for control in plain.controls {
+      if not model.takes_focus(control.id) or (is_tab(control.id) and page != control.id) { continue }
+      model.moves[(page, control.id)] = Key.all.map(key => model.press(plain, guesses, (page, control.id), key))
+    }
+  }
+
+  var page = copy pages[0]
+  if mode.start is some(id) and model.takes_focus(id) {
+    if is_tab(id) { page = id } else if model.page_of(id) is some(own) { page = own }
+    model.start = (page, id)
+  } else if order_of(model.plain(page)).first_where(id => model.takes_focus(id)) is some(id) {
+    model.start = (page, id)
+  }
+
+  model
+}
+
+pub fn is_tab(id: Id) -> Bool { id < 103 }
+
+pub fn order_of(plain: Design) -> List<Id> { Wiring.of(plain).order.map(at => plain.controls[at].id) }
+
+pub fn Model.page_of(self, id: Id) -> Id? { @design.controls[id - 100].page }
+
+fn Model.is_off(self, id: Id?) -> Bool { (@mode.disabled + @mode.hidden).any(other => other == id) }
+
+// Those that can show, in reading order.
+fn Model.pages(self) -> List<Id?> {
+  tabs: List<Id?> = [102, 100, 101]
+  left = tabs.filter(tab => not @is_off(tab))
+  if left.is_empty() { [none] } else { left }
+}
+
+pub fn Model.takes_focus(self, id: Id) -> Bool {
+  @design.controls[id - 100].popup == @mode.popup and not @is_off(id) and not @is_off(@page_of(id))
+}
+
+pub fn Model.plain(self, page: Id?) -> Design {
+  controls = @design.controls
+    .filter(control => control.page is none or control.page == page)
+    .map(control => Control { ..control, page: none })
+  Design { ..@design, controls, strip: none, wires: [] }
+}
+
+fn Model.press(self, plain: Design, guesses: [[Size; 6]], from: Stand, key: Key) -> Stand {
+  var at = from.1, passed = List<Id>()
+  while not passed.has(at) {
+    passed.push(at)
+    at = @wire(plain, guesses, (from.0, at), key)
+    if @takes_focus(at) { return (if is_tab(at) { at } else { from.0 }, at) }
+  }
+
+  from
+}
+
+fn Model.wire(self, plain: Design, guesses: [[Size; 6]], from: Stand, key: Key) -> Id {
+  (page, id) = from
+  set = @design.wires.filter(wire => wire.from == id and wire.key == key).map(wire => wire.to)
+  if @page_of(id) is some(_) and set.last() is some(to) { return to }
+  if set.last_where(to => @page_of(to) == page) is some(to) { return to }
+  if set.last_where(to => @page_of(to) is none) is some(to) { return to }
+
+  at = plain.controls.find_where(control => control.id == id) else panic("it's on this page")
+  guess = plain.controls[guesses[at][Int(key)]].id
+  if is_tab(guess) and not key.is_arrow() { page else guess } else { guess }
+}
+
+pub fn Model.after(self, from: Stand, key: Key) -> Stand {
+  (@moves.get(from) else panic("the focus may be there"))[Int(key)]
+}
