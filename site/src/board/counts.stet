@@ -3,7 +3,8 @@ import ../rules/status { status_of }
 import ../state/workspace
 
 // The positions of the controls that have one.
-live badged = workspace.design.positions_where(control => status_of(control, workspace.mode) == :enabled)
+live badged =
+  workspace.design.positions_where(control => status_of(control, workspace.mode) == :enabled)
 
 pub live centers = @badged.map(at => workspace.design.controls[at].bounds.corner())
 

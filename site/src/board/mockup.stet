@@ -100,7 +100,8 @@ view Piece(control: Control) {
       pick(event.shift)
     }
   >
-    if workspace.open_finding is some(finding) and finding.controls().any(other => other == @at) {
+    if workspace.open_finding is some(finding)
+        and finding.controls(workspace.report).any(other => other == @at) {
       <rect
         class="halo"
         data-kind={finding.kind()}

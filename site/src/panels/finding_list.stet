@@ -20,7 +20,7 @@ pub view FindingList() {
 }
 
 view AllClear() {
-  farthest = workspace.report.routes.filter_map(route => route?.size).max() else 0
+  farthest = workspace.wiring.order.filter_map(at => workspace.report.keystrokes(at)).max() else 0
 
   <div class="verdict note" data-kind="clear">
     <strong><Icon name={icons.circle_check}/>"None found"</strong>
@@ -37,9 +37,12 @@ view FindingCard(finding: Finding) {
   <article class="finding note" class.open={@is_open} data-kind={finding.kind()}>
     <button class="plain" aria-expanded={@is_open} on.click={workspace.show_finding(finding)}>
       <strong>
-        <Icon name={icon_for(finding)}/>{wording.title(workspace.control_names, finding)}
+        <Icon name={icon_for(finding)}/>
+        {wording.title(workspace.design, workspace.control_names, workspace.checkup, finding)}
       </strong>
-      <span>{wording.explanation(workspace.control_names, finding)}</span>
+      <span>
+        {wording.explanation(workspace.design, workspace.control_names, workspace.checkup, finding)}
+      </span>
     </button>
     if finding.keys(workspace.report) is some(keys) and (@is_open or finding is :trap(_)) {
       <p class="way-in"><span class="muted">"From the start: "</span><KeyRun keys={keys}/></p>
@@ -52,7 +55,7 @@ fn icon_for(finding: Finding) -> icons.Drawing {
   match finding {
     :trap(_) => icons.lock
     :unreachable(_) => icons.unplug
-    :skipped(_) => icons.redo_dot
+    :skipped(_, _) => icons.redo_dot
     :jump(jump) => if jump.is_dead_end() { icons.ban } else { icons.undo_2 }
   }
 }

@@ -40,11 +40,7 @@ pub view GroupEditor() {
 view GroupFields(group: Group) {
   <label class="beside">
     "Name"
-    <input
-      aria-label="Group name"
-      value={group.name}
-      on.input={rename(group.id, value)}
-    />
+    <input aria-label="Group name" value={group.name} on.input={rename(group.id, value)}/>
   </label>
   <label>
     <input

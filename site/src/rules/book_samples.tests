@@ -92,8 +92,12 @@ pub fn Model.of(design: Design, mode: Mode) -> Model {
     plain = model.plain(page)
     guesses = copy Wiring.of(plain).on(none).guesses
     for control in plain.controls {
-      if not model.takes_focus(control.id) or (is_tab(control.id) and page != control.id) { continue }
-      model.moves[(page, control.id)] = Key.all.map(key => model.press(plain, guesses, (page, control.id), key))
+      if not model.takes_focus(control.id) or (is_tab(control.id) and page != control.id) {
+        continue
+      }
+
+      model.moves[(page, control.id)] =
+        Key.all.map(key => model.press(plain, guesses, (page, control.id), key))
     }
   }
 
@@ -110,7 +114,9 @@ pub fn Model.of(design: Design, mode: Mode) -> Model {
 
 pub fn is_tab(id: Id) -> Bool { id < 103 }
 
-pub fn order_of(plain: Design) -> List<Id> { Wiring.of(plain).order.map(at => plain.controls[at].id) }
+pub fn order_of(plain: Design) -> List<Id> {
+  Wiring.of(plain).order.map(at => plain.controls[at].id)
+}
 
 pub fn Model.page_of(self, id: Id) -> Id? { @design.controls[id - 100].page }
 
@@ -139,7 +145,9 @@ fn Model.press(self, plain: Design, guesses: [[Size; 6]], from: Stand, key: Key)
   while not passed.has(at) {
     passed.push(at)
     at = @wire(plain, guesses, (from.0, at), key)
-    if @takes_focus(at) { return (if is_tab(at) { at } else { from.0 }, at) }
+    if @takes_focus(at) {
+      return (if is_tab(at) { at } else { from.0 }, at)
+    }
   }
 
   from
@@ -148,7 +156,7 @@ fn Model.press(self, plain: Design, guesses: [[Size; 6]], from: Stand, key: Key)
 fn Model.wire(self, plain: Design, guesses: [[Size; 6]], from: Stand, key: Key) -> Id {
   (page, id) = from
   set = @design.wires.filter(wire => wire.from == id and wire.key == key).map(wire => wire.to)
-  if @page_of(id) is some(_) and set.last() is some(to) { return to }
+  if @page_of(id) is not none and set.last() is some(to) { return to }
   if set.last_where(to => @page_of(to) == page) is some(to) { return to }
   if set.last_where(to => @page_of(to) is none) is some(to) { return to }
 
@@ -159,4 +167,69 @@ fn Model.wire(self, plain: Design, guesses: [[Size; 6]], from: Stand, key: Key) 
 
 pub fn Model.after(self, from: Stand, key: Key) -> Stand {
   (@moves.get(from) else panic("the focus may be there"))[Int(key)]
+}
+
+// The fewest keys to each place that the focus can get to.
+pub fn Model.distances(self, from: Stand) -> Map<Stand, Int> {
+  var found = Map<Stand, Int>(), count = 0
+  found[from] = 0
+  while found.values().has(count) {
+    for stand, distance in copy found {
+      for key in Key.all {
+        if distance == count { _ = found.get_or_insert(@after(stand, key), count + 1) }
+      }
+    }
+
+    count += 1
+  }
+
+  found
+}
+
+pub fn Model.reached(self) -> Map<Stand, Int> { @distances(@start else return Map()) }
+
+pub fn Model.is_stuck(self, stand: Stand) -> Bool {
+  start = @start else return false
+  @reached().has(stand) and not @distances(stand).has(start)
+}
+
+// What the table and the notes should say of a control.
+pub fn Model.cell(self, id: Id) -> Text {
+  popup = @design.controls[id - 100].popup
+  is_hidden = @mode.hidden.has(id) or @is_off(@page_of(id))
+  if is_hidden and (popup is none or popup == @mode.popup) { return "hidden" }
+  if popup != @mode.popup { return "–" }
+  if @mode.disabled.has(id) { return "disabled" }
+  reached = @reached()
+  stands = reached.keys().filter(stand => stand.1 == id)
+  count = stands.filter_map(stand => reached.get(stand)).min() else return "∞"
+  if stands.any(stand => @is_stuck(stand)) { "{count}, trap" } else { "{count}" }
+}
+
+// Those that keys can show, in reading order.
+pub fn Model.shown_pages(self) -> List<Id?> {
+  @pages().filter(page => @reached().any((stand, _) => stand.0 == page))
+}
+
+pub fn Model.skipped(self, page: Id?) -> List<Id> {
+  var at = @start else return [], landed = List<Id>()
+  if not @shown_pages().has(page) { return [] }
+  if at.0 != page {
+    at = (page, page else panic("only a tab shows another page"))
+  }
+
+  for _ in 0..@moves.size {
+    if at.0 == page or is_tab(at.1) { landed.push(at.1) }
+    at = @after(at, :tab)
+  }
+
+  reached = @reached().keys().map(stand => stand.1)
+  plain = @plain(page)
+  entered = plain.groups.filter(
+    group => group.is_one_stop and plain.members_of(group.id).any(id => landed.has(id))
+  )
+  plain.controls
+    .filter(control => reached.has(control.id) and not landed.has(control.id))
+    .filter(control => not entered.any(group => group.id == control.group))
+    .map(control => control.id)
 }

@@ -3,7 +3,7 @@ import fields
 import ./design { Design }
 import ./findings { Checkup }
 import ./names
-import ./status { may_have_focus, status_of }
+import ./status { is_switched_off, may_have_focus, status_of }
 import ./wiring { Wiring }
 
 pub type Cell = count(Int) | trapped(Int) | unreachable | disabled | hidden | elsewhere
@@ -20,11 +20,12 @@ pub fn cell(design: Design, checkup: Checkup, at: Size) -> Cell {
   claim may_have_focus(design.controls[at], checkup.mode)
     == (result is :count(_) | :trapped(_) | :unreachable)
   claim match result {
-    :count(count) => report.takes_exactly(at, count) and not report.strands(at)
-    :trapped(count) => report.takes_exactly(at, count) and report.strands(at)
-    :unreachable => not report.leads_to(at)
+    :count(count) => report.takes_exactly(at, count) and not report.strands_on_some_page(at)
+    :trapped(count) => report.takes_exactly(at, count) and report.strands_on_some_page(at)
+    :unreachable => not report.reaches(at)
     :disabled => checkup.mode.disabled.has(design.controls[at].id)
     :hidden => checkup.mode.hidden.has(design.controls[at].id)
+      or is_switched_off(design.controls[at].page, checkup.mode)
     :elsewhere => design.controls[at].popup != checkup.mode.popup
   }
 

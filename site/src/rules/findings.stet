@@ -1,14 +1,20 @@
 // All that's wrong in a mode, as one list with the worst first.
-import ./design { Control, Design, Mode }
+import ./design { Control, Design, Id, Mode }
 import ./jumps { Jump, find_jumps }
 import ./report { Report }
 import ./routes { Presses, Route }
+import ./soundness { is_well_formed }
 import ./status { may_have_focus }
 import ./tabbing { are_all_tabs }
 import ./traps { Trap }
 import ./wiring { Wiring }
 
-pub type Finding = trap(Trap) | unreachable(List<Size>) | skipped(List<Size>) | jump(Jump)
+// A trap has states, and the rest have controls.
+pub type Finding =
+  | trap(Trap)
+  | unreachable(List<Size>)
+  | skipped(List<Size>, page: Id?)
+  | jump(Jump)
 
 pub type Checkup {
   pub readonly mode: Mode,
@@ -30,41 +36,62 @@ pub type Checkup {
       not controls.is_empty() and every at in controls { @report.cuts_off(at) }
     }
   }
-  claim every at in 0..@report.map.size() {
+  claim every at in 0..@report.one_stops.size {
     if @report.cuts_off(at) {
       any finding in @findings { finding is :unreachable(controls) and controls.has(at) }
     }
   }
-  // It says that Tab skips a control just when some keys lead to that, and Tab alone doesn't.
+  // It says that Tab skips a control just when some keys lead to that, and on that page Tab alone
+  // doesn't.
   claim every finding in @findings {
-    if finding is :skipped(controls) {
-      not controls.is_empty() and every at in controls { @report.skips(at) }
+    if finding is :skipped(controls, page) {
+      not controls.is_empty() and every at in controls { @report.skips(page, at) }
     }
   }
-  claim every at in 0..@report.map.size() {
-    if @report.skips(at) {
-      any finding in @findings { finding is :skipped(controls) and controls.has(at) }
+  claim every focus in @report.states.all {
+    if @report.skips(focus.page, focus.at) {
+      any finding in @findings {
+        finding is :skipped(controls, page) and page == focus.page and controls.has(focus.at)
+      }
     }
   }
 
 // A mode with no findings earns a tick. Every control that can take the focus can then be reached,
-// and has a way back.
+// and has a way back on every page.
 pub proof fn a_tick_is_earned(checkup: Checkup, at: Size) {
   require checkup.findings.is_empty()
-  require at < checkup.report.map.size() and checkup.report.map.can_focus[at]
-  claim checkup.report.leads_to(at) and not checkup.report.strands(at)
+  require at < checkup.report.one_stops.size and checkup.report.can_focus(at)
+  claim checkup.report.reaches(at) and not checkup.report.strands_on_some_page(at)
 }
 
-// In a mode with a tick, Tab alone gets from the start to every control that may have the focus, or
-// to its one-stop group.
-pub proof fn tab_is_enough(design: Design, wiring: Wiring, checkup: Checkup, at: Size) {
-  require checkup.findings.is_empty() and checkup.report.is_about(design, wiring, checkup.mode)
+// In a mode with a tick, Tab alone gets to every control that may have the focus, or to its
+// one-stop group. It does so on each page that has the control and that keys can show, from the
+// start or from that page's tab.
+pub proof fn tab_is_enough(design: Design, wiring: Wiring, checkup: Checkup, page: Id?, at: Size) {
+  spec report = checkup.report
+
+  require checkup.findings.is_empty()
+    and is_well_formed(design)
+    and report.is_about(design, wiring, checkup.mode)
   require at < design.controls.size and may_have_focus(design.controls[at], checkup.mode)
-  claim checkup.report.start is some(start) and any presses: Presses {
-    spec landing = checkup.report.map.after(start, presses.keys)
+  require design.controls[at].is_on(page) and report.entrance(page) is not none
+
+  claim report.entrance(page) is some(entrance) and any presses: Presses {
+    spec focus = report.states.all[report.map.after(entrance, presses.keys)]
     are_all_tabs(presses.keys)
-      and (landing == at or share_a_stop(design, design.controls[landing], design.controls[at]))
+      and (focus.page == page or design.is_in_strip(design.controls[focus.at]))
+      and (focus.at == at or share_a_stop(design, design.controls[focus.at], design.controls[at]))
   }
+}
+
+// In a mode with a tick, keys can show every page whose tab may have the focus.
+pub proof fn every_page_shows(design: Design, wiring: Wiring, checkup: Checkup, at: Size) {
+  require checkup.findings.is_empty()
+    and is_well_formed(design)
+    and checkup.report.is_about(design, wiring, checkup.mode)
+  require at < design.controls.size and may_have_focus(design.controls[at], checkup.mode)
+  require design.is_in_strip(design.controls[at])
+  claim checkup.report.entrance(design.controls[at].id) is not none
 }
 
 spec fn share_a_stop(design: Design, a: Control, b: Control) -> Bool {
@@ -94,8 +121,11 @@ pub fn check(design: Design, wiring: Wiring, mode: Mode) -> Checkup {
   var findings = report.traps.map(trap => Finding.trap(trap))
   unreachable = report.unreachable()
   if not unreachable.is_empty() { findings.push(:unreachable(unreachable)) }
-  skipped = report.skipped()
-  if not skipped.is_empty() { findings.push(:skipped(skipped)) }
+  for page in report.pages {
+    skipped = report.skipped(page: page)
+    if not skipped.is_empty() { findings.push(:skipped(skipped, page)) }
+  }
+
   for jump in find_jumps(design, wiring, mode, report) { findings.push(:jump(jump)) }
   Checkup { mode, report, findings }
 }
@@ -104,21 +134,49 @@ pub fn Finding.kind(self) -> Str {
   match self {
     :trap(_) => "trap"
     :unreachable(_) => "unreachable"
-    :skipped(_) => "skipped"
+    :skipped(_, _) => "skipped"
     :jump(_) => "jump"
   }
 }
 
 // The controls that a finding is about.
-pub fn Finding.controls(self) -> List<Size> {
-  claim if self is :trap(trap) { result == trap.members }
-  claim if self is :unreachable(controls) | :skipped(controls) { result == controls }
+pub fn Finding.controls(self, report: Report) -> List<Size> {
+  claim if self is :trap(trap) {
+    every at: Size {
+      result.has(at) == any state in trap.members { report.control_at(state) == at }
+    }
+  }
+
+  claim if self is :unreachable(controls) | :skipped(controls, _) { result == controls }
 
   match self {
-    :trap(trap) => trap.members
-    :unreachable(controls) | :skipped(controls) => controls
+    :trap(trap) => once_each(trap.members.map(state => report.control_at(state)))
+    :unreachable(controls) | :skipped(controls, _) => controls
     :jump(jump) => [jump.from, jump.to]
   }
+}
+
+// The pages that a finding is on. A trap's begin with the one that it's entered on.
+pub fn Finding.pages(self, design: Design, report: Report) -> List<Id?> {
+  match self {
+    :trap(trap) => once_each(([trap.entry] + trap.members).map(state => report.page_at(state)))
+    :unreachable(controls) => {
+      homes = controls.map(at => design.home_of(design.controls[at]))
+      own = report.pages.filter(page => page is not none and homes.has(page))
+      if homes.has(none) { once_each(own + report.shown_pages()) } else { own }
+    }
+    :skipped(_, page) => [page]
+    :jump(jump) => jump.pages
+  }
+}
+
+fn once_each<T: Equal + Copy>(items: [T]) -> List<T> {
+  var found = List<T>()
+  for item in items {
+    if not found.has(item) { found.push(item) }
+  }
+
+  found
 }
 
 // The keys that show the problem, when they're pressed from the start.
@@ -127,8 +185,9 @@ pub fn Finding.keys(self, report: Report) -> Route? {
 
   match self {
     :trap(trap) => trap.keys
-    :unreachable(_) | :skipped(_) => none
-    :jump(jump) => (try report.routes[jump.from]) + [jump.key]
+    :unreachable(_) | :skipped(_, _) => none
+    :jump(jump) =>
+      (try report.routes[try report.states.find(jump.pages[0], jump.from)]) + [jump.key]
   }
 }
 
@@ -141,7 +200,7 @@ pub fn Checkup.tally(self) -> Tally {
   Tally {
     traps: @report.traps.size,
     unreachable: @report.unreachable().size,
-    skipped: @report.skipped().size,
+    skipped: Set.of(@report.pages.flat_map(page => @report.skipped(page: page))).size,
     jumps: @findings.count(finding => finding is :jump(jump) and not jump.is_dead_end()),
     dead_ends: @findings.count(finding => finding is :jump(jump) and jump.is_dead_end()),
   }

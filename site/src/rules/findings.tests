@@ -23,15 +23,15 @@ test "each of the example's modes has the problems that it was built to show" {
   keys: Route = [:shift_tab, :shift_tab, :shift_tab, :shift_tab]
   expect first_run.findings == [
     :trap(Trap { keys, entry: 10, members: [9, 10] }),
-    :skipped([12, 13, 14]),
+    :skipped([12, 13, 14], none),
     list_loops_on,
     add_loops_back,
   ]
-  expect everyday.findings == [:skipped([11, 12, 13, 14]), list_loops_on, add_loops_back]
+  expect everyday.findings == [:skipped([11, 12, 13, 14], none), list_loops_on, add_loops_back]
   expect offline.findings
-    == [:unreachable([4, 5]), :skipped([11, 12, 13, 14]), list_loops_on, add_loops_back]
+    == [:unreachable([4, 5]), :skipped([11, 12, 13, 14], none), list_loops_on, add_loops_back]
   expect managed.findings == [
-    :skipped([13, 14]),
+    :skipped([13, 14], none),
     dead_end(3, :tab),
     dead_end(4, :tab),
     dead_end(5, :tab),

@@ -98,7 +98,7 @@ pub spec fn strands_no_more(was: Report, now: Report) -> Bool {
 
 pub spec fn skips_no_more(was: Report, now: Report) -> Bool {
   every at in 0..was.map.size() {
-    if was.serves(at) and not was.skips(at) { not now.skips(at) }
+    if was.serves(at) and not was.skips(none, at) { not now.skips(none, at) }
   }
 }
 
@@ -106,7 +106,7 @@ pub spec fn frees(finding: Finding, now: Report) -> Bool {
   match finding {
     :trap(trap) => now.serves(trap.entry)
     :unreachable(controls) => any at in controls { now.serves(at) }
-    :skipped(controls) => any at in controls { now.serves(at) and now.tabs_to(at) }
+    :skipped(controls, _) => any at in controls { now.serves(at) and now.tabs_to(none, at) }
     :jump(_) => true
   }
 }
@@ -114,7 +114,7 @@ pub spec fn frees(finding: Finding, now: Report) -> Bool {
 fn is_usable(checkup: Checkup, at: Size) -> Bool {
   claim result == checkup.report.serves(at)
 
-  checkup.report.routes[at] is not none and not checkup.report.is_trapped(at)
+  checkup.report.routes[at] is not none and not checkup.report.is_stuck(at)
 }
 
 fn is_mended(finding: Finding, now: Checkup) -> Bool {
@@ -123,7 +123,7 @@ fn is_mended(finding: Finding, now: Checkup) -> Bool {
   match finding {
     :trap(trap) => is_usable(now, trap.entry)
     :unreachable(controls) => controls.any(at => is_usable(now, at))
-    :skipped(controls) => {
+    :skipped(controls, _) => {
       still_skipped = now.report.skipped()
       controls.any(at => is_usable(now, at) and not still_skipped.has(at))
     }
@@ -159,7 +159,7 @@ fn is_no_worse(was: Checkup, now: Checkup) -> Bool {
 
   for at in 0..was.report.routes.size {
     if is_usable(was, at) and not is_usable(now, at) { return false }
-    if now.report.is_trapped(at) and not was.report.is_trapped(at) { return false }
+    if now.report.is_stuck(at) and not was.report.is_stuck(at) { return false }
   }
 
   skipped = was.report.skipped()
@@ -167,15 +167,16 @@ fn is_no_worse(was: Checkup, now: Checkup) -> Bool {
 
   // The skipped controls have been judged one by one, since a shorter list is no new problem.
   now.findings
-    .filter(finding => finding is not :skipped(_))
+    .filter(finding => finding is not :skipped(_, _))
     .all(
-      finding => was.findings.has(finding) or not finding.controls().all(at => is_usable(was, at))
+      finding => was.findings.has(finding)
+        or not finding.controls(now.report).all(at => is_usable(was, at))
     )
 }
 
 // Undoing a wire comes first, since that leaves the design simpler, and then making a new one.
 fn proposals(design: Design, wiring: Wiring, checkup: Checkup, finding: Finding) -> List<Fix> {
-  involved = finding.controls()
+  involved = finding.controls(checkup.report)
   undoings = design.wires.filter_map(wire => Fix {
     from: try design.position_of(wire.from),
     key: wire.key,
@@ -183,7 +184,7 @@ fn proposals(design: Design, wiring: Wiring, checkup: Checkup, finding: Finding)
   })
 
   order = flatten(wiring.on(none).shown_stops(design, checkup.mode))
-  if finding is :skipped(_) {
+  if finding is :skipped(_, _) {
     return tab_proposals(wiring, checkup.report, order, involved, undoings)
   }
 
@@ -204,7 +205,7 @@ fn is_suspect(wiring: Wiring, checkup: Checkup, involved: [Size], fix: Fix) -> B
 // These join a control to its usable neighbors in the reading order of what the mode shows.
 fn new_wires(order: [Size], checkup: Checkup, finding: Finding) -> List<Fix> {
   var fixes = List<Fix>()
-  for at in order.filter(at => finding.controls().has(at)) {
+  for at in order.filter(at => finding.controls(checkup.report).has(at)) {
     for key in [Key.tab, :shift_tab] {
       if finding is :unreachable(_) {
         fixes.push(Fix {

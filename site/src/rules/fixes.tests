@@ -22,7 +22,8 @@ test "a dead end is traced to the hidden control whose wire causes it" {
 test "in every mode of the example, the skips are traced to the wire that makes them" {
   design = backup_settings()
   checkup = copy checkups_of(design)[each(0..4)]
-  skips = checkup.findings.first_where(finding => finding is :skipped(_)) else panic("it has some")
+  skips =
+    checkup.findings.first_where(finding => finding is :skipped(_, _)) else panic("it has some")
   expect suggest(design, checkup, skips) == Fix { from: 10, key: :tab, to: none }
 }
 
@@ -38,7 +39,7 @@ test "a skipped control is wired from the radio that Tab lands on, not from the 
   // The guess would lead to a disabled control, whose own wire skips the fourth as well.
   design.modes = [Mode { id: 1, name: "", disabled: [102] }]
   design.wires = [Wire { from: 100, key: :tab, to: 104 }, Wire { from: 102, key: :tab, to: 104 }]
-  expect checkups_of(design)[0].findings == [:skipped([3])]
+  expect checkups_of(design)[0].findings == [:skipped([3], none)]
   expect first_fix(design, 0) == Fix { from: 0, key: :tab, to: 3 }
 }
 
@@ -116,7 +117,7 @@ test "a suggested wire skips no usable control, in the order of what the mode sh
     ring = shown.filter(
       at => at == fix.from
         or at == to
-        or if finding is :skipped(_) { landings.has(at) } else { is_usable(checkup, at) }
+        or if finding is :skipped(_, _) { landings.has(at) } else { is_usable(checkup, at) }
     )
     place = ring.find(fix.from) else panic("a wire is only suggested from a control that shows")
     step = if fix.key == :tab { 1 } else { -1 }
@@ -136,8 +137,8 @@ test "a suggestion brings no new problem to the controls that worked" (maze: Maz
     changed = (suggest(design, before[0], finding) else continue).applied_to(design)
     for place, now in checkups_of(changed) {
       for other in now.findings.filter(other => not before[place].findings.has(other)) {
-        expect other.controls().any(at => not works(design, now.mode, at))
-          or (other is :skipped(controls)
+        expect other.controls(now.report).any(at => not works(design, now.mode, at))
+          or (other is :skipped(controls, _)
             and controls.all(at => is_skipped(design, now.mode, design.controls[at].id)))
       }
     }
@@ -191,7 +192,7 @@ test "one stray Tab wire that skips controls is always mended, in one step" (
   design.modes[0].start = 100 + start
   design.wires = [Wire { from: 100 + from, key: :tab, to: 100 + to }]
   checkup = copy checkups_of(design)[0]
-  skips = checkup.findings.first_where(finding => finding is :skipped(_)) else return
+  skips = checkup.findings.first_where(finding => finding is :skipped(_, _)) else return
   fix = suggest(design, checkup, skips) else panic("there's a suggestion")
   expect checkups_of(fix.applied_to(design))[0].findings == []
 }

@@ -5,7 +5,6 @@ import ./focus_map { Wires }
 import ./keys { Key }
 import ./reading_order { Stop, flatten, is_among, tab_stops }
 import ./scene { Scene, scene_of, sight_at }
-import ./soundness { names_only_what_exists }
 
 // The panel itself, or one popup.
 data Layer { scene: Scene, stops: List<Stop> }
@@ -15,9 +14,11 @@ pub type Layout { layers: List<Layer>, groups: List<Group>, page: Id?, size: Siz
 
 pub fn Layout.of(design: Design, page: Id?) -> Layout {
   popups: List<Id?> = [none] + design.popups.map(popup => some(popup.id))
-  layers = popups.map(
-    popup => Layer { scene: scene_of(design, popup, page, []), stops: tab_stops(design, popup, page: page) }
-  )
+  layers = popups.map(popup => Layer {
+    scene: scene_of(design, popup, page, []),
+    stops: tab_stops(design, popup, page: page),
+  })
+
   Layout { layers, groups: design.groups, page, size: design.controls.size }
 }
 
@@ -37,7 +38,9 @@ pub fn Layout.guesses(self) -> List<Wires> {
 // Tab goes to the next stop, and round from the last stop to the first. It enters the strip at the
 // showing page's tab, and any other stop at its first control.
 fn guess_tabs(layer: Layer, page: Id?, edit guesses: List<Wires>) {
-  entries = layer.stops.map(stop => stop.first_where(at => sight_at(layer.scene, at).id == page) else stop[0])
+  entries = layer.stops.map(
+    stop => stop.first_where(at => sight_at(layer.scene, at).id == page) else stop[0]
+  )
   for place, stop in layer.stops {
     for at in stop {
       guesses[at][Int(Key.tab)] = entries[(place + 1) % entries.size]

@@ -17,7 +17,7 @@ pub fn notes(design: Design) -> Text {
     + wire_lines(named, wiring)
     + count_lines(design, named, wiring, checkups)
     + checkups.flat_map(
-      checkup => mode_lines(named, checkup) + intended_lines(design, named, wiring, checkup)
+      checkup => mode_lines(design, named, checkup) + intended_lines(design, named, wiring, checkup)
     )
     + unchecked_lines(design)
   lines.join("\n") + "\n"
@@ -54,14 +54,15 @@ fn count_lines(design: Design, named: [Text], wiring: Wiring, checkups: [Checkup
   lines
 }
 
-fn mode_lines(named: [Text], checkup: Checkup) -> List<Text> {
+fn mode_lines(design: Design, named: [Text], checkup: Checkup) -> List<Text> {
   var lines: List<Text> = ["", "## Mode: {escaped(names.of_mode(checkup.mode))}", ""]
-  start = checkup.report.start else return lines + ["Nothing can take the focus."]
-  lines.push("The focus starts on {escaped(wording.quoted(named, start))}.")
+  start = checkup.report.first_focus() else return lines + ["Nothing can take the focus."]
+  place = wording.on_pages(design, named, checkup.mode, [start.page])
+  lines.push(escaped("The focus starts on {wording.quoted(named, start.at)}{place}."))
   lines.push("")
   for finding in checkup.findings {
-    explanation = wording.explanation(named, finding, in_full: true)
-    var line = escaped("{wording.title(named, finding)}. {explanation}")
+    explanation = wording.explanation(design, named, checkup, finding, in_full: true)
+    var line = escaped("{wording.title(design, named, checkup, finding)}. {explanation}")
     if finding.keys(checkup.report) is some(keys) {
       line.add(" From the start: {keys.map(key => key.label).join(", ")}.")
     }
@@ -75,7 +76,10 @@ fn mode_lines(named: [Text], checkup: Checkup) -> List<Text> {
 
 fn intended_lines(design: Design, named: [Text], wiring: Wiring, checkup: Checkup) -> List<Text> {
   moves = intended_jumps(design, wiring, checkup.mode, checkup.report)
-  list_under("Marked as intended:", moves.map(jump => wording.move(named, jump)))
+  list_under(
+    "Marked as intended:",
+    moves.map(jump => wording.move(design, named, checkup.mode, jump)),
+  )
 }
 
 fn unchecked_lines(design: Design) -> List<Text> {

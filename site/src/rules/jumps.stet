@@ -1,14 +1,18 @@
 // Finds the keys that do what a person wouldn't expect: jump backward, or stop dead.
 import ./arrows { bearing }
-import ./design { Design, Mode, Wire }
+import ./design { Design, Id, Mode, Wire }
 import ./keys { Key }
 import ./reading_order { Stop, flatten }
 import ./report { Report }
 import ./scene { Scene, differ_only_in, same_scene, scene_of, sight_at }
 import ./wiring { Wiring }
 
-// `to` is where the focus lands, after passing over any controls that can't take it.
-pub data Jump { from: Size, key: Key, to: Size }
+// `to` is where the focus lands, after passing over any controls that can't take it. `pages` has
+// those on which this move is a jump.
+pub data Jump { from: Size, key: Key, to: Size, pages: List<Id?> = [none] }
+
+// What a mode shows of one page.
+data View { page: Id?, scene: Scene, stops: List<Stop> }
 
 pub fn Jump.is_dead_end(self) -> Bool { @to == @from }
 
@@ -20,14 +24,12 @@ pub fn Jump.as_wire(self, design: Design) -> Wire {
 // The jumps that a person could really make, in the reading order of what the mode shows, apart
 // from those that are intended.
 pub fn find_jumps(design: Design, wiring: Wiring, mode: Mode, report: Report) -> List<Jump> {
-  scene = scene_of(design, mode.popup, none, mode.hidden)
-  jumps_in(scene, wiring.on(none).shown_stops(design, mode), design.intended, report)
+  jumps_across(views_of(design, wiring, mode, report), design.intended, report)
 }
 
 // The moves that would be jumps in this mode, if they weren't marked as intended.
 pub fn intended_jumps(design: Design, wiring: Wiring, mode: Mode, report: Report) -> List<Jump> {
-  scene = scene_of(design, mode.popup, none, mode.hidden)
-  jumps_in(scene, wiring.on(none).shown_stops(design, mode), [], report)
+  jumps_across(views_of(design, wiring, mode, report), [], report)
     .filter(jump => design.intended.has(jump.as_wire(design)))
 }
 
@@ -47,19 +49,55 @@ pub proof fn hidden_controls_have_no_say(
   claim find_jumps(a, wiring_a, mode, report) == find_jumps(b, wiring_b, mode, report)
 
   // The order and the jumps read the controls only through the scene.
-  same_scene(a, b, mode.popup, none, mode.hidden)
+  prove every page in report.shown_pages() {
+    identical(
+      scene_of(a, mode.popup, page, mode.hidden),
+      scene_of(b, mode.popup, page, mode.hidden),
+    )
+  } by {
+    same_scene(a, b, mode.popup, page, mode.hidden)
+  }
 }
 
-fn jumps_in(scene: Scene, shown: [Stop], intended: [Wire], report: Report) -> List<Jump> {
-  stops = shown
-    .map(stop => stop.filter(at => report.routes[at] is not none))
+fn views_of(design: Design, wiring: Wiring, mode: Mode, report: Report) -> List<View> {
+  report.shown_pages().map(page => View {
+    page,
+    scene: scene_of(design, mode.popup, page, mode.hidden),
+    stops: wiring.on(page).shown_stops(design, mode),
+  })
+}
+
+// A move that's a jump on several pages is listed once.
+fn jumps_across(views: [View], intended: [Wire], report: Report) -> List<Jump> {
+  var pages_of = Map<Jump, List<Id?>>()
+  for view in views {
+    for jump in jumps_in(view, intended, report) {
+      pages_of.get_or_insert(jump, []).push(view.page)
+    }
+  }
+
+  pages_of.map((jump, pages) => Jump { ..jump, pages })
+}
+
+fn jumps_in(view: View, intended: [Wire], report: Report) -> List<Jump> {
+  page = view.page
+  scene = view.scene
+  stops = view.stops
+    .map(
+      stop => stop.filter(
+        at => report.states.landing(page, at) is some(state) and report.routes[state] is not none
+      )
+    )
     .filter(stop => not stop.is_empty())
   order = flatten(stops)
 
   var jumps = List<Jump>()
   for from in order {
+    // Another page's tab can be landed on from here, but its keys are pressed on its own page.
+    state = report.states.find(page, from) else panic("the page shows it")
+    if report.routes[state] is none { continue }
     for key in Key.all {
-      jump = Jump { from, key, to: report.map.press(from, key) }
+      jump = Jump { from, key, to: report.control_at(report.map.press(state, key)) }
       is_surprising = match key {
         :tab | :shift_tab if jump.is_dead_end() => stops.size > 1
         :tab => goes_back(stops, order, jump.from, jump.to)

@@ -3,25 +3,32 @@
 import ./design { Design, Id, Mode }
 import ./focus_map { FocusMap }
 import ./routes { Route, are_complete, are_real, are_shortest, can_reach, routes_from }
-import ./status { may_have_focus, status_of }
+import ./soundness { has_sound_pages }
+import ./start { first_state, starts_as_asked, starts_first_otherwise }
+import ./states { Focus, States }
+import ./status { is_switched_off, may_have_focus }
 import ./tabbing { can_tab_to, tab_landings }
 import ./traps {
   Trap, ends_at_no_return, find_traps, is_accounted_for, is_real, lists_only_the_stuck,
 }
 import ./wiring { Wiring }
 
-// `start` is none if no control can take the focus. `one_stops` has each control's group, if that's
-// one Tab stop.
+// The map, the start, the routes and the traps go by states. `start` is none if no control can take
+// the focus. `pages` is in reading order, and `one_stops` has each control's group, if that's one
+// Tab stop.
 pub type Report {
+  pub readonly states: States,
+  pub readonly pages: List<Id?>,
   pub readonly map: FocusMap,
   pub readonly one_stops: List<Id?>,
   pub readonly start: Size?,
   pub readonly routes: List<Route?>,
   pub readonly traps: List<Trap>,
 }
-  claim @routes.size == @map.size() == @one_stops.size
+  claim @routes.size == @map.size() == @states.all.size and @one_stops.size == @states.opens.size
+  claim every focus in @states.all { @pages.has(focus.page) }
   claim if @start is some(start) { start < @map.size() and @map.can_focus[start] }
-  // Each route leads to its control, and no run of keys gets there sooner.
+  // Each route leads to its state, and no run of keys gets there sooner.
   claim if @start is some(start) {
     are_real(@map, start, @routes)
       and are_shortest(@map, start, @routes)
@@ -39,7 +46,7 @@ pub type Report {
       if @routes[at] is not none { is_accounted_for(@map, start, @traps, at) }
     }
   }
-  // A trap lists no control that has a way back, and its keys stop at the point of no return.
+  // A trap lists no state that has a way back, and its keys stop at the point of no return.
   claim if @start is some(start) {
     every trap in @traps {
       lists_only_the_stuck(@map, start, trap)
@@ -49,34 +56,46 @@ pub type Report {
   }
 
 pub fn Report.of(design: Design, wiring: Wiring, mode: Mode) -> Report {
-  require wiring.on(none).wires.size == design.controls.size
   claim result.is_about(design, wiring, mode)
-  claim result.map.wires == wiring.on(none).wires
 
   // The focus never lands on a hidden or disabled control, and never leaves an open popup.
   claim if result.start is some(start) {
     every keys: Route {
-      may_have_focus(design.controls[result.map.after(start, keys)], mode)
+      may_have_focus(design.controls[result.control_at(result.map.after(start, keys))], mode)
+    }
+  }
+
+  // It's never on a page that isn't showing, and no page shows whose tab is disabled or hidden.
+  claim if result.start is some(start) {
+    every keys: Route {
+      spec focus = result.states.all[result.map.after(start, keys)]
+      spec control = design.controls[focus.at]
+      (if control.page is some(page) { focus.page == page })
+        and (if design.is_in_strip(control) { focus.page == control.id })
+        and not is_switched_off(focus.page, mode)
     }
   }
 
   // Nothing else is kept from it, and it has a start if any control may have it.
   claim every at, control in design.controls {
-    result.map.can_focus[at] == may_have_focus(control, mode)
+    if has_sound_pages(design) { result.can_focus(at) == may_have_focus(control, mode) }
   }
 
-  claim if result.start is none {
+  claim if result.start is none and has_sound_pages(design) {
     every control in design.controls { not may_have_focus(control, mode) }
   }
 
   // It starts where the mode asks, or else at the first control in reading order that may have it.
-  claim starts_as_asked(design, mode, result.start)
-  claim starts_first_otherwise(design, mode, wiring.order, result.start)
+  claim starts_as_asked(design, mode, result.first_focus())
+  claim starts_first_otherwise(design, wiring, mode, result.first_focus())
 
-  can_focus = design.controls.map(control => status_of(control, mode) == :enabled)
-  map = FocusMap(wiring.on(none).wires, can_focus)
+  states = States.of(design)
+  pages = wiring.pages.map(each => each.page)
+  map = states.map(design, wiring, mode)
   one_stops = design.controls.map(control => design.one_stop_of(control))
-  start = first_focus(design, wiring, mode, map) else return Report {
+  start = first_state(design, wiring, mode, states, map) else return Report {
+    states,
+    pages,
     map,
     one_stops,
     start: none,
@@ -86,130 +105,168 @@ pub fn Report.of(design: Design, wiring: Wiring, mode: Mode) -> Report {
 
   routes = routes_from(map, start)
   traps = find_traps(map, start, routes)
-  Report { map, one_stops, start, routes, traps }
+  Report { states, pages, map, one_stops, start, routes, traps }
 }
 
 // The report goes by these wires and groups, and by what this mode lets have the focus.
 pub spec fn Report.is_about(self, design: Design, wiring: Wiring, mode: Mode) -> Bool {
-  @map.wires == wiring.on(none).wires
-    and @map.size() == design.controls.size
-    and starts_as_asked(design, mode, @start)
-    and (every at, control in design.controls { @one_stops[at] == design.one_stop_of(control) })
-    and every at, control in design.controls { @map.can_focus[at] == may_have_focus(control, mode) }
+  @states.are_of(design)
+    and @states.are_mapped_by(@map, design, wiring, mode)
+    and starts_as_asked(design, mode, @first_focus())
+    and every at, control in design.controls { @one_stops[at] == design.one_stop_of(control) }
 }
 
-// If the mode names a control that may have the focus, the start is that one.
-pub spec fn starts_as_asked(design: Design, mode: Mode, start: Size?) -> Bool {
-  every control in design.controls {
-    if control.id == mode.start and may_have_focus(control, mode) {
-      start is some(at) and at < design.controls.size and design.controls[at].id == control.id
-    }
-  }
+pub fn Report.control_at(self, state: Size) -> Size { @states.all[state].at }
+
+pub fn Report.page_at(self, state: Size) -> Id? { @states.all[state].page }
+
+pub fn Report.first_focus(self) -> Focus? { @states.focus_at(@start) }
+
+// Some run of keys leads from the start to this state.
+pub spec fn Report.leads_to(self, state: Size) -> Bool {
+  @start is some(start) and can_reach(@map, start, state)
 }
 
-// If it names none that may, the start is the first in `order` that may.
-pub spec fn starts_first_otherwise(
-  design: Design,
-  mode: Mode,
-  order: [Size],
-  start: Size?,
-) -> Bool {
-  (any control in design.controls { control.id == mode.start and may_have_focus(control, mode) })
-    or if order.first_where(
-      at => at < design.controls.size and may_have_focus(design.controls[at], mode)
-    ) is some(first) {
-      start == first
-    }
-}
-
-fn first_focus(design: Design, wiring: Wiring, mode: Mode, map: FocusMap) -> Size? {
-  proved require map.size() == design.controls.size
-  proved require every at, control in design.controls {
-    map.can_focus[at] == may_have_focus(control, mode)
-  }
-
-  claim match result {
-    some(at) => at < map.size() and map.can_focus[at]
-    none => every can_focus in map.can_focus { not can_focus }
-  }
-
-  claim starts_as_asked(design, mode, result)
-  claim starts_first_otherwise(design, mode, wiring.order, result)
-
-  asked = design.positions_where(control => control.id == mode.start)
-  if asked.first_where(at => map.can_focus[at]) is some(at) { return at }
-  if wiring.order.first_where(at => map.can_focus[at]) is some(at) { return at }
-  map.can_focus.find(true)
-}
-
-// Some run of keys leads from the start to this control.
-pub spec fn Report.leads_to(self, at: Size) -> Bool {
-  @start is some(start) and can_reach(@map, start, at)
-}
-
-// The focus can get here, and then can't get back.
-pub spec fn Report.strands(self, at: Size) -> Bool {
-  at < @map.size() and @leads_to(at) and @start is some(start) and not can_reach(@map, at, start)
+// The focus can get here, and then can't get back to the start, with the starting page showing.
+pub spec fn Report.strands(self, state: Size) -> Bool {
+  state < @map.size()
+    and @leads_to(state)
+    and @start is some(start)
+    and not can_reach(@map, state, start)
 }
 
 // The focus can get here, and back again.
-pub spec fn Report.serves(self, at: Size) -> Bool { @leads_to(at) and not @strands(at) }
+pub spec fn Report.serves(self, state: Size) -> Bool { @leads_to(state) and not @strands(state) }
 
-// This control could take the focus, but no keys lead to it.
-pub spec fn Report.cuts_off(self, at: Size) -> Bool {
-  at < @map.size() and @map.can_focus[at] and not @leads_to(at)
+// Some run of keys leads to this control, whichever page is showing then.
+pub spec fn Report.reaches(self, at: Size) -> Bool {
+  any state, focus in @states.all { focus.at == at and @leads_to(state) }
 }
 
-// Tab alone gets from the start to this control, or to a member of its one-stop group.
-pub spec fn Report.tabs_to(self, at: Size) -> Bool {
-  at < @map.size() and @start is some(start) and any other in 0..@map.size() {
-    can_tab_to(@map, start, other)
+pub spec fn Report.strands_on_some_page(self, at: Size) -> Bool {
+  any state, focus in @states.all { focus.at == at and @strands(state) }
+}
+
+pub spec fn Report.serves_on_some_page(self, at: Size) -> Bool {
+  any state, focus in @states.all { focus.at == at and @serves(state) }
+}
+
+// This control could take the focus, but no keys lead to it on any page.
+pub spec fn Report.cuts_off(self, at: Size) -> Bool {
+  at < @one_stops.size and @can_focus(at) and not @reaches(at)
+}
+
+// From where this page is entered, Tab alone gets to this control or to a member of its one-stop
+// group. The page is still showing then, unless that's another page's tab.
+pub spec fn Report.tabs_to(self, page: Id?, at: Size) -> Bool {
+  at < @one_stops.size and @entrance(page) is some(entrance) and any other in 0..@one_stops.size {
+    @states.landing(page, other) is some(state)
+      and can_tab_to(@map, entrance, state)
       and (other == at or (@one_stops[at] is not none and @one_stops[other] == @one_stops[at]))
   }
 }
 
-// Some keys lead to this control, but Tab alone doesn't.
-pub spec fn Report.skips(self, at: Size) -> Bool { @leads_to(at) and not @tabs_to(at) }
+// Keys can show this page, which has this control. Some keys lead to the control, on some page, but
+// on this one Tab alone doesn't.
+pub spec fn Report.skips(self, page: Id?, at: Size) -> Bool {
+  @entrance(page) is not none
+    and @states.all.has(Focus { page, at })
+    and @reaches(at)
+    and not @tabs_to(page, at)
+}
 
-// A run of this many keys leads from the start to this control, and no shorter one does.
+// A run of this many keys leads from the start to this control, and no shorter one does, on any
+// page.
 pub spec fn Report.takes_exactly(self, at: Size, count: Int) -> Bool {
   @start is some(start)
-    and (any keys: Route { keys.size == count and @map.after(start, keys) == at })
-    and every keys: Route { keys.size >= count or @map.after(start, keys) != at }
+    and (any keys: Route {
+      keys.size == count and @control_at(@map.after(start, keys)) == at
+    })
+    and every keys: Route {
+      keys.size >= count or @control_at(@map.after(start, keys)) != at
+    }
+}
+
+pub fn Report.can_focus(self, at: Size) -> Bool {
+  claim result == any state, focus in @states.all { focus.at == at and @map.can_focus[state] }
+
+  @states.of_control[at].any(state => @map.can_focus[state])
+}
+
+// The fewest keys that lead to a control.
+pub fn Report.route_to(self, at: Size) -> read Route? {
+  claim match result {
+    some(keys) => @reaches(at)
+      and @takes_exactly(at, keys.size)
+      and @start is some(start)
+      and @control_at(@map.after(start, keys)) == at
+    none => not @reaches(at)
+  }
+
+  nearest = try @states.of_control[at]
+    .filter(state => @routes[state] is not none)
+    .min_by(state => @routes[state]?.size else 0)
+  @routes[nearest]
 }
 
 pub fn Report.keystrokes(self, at: Size) -> Size? {
   claim match result {
-    some(count) => @leads_to(at) and @takes_exactly(at, count)
-    none => not @leads_to(at)
+    some(count) => @reaches(at) and @takes_exactly(at, count)
+    none => not @reaches(at)
   }
 
-  @routes[at]?.size
+  @route_to(at)?.size
 }
 
 // The controls that could take the focus, but that no keys lead to.
 pub fn Report.unreachable(self) -> List<Size> {
-  claim every at in result {
-    at < @map.size() and @map.can_focus[at] and @routes[at] is none and @cuts_off(at)
-  }
-
-  claim every at in 0..@map.size() {
-    if @map.can_focus[at] and @routes[at] is none { result.has(at) }
-  }
+  claim every at: Size { result.has(at) == @cuts_off(at) }
 
   var found = List<Size>()
-  for at, route in @routes {
-    if route is none and @map.can_focus[at] { found.push(at) }
+  for at in 0..@one_stops.size {
+    if @can_focus(at) and @keystrokes(at) is none { found.push(at) }
   }
 
   found
 }
 
-pub fn Report.skipped(self) -> List<Size> {
-  claim every at: Size { result.has(at) == @skips(at) }
+// The start if this is its page, and otherwise the page's own tab. It's none if no keys show the
+// page.
+pub fn Report.entrance(self, page: Id?) -> Size? {
+  claim if result is some(state) {
+    state < @map.size() and @page_at(state) == page and @leads_to(state)
+  }
 
-  start = @start else return []
-  landed = tab_landings(@map, start)
+  start = try @start
+  if @page_at(start) == page { return start }
+  if page is none { return none }
+  state = try @states.find(page, try @states.opens.find(page))
+  if @routes[state] is none { none } else { state }
+}
+
+// The pages that keys can show.
+pub fn Report.shown_pages(self) -> List<Id?> { @pages.filter(page => @entrance(page) is not none) }
+
+// For each control, whether Tab alone lands on it from where this page is entered.
+pub fn Report.tab_landings_on(self, page: Id?) -> List<Bool> {
+  claim result.size == @one_stops.size
+  claim every at, is_landed in result {
+    is_landed
+      == (@entrance(page) is some(entrance)
+        and @states.landing(page, at) is some(state)
+        and can_tab_to(@map, entrance, state))
+  }
+
+  entrance = @entrance(page) else return List.filled(@one_stops.size, false)
+  landed = tab_landings(@map, entrance)
+  List.filled_by(@one_stops.size, at => @states.landing(page, at) is some(state) and landed[state])
+}
+
+pub fn Report.skipped(self, page: Id? = none) -> List<Size> {
+  claim every at: Size { result.has(at) == @skips(page, at) }
+
+  if @entrance(page) is none { return [] }
+  landed = @tab_landings_on(page)
   var entered = Set<Id>()
   for at, group in @one_stops {
     invariant every id: Id {
@@ -220,18 +277,26 @@ pub fn Report.skipped(self) -> List<Size> {
   }
 
   var found = List<Size>()
-  for at, route in @routes {
-    invariant every other: Size { found.has(other) == (other < at and @skips(other)) }
+  for at, group in @one_stops {
+    invariant every other: Size { found.has(other) == (other < at and @skips(page, other)) }
 
-    is_covered = landed[at] or (@one_stops[at] is some(id) and entered.has(id))
-    if route is not none and not is_covered { found.push(at) }
+    is_covered = landed[at] or (group is some(id) and entered.has(id))
+    if not is_covered and @states.find(page, at) is not none and @keystrokes(at) is not none {
+      found.push(at)
+    }
   }
 
   found
 }
 
-pub fn Report.is_trapped(self, at: Size) -> Bool {
-  claim result == @strands(at)
+pub fn Report.is_stuck(self, state: Size) -> Bool {
+  claim result == @strands(state)
 
-  @traps.any(trap => trap.members.has(at))
+  @traps.any(trap => trap.members.has(state))
+}
+
+pub fn Report.is_trapped(self, at: Size) -> Bool {
+  claim result == @strands_on_some_page(at)
+
+  @states.of_control[at].any(state => @is_stuck(state))
 }

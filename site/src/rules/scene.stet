@@ -19,11 +19,13 @@ pub fn scene_of(design: Design, popup: Id?, page: Id?, without: [Id]) -> Scene {
     }
   }
 
-  design.controls.map(control => if control.popup == popup and control.is_on(page) and not without.has(control.id) {
-    some(sight_of(control))
-  } else {
-    none
-  })
+  design.controls.map(
+    control => if control.popup == popup and control.is_on(page) and not without.has(control.id) {
+      some(sight_of(control))
+    } else {
+      none
+    }
+  )
 }
 
 fn sight_of(control: Control) -> Sight {

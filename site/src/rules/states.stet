@@ -61,6 +61,8 @@ pub spec fn States.are_of(self, design: Design) -> Bool {
     }
 }
 
+pub fn States.focus_at(self, state: Size?) -> Focus? { @all[try state] }
+
 // It's none if the control is on another page.
 pub fn States.find(self, page: Id?, at: Size) -> Size? {
   require at < @of_control.size

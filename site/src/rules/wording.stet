@@ -1,9 +1,10 @@
 // The sentences that describe keys and findings, on the page and in the hand-off notes.
-import ./design { Design }
+import ./design { Design, Id, Mode }
 import ./findings { Checkup, Finding }
 import ./fixes { Fix }
 import ./jumps { Jump }
 import ./keys { Key }
+import ./states { Focus }
 import ./status { status_of }
 import ./wiring { Wiring }
 
@@ -46,30 +47,51 @@ pub fn listed(named: [Text], controls: [Size], in_full: Bool = false) -> Text {
   if parts.is_empty() { last } else { "{parts.join(", ")} and {last}" }
 }
 
-pub fn title(named: [Text], finding: Finding) -> Text {
+pub fn title(design: Design, named: [Text], checkup: Checkup, finding: Finding) -> Text {
   match finding {
-    :trap(trap) => "Trap at {quoted(named, trap.entry)}"
+    :trap(trap) => {
+      Focus { page, at } = checkup.report.states.all[trap.entry]
+
+      // A tab's name is its page's too.
+      if design.controls[at].id == page { return "Trap at {quoted(named, at)}" }
+      "Trap at {quoted(named, at)}{on_pages(design, named, checkup.mode, [page])}"
+    }
     :unreachable(controls) => controls.size.with_noun("unreachable control", "unreachable controls")
-    :skipped(controls) => "Tab skips {controls.size.with_noun("control", "controls")}"
+    :skipped(controls, _) => "Tab skips {controls.size.with_noun("control", "controls")}"
     :jump(jump) if jump.is_dead_end() => "{jump.key.label} stops dead"
     :jump(jump) => "{jump.key.label} jumps backward"
   }
 }
 
-pub fn explanation(named: [Text], finding: Finding, in_full: Bool = false) -> Text {
-  controls = listed(named, finding.controls(), in_full: in_full)
+pub fn explanation(
+  design: Design,
+  named: [Text],
+  checkup: Checkup,
+  finding: Finding,
+  in_full: Bool = false,
+) -> Text {
+  controls = listed(named, finding.controls(checkup.report), in_full: in_full)
+  place = on_pages(design, named, checkup.mode, finding.pages(design, checkup.report))
   match finding {
     :trap(_) => "No key takes the focus out of {controls}."
     :unreachable(_) => "No keys lead to {controls}."
-    :skipped(_) => "Tab alone never gets to {controls}."
-    :jump(jump) if jump.is_dead_end() => "It does nothing at {quoted(named, jump.from)}."
-    :jump(jump) => "It goes from {quoted(named, jump.from)} to {quoted(named, jump.to)}."
+    :skipped(_, _) => "Tab alone never gets to {controls}{place}."
+    :jump(jump) if jump.is_dead_end() => "It does nothing at {quoted(named, jump.from)}{place}."
+    :jump(jump) => "It goes from {quoted(named, jump.from)} to {quoted(named, jump.to)}{place}."
   }
 }
 
-pub fn move(named: [Text], jump: Jump) -> Text {
+pub fn move(design: Design, named: [Text], mode: Mode, jump: Jump) -> Text {
   wire = "{jump.key.label} from {quoted(named, jump.from)}"
-  if jump.is_dead_end() { "{wire} does nothing." } else { "{wire} to {quoted(named, jump.to)}." }
+  outcome = if jump.is_dead_end() { "does nothing" } else { "to {quoted(named, jump.to)}" }
+  "{wire} {outcome}{on_pages(design, named, mode, jump.pages)}."
+}
+
+// The end of a sentence, which is empty if there are no pages or if a popup is over them.
+pub fn on_pages(design: Design, named: [Text], mode: Mode, pages: [Id?]) -> Text {
+  tabs = pages.filter_map(page => design.position_of(try page))
+  if tabs.is_empty() or mode.popup is not none { return "" }
+  " on the {listed(named, tabs, in_full: true)} {if tabs.size == 1 { "page" } else { "pages" }}"
 }
 
 // Says why a key doesn't land where its wire points in this mode, if it doesn't.

@@ -36,7 +36,7 @@ pub live open_finding: Finding? = if @chosen_finding is some(chosen)
 pub fn show_finding(finding: Finding) {
   @chosen_finding = finding
   if finding is :jump(jump) { @overlay = Overlay.of(jump.key) }
-  if finding is :skipped(_) { @overlay = :tab }
+  if finding is :skipped(_, _) { @overlay = :tab }
 }
 
 pub fn show_mode(id: Id) {
