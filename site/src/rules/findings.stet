@@ -1,6 +1,7 @@
 // All that's wrong in a mode, as one list with the worst first.
 import ./design { Control, Design, Id, Mode }
 import ./jumps { Jump, find_jumps }
+import ./keys { Key }
 import ./report { Report }
 import ./routes { Presses, Route }
 import ./soundness { is_well_formed }
@@ -189,6 +190,14 @@ pub fn Finding.keys(self, report: Report) -> Route? {
     :jump(jump) =>
       (try report.routes[try report.states.find(jump.pages[0], jump.from)]) + [jump.key]
   }
+}
+
+pub fn Checkup.has_jump(self, page: Id?, from: Size, key: Key, to: Size) -> Bool {
+  @findings.any(
+    finding => finding is :jump(jump)
+      and (jump.from, jump.key, jump.to) == (from, key, to)
+      and jump.pages.has(page)
+  )
 }
 
 // How much is wrong in a mode. `unreachable` and `skipped` count controls.

@@ -5,7 +5,6 @@ import ./design_samples {
 import ./edits
 import ./examples { backup_settings }
 import ./hiding_samples { Sample, without_hidden }
-import ./keys { Key }
 
 const list_loops_on = Finding.jump(Jump { from: 9, key: :shift_tab, to: 10 })
 const add_loops_back = Finding.jump(Jump { from: 10, key: :tab, to: 9 })

@@ -1,8 +1,12 @@
+import ./book_samples { Model, book_from }
 import ./design { Mode, Wire }
 import ./design_samples { cell, design_of, radios }
 import ./examples { backup_settings }
 import ./hiding_samples { Sample, without_hidden }
+import ./names
+import ./page_samples { accounts, add, cancel, dialog, general, host, no_proxy, ok, port }
 import ./walk_samples { Maze, expected_cell, is_skipped }
+import ./wording
 
 fn checkups_of(design: Design) -> List<Checkup> { check_every_mode(design, Wiring.of(design)) }
 
@@ -117,7 +121,7 @@ test "a suggested wire skips no usable control, in the order of what the mode sh
     ring = shown.filter(
       at => at == fix.from
         or at == to
-        or if finding is :skipped(_, _) { landings.has(at) } else { is_usable(checkup, at) }
+        or if finding is :skipped(_, _) { landings.has(at) } else { is_usable(checkup.report, at) }
     )
     place = ring.find(fix.from) else panic("a wire is only suggested from a control that shows")
     step = if fix.key == :tab { 1 } else { -1 }
@@ -195,4 +199,57 @@ test "one stray Tab wire that skips controls is always mended, in one step" (
   skips = checkup.findings.first_where(finding => finding is :skipped(_, _)) else return
   fix = suggest(design, checkup, skips) else panic("there's a suggestion")
   expect checkups_of(fix.applied_to(design))[0].findings == []
+}
+
+// The advice for the dialog's first problem, which has to earn the tick.
+fn advice_for(wires: [(Id, Key, Id)]) -> Text {
+  design = dialog(wires: wires)
+  fix = first_fix(design, 0) else panic("there's a suggestion")
+  expect checkups_of(fix.applied_to(design))[0].findings == []
+  wording.advice(design, names.of_controls(design), Wiring.of(design), fix)
+}
+
+test "a problem on any page is traced to its wire" {
+  expect advice_for([(port, :tab, ok)]) == "Put Tab from “Port” back to its guess, “Cancel”."
+  expect advice_for([(accounts, :left, accounts), (accounts, :right, accounts)])
+    == "Put Left arrow from “Accounts” back to its guess, “Network”."
+  expect advice_for([(general, :right, accounts), (accounts, :left, general)])
+    == "Put Left arrow from “Accounts” back to its guess, “Network”."
+  expect advice_for([(cancel, :shift_tab, ok)])
+    == "Put Shift+Tab from “Cancel” back to its guess, which depends on the page."
+  expect advice_for([(cancel, :tab, host)])
+    == "Put Tab from “Cancel” on the “Network” page back to its guess, “OK”."
+  expect advice_for([(cancel, :tab, ok), (cancel, :tab, host)])
+    == "Have Tab from “Cancel” on the “Network” page follow its wire for the remaining pages, to “OK”."
+}
+
+test "a fix changes just one of a key's wires" {
+  design = dialog(wires: [ok, host, add].map(to => (cancel, Key.shift_tab, to)))
+  fix = first_fix(design, 0) else panic("there's a suggestion")
+  expect fix.applied_to(design).wires == design.wires[1..]
+}
+
+test "a new wire on a page leads from that page's own tab" {
+  var design = dialog()
+  design.modes[0].disabled = [no_proxy]
+  expect first_fix(design, 0) == Fix { from: 1, key: :tab, to: 12 }
+}
+
+test "a suggestion keeps its promises on every page, by a slow model" (seed: u16) {
+  set_time_limit(3m)
+  design = book_from(seed).design()
+  checkup = copy checkups_of(design)[seed % 2]
+  finding = checkup.findings.get(Int(seed) / 2 % 2) else return
+  changed = (suggest(design, checkup, finding) else return).applied_to(design)
+  for mode in design.modes {
+    (was, now) = (Model.of(design, mode), Model.of(changed, mode))
+    usable = was.reached().keys().filter(stand => not was.is_stuck(stand))
+    reached = now.reached().keys()
+    expect usable.all(stand => reached.has(stand))
+    expect reached.all(stand => not now.is_stuck(stand) or was.is_stuck(stand))
+    for page in now.shown_pages() {
+      skipped = was.skipped(page)
+      expect now.skipped(page).all(id => skipped.has(id) or not usable.any(stand => stand.1 == id))
+    }
+  }
 }

@@ -57,7 +57,7 @@ fn count_lines(design: Design, named: [Text], wiring: Wiring, checkups: [Checkup
 fn mode_lines(design: Design, named: [Text], checkup: Checkup) -> List<Text> {
   var lines: List<Text> = ["", "## Mode: {escaped(names.of_mode(checkup.mode))}", ""]
   start = checkup.report.first_focus() else return lines + ["Nothing can take the focus."]
-  place = wording.on_pages(design, named, checkup.mode, [start.page])
+  place = wording.whereabouts(design, named, checkup.mode, [start.page])
   lines.push(escaped("The focus starts on {wording.quoted(named, start.at)}{place}."))
   lines.push("")
   for finding in checkup.findings {

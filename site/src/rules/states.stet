@@ -74,6 +74,11 @@ pub fn States.find(self, page: Id?, at: Size) -> Size? {
   @of_control[at].first_where(state => @all[state].page == page)
 }
 
+// Whether landing on a control takes the focus off this page.
+pub fn States.leaves(self, page: Id?, at: Size) -> Bool {
+  @opens[at] is not none and @opens[at] != page
+}
+
 // The state after landing on a control while this page is showing. A tab brings its own page.
 pub fn States.landing(self, page: Id?, at: Size) -> Size? {
   require at < @of_control.size
@@ -89,7 +94,7 @@ pub fn States.map(self, design: Design, wiring: Wiring, mode: Mode) -> FocusMap 
   can_focus = @all.map(
     focus => is_enabled[focus.at]
       and can_show(focus.page, mode)
-      and (@opens[focus.at] is none or @opens[focus.at] == focus.page)
+      and not @leaves(focus.page, focus.at)
   )
 
   FocusMap(@all.map(focus => @wires_from(focus, wiring, is_enabled)), can_focus)

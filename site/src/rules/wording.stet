@@ -54,7 +54,7 @@ pub fn title(design: Design, named: [Text], checkup: Checkup, finding: Finding) 
 
       // A tab's name is its page's too.
       if design.controls[at].id == page { return "Trap at {quoted(named, at)}" }
-      "Trap at {quoted(named, at)}{on_pages(design, named, checkup.mode, [page])}"
+      "Trap at {quoted(named, at)}{whereabouts(design, named, checkup.mode, [page])}"
     }
     :unreachable(controls) => controls.size.with_noun("unreachable control", "unreachable controls")
     :skipped(controls, _) => "Tab skips {controls.size.with_noun("control", "controls")}"
@@ -71,7 +71,7 @@ pub fn explanation(
   in_full: Bool = false,
 ) -> Text {
   controls = listed(named, finding.controls(checkup.report), in_full: in_full)
-  place = on_pages(design, named, checkup.mode, finding.pages(design, checkup.report))
+  place = whereabouts(design, named, checkup.mode, finding.pages(design, checkup.report))
   match finding {
     :trap(_) => "No key takes the focus out of {controls}."
     :unreachable(_) => "No keys lead to {controls}."
@@ -84,13 +84,17 @@ pub fn explanation(
 pub fn move(design: Design, named: [Text], mode: Mode, jump: Jump) -> Text {
   wire = "{jump.key.label} from {quoted(named, jump.from)}"
   outcome = if jump.is_dead_end() { "does nothing" } else { "to {quoted(named, jump.to)}" }
-  "{wire} {outcome}{on_pages(design, named, mode, jump.pages)}."
+  "{wire} {outcome}{whereabouts(design, named, mode, jump.pages)}."
 }
 
-// The end of a sentence, which is empty if there are no pages or if a popup is over them.
-pub fn on_pages(design: Design, named: [Text], mode: Mode, pages: [Id?]) -> Text {
+// The end of a sentence about the focus. It's empty while a popup is open, since that's on no page.
+pub fn whereabouts(design: Design, named: [Text], mode: Mode, pages: [Id?]) -> Text {
+  if mode.popup is none { on_pages(design, named, pages) } else { "" }
+}
+
+fn on_pages(design: Design, named: [Text], pages: [Id?]) -> Text {
   tabs = pages.filter_map(page => design.position_of(try page))
-  if tabs.is_empty() or mode.popup is not none { return "" }
+  if tabs.is_empty() { return "" }
   " on the {listed(named, tabs, in_full: true)} {if tabs.size == 1 { "page" } else { "pages" }}"
 }
 
@@ -111,9 +115,28 @@ pub fn detour(design: Design, named: [Text], checkup: Checkup, from: Size, key: 
   "That's {reason}, so the focus {outcome}."
 }
 
-pub fn advice(named: [Text], wiring: Wiring, fix: Fix) -> Text {
+pub fn advice(design: Design, named: [Text], wiring: Wiring, fix: Fix) -> Text {
   wire = "{fix.key.label} from {quoted(named, fix.from)}"
   if fix.to is some(to) { return "Wire {wire} to {quoted(named, to)}." }
-  guess = wiring.on(none).guesses[fix.from][Int(fix.key)]
-  "Put {wire} back to its guess, {if guess == fix.from { "nowhere" } else { quoted(named, guess) }}."
+
+  from = design.controls[fix.from]
+  only = if fix.into is none { design.home_of(from) } else { fix.into }
+  pages = wiring.pages.filter(each => if only is none {
+    each.page is not none or design.strip is none
+  } else {
+    each.page == only
+  })
+
+  targets = pages.map(each => fix.beneath(design, each))
+  if targets.any(to => to != targets[0]) {
+    return "Put {wire} back to its guess, which depends on the page."
+  }
+
+  target = if targets[0] == fix.from { "nowhere" } else { quoted(named, targets[0]) }
+  place = on_pages(design, named, [fix.into])
+  if fix.into is not none and design.hand_wire(from.id, fix.key) is not none {
+    return "Have {wire}{place} follow its wire for the remaining pages, to {target}."
+  }
+
+  "Put {wire}{place} back to its guess, {target}."
 }
