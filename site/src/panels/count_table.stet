@@ -7,6 +7,7 @@ import ../state/workspace
 pub view CountTable() {
   live rows = count_sheet.rows(workspace.design, workspace.wiring, workspace.checkups)
   live columns = [column("control", "Control", width: 176)]
+    + [column("page", "Page", width: 88)].filter(_ => workspace.design.strip is not none)
     + workspace.design.modes.map(
       mode => column(
         "{mode.id}",
@@ -31,6 +32,7 @@ pub view CountTable() {
       view cell(row, field) {
         match field {
           "control" => "{row.control}"
+          "page" => "{row.page}"
           "worst" => <Count cell={row.worst_cell()}/>
           else => <ModeCount row={row} field={field}/>
         }

@@ -9,7 +9,7 @@ import ./wiring { Wiring }
 pub type Cell = count(Int) | trapped(Int) | unreachable | disabled | hidden | elsewhere
 
 // `worst` is the highest count in any mode, and is `never_reached` if some mode cuts it off.
-pub data Row { at: Int, control: Text, worst: Int }
+pub data Row { at: Int, control: Text, page: Text, worst: Int }
 pub Row is fields.Fields
 
 const never_reached = Int.max_value()
@@ -66,6 +66,7 @@ pub fn rows(design: Design, wiring: Wiring, checkups: [Checkup]) -> List<Row> {
   wiring.order.map(at => Row {
     at,
     control: named[at],
+    page: names.page_of(design, named, design.controls[at]),
     worst: checkups.map(checkup => cell(design, checkup, at).cost()).max() else never_enabled,
   })
 }

@@ -6,7 +6,8 @@ import ./findings { Checkup }
 import ./jumps { intended_jumps }
 import ./keys { Key }
 import ./names
-import ./wiring { Wiring }
+import ./start { first_page }
+import ./wiring { PageWiring, Wiring }
 import ./wording
 
 pub fn notes(design: Design) -> Text {
@@ -14,7 +15,7 @@ pub fn notes(design: Design) -> Text {
   named = names.of_controls(design)
   checkups = findings.check_every_mode(design, wiring)
   lines: List<Text> = ["# {escaped(names.of_panel(design))}: keyboard focus"]
-    + wire_lines(named, wiring)
+    + wire_lines(design, named, wiring)
     + count_lines(design, named, wiring, checkups)
     + checkups.flat_map(
       checkup => mode_lines(design, named, checkup) + intended_lines(design, named, wiring, checkup)
@@ -23,20 +24,38 @@ pub fn notes(design: Design) -> Text {
   lines.join("\n") + "\n"
 }
 
-fn wire_lines(named: [Text], wiring: Wiring) -> List<Text> {
+fn wire_lines(design: Design, named: [Text], wiring: Wiring) -> List<Text> {
   var lines: List<Text> = [
     "",
     "## Wires",
     "",
     "If a wire leads to a control that can't take the focus, follow that control's wire for the same key, and so on. If none can take it, the focus stays.",
     "",
-    "Controls that share a label are told apart by their popup or their group, or else numbered from the top down.",
-    "",
+    "Controls that share a label are told apart by their popup{if design.strip is none { "" } else { ", their page" }} or their group, or else numbered from the top down.",
   ]
+  if design.strip is none { return lines + wire_table(named, wiring.on(none)) }
+
+  lines.extend([
+    "",
+    "Landing on a tab shows its page, and no other move changes the page. Use the table of the page that's showing. In it, another page's tab has a row only for when the focus passes over that tab.",
+  ])
+  for page in wiring.pages[1..] {
+    tab = names.of_page(design, named, page.page)
+    lines += ["", "### Page: {escaped(tab)}"] + wire_table(named, page)
+  }
+
+  if design.modes.any(mode => first_page(design, wiring, mode) is none) {
+    lines += ["", "### While no page can show"] + wire_table(named, wiring.on(none))
+  }
+
+  lines
+}
+
+fn wire_table(named: [Text], wiring: PageWiring) -> List<Text> {
+  var lines: List<Text> = [""]
   lines.extend(heading_rows(["From"] + Key.all.map(key => Text(key.label))))
-  for from in wiring.order {
-    targets = wiring.on(none).wires[from]
-      .map(to => if to == from { Text(names.nowhere) } else { named[to] })
+  for from in wiring.reading_order() {
+    targets = wiring.wires[from].map(to => if to == from { Text(names.nowhere) } else { named[to] })
     lines.push(table_row([named[from]] + targets))
   }
 
@@ -45,10 +64,16 @@ fn wire_lines(named: [Text], wiring: Wiring) -> List<Text> {
 
 fn count_lines(design: Design, named: [Text], wiring: Wiring, checkups: [Checkup]) -> List<Text> {
   var lines: List<Text> = ["", "## Fewest keystrokes", ""]
-  lines.extend(heading_rows(["Control"] + design.modes.map(names.of_mode)))
+  titles: List<Text> = if design.strip is none { ["Control"] } else { ["Control", "Page"] }
+  lines.extend(heading_rows(titles + design.modes.map(names.of_mode)))
   for at in wiring.order {
-    cells = checkups.map(checkup => count_sheet.cell(design, checkup, at).text())
-    lines.push(table_row([named[at]] + cells))
+    var cells: List<Text> = [named[at]]
+    if design.strip is not none {
+      cells.push(names.page_of(design, named, design.controls[at]))
+    }
+
+    cells += checkups.map(checkup => count_sheet.cell(design, checkup, at).text())
+    lines.push(table_row(cells))
   }
 
   lines
@@ -57,8 +82,7 @@ fn count_lines(design: Design, named: [Text], wiring: Wiring, checkups: [Checkup
 fn mode_lines(design: Design, named: [Text], checkup: Checkup) -> List<Text> {
   var lines: List<Text> = ["", "## Mode: {escaped(names.of_mode(checkup.mode))}", ""]
   start = checkup.report.first_focus() else return lines + ["Nothing can take the focus."]
-  place = wording.whereabouts(design, named, checkup.mode, [start.page])
-  lines.push(escaped("The focus starts on {wording.quoted(named, start.at)}{place}."))
+  lines.push("The focus starts on {escaped(wording.location(design, named, checkup.mode, start))}.")
   lines.push("")
   for finding in checkup.findings {
     explanation = wording.explanation(design, named, checkup, finding, in_full: true)

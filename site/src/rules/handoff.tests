@@ -1,6 +1,7 @@
 import ./design { Control, Mode, Popup, Wire }
 import ./design_samples { design_of, down_the_columns, form, placed, question, section, two_pages }
 import ./examples { backup_settings }
+import ./page_samples { accounts, add, cancel, dialog, general, host, network, ok }
 import ./walk_samples { Maze, Spot, expected_cell, two_traps }
 
 test "the notes have the wires, the counts and each trap's keys" {
@@ -171,4 +172,41 @@ test "the notes name every control of a problem" {
   expect text.contains("- Trap at")
     and text.contains("- Tab skips 12")
     and not text.contains(" others")
+}
+
+test "the notes give every page's wires, and say which page each control is on" {
+  text = notes(dialog(wires: [ok, host, add].map(to => (cancel, Key.shift_tab, to))))
+  for (page, size, to) in [("General", 11, "OK"), ("Network", 10, "Host"), ("Accounts", 8, "Add")] {
+    rows = rows_under(text.replace("### ", "## "), "Page: {page}")
+    expect rows.size == size
+      and rows[size - 2][..3] == ["Cancel", "OK", to]
+      and rows[size - 1][..2] == ["OK", page]
+  }
+
+  expect text.contains(
+    "\n| Control | Page | Everyday |\n|-|-|-|\n| General | (shared) | 0 |\n| First name | General | 1 |\n"
+  )
+  expect text.contains("\n| Port | Network | 3 |\n") and not text.contains("no page can show")
+  expect from_heading(text, "Mode: Everyday") == [
+    "The focus starts on “General”.",
+    "- Shift+Tab jumps backward. It goes from “Cancel” to “OK” on the “General” page. From the start: Shift+Tab, Shift+Tab, Shift+Tab.",
+  ]
+}
+
+test "the notes have the wires for no page if a mode needs them, and an intended move's pages" {
+  var design = dialog(wires: [(cancel, :shift_tab, ok), (cancel, :shift_tab, add)])
+  design.intended = [design.wires[0]]
+  design.modes.push(Mode { id: 2, name: "Locked", hidden: [general, network, accounts] })
+  text = notes(design)
+  expect rows_under(text, "While no page can show").map(row => row[1])
+    == ["Cancel", "Cancel", "Cancel", "OK", "General"]
+  expect text.contains("- Shift+Tab from “Cancel” to “OK” on the “General” and “Network” pages.\n")
+}
+
+test "a label that's on two pages is told apart by its page" {
+  var design = dialog()
+  for at in [5, 11, 14, 17] { design.controls[at].label = "Name" }
+  named = names.of_controls(design)
+  expect [5, 11, 14, 17].map(at => named[at])
+    == ["Name (General)", "Name (Proxy)", "Name", "Name (Accounts)"]
 }

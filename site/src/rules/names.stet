@@ -1,5 +1,5 @@
 // What things are called on the page. A name may be left blank, so each has a stand-in.
-import ./design { Control, Design, Group, Mode, Popup }
+import ./design { Control, Design, Group, Id, Mode, Popup }
 
 fn or_unnamed(name: Str, noun: Str) -> Text {
   if name.is_blank() { "Unnamed {noun}" } else { name.trim() }
@@ -13,8 +13,8 @@ pub fn caption(control: Control) -> Text {
 // What the notes write where a key leads to no control.
 pub const nowhere = "–"
 
-// A different name for each control. Those that share a caption are told apart by their popup or
-// their group, and failing that by a number that counts from the top down.
+// A different name for each control. Those that share a caption are told apart by their popup,
+// their page or their group, and failing that by a number that counts from the top down.
 pub fn of_controls(design: Design) -> List<Text> {
   shared = repeated(design.controls.map(caption))
   var named = design.controls.map(control => {
@@ -46,8 +46,26 @@ fn repeated(all: [Text]) -> Set<Text> {
 
 fn with_frame(design: Design, control: Control) -> Text {
   if design.popup(control.popup) is some(popup) { return "{caption(control)} ({of_popup(popup)})" }
+  if control.page is some(page) and design.control(page) is some(tab) and is_alone_on_page(design, control) {
+    return "{caption(control)} ({caption(tab)})"
+  }
+
   if design.group(control.group) is some(group) { return "{caption(control)} ({of_group(group)})" }
   caption(control)
+}
+
+fn is_alone_on_page(design: Design, control: Control) -> Bool {
+  design.controls.count(other => other.page == control.page and caption(other) == caption(control)) == 1
+}
+
+// Says which page a control is on. `named` is what `of_controls` gives.
+pub fn page_of(design: Design, named: [Text], control: Control) -> Text {
+  if control.popup is none { of_page(design, named, control.page) } else { nowhere }
+}
+
+pub fn of_page(design: Design, named: [Text], page: Id?) -> Text {
+  tab = page else return "(shared)"
+  named[design.position_of(tab) else panic("a page has a tab")]
 }
 
 fn from_the_top(design: Design) -> List<Size> {

@@ -49,13 +49,7 @@ pub fn listed(named: [Text], controls: [Size], in_full: Bool = false) -> Text {
 
 pub fn title(design: Design, named: [Text], checkup: Checkup, finding: Finding) -> Text {
   match finding {
-    :trap(trap) => {
-      Focus { page, at } = checkup.report.states.all[trap.entry]
-
-      // A tab's name is its page's too.
-      if design.controls[at].id == page { return "Trap at {quoted(named, at)}" }
-      "Trap at {quoted(named, at)}{whereabouts(design, named, checkup.mode, [page])}"
-    }
+    :trap(trap) => "Trap at {location(design, named, checkup.mode, checkup.report.states.all[trap.entry])}"
     :unreachable(controls) => controls.size.with_noun("unreachable control", "unreachable controls")
     :skipped(controls, _) => "Tab skips {controls.size.with_noun("control", "controls")}"
     :jump(jump) if jump.is_dead_end() => "{jump.key.label} stops dead"
@@ -87,8 +81,14 @@ pub fn move(design: Design, named: [Text], mode: Mode, jump: Jump) -> Text {
   "{wire} {outcome}{whereabouts(design, named, mode, jump.pages)}."
 }
 
+// A control and the page that's showing. A tab's name is its page's too.
+pub fn location(design: Design, named: [Text], mode: Mode, focus: Focus) -> Text {
+  if design.controls[focus.at].id == focus.page { return quoted(named, focus.at) }
+  "{quoted(named, focus.at)}{whereabouts(design, named, mode, [focus.page])}"
+}
+
 // The end of a sentence about the focus. It's empty while a popup is open, since that's on no page.
-pub fn whereabouts(design: Design, named: [Text], mode: Mode, pages: [Id?]) -> Text {
+fn whereabouts(design: Design, named: [Text], mode: Mode, pages: [Id?]) -> Text {
   if mode.popup is none { on_pages(design, named, pages) } else { "" }
 }
 
