@@ -54,3 +54,6 @@ pub fn drag(tab: BrowserTab, from: (Int, Int), to: (Int, Int)) {
   hold_and_move(tab, from, to)
   tab.pointer_up()
 }
+
+// The tab that's marked as having its page on show, if there is one.
+pub fn showing(tab: BrowserTab) -> List<Text> { tab.texts(css(".piece[aria-current=page]")) }

@@ -3,8 +3,9 @@ import ../rules/status { status_of }
 import ../state/workspace
 
 // The positions of the controls that have one.
-live badged =
-  workspace.design.positions_where(control => status_of(control, workspace.mode) == :enabled)
+live badged = workspace.design.positions_where(
+  control => control.is_on(workspace.page) and status_of(control, workspace.mode) == :enabled
+)
 
 pub live centers = @badged.map(at => workspace.design.controls[at].bounds.corner())
 
@@ -16,7 +17,7 @@ pub view Counts() {
     <g
       class="count"
       id="count-{control.id}"
-      class.start={report.start == at}
+      class.start={report.first_focus()?.at == at}
       class.trapped={report.is_trapped(at)}
       class.cut-off={report.keystrokes(at) is none}
       transform="translate({control.bounds.x} {control.bounds.y})"

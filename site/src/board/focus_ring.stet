@@ -3,13 +3,13 @@ import ../state/trial
 import ../state/workspace
 
 pub view FocusRing() {
-  at = trial.focus else return
-  control = workspace.design.controls[at]
+  state = trial.focus else return
+  control = workspace.design.controls[workspace.report.control_at(state)]
   ring = control.bounds.padded(4)
 
   <rect
     class="focus-ring"
-    class.trapped={workspace.report.is_trapped(at)}
+    class.trapped={workspace.report.is_stuck(state)}
     data-on={control.id}
     x={ring.x}
     y={ring.y}

@@ -39,7 +39,7 @@ view KeyHandle(control: Control, wired: Key) {
 
   <g
     class="handle"
-    class.by-hand={workspace.design.hand_wire(control.id, wired) is not none}
+    class.by-hand={workspace.design.hand_wire_on(workspace.page, control.id, wired) is not none}
     data-key={wired.name}
     aria-hidden="true"
     transform="translate({center.x} {center.y})"
@@ -95,7 +95,7 @@ view LooseWire(held: Gesture) {
   arc = arcs.between(held.from, held.to, false)
 
   <g class="loose-wire">
-    if held.wire_target(workspace.design, workspace.mode) is some(target) {
+    if held.wire_target(workspace.on_show, workspace.mode) is some(target) {
       ring = target.bounds.padded(4)
       <rect x={ring.x} y={ring.y} width={ring.width} height={ring.height} rx="9"/>
     }

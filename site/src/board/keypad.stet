@@ -7,8 +7,8 @@ import ../state/workspace
 pub view Keypad() {
   <div class="keypad">
     <p role="status" id="whereabouts">
-      if trial.focus is some(at) {
-        <Whereabouts at={at}/>
+      if trial.focus is some(state) {
+        <Whereabouts state={state}/>
       } else {
         "Nothing can take the focus in this mode."
       }
@@ -29,7 +29,8 @@ pub view Keypad() {
   </div>
 }
 
-view Whereabouts(at: Size) {
+view Whereabouts(state: Size) {
+  at = workspace.report.control_at(state)
   name = wording.quoted(workspace.control_names, at)
   pressed = trial.keys.size
 
@@ -37,7 +38,7 @@ view Whereabouts(at: Size) {
     "The focus starts on {name}. Press Tab or an arrow, or Esc to stop."
   } else {
     "On {name} after {pressed.with_noun("keystroke", "keystrokes")}. "
-    if workspace.report.is_trapped(at) {
+    if workspace.report.is_stuck(state) {
       <strong>"Trapped: no key leads back."</strong>
     } else if workspace.report.keystrokes(at) is some(fewest) and fewest < pressed {
       "The fewest is {fewest}."

@@ -14,6 +14,8 @@
 .piece[data-status="disabled"] .sketch { opacity: 0.36 }
 .piece[data-status="hidden"] .sketch { opacity: 0.13 }
 .piece[data-status="hidden"] .outline { stroke: var(--pencil); stroke-dasharray: 4 4 }
+.showing { fill: var(--ink) }
+.piece[aria-current] :global(text) { font-weight: 700 }
 .halo { fill: var(--tone); fill-opacity: 0.13; stroke: var(--tone); stroke-width: 1.5; stroke-opacity: 0.6 }
 
 .piece { outline: none }

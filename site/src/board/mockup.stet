@@ -1,9 +1,9 @@
-// The panel as it looks in the current mode, with the open popup over it.
+// The panel as it looks in the current mode, with one page showing and the open popup over it.
 import ../rules/bounds { Bounds }
 import ../rules/design { Control, Group, Id }
 import ../rules/frames { title_height }
 import ../rules/names { shortened }
-import ../rules/status { status_of }
+import ../rules/status { is_hidden, status_of }
 import ../state/pointer
 import ../state/selection
 import ../state/trial
@@ -40,27 +40,27 @@ view Pane(frame: Bounds, title: Str) {
 
 // Hidden controls are drawn first, as ghosts, so that they never get in the way of the others.
 view Layer(popup: Id?) {
-  live controls = workspace.design.controls.filter(control => control.popup == popup)
+  live controls = workspace.on_show.controls.filter(control => control.popup == popup)
 
   for group in workspace.design.groups {
-    if frames.group_frame(workspace.design, group.id, popup) is some(frame) {
+    if frames.group_frame(workspace.on_show, group.id, popup) is some(frame) {
       <GroupFrame group={group} frame={frame}/>
     }
   }
   for control in @controls {
-    if workspace.mode.hidden.has(control.id) { <Piece control={control}/> }
+    if is_hidden(control, workspace.mode) { <Piece control={control}/> }
   }
   for control in @controls {
-    if not workspace.mode.hidden.has(control.id) { <Piece control={control}/> }
+    if not is_hidden(control, workspace.mode) { <Piece control={control}/> }
   }
 }
 
 view GroupFrame(group: Group, frame: Bounds) {
-  live is_hidden = workspace.design.controls.all(control => {
-    control.group != group.id or workspace.mode.hidden.has(control.id)
+  live is_ghost = workspace.on_show.controls.all(control => {
+    control.group != group.id or is_hidden(control, workspace.mode)
   })
 
-  <g class="group" class.ghost={@is_hidden} transform="translate({frame.x} {frame.y})">
+  <g class="group" class.ghost={@is_ghost} transform="translate({frame.x} {frame.y})">
     <rect width={frame.width} height={frame.height} rx="8"/>
     <text x="12" on.pointerdown={pointer.aim_at(:group(group.id))}>
       {shortened(names.of_group(group), frame.width - 40)}
@@ -91,6 +91,7 @@ view Piece(control: Control) {
     tabindex={if @can_select { 0 } else { -1 }}
     aria-label="{@name}, {@status.name} {control.kind.label.lower_ascii()}"
     aria-pressed={@is_selected}
+    aria-current={if workspace.page == control.id { some("page") } else { none }}
     on.pointerdown={if @can_select { pointer.aim_at(:control(control.id)) }}
     // A screen reader's click comes with no pointer events, and has a count of 0.
     on.click={if event.click_count == 0 { pick(event.shift) }}
@@ -100,8 +101,7 @@ view Piece(control: Control) {
       pick(event.shift)
     }
   >
-    if workspace.open_finding is some(finding)
-        and finding.controls(workspace.report).any(other => other == @at) {
+    if workspace.open_finding is some(finding) and workspace.lit.any(other => other == @at) {
       <rect
         class="halo"
         data-kind={finding.kind()}
@@ -114,5 +114,8 @@ view Piece(control: Control) {
     }
     <rect class="outline" width={place.width} height={place.height} rx="6"/>
     <g class="sketch"><Sketch control={control}/></g>
+    if workspace.page == control.id {
+      <rect class="showing" y={place.height - 4} width={place.width} height="4"/>
+    }
   </g>
 }

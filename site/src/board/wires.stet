@@ -7,9 +7,11 @@ import ./arcs { Arc }
 
 pub view Wires() {
   live shown = if trial.is_on {
-    strokes.along_trail(workspace.design, workspace.checkup, trial.trail, trial.keys)
+    strokes.along_trail(
+      workspace.design, workspace.checkup, workspace.page, trial.trail, trial.keys,
+    )
   } else {
-    strokes.strokes(workspace.design, workspace.checkup, workspace.overlay)
+    strokes.strokes(workspace.design, workspace.checkup, workspace.page, workspace.overlay)
   }
 
   for stroke in @shown key (stroke.from, stroke.key) { <WireLine stroke={stroke}/> }

@@ -1,5 +1,7 @@
 import test_tabs { css, open_tab }
-import ../page_steps { select }
+import ../page_steps { open_design, select }
+import ../rules/design { Mode }
+import ../rules/page_samples { dialog, network }
 
 with test_tabs
 
@@ -24,4 +26,15 @@ test "the table follows a change, and sorts the worst to the top" {
   tab.click("Worst")
   tab.click("Worst")
   expect tab.texts(css(".sheet tbody tr"))[0] == "External disk 7 7 7 6 – 7"
+}
+
+test "the table says which page each control is on" {
+  var design = dialog()
+  design.modes.push(Mode { id: 2, name: "Offline", disabled: [network] })
+  tab = open_design(design)
+  expect tab.texts(css(".sheet thead tr")) == ["Control Page Everyday Offline Worst"]
+  rows = tab.texts(css(".sheet tbody tr"))
+  expect rows.size == 19 and rows[18] == "OK (shared) 1 1 1"
+  expect rows[6..9]
+    == ["Time zone General 2 2 2", "Network (shared) 1 disabled 1", "No proxy Network 2 hidden 2"]
 }

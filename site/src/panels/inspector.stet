@@ -90,13 +90,13 @@ view SettingChoice() {
 
 view Distance(at: Size) {
   <p id="distance">
-    match workspace.report.routes[at] {
+    match workspace.report.route_to(at) {
       some([]) => "The focus starts here."
       some(route) => {
         "{route.size.with_noun("keystroke", "keystrokes")}: "
         <KeyRun keys={route}/>
       }
-      none if workspace.report.map.can_focus[at] => <strong>"No keys lead here."</strong>
+      none if workspace.report.can_focus(at) => <strong>"No keys lead here."</strong>
       none => <span class="muted">"The focus passes over it in this mode."</span>
     }
   </p>

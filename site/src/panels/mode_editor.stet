@@ -58,7 +58,7 @@ view StartChoice() {
       <option value="none">"The first control"</option>
       for at in workspace.wiring.order {
         control = workspace.design.controls[at]
-        if workspace.report.map.can_focus[at] {
+        if workspace.report.can_focus(at) {
           <option value="{control.id}">{workspace.control_names[at]}</option>
         } else if workspace.mode.start == control.id {
           <option value="{control.id}">

@@ -10,15 +10,15 @@ pub view TrialLog() {
       "Tab and the arrows now move the focus in the mockup. Esc gives them back to this page."
     </p>
     <ol class="log" follow={trial.keys.size}>
-      for step, at in trial.trail key step {
+      for step, state in trial.trail key step {
         <li>
           <span class="cause">
             if step == 0 { "Start " } else { <KeyRun keys={[trial.keys[step - 1]]}/> }
           </span>
-          if step > 0 and trial.trail[step - 1] == at {
+          if step > 0 and trial.trail[step - 1] == state {
             <span class="muted">"stays put"</span>
           } else {
-            <span>{workspace.control_names[at]}</span>
+            <span>{workspace.control_names[workspace.report.control_at(state)]}</span>
           }
         </li>
       }

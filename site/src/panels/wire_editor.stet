@@ -35,7 +35,7 @@ view WireRow(at: Size, wired: Key) {
         <Targets from={control} popup={popup.id} label={names.of_popup(popup)}/>
       }
     </select>
-    if wording.detour(design, workspace.control_names, workspace.checkup, at, wired)
+    if wording.detour(design, workspace.control_names, workspace.checkup, workspace.page, at, wired)
         is some(detour) {
       <small class="detour">{detour}</small>
     }

@@ -157,6 +157,16 @@ pub fn Finding.controls(self, report: Report) -> List<Size> {
   }
 }
 
+// Those to light up while this page is showing.
+pub fn Finding.controls_on(self, report: Report, page: Id?) -> List<Size> {
+  @controls(report).filter(at => match self {
+    :trap(trap) => report.states.landing(page, at) is some(state) and trap.members.has(state)
+    :unreachable(_) => true
+    :skipped(_, own) => own == page
+    :jump(jump) => jump.pages.has(page)
+  })
+}
+
 // The pages that a finding is on. A trap's begin with the one that it's entered on.
 pub fn Finding.pages(self, design: Design, report: Report) -> List<Id?> {
   match self {

@@ -4,6 +4,7 @@ import ./design { Control, Design, Id, Mode }
 import ./keys { Key }
 import ./placing { snapped }
 import ./soundness { is_well_formed }
+import ./status { is_hidden }
 
 // A lasso adds to the controls that it holds.
 pub type Hold = move(List<Id>) | stretch(Id) | lasso(List<Id>) | wire(Id, Key)
@@ -54,6 +55,6 @@ pub fn Gesture.wire_target(self, design: Design, mode: Mode) -> Control? {
       and control.popup == mode.popup
       and control.bounds.overlaps(reach)
   )
-  if under.last_where(control => not mode.hidden.has(control.id)) is some(shown) { return shown }
+  if under.last_where(control => not is_hidden(control, mode)) is some(shown) { return shown }
   under.last()
 }

@@ -46,7 +46,9 @@ fn repeated(all: [Text]) -> Set<Text> {
 
 fn with_frame(design: Design, control: Control) -> Text {
   if design.popup(control.popup) is some(popup) { return "{caption(control)} ({of_popup(popup)})" }
-  if control.page is some(page) and design.control(page) is some(tab) and is_alone_on_page(design, control) {
+  if control.page is some(page)
+      and design.control(page) is some(tab)
+      and is_alone_on_page(design, control) {
     return "{caption(control)} ({caption(tab)})"
   }
 
@@ -55,7 +57,8 @@ fn with_frame(design: Design, control: Control) -> Text {
 }
 
 fn is_alone_on_page(design: Design, control: Control) -> Bool {
-  design.controls.count(other => other.page == control.page and caption(other) == caption(control)) == 1
+  design.controls.count(other => other.page == control.page and caption(other) == caption(control))
+    == 1
 }
 
 // Says which page a control is on. `named` is what `of_controls` gives.

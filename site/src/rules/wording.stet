@@ -49,7 +49,8 @@ pub fn listed(named: [Text], controls: [Size], in_full: Bool = false) -> Text {
 
 pub fn title(design: Design, named: [Text], checkup: Checkup, finding: Finding) -> Text {
   match finding {
-    :trap(trap) => "Trap at {location(design, named, checkup.mode, checkup.report.states.all[trap.entry])}"
+    :trap(trap) =>
+      "Trap at {location(design, named, checkup.mode, checkup.report.states.all[trap.entry])}"
     :unreachable(controls) => controls.size.with_noun("unreachable control", "unreachable controls")
     :skipped(controls, _) => "Tab skips {controls.size.with_noun("control", "controls")}"
     :jump(jump) if jump.is_dead_end() => "{jump.key.label} stops dead"
@@ -99,10 +100,18 @@ fn on_pages(design: Design, named: [Text], pages: [Id?]) -> Text {
 }
 
 // Says why a key doesn't land where its wire points in this mode, if it doesn't.
-pub fn detour(design: Design, named: [Text], checkup: Checkup, from: Size, key: Key) -> Text? {
-  map = checkup.report.map
-  if not map.can_focus[from] { return none }
-  (target, landing) = (map.wire(from, key), map.press(from, key))
+pub fn detour(
+  design: Design,
+  named: [Text],
+  checkup: Checkup,
+  page: Id?,
+  at: Size,
+  key: Key,
+) -> Text? {
+  report = checkup.report
+  from = try report.states.find(page, at)
+  if not report.map.can_focus[from] { return none }
+  (target, landing) = (report.control_at(report.map.wire(from, key)), report.map.press(from, key))
   reason = match status_of(design.controls[target], checkup.mode) {
     :enabled => return none
     :disabled => "disabled"
@@ -111,7 +120,12 @@ pub fn detour(design: Design, named: [Text], checkup: Checkup, from: Size, key: 
     :closed => "in a closed popup"
   }
 
-  outcome = if landing == from { "stays put" } else { "goes on to {quoted(named, landing)}" }
+  outcome = if landing == from {
+    "stays put"
+  } else {
+    "goes on to {quoted(named, report.control_at(landing))}"
+  }
+
   "That's {reason}, so the focus {outcome}."
 }
 

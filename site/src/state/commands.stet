@@ -61,7 +61,7 @@ fn hear_in_drag(event: KeyEvent) {
 pub fn run(chosen: Action) {
   match chosen {
     :try_keys => trial.begin()
-    :select_all => selection.select(workspace.design.controls.map(control => control.id))
+    :select_all => selection.select(workspace.on_show.controls.map(control => control.id))
     :deselect => selection.clear()
     :duplicate => selection.duplicate()
     :group => selection.make_group()

@@ -7,6 +7,7 @@ import ../rules/examples
 import ../rules/saved
 import ./selection
 import ./unread
+import ./workspace
 
 // `panel` goes up each time that New or Open puts another panel in place.
 data Version { design: Design, panel: Int }
@@ -94,6 +95,7 @@ fn restore(other: Version) {
 
   @panel = other.panel
   save(other.design)
+  workspace.follow_selection()
 }
 
 // A tab that was frozen, or kept for the Back button, hasn't heard what the others have saved.

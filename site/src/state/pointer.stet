@@ -43,7 +43,7 @@ fn take_hold(pressed: Target, adds: Bool) -> Hold {
       workspace.show_overlay(Overlay.of(key))
       return :wire(id, key)
     }
-    :group(id) => selection.select(kept + document.design.members_of(id))
+    :group(id) => selection.select(kept + workspace.on_show.members_of(id))
     :control(id) if adds => selection.toggle(id)
     :control(id) => if not selection.ids.has(id) { selection.select([id]) }
   }
@@ -57,15 +57,16 @@ pub fn move(event: PointerEvent, at: Point) {
   moved = Gesture { ..held, to: at }
   @drag = moved
   if moved.has_traveled() { @clicked = none }
-  if moved.hold is :lasso(kept) { selection.select(kept + moved.touched(document.design)) }
+  if moved.hold is :lasso(kept) { selection.sweep(kept + moved.touched(workspace.on_show)) }
 }
 
 pub fn release(event: PointerEvent) {
   if @drag?.pointer != event.id { return }
   ended = @drag.take() else return
+  if ended.hold is :lasso(_) { workspace.follow_selection() }
   if @clicked is some(id) { return selection.select([id]) }
   :wire(from, key) = ended.hold else return document.change(design => ended.apply(edit design))
-  if ended.wire_target(document.design, workspace.mode) is some(to) {
+  if ended.wire_target(workspace.on_show, workspace.mode) is some(to) {
     workspace.set_wire(from, key, to.id)
   } else {
     toasts.show("To wire a key, drag it onto another control.")

@@ -12,8 +12,8 @@ var picked: List<Id> = []
 // The selected controls that Undo or Redo has removed. They're selected again if they come back.
 var undone: List<Control> = []
 
-// A control that has gone, or that isn't in front in this mode, drops out.
-pub live controls = workspace.design.controls.filter(
+// A control that has gone, that's on another page, or that isn't in front in this mode, drops out.
+pub live controls = workspace.on_show.controls.filter(
   control => @picked.has(control.id) and control.popup == workspace.mode.popup
 )
 
@@ -22,7 +22,22 @@ pub live ids = @controls.map(control => control.id)
 // The position of the selected control, if there's just one.
 pub live only: Size? = if @ids is [id] { workspace.design.position_of(id) } else { none }
 
+// The page of the selected controls, or else of the one tab among them.
+pub live page: Id? = page_for(document.design, @picked)
+
+fn page_for(design: Design, chosen: [Id]) -> Id? {
+  own = design.controls.filter(control => chosen.has(control.id))
+  if own.first_where(control => control.page is not none) is some(control) { return control.page }
+  if own.filter(control => design.is_in_strip(control)) is [tab] { tab.id } else { none }
+}
+
 pub fn select(chosen: [Id]) {
+  sweep(chosen)
+  workspace.follow_selection()
+}
+
+// Selects them without turning the page, which mustn't change under a lasso.
+pub fn sweep(chosen: [Id]) {
   @picked = chosen
   @undone.clear()
 }
@@ -53,7 +68,11 @@ pub fn toggle(id: Id) {
 }
 
 pub fn add(kind: Kind) {
-  select([document.change(design => edits.add_control(edit design, kind, workspace.mode.popup))])
+  select([
+    document.change(
+      design => edits.add_control(edit design, kind, workspace.mode.popup, showing: workspace.page)
+    ),
+  ])
 }
 
 pub fn duplicate() {

@@ -8,6 +8,7 @@ const playback_pace = 650ms
 pub var is_on = false
 pub var keys: List<Key> = []
 
+// These are states, so each has its page.
 pub live trail: List<Size> = if @is_on and workspace.report.start is some(start) {
   workspace.report.map.trail(start, @keys)
 } else {

@@ -5,13 +5,16 @@ import ../rules/findings { Finding, check_every_mode }
 import ../rules/keys { Key }
 import ../rules/mode_edits
 import ../rules/names
+import ../rules/start { first_page }
 import ../rules/strokes { Overlay }
 import ../rules/wiring { Wiring }
 import ./document
 import ./pointer
+import ./selection
 import ./trial
 
 var chosen_mode: Id? = none
+var chosen_page: Id? = none
 var chosen_finding: Finding? = none
 pub var overlay = Overlay.tab
 
@@ -25,6 +28,18 @@ pub live checkup = @checkups[@checkups.find_where(each => each.mode.id == @chose
 pub live mode = @checkup.mode
 pub live report = @checkup.report
 
+// The page on show. A trial has its own, and the starting page stands in for one that has gone, or
+// that would be behind a popup.
+pub live page: Id? = if trial.focus is some(state) {
+  @report.page_at(state)
+} else if @chosen_page is some(tab) and @design.has_page(tab) and @mode.popup is none and not trial.is_on {
+  tab
+} else {
+  first_page(@design, @wiring, @mode)
+}
+
+pub live on_show = @design.on_page(@page)
+
 // When the chosen finding has been mended, the worst of the rest opens.
 pub live open_finding: Finding? = if @chosen_finding is some(chosen)
     and @checkup.findings.has(chosen) {
@@ -33,14 +48,39 @@ pub live open_finding: Finding? = if @chosen_finding is some(chosen)
   @checkup.findings.first()
 }
 
+pub live lit: List<Size> = if @open_finding is some(finding) {
+  finding.controls_on(@report, @page)
+} else {
+  []
+}
+
 pub fn show_finding(finding: Finding) {
   @chosen_finding = finding
+  pages = finding.pages(@design, @report)
+  if pages.has(@page) {
+    turn_to(@page)
+  } else {
+    trial.end()
+    turn_to(pages.first() else panic("every problem is on a page, or on none"))
+  }
+
   if finding is :jump(jump) { @overlay = Overlay.of(jump.key) }
   if finding is :skipped(_, _) { @overlay = :tab }
 }
 
+// What's selected on another page is let go.
+fn turn_to(take shown: Id?) {
+  if selection.page is not none and selection.page != shown { selection.select([]) }
+  @chosen_page = shown
+}
+
+// The page on show keeps up with the selection.
+pub fn follow_selection() {
+  if selection.page is some(tab) { @chosen_page = tab }
+}
+
 pub fn show_mode(id: Id) {
-  (@chosen_mode, @chosen_finding) = (id, none)
+  (@chosen_mode, @chosen_finding, @chosen_page) = (id, none, selection.page)
   trial.forget_keys()
 }
 
@@ -73,6 +113,7 @@ pub fn rename_mode(name: Str) {
 
 pub fn set_start(start: Id?) {
   document.change(changed => mode_edits.set_start(edit changed, @mode.id, start))
+  @chosen_page = selection.page
 }
 
 pub fn open_popup(popup: Id?) {
