@@ -12,6 +12,9 @@ pub view Palette() {
         {kind.label}
       </button>
     }
+    <button aria-label="Add a page" on.click={selection.add_page()}>
+      <Icon name={icons.panels_top_left}/>"Page"
+    </button>
     <button aria-label="Add a popup" on.click={workspace.add_popup()}>
       <Icon name={icons.app_window}/>"Popup"
     </button>

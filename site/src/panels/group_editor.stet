@@ -3,6 +3,7 @@ import ../rules/design { Group, Id }
 import ../rules/edits
 import ../rules/frames
 import ../rules/names
+import ../rules/page_edits
 import ../state/document
 import ../state/selection
 import ../state/workspace
@@ -10,22 +11,26 @@ import ../state/workspace
 pub view GroupEditor() {
   live shared = selection.controls.first()?.group
   live is_mixed = selection.controls.any(control => control.group != @shared)
+  live are_fixed = selection.controls.all(control => workspace.design.is_in_strip(control))
 
   <section>
     <header>
       <h2>"Group"</h2>
-      <button class="small" on.click={selection.make_group()}>"New group"</button>
+      <button class="small" disabled={@are_fixed} on.click={selection.make_group()}>
+        "New group"
+      </button>
     </header>
     <label class="beside">
       "Part of"
       <select
+        disabled={@are_fixed}
         value={if @is_mixed { "mixed" } else if @shared is some(id) { "{id}" } else { "none" }}
         on.change={selection.set_group(value.to_int())}
       >
         if @is_mixed { <option value="mixed" disabled>"Several groups"</option> }
         <option value="none">"No group"</option>
         for group in workspace.design.groups {
-          if frames.group_frame(workspace.design, group.id, workspace.mode.popup) is not none {
+          if can_join(group) {
             <option value="{group.id}">{names.of_group(group)}</option>
           }
         }
@@ -37,7 +42,14 @@ pub view GroupEditor() {
   </section>
 }
 
+fn can_join(group: Group) -> Bool {
+  frames.group_frame(workspace.on_show, group.id, workspace.mode.popup) is not none
+    and (group.id != workspace.design.strip or selection.controls.all(page_edits.suits_strip))
+}
+
 view GroupFields(group: Group) {
+  is_strip = workspace.design.strip == group.id
+
   <label class="beside">
     "Name"
     <input aria-label="Group name" value={group.name} on.input={rename(group.id, value)}/>
@@ -45,11 +57,24 @@ view GroupFields(group: Group) {
   <label>
     <input
       type="checkbox"
+      disabled={is_strip}
       checked={group.is_one_stop}
       on.change={document.change(design => edits.set_one_stop(edit design, group.id, checked))}
     />
     "One Tab stop, with arrows inside"
   </label>
+  if is_strip {
+    <p class="muted">"This is the strip. Each tab has a page, which goes if the tab is deleted."</p>
+  } else if page_edits.can_be_strip(workspace.design, group) {
+    <button class="small" on.click={make_strip(group.id)}>"Make this the strip of pages"</button>
+  }
+}
+
+// The button goes once it's pressed, so the page's own focus needs somewhere else to be.
+fn make_strip(id: Id) {
+  document.change(design => page_edits.make_strip(edit design, id))
+  workspace.follow_selection()
+  Window.focus("board")
 }
 
 fn rename(id: Id, name: Str) {

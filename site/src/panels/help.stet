@@ -36,6 +36,12 @@ pub view Help(on.close) {
           "outside the open popup, the focus carries on along that control's wire for the same key. "
           "If that leads nowhere, it stays put."
         </dd>
+        <dt>"Pages"</dt>
+        <dd>
+          "Each tab of the strip has a page, which shows when the focus lands on that tab. Other "
+          "controls are on one page, or shared by all. Each page is guessed, wired and checked as if "
+          "the others weren't there, and the counts and the traps follow the keys between them."
+        </dd>
         <dt>"Trap"</dt>
         <dd>
           "Controls that the focus can get into, and from which no keys lead back to the start."

@@ -4,6 +4,7 @@ import ../rules/design { Control, Kind }
 import ../rules/edits
 import ../rules/mode_edits { Setting, setting_of }
 import ../rules/names
+import ../rules/page_edits
 import ../state/document
 import ../state/selection
 import ../state/workspace
@@ -43,6 +44,7 @@ pub view Inspector() {
       </div>
     </header>
     if selection.controls is [control] { <Identity control={control} key={control.id}/> }
+    if workspace.design.strip is not none { <PageChoice/> }
     <SettingChoice/>
     if selection.only is some(at) { <Distance at={at}/> }
   </section>
@@ -65,8 +67,35 @@ view Identity(control: Control) {
   </label>
   <label class="beside">
     "Kind"
-    <select value={control.kind} on.change={set_kind(value)}>
+    <select
+      disabled={workspace.design.is_in_strip(control)}
+      value={control.kind}
+      on.change={set_kind(value)}
+    >
       for kind in Kind.all { <option value={kind.name}>{kind.label}</option> }
+    </select>
+  </label>
+}
+
+view PageChoice() {
+  live movable =
+    selection.controls.filter(control => page_edits.can_move(workspace.design, control))
+  live page = @movable.first()?.page
+  live is_mixed = @movable.any(control => control.page != @page)
+
+  if @movable.is_empty() { return }
+
+  <label class="beside">
+    "On page"
+    <select
+      value={if @is_mixed { "mixed" } else if @page is some(id) { "{id}" } else { "shared" }}
+      on.change={selection.move_to_page(value.to_int())}
+    >
+      if @is_mixed { <option value="mixed" disabled>"Some are shared"</option> }
+      <option value="shared">"Shared by all"</option>
+      for id in workspace.report.pages.filter_map(each => each) {
+        <option value="{id}">{names.of_page(workspace.design, workspace.control_names, id)}</option>
+      }
     </select>
   </label>
 }

@@ -3,6 +3,7 @@ import ../rules/design { Control, Design, Id, Kind }
 import ../rules/edits
 import ../rules/keys { Key }
 import ../rules/mode_edits { Setting }
+import ../rules/page_edits
 import ../rules/placing { grid }
 import ./document
 import ./workspace
@@ -75,6 +76,16 @@ pub fn add(kind: Kind) {
   ])
 }
 
+pub fn add_page() {
+  select([document.change(design => page_edits.add_page(edit design))])
+}
+
+// With no `tab`, they're shared.
+pub fn move_to_page(tab: Id?) {
+  document.change(design => page_edits.move_to_page(edit design, @ids, tab))
+  workspace.follow_selection()
+}
+
 pub fn duplicate() {
   select(document.change(design => edits.duplicate(edit design, @ids)))
 }
@@ -90,7 +101,13 @@ pub fn make_group() {
 }
 
 pub fn set_group(group: Id?) {
-  document.change(design => edits.set_group(edit design, @ids, group))
+  document.change(design => if group is not none and group == design.strip {
+    page_edits.join_strip(edit design, @ids)
+  } else {
+    edits.set_group(edit design, @ids, group)
+  })
+
+  workspace.follow_selection()
 }
 
 pub fn apply_setting(setting: Setting) {

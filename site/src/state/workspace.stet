@@ -32,7 +32,10 @@ pub live report = @checkup.report
 // that would be behind a popup.
 pub live page: Id? = if trial.focus is some(state) {
   @report.page_at(state)
-} else if @chosen_page is some(tab) and @design.has_page(tab) and @mode.popup is none and not trial.is_on {
+} else if @chosen_page is some(tab)
+    and @design.has_page(tab)
+    and @mode.popup is none
+    and not trial.is_on {
   tab
 } else {
   first_page(@design, @wiring, @mode)
