@@ -8,16 +8,31 @@ import ../state/workspace
 pub view WireEditor(at: Size) {
   <section>
     <h2>"Wires, in every mode"</h2>
+    <SharedHint control={workspace.design.controls[at]}/>
     for key in Key.all { <WireRow at={at} wired={key}/> }
     <p class="muted hint">"Or drag one of the keys round the control onto another."</p>
   </section>
 }
 
+view SharedHint(control: Control) {
+  if workspace.page is none or workspace.design.home_of(control) is not none { return }
+
+  page = names.of_page(workspace.design, workspace.control_names, workspace.page)
+
+  <p class="muted hint">
+    "With “{page}” showing. A wire into that page holds there alone, and any other wire holds on the remaining pages too."
+  </p>
+}
+
 view WireRow(at: Size, wired: Key) {
   design = workspace.design
   control = design.controls[at]
-  by_hand = design.hand_wire(control.id, wired)
-  guess = workspace.wiring.on(none).guesses[at][Int(wired)]
+  page = workspace.page
+  by_hand = design.hand_wire_on(page, control.id, wired)
+  guess = workspace.wiring.on(page).guesses[at][Int(wired)]
+
+  // Taking away a wire into this page brings back the one for the remaining pages, if there is one.
+  elsewhere = design.hand_wire(control.id, wired)
 
   <div class="wire-row" class.by-hand={by_hand is not none}>
     <kbd aria-hidden="true">{wired.symbol}</kbd>
@@ -27,7 +42,11 @@ view WireRow(at: Size, wired: Key) {
       on.change={workspace.set_wire(control.id, wired, value.to_int())}
     >
       <option value="guess">
-        "Guess: {if guess == at { "nowhere" } else { workspace.control_names[guess] }}"
+        if elsewhere is some(id) and id != by_hand and design.position_of(id) is some(other) {
+          "As on the remaining pages: {target_name(at, other)}"
+        } else {
+          "Guess: {target_name(at, guess)}"
+        }
       </option>
       <option value="{control.id}">"Nowhere"</option>
       <Targets from={control} popup={none} label={names.of_panel(design)}/>
@@ -45,9 +64,13 @@ view WireRow(at: Size, wired: Key) {
   </div>
 }
 
+fn target_name(from: Size, to: Size) -> Text {
+  if to == from { "nowhere" } else { workspace.control_names[to] }
+}
+
 view Targets(from: Control, popup: Id?, label: Str) {
   <optgroup label={label}>
-    for at in workspace.wiring.order {
+    for at in workspace.wiring.on(workspace.page).reading_order() {
       target = workspace.design.controls[at]
       if target.popup == popup and target.id != from.id {
         <option value="{target.id}">{workspace.control_names[at]}</option>
@@ -56,11 +79,14 @@ view Targets(from: Control, popup: Id?, label: Str) {
   </optgroup>
 }
 
-// Offers to make the opposite key return, unless it already does.
+// Offers to make the opposite key return, unless it already does, or it's pressed on a page that
+// doesn't have this control.
 view WayBack(from: Id, wired: Key, to: Size) {
   at = workspace.design.position_of(from) else return
+  page = workspace.page_for_keys(workspace.design.controls[at])
 
-  if workspace.report.map.wire(at, wired) == to { return }
+  if not workspace.design.controls[to].is_on(page) { return }
+  if workspace.wiring.on(page).wires[at][Int(wired)] == to { return }
 
   <button class="link" on.click={workspace.set_wire(from, wired, workspace.design.controls[to].id)}>
     "Wire {wired.label} back to here"

@@ -1,5 +1,6 @@
-import test_tabs { css, open_tab }
-import ../page_steps { badges, drag, select, show_mode, summary, wire_tone }
+import test_tabs { BrowserTab, css, open_tab }
+import ../page_steps { badges, drag, open_design, piece, select, show_mode, summary, wire_tone }
+import ../rules/page_samples { accounts, add, cancel, dialog, general, host, network, ok }
 
 with test_tabs
 
@@ -79,4 +80,52 @@ test "a click on a key that lies over the next control doesn't wire it there" {
   expect tab.value("Shift+Tab goes to") == "guess" and tab.is_disabled("Undo")
   drag(tab, (76, 311), (120, 316))
   expect tab.value("Shift+Tab goes to") == "5"
+}
+
+fn select_on(tab: BrowserTab, page: Int, id: Int) {
+  select(tab, page)
+  select(tab, id)
+}
+
+test "a shared control's key is wired into each page, and that lasts through a reload" {
+  set_time_limit(2m)
+  tab = open_design(dialog())
+  select(tab, cancel)
+  tab.type("Shift+Tab goes to", "OK")
+  expect tab.texts(css(".finding > button span"))
+    == ["It goes from “Cancel” to “OK” on the “General”, “Network” and “Accounts” pages."]
+  select_on(tab, network, cancel)
+  expect not tab.has_text(css(".details"), "Phone") and tab.has_text(css(".details"), "Port")
+  tab.type("Shift+Tab goes to", "Host")
+  select_on(tab, accounts, cancel)
+  tab.drag(css(".handle[data-key=shift_tab]"), piece(add))
+
+  tab.reload()
+  tab.click("Shift+Tab")
+  expect tab.texts(css(".finding > button span"))
+    == ["It goes from “Cancel” to “OK” on the “General” page."]
+  for (page, to, tone) in [
+    (general, ok, "jump"),
+    (accounts, add, "by_hand"),
+    (network, host, "by_hand"),
+  ] {
+    select_on(tab, page, cancel)
+    expect tab.value("Shift+Tab goes to") == "{to}"
+      and wire_tone(tab, "{cancel} shift_tab {to}") == tone
+  }
+
+  tab.type("Shift+Tab goes to", "As on the remaining pages: OK")
+  expect tab.value("Shift+Tab goes to") == "{ok}"
+  tab.type("Shift+Tab goes to", "Guess: Port")
+  expect summary(tab, "Everyday") == "Everyday clear"
+}
+
+test "no way back is offered from another page's tab to a control on this one" {
+  tab = open_design(dialog())
+  select_on(tab, network, host)
+  tab.type("Up arrow goes to", "General")
+  expect not tab.is_visible("Wire Down arrow back to here")
+  tab.type("Up arrow goes to", "Network")
+  tab.click("Wire Down arrow back to here")
+  expect wire_tone(tab, "{network} down {host}") == "by_hand"
 }

@@ -1,5 +1,5 @@
 // The design as it's shown right now, and what the checks say about it.
-import ../rules/design { Design, Id }
+import ../rules/design { Control, Design, Id }
 import ../rules/edits
 import ../rules/findings { Finding, check_every_mode }
 import ../rules/keys { Key }
@@ -101,9 +101,15 @@ pub fn remove_mode() {
   document.change(changed => mode_edits.remove_mode(edit changed, @mode.id))
 }
 
-// With no `to`, the wire goes back to being guessed.
+// The page that a control is wired on: its own, or else the one on show.
+pub fn page_for_keys(control: Control) -> Id? {
+  if @design.home_of(control) is some(own) { own } else { @page }
+}
+
+// With no `to`, it takes away the wire that holds on this page.
 pub fn set_wire(from: Id, key: Key, to: Id?) {
-  document.change(changed => edits.set_wire(edit changed, from, key, to))
+  showing = page_for_keys(@design.control(from) else return)
+  document.change(changed => edits.rewire_on(edit changed, showing, from, key, to))
   @overlay = Overlay.of(key)
 }
 
