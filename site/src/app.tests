@@ -1,7 +1,7 @@
 import test_tabs { css, open_tab }
 import ./page_steps { badges, open_design, select, show_mode, summary, wire_tone }
 import ./rules/bounds { Bounds }
-import ./rules/design { Control, Design, Mode, Wire }
+import ./rules/design { Control, Design, Group, Mode, Wire }
 
 with test_tabs
 
@@ -70,6 +70,8 @@ test "the shortcuts reach the help, a control's details and the trial" {
 test "the page fits a phone, and the table fits a laptop" {
   tab = open_tab("/")
   expect not tab.overflows_horizontally(css(".desk, .sheet, .sheet div"))
+  tab.resize(1280, 720)
+  expect tab.bounding_box("Add a popup").y == tab.bounding_box("Add a button").y
   tab.resize(390, 800)
   select(tab, 15)
   expect not tab.overflows_horizontally(css("html"))
@@ -99,9 +101,21 @@ fn large_design(count: Size) -> Design {
   }
 }
 
+// The first row becomes the strip, and all but the last row are dealt out to its pages.
+fn with_pages(take design: Design) -> Design {
+  design.groups = [Group { id: 50, name: "Pages", is_one_stop: true }]
+  design.strip = 50
+  for at in 0..10 {
+    (design.controls[at].kind, design.controls[at].group) = (:tab, 50)
+  }
+
+  for at in 10..190 { design.controls[at].page = 100 + at % 10 }
+  design
+}
+
 test "a panel of 200 controls in eight modes can be edited" {
   set_time_limit(2m)
-  tab = open_design(large_design(200))
+  tab = open_design(each(large_design(200), with_pages(large_design(200))))
   select(tab, 299)
   expect tab.texts(css("#distance")) == ["1 keystroke: ⇧Tab"]
   tab.type("Label", "The last field")

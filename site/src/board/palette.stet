@@ -13,7 +13,7 @@ pub view Palette() {
       </button>
     }
     <button aria-label="Add a page" on.click={selection.add_page()}>
-      <Icon name={icons.panels_top_left}/>"Page"
+      <Icon name={icons.panels_top_left}/>"Add a page"
     </button>
     <button aria-label="Add a popup" on.click={workspace.add_popup()}>
       <Icon name={icons.app_window}/>"Popup"

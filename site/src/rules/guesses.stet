@@ -1,5 +1,6 @@
 // Where each key is guessed to lead while one page is showing, or while none is.
 import ./arrows { bearing }
+import ./bounds { Bounds }
 import ./design { Design, Group, Id, Kind }
 import ./focus_map { Wires }
 import ./keys { Key }
@@ -49,34 +50,44 @@ fn guess_tabs(layer: Layer, page: Id?, edit guesses: List<Wires>) {
   }
 }
 
+data Peer { at: Size, bounds: Bounds }
+
 // An arrow stays within its control's group, or among the controls that have no group.
 fn guess_arrows(layer: Layer, groups: [Group], edit guesses: List<Wires>) {
-  order = flatten(layer.stops)
-  for from in order {
-    control = sight_at(layer.scene, from)
-    peers = order.filter(at => sight_at(layer.scene, at).group == control.group)
-    wraps = groups.any(group => group.id == control.group and group.is_one_stop)
-    for key in Key.all {
-      if key.is_arrow() and not keeps(control.kind, key) {
-        guesses[from][Int(key)] = guess_arrow(layer.scene, from, key, peers, wraps) else from
+  var members = Map<Id?, List<Peer>>()
+  for at in flatten(layer.stops) {
+    sight = sight_at(layer.scene, at)
+    members.get_or_insert(sight.group, []).push(Peer { at, bounds: sight.bounds })
+  }
+
+  for id, peers in members {
+    wraps = groups.any(group => group.id == id and group.is_one_stop)
+    for from in peers {
+      for key in Key.all {
+        if key.is_arrow() and not keeps(sight_at(layer.scene, from.at).kind, key) {
+          guesses[from.at][Int(key)] = guess_arrow(from.bounds, key, peers, wraps) else from.at
+        }
       }
     }
   }
 }
 
 // The nearest control that way. At the edge of a group that `wraps`, it's the one at the far side.
-fn guess_arrow(scene: Scene, from: Size, key: Key, peers: [Size], wraps: Bool) -> Size? {
-  own = sight_at(scene, from).bounds
-  nearest = peers
-    .filter(at => bearing(own, key, sight_at(scene, at).bounds).is_in_view())
-    .min_by(at => bearing(own, key, sight_at(scene, at).bounds).rank())
-  if nearest is some(at) { return at }
-  if not wraps { return none }
+fn guess_arrow(own: Bounds, key: Key, peers: [Peer], wraps: Bool) -> Size? {
+  var nearest: Size? = none, best = (false, 0)
+  for peer in peers {
+    way = bearing(own, key, peer.bounds)
+    if way.is_in_view() and (nearest is none or way.rank() < best) {
+      (nearest, best) = (peer.at, way.rank())
+    }
+  }
+
+  if nearest is not none or not wraps { return nearest }
 
   back = key.opposite()
-  try peers
-    .filter(at => bearing(own, back, sight_at(scene, at).bounds).is_straight_ahead())
-    .max_by(at => bearing(own, back, sight_at(scene, at).bounds).ahead)
+  peers
+    .filter(peer => bearing(own, back, peer.bounds).is_straight_ahead())
+    .max_by(peer => bearing(own, back, peer.bounds).ahead)?.at
 }
 
 // Whether a control needs an arrow for itself, to move its caret or to change its value.

@@ -90,6 +90,8 @@ fn jumps_in(view: View, intended: [Wire], report: Report) -> List<Jump> {
     )
     .filter(stop => not stop.is_empty())
   order = flatten(stops)
+  var places = List<Size?>.filled(scene.size, none)
+  for place, at in order { places[at] = place }
 
   var jumps = List<Jump>()
   for from in order {
@@ -100,8 +102,8 @@ fn jumps_in(view: View, intended: [Wire], report: Report) -> List<Jump> {
       jump = Jump { from, key, to: report.control_at(report.map.press(state, key)) }
       is_surprising = match key {
         :tab | :shift_tab if jump.is_dead_end() => stops.size > 1
-        :tab => goes_back(stops, order, jump.from, jump.to)
-        :shift_tab => goes_back(stops, order, jump.to, jump.from)
+        :tab => goes_back(stops, places, jump.from, jump.to)
+        :shift_tab => goes_back(stops, places, jump.to, jump.from)
         else => goes_against_arrow(scene, order, jump)
       }
 
@@ -115,13 +117,13 @@ fn jumps_in(view: View, intended: [Wire], report: Report) -> List<Jump> {
 }
 
 // Going round from the last stop to the first is expected.
-fn goes_back(stops: [Stop], order: [Size], from: Size, to: Size) -> Bool {
+fn goes_back(stops: [Stop], places: [Size?], from: Size, to: Size) -> Bool {
   wraps = stops[stops.size - 1].has(from) and stops[0].has(to)
-  not wraps and place_in(order, to) < place_in(order, from)
+  not wraps and place_in(places, to) < place_in(places, from)
 }
 
-fn place_in(order: [Size], at: Size) -> Size {
-  order.find(at) else panic("a key only leads to a control that can be reached")
+fn place_in(places: [Size?], at: Size) -> Size {
+  places[at] else panic("a key only leads to a control that can be reached")
 }
 
 // Going round from a group's edge in a straight line is expected, if that's to its other edge or to
