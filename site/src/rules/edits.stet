@@ -2,7 +2,9 @@
 import ./design { Control, Design, Group, Id, Kind, Wire }
 import ./keys { Key }
 import ./placing
-import ./soundness { has_unique_ids, is_well_formed, names_only_what_exists, suits }
+import ./soundness {
+  has_sound_pages, has_unique_ids, is_well_formed, names_only_what_exists, suits,
+}
 
 // Every change that the page makes goes through here. The claim is proved for each function that's
 // passed, so a new edit can't be released until it's known to keep the design readable.
@@ -66,6 +68,19 @@ pub fn remove_controls(edit design: Design, chosen: [Id]) {
   ids = design.controls
     .filter(control => chosen.has(control.id) or (control.page is some(page) and chosen.has(page)))
     .map(control => control.id)
+  prove if is_well_formed(old design) {
+    every control in design.controls {
+      ids.has(control.id)
+        == (chosen.has(control.id) or (control.page is some(page) and chosen.has(page)))
+    }
+  }
+
+  prove if is_well_formed(old design) {
+    every control in design.controls {
+      if control.page is some(page) and ids.has(page) { ids.has(control.id) }
+    }
+  }
+
   design.controls.retain(control => not ids.has(control.id))
   design.wires.retain(wire => not ids.has(wire.from) and not ids.has(wire.to))
   design.intended.retain(wire => not ids.has(wire.from) and not ids.has(wire.to))
@@ -82,7 +97,39 @@ pub fn remove_controls(edit design: Design, chosen: [Id]) {
 
   prove if is_well_formed(old design) { has_unique_ids(design) }
   prove if is_well_formed(old design) { names_only_what_exists(design) }
+  proof pages_outlast_removal(old design, design, ids)
   drop_empty_frames(edit design)
+}
+
+// The pages stay sound if no tab goes without its page's controls.
+proof fn pages_outlast_removal(was: Design, now: Design, ids: [Id]) {
+  require now.controls == was.controls.filter(control => not ids.has(control.id))
+  require now.groups == was.groups and now.strip == was.strip
+  require every wire in now.wires { was.wires.has(wire) }
+  require if is_well_formed(was) {
+    every control in was.controls {
+      if control.page is some(page) and ids.has(page) { ids.has(control.id) }
+    }
+  }
+
+  claim if is_well_formed(was) {
+    has_sound_pages(now) and every wire in now.wires { not now.joins_two_pages(wire) }
+  }
+
+  if not is_well_formed(was) { return }
+  prove every control in was.controls {
+    if not ids.has(control.id) { now.controls.has(control) }
+  }
+
+  prove every control in now.controls { was.controls.has(control) and not ids.has(control.id) }
+  prove every page: Id {
+    if was.has_page(page) and not ids.has(page) { now.has_page(page) }
+  }
+
+  prove every control in was.controls { was.page_of(control.id) == control.page }
+  prove every id: Id {
+    if now.page_of(id) is some(page) { was.page_of(id) == page }
+  }
 }
 
 // A new group of nothing but radios, or nothing but page tabs, is one Tab stop.

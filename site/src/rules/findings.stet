@@ -5,6 +5,7 @@ import ./keys { Key }
 import ./report { Report }
 import ./routes { Presses, Route }
 import ./soundness { is_well_formed }
+import ./states { Focus, nothing_else_is_barred }
 import ./status { may_have_focus }
 import ./tabbing { are_all_tabs }
 import ./traps { Trap }
@@ -50,12 +51,14 @@ pub type Checkup {
     }
   }
   claim every focus in @report.states.all {
-    if @report.skips(focus.page, focus.at) {
-      any finding in @findings {
-        finding is :skipped(controls, page) and page == focus.page and controls.has(focus.at)
-      }
-    }
+    if @report.skips(focus.page, focus.at) { lists_as_skipped(@findings, focus) }
   }
+
+spec fn lists_as_skipped(findings: [Finding], focus: Focus) -> Bool {
+  any finding in findings {
+    finding is :skipped(controls, page) and page == focus.page and controls.has(focus.at)
+  }
+}
 
 // A mode with no findings earns a tick. Every control that can take the focus can then be reached,
 // and has a way back on every page.
@@ -75,6 +78,7 @@ pub proof fn tab_is_enough(design: Design, wiring: Wiring, checkup: Checkup, pag
     and is_well_formed(design)
     and report.is_about(design, wiring, checkup.mode)
   require at < design.controls.size and may_have_focus(design.controls[at], checkup.mode)
+  require page is not some(tab) or design.has_page(tab)
   require design.controls[at].is_on(page) and report.entrance(page) is not none
 
   claim report.entrance(page) is some(entrance) and any presses: Presses {
@@ -83,6 +87,12 @@ pub proof fn tab_is_enough(design: Design, wiring: Wiring, checkup: Checkup, pag
       and (focus.page == page or design.is_in_strip(design.controls[focus.at]))
       and (focus.at == at or share_a_stop(design, design.controls[focus.at], design.controls[at]))
   }
+
+  nothing_else_is_barred(report.states, report.map, design, wiring, checkup.mode, at)
+  a_tick_is_earned(checkup, at)
+  prove report.states.all.has(Focus { page, at })
+  prove not report.skips(page, at)
+  prove report.tabs_to(page, at)
 }
 
 // In a mode with a tick, keys can show every page whose tab may have the focus.
@@ -93,6 +103,18 @@ pub proof fn every_page_shows(design: Design, wiring: Wiring, checkup: Checkup, 
   require at < design.controls.size and may_have_focus(design.controls[at], checkup.mode)
   require design.is_in_strip(design.controls[at])
   claim checkup.report.entrance(design.controls[at].id) is not none
+
+  spec (report, page) = (checkup.report, some(design.controls[at].id))
+  nothing_else_is_barred(report.states, report.map, design, wiring, checkup.mode, at)
+  a_tick_is_earned(checkup, at)
+  prove report.states.opens.find(page) == at
+  prove every state, focus in report.states.all {
+    if focus.at == at and report.leads_to(state) {
+      report.map.can_focus[state] and focus.page == page and report.routes[state] is not none
+    }
+  }
+
+  prove report.states.find(page, at) is some(state) and report.routes[state] is not none
 }
 
 spec fn share_a_stop(design: Design, a: Control, b: Control) -> Bool {
@@ -122,12 +144,25 @@ pub fn check(design: Design, wiring: Wiring, mode: Mode) -> Checkup {
   var findings = report.traps.map(trap => Finding.trap(trap))
   unreachable = report.unreachable()
   if not unreachable.is_empty() { findings.push(:unreachable(unreachable)) }
-  for page in report.pages {
+  for done, page in report.pages {
+    invariant every focus in report.states.all {
+      if report.pages[..done].has(focus.page) and report.skips(focus.page, focus.at) {
+        lists_as_skipped(findings, focus)
+      }
+    }
+
     skipped = report.skipped(page: page)
     if not skipped.is_empty() { findings.push(:skipped(skipped, page)) }
   }
 
-  for jump in find_jumps(design, wiring, mode, report) { findings.push(:jump(jump)) }
+  for jump in find_jumps(design, wiring, mode, report) {
+    invariant every focus in report.states.all {
+      if report.skips(focus.page, focus.at) { lists_as_skipped(findings, focus) }
+    }
+
+    findings.push(:jump(jump))
+  }
+
   Checkup { mode, report, findings }
 }
 

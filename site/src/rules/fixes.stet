@@ -119,7 +119,7 @@ pub spec fn frees(finding: Finding, now: Report) -> Bool {
     :trap(trap) => now.serves(trap.entry)
     :unreachable(controls) => any at in controls { now.serves_on_some_page(at) }
     :skipped(controls, page) => any at in controls {
-      now.states.landing(page, at) is some(state) and now.serves(state) and now.tabs_to(page, at)
+      now.tabs_to(page, at) and now.states.landing(page, at) is some(state) and now.serves(state)
     }
     :jump(_) => true
   }
@@ -221,7 +221,7 @@ fn proposals(design: Design, wiring: Wiring, checkup: Checkup, finding: Finding)
   report = checkup.report
   involved = finding.controls(report)
   if finding is :skipped(_, page) {
-    return tab_proposals(design, wiring.on(page), checkup, involved)
+    return tab_proposals(design, wiring, checkup, page, involved)
   }
 
   pages = finding.pages(design, report)
@@ -234,7 +234,7 @@ fn proposals(design: Design, wiring: Wiring, checkup: Checkup, finding: Finding)
     )
     .sorted_by(fix => (not involved.has(fix.from), Int(fix.key)))
   suspects[..min(suspects.size, most_tries / 2)] + pages.flat_map(
-    page => new_wires(order_on(design, wiring.on(page), checkup), report, page, finding)
+    page => new_wires(order_on(design, wiring, checkup, page), report, page, finding)
   )
 }
 
@@ -256,9 +256,9 @@ fn Fix.holds_on(self, design: Design, page: Id?) -> Bool {
 
 // The reading order of what the mode shows of a page. The other pages' tabs are left out, so that
 // no new wire turns the page.
-fn order_on(design: Design, wiring: PageWiring, checkup: Checkup) -> List<Size> {
-  flatten(wiring.shown_stops(design, checkup.mode))
-    .filter(at => not checkup.report.states.leaves(wiring.page, at))
+fn order_on(design: Design, wiring: Wiring, checkup: Checkup, page: Id?) -> List<Size> {
+  flatten(wiring.shown_stops(design, checkup.mode, page))
+    .filter(at => not checkup.report.states.leaves(page, at))
 }
 
 // A wire matters if it leaves the controls involved, if the key would lead to them without it, or
@@ -307,20 +307,21 @@ fn neighbor(order: [Size], report: Report, page: Id?, at: Size, key: Key) -> Siz
 // last one before it that Tab lands on, and the shortest steps come first.
 fn tab_proposals(
   design: Design,
-  wiring: PageWiring,
+  wiring: Wiring,
   checkup: Checkup,
+  page: Id?,
   skipped: [Size],
 ) -> List<Fix> {
-  landed = checkup.report.tab_landings_on(wiring.page)
+  landed = checkup.report.tab_landings_on(page)
   suspects = undoings(design).filter(fix => {
     is_followed = landed[fix.from] or not checkup.report.can_focus(fix.from)
     fix.key == :tab
-      and fix.holds_on(design, wiring.page)
+      and fix.holds_on(design, page)
       and is_followed
-      and not landed[fix.beneath(design, wiring)]
+      and not landed[fix.beneath(design, wiring.on(page))]
   })
 
-  order = order_on(design, wiring, checkup)
+  order = order_on(design, wiring, checkup, page)
   var steps = List<(Int, Fix)>()
   for place, at in order {
     if not skipped.has(at) { continue }

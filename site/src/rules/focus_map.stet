@@ -49,6 +49,9 @@ pub fn FocusMap.press(self, from: Size, key: Key) -> Size {
   }
 
   claim if @passes_over(from, key, @size()) { result == from }
+  claim any hops in 0..=@size() {
+    result == @along(from, key, hops) and @passes_over(from, key, hops - 1)
+  }
 
   // After as many hops as there are controls, the wires can only be going round in a circle.
   var at = from

@@ -6,6 +6,7 @@ import ./focus_map { Wires }
 import ./keys { Key }
 import ./reading_order { Stop, flatten, is_among, tab_stops }
 import ./scene { Scene, scene_of, sight_at }
+import ./soundness { names_only_what_exists }
 
 // The panel itself, or one popup.
 data Layer { scene: Scene, stops: List<Stop> }
@@ -14,16 +15,42 @@ data Layer { scene: Scene, stops: List<Stop> }
 pub type Layout { layers: List<Layer>, groups: List<Group>, page: Id?, size: Size }
 
 pub fn Layout.of(design: Design, page: Id?) -> Layout {
+  claim if names_only_what_exists(design) {
+    every at, control in design.controls {
+      if control.is_on(page) { result.has(at) }
+    }
+  }
+
   popups: List<Id?> = [none] + design.popups.map(popup => some(popup.id))
   layers = popups.map(popup => Layer {
     scene: scene_of(design, popup, page, []),
     stops: tab_stops(design, popup, page: page),
   })
 
+  prove if names_only_what_exists(design) {
+    every control in design.controls { popups.has(control.popup) }
+  }
+
+  prove every place, popup in popups {
+    every at, control in design.controls {
+      if names_only_what_exists(design) and control.is_on(page) and control.popup == popup {
+        is_among(layers[place].stops, at)
+      }
+    }
+  }
+
   Layout { layers, groups: design.groups, page, size: design.controls.size }
 }
 
-pub fn Layout.stops(self) -> List<Stop> { @layers.flat_map(layer => layer.stops) }
+pub spec fn Layout.has(self, at: Size) -> Bool {
+  any layer in @layers { is_among(layer.stops, at) }
+}
+
+pub fn Layout.stops(self) -> List<Stop> {
+  claim every at: Size { is_among(result, at) == @has(at) }
+
+  @layers.flat_map(layer => layer.stops)
+}
 
 // The keys of the other pages' controls go nowhere.
 pub fn Layout.guesses(self) -> List<Wires> {
@@ -34,6 +61,23 @@ pub fn Layout.guesses(self) -> List<Wires> {
   }
 
   guesses
+}
+
+// Nothing on one page changes a guess on another. The other pages' controls may have any place,
+// size, kind or group, and may move among those pages.
+pub proof fn other_pages_have_no_say(a: Design, b: Design, page: Id?) {
+  require a.groups == b.groups and a.popups == b.popups and a.controls.size == b.controls.size
+  require every at, control in a.controls {
+    b.controls[at] == control or not (control.is_on(page) or b.controls[at].is_on(page))
+  }
+
+  claim Layout.of(a, page).guesses() == Layout.of(b, page).guesses()
+
+  prove every popup: Id? {
+    identical(scene_of(a, popup, page, []), scene_of(b, popup, page, []))
+  }
+
+  prove identical(Layout.of(a, page), Layout.of(b, page))
 }
 
 // Tab goes to the next stop, and round from the last stop to the first. It enters the strip at the

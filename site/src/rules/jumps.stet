@@ -46,25 +46,50 @@ pub proof fn hidden_controls_have_no_say(
   require not mode.hidden.is_empty() and differ_only_in(a, b, mode.hidden)
   require a.groups == b.groups and a.intended == b.intended
   require report.is_about(a, wiring_a, mode)
-  claim find_jumps(a, wiring_a, mode, report) == find_jumps(b, wiring_b, mode, report)
+  claim if find_jumps(a, wiring_a, mode, report) returns of_a
+      and find_jumps(b, wiring_b, mode, report) returns of_b {
+    of_a == of_b
+  }
 
   // The order and the jumps read the controls only through the scene.
-  prove every page in report.shown_pages() {
-    identical(
-      scene_of(a, mode.popup, page, mode.hidden),
-      scene_of(b, mode.popup, page, mode.hidden),
-    )
+  prove every page: Id? {
+    if view_of(a, wiring_a, mode, page) returns in_a
+        and view_of(b, wiring_b, mode, page) returns in_b {
+      identical(in_a, in_b)
+    }
   } by {
     same_scene(a, b, mode.popup, page, mode.hidden)
+  }
+
+  prove if views_of(a, wiring_a, mode, report) returns in_a
+      and views_of(b, wiring_b, mode, report) returns in_b {
+    identical(in_a, in_b)
+  }
+
+  prove if views_of(a, wiring_a, mode, report) returns in_a
+      and views_of(b, wiring_b, mode, report) returns in_b
+      and jumps_across(in_a, a.intended, report) returns of_a
+      and jumps_across(in_b, b.intended, report) returns of_b {
+    of_a == of_b
   }
 }
 
 fn views_of(design: Design, wiring: Wiring, mode: Mode, report: Report) -> List<View> {
-  report.shown_pages().map(page => View {
+  claim result.size == report.shown_pages().size
+  claim every place, page in report.shown_pages() {
+    view_of(design, wiring, mode, page) returns _
+      and identical(result[place], view_of(design, wiring, mode, page))
+  }
+
+  report.shown_pages().map(page => view_of(design, wiring, mode, page))
+}
+
+fn view_of(design: Design, wiring: Wiring, mode: Mode, page: Id?) -> View {
+  View {
     page,
     scene: scene_of(design, mode.popup, page, mode.hidden),
-    stops: wiring.on(page).shown_stops(design, mode),
-  })
+    stops: wiring.shown_stops(design, mode, page),
+  }
 }
 
 // A move that's a jump on several pages is listed once.

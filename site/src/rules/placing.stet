@@ -55,7 +55,9 @@ pub fn bounds_of(design: Design, ids: [Id]) -> Bounds? {
 // The first place with room for a new control, going down each column from the top left corner of
 // the panel or the popup. If there's none, it goes in the middle.
 pub fn free_place(design: Design, popup: Id?, width: Int, height: Int) -> Bounds {
-  claim if is_well_formed(design)
+  claim if (every control in design.controls {
+    is_on_panel(control.bounds, design.width, design.height)
+  })
       and 24 <= width <= design.width
       and 24 <= height <= design.height {
     is_on_panel(result, design.width, design.height)

@@ -5,7 +5,7 @@ import ./focus_map { FocusMap }
 import ./routes { Route, are_complete, are_real, are_shortest, can_reach, routes_from }
 import ./soundness { has_sound_pages }
 import ./start { first_state, starts_as_asked, starts_first_otherwise }
-import ./states { Focus, States }
+import ./states { Focus, States, nothing_else_is_barred }
 import ./status { is_switched_off, may_have_focus }
 import ./tabbing { can_tab_to, tab_landings }
 import ./traps {
@@ -86,12 +86,25 @@ pub fn Report.of(design: Design, wiring: Wiring, mode: Mode) -> Report {
   }
 
   // It starts where the mode asks, or else at the first control in reading order that may have it.
-  claim starts_as_asked(design, mode, result.first_focus())
-  claim starts_first_otherwise(design, wiring, mode, result.first_focus())
+  claim if wiring.suits(design) { starts_as_asked(design, mode, result.first_focus()) }
+  claim if wiring.suits(design) {
+    starts_first_otherwise(design, wiring, mode, result.first_focus())
+  }
 
   states = States.of(design)
   pages = wiring.pages.map(each => each.page)
   map = states.map(design, wiring, mode)
+  prove every at, control in design.controls {
+    if has_sound_pages(design) {
+      may_have_focus(control, mode)
+        == any state, focus in states.all { focus.at == at and map.can_focus[state] }
+    }
+  } by {
+    if has_sound_pages(design) {
+      nothing_else_is_barred(states, map, design, wiring, mode, at)
+    }
+  }
+
   one_stops = design.controls.map(control => design.one_stop_of(control))
   start = first_state(design, wiring, mode, states, map) else return Report {
     states,
@@ -112,7 +125,7 @@ pub fn Report.of(design: Design, wiring: Wiring, mode: Mode) -> Report {
 pub spec fn Report.is_about(self, design: Design, wiring: Wiring, mode: Mode) -> Bool {
   @states.are_of(design)
     and @states.are_mapped_by(@map, design, wiring, mode)
-    and starts_as_asked(design, mode, @first_focus())
+    and (if wiring.suits(design) { starts_as_asked(design, mode, @first_focus()) })
     and every at, control in design.controls { @one_stops[at] == design.one_stop_of(control) }
 }
 
@@ -188,6 +201,7 @@ pub spec fn Report.takes_exactly(self, at: Size, count: Int) -> Bool {
 }
 
 pub fn Report.can_focus(self, at: Size) -> Bool {
+  require at < @one_stops.size
   claim result == any state, focus in @states.all { focus.at == at and @map.can_focus[state] }
 
   @states.of_control[at].any(state => @map.can_focus[state])

@@ -1,7 +1,6 @@
 // Where a mode starts: on which page, and on which control.
-import ./design { Design, Id, Mode }
+import ./design { Control, Design, Id, Mode }
 import ./focus_map { FocusMap }
-import ./soundness { has_sound_pages }
 import ./states { Focus, States, may_rest }
 import ./status { can_show, is_switched_off, may_have_focus, status_of }
 import ./wiring { Wiring }
@@ -9,8 +8,8 @@ import ./wiring { Wiring }
 // If the mode names a control that may have the focus, the start is that one.
 pub spec fn starts_as_asked(design: Design, mode: Mode, start: Focus?) -> Bool {
   every control in design.controls {
-    if has_sound_pages(design) and control.id == mode.start and may_have_focus(control, mode) {
-      start is some(focus) and design.controls[focus.at].id == control.id
+    if control.id == mode.start and may_have_focus(control, mode) {
+      start is some(focus) and design.controls.get(focus.at)?.id == control.id
     }
   }
 }
@@ -23,23 +22,20 @@ pub spec fn starts_first_otherwise(
   mode: Mode,
   start: Focus?,
 ) -> Bool {
-  spec named = design.controls.first_where(
-    control => control.id == mode.start and may_have_focus(control, mode)
-  )
   spec page = first_that_can_show(wiring, mode)
-  if has_sound_pages(design) {
-    match named {
-      some(control) => if design.home_of(control) is none { start?.page == page }
-      none => if wiring.on(page)
-            .reading_order()
-            .first_where(
-              at => design.controls[at].is_on(page) and may_rest(design, mode, Focus { page, at })
-            )
-          is some(at) {
+  match named_by(design, mode) {
+    some(control) => if design.home_of(control) is none {
+      start is some(focus) and focus.page == page
+    }
+    none => wiring.find(page) is some(own)
+      and if own.reading_order().first_where(at => may_start(design, mode, page, at)) is some(at) {
         start == Focus { page, at }
       }
-    }
   }
+}
+
+spec fn named_by(design: Design, mode: Mode) -> Control? {
+  design.controls.first_where(control => control.id == mode.start and may_have_focus(control, mode))
 }
 
 spec fn first_that_can_show(wiring: Wiring, mode: Mode) -> Id? {
@@ -48,8 +44,24 @@ spec fn first_that_can_show(wiring: Wiring, mode: Mode) -> Id? {
   )?.page
 }
 
+spec fn may_start(design: Design, mode: Mode, page: Id?, at: Size) -> Bool {
+  design.controls.get(at) is some(control)
+    and control.is_on(page)
+    and may_rest(design, mode, Focus { page, at })
+}
+
 // It's none if there's no strip, or if no page can show.
 pub fn first_page(design: Design, wiring: Wiring, mode: Mode) -> Id? {
+  claim result
+    == if named_by(design, mode) is some(control) and design.home_of(control) is some(page) {
+      some(page)
+    } else {
+      first_that_can_show(wiring, mode)
+    }
+
+  claim not is_switched_off(result, mode)
+  claim if wiring.suits(design) and result is some(page) { design.has_page(page) }
+
   named = design.controls.first_where(
     control => control.id == mode.start and status_of(control, mode) == :enabled
   )
@@ -70,14 +82,66 @@ pub fn first_state(
     none => every can_focus in map.can_focus { not can_focus }
   }
 
-  claim starts_as_asked(design, mode, states.focus_at(result))
-  claim starts_first_otherwise(design, wiring, mode, states.focus_at(result))
+  claim if wiring.suits(design) { starts_as_asked(design, mode, states.focus_at(result)) }
+  claim if wiring.suits(design) {
+    starts_first_otherwise(design, wiring, mode, states.focus_at(result))
+  }
 
   page = first_page(design, wiring, mode)
-  for at in design.positions_where(control => control.id == mode.start)
-      + wiring.on(page).reading_order() {
+  order = wiring.on(page).reading_order()
+  asked = design.positions_where(control => control.id == mode.start)
+  prove if wiring.suits(design) and named_by(design, mode) is not none {
+    any at in asked { may_start(design, mode, page, at) }
+  } by {
+    if design.controls.find_where(
+      control => control.id == mode.start and may_have_focus(control, mode)
+    ) is some(at) and wiring.suits(design) {
+      prove named_by(design, mode) == design.controls[at]
+      prove may_start(design, mode, page, at) and asked.has(at)
+    }
+  }
+
+  prove if named_by(design, mode) is none {
+    every at in asked { not may_start(design, mode, page, at) }
+  }
+
+  if first_to_focus(design, wiring, mode, states, map, page, asked) is some(state) { return state }
+  if first_to_focus(design, wiring, mode, states, map, page, order) is some(state) { return state }
+  map.can_focus.find(true)
+}
+
+// The state of the first of these controls that can take the focus on this page.
+fn first_to_focus(
+  design: Design,
+  wiring: Wiring,
+  mode: Mode,
+  states: States,
+  map: FocusMap,
+  page: Id?,
+  controls: [Size],
+) -> Size? {
+  proved require states.are_of(design) and states.are_mapped_by(map, design, wiring, mode)
+  claim if result is some(state) { state < map.size() and map.can_focus[state] }
+  claim if page is not some(tab) or design.has_page(tab) {
+    match controls.first_where(at => may_start(design, mode, page, at)) {
+      some(at) => states.focus_at(result) == Focus { page, at }
+      none => result is none
+    }
+  }
+
+  prove if page is not some(tab) or design.has_page(tab) {
+    every at, control in design.controls {
+      states.all.has(Focus { page, at }) == control.is_on(page)
+    }
+  }
+
+  for done, at in controls {
+    invariant if page is not some(tab) or design.has_page(tab) {
+      every earlier in controls[..done] { not may_start(design, mode, page, earlier) }
+    }
+
     if states.find(page, at) is some(state) and map.can_focus[state] { return state }
   }
 
-  map.can_focus.find(true)
+  none
 }

@@ -21,11 +21,26 @@ pub fn Wiring.of(design: Design) -> Wiring {
     every at in 0..design.controls.size { result.order.has(at) }
   }
 
-  claim every page in result.pages { page.obeys_hand_wires(design) }
+  claim every each in result.pages { each.obeys_hand_wires(design) }
+  claim if has_sound_pages(design) { result.suits(design) }
 
   shared = PageWiring.of(design, none)
   var pages: List<PageWiring> = [shared], order = List<Size>()
-  for at in shared.reading_order() {
+  shared_order = shared.reading_order()
+  for done, at in shared_order {
+    invariant every earlier in shared_order[..done] { order.has(earlier) }
+    invariant if names_only_what_exists(design) {
+      every tab in shared_order[..done] {
+        every own, control in design.controls {
+          if tab < design.controls.size
+              and design.is_in_strip(design.controls[tab])
+              and control.page == design.controls[tab].id {
+            order.has(own)
+          }
+        }
+      }
+    }
+
     order.push(at)
     if not design.is_in_strip(design.controls[at]) { continue }
     page = PageWiring.of(design, design.controls[at].id)
@@ -36,12 +51,24 @@ pub fn Wiring.of(design: Design) -> Wiring {
   Wiring { pages, order }
 }
 
+// The design's pages are sound, and no page is wired that it doesn't have.
+pub spec fn Wiring.suits(self, design: Design) -> Bool {
+  has_sound_pages(design) and every each in @pages {
+    if each.page is some(tab) { design.has_page(tab) }
+  }
+}
+
 pub fn Wiring.on(self, page: Id?) -> read PageWiring {
-  @pages.first_where(each => each.page == page) else panic("every page is wired")
+  @find(page) else panic("every page is wired")
+}
+
+pub fn Wiring.find(self, page: Id?) -> read PageWiring? {
+  @pages.first_where(each => each.page == page)
 }
 
 pub fn PageWiring.of(design: Design, page: Id?) -> PageWiring {
   claim result.page == page and result.obeys_hand_wires(design)
+  claim if Layout.of(design, page).guesses() returns guessed { result.guesses == guessed }
   claim if names_only_what_exists(design) {
     every at, control in design.controls {
       if control.is_on(page) { is_among(result.stops, at) }
@@ -114,12 +141,13 @@ fn with_hand_wires(design: Design, into: Id?, beneath: List<Wires>) -> List<Wire
 
 pub fn PageWiring.reading_order(self) -> List<Size> { flatten(@stops) }
 
-// The Tab stops as someone in this mode sees them. A disabled control is seen, so it's among them.
-pub fn PageWiring.shown_stops(self, design: Design, mode: Mode) -> List<Stop> {
+// The Tab stops of a page as someone in this mode sees them. A disabled control is seen, so it's
+// among them.
+pub fn Wiring.shown_stops(self, design: Design, mode: Mode, page: Id?) -> List<Stop> {
   if not mode.hidden.is_empty() {
-    return tab_stops(design, mode.popup, page: @page, without: mode.hidden)
+    return tab_stops(design, mode.popup, page: page, without: mode.hidden)
   }
 
   // With nothing hidden, the layout needn't be read again.
-  @stops.filter(stop => design.controls[stop[0]].popup == mode.popup)
+  @on(page).stops.filter(stop => design.controls[stop[0]].popup == mode.popup)
 }
