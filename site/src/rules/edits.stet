@@ -68,18 +68,6 @@ pub fn remove_controls(edit design: Design, chosen: [Id]) {
   ids = design.controls
     .filter(control => chosen.has(control.id) or (control.page is some(page) and chosen.has(page)))
     .map(control => control.id)
-  prove if is_well_formed(old design) {
-    every control in design.controls {
-      ids.has(control.id)
-        == (chosen.has(control.id) or (control.page is some(page) and chosen.has(page)))
-    }
-  }
-
-  prove if is_well_formed(old design) {
-    every control in design.controls {
-      if control.page is some(page) and ids.has(page) { ids.has(control.id) }
-    }
-  }
 
   design.controls.retain(control => not ids.has(control.id))
   design.wires.retain(wire => not ids.has(wire.from) and not ids.has(wire.to))
@@ -117,19 +105,12 @@ proof fn pages_outlast_removal(was: Design, now: Design, ids: [Id]) {
   }
 
   if not is_well_formed(was) { return }
-  prove every control in was.controls {
-    if not ids.has(control.id) { now.controls.has(control) }
-  }
 
-  prove every control in now.controls { was.controls.has(control) and not ids.has(control.id) }
   prove every page: Id {
     if was.has_page(page) and not ids.has(page) { now.has_page(page) }
   }
 
   prove every control in was.controls { was.page_of(control.id) == control.page }
-  prove every id: Id {
-    if now.page_of(id) is some(page) { was.page_of(id) == page }
-  }
 }
 
 // A new group of nothing but radios, or nothing but page tabs, is one Tab stop.

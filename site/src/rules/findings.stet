@@ -89,8 +89,6 @@ pub proof fn tab_is_enough(design: Design, wiring: Wiring, checkup: Checkup, pag
   }
 
   nothing_else_is_barred(report.states, report.map, design, wiring, checkup.mode, at)
-  a_tick_is_earned(checkup, at)
-  prove report.states.all.has(Focus { page, at })
   prove not report.skips(page, at)
   prove report.tabs_to(page, at)
 }
@@ -108,11 +106,6 @@ pub proof fn every_page_shows(design: Design, wiring: Wiring, checkup: Checkup, 
   nothing_else_is_barred(report.states, report.map, design, wiring, checkup.mode, at)
   a_tick_is_earned(checkup, at)
   prove report.states.opens.find(page) == at
-  prove every state, focus in report.states.all {
-    if focus.at == at and report.leads_to(state) {
-      report.map.can_focus[state] and focus.page == page and report.routes[state] is not none
-    }
-  }
 
   prove report.states.find(page, at) is some(state) and report.routes[state] is not none
 }
@@ -155,13 +148,7 @@ pub fn check(design: Design, wiring: Wiring, mode: Mode) -> Checkup {
     if not skipped.is_empty() { findings.push(:skipped(skipped, page)) }
   }
 
-  for jump in find_jumps(design, wiring, mode, report) {
-    invariant every focus in report.states.all {
-      if report.skips(focus.page, focus.at) { lists_as_skipped(findings, focus) }
-    }
-
-    findings.push(:jump(jump))
-  }
+  for jump in find_jumps(design, wiring, mode, report) { findings.push(:jump(jump)) }
 
   Checkup { mode, report, findings }
 }

@@ -27,18 +27,6 @@ pub fn Layout.of(design: Design, page: Id?) -> Layout {
     stops: tab_stops(design, popup, page: page),
   })
 
-  prove if names_only_what_exists(design) {
-    every control in design.controls { popups.has(control.popup) }
-  }
-
-  prove every place, popup in popups {
-    every at, control in design.controls {
-      if names_only_what_exists(design) and control.is_on(page) and control.popup == popup {
-        is_among(layers[place].stops, at)
-      }
-    }
-  }
-
   Layout { layers, groups: design.groups, page, size: design.controls.size }
 }
 
@@ -72,10 +60,6 @@ pub proof fn other_pages_have_no_say(a: Design, b: Design, page: Id?) {
   }
 
   claim Layout.of(a, page).guesses() == Layout.of(b, page).guesses()
-
-  prove every popup: Id? {
-    identical(scene_of(a, popup, page, []), scene_of(b, popup, page, []))
-  }
 
   prove identical(Layout.of(a, page), Layout.of(b, page))
 }

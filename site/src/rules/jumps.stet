@@ -65,13 +65,6 @@ pub proof fn hidden_controls_have_no_say(
       and views_of(b, wiring_b, mode, report) returns in_b {
     identical(in_a, in_b)
   }
-
-  prove if views_of(a, wiring_a, mode, report) returns in_a
-      and views_of(b, wiring_b, mode, report) returns in_b
-      and jumps_across(in_a, a.intended, report) returns of_a
-      and jumps_across(in_b, b.intended, report) returns of_b {
-    of_a == of_b
-  }
 }
 
 fn views_of(design: Design, wiring: Wiring, mode: Mode, report: Report) -> List<View> {

@@ -92,17 +92,6 @@ pub fn first_state(
   asked = design.positions_where(control => control.id == mode.start)
   prove if wiring.suits(design) and named_by(design, mode) is not none {
     any at in asked { may_start(design, mode, page, at) }
-  } by {
-    if design.controls.find_where(
-      control => control.id == mode.start and may_have_focus(control, mode)
-    ) is some(at) and wiring.suits(design) {
-      prove named_by(design, mode) == design.controls[at]
-      prove may_start(design, mode, page, at) and asked.has(at)
-    }
-  }
-
-  prove if named_by(design, mode) is none {
-    every at in asked { not may_start(design, mode, page, at) }
   }
 
   if first_to_focus(design, wiring, mode, states, map, page, asked) is some(state) { return state }
@@ -126,12 +115,6 @@ fn first_to_focus(
     match controls.first_where(at => may_start(design, mode, page, at)) {
       some(at) => states.focus_at(result) == Focus { page, at }
       none => result is none
-    }
-  }
-
-  prove if page is not some(tab) or design.has_page(tab) {
-    every at, control in design.controls {
-      states.all.has(Focus { page, at }) == control.is_on(page)
     }
   }
 

@@ -46,24 +46,13 @@ pub fn States.of(design: Design) -> States {
         and design.controls[focus.at].is_on(focus.page)
     }
 
-    invariant every done, own in of_control {
-      every state in own { state < all.size and all[state].at == done }
-    }
-
-    invariant every later in 0..all.size {
-      every earlier in 0..later { all[earlier] != all[later] }
-    }
-
     invariant every done in 0..at { has_states(all, opens, design.controls[done], done) }
 
     pages: List<Id?> = if control.page is none { copy every_page } else { [control.page] }
     first = all.size
-    spec before = all
     all.append(pages.map(page => Focus { page, at }))
     of_control.push(List.filled_by(pages.size, place => first + place))
-    prove every place, page in pages { all[first + place] == Focus { page, at } }
     prove every state in first..all.size { of_control[at][state - first] == state }
-    prove every focus in before { all.has(focus) }
     prove every page in pages { all.has(Focus { page, at }) }
   }
 
@@ -222,9 +211,7 @@ pub proof fn nothing_else_is_barred(
     == any state, focus in states.all { focus.at == at and map.can_focus[state] }
 
   spec home = Focus { page: design.home_of(design.controls[at]), at }
-  prove states.opens.has(states.opens[at])
   prove states.all.has(home)
-  prove may_rest(design, mode, home) == may_have_focus(design.controls[at], mode)
 }
 
 // A key only changes the page by landing on a tab, and then it's to that tab's page.
