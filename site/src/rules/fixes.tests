@@ -253,3 +253,12 @@ test "a suggestion keeps its promises on every page, by a slow model" (seed: u16
     }
   }
 }
+
+// The page never makes one, but a file may have it.
+test "a strip with no tabs is advised on as a plain panel is" {
+  var design = Design { ..design_of([cell(0, 0), cell(0, 1)]), strip: radios }
+  design.wires = [Wire { from: 100, key: :tab, to: 100 }]
+  fix = first_fix(design, 0) else panic("there's a suggestion")
+  expect wording.advice(design, ["A", "B"], Wiring.of(design), fix)
+    == "Put Tab from “A” back to its guess, “B”."
+}

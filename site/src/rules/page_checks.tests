@@ -1,7 +1,7 @@
 // The checks of a panel with pages, from the counts to the words of each problem.
 import ./book_samples { Book, Model, Stand, book_from, is_tab }
 import ./count_sheet
-import ./design { Design, Id, Wire }
+import ./design { Design, Id, Mode, Wire }
 import ./findings { Checkup, check, check_every_mode }
 import ./keys { Key }
 import ./names
@@ -216,4 +216,21 @@ test "the start, the counts, the traps, the skips and the jumps agree with a slo
   set_time_limit(2m)
   compare_with_model(book)
   compare_with_model(book_from(seed))
+}
+
+test "an arrow is judged by what its own page shows" {
+  expect problems(dialog(wires: [(ok, :right, port), (network, :right, general)])) == [
+    "Right arrow jumps backward. It goes from “Network” to “General” on the “Network” page.",
+    "Right arrow jumps backward. It goes from “OK” to “Port” on the “Network” page.",
+  ]
+}
+
+// As on a plain panel, the arrows may miss a member of a scattered one-stop group, which is then
+// unreachable.
+test "the guesses alone make no trap, skip or jump, wherever the strip is and whatever is on each page" (
+  book: Book,
+) {
+  var design = Book { ..book, wires: [] }.design()
+  design.modes = [Mode { id: 1, name: "", start: design.modes[0].start }]
+  expect checkup_of(design).findings.filter(finding => finding is not :unreachable(_)) == []
 }

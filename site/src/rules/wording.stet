@@ -136,7 +136,7 @@ pub fn advice(design: Design, named: [Text], wiring: Wiring, fix: Fix) -> Text {
   from = design.controls[fix.from]
   only = if fix.into is none { design.home_of(from) } else { fix.into }
   pages = wiring.pages.filter(each => if only is none {
-    each.page is not none or design.strip is none
+    each.page is not none or wiring.pages.size == 1
   } else {
     each.page == only
   })
