@@ -11,6 +11,7 @@ It opens on an example with a few faults in it. Press **Play the keys** to watch
 
 - **Place** controls with the tiles under the mockup, and drag them about. Select several to group them.
 - **Rewire** a control by selecting it and dragging one of its six keys onto another, or from the lists on the right.
+- **Add a page** to give the panel a strip of tabs, or make a one-stop group of page tabs the strip. Select a tab to see its page, and use **On page** to move controls there or share them.
 - **Add modes,** and in each one disable or hide some controls, or open a popup.
 - **Try the keys** with your own keyboard. Esc gives them back to the page.
 - **File** downloads the design, or notes for developers with every wire, count and problem.
@@ -20,16 +21,17 @@ The browser saves one design, which all its tabs share. The last 200 changes of 
 ## The rules that it keeps
 These are proved, for any wires, any mode and any run of keys. The files are in site/src/rules. The proofs are about calls that return, so that the page never panics is only tested.
 
-1. **The focus never lands on a hidden or disabled control, and never leaves an open popup.** Nor does it enter a closed one. No other control is barred from it, and a key goes to the first control along its wires that may have it (report.stet, focus_map.stet).
-2. **Keystroke counts are the true minimum.** The keys given for a control do lead to it, no shorter run does, and a control is called unreachable just when it could take the focus and no keys lead to it (report.stet).
-3. **Every trap comes with the keys that lead into it.** After those keys, no others lead back to the start, or to a control that the trap doesn't list. Until the last of them, there's still a way back. A trap lists only controls that the focus can get to and can't get back from, and none of those is missed (report.stet, traps.stet).
-4. **The figures handed to the page are those ones.** The count for a badge or for a mode's cell in the table is the true minimum, and a control gets the trap mark just when it can be reached and has no way back. The list of problems has every trap with its keys, and every unreachable control, so a mode with an empty list has neither. Writing keys as "Tab ×4" changes none of them (report.stet, count_sheet.stet, findings.stet, wording.stet). Drawing all this is only tested, and on the page a problem with more than four controls names three and counts the rest.
-5. **A wire that's set by hand wins over its guess,** and changes no other wire. **The focus starts where the mode asks** if that control may have it, and otherwise on the first in reading order that may (edits.stet, wiring.stet, report.stet). The reading order is proved to leave out no control. That it reads across and then down is only tested, and so are the guesses.
-6. **A suggested fix changes one wire. In no mode does it trap a control that wasn't trapped already, or cut off one that was usable,** which means that the focus could get there and back. **Nor does it make Tab skip a usable control that it didn't skip.** One for a trap frees its entry, and one for unreachable or skipped controls frees at least one of them. Each suggestion is checked against every mode before it's offered, and what's proved is that none gets past that check wrongly (fixes.stet). That a fix is ever found is only tested.
-7. **Every edit leaves a design that can be saved and read back,** unchanged, from the browser or from a downloaded file (soundness.stet, saved.stet). It's proved of each change that's passed to `edits.make`, as all the page's edits are, so a new one has to be proved too. That an edit does what was asked is only tested, apart from setting a wire.
+1. **The focus never lands on a hidden or disabled control, and never leaves an open popup.** Nor does it enter a closed one. No other control is barred from it, and a key goes to the first control along the showing page's wires that may have it. **It's never on a control of a page that isn't showing, and keys never show a page whose tab is disabled or hidden.** Landing on a tab shows its page, and no other move changes the page (report.stet, states.stet, focus_map.stet).
+2. **Keystroke counts are the true minimum, across pages.** The keys given for a control do lead to it, no shorter run does on any page, and a control is called unreachable just when it could take the focus and no keys lead to it (report.stet).
+3. **Every trap comes with the keys that lead into it.** After those keys, no others lead back to the start with the starting page showing, or to a control that the trap doesn't list. Until the last of them, there's still a way back. A trap lists only controls that the focus can get to and can't get back from, on some page, and none of those is missed (report.stet, traps.stet).
+4. **The figures handed to the page are those ones.** The count for a badge or for a mode's cell in the table is the true minimum, and a control gets the trap mark just when, on some page, it can be reached and has no way back. The list of problems has every trap with its keys, and every unreachable control, so a mode with an empty list has neither. Writing keys as "Tab ×4" changes none of them (report.stet, count_sheet.stet, findings.stet, wording.stet). Drawing all this is only tested, and on the page a problem with more than four controls names three and counts the rest.
+5. **A wire that's set by hand wins over its guess,** and changes no other wire. One into a page wins there over one to a shared control. **The focus starts where the mode asks** if that control may have it, and otherwise on the first in reading order that may, on the first page that can show (edits.stet, wiring.stet, start.stet, report.stet). The reading order is proved to leave out no control. That it reads across and then down, and puts the pages in order, is only tested, and so are the guesses.
+6. **A suggested fix changes one wire. On no page of any mode does it trap a control that wasn't trapped already, or cut off one that was usable,** which means that the focus could get there and back. **Nor does it make Tab skip a usable control on a page where it didn't.** One for a trap frees its entry, and one for unreachable or skipped controls frees at least one of them. Each suggestion is checked against every mode before it's offered, and what's proved is that none gets past that check wrongly (fixes.stet). That a fix is ever found is only tested.
+7. **Every edit leaves a design that can be saved and read back,** unchanged, from the browser or from a downloaded file (soundness.stet, saved.stet). It's proved of each change that's passed to `edits.make`, as all the page's edits are, so a new one has to be proved too. In such a design the strip is a one-stop group of page tabs alone, each page has its tab, and no wire joins two pages. That an edit does what was asked is only tested, apart from setting a wire.
 8. **A hidden control has no say in which jumps are backward.** Given the same start and the same wires, a mode reports the same jumps wherever its hidden controls are, whatever their sizes and groups, and even if they're moved to a closed popup (jumps.stet). They can still change the guesses and the start, as decided below. That deleting them gives the same jumps too is only tested.
 9. **A click on the mockup moves, stretches and rewires nothing,** even if the hand slips by three of its pixels (gesture.stet). Following the pointer is only tested.
-10. **In a mode with a tick, Tab alone gets from the start to every control that can take the focus, or to its one-stop group.** A control is listed as skipped just when some keys reach it and Tab alone gets neither to it nor to its one-stop group (tabbing.stet, report.stet, findings.stet). That the tick is drawn only for an empty list of problems is only tested.
+10. **In a mode with a tick, Tab alone gets to every control that can take the focus, or to its one-stop group.** It does so on each page, from the start or from that page's own tab, and keys can show every page whose tab may have the focus. A control is listed as skipped on a page just when some keys reach it, and there Tab alone gets neither to it nor to its one-stop group (tabbing.stet, report.stet, findings.stet). That the tick is drawn only for an empty list of problems is only tested, and so is which pages are judged in a mode without one.
+11. **Nothing on one page changes a guess on another,** whatever its place, size, kind or group (guesses.stet, wiring.stet). That adding or deleting a page's controls changes none either is only tested.
 
 **Checked at run time:** a design is tested for soundness when it's opened, and again whenever it's saved, which covers Undo and Redo. The compiler checks that nothing is saved in any other way, apart from discarding an unreadable save, which is proved to write nothing new.
 
@@ -40,16 +42,17 @@ These are proved, for any wires, any mode and any run of keys. The files are in 
 - which moves count as backward jumps or dead ends, and that a fix mends one and adds no new one among the usable controls
 - the Worst column, and the tallies of unreachable and skipped controls and of jumps
 - that the page gives these rules the design and the mode that are on show
+- which page is on show, and which pages a problem names
 - what's selected after Undo, Redo or another tab's save
 - that an unreadable save is kept, and downloaded unchanged
 - that no two controls get the same name
 - that one tab doesn't erase another's work. If two save within a few milliseconds, one change may be lost
 - all that the page draws or says, the notes for developers, and the browser's part in saving and in files
 
-The tests compare the counts and the traps with a second method on generated wires. They compare the badges, the skipped controls, the table, the notes and a trial with a slow model that shares no code with the checks, and they use the page at random. The largest panel that they try has 200 controls in eight modes.
+The tests compare the counts and the traps with a second method on generated wires. They compare the badges, the skipped controls, the table, the notes and a trial with a slow model that shares no code with the checks, and they use the page at random. A second model follows the keys across pages, and takes only its guesses and reading order from the page's own code. The largest panel that they try has 200 controls in eight modes, with no pages and with ten.
 
 ## What was decided
-The brief left these open.
+The brief left these open. The next section says how they carry over to a panel with pages.
 
 - **One set of wires serves every mode.** If a wire leads to a control that can't take the focus, the focus goes on along that control's wire for the same key. If that leads nowhere, it stays put. A toolkit that skips controls in another way may behave differently.
 - **A trap** is somewhere from which no keys, of any of the six, lead back to the mode's start. So a loop that holds the start isn't a trap, since no keys lead into it, and the rest is reported as unreachable. Two ways into the same dead end can be reported as two traps.
@@ -67,7 +70,7 @@ The brief left these open.
 - **When Undo or Redo swaps one panel for another, nothing is selected.** Within a panel the selection stays, and never passes to another control. After another tab's save, a control stays selected only if it has the same label.
 - **A save that can't be read** gets a warning, which offers that exact text as a download. It stays through edits and reloads, in every tab, until it's dismissed, which discards the text. Each such save has its own warning.
 - **Shift+Tab is one keystroke.**
-- **Controls may share a label.** Outside the mockup they're told apart by their popup or their group, as in "Cancel (Sign in)", or else numbered from the top down, as in "Browse… #2".
+- **Controls may share a label.** Outside the mockup they're told apart by their popup, their page or their group, as in "Cancel (Sign in)", or else numbered from the top down, as in "Browse… #2".
 - **A suggested fix** changes one wire, and is offered only if it keeps rule 6. It may cut off a control that was in a trap, or bring a freed control's own jumps to light, or leave that control skipped by Tab. Only a few likely ones are tried, so there may be a fix when none is found.
 - **A panel** is from 400 × 240 to 1200 × 960 pixels. Things move in steps of 8 and stop at its edges, so a size that isn't a multiple of 8 can leave one off the grid. A copy or a new control that finds no room lies over another.
 
@@ -93,7 +96,10 @@ The ticket for pages left these open.
 - **Making the strip leaves every control shared.** A copy is on its original's page, or shared if that is, and a copy of a tab has an empty page. A group may have members on several pages, and each page has just its own.
 - **The mockup follows the selection,** even after a move or an Undo. With several tabs selected, or a tab and some of a page's controls, it stays where it is. With nothing selected, choosing a mode or its start shows its starting page. Leaving a trial goes back to the page that was being edited.
 - **Opening a problem** stays on the showing page if that's one of its own. A problem that opens by itself doesn't turn the page.
-- **A page that can't show in the mode** is drawn with hidden controls and no wires when you select its tab.
+- **A page that can't show in the mode** is drawn with hidden controls and no wires when you select its tab. While no page is showing, a new control is shared.
+- **A new tab** goes beside the last one if there's room, or else below the strip. Of another page's tab, only the wires to other tabs are drawn.
+- **The table and the notes** list each page's controls after its tab. The notes have a table of wires for each page, and one for no page if a mode needs it.
+- **A suggested fix** may change a shared control's wire on every page at once. It never adds a wire that turns the page, so a page that no keys show is only mended by taking a wire away.
 
 ## The code
 In site/src, rules/ has plain functions with no vars or views, state/ has the vars, board/ draws the mockup, and panels/ has what's round it.
@@ -101,7 +107,7 @@ In site/src, rules/ has plain functions with no vars or views, state/ has the va
 It uses Stet's look, icons, data_table, undo, uploads, dialog, menus, toasts, tooltips and shortcuts. It leaves these parts:
 
 - **zoomable** takes drags and arrow keys for panning, and the board needs both for itself.
-- **tabs** would suit the modes, but a mode governs the whole page and not one panel beside the list.
+- **tabs** would suit the modes, but a mode governs the whole page and not one panel beside the list. The mockup's own tabs are shapes in a drawing, to be dragged and wired.
 - **sortable** has nothing to order, since the Tab order comes from positions and wires.
 - **panes** would keep three columns on a phone, where these have to stack.
 - **combobox** is more than a wire's target needs. A plain select can already be typed into.

@@ -251,6 +251,12 @@ pub fn Report.entrance(self, page: Id?) -> Size? {
     state < @map.size() and @page_at(state) == page and @leads_to(state)
   }
 
+  claim if @start is some(start) and @page_at(start) == page {
+    result == start
+  } else if result is some(state) {
+    @states.opens[@control_at(state)] == page
+  }
+
   start = try @start
   if @page_at(start) == page { return start }
   if page is none { return none }
