@@ -83,7 +83,7 @@ pub fn suggest(design: Design, checkup: Checkup, finding: Finding) -> Fix? {
 
   wiring = Wiring.of(design)
   before = check_every_mode(design, wiring)
-  fixes = proposals(design, wiring, checkup, finding)
+  fixes = proposals(design, wiring, checkup, finding).filter(fix => not fix.turns_pages(design))
   for fix in fixes[..min(fixes.size, most_tries)] {
     changed = fix.applied_to(design)
     rewired = Wiring.of(changed)
@@ -236,6 +236,13 @@ fn proposals(design: Design, wiring: Wiring, checkup: Checkup, finding: Finding)
   suspects[..min(suspects.size, most_tries / 2)] + pages.flat_map(
     page => new_wires(order_on(design, wiring, checkup, page), report, page, finding)
   )
+}
+
+// A shared control's wire to one tab would hold on the other pages too, and lead off them.
+fn Fix.turns_pages(self, design: Design) -> Bool {
+  design.controls[@from].page is none
+    and @to is some(to)
+    and design.is_in_strip(design.controls[to])
 }
 
 fn undoings(design: Design) -> List<Fix> {

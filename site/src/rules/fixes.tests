@@ -262,3 +262,15 @@ test "a strip with no tabs is advised on as a plain panel is" {
   expect wording.advice(design, ["A", "B"], Wiring.of(design), fix)
     == "Put Tab from “A” back to its guess, “B”."
 }
+
+test "no suggestion is a new wire that turns the page" {
+  set_time_limit(2m)
+  for seed in 0..150 {
+    design = book_from(seed).design()
+    checkup = copy checkups_of(design)[0]
+    for finding in checkup.findings {
+      fix = suggest(design, checkup, finding) else continue
+      if fix.to is some(to) and to < 3 { expect design.controls[fix.from].page == 100 + to }
+    }
+  }
+}
