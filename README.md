@@ -11,6 +11,7 @@ It opens on an example with a few faults in it. Press **Play the keys** to watch
 
 - **Place** controls with the tiles under the mockup, and drag them about. Select several to group them.
 - **Rewire** a control by selecting it and dragging one of its six keys onto another, or from the lists on the right.
+- **Choose** a member of a one-stop group, such as a set of radios, by selecting it and ticking **Chosen**. Tab then enters the group there.
 - **Add a page** to give the panel a strip of tabs, or make a one-stop group of page tabs the strip. Select a tab to see its page, and use **On page** to move controls there or share them.
 - **Add modes,** and in each one disable or hide some controls, or open a popup.
 - **Try the keys** with your own keyboard. Esc gives them back to the page.
@@ -62,7 +63,7 @@ The brief left these open. The next section says how they carry over to a panel 
 - **Each mode has its own reading order,** that of what it shows, as if its hidden controls had been deleted. A hidden member doesn't stretch its group, though the mockup still draws the frame round it. A disabled control is seen, so it still counts. Backward jumps and suggested fixes go by that order, in a popup too, and Tab may wrap round between its first and last stops that can be reached.
 - **Guesses** read across and then down, and finish a group before moving on. A tall control or group is read between what's to its left and what's to its right, and each side keeps its own rows. Arrows stay within a group. Text fields and sliders keep left and right for themselves, and dropdowns and lists keep up and down.
 - **The guesses come from all the controls, hidden or not,** and so does the start of a mode that doesn't name one. So a guessed wire may be reported as a backward jump in a mode that hides something. Rewire it, or mark it as intended.
-- **A one-stop group,** such as a set of radios, is entered at its first control. Disabling that one cuts off the rest, until you wire another way in.
+- **A one-stop group,** such as a set of radios, is entered at its chosen member, or else at its first control. Disabling or hiding that one cuts off the rest, until you wire another way in.
 - **Every popup is modal,** and a mode has at most one open. Enter and Escape aren't wired, so keys never change the mode.
 - **A popup goes with its last control.** One that no mode opens costs no mode its tick.
 - **The notes for developers** name every control of a problem, where the page may name three and count the rest. Under each mode they list the intended moves that would otherwise be problems there, and they name each popup that no mode opens as not checked.
@@ -100,6 +101,21 @@ The ticket for pages left these open.
 - **A new tab** goes beside the last one if there's room, or else below the strip. Of another page's tab, only the wires to other tabs are drawn.
 - **The table and the notes** list each page's controls after its tab. The notes have a table of wires for each page, and one for no page if a mode needs it.
 - **A suggested fix** may change a shared control's wire on every page at once. It never adds a wire that turns the page, so a page that no keys show is only mended by taking a wire away.
+
+## The chosen member
+One member of a one-stop group may be marked as **chosen**, whatever its kind. The strip's tabs can't be. The mark is saved with the design, is the same in every mode, and isn't moved by keys.
+
+- **Every guessed Tab or Shift+Tab into the group leads to it.** Choosing changes no arrow, and no wire that was set by hand.
+- **A mode that names no start, and would start in that group,** starts on it.
+- **The mark goes** when another member is chosen, when its control is deleted or leaves the group, and when the group stops being one Tab stop or becomes the strip. A copy isn't chosen.
+- **The mockup shows it** as a filled dot, and the notes list the chosen controls.
+
+The ticket left these open.
+
+- **If a mode disables or hides the chosen member,** the focus passes over it as over any control, so Tab goes on past the group and the rest are reported as unreachable. A mode that would start in that group starts on its first member that may have the focus.
+- **A mode whose named start can't have the focus** starts as if it named none, so it too may start on the chosen member.
+- **A group with members on several pages has one mark.** A page that doesn't have the chosen member enters the group, and starts in it, as if nothing were chosen. Moving the control to another page, or changing its kind, keeps the mark.
+- **A suggested fix** that adds a wire may lead to any member, as a wire set by hand may.
 
 ## The code
 In site/src, rules/ has plain functions with no vars or views, state/ has the vars, board/ draws the mockup, and panels/ has what's round it.
