@@ -32,8 +32,9 @@ pub data Control {
 // Whether it's there while this page is showing, or while none is.
 pub fn Control.is_on(self, page: Id?) -> Bool { @page is none or @page == page }
 
-// Tab stops only once in a group that `is_one_stop`, such as a set of radios or a toolbar.
-pub data Group { key id: Id, name: Text, is_one_stop: Bool = false }
+// Tab stops only once in a group that `is_one_stop`, such as a set of radios or a toolbar. It
+// enters at the member that's `chosen`, if there is one.
+pub data Group { key id: Id, name: Text, is_one_stop: Bool = false, chosen: Id? = none }
 
 pub data Popup { key id: Id, name: Text }
 
@@ -88,6 +89,15 @@ pub fn Design.is_one_stop(self, group: Id?) -> Bool { @group(group)?.is_one_stop
 // A control's group, if that's one Tab stop.
 pub fn Design.one_stop_of(self, control: Control) -> Id? {
   if @is_one_stop(control.group) { control.group } else { none }
+}
+
+// The chosen member of a control's group, which may be that control.
+pub fn Design.chosen_for(self, control: Control) -> Id? { @group(control.group)?.chosen }
+
+pub fn Design.is_chosen(self, control: Control) -> Bool { @chosen_for(control) == control.id }
+
+pub fn Design.can_be_chosen(self, control: Control) -> Bool {
+  @is_one_stop(control.group) and not @is_in_strip(control)
 }
 
 pub fn Design.members_of(self, group: Id) -> List<Id> {

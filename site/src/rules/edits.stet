@@ -62,13 +62,15 @@ pub fn duplicate(edit design: Design, ids: [Id]) -> List<Id> {
 
 // A tab takes its page's controls with it. A wire that led to one of them goes back to being
 // guessed.
-pub fn remove_controls(edit design: Design, chosen: [Id]) {
+pub fn remove_controls(edit design: Design, picked: [Id]) {
   claim if is_well_formed(old design) { is_well_formed(design) }
 
   ids = design.controls
-    .filter(control => chosen.has(control.id) or (control.page is some(page) and chosen.has(page)))
+    .filter(control => picked.has(control.id) or (control.page is some(page) and picked.has(page)))
     .map(control => control.id)
 
+  unchoose(edit design, ids)
+  spec unmarked = design
   design.controls.retain(control => not ids.has(control.id))
   design.wires.retain(wire => not ids.has(wire.from) and not ids.has(wire.to))
   design.intended.retain(wire => not ids.has(wire.from) and not ids.has(wire.to))
@@ -85,7 +87,7 @@ pub fn remove_controls(edit design: Design, chosen: [Id]) {
 
   prove if is_well_formed(old design) { has_unique_ids(design) }
   prove if is_well_formed(old design) { names_only_what_exists(design) }
-  proof pages_outlast_removal(old design, design, ids)
+  proof pages_outlast_removal(unmarked, design, ids)
   drop_empty_frames(edit design)
 }
 
@@ -134,6 +136,8 @@ pub fn set_group(edit design: Design, ids: [Id], group: Id?) {
 
   strip = copy design.strip
   if group is not none and (design.group(group) is none or group == strip) { return }
+  staying = design.group(group)?.chosen
+  unchoose(edit design, ids.filter(id => id != staying))
   for edit control in design.controls {
     if ids.has(control.id) and (strip is none or control.group != strip) { control.group = group }
   }
@@ -146,7 +150,28 @@ pub fn set_one_stop(edit design: Design, id: Id, is_one_stop: Bool) {
   claim if is_well_formed(old design) { is_well_formed(design) }
 
   if design.strip == id { return }
-  if edit design.group(id) is some(group) { group.is_one_stop = is_one_stop }
+  if edit design.group(id) is some(group) {
+    group.is_one_stop = is_one_stop
+    if not is_one_stop { group.chosen = none }
+  }
+}
+
+// Moves its group's mark to this control, if it can have one.
+pub fn choose(edit design: Design, id: Id) {
+  claim if is_well_formed(old design) { is_well_formed(design) }
+
+  control = copy design.control(id) else return
+  if not design.can_be_chosen(control) { return }
+  if edit design.group(control.group) is some(group) { group.chosen = id }
+}
+
+// Takes the mark off any of these controls that has it.
+pub fn unchoose(edit design: Design, ids: [Id]) {
+  claim if is_well_formed(old design) { is_well_formed(design) }
+
+  for edit group in design.groups {
+    if group.chosen is some(id) and ids.has(id) { group.chosen = none }
+  }
 }
 
 // A tab of the strip stays a tab.

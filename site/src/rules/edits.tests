@@ -1,6 +1,7 @@
 import ./examples { backup_settings }
 import ./page_samples {
-  accounts, add, cancel, dialog, general, host, labels_on, network, ok, phone, port, proxies, strip,
+  accounts, add, cancel, dialog, general, host, labels_on, manual_proxy, network, no_proxy, ok,
+  phone, port, proxies, strip, system_proxy,
 }
 
 test "a removed control takes its wires and its part in each mode with it" {
@@ -117,4 +118,61 @@ test "a page's control has one wire for a key, which can't lead to another page"
     rewire_on(edit design, network, host, :tab, to)
     expect design.wires == [Wire { from: host, key: :tab, to }]
   }
+}
+
+fn marks(design: Design) -> List<Id> { design.groups.filter_map(group => group.chosen) }
+
+test "choosing another member moves the mark, which can be taken off again" {
+  var design = dialog()
+  choose(edit design, manual_proxy)
+  expect design == dialog(chosen: manual_proxy)
+  choose(edit design, system_proxy)
+  unchoose(edit design, [manual_proxy])
+  expect design == dialog(chosen: system_proxy)
+  unchoose(edit design, [system_proxy])
+  expect design == dialog()
+}
+
+test "only a member of a one-stop group can be chosen, and no tab of the strip" {
+  var design = dialog(chosen: manual_proxy)
+  make_group(edit design, [cancel, ok])
+  before = copy design
+  choose(edit design, each(network, host, ok, 99))
+  expect design == before
+  set_one_stop(edit design, design.groups[2].id, true)
+  choose(edit design, ok)
+  expect marks(design) == [manual_proxy, ok]
+}
+
+test "the mark goes when its control is deleted or leaves, or its group stops being one stop" {
+  var design = dialog(chosen: manual_proxy)
+  match each(0..6) {
+    0 => remove_controls(edit design, [manual_proxy])
+    1 => remove_controls(edit design, [network])
+    2 => set_group(edit design, [manual_proxy], none)
+    3 => make_group(edit design, [manual_proxy])
+    4 => make_group(edit design, [no_proxy, system_proxy, manual_proxy])
+    else => set_one_stop(edit design, proxies, false)
+  }
+
+  expect marks(design) == []
+}
+
+test "a chosen control that joins another group doesn't bring its mark" {
+  var design = dialog(chosen: manual_proxy)
+  make_group(edit design, [no_proxy])
+  choose(edit design, no_proxy)
+  set_group(edit design, [manual_proxy], design.groups[2].id)
+  expect marks(design) == [no_proxy]
+}
+
+test "the mark outlasts other changes to its control and its group, and a copy isn't chosen" {
+  var design = dialog(chosen: manual_proxy)
+  set_group(edit design, [manual_proxy, host], proxies)
+  set_one_stop(edit design, proxies, true)
+  set_kind(edit design, manual_proxy, :button)
+  set_group(edit design, [system_proxy], none)
+  remove_controls(edit design, [no_proxy])
+  _ = duplicate(edit design, [manual_proxy])
+  expect marks(design) == [manual_proxy]
 }

@@ -1,7 +1,7 @@
 import ./design_samples { question }
 import ./page_samples {
-  accounts, add, cancel, dialog, flat_dialog, general, host, labels_on, network, ok, port, proxies,
-  strip,
+  accounts, add, cancel, dialog, flat_dialog, general, host, labels_on, manual_proxy, network, ok,
+  port, proxies, strip,
 }
 
 test "the first page makes the strip, and the tabs fill a row before they begin another" {
@@ -74,4 +74,20 @@ test targets_after {
   cancel, network => [host]
   cancel, general => [ok]
   port, general   => [host, ok, add]
+}
+
+test "the mark goes when its group becomes the strip, or its control joins the strip" {
+  var design = flat_dialog()
+  edits.choose(edit design, network)
+  expect design.groups[0].chosen == network
+  make_strip(edit design, strip)
+  expect design.strip == strip and design.groups[0].chosen is none
+
+  design = dialog(chosen: manual_proxy)
+  move_to_page(edit design, [manual_proxy], general)
+  join_strip(edit design, [manual_proxy])
+  expect design.groups[1].chosen == manual_proxy
+  edits.set_kind(edit design, manual_proxy, :tab)
+  join_strip(edit design, [manual_proxy])
+  expect design.has_page(manual_proxy) and design.groups[1].chosen is none
 }

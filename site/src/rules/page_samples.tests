@@ -14,11 +14,13 @@ pub const ok = 104
 pub const first_name = 105
 pub const phone = 108
 pub const no_proxy = 111
+pub const system_proxy = 112
+pub const manual_proxy = 113
 pub const host = 114
 pub const port = 115
 pub const add = 117
 
-pub fn dialog(wires: [(Id, Key, Id)] = []) -> Design {
+pub fn dialog(wires: [(Id, Key, Id)] = [], chosen: Id? = none) -> Design {
   tabs = [
     placed(:tab, "General", 32, 32, 96, 32),
     placed(:tab, "Network", 136, 32, 96, 32),
@@ -56,7 +58,7 @@ pub fn dialog(wires: [(Id, Key, Id)] = []) -> Design {
     controls,
     groups: [
       Group { id: strip, name: "Pages", is_one_stop: true },
-      Group { id: proxies, name: "Proxy", is_one_stop: true },
+      Group { id: proxies, name: "Proxy", is_one_stop: true, chosen },
     ],
     strip,
     wires: wires.map(((from, key, to)) => Wire { from, key, to }),

@@ -3,7 +3,9 @@ import json
 import ./bounds { Bounds }
 import ./design { Design, Id }
 import ./placing { narrowest_panel, shortest_panel, smallest_control, tallest_panel, widest_panel }
-import ./soundness { has_sound_pages, has_unique_ids, is_well_formed, names_only_what_exists }
+import ./soundness {
+  has_sound_marks, has_sound_pages, has_unique_ids, is_well_formed, names_only_what_exists,
+}
 
 pub fn read(text: Str) -> Design? {
   claim if result is some(design) { is_well_formed(design) }
@@ -32,6 +34,7 @@ pub fn is_sound(design: Design) -> Bool {
     and design.controls.all(control => fits(control.bounds, design))
     and has_no_loose_ends(design)
     and has_proper_pages(design)
+    and has_proper_marks(design)
     and (design.strip is none or not design.wires.any(wire => design.joins_two_pages(wire)))
 }
 
@@ -46,6 +49,15 @@ fn has_proper_pages(design: Design) -> Bool {
       control => control.page is none
         or (control.popup is none and tabs.any(tab => tab.id == control.page))
     )
+}
+
+fn has_proper_marks(design: Design) -> Bool {
+  claim result == has_sound_marks(design)
+
+  design.groups.all(
+    group => group.chosen is not some(id)
+      or (group.is_one_stop and design.strip != group.id and design.members_of(group.id).has(id))
+  )
 }
 
 fn repeats_no_id(design: Design) -> Bool {

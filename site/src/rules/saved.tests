@@ -5,7 +5,7 @@ import ./findings
 import ./keys { Key }
 import ./mode_edits { Setting }
 import ./page_edits
-import ./page_samples { dialog, flat_dialog, host, phone }
+import ./page_samples { dialog, flat_dialog, host, manual_proxy, phone }
 import ./wiring { Wiring }
 
 test "a design reads back as it was written" {
@@ -62,6 +62,23 @@ test "pages that make no sense are refused" {
   expect read(write(dialog(wires: [(host, :tab, phone)]))) is none
 }
 
+test "a mark reads back, and a panel with none is written as it always was" {
+  expect read(write(dialog(chosen: manual_proxy))) == dialog(chosen: manual_proxy)
+  expect not write(dialog()).contains("chosen")
+}
+
+test "a mark that makes no sense is refused" {
+  text = write(dialog(chosen: manual_proxy))
+  for (good, bad) in [
+    (`"chosen":113`, `"chosen":99`),
+    (`"chosen":113`, `"chosen":114`),
+    (`"is_one_stop":true,"chosen"`, `"is_one_stop":false,"chosen"`),
+    (`"name":"Pages"`, `"name":"Pages","chosen":101`),
+  ] {
+    expect text.contains(good) and read(text.replace(good, bad)) is none
+  }
+}
+
 // A step picks its controls and its mode by number, counting round those that there are. The last
 // four kinds take ids instead, which may be of things that have gone.
 type Step =
@@ -82,6 +99,10 @@ type Step =
   | move_to_page(List<u8>, u8?)
   | join_strip(List<u8>)
   | set_kind(u8, Kind)
+  | choose(List<u8>)
+  | unchoose(List<u8>)
+  | set_one_stop(u8, Bool)
+  | regroup(List<u8>, u8)
   | set_group(List<u8>, u8?)
   | set_start(u8?)
   | open_popup(u8?)
@@ -95,6 +116,10 @@ fn picked(design: Design, picks: [u8]) -> List<Id> {
 fn picked_page(design: Design, pick: u8?) -> Id? {
   tabs = design.members_of(try design.strip)
   tabs[Int(try pick) % tabs.size]
+}
+
+fn picked_group(design: Design, pick: u8) -> Id? {
+  design.groups.get(Int(pick) % (design.groups.size + 1))?.id
 }
 
 fn take_step(edit design: Design, mode_number: u8, step: Step) {
@@ -127,6 +152,13 @@ fn take_step(edit design: Design, mode_number: u8, step: Step) {
     :set_kind(pick, kind) => for id in picked(before, [pick]) {
       edits.set_kind(edit design, id, kind)
     }
+    :choose(picks) => for id in picked(before, picks) { edits.choose(edit design, id) }
+    :unchoose(picks) => edits.unchoose(edit design, picked(before, picks))
+    :set_one_stop(pick, is_one_stop) => if picked_group(before, pick) is some(id) {
+      edits.set_one_stop(edit design, id, is_one_stop)
+    }
+    :regroup(picks, pick) =>
+      edits.set_group(edit design, picked(before, picks), picked_group(before, pick))
     :set_group(picks, id) =>
       edits.set_group(edit design, picked(before, picks), id.map(n => Int(n)))
     :set_start(id) => mode_edits.set_start(edit design, mode.id, id.map(n => Int(n)))

@@ -13,6 +13,7 @@ pub spec fn is_well_formed(design: Design) -> Bool {
     })
     and names_only_what_exists(design)
     and has_sound_pages(design)
+    and has_sound_marks(design)
     and every wire in design.wires { not design.joins_two_pages(wire) }
 }
 
@@ -29,6 +30,18 @@ pub spec fn has_sound_pages(design: Design) -> Bool {
     and every control in design.controls {
       if control.page is some(page) { control.popup is none and design.has_page(page) }
     }
+}
+
+// What's chosen is one of the group's own members, and that group is one Tab stop but not the
+// strip.
+pub spec fn has_sound_marks(design: Design) -> Bool {
+  every group in design.groups {
+    if group.chosen is some(id) {
+      group.is_one_stop
+        and design.strip != group.id
+        and any control in design.controls { control.id == id and control.group == group.id }
+    }
+  }
 }
 
 pub spec fn is_on_panel(place: Bounds, width: Int, height: Int) -> Bool {
