@@ -1,9 +1,9 @@
 // Generated panels with three pages, and a slow model of the focus in them. The model goes by ids
 // and by the ticket's words. It takes its guesses and its reading order from a plain panel, which
-// has no strip, and shares no other code with the checks.
+// has no strip and nothing chosen, and shares no other code with the checks.
 import random
 import ./design { Control, Design, Group, Id, Mode, Wire }
-import ./design_samples { cell, design_of, question }
+import ./design_samples { cell, design_of, question, radios }
 import ./hiding_samples { Grouping }
 import ./keys { Key }
 import ./wiring { Wiring }
@@ -16,10 +16,11 @@ pub type Home = Int where 0 <= it <= 3
 
 pub data Setup { is_open: Bool, start: Pick?, disabled: [Pick?; 2], hidden: Pick? }
 
-// With no target, a wire goes nowhere.
+// With no target, a wire goes nowhere. `chosen` counts round the members of the one-stop group.
 pub data Book {
   body: [(Home, Grouping); 6],
   strip_row: Home,
+  chosen: Pick? = none,
   wires: List<(Pick, Key, Pick?)>,
   modes: [Setup; 2],
 }
@@ -37,6 +38,11 @@ pub fn Book.design(self) -> Design {
   for at in 0..11 { design.controls[at].label = "C{at}" }
   design.groups.push(Group { id: strip, name: "Pages", is_one_stop: true })
   design.strip = strip
+  members = design.members_of(radios)
+  if @chosen is some(pick) and not members.is_empty() {
+    design.groups[1].chosen = members[pick % members.size]
+  }
+
   for (from, key, target) in @wires {
     to = target else from
     pages = [from, to].filter_map(at => design.controls[at].page)
@@ -76,6 +82,7 @@ pub fn book_from(seed: Int) -> Book {
     hidden: rng.below(6),
   }
 
+  if rng.below(4) != 0 { book.chosen = rng.below(11) }
   book
 }
 
@@ -106,7 +113,8 @@ pub fn Model.of(design: Design, mode: Mode) -> Model {
     if is_tab(id) { page = id } else if model.page_of(id) is some(own) { page = own }
     model.start = (page, id)
   } else if order_of(model.plain(page)).first_where(id => model.takes_focus(id)) is some(id) {
-    model.start = (page, id)
+    entry = model.entry(page, id)
+    model.start = (page, if model.takes_focus(entry) { entry } else { id })
   }
 
   model
@@ -119,6 +127,13 @@ pub fn order_of(plain: Design) -> List<Id> {
 }
 
 pub fn Model.page_of(self, id: Id) -> Id? { @design.controls[id - 100].page }
+
+// The chosen member of a control's group if this page has it, and otherwise that control.
+fn Model.entry(self, page: Id?, id: Id) -> Id {
+  group = @design.controls[id - 100].group
+  chosen = @design.groups.first_where(each => each.id == group)?.chosen else return id
+  if @page_of(chosen) is none or @page_of(chosen) == page { chosen } else { id }
+}
 
 fn Model.is_off(self, id: Id?) -> Bool { (@mode.disabled + @mode.hidden).any(other => other == id) }
 
@@ -137,7 +152,8 @@ pub fn Model.plain(self, page: Id?) -> Design {
   controls = @design.controls
     .filter(control => control.page is none or control.page == page)
     .map(control => Control { ..control, page: none })
-  Design { ..@design, controls, strip: none, wires: [] }
+  groups = @design.groups.map(group => Group { ..group, chosen: none })
+  Design { ..@design, controls, groups, strip: none, wires: [] }
 }
 
 fn Model.press(self, plain: Design, guesses: [[Size; 6]], from: Stand, key: Key) -> Stand {
@@ -162,7 +178,8 @@ fn Model.wire(self, plain: Design, guesses: [[Size; 6]], from: Stand, key: Key) 
 
   at = plain.controls.find_where(control => control.id == id) else panic("it's on this page")
   guess = plain.controls[guesses[at][Int(key)]].id
-  if is_tab(guess) and not key.is_arrow() { page else guess } else { guess }
+  if key.is_arrow() { return guess }
+  if is_tab(guess) { page else guess } else { @entry(page, guess) }
 }
 
 pub fn Model.after(self, from: Stand, key: Key) -> Stand {

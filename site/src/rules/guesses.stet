@@ -11,8 +11,14 @@ import ./soundness { names_only_what_exists }
 // The panel itself, or one popup.
 data Layer { scene: Scene, stops: List<Stop> }
 
-// All that the guesses go by. The panel's layer comes first.
-pub type Layout { layers: List<Layer>, groups: List<Group>, page: Id?, size: Size }
+// All that the guesses go by. The panel's layer comes first, and `chosen` has only this page's.
+pub type Layout {
+  layers: List<Layer>,
+  groups: List<Group>,
+  chosen: List<Id>,
+  page: Id?,
+  size: Size,
+}
 
 pub fn Layout.of(design: Design, page: Id?) -> Layout {
   claim if names_only_what_exists(design) {
@@ -27,7 +33,10 @@ pub fn Layout.of(design: Design, page: Id?) -> Layout {
     stops: tab_stops(design, popup, page: page),
   })
 
-  Layout { layers, groups: design.groups, page, size: design.controls.size }
+  chosen = design.controls
+    .filter(control => control.is_on(page) and design.is_chosen(control))
+    .map(control => control.id)
+  Layout { layers, groups: design.groups, chosen, page, size: design.controls.size }
 }
 
 pub spec fn Layout.has(self, at: Size) -> Bool {
@@ -44,7 +53,7 @@ pub fn Layout.stops(self) -> List<Stop> {
 pub fn Layout.guesses(self) -> List<Wires> {
   var guesses: List<Wires> = List.filled_by(@size, at => [at; 6])
   for layer in @layers {
-    guess_tabs(layer, @page, edit guesses)
+    guess_tabs(layer, @page, @chosen, edit guesses)
     guess_arrows(layer, @groups, edit guesses)
   }
 
@@ -65,11 +74,13 @@ pub proof fn other_pages_have_no_say(a: Design, b: Design, page: Id?) {
 }
 
 // Tab goes to the next stop, and round from the last stop to the first. It enters the strip at the
-// showing page's tab, and any other stop at its first control.
-fn guess_tabs(layer: Layer, page: Id?, edit guesses: List<Wires>) {
-  entries = layer.stops.map(
-    stop => stop.first_where(at => sight_at(layer.scene, at).id == page) else stop[0]
-  )
+// showing page's tab, and any other stop at its chosen member, or else at its first control.
+fn guess_tabs(layer: Layer, page: Id?, chosen: [Id], edit guesses: List<Wires>) {
+  entries = layer.stops.map(stop => stop.first_where(at => {
+    id = sight_at(layer.scene, at).id
+    id == page or chosen.has(id)
+  }) else stop[0])
+
   for place, stop in layer.stops {
     for at in stop {
       guesses[at][Int(Key.tab)] = entries[(place + 1) % entries.size]

@@ -6,7 +6,8 @@ import ./findings { Checkup, check, check_every_mode }
 import ./keys { Key }
 import ./names
 import ./page_samples {
-  accounts, add, cancel, dialog, flat_dialog, general, host, network, ok, phone, port,
+  accounts, add, cancel, dialog, flat_dialog, general, host, large, manual_proxy, medium, network,
+  no_proxy, ok, phone, port, sizes, small, system_proxy,
 }
 import ./reading_order { tab_stops }
 import ./wiring { Wiring }
@@ -143,6 +144,63 @@ test "without its strip, the dialog is checked as one page" {
   expect trail(flat_dialog(), [:tab, :tab]) == ["General", "First name", "Accounts list"]
   expect cells(flat_dialog()) == "0 1 1 2 1 1 3 2 4 3 2 3 4 4 4 3 2 4 3"
     and problems(flat_dialog()) == []
+}
+
+// The counts of No proxy, System proxy, Manual proxy, Host and Port.
+fn network_counts(design: Design) -> Text { cells(design).split(' ').list()[11..16].join(" ") }
+
+test "the counts follow Tab into a group at its chosen member" {
+  design = dialog(chosen: manual_proxy)
+  expect trail(design, [:right, :tab, :tab, :shift_tab, :down]).join(", ")
+    == "General, Network, Manual proxy, Host, Manual proxy, No proxy"
+  expect network_counts(design) == "3 3 2 3 3" and problems(design) == []
+  expect network_counts(dialog(chosen: system_proxy)) == "3 2 3 3 3"
+}
+
+test "a wire that was set by hand still leads to another member" {
+  design = dialog(wires: [(network, :tab, no_proxy)], chosen: manual_proxy)
+  expect trail(design, [:right, :tab, :tab, :shift_tab]).join(", ")
+    == "General, Network, No proxy, Host, Manual proxy"
+  expect network_counts(design) == "2 3 3 3 3" and problems(design) == []
+}
+
+test "a mode that would start in a group starts on its chosen member, unless it names another" {
+  expect cells(sizes()) == "0 1 2 1 1"
+  expect cells(sizes(chosen: large)) == "2 1 0 1 1" and problems(sizes(chosen: large)) == []
+  design = started_on(sizes(chosen: large), small)
+  expect cells(design) == "0 1 2 1 1" and problems(design) == []
+  expect trail(design, [:down, :tab, :tab]) == ["Small", "Medium", "Apply", "Large"]
+}
+
+test "a start that can't have the focus gives way to the chosen member" {
+  var design = started_on(sizes(chosen: large), each(small, medium))
+  design.modes[0].disabled = [small, medium]
+  expect trail(design, []) == ["Large"]
+}
+
+test "the focus never rests on a chosen member that's disabled or hidden" {
+  var design = sizes(chosen: large), paged = dialog(chosen: manual_proxy)
+  if each(false, true) {
+    (design.modes[0].hidden, paged.modes[0].hidden) = ([large], [manual_proxy])
+  } else {
+    (design.modes[0].disabled, paged.modes[0].disabled) = ([large], [manual_proxy])
+  }
+
+  expect trail(design, [:tab, :tab]) == ["Small", "Apply", "Apply"]
+  expect trail(paged, [:right, :tab]) == ["General", "Network", "Host"]
+  expect problems(paged)
+    == ["2 unreachable controls. No keys lead to “No proxy” and “System proxy”."]
+}
+
+test "a page without the chosen member starts in its group as if nothing were chosen" {
+  var design = dialog(chosen: manual_proxy)
+  for at in 0..3 { design.controls[at].bounds.y = 424 }
+  for id in [no_proxy, system_proxy] {
+    design.controls[id - 100].page = general
+    design.controls[id - 100].bounds.y -= 96
+  }
+
+  expect trail(design, [:tab, :shift_tab]) == ["No proxy", "First name", "No proxy"]
 }
 
 // The Tab and Shift+Tab keys that go backward or nowhere on a page, by README.md.

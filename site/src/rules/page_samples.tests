@@ -75,6 +75,23 @@ pub fn flat_dialog() -> Design {
   }
 }
 
+pub const small = 100
+pub const medium = 101
+pub const large = 102
+pub const apply = 104
+
+// A panel with no strip, which begins with a set of radios.
+pub fn sizes(chosen: Id? = none) -> Design {
+  var controls = List<Control>()
+  for row, label in ["Small", "Medium", "Large", "Huge"] {
+    controls.push(Control { ..placed(:radio, label, 48, 48 + 32 * row, 176, 24), group: 11 })
+  }
+
+  controls.push(placed(:button, "Apply", 48, 240, 96, 32))
+  for at in 0..controls.size { controls[at].id = 100 + at }
+  Design { controls, groups: [Group { id: 11, name: "Size", is_one_stop: true, chosen }] }
+}
+
 pub fn labels_on(design: Design, page: Id?) -> List<Text> {
   design.controls.filter(control => control.page == page).map(control => control.label)
 }

@@ -85,7 +85,8 @@ pub fn Report.of(design: Design, wiring: Wiring, mode: Mode) -> Report {
     every control in design.controls { not may_have_focus(control, mode) }
   }
 
-  // It starts where the mode asks, or else at the first control in reading order that may have it.
+  // It starts where the mode asks, or else at the first control in reading order that may have it,
+  // or at the chosen member of that one's group.
   claim if wiring.suits(design) { starts_as_asked(design, mode, result.first_focus()) }
   claim if wiring.suits(design) {
     starts_first_otherwise(design, wiring, mode, result.first_focus())

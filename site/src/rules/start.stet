@@ -15,7 +15,8 @@ pub spec fn starts_as_asked(design: Design, mode: Mode, start: Focus?) -> Bool {
 }
 
 // Unless that control has a page of its own, the page is the first that can show. If the mode names
-// none that may have the focus, the start is the first in that page's reading order that may.
+// none that may have the focus, the start is the first in that page's reading order that may, or
+// the chosen member of that one's group if it may too.
 pub spec fn starts_first_otherwise(
   design: Design,
   wiring: Wiring,
@@ -28,10 +29,16 @@ pub spec fn starts_first_otherwise(
       start is some(focus) and focus.page == page
     }
     none => wiring.find(page) is some(own)
-      and if own.reading_order().first_where(at => may_start(design, mode, page, at)) is some(at) {
-        start == Focus { page, at }
+      and if own.reading_order().first_where(at => may_start(design, mode, page, at)) is some(first) {
+        start == Focus { page, at: chosen_beside(design, mode, page, first) else first }
       }
   }
+}
+
+spec fn chosen_beside(design: Design, mode: Mode, page: Id?, first: Size) -> Size? {
+  chosen = design.group(design.controls.get(first)?.group)?.chosen
+  at = try design.controls.find_where(control => control.id == chosen)
+  if may_start(design, mode, page, at) { at } else { none }
 }
 
 spec fn named_by(design: Design, mode: Mode) -> Control? {
@@ -95,8 +102,11 @@ pub fn first_state(
   }
 
   if first_to_focus(design, wiring, mode, states, map, page, asked) is some(state) { return state }
-  if first_to_focus(design, wiring, mode, states, map, page, order) is some(state) { return state }
-  map.can_focus.find(true)
+  first = first_to_focus(design, wiring, mode, states, map, page, order)
+    else return map.can_focus.find(true)
+  id = design.chosen_for(design.controls[states.all[first].at]) else return first
+  chosen = design.position_of(id) else return first
+  first_to_focus(design, wiring, mode, states, map, page, [chosen]) else first
 }
 
 // The state of the first of these controls that can take the focus on this page.

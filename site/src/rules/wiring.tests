@@ -1,3 +1,4 @@
+import ./book_samples { Book }
 import ./design { Control, Group, Wire }
 import ./design_samples { cell, design_of, question, radios, section }
 import ./hiding_samples { Piece }
@@ -43,6 +44,34 @@ test "Tab enters a one-stop group at its first control, and the arrows go round 
   expect targets(design, :shift_tab) == [4, 0, 0, 0, 1]
   expect targets(design, :down)[1..4] == [2, 3, 1]
   expect targets(design, :up)[1..4] == [3, 1, 2]
+}
+
+test "Tab and Shift+Tab enter at the chosen member, whatever its kind, and in a popup too" {
+  popup: Id? = each(none, some(question))
+  var design = design_of(
+    List.filled_by(
+      5,
+      row => cell(0, row, group: if 1 <= row <= 3 { radios } else { none }, popup: popup),
+    )
+  )
+  design.groups[1].chosen = 102
+  design.controls[2].kind = each(:radio, :field, :tab)
+  expect targets(design, :tab) == [2, 4, 4, 4, 0]
+  expect targets(design, :shift_tab) == [4, 0, 0, 0, 2]
+}
+
+test "choosing a member changes no arrow, and no wire that was set by hand" (book: Book) {
+  (was, now) = (Book { ..book, chosen: none }.design(), book.design())
+  for before in Wiring.of(was).pages {
+    after = copy Wiring.of(now).on(before.page)
+    for at, control in was.controls {
+      for key in Key.all {
+        if key.is_arrow() or was.hand_wire_on(before.page, control.id, key) is not none {
+          expect after.wires[at][Int(key)] == before.wires[at][Int(key)]
+        }
+      }
+    }
+  }
 }
 
 test "a text field keeps left and right for its caret" {
