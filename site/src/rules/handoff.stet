@@ -1,5 +1,5 @@
-// Notes in Markdown for whoever builds the panel: its wires, its counts, what's still wrong, and
-// what was accepted or never checked.
+// Notes in Markdown for whoever builds the panel: its wires, what's chosen, its counts, what's
+// still wrong, and what was accepted or never checked.
 import ./count_sheet
 import ./design { Design }
 import ./findings { Checkup }
@@ -16,6 +16,7 @@ pub fn notes(design: Design) -> Text {
   checkups = findings.check_every_mode(design, wiring)
   lines: List<Text> = ["# {escaped(names.of_panel(design))}: keyboard focus"]
     + wire_lines(design, named, wiring)
+    + chosen_lines(design, named, wiring)
     + count_lines(design, named, wiring, checkups)
     + checkups.flat_map(
       checkup => mode_lines(design, named, checkup) + intended_lines(design, named, wiring, checkup)
@@ -60,6 +61,18 @@ fn wire_table(named: [Text], wiring: PageWiring) -> List<Text> {
   }
 
   lines
+}
+
+fn chosen_lines(design: Design, named: [Text], wiring: Wiring) -> List<Text> {
+  var items = List<Text>()
+  for at in wiring.order {
+    control = design.controls[at]
+    if design.group(control.group) is some(group) and group.chosen == control.id {
+      items.push("{wording.quoted(named, at)} is chosen in “{names.of_group(group)}”.")
+    }
+  }
+
+  list_under("## Chosen", items)
 }
 
 fn count_lines(design: Design, named: [Text], wiring: Wiring, checkups: [Checkup]) -> List<Text> {

@@ -1,7 +1,7 @@
-import ./design { Control, Mode, Popup, Wire }
+import ./design { Control, Group, Mode, Popup, Wire }
 import ./design_samples { design_of, down_the_columns, form, placed, question, section, two_pages }
 import ./examples { backup_settings }
-import ./page_samples { accounts, add, cancel, dialog, general, host, network, ok }
+import ./page_samples { accounts, add, cancel, dialog, general, host, manual_proxy, network, ok }
 import ./walk_samples { Maze, Spot, expected_cell, two_traps }
 
 test "the notes have the wires, the counts and each trap's keys" {
@@ -209,4 +209,17 @@ test "a label that's on two pages is told apart by its page" {
   named = names.of_controls(design)
   expect [5, 11, 14, 17].map(at => named[at])
     == ["Name (General)", "Name (Proxy)", "Name", "Name (Accounts)"]
+}
+
+test "the notes say which controls are chosen, and give the wires into them" {
+  var design = dialog(chosen: manual_proxy)
+  design.groups.push(Group { id: 12, name: "", is_one_stop: true, chosen: ok })
+  for id in [cancel, ok] { design.controls[id - 100].group = 12 }
+  text = notes(design)
+  expect text.contains(
+    "\n## Chosen\n\n- “Manual proxy” is chosen in “Proxy”.\n- “OK” is chosen in “Unnamed group”.\n\n##"
+  )
+  expect text.contains("\n| Network | Manual proxy | OK |")
+  expect text.contains("\n| Host | Port | Manual proxy |")
+  expect not notes(dialog()).lower_ascii().contains("chosen")
 }
