@@ -11,7 +11,7 @@ It opens on an example with a few faults in it. Press **Play the keys** to watch
 
 - **Place** controls with the tiles under the mockup, and drag them about. Select several to group them.
 - **Rewire** a control by selecting it and dragging one of its six keys onto another, or from the lists on the right.
-- **Choose** a member of a one-stop group, such as a set of radios, by selecting it and ticking **Chosen**. Tab then enters the group there.
+- **Choose** a member of a one-stop group, such as a set of radios, by selecting it and ticking **Chosen in its group**. Tab then enters the group there.
 - **Add a page** to give the panel a strip of tabs, or make a one-stop group of page tabs the strip. Select a tab to see its page, and use **On page** to move controls there or share them.
 - **Add modes,** and in each one disable or hide some controls, or open a popup.
 - **Try the keys** with your own keyboard. Esc gives them back to the page.

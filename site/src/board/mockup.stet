@@ -73,6 +73,7 @@ view Piece(control: Control) {
   live at = workspace.design.position_of(control.id)
   live name = if @at is some(at) { workspace.control_names[at] } else { "" }
   live status = status_of(control, workspace.mode)
+  live is_chosen = workspace.design.is_chosen(control)
   live is_selected = selection.ids.has(control.id)
   live can_select = control.popup == workspace.mode.popup and not trial.is_on
   place = control.bounds
@@ -89,7 +90,7 @@ view Piece(control: Control) {
     transform="translate({place.x} {place.y})"
     role="button"
     tabindex={if @can_select { 0 } else { -1 }}
-    aria-label="{@name}, {@status.name} {control.kind.label.lower_ascii()}"
+    aria-label="{@name}, {@status.name} {control.kind.label.lower_ascii()}{if @is_chosen { ", chosen" } else { "" }}"
     aria-pressed={@is_selected}
     aria-current={if workspace.page == control.id { some("page") } else { none }}
     on.pointerdown={if @can_select { pointer.aim_at(:control(control.id)) }}
@@ -113,7 +114,7 @@ view Piece(control: Control) {
       />
     }
     <rect class="outline" width={place.width} height={place.height} rx="6"/>
-    <g class="sketch"><Sketch control={control}/></g>
+    <g class="sketch"><Sketch control={control} is_chosen={@is_chosen}/></g>
     if workspace.page == control.id {
       <rect class="showing" y={place.height - 4} width={place.width} height="4"/>
     }

@@ -5,3 +5,4 @@ text { fill: var(--ink); font-size: 14px; dominant-baseline: central }
 .sunken { fill: var(--paper); stroke: var(--pencil) }
 .mark { fill: none; stroke: var(--ink); stroke-width: 1.6; stroke-linecap: round; stroke-linejoin: round }
 .track { stroke: var(--pencil); stroke-width: 4; stroke-linecap: round; opacity: 0.45 }
+.dot { fill: var(--ink) }

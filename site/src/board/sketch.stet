@@ -2,7 +2,7 @@
 import ../rules/design { Control }
 import ../rules/names { shortened }
 
-pub view Sketch(control: Control) {
+pub view Sketch(control: Control, is_chosen: Bool) {
   (width, height) = (control.bounds.width, control.bounds.height)
   middle = height / 2
   label = names.caption(control)
@@ -46,5 +46,12 @@ pub view Sketch(control: Control) {
         <path class="track" d="M16 {44 + row * 20} h{(width - 32) * (5 - row % 3) / 6}"/>
       }
     }
+  }
+  if is_chosen and control.kind == :radio {
+    <circle class="dot" cx="20" cy={middle} r="4.5"/>
+  } else if is_chosen {
+    // The frame ties the dot to its control, which may have no edge of its own.
+    <rect class="mark" width={width} height={height} rx="6"/>
+    <circle class="dot" cx={width - 8} cy="7" r="3.5"/>
   }
 }

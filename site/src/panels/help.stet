@@ -30,6 +30,11 @@ pub view Help(on.close) {
           "Tab reads across and then down, and finishes a group before it moves on. An arrow goes to "
           "the nearest control that way in the same group, unless the control needs that key itself."
         </dd>
+        <dt>"Chosen"</dt>
+        <dd>
+          "One member of a one-stop group can be chosen, and has a dot. Guesses for Tab and Shift+Tab "
+          "enter the group there, and so does the start of a mode that names none."
+        </dd>
         <dt>"Passing over"</dt>
         <dd>
           "The wires are the same in every mode. If one leads to a control that's disabled, hidden or "

@@ -62,6 +62,14 @@ view Identity(control: Control) {
     document.change(design => edits.set_kind(edit design, control.id, kind))
   }
 
+  fn set_chosen(is_chosen: Bool) {
+    document.change(design => if is_chosen {
+      edits.choose(edit design, control.id)
+    } else {
+      edits.unchoose(edit design, [control.id])
+    })
+  }
+
   <label class="beside">
     "Label" <input id="label" value={control.label} on.input={relabel(value)}/>
   </label>
@@ -75,6 +83,16 @@ view Identity(control: Control) {
       for kind in Kind.all { <option value={kind.name}>{kind.label}</option> }
     </select>
   </label>
+  if workspace.design.can_be_chosen(control) {
+    <label>
+      <input
+        type="checkbox"
+        checked={workspace.design.is_chosen(control)}
+        on.change={set_chosen(checked)}
+      />
+      "Chosen in its group"
+    </label>
+  }
 }
 
 view PageChoice() {

@@ -68,6 +68,13 @@ view StartChoice() {
       }
     </select>
   </label>
+  if workspace.report.first_focus() is some(start)
+      and workspace.design.is_chosen(workspace.design.controls[start.at])
+      and workspace.design.controls[start.at].id != workspace.mode.start {
+    <p class="muted">
+      "That's “{workspace.control_names[start.at]}”, which is chosen in its group."
+    </p>
+  }
 }
 
 view PopupChoice() {
