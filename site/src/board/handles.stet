@@ -1,6 +1,8 @@
 // What's drawn over the mockup for the pointer: the selected control's handles, and drags.
 import ../rules/bounds { Bounds, Point }
+import ../rules/clearing
 import ../rules/design { Control }
+import ../rules/frames
 import ../rules/gesture { Gesture }
 import ../rules/keys { Key }
 import ../state/pointer
@@ -16,25 +18,33 @@ pub view Handles() {
   } else if pointer.drag is some(held) and held.hold is :wire(_, _) {
     <LooseWire held={held}/>
   } else if selection.controls is [control] {
-    for key in Key.all { <KeyHandle control={control} wired={key}/> }
+    centers = handle_centers(control.bounds, counts.centers, frames.panel_frame(workspace.design))
+    for key in Key.all {
+      <KeyHandle control={control} wired={key} center={centers[Int(key)]}/>
+    }
     <Corner control={control}/>
   }
 }
 
 view Corner(control: Control) {
+  corner = corner_of(control.bounds)
+
   <rect
     class="corner"
-    x={control.bounds.right() - 5}
-    y={control.bounds.bottom() - 5}
-    width="11"
-    height="11"
+    x={corner.x}
+    y={corner.y}
+    width={corner.width}
+    height={corner.height}
     rx="2"
     on.pointerdown={pointer.aim_at(:corner(control.id))}
   />
 }
 
-view KeyHandle(control: Control, wired: Key) {
-  center = handle_center(control.bounds, wired, counts.centers)
+fn corner_of(place: Bounds) -> Bounds {
+  Bounds { x: place.right() - 5, y: place.bottom() - 5, width: 11, height: 11 }
+}
+
+view KeyHandle(control: Control, wired: Key, center: Point) {
   width = handle_width(wired)
 
   <g
@@ -53,6 +63,29 @@ view KeyHandle(control: Control, wired: Key) {
 fn handle_width(key: Key) -> Int {
   if key.is_arrow() { 20 } else { 42 }
 }
+
+// Where each key's handle goes. Tab and Right give way to a neighbor's badge, as little as they
+// can without covering the control or its other handles.
+fn handle_centers(place: Bounds, badges: [Point], panel: Bounds) -> List<Point> {
+  var centers = Key.all.map(key => handle_center(place, key, badges))
+  for key in [Key.tab, :right] {
+    wanted = room_for(key, centers[Int(key)])
+    others =
+      Key.all.filter(other => other != key).map(other => room_for(other, centers[Int(other)]))
+    taken = badges.map(center => around(center, 24, 24)) + others + [place, corner_of(place)]
+
+    // At the panel's edge a handle already lies outside it.
+    area = bounds.around([panel, wanted]) else panic("it has two")
+    found =
+      clearing.nearest(wanted, taken, area) else panic("no badge reaches far into the title bar")
+    centers[Int(key)] = Point { x: found.x + found.width / 2, y: found.y + found.height / 2 }
+  }
+
+  centers
+}
+
+// A handle, with a margin for its outline.
+fn room_for(key: Key, center: Point) -> Bounds { around(center, handle_width(key) + 2, 22) }
 
 // The top left corner is left for the badge.
 fn handle_center(place: Bounds, key: Key, badges: [Point]) -> Point {
@@ -84,7 +117,7 @@ fn shift_tab_x(place: Bounds, badges: [Point]) -> Int {
 }
 
 fn is_clear(center: Point, taken: [Bounds]) -> Bool {
-  not taken.any(other => other.overlaps(around(center, handle_width(:shift_tab) + 2, 22)))
+  not taken.any(other => other.overlaps(room_for(:shift_tab, center)))
 }
 
 fn around(center: Point, width: Int, height: Int) -> Bounds {
