@@ -2,6 +2,7 @@
 import ./design { Control, Design, Group, Id, Kind, Wire }
 import ./keys { Key }
 import ./placing
+import ./scene { differ_only_in_marks }
 import ./soundness {
   has_sound_pages, has_unique_ids, is_well_formed, names_only_what_exists, suits,
 }
@@ -158,6 +159,11 @@ pub fn set_one_stop(edit design: Design, id: Id, is_one_stop: Bool) {
 
 // Moves its group's mark to this control, if it can have one.
 pub fn choose(edit design: Design, id: Id) {
+  claim differ_only_in_marks(old design, design)
+  claim if (old design).control(id) is some(control) and (old design).can_be_chosen(control) {
+    design.is_chosen(control)
+  }
+
   claim if is_well_formed(old design) { is_well_formed(design) }
 
   control = copy design.control(id) else return
@@ -167,6 +173,12 @@ pub fn choose(edit design: Design, id: Id) {
 
 // Takes the mark off any of these controls that has it.
 pub fn unchoose(edit design: Design, ids: [Id]) {
+  claim differ_only_in_marks(old design, design)
+  claim every at, group in (old design).groups {
+    design.groups[at].chosen
+      == if group.chosen is some(id) and ids.has(id) { none } else { group.chosen }
+  }
+
   claim if is_well_formed(old design) { is_well_formed(design) }
 
   for edit group in design.groups {

@@ -1,24 +1,19 @@
 // Where each key is guessed to lead while one page is showing, or while none is.
 import ./arrows { bearing }
 import ./bounds { Bounds }
-import ./design { Design, Group, Id, Kind }
+import ./design { Design, Id, Kind }
 import ./focus_map { Wires }
 import ./keys { Key }
 import ./reading_order { Stop, flatten, is_among, tab_stops }
-import ./scene { Scene, scene_of, sight_at }
+import ./scene { GroupSight, Scene, differ_only_in_marks, groups_of, scene_of, sight_at }
 import ./soundness { names_only_what_exists }
 
 // The panel itself, or one popup.
 data Layer { scene: Scene, stops: List<Stop> }
 
-// All that the guesses go by. The panel's layer comes first, and `chosen` has only this page's.
-pub type Layout {
-  layers: List<Layer>,
-  groups: List<Group>,
-  chosen: List<Id>,
-  page: Id?,
-  size: Size,
-}
+// All that the guesses go by. The panel's layer comes first. `is_chosen` has an item for each
+// control, which is false if that's on another page.
+pub type Layout { layers: List<Layer>, groups: List<GroupSight>, is_chosen: List<Bool>, page: Id? }
 
 pub fn Layout.of(design: Design, page: Id?) -> Layout {
   claim if names_only_what_exists(design) {
@@ -33,10 +28,8 @@ pub fn Layout.of(design: Design, page: Id?) -> Layout {
     stops: tab_stops(design, popup, page: page),
   })
 
-  chosen = design.controls
-    .filter(control => control.is_on(page) and design.is_chosen(control))
-    .map(control => control.id)
-  Layout { layers, groups: design.groups, chosen, page, size: design.controls.size }
+  is_chosen = design.controls.map(control => control.is_on(page) and design.is_chosen(control))
+  Layout { layers, groups: groups_of(design), is_chosen, page }
 }
 
 pub spec fn Layout.has(self, at: Size) -> Bool {
@@ -51,36 +44,65 @@ pub fn Layout.stops(self) -> List<Stop> {
 
 // The keys of the other pages' controls go nowhere.
 pub fn Layout.guesses(self) -> List<Wires> {
-  var guesses: List<Wires> = List.filled_by(@size, at => [at; 6])
-  for layer in @layers {
-    guess_tabs(layer, @page, @chosen, edit guesses)
-    guess_arrows(layer, @groups, edit guesses)
-  }
+  claim arrows_of(@layers, @groups, @is_chosen.size) returns _
+    and have_same_arrows(result, arrows_of(@layers, @groups, @is_chosen.size))
 
+  var guesses = arrows_of(@layers, @groups, @is_chosen.size)
+  for layer in @layers { guess_tabs(layer, @page, @is_chosen, edit guesses) }
   guesses
 }
 
+pub spec fn have_same_arrows(a: [Wires], b: [Wires]) -> Bool {
+  a.size == b.size and every at in 0..a.size {
+    every key: Key {
+      if key is :left | :right | :up | :down { a[at][Int(key)] == b[at][Int(key)] }
+    }
+  }
+}
+
+// What's chosen changes no guess for an arrow.
+pub proof fn marks_move_no_arrow(a: Design, b: Design, page: Id?) {
+  require differ_only_in_marks(a, b)
+  claim if Layout.of(a, page).guesses() returns of_a and Layout.of(b, page).guesses() returns of_b {
+    have_same_arrows(of_a, of_b)
+  }
+
+  prove identical(groups_of(a), groups_of(b))
+  prove identical(Layout.of(a, page).layers, Layout.of(b, page).layers)
+}
+
 // Nothing on one page changes a guess on another. The other pages' controls may have any place,
-// size, kind or group, and may move among those pages.
+// size, kind, group or mark, and may move among those pages.
 pub proof fn other_pages_have_no_say(a: Design, b: Design, page: Id?) {
-  require a.groups == b.groups and a.popups == b.popups and a.controls.size == b.controls.size
+  require groups_of(a) == groups_of(b)
+    and a.popups == b.popups
+    and a.controls.size == b.controls.size
   require every at, control in a.controls {
     b.controls[at] == control or not (control.is_on(page) or b.controls[at].is_on(page))
   }
 
-  claim Layout.of(a, page).guesses() == Layout.of(b, page).guesses()
+  require every control in a.controls {
+    if control.is_on(page) { a.is_chosen(control) == b.is_chosen(control) }
+  }
 
+  claim if Layout.of(a, page).guesses() returns of_a and Layout.of(b, page).guesses() returns of_b {
+    of_a == of_b
+  }
+
+  prove identical(Layout.of(a, page).is_chosen, Layout.of(b, page).is_chosen)
+  prove identical(Layout.of(a, page).layers, Layout.of(b, page).layers)
   prove identical(Layout.of(a, page), Layout.of(b, page))
 }
 
 // Tab goes to the next stop, and round from the last stop to the first. It enters the strip at the
 // showing page's tab, and any other stop at its chosen member, or else at its first control.
-fn guess_tabs(layer: Layer, page: Id?, chosen: [Id], edit guesses: List<Wires>) {
-  entries = layer.stops.map(stop => stop.first_where(at => {
-    id = sight_at(layer.scene, at).id
-    id == page or chosen.has(id)
-  }) else stop[0])
+fn guess_tabs(layer: Layer, page: Id?, is_chosen: [Bool], edit guesses: List<Wires>) {
+  claim have_same_arrows(guesses, old guesses)
 
+  entries = layer.stops.map(
+    stop => stop.first_where(at => is_chosen[at] or sight_at(layer.scene, at).id == page)
+      else stop[0]
+  )
   for place, stop in layer.stops {
     for at in stop {
       guesses[at][Int(Key.tab)] = entries[(place + 1) % entries.size]
@@ -91,8 +113,14 @@ fn guess_tabs(layer: Layer, page: Id?, chosen: [Id], edit guesses: List<Wires>) 
 
 data Peer { at: Size, bounds: Bounds }
 
+fn arrows_of(layers: [Layer], groups: [GroupSight], size: Size) -> List<Wires> {
+  var guesses: List<Wires> = List.filled_by(size, at => [at; 6])
+  for layer in layers { guess_arrows(layer, groups, edit guesses) }
+  guesses
+}
+
 // An arrow stays within its control's group, or among the controls that have no group.
-fn guess_arrows(layer: Layer, groups: [Group], edit guesses: List<Wires>) {
+fn guess_arrows(layer: Layer, groups: [GroupSight], edit guesses: List<Wires>) {
   var members = Map<Id?, List<Peer>>()
   for at in flatten(layer.stops) {
     sight = sight_at(layer.scene, at)

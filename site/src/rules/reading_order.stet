@@ -1,7 +1,7 @@
 // The order in which a person would read a panel, which is the order that Tab is expected to take.
 import ./bounds { Bounds, Span }
-import ./design { Design, Group, Id }
-import ./scene { Scene, scene_of }
+import ./design { Design, Id }
+import ./scene { GroupSight, Scene, groups_of, scene_of }
 
 // Neighbors that overlap by no more than this still count as separate rows or columns.
 const slack = 8
@@ -33,10 +33,10 @@ pub fn tab_stops(design: Design, popup: Id?, page: Id? = none, without: [Id] = [
     }
   }
 
-  stops_in(scene_of(design, popup, page, without), design.groups)
+  stops_in(scene_of(design, popup, page, without), groups_of(design))
 }
 
-fn stops_in(scene: Scene, groups: [Group]) -> List<Stop> {
+fn stops_in(scene: Scene, groups: [GroupSight]) -> List<Stop> {
   claim every at: Size {
     is_among(result, at)
       == (is_in_group(scene, at, none) or any group in groups { is_in_group(scene, at, group.id) })

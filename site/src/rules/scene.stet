@@ -2,7 +2,7 @@
 // the jumps are worked out from this alone, so a control that's left out of it can have no say in
 // them.
 import ./bounds { Bounds }
-import ./design { Control, Design, Id, Kind }
+import ./design { Control, Design, Group, Id, Kind }
 
 pub data Sight { id: Id, kind: Kind, bounds: Bounds, group: Id? }
 
@@ -30,6 +30,22 @@ pub fn scene_of(design: Design, popup: Id?, page: Id?, without: [Id]) -> Scene {
 
 fn sight_of(control: Control) -> Sight {
   Sight { id: control.id, kind: control.kind, bounds: control.bounds, group: control.group }
+}
+
+// A group without its mark, which has no say in the reading order or in the arrows.
+pub data GroupSight { id: Id, is_one_stop: Bool }
+
+pub fn groups_of(design: Design) -> List<GroupSight> {
+  design.groups.map(group => GroupSight { id: group.id, is_one_stop: group.is_one_stop })
+}
+
+// Nothing differs but what's chosen.
+pub spec fn differ_only_in_marks(a: Design, b: Design) -> Bool {
+  b == Design { ..a, groups: b.groups }
+    and a.groups.size == b.groups.size
+    and every at, group in a.groups {
+      b.groups[at] == Group { ..group, chosen: b.groups[at].chosen }
+    }
 }
 
 pub fn sight_at(scene: Scene, at: Size) -> read Sight {

@@ -29,9 +29,10 @@ pub spec fn starts_first_otherwise(
       start is some(focus) and focus.page == page
     }
     none => wiring.find(page) is some(own)
-      and if own.reading_order().first_where(at => may_start(design, mode, page, at)) is some(first) {
-        start == Focus { page, at: chosen_beside(design, mode, page, first) else first }
-      }
+      and if own.reading_order().first_where(at => may_start(design, mode, page, at))
+          is some(first) {
+            start == Focus { page, at: chosen_beside(design, mode, page, first) else first }
+          }
   }
 }
 

@@ -2,9 +2,10 @@
 // were set by hand. They're the same in every mode.
 import ./design { Design, Id, Mode }
 import ./focus_map { Wires }
-import ./guesses { Layout }
+import ./guesses { Layout, marks_move_no_arrow }
 import ./keys { Key }
 import ./reading_order { Stop, flatten, is_among, tab_stops }
+import ./scene { differ_only_in_marks }
 import ./soundness { has_sound_pages, names_only_what_exists }
 
 // The wires while one page is showing, or while none is. `stops` has the panel's Tab stops in
@@ -96,6 +97,17 @@ pub spec fn PageWiring.obeys_hand_wires(self, design: Design) -> Bool {
         }
       }
     }
+}
+
+// On any page, what's chosen changes no arrow, and no wire that was set by hand.
+pub proof fn marks_change_only_guessed_tabs(a: Design, b: Design, page: Id?, at: Size, key: Key) {
+  require differ_only_in_marks(a, b) and a.is_wired_up() and at < a.controls.size
+  require key is not :tab | :shift_tab or a.hand_wire_on(page, a.controls[at].id, key) is not none
+  claim if PageWiring.of(a, page) returns of_a and PageWiring.of(b, page) returns of_b {
+    of_a.wires[at][Int(key)] == of_b.wires[at][Int(key)]
+  }
+
+  marks_move_no_arrow(a, b, page)
 }
 
 // Lays the wires that lead `into` a page, or into none, over those that are `beneath`.
