@@ -4,12 +4,12 @@ import ./bounds { Bounds }
 import ./design { Design, Id, Kind }
 import ./focus_map { Wires }
 import ./keys { Key }
-import ./reading_order { Stop, flatten, is_among, tab_stops }
+import ./reading_order { Stop, flatten, is_among, keeps_groups_whole, tab_stops }
 import ./scene { GroupSight, Scene, differ_only_in_marks, groups_of, scene_of, sight_at }
-import ./soundness { names_only_what_exists }
+import ./soundness { is_well_formed, names_only_what_exists }
 
 // The panel itself, or one popup.
-data Layer { scene: Scene, stops: List<Stop> }
+data Layer { popup: Id?, scene: Scene, stops: List<Stop> }
 
 // All that the guesses go by. The panel's layer comes first. `is_chosen` has an item for each
 // control, which is false if that's on another page.
@@ -22,14 +22,35 @@ pub fn Layout.of(design: Design, page: Id?) -> Layout {
     }
   }
 
+  claim every layer in result.layers { layer.is_of(design, page) }
+
+  claim result.page == page and result.is_chosen.size == design.controls.size
+  claim every at, control in design.controls {
+    result.is_chosen[at] == (control.is_on(page) and design.is_chosen(control))
+  }
+
   popups: List<Id?> = [none] + design.popups.map(popup => some(popup.id))
   layers = popups.map(popup => Layer {
+    popup,
     scene: scene_of(design, popup, page, []),
     stops: tab_stops(design, popup, page: page),
   })
 
   is_chosen = design.controls.map(control => control.is_on(page) and design.is_chosen(control))
   Layout { layers, groups: groups_of(design), is_chosen, page }
+}
+
+spec fn Layer.is_of(self, design: Design, page: Id?) -> Bool {
+  @scene == scene_of(design, @popup, page, []) and every stop in @stops {
+    (every at in stop {
+      at < design.controls.size
+        and design.controls[at].popup == @popup
+        and design.controls[at].is_on(page)
+    })
+      and if design.groups.all_distinct(group => group.id) {
+        keeps_groups_whole(@scene, groups_of(design), stop)
+      }
+  }
 }
 
 pub spec fn Layout.has(self, at: Size) -> Bool {
@@ -47,8 +68,24 @@ pub fn Layout.guesses(self) -> List<Wires> {
   claim arrows_of(@layers, @groups, @is_chosen.size) returns _
     and have_same_arrows(result, arrows_of(@layers, @groups, @is_chosen.size))
 
+  claim result.size == @is_chosen.size
+  claim every at in 0..result.size {
+    if @has(at) {
+      any layer in @layers { tabs_to_entries(layer, @page, @is_chosen, result[at]) }
+    }
+  }
+
   var guesses = arrows_of(@layers, @groups, @is_chosen.size)
-  for layer in @layers { guess_tabs(layer, @page, @is_chosen, edit guesses) }
+  for done, layer in @layers {
+    invariant every at in 0..guesses.size {
+      if any earlier in @layers[..done] { is_among(earlier.stops, at) } {
+        any other in @layers { tabs_to_entries(other, @page, @is_chosen, guesses[at]) }
+      }
+    }
+
+    guess_tabs(layer, @page, @is_chosen, edit guesses)
+  }
+
   guesses
 }
 
@@ -58,6 +95,80 @@ pub spec fn have_same_arrows(a: [Wires], b: [Wires]) -> Bool {
       if key is :left | :right | :up | :down { a[at][Int(key)] == b[at][Int(key)] }
     }
   }
+}
+
+// A guessed Tab or Shift+Tab leads to no member of a group but the chosen one, if that's there too.
+pub proof fn tabs_enter_at_the_chosen(
+  design: Design,
+  page: Id?,
+  from: Size,
+  key: Key,
+  chosen: Size,
+) {
+  require is_well_formed(design) and (page is not some(tab) or design.has_page(tab))
+  require from < design.controls.size
+    and design.controls[from].is_on(page)
+    and key is :tab | :shift_tab
+  require chosen < design.controls.size and design.controls[chosen].is_on(page)
+  require design.is_chosen(design.controls[chosen])
+  claim if Layout.of(design, page).guesses() returns guesses
+      and are_together(design, guesses[from][Int(key)], chosen) {
+    guesses[from][Int(key)] == chosen
+  }
+
+  if Layout.of(design, page) returns layout {
+    prove every layer in layout.layers {
+      every to in 0..design.controls.size {
+        if is_entry(layer, page, layout.is_chosen, to) and are_together(design, to, chosen) {
+          to == chosen
+        }
+      }
+    } by {
+      if is_entry(layer, page, layout.is_chosen, to) and are_together(design, to, chosen) {
+        only_the_chosen_is_an_entry(design, page, layer, layout.is_chosen, to, chosen)
+      }
+    }
+  }
+}
+
+// They're in the same group, and in the same popup or in none.
+spec fn are_together(design: Design, a: Size, b: Size) -> Bool {
+  design.controls.get(a) is some(one)
+    and design.controls.get(b) is some(other)
+    and one.group == other.group
+    and one.popup == other.popup
+}
+
+proof fn only_the_chosen_is_an_entry(
+  design: Design,
+  page: Id?,
+  layer: Layer,
+  is_chosen: [Bool],
+  to: Size,
+  chosen: Size,
+) {
+  require is_well_formed(design) and (page is not some(tab) or design.has_page(tab))
+  require layer.is_of(design, page) and is_chosen.size == design.controls.size
+  require every at, control in design.controls {
+    is_chosen[at] == (control.is_on(page) and design.is_chosen(control))
+  }
+
+  require are_together(design, to, chosen)
+    and is_chosen[chosen]
+    and is_entry(layer, page, is_chosen, to)
+  claim to == chosen
+
+  prove any group in groups_of(design) {
+    group.is_one_stop and design.controls[chosen].group == group.id
+  }
+
+  prove every stop in layer.stops {
+    if stop.has(to) { stop.has(chosen) }
+  }
+
+  prove not design.is_in_strip(design.controls[to])
+  prove design.controls[to].id != page
+  prove is_chosen[to]
 }
 
 // What's chosen changes no guess for an arrow.
@@ -98,22 +209,63 @@ pub proof fn other_pages_have_no_say(a: Design, b: Design, page: Id?) {
 // showing page's tab, and any other stop at its chosen member, or else at its first control.
 fn guess_tabs(layer: Layer, page: Id?, is_chosen: [Bool], edit guesses: List<Wires>) {
   claim have_same_arrows(guesses, old guesses)
+  claim every at, wires in guesses {
+    if is_among(layer.stops, at) {
+      tabs_to_entries(layer, page, is_chosen, wires)
+    } else {
+      wires == (old guesses)[at]
+    }
+  }
 
   entries = layer.stops.map(
     stop => stop.first_where(at => is_chosen[at] or sight_at(layer.scene, at).id == page)
       else stop[0]
   )
+  prove every entry in entries { is_entry(layer, page, is_chosen, entry) }
   for place, stop in layer.stops {
-    for at in stop {
+    invariant every at, wires in guesses {
+      if is_among(layer.stops[..place], at) {
+        tabs_to_entries(layer, page, is_chosen, wires)
+      } else {
+        wires == (old guesses)[at]
+      }
+    }
+
+    for done, at in stop {
+      invariant every other, wires in guesses {
+        if is_among(layer.stops[..place], other) or stop[..done].has(other) {
+          tabs_to_entries(layer, page, is_chosen, wires)
+        } else {
+          wires == (old guesses)[other]
+        }
+      }
+
       guesses[at][Int(Key.tab)] = entries[(place + 1) % entries.size]
       guesses[at][Int(Key.shift_tab)] = entries[(place - 1).floor_mod(entries.size)]
     }
   }
 }
 
+spec fn tabs_to_entries(layer: Layer, page: Id?, is_chosen: [Bool], wires: Wires) -> Bool {
+  is_entry(layer, page, is_chosen, wires[Int(Key.tab)])
+    and is_entry(layer, page, is_chosen, wires[Int(Key.shift_tab)])
+}
+
+// It's chosen, or it's the showing page's tab, or else nothing in its stop is chosen.
+spec fn is_entry(layer: Layer, page: Id?, is_chosen: [Bool], to: Size) -> Bool {
+  any stop in layer.stops {
+    stop.has(to)
+      and (is_chosen.get(to) == true
+        or (layer.scene.get(to) is some(some(sight)) and sight.id == page)
+        or every at in stop { is_chosen.get(at) != true })
+  }
+}
+
 data Peer { at: Size, bounds: Bounds }
 
 fn arrows_of(layers: [Layer], groups: [GroupSight], size: Size) -> List<Wires> {
+  claim result.size == size
+
   var guesses: List<Wires> = List.filled_by(size, at => [at; 6])
   for layer in layers { guess_arrows(layer, groups, edit guesses) }
   guesses

@@ -33,6 +33,12 @@ pub fn tab_stops(design: Design, popup: Id?, page: Id? = none, without: [Id] = [
     }
   }
 
+  claim if design.groups.all_distinct(group => group.id) {
+    every stop in result {
+      keeps_groups_whole(scene_of(design, popup, page, without), groups_of(design), stop)
+    }
+  }
+
   stops_in(scene_of(design, popup, page, without), groups_of(design))
 }
 
@@ -42,8 +48,18 @@ fn stops_in(scene: Scene, groups: [GroupSight]) -> List<Stop> {
       == (is_in_group(scene, at, none) or any group in groups { is_in_group(scene, at, group.id) })
   }
 
+  claim if groups.all_distinct(group => group.id) {
+    every stop in result { keeps_groups_whole(scene, groups, stop) }
+  }
+
   var blocks = control_blocks(scene, none)
   for done, group in groups {
+    invariant if groups.all_distinct(group => group.id) {
+      every block in blocks {
+        every stop in block.stops { keeps_groups_whole(scene, groups, stop) }
+      }
+    }
+
     invariant every at: Size {
       holds(blocks, at)
         == (is_in_group(scene, at, none)
@@ -60,6 +76,17 @@ fn stops_in(scene: Scene, groups: [GroupSight]) -> List<Stop> {
   }
 
   read_through(blocks)
+}
+
+// A stop that has one member of a one-stop group has all that are in the scene.
+pub spec fn keeps_groups_whole(scene: Scene, groups: [GroupSight], stop: Stop) -> Bool {
+  every group in groups {
+    if group.is_one_stop and any at in stop { is_in_group(scene, at, group.id) } {
+      every at in 0..scene.size {
+        if is_in_group(scene, at, group.id) { stop.has(at) }
+      }
+    }
+  }
 }
 
 pub fn flatten(stops: [Stop]) -> List<Size> {
@@ -96,6 +123,10 @@ fn control_blocks(scene: Scene, group: Id?) -> List<Block> {
 // Cuts the blocks into rows wherever a gap runs right across, or else into columns, and then reads
 // each piece in the same way. Blocks that can't be cut apart are read from the top down.
 fn read_through(blocks: [Block]) -> List<Stop> {
+  claim every stop in result {
+    any block in blocks { block.stops.has(stop) }
+  }
+
   claim every at: Size { is_among(result, at) == holds(blocks, at) }
 
   rows = rows_of(blocks)
@@ -119,6 +150,10 @@ fn rows_of(blocks: [Block]) -> List<List<Block>> { cut(blocks, block => block.bo
 // Makes one cut, after as many columns as can be read in rows together, or else after the first. So
 // a tall list is cut off by itself, and the form beside it keeps its rows.
 fn columns_of(blocks: [Block]) -> List<List<Block>> {
+  claim every piece in result {
+    every block in piece { blocks.has(block) }
+  }
+
   claim every at: Size {
     holds(blocks, at) == any piece in result { holds(piece, at) }
   }
@@ -141,6 +176,10 @@ fn are_in_line(blocks: [Block]) -> Bool {
 fn joined(pieces: [List<Block>]) -> List<Block> { pieces.flat_map(piece => piece) }
 
 fn read_downward(blocks: [Block]) -> List<Stop> {
+  claim every stop in result {
+    any block in blocks { block.stops.has(stop) }
+  }
+
   claim every at: Size { is_among(result, at) == holds(blocks, at) }
 
   blocks.sorted_by(block => (block.bounds.y, block.bounds.x)).flat_map(block => block.stops)
@@ -148,6 +187,10 @@ fn read_downward(blocks: [Block]) -> List<Stop> {
 
 fn cut(blocks: [Block], span_of: fn(Block) -> Span) -> List<List<Block>> {
   claim is_permutation(result.flat_map(piece => piece), blocks)
+  claim every piece in result {
+    every block in piece { blocks.has(block) }
+  }
+
   claim every at: Size {
     holds(blocks, at) == any piece in result { holds(piece, at) }
   }
