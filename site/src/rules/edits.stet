@@ -4,7 +4,7 @@ import ./keys { Key }
 import ./placing
 import ./scene { differ_only_in_marks }
 import ./soundness {
-  has_sound_pages, has_unique_ids, is_well_formed, names_only_what_exists, suits,
+  has_sound_marks, has_sound_pages, has_unique_ids, is_well_formed, names_only_what_exists, suits,
 }
 
 // Every change that the page makes goes through here. The claim is proved for each function that's
@@ -46,10 +46,21 @@ pub fn duplicate(edit design: Design, ids: [Id]) -> List<Id> {
 
   var copies = List<Id>()
   for original in design.controls.filter(control => ids.has(control.id)) {
+    invariant if is_well_formed(old design) { is_well_formed(design) }
+    invariant design.groups == (old design).groups
+      and design.popups == (old design).popups
+      and design.strip == (old design).strip
+    invariant (design.width, design.height) == ((old design).width, (old design).height)
+    invariant every control in (old design).controls { design.controls.has(control) }
+
     id = design.unused_id()
     label = numbered(original.kind.label, design.controls.map(control => control.label))
     design.controls.push(Control { ..original, id, label })
     copies.push(id)
+    prove if is_well_formed(old design) { has_unique_ids(design) }
+    prove if is_well_formed(old design) { names_only_what_exists(design) }
+    prove if is_well_formed(old design) { has_sound_pages(design) and has_sound_marks(design) }
+    prove if is_well_formed(old design) { is_well_formed(design) }
     for edit mode in design.modes {
       if mode.disabled.has(original.id) { mode.disabled.push(id) }
       if mode.hidden.has(original.id) { mode.hidden.push(id) }
