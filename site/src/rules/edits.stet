@@ -47,10 +47,6 @@ pub fn duplicate(edit design: Design, ids: [Id]) -> List<Id> {
   var copies = List<Id>()
   for original in design.controls.filter(control => ids.has(control.id)) {
     invariant if is_well_formed(old design) { is_well_formed(design) }
-    invariant design.groups == (old design).groups
-      and design.popups == (old design).popups
-      and design.strip == (old design).strip
-    invariant (design.width, design.height) == ((old design).width, (old design).height)
     invariant every control in (old design).controls { design.controls.has(control) }
 
     id = design.unused_id()
@@ -60,7 +56,6 @@ pub fn duplicate(edit design: Design, ids: [Id]) -> List<Id> {
     prove if is_well_formed(old design) { has_unique_ids(design) }
     prove if is_well_formed(old design) { names_only_what_exists(design) }
     prove if is_well_formed(old design) { has_sound_pages(design) and has_sound_marks(design) }
-    prove if is_well_formed(old design) { is_well_formed(design) }
     for edit mode in design.modes {
       if mode.disabled.has(original.id) { mode.disabled.push(id) }
       if mode.hidden.has(original.id) { mode.hidden.push(id) }

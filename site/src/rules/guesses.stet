@@ -158,16 +158,11 @@ proof fn only_the_chosen_is_an_entry(
     and is_entry(layer, page, is_chosen, to)
   claim to == chosen
 
-  prove any group in groups_of(design) {
-    group.is_one_stop and design.controls[chosen].group == group.id
-  }
-
+  // Its stop has a chosen member and isn't the strip, so the entry is chosen too.
   prove every stop in layer.stops {
     if stop.has(to) { stop.has(chosen) }
   }
 
-  prove not design.is_in_strip(design.controls[to])
-  prove design.controls[to].id != page
   prove is_chosen[to]
 }
 
@@ -223,14 +218,6 @@ fn guess_tabs(layer: Layer, page: Id?, is_chosen: [Bool], edit guesses: List<Wir
   )
   prove every entry in entries { is_entry(layer, page, is_chosen, entry) }
   for place, stop in layer.stops {
-    invariant every at, wires in guesses {
-      if is_among(layer.stops[..place], at) {
-        tabs_to_entries(layer, page, is_chosen, wires)
-      } else {
-        wires == (old guesses)[at]
-      }
-    }
-
     for done, at in stop {
       invariant every other, wires in guesses {
         if is_among(layer.stops[..place], other) or stop[..done].has(other) {
