@@ -31,7 +31,9 @@ pub fn nearest(wanted: Bounds, taken: [Bounds], area: Bounds) -> Bounds? {
 }
 
 fn by_distance(from: Int, edges: [Int]) -> List<Int> {
-  Set.of([from] + edges).map(edge => edge).sorted_by(edge => (edge - from).abs())
+  var distinct = Set.of(edges)
+  distinct.add(from)
+  distinct.map(edge => edge).sorted_by(edge => (edge - from).abs())
 }
 
 fn squared_gap(a: Bounds, b: Bounds) -> Int { (a.x - b.x).pow(2) + (a.y - b.y).pow(2) }
