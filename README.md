@@ -26,13 +26,14 @@ These are proved, for any wires, any mode and any run of keys. The files are in 
 2. **Keystroke counts are the true minimum, across pages.** The keys given for a control do lead to it, no shorter run does on any page, and a control is called unreachable just when it could take the focus and no keys lead to it (report.stet).
 3. **Every trap comes with the keys that lead into it.** After those keys, no others lead back to the start with the starting page showing, or to a control that the trap doesn't list. Until the last of them, there's still a way back. A trap lists only controls that the focus can get to and can't get back from, on some page, and none of those is missed (report.stet, traps.stet).
 4. **The figures handed to the page are those ones.** The count for a badge or for a mode's cell in the table is the true minimum, and a control gets the trap mark just when, on some page, it can be reached and has no way back. The list of problems has every trap with its keys, and every unreachable control, so a mode with an empty list has neither. Writing keys as "Tab ×4" changes none of them (report.stet, count_sheet.stet, findings.stet, wording.stet). Drawing all this is only tested, and on the page a problem with more than four controls names three and counts the rest.
-5. **A wire that's set by hand wins over its guess,** and changes no other wire. One into a page wins there over one to a shared control. **The focus starts where the mode asks** if that control may have it, and otherwise on the first in reading order that may, on the first page that can show (edits.stet, wiring.stet, start.stet, report.stet). The reading order is proved to leave out no control. That it reads across and then down, and puts the pages in order, is only tested, and so are the guesses.
+5. **A wire that's set by hand wins over its guess,** and changes no other wire. One into a page wins there over one to a shared control. **The focus starts where the mode asks** if that control may have it, and otherwise on the first in reading order that may, on the first page that can show. If that one's group has a chosen member on that page, which may have the focus, it starts there instead (edits.stet, wiring.stet, start.stet, report.stet). The reading order is proved to leave out no control. That it reads across and then down, and puts the pages in order, is only tested, and so are the guesses, apart from what rules 11 and 12 say.
 6. **A suggested fix changes one wire. On no page of any mode does it trap a control that wasn't trapped already, or cut off one that was usable,** which means that the focus could get there and back. **Nor does it make Tab skip a usable control on a page where it didn't.** One for a trap frees its entry, and one for unreachable or skipped controls frees at least one of them. Each suggestion is checked against every mode before it's offered, and what's proved is that none gets past that check wrongly (fixes.stet). That a fix is ever found is only tested.
-7. **Every edit leaves a design that can be saved and read back,** unchanged, from the browser or from a downloaded file (soundness.stet, saved.stet). It's proved of each change that's passed to `edits.make`, as all the page's edits are, so a new one has to be proved too. In such a design the strip is a one-stop group of page tabs alone, each page has its tab, and no wire joins two pages. That an edit does what was asked is only tested, apart from setting a wire.
+7. **Every edit leaves a design that can be saved and read back,** unchanged, from the browser or from a downloaded file (soundness.stet, saved.stet). It's proved of each change that's passed to `edits.make`, as all the page's edits are, so a new one has to be proved too. In such a design the strip is a one-stop group of page tabs alone, each page has its tab, and no wire joins two pages. What's chosen is always a member of its group, which is one Tab stop and isn't the strip. That an edit does what was asked is only tested, apart from setting a wire, and putting a mark on or taking it off.
 8. **A hidden control has no say in which jumps are backward.** Given the same start and the same wires, a mode reports the same jumps wherever its hidden controls are, whatever their sizes and groups, and even if they're moved to a closed popup (jumps.stet). They can still change the guesses and the start, as decided below. That deleting them gives the same jumps too is only tested.
 9. **A click on the mockup moves, stretches and rewires nothing,** even if the hand slips by three of its pixels (gesture.stet). Following the pointer is only tested.
 10. **In a mode with a tick, Tab alone gets to every control that can take the focus, or to its one-stop group.** It does so on each page, from the start or from that page's own tab, and keys can show every page whose tab may have the focus. A control is listed as skipped on a page just when some keys reach it, and there Tab alone gets neither to it nor to its one-stop group (tabbing.stet, report.stet, findings.stet). That the tick is drawn only for an empty list of problems is only tested, and so is which pages are judged in a mode without one.
-11. **Nothing on one page changes a guess on another,** whatever its place, size, kind or group (guesses.stet, wiring.stet). That adding or deleting a page's controls changes none either is only tested.
+11. **Nothing on one page changes a guess on another,** whatever its place, size, kind or group, and whether or not it's chosen (guesses.stet, wiring.stet). That adding or deleting a page's controls changes none either is only tested. Choosing a member does take the mark off one on another page, whose guesses then follow.
+12. **Choosing a member changes no arrow, and no wire that was set by hand,** on any page. **A guessed Tab or Shift+Tab leads to no member of a group but the chosen one,** on any page or in any popup that has that one (edits.stet, guesses.stet, wiring.stet). That Tab comes to the group in its turn is only tested.
 
 **Checked at run time:** a design is tested for soundness when it's opened, and again whenever it's saved, which covers Undo and Redo. The compiler checks that nothing is saved in any other way, apart from discarding an unreadable save, which is proved to write nothing new.
 
@@ -43,6 +44,8 @@ These are proved, for any wires, any mode and any run of keys. The files are in 
 - which moves count as backward jumps or dead ends, and that a fix mends one and adds no new one among the usable controls
 - the Worst column, and the tallies of unreachable and skipped controls and of jumps
 - that the page gives these rules the design and the mode that are on show
+- that a copy isn't chosen, and that other edits take a mark off only when they should
+- that the Tab, Shift+Tab and Right handles cover no badge. Only the search for a clear place is proved to return one that's clear (clearing.stet)
 - which page is on show, and which pages a problem names
 - what's selected after Undo, Redo or another tab's save
 - that an unreadable save is kept, and downloaded unchanged
@@ -50,7 +53,7 @@ These are proved, for any wires, any mode and any run of keys. The files are in 
 - that one tab doesn't erase another's work. If two save within a few milliseconds, one change may be lost
 - all that the page draws or says, the notes for developers, and the browser's part in saving and in files
 
-The tests compare the counts and the traps with a second method on generated wires. They compare the badges, the skipped controls, the table, the notes and a trial with a slow model that shares no code with the checks, and they use the page at random. A second model follows the keys across pages, and takes only its guesses and reading order from the page's own code. The largest panel that they try has 200 controls in eight modes, with no pages and with ten.
+The tests compare the counts and the traps with a second method on generated wires. They compare the badges, the skipped controls, the table, the notes and a trial with a slow model that shares no code with the checks, and they use the page at random. A second model follows the keys across pages, and takes only its reading order, and its guesses with nothing chosen, from the page's own code. The largest panel that they try has 200 controls in eight modes, with no pages and with ten.
 
 ## What was decided
 The brief left these open. The next section says how they carry over to a panel with pages.
@@ -73,6 +76,7 @@ The brief left these open. The next section says how they carry over to a panel 
 - **Shift+Tab is one keystroke.**
 - **Controls may share a label.** Outside the mockup they're told apart by their popup, their page or their group, as in "Cancel (Sign in)", or else numbered from the top down, as in "Browse… #2".
 - **A suggested fix** changes one wire, and is offered only if it keeps rule 6. It may cut off a control that was in a trap, or bring a freed control's own jumps to light, or leave that control skipped by Tab. Only a few likely ones are tried, so there may be a fix when none is found.
+- **The Tab and Right handles give way to a badge,** by moving to the nearest place that's clear of the badges, the control and its other handles. In a tight grid of narrow controls, that may be outside the grid.
 - **A panel** is from 400 × 240 to 1200 × 960 pixels. Things move in steps of 8 and stop at its edges, so a size that isn't a multiple of 8 can leave one off the grid. A copy or a new control that finds no room lies over another.
 
 ## Pages
@@ -108,7 +112,7 @@ One member of a one-stop group may be marked as **chosen**, whatever its kind. T
 - **Every guessed Tab or Shift+Tab into the group leads to it.** Choosing changes no arrow, and no wire that was set by hand.
 - **A mode that names no start, and would start in that group,** starts on it.
 - **The mark goes** when another member is chosen, when its control is deleted or leaves the group, and when the group stops being one Tab stop or becomes the strip. A copy isn't chosen.
-- **The mockup shows it** as a filled dot, and the notes list the chosen controls.
+- **The mockup shows it** as a filled dot on a radio, and as a dark frame with a dot in its corner on any other kind. The notes list the chosen controls.
 
 The ticket left these open.
 

@@ -23,6 +23,10 @@ pub fn Wiring.of(design: Design) -> Wiring {
   }
 
   claim every each in result.pages { each.obeys_hand_wires(design) }
+  claim every each in result.pages {
+    if PageWiring.of(design, each.page) returns own { each == own }
+  }
+
   claim if has_sound_pages(design) { result.suits(design) }
 
   shared = PageWiring.of(design, none)
