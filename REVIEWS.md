@@ -1,0 +1,48 @@
+# Reviews
+
+## 2027-01-09, at 21897b5
+
+I read the code and the claims, and drove the built page in Chromium with real key and mouse events.
+
+- On 271 random panels with pages, popups, chosen members and hand wires, I compared the notes and a trial with a separate model. The counts, the traps' keys, the ticks and the places where Tab enters a group all agreed, and 348 presses of Fix it caused no panic.
+- I tried double clicks, shortcuts under dialogs, two tabs, full storage, odd labels, and files that were cut short, doubled, nested or out of range.
+- Typing a label took about 0.1 s a letter with 213 controls in eight modes, and 0.7 s with 993 in twelve.
+
+"The dialog" is the three-page one in TICKET.md, which is `dialog()` in page_samples.tests.
+
+### Bugs, worst first
+
+**1. Picking a wire by the keyboard rewires other pages, with no warning.**
+
+- *Input:* In the dialog, select the Network tab and then Cancel. Focus the list "Shift+Tab goes to", leave it closed, and press Down until it says Host, which takes eight presses.
+- *Right answer:* One new wire, to Host, as when Host is picked directly. The page says "A wire into that page holds there alone", and README.md says that the page works from the keyboard. So Shift+Tab from Cancel should still go to Time zone on General, and to Remove on Accounts.
+- *What it did:* It also saved a wire from Cancel to the Accounts tab, which holds on both of those pages. The list shows only Host, the mode keeps its tick, and the notes give the wrong wires with "No problems were found."
+- *Typing does it too.* In Cancel's "Up arrow goes to", type `no p` for No proxy. Up from Cancel now goes nowhere on General and Accounts. If that key had been wired to OK by hand, that wire is lost.
+
+**2. Moving a control to a page by the keyboard deletes wires that should stay.**
+
+- *Input:* In the dialog, wire Shift+Tab from Cancel to Host, and Down from Port to Cancel. Select Cancel, focus "On page", and press Down twice, to Network.
+- *Right answer:* Both wires stay, as when Network is picked directly. A move drops only the wires that would join two pages, and all three controls are on Network.
+- *What it did:* Both wires were gone, and nothing said so.
+- *"Part of" has a like fault.* Put a plain Page tab on Network, and press Down twice in that list to reach Proxy. The tab joins the strip and becomes a page, and the list is then locked.
+
+**3. A double click on "It's intended" also accepts the next jump.**
+
+- *Input:* In the dialog, wire Down from Email to Last name, and Down from Phone to First name. That makes two backward jumps. Double-click "It's intended" on the first, in a window of 1440 × 900.
+- *Right answer:* That jump is accepted, and the other is still listed. The project's own tests expect a double click on this button, or on Fix it, to be one change.
+- *What it did:* It accepted both, which left the mode with no problems. It happens when the next problem's button comes to lie under the pointer.
+- *Fix it does the same,* even on a first visit. Double-click it on the example's trap, and two wires are changed.
+
+**4. A control at the panel's bottom edge has two handles that can't be dragged.**
+
+- *Input:* In the dialog, move OK down as far as it goes, to y = 448. Drag the middle of its Shift+Tab handle onto Time zone, in a window of 1440 × 900.
+- *Right answer:* The key is wired, as it is at y = 440. README.md says that any of the six keys can be dragged.
+- *What it did:* Nothing. The Shift+Tab and Down handles are in full view, but a press on their middles doesn't reach them. At the left and right edges, more than half of that side's handle is cut off. The lists on the right still work.
+
+### For the owner to decide
+
+README.md allows each of these. I tried them, and they could hurt.
+
+1. **Should Fix it be allowed to override a chosen member?** In the dialog, choose Manual proxy, and disable it in a second mode. That mode reports two unreachable radios, and Fix it wires Tab from Network to No proxy. Now Tab enters at No proxy in Everyday too, where Manual proxy is enabled and has the dot. Both modes get a tick, and the notes still call Manual proxy chosen.
+2. **Should choosing on one page change another?** Give a one-stop group two shared members and one on Network, and choose the second shared one. Then choose the one on Network. On General, the guessed Tab moves to the first member. The ticket for pages says "Nothing on one page changes a guess on another."
+3. **Should a click's slip be measured on the screen?** It's three of the mockup's pixels. With a panel of 1200 × 960 in a window of 1280 × 720, a slip of two screen pixels moved a control by 8, and that was saved.
