@@ -20,38 +20,39 @@ It opens on an example with a few faults in it. Press **Play the keys** to watch
 The browser saves one design, which all its tabs share. The last 200 changes of a visit can be undone, until another tab changes the design. The page itself works from the keyboard, and `?` lists the shortcuts.
 
 ## The rules that it keeps
-These are proved, for any wires, any mode and any run of keys. The files are in site/src/rules. The proofs are about calls that return, so that the page never panics is only tested.
+These are proved, for any wires, any mode and any run of keys, apart from what's called tested. The files are in site/src/rules, and the terms are explained from "What was decided" on.
 
-1. **The focus never lands on a hidden or disabled control, and never leaves an open popup.** Nor does it enter a closed one. No other control is barred from it, and a key goes to the first control along the showing page's wires that may have it. **It's never on a control of a page that isn't showing, and keys never show a page whose tab is disabled or hidden.** Landing on a tab shows its page, and no other move changes the page (report.stet, states.stet, focus_map.stet).
-2. **Keystroke counts are the true minimum, across pages.** The keys given for a control do lead to it, no shorter run does on any page, and a control is called unreachable just when it could take the focus and no keys lead to it (report.stet).
-3. **Every trap comes with the keys that lead into it.** After those keys, no others lead back to the start with the starting page showing, or to a control that the trap doesn't list. Until the last of them, there's still a way back. A trap lists only controls that the focus can get to and can't get back from, on some page, and none of those is missed (report.stet, traps.stet).
-4. **The figures handed to the page are those ones.** The count for a badge or for a mode's cell in the table is the true minimum, and a control gets the trap mark just when, on some page, it can be reached and has no way back. The list of problems has every trap with its keys, and every unreachable control, so a mode with an empty list has neither. Writing keys as "Tab ×4" changes none of them (report.stet, count_sheet.stet, findings.stet, wording.stet). Drawing all this is only tested, and on the page a problem with more than four controls names three and counts the rest.
-5. **A wire that's set by hand wins over its guess,** and changes no other wire. One into a page wins there over one to a shared control. **The focus starts where the mode asks** if that control may have it, and otherwise on the first in reading order that may, on the first page that can show. If that one's group has a chosen member on that page, which may have the focus, it starts there instead (edits.stet, wiring.stet, start.stet, report.stet). The reading order is proved to leave out no control. That it reads across and then down, and puts the pages in order, is only tested, and so are the guesses, apart from what rules 11 and 12 say.
-6. **A suggested fix changes one wire. On no page of any mode does it trap a control that wasn't trapped already, or cut off one that was usable,** which means that the focus could get there and back. **Nor does it make Tab skip a usable control on a page where it didn't.** One for a trap frees its entry, and one for unreachable or skipped controls frees at least one of them. Each suggestion is checked against every mode before it's offered, and what's proved is that none gets past that check wrongly (fixes.stet). That a fix is ever found is only tested.
-7. **Every edit leaves a design that can be saved and read back,** unchanged, from the browser or from a downloaded file (soundness.stet, saved.stet). It's proved of each change that's passed to `edits.make`, as all the page's edits are, so a new one has to be proved too. In such a design the strip is a one-stop group of page tabs alone, each page has its tab, and no wire joins two pages. What's chosen is always a member of its group, which is one Tab stop and isn't the strip. That an edit does what was asked is only tested, apart from setting a wire, and putting a mark on or taking it off.
-8. **A hidden control has no say in which jumps are backward.** Given the same start and the same wires, a mode reports the same jumps wherever its hidden controls are, whatever their sizes and groups, and even if they're moved to a closed popup (jumps.stet). They can still change the guesses and the start, as decided below. That deleting them gives the same jumps too is only tested.
-9. **A click on the mockup moves, stretches and rewires nothing,** even if the hand slips by three of its pixels (gesture.stet). Following the pointer is only tested.
-10. **In a mode with a tick, Tab alone gets to every control that can take the focus, or to its one-stop group.** It does so on each page, from the start or from that page's own tab, and keys can show every page whose tab may have the focus. A control is listed as skipped on a page just when some keys reach it, and there Tab alone gets neither to it nor to its one-stop group (tabbing.stet, report.stet, findings.stet). That the tick is drawn only for an empty list of problems is only tested, and so is which pages are judged in a mode without one.
-11. **Nothing on one page changes a guess on another,** whatever its place, size, kind or group, and whether or not it's chosen (guesses.stet, wiring.stet). That adding or deleting a page's controls changes none either is only tested. Choosing a member does take the mark off one on another page, whose guesses then follow.
-12. **Choosing a member changes no arrow, and no wire that was set by hand,** on any page. **A guessed Tab or Shift+Tab leads to no member of a group but the chosen one,** on any page or in any popup that has that one (edits.stet, guesses.stet, wiring.stet). That Tab comes to the group in its turn is only tested.
+**The proofs stop short of the screen.** It's only tested that the page passes your keys, clicks and design to these rules, that it shows their answers and writes them in the notes, and that it never panics. REVIEWS.md lists the bugs that are known there.
 
-**Checked at run time:** a design is tested for soundness when it's opened, and again whenever it's saved, which covers Undo and Redo. The compiler checks that nothing is saved in any other way, apart from discarding an unreadable save, which is proved to write nothing new.
+1. **The focus never lands on a hidden or disabled control, and never leaves an open popup.** It never enters a closed popup, or a page that isn't showing. Only landing on a tab changes the page, so keys never show a page whose tab is disabled or hidden. Every other control may have the focus, and a key goes to the first of them along its wires (report.stet, states.stet, focus_map.stet).
+2. **Keystroke counts are the true minimum, across pages.** The keys given for a control lead to it, and no fewer do. A control is called unreachable just when it may have the focus and no keys lead to it (report.stet).
+3. **Every trap comes with the keys that lead into it.** Before the last of those keys, there's still a way back to the start and its page. After it there's none, and the focus stays among the controls that the trap lists. The traps list every control where the focus can get stuck, on any page, and no other (report.stet, traps.stet).
+4. **The badges, the table and the list of problems get those same answers.** The list has every trap and every unreachable control, and writing keys as "Tab ×4" loses none of them (report.stet, count_sheet.stet, findings.stet, wording.stet). The Worst column, and the totals of anything but traps, are only tested.
+5. **A wire that's set by hand wins over its guess,** and every other key follows its guess. Where a key has a wire into a page and one to a shared control, the first wins on that page (wiring.stet). That dragging a key or picking from its list sets just the wire that you meant is only tested.
 
-**A panel with work in it is never replaced by New or Open until you've agreed.** That's checked against what's saved on every New and Open, and it's proved that the function which replaces a panel is only called once that check has passed (app.stet). The check itself, and the question, are only tested.
+   **The focus starts where the mode asks,** if that control may have it. Otherwise it starts on the first control that may, on the first page that can show, or on the chosen member of that control's group if it's there and may too (start.stet).
+6. **A suggested fix changes one wire, and harms no usable control,** which is one that the focus can get to and back from. On every page of every mode, such a control stays usable, Tab doesn't begin to skip it, and nothing new is trapped. A fix for a trap frees its entry, and one for unreachable or skipped controls frees at least one. Each suggestion is checked before it's offered, and the proof is that no bad one passes (fixes.stet). That a fix is ever found is only tested, and so is its effect on jumps.
+7. **Every edit leaves a design that can be saved and read back unchanged,** from the browser or from a file. In that design no wire joins two pages, each page has its tab in the strip, and what's chosen is a member of a one-stop group other than the strip (edits.stet, soundness.stet, saved.stet). A design is also checked each time that it's opened or saved, which covers Undo and Redo. That an edit does what you asked, and nothing else, is only tested.
+8. **A hidden control has no say in which jumps are backward.** With the same start and the same wires, a mode reports the same jumps whatever the place, size or group of its hidden controls (jumps.stet). They can still change the guesses and the start. That deleting them gives the same jumps too is only tested.
+9. **A click on the mockup moves, stretches and rewires nothing,** even if the hand slips by three of the mockup's pixels (gesture.stet). On a large panel, that can be under two pixels of the screen.
+10. **In a mode with a tick, Tab alone gets to every control that may have the focus, or to its one-stop group.** That's from the start on the starting page, and from its own tab on any other. Keys can show every page whose tab may have the focus. A control is listed as skipped on a page just when some keys reach it, but Tab alone doesn't get to it or its one-stop group there (tabbing.stet, report.stet, findings.stet).
+11. **Moving or resizing a control on one page, or changing its kind, changes no guess on another.** Nor does moving it between groups, while the groups themselves stay the same (guesses.stet, wiring.stet). Choosing that control changes another page's guesses only by taking the mark off a member there. That adding or deleting a control changes none is only tested.
+12. **Choosing a member marks it, and changes no arrow and no wire that was set by hand.** On a page that has the chosen member, a guessed Tab or Shift+Tab leads to no other member of its group (edits.stet, guesses.stet, wiring.stet). A hand wire, even one from Fix it, still can. That Tab comes to the group in its turn is only tested.
 
-**Only tested,** besides what's named above:
+**New and Open never replace a panel with work in it until you've agreed.** A panel with no controls, or the untouched example, doesn't count as work. That's checked every time, and it's proved that nothing is replaced until the check has passed (app.stet). The check itself, and the question, are only tested.
 
-- which moves count as backward jumps or dead ends, and that a fix mends one and adds no new one among the usable controls
-- the Worst column, and the tallies of unreachable and skipped controls and of jumps
-- that the page gives these rules the design and the mode that are on show
-- that a copy isn't chosen, and that other edits take a mark off only when they should
-- that the Tab, Shift+Tab and Right handles cover no badge. Only the search for a clear place is proved to return one that's clear (clearing.stet)
-- which page is on show, and which pages a problem names
+**Also only tested:**
+
+- the reading order, of controls and of pages, though it's proved to leave out no control
+- the guesses, apart from what rules 11 and 12 say
+- which moves count as backward jumps or dead ends
+- that a copy isn't chosen, and that a mark only goes when it should
+- that the Tab, Shift+Tab and Right handles cover no badge
+- which page is on show, which pages a problem names, and which are judged in a mode with no tick
 - what's selected after Undo, Redo or another tab's save
-- that an unreadable save is kept, and downloaded unchanged
 - that no two controls get the same name
-- that one tab doesn't erase another's work. If two save within a few milliseconds, one change may be lost
-- all that the page draws or says, the notes for developers, and the browser's part in saving and in files
+- the browser's part in saving and in files, and that an unreadable save is kept and downloaded unchanged
+- that one browser tab doesn't erase another's work. If two save within a few milliseconds, one change may be lost
 
 The tests compare the counts and the traps with a second method on generated wires. They compare the badges, the skipped controls, the table, the notes and a trial with a slow model that shares no code with the checks, and they use the page at random. A second model follows the keys across pages, and takes only its reading order, and its guesses with nothing chosen, from the page's own code. The largest panel that they try has 200 controls in eight modes, with no pages and with ten.
 
