@@ -46,3 +46,46 @@ README.md allows each of these. I tried them, and they could hurt.
 1. **Should Fix it be allowed to override a chosen member?** In the dialog, choose Manual proxy, and disable it in a second mode. That mode reports two unreachable radios, and Fix it wires Tab from Network to No proxy. Now Tab enters at No proxy in Everyday too, where Manual proxy is enabled and has the dot. Both modes get a tick, and the notes still call Manual proxy chosen.
 2. **Should choosing on one page change another?** Give a one-stop group two shared members and one on Network, and choose the second shared one. Then choose the one on Network. On General, the guessed Tab moves to the first member. The ticket for pages says "Nothing on one page changes a guess on another."
 3. **Should a click's slip be measured on the screen?** It's three of the mockup's pixels. With a panel of 1200 × 960 in a window of 1280 × 720, a slip of two screen pixels moved a control by 8, and that was saved.
+
+## 2027-01-09, second review, at 30f055f
+
+I drove the built page in Chromium, where the first review hadn't: narrow windows, touch, the lasso, popups, the panel's size, and wires from tabs. The code hasn't changed since that review, so its four bugs are still open.
+
+- I made 2,800 random clicks, drags, picks and undos. None caused a panic, and at 400 points the problems and the table matched a fresh load of the saved design.
+- On 130 random panels with only guessed wires and nothing disabled or hidden, the page found no fault with its own guesses.
+- Touch drags, Esc during a drag, odd widths, Undo during a trial, blocked storage, and files with a byte order mark or in other encodings gave no trouble.
+- With 684 controls on 22 pages in eight modes, a letter of a label took about 0.3 s.
+
+### Bugs, worst first
+
+**1. In a narrow window, a Shift-click can move the selected controls a long way.**
+
+- *Input:* Use a window of 960 × 1000, and a panel of 720 × 480 that has only the dialog's First name, Last name, Email, Phone, Cancel and OK, with no pages. Click Cancel, and scroll down until its "Part of" list is in view. Shift-click OK, and let the mouse slip by one pixel.
+- *Right answer:* Both are selected, and nothing moves. README.md's rule 9 says that a click moves nothing, even if the hand slips.
+- *What it did:* The page scrolled during the press. Both buttons jumped from y = 424 to y = 344, and that was saved. At 768 × 1024 they moved by 104. It didn't happen with no slip, in a window 1100 wide, or with the dialog's longer table.
+
+**2. Moving a control to another page leaves a tab's wire to it in force, and out of sight.**
+
+- *Input:* In the dialog, wire Right from the Accounts tab to Add. Move Add to Network, and disable the Accounts tab. Try the keys, and press Right twice.
+- *Right answer:* The focus lands on Network and then on General, as it does with no hand wire. The Accounts tab's list says "Guess: General", and a move should drop a wire that would lead from one page to another.
+- *What it did:* It landed on Add, and the mode has a tick. The tab's lists never show that wire, so they can't take it away.
+- *It reaches the notes with nothing disabled.* Wire Tab from Network to Port, and move Port to Accounts. The list says "Guess: No proxy", but the notes' table for Accounts has Tab from Network going to Port. Share Port later, and the wire comes back on Network, where Tab then skips four controls.
+
+**3. The lasso also takes controls that are behind a popup, or in a closed one.**
+
+- *Input:* In the example, choose Confirming, and drag a lasso round Not now and Restore, from (270, 310) to (505, 255) on the mockup. Just those two are selected. Choose Everyday.
+- *Right answer:* Nothing is selected, as when the two are picked by Shift-click. The ticket that mended "Undo selects a stranger" called the same result a fault.
+- *What it did:* Cloud storage, Network drive and Skipped folders were selected, and Delete removed them, with both of the example's hand wires. It works the other way too: a lasso round Everyday's three radios leaves Not now selected in Confirming.
+
+**4. A popup at the panel's top edge can cover "Try the keys".**
+
+- *Input:* In the example, in a window of 1440 × 900, choose Confirming. Press Ctrl+A and Ctrl+G, and drag the three controls to the top right corner.
+- *Right answer:* The page's own buttons stay in view, and can be clicked.
+- *What it did:* The popup was drawn over the toolbar. It hid the button, and a click there started no trial.
+
+### For the owner to decide
+
+README.md doesn't rule these out. I tried them, and they could hurt.
+
+1. **Should choosing a mode turn the page while a shared control is selected?** In the dialog with two modes, select the Network tab and then Cancel, and choose the other mode. Cancel stays selected, but General is now showing, so its lists now wire that page.
+2. **Should a mode remember its start when its popup is closed and opened again?** In the example's Confirming, set Popup to "None is open" and back. The mode started on Not now, and now starts on its first control.
