@@ -10,6 +10,8 @@ pub fn open_design(design: Design) -> BrowserTab {
   tab
 }
 
+pub fn stored(tab: BrowserTab) -> Design? { saved.read(try tab.stored(:local, "design")) }
+
 pub fn show_mode(tab: BrowserTab, name: Str) { tab.click(css(".modes button", showing: name)) }
 
 pub fn choose(tab: BrowserTab, item: Str) {
@@ -38,6 +40,11 @@ pub fn wire_tone(tab: BrowserTab, wire: Str) -> Text? {
 pub fn piece(id: Int) -> Text { css("#control-{id}") }
 
 pub fn select(tab: BrowserTab, id: Int) { tab.press_in(piece(id), "enter") }
+
+pub fn select_on(tab: BrowserTab, page: Int, id: Int) {
+  select(tab, page)
+  select(tab, id)
+}
 
 pub fn selected(tab: BrowserTab) -> List<Text> { tab.texts(css(".piece[aria-pressed=true]")) }
 

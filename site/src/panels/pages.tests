@@ -1,15 +1,11 @@
 // Making pages, and moving controls between them.
-import test_tabs { BrowserTab, css, open_tab }
+import test_tabs { css, open_tab }
 import ../page_steps {
-  badges, choose, open_design, piece, select, selected, show_mode, showing, summary,
+  badges, choose, open_design, piece, select, selected, show_mode, showing, stored, summary,
 }
-import ../rules/design { Design }
 import ../rules/page_samples { accounts, cancel, dialog, flat_dialog, general, host, network, port }
-import ../rules/saved
 
 with test_tabs
-
-fn stored(tab: BrowserTab) -> Design? { saved.read(try tab.stored(:local, "design")) }
 
 test "Add a page makes the strip, and new controls go on the page that's showing" {
   tab = open_tab("/")

@@ -1,5 +1,7 @@
-import test_tabs { BrowserTab, css, open_tab }
-import ../page_steps { badges, drag, open_design, piece, select, show_mode, summary, wire_tone }
+import test_tabs { css, open_tab }
+import ../page_steps {
+  badges, drag, open_design, piece, select, select_on, show_mode, summary, wire_tone,
+}
 import ../rules/page_samples { accounts, add, cancel, dialog, general, host, network, ok }
 
 with test_tabs
@@ -80,11 +82,6 @@ test "a click on a key that lies over the next control doesn't wire it there" {
   expect tab.value("Shift+Tab goes to") == "guess" and tab.is_disabled("Undo")
   drag(tab, (76, 311), (120, 316))
   expect tab.value("Shift+Tab goes to") == "5"
-}
-
-fn select_on(tab: BrowserTab, page: Int, id: Int) {
-  select(tab, page)
-  select(tab, id)
 }
 
 test "a shared control's key is wired into each page, and that lasts through a reload" {
