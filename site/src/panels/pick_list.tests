@@ -1,6 +1,9 @@
 // Picking from the lists by the keyboard.
-import test_tabs { BrowserTab }
-import ../page_steps { open_design, select_on, stored }
+import test_tabs { BrowserTab, css }
+import ../page_steps { open_design, piece, select, select_on, show_mode, stored }
+import ../rules/design { Design }
+import ../rules/examples { backup_settings }
+import ../rules/keys { Key }
 import ../rules/page_samples { cancel, dialog, host, network, no_proxy, ok, port, proxies, strip }
 
 with test_tabs
@@ -44,4 +47,61 @@ test "a plain tab that's arrowed past the strip doesn't join it" {
   added = stored(tab)?.controls.last()
   expect added?.group == proxies and added?.page == network
   expect stored(tab)?.members_of(strip).size == 3
+}
+
+// Takes back the one step that was made, if there was one, and returns what it had made.
+fn undo_pick(tab: BrowserTab, original: Design) -> Design? {
+  picked = stored(tab)
+  if picked != original { tab.click("Undo") }
+  expect stored(tab) == original and tab.is_disabled("Undo")
+  picked
+}
+
+// Each entry is reached from the top, by way of all those above it.
+fn expect_arrows_pick_directly(tab: BrowserTab, list: Str) {
+  original = stored(tab) else panic("it was opened from storage")
+  var reached = List<Text>()
+  loop {
+    tab.press_in(list, "home")
+    for _ in reached { tab.press("down") }
+    entry = tab.value(list)
+    tab.press("tab")
+    by_arrows = undo_pick(tab, original)
+    if reached.has(entry) { break }
+    if entry != tab.value(list) { tab.type(list, entry) }
+    expect undo_pick(tab, original) == by_arrows
+    reached.push(entry)
+  }
+
+  expect reached.size >= 2
+}
+
+// The counts are there so that a list can't be added without being tried.
+test "in each of a control's lists, arrowing to an entry is just like picking it directly" {
+  set_time_limit(3m)
+  var design = dialog(wires: [(cancel, :up, ok), (cancel, :up, host), (port, :down, cancel)])
+  design.controls[cancel - 100].kind = :tab
+  tab = open_design(design)
+  select_on(tab, network, cancel)
+  expect tab.count(css(".details select")) == 3 + Key.all.size
+  for list in ["Kind", "On page", "Part of", "Up arrow goes to"] {
+    expect_arrows_pick_directly(tab, list)
+  }
+}
+
+test "so it is for several controls that differ" {
+  set_time_limit(3m)
+  tab = open_design(dialog(wires: [(cancel, :up, ok), (no_proxy, :up, host)]))
+  select_on(tab, network, cancel)
+  tab.press_in(piece(no_proxy), "shift+enter")
+  expect tab.count(css(".details select")) == 2
+  for list in ["On page", "Part of"] { expect_arrows_pick_directly(tab, list) }
+}
+
+test "so it is in each of a mode's lists" {
+  set_time_limit(3m)
+  tab = open_design(backup_settings())
+  show_mode(tab, "Confirming")
+  expect tab.count(css(".details select")) == 2
+  for list in ["Starts on", "Open popup"] { expect_arrows_pick_directly(tab, list) }
 }
