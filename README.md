@@ -48,6 +48,7 @@ These are proved, for any wires, any mode and any run of keys, apart from what's
 - which moves count as backward jumps or dead ends
 - that a copy isn't chosen, and that a mark only goes when it should
 - that the Tab, Shift+Tab and Right handles cover no badge
+- that arrowing or typing to a list's entry is the same as picking it directly
 - which page is on show, which pages a problem names, and which are judged in a mode with no tick
 - what's selected after Undo, Redo or another tab's save
 - that no two controls get the same name
@@ -74,6 +75,7 @@ The brief left these open. The next section says how they carry over to a panel 
 - **New and Open ask before they replace a panel,** unless it has no controls or is the untouched example. They go by what's saved now, whichever tab saved it, and ask again if another tab saves before the answer. A file that's refused raises no question.
 - **When Undo or Redo swaps one panel for another, nothing is selected.** Within a panel the selection stays, and never passes to another control. After another tab's save, a control stays selected only if it has the same label.
 - **A save that can't be read** gets a warning, which offers that exact text as a download. It stays through edits and reloads, in every tab, until it's dismissed, which discards the text. Each such save has its own warning.
+- **An entry that's reached by arrows or typing in a closed list waits** until Enter, until the list is left, or until a shortcut such as Undo. It then does just what picking it directly does, in one step. The entries on the way change nothing.
 - **Shift+Tab is one keystroke.**
 - **Controls may share a label.** Outside the mockup they're told apart by their popup, their page or their group, as in "Cancel (Sign in)", or else numbered from the top down, as in "Browse… #2".
 - **A suggested fix** changes one wire, and is offered only if it keeps rule 6. It may cut off a control that was in a trap, or bring a freed control's own jumps to light, or leave that control skipped by Tab. Only a few likely ones are tried, so there may be a fix when none is found.

@@ -7,6 +7,7 @@ import ../rules/page_edits
 import ../state/document
 import ../state/selection
 import ../state/workspace
+import ./pick_list { PickList }
 
 pub view GroupEditor() {
   live shared = selection.controls.first()?.group
@@ -22,10 +23,11 @@ pub view GroupEditor() {
     </header>
     <label class="beside">
       "Part of"
-      <select
+      <PickList
+        key={selection.ids}
         disabled={@are_fixed}
-        value={if @is_mixed { "mixed" } else if @shared is some(id) { "{id}" } else { "none" }}
-        on.change={selection.set_group(value.to_int())}
+        current={if @is_mixed { "mixed" } else if @shared is some(id) { "{id}" } else { "none" }}
+        on.pick={selection.set_group(value.to_int())}
       >
         if @is_mixed { <option value="mixed" disabled>"Several groups"</option> }
         <option value="none">"No group"</option>
@@ -34,7 +36,7 @@ pub view GroupEditor() {
             <option value="{group.id}">{names.of_group(group)}</option>
           }
         }
-      </select>
+      </PickList>
     </label>
     if not @is_mixed and workspace.design.group(@shared) is some(group) {
       <GroupFields group={group} key={group.id}/>

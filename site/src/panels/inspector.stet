@@ -9,6 +9,7 @@ import ../state/document
 import ../state/selection
 import ../state/workspace
 import ./key_run { KeyRun }
+import ./pick_list { PickList }
 
 pub view Inspector() {
   <section>
@@ -75,13 +76,13 @@ view Identity(control: Control) {
   </label>
   <label class="beside">
     "Kind"
-    <select
+    <PickList
       disabled={workspace.design.is_in_strip(control)}
-      value={control.kind}
-      on.change={set_kind(value)}
+      current={control.kind.name}
+      on.pick={set_kind(Kind.from_name(value) else panic("the list has only kinds"))}
     >
       for kind in Kind.all { <option value={kind.name}>{kind.label}</option> }
-    </select>
+    </PickList>
   </label>
   if workspace.design.can_be_chosen(control) {
     <label>
@@ -105,16 +106,17 @@ view PageChoice() {
 
   <label class="beside">
     "On page"
-    <select
-      value={if @is_mixed { "mixed" } else if @page is some(id) { "{id}" } else { "shared" }}
-      on.change={selection.move_to_page(value.to_int())}
+    <PickList
+      key={selection.ids}
+      current={if @is_mixed { "mixed" } else if @page is some(id) { "{id}" } else { "shared" }}
+      on.pick={selection.move_to_page(value.to_int())}
     >
       if @is_mixed { <option value="mixed" disabled>"Some are shared"</option> }
       <option value="shared">"Shared by all"</option>
       for id in workspace.report.pages.filter_map(each => each) {
         <option value="{id}">{names.of_page(workspace.design, workspace.control_names, id)}</option>
       }
-    </select>
+    </PickList>
   </label>
 }
 

@@ -5,6 +5,7 @@ import ../rules/mode_edits
 import ../rules/names
 import ../state/document
 import ../state/workspace
+import ./pick_list { PickList }
 
 pub view ModeEditor() {
   mode = workspace.mode
@@ -51,9 +52,10 @@ fn option_for(id: Id?) -> Text {
 view StartChoice() {
   <label class="beside">
     "Starts on"
-    <select
-      value={option_for(workspace.mode.start)}
-      on.change={workspace.set_start(value.to_int())}
+    <PickList
+      key={workspace.mode.id}
+      current={option_for(workspace.mode.start)}
+      on.pick={workspace.set_start(value.to_int())}
     >
       <option value="none">"The first control"</option>
       for at in workspace.wiring.order {
@@ -66,7 +68,7 @@ view StartChoice() {
           </option>
         }
       }
-    </select>
+    </PickList>
   </label>
   if workspace.report.first_focus() is some(start)
       and workspace.design.is_chosen(workspace.design.controls[start.at])
@@ -80,16 +82,17 @@ view StartChoice() {
 view PopupChoice() {
   <label class="beside">
     "Popup"
-    <select
+    <PickList
       aria-label="Open popup"
-      value={option_for(workspace.mode.popup)}
-      on.change={workspace.open_popup(value.to_int())}
+      key={workspace.mode.id}
+      current={option_for(workspace.mode.popup)}
+      on.pick={workspace.open_popup(value.to_int())}
     >
       <option value="none">"None is open"</option>
       for popup in workspace.design.popups {
         <option value="{popup.id}">{names.of_popup(popup)}</option>
       }
-    </select>
+    </PickList>
   </label>
 }
 

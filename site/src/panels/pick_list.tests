@@ -1,10 +1,13 @@
 // Picking from the lists by the keyboard.
 import test_tabs { BrowserTab, css }
-import ../page_steps { open_design, piece, select, select_on, show_mode, stored }
+import ../page_steps { drag, open_design, piece, select, select_on, show_mode, stored }
 import ../rules/design { Design }
 import ../rules/examples { backup_settings }
 import ../rules/keys { Key }
-import ../rules/page_samples { cancel, dialog, host, network, no_proxy, ok, port, proxies, strip }
+import ../rules/page_samples {
+  accounts, cancel, dialog, email, first_name, host, last_name, network, no_proxy, ok, phone, port,
+  proxies, strip,
+}
 
 with test_tabs
 
@@ -47,6 +50,60 @@ test "a plain tab that's arrowed past the strip doesn't join it" {
   added = stored(tab)?.controls.last()
   expect added?.group == proxies and added?.page == network
   expect stored(tab)?.members_of(strip).size == 3
+}
+
+type Exit = enter | escape | tab_away | other_control | other_page | background | reload
+
+test "an entry that's waiting takes effect on its own control and page, however the list is left" {
+  set_time_limit(2m)
+  tab = open_design(dialog())
+  select_on(tab, network, cancel)
+  tab.press_in("Up arrow goes to", "h")
+  match each(Exit.all) {
+    :enter => tab.press("enter")
+    :escape => tab.press("escape")
+    :tab_away => tab.press("shift+tab")
+    :other_control => tab.click(piece(ok))
+    :other_page => tab.click(piece(accounts))
+    :background => drag(tab, (300, 380), (300, 380))
+    :reload => tab.reload()
+  }
+
+  expect stored(tab) == dialog(wires: [(cancel, :up, host)])
+}
+
+test "Undo takes back an entry that's waiting, and not the change before it" {
+  tab = open_design(dialog())
+  select_on(tab, network, cancel)
+  tab.type("Down arrow goes to", "Port")
+  tab.press_in("Up arrow goes to", "h")
+  tab.press("ctrl+z")
+  expect stored(tab) == dialog(wires: [(cancel, :down, port)])
+  expect tab.value("Up arrow goes to") == "guess"
+}
+
+test "two picks from one list are two changes, and a direct one replaces one that's waiting" {
+  tab = open_design(dialog())
+  select_on(tab, network, cancel)
+  tab.press_in("Up arrow goes to", "o")
+  if each(false, true) {
+    tab.press("enter")
+    tab.type("Up arrow goes to", "Host")
+    expect stored(tab) == dialog(wires: [(cancel, :up, ok), (cancel, :up, host)])
+  } else {
+    tab.type("Up arrow goes to", "Host")
+    expect stored(tab) == dialog(wires: [(cancel, :up, host)])
+  }
+}
+
+test "a click that leaves a list doesn't accept a problem that the pick has only just made" {
+  tab = open_design(dialog(wires: [(phone, :down, first_name)]))
+  select(tab, email)
+  tab.press_in("Down arrow goes to", "l")
+  tab.hover("It's intended")
+  tab.pointer_down()
+  tab.pointer_up()
+  expect stored(tab) == dialog(wires: [(phone, :down, first_name), (email, :down, last_name)])
 }
 
 // Takes back the one step that was made, if there was one, and returns what it had made.

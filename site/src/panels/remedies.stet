@@ -28,9 +28,10 @@ pub view Remedies(finding: Finding) {
     <p class="suggestion muted">"No simple fix was found. Select a control to change its wires."</p>
   }
 
+  // A press can change the problems, by leaving a list. With these keys, it then clicks nothing.
   <div class="row">
     if @suggestion is some(fix) {
-      <button class="small fix" on.click={apply(fix)}>
+      <button class="small fix" key={fix} on.click={apply(fix)}>
         <Icon name={icons.wrench}/>"Fix it"
       </button>
     }
@@ -40,7 +41,7 @@ pub view Remedies(finding: Finding) {
       </button>
     }
     if finding is :jump(jump) {
-      <button class="small" on.click={accept(jump)}>"It's intended"</button>
+      <button class="small" key={jump} on.click={accept(jump)}>"It's intended"</button>
     }
   </div>
 }

@@ -4,6 +4,7 @@ import ../rules/keys { Key }
 import ../rules/names
 import ../rules/wording
 import ../state/workspace
+import ./pick_list { PickList }
 
 pub view WireEditor(at: Size) {
   <section>
@@ -36,10 +37,11 @@ view WireRow(at: Size, wired: Key) {
 
   <div class="wire-row" class.by-hand={by_hand is not none}>
     <kbd aria-hidden="true">{wired.symbol}</kbd>
-    <select
+    <PickList
       aria-label="{wired.label} goes to"
-      value={if by_hand is some(id) { "{id}" } else { "guess" }}
-      on.change={workspace.set_wire(control.id, wired, value.to_int())}
+      key={(control.id, page)}
+      current={if by_hand is some(id) { "{id}" } else { "guess" }}
+      on.pick={workspace.set_wire(control.id, wired, value.to_int())}
     >
       <option value="guess">
         if elsewhere is some(id) and id != by_hand and design.position_of(id) is some(other) {
@@ -53,7 +55,7 @@ view WireRow(at: Size, wired: Key) {
       for popup in design.popups {
         <Targets from={control} popup={popup.id} label={names.of_popup(popup)}/>
       }
-    </select>
+    </PickList>
     if wording.detour(design, workspace.control_names, workspace.checkup, workspace.page, at, wired)
         is some(detour) {
       <small class="detour">{detour}</small>

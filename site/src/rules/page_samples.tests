@@ -12,6 +12,8 @@ pub const accounts = 102
 pub const cancel = 103
 pub const ok = 104
 pub const first_name = 105
+pub const last_name = 106
+pub const email = 107
 pub const phone = 108
 pub const no_proxy = 111
 pub const system_proxy = 112
