@@ -59,6 +59,13 @@ test "a move drops the wires that would join two pages, and no others" {
   expect design.intended == design.wires
 }
 
+test "a tab that joins the strip loses its wires into the page that it was on" {
+  var design = dialog(wires: [(port, :up, host), (port, :down, ok), (host, :up, port)])
+  edits.set_kind(edit design, port, :tab)
+  join_strip(edit design, [port])
+  expect design.wires == dialog(wires: [(port, :down, ok), (host, :up, port)]).wires
+}
+
 fn targets_after(moved: Id, page: Id?) -> List<Id> {
   var design = dialog(wires: [(cancel, :up, host), (cancel, :up, ok), (cancel, :up, add)])
   move_to_page(edit design, [moved], page)

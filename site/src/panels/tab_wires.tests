@@ -1,0 +1,58 @@
+// Wires that a change of page could leave out of sight.
+import test_tabs { BrowserTab, css }
+import ../page_steps { choose, open_design, select, select_on, stored, summary, wire_tone }
+import ../rules/design { Design }
+import ../rules/page_samples { accounts, add, dialog, general, network, no_proxy, port }
+
+with test_tabs
+
+fn open_after_moving_add() -> BrowserTab {
+  tab = open_design(dialog(wires: [(accounts, :right, add)]))
+  select_on(tab, accounts, add)
+  tab.type("On page", "Network")
+  select(tab, accounts)
+  tab.click("Disabled")
+  tab
+}
+
+// What those steps used to save.
+fn saved_with_the_wire() -> Design {
+  var design = dialog(wires: [(accounts, :right, add)])
+  design.controls[add - 100].page = network
+  design.modes[0].disabled = [accounts]
+  design
+}
+
+test "the focus follows no wire from a disabled tab into another page, even in an older save" {
+  tab = if each(false, true) { open_design(saved_with_the_wire()) } else { open_after_moving_add() }
+  select(tab, network)
+  expect tab.texts(css("#count-{add}")) == ["3"] and summary(tab, "Everyday") == "Everyday clear"
+  tab.click("Try the keys")
+  for id in [network, general] {
+    tab.press("right")
+    expect tab.attribute(css(".focus-ring"), "data-on") == "{id}"
+  }
+}
+
+test "a tab's wire goes when its target moves to another page, and Undo brings it back" {
+  set_time_limit(2m)
+  wired = dialog(wires: [(network, :tab, port)])
+  tab = open_design(wired)
+  select_on(tab, network, port)
+  tab.type("On page", "Accounts")
+  choose(tab, "Download notes for developers")
+  notes = tab.downloads()[0].text()
+  expect notes.contains("| Network | No proxy |") and not notes.contains("| Network | Port |")
+
+  tab.type("On page", "Shared by all")
+  select(tab, network)
+  expect wire_tone(tab, "{network} tab {no_proxy}") == "guess"
+  expect summary(tab, "Everyday") == "Everyday clear"
+  for _ in 0..2 { tab.click("Undo") }
+  expect stored(tab) == wired
+
+  select(tab, port)
+  tab.type("On page", "Shared by all")
+  expect stored(tab)?.wires == wired.wires
+  expect tab.has_text(css("#findings"), "Tab skips 4 controls")
+}
