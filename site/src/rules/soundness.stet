@@ -1,7 +1,7 @@
 // What has to be true of a design for it to be saved and read back. The reader tests this in its
 // own way, by `saved.is_sound`, and every edit is proved to keep it.
 import ./bounds { Bounds }
-import ./design { Design, Id, Mode }
+import ./design { Control, Design, Id, Mode }
 
 pub spec fn is_well_formed(design: Design) -> Bool {
   has_unique_ids(design)
@@ -15,6 +15,16 @@ pub spec fn is_well_formed(design: Design) -> Bool {
     and has_sound_pages(design)
     and has_sound_marks(design)
     and every wire in design.wires { not design.joins_two_pages(wire) }
+}
+
+// A tab's lists show only what's on its own page, so whatever it's wired to is there. Every edit
+// leaves a design well formed, and so does opening one.
+pub proof fn tabs_keep_to_their_pages(design: Design, tab: Control, target: Control) {
+  require is_well_formed(design) and design.controls.has(tab) and design.controls.has(target)
+  require design.is_in_strip(tab)
+  claim every wire in design.wires {
+    if wire.from == tab.id and wire.to == target.id { target.page is none or target.page == tab.id }
+  }
 }
 
 // The strip is a one-stop group of shared page tabs, and each page is one of theirs.
