@@ -32,7 +32,7 @@ These are proved, for any wires, any mode and any run of keys, apart from what's
 
    **The focus starts where the mode asks,** if that control may have it. Otherwise it starts on the first control that may, on the first page that can show, or on the chosen member of that control's group if it's there and may too (start.stet).
 6. **A suggested fix changes one wire, and harms no usable control,** which is one that the focus can get to and back from. On every page of every mode, such a control stays usable, Tab doesn't begin to skip it, and nothing new is trapped. A fix for a trap frees its entry, and one for unreachable or skipped controls frees at least one. Each suggestion is checked before it's offered, and the proof is that no bad one passes (fixes.stet). That a fix is ever found is only tested, and so is its effect on jumps.
-7. **Every edit leaves a design that can be saved and read back unchanged,** from the browser or from a file. In that design no wire joins two pages, each page has its tab in the strip, and what's chosen is a member of a one-stop group other than the strip (edits.stet, soundness.stet, saved.stet). A design is also checked each time that it's opened or saved, which covers Undo and Redo. That an edit does what you asked, and nothing else, is only tested.
+7. **Every edit leaves a design that can be saved and read back unchanged,** from the browser or from a file. In that design no wire joins two pages or leads from a tab into another tab's page, each page has its tab in the strip, and what's chosen is a member of a one-stop group other than the strip (edits.stet, soundness.stet, saved.stet). A design is also checked each time that it's opened or saved, which covers Undo and Redo. That an edit does what you asked, and nothing else, is only tested.
 8. **A hidden control has no say in which jumps are backward.** With the same start and the same wires, a mode reports the same jumps whatever the place, size or group of its hidden controls (jumps.stet). They can still change the guesses and the start. That deleting them gives the same jumps too is only tested.
 9. **A click on the mockup moves, stretches and rewires nothing,** even if the hand slips by three of the mockup's pixels (gesture.stet). On a large panel, that can be under two pixels of the screen.
 10. **In a mode with a tick, Tab alone gets to every control that may have the focus, or to its one-stop group.** That's from the start on the starting page, and from its own tab on any other. Keys can show every page whose tab may have the focus. A control is listed as skipped on a page just when some keys reach it, but Tab alone doesn't get to it or its one-stop group there (tabbing.stet, report.stet, findings.stet).
@@ -89,6 +89,7 @@ A panel may have one **strip**, which is a one-stop group of page tabs alone, ou
 - **A mode starts** on the page of the tab or control that it names, if that may have the focus. Otherwise, or if it names another shared control, it starts on the first page in reading order that can show.
 - **Each page is guessed and wired as if the other pages' controls were deleted.** A guessed Tab or Shift+Tab into the strip goes to the showing page's tab.
 - **A shared control's key may have a wire into each page,** and one to a shared control, which holds on the remaining pages. No wire joins two pages, and moving a control drops any that would.
+- **A tab has no wire into another tab's page.** Moving a control, or putting a tab in the strip, drops any such wire, and Undo brings it back. A saved design that has one opens without it.
 - **A count** is the fewest keys from the start, whichever page is showing when they arrive. **A trap** has no way back to the start with the starting page showing, and a shared control gets the mark if it's trapped on any page. A control is **unreachable** if no keys reach it on any page.
 - **Skips, jumps and dead ends are judged on each page that keys can show,** and name their pages. Tab is pressed from the start on the starting page, and from its own tab on any other. Each page's skips are one problem, and a jump on several pages is listed once.
 - **Deleting a tab deletes its page's controls.**
@@ -98,7 +99,7 @@ The ticket for pages left these open.
 - **A shared control that keys reach on one page, but not on another, is skipped by Tab on that other.** So a tick means that it works on every page. If a wire takes Tab to another page, what it lands on there doesn't count for this one, apart from the strip.
 - **A trial only says "Trapped"** if the focus is trapped on the page that's showing.
 - **Wiring a shared control's key to a shared control, or to nowhere,** also drops its wire into the showing page, which would otherwise win. Taking away a wire into a page brings back the one that holds on the remaining pages, or else the guess. A popup's controls are wired as shared ones are.
-- **If moving a control would give a key two wires on one page,** the one that already held there stays. A move that was marked as intended is forgotten once its ends are on two pages.
+- **If moving a control would give a key two wires on one page,** the one that already held there stays. A move that was marked as intended is forgotten once no wire could join its ends.
 - **"It's intended" applies to that move on every page.**
 - **A tab stays in the strip until it's deleted,** and its kind can't be changed. The strip stays one Tab stop, takes in only page tabs, and goes with its last tab. The tile "Page tab" still adds a plain shape.
 - **Making the strip leaves every control shared.** A copy is on its original's page, or shared if that is, and a copy of a tab has an empty page. A group may have members on several pages, and each page has just its own.

@@ -45,7 +45,8 @@ pub fn Book.design(self) -> Design {
 
   for (from, key, target) in @wires {
     to = target else from
-    pages = [from, to].filter_map(at => design.controls[at].page)
+    var pages = [from, to].filter_map(at => design.controls[at].page)
+    if is_tab(100 + from) { pages.push(100 + from) }
     if pages.all(page => page == pages[0]) {
       design.wires.push(Wire { from: 100 + from, key, to: 100 + to })
     }

@@ -139,8 +139,12 @@ pub fn Design.positions_where(self, passes: fn(Control) -> Bool) -> List<Size> {
   found
 }
 
+// A wire from a tab starts on that tab's page. One to a tab joins nothing, since it turns the page.
 pub fn Design.joins_two_pages(self, wire: Wire) -> Bool {
-  @page_of(wire.from) is some(one) and @page_of(wire.to) is some(other) and one != other
+  @control(wire.from) is some(from)
+    and @home_of(from) is some(one)
+    and @page_of(wire.to) is some(other)
+    and one != other
 }
 
 // The page that a wire leads into from outside. It holds on that page alone.

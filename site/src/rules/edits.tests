@@ -120,6 +120,12 @@ test "a page's control has one wire for a key, which can't lead to another page"
   }
 }
 
+test "a tab can't be wired into another tab's page" {
+  var design = dialog()
+  rewire_on(edit design, each(general, network), network, :tab, phone)
+  expect design == dialog()
+}
+
 fn marks(design: Design) -> List<Id> { design.groups.filter_map(group => group.chosen) }
 
 test "choosing another member moves the mark, which can be taken off again" {

@@ -3,7 +3,7 @@ import ./bounds { Bounds }
 import ./design { Control, Design, Group, Id, Kind, Wire }
 import ./edits { numbered }
 import ./placing
-import ./soundness { is_on_panel, is_well_formed }
+import ./soundness { is_on_panel, is_well_formed, names_only_what_exists }
 
 // Adds a tab to the strip, which is made if need be, and returns the tab's id.
 pub fn add_page(edit design: Design) -> Id {
@@ -78,6 +78,7 @@ pub fn join_strip(edit design: Design, ids: [Id]) {
     }
   }
 
+  drop_wires_between_pages(edit design)
   edits.drop_empty_frames(edit design)
 }
 
@@ -96,10 +97,18 @@ pub fn move_to_page(edit design: Design, ids: [Id], page: Id?) {
     if ids.has(control.id) and can_move(before, control) { control.page = page }
   }
 
+  drop_wires_between_pages(edit design)
+  design.wires = design.wires.filter(wire => not is_crowded_out(before, design, page, wire))
+}
+
+// Any such move that was marked as intended is forgotten too.
+fn drop_wires_between_pages(edit design: Design) {
+  claim design == Design { ..old design, wires: design.wires, intended: design.intended }
+  claim if names_only_what_exists(old design) { names_only_what_exists(design) }
+  claim every wire in design.wires { not design.joins_two_pages(wire) }
+
   design.intended = design.intended.filter(wire => not design.joins_two_pages(wire))
-  design.wires = design.wires.filter(
-    wire => not design.joins_two_pages(wire) and not is_crowded_out(before, design, page, wire)
-  )
+  design.wires = design.wires.filter(wire => not design.joins_two_pages(wire))
 }
 
 // If a move would give a key two wires on one page, the one that already held there stays.

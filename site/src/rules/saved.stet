@@ -10,7 +10,11 @@ import ./soundness {
 pub fn read(text: Str) -> Design? {
   claim if result is some(design) { is_well_formed(design) }
 
-  design = try json.try_decode<Design>(text)
+  var design = try json.try_decode<Design>(text)
+
+  // An older save may have a wire from a tab into another tab's page, and opens without it.
+  design.wires =
+    design.wires.filter(wire => not (design.has_page(wire.from) and design.joins_two_pages(wire)))
   if is_sound(design) { design } else { none }
 }
 

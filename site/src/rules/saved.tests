@@ -5,7 +5,7 @@ import ./findings
 import ./keys { Key }
 import ./mode_edits { Setting }
 import ./page_edits
-import ./page_samples { dialog, flat_dialog, host, manual_proxy, phone }
+import ./page_samples { dialog, flat_dialog, general, host, manual_proxy, network, ok, phone }
 import ./wiring { Wiring }
 
 test "a design reads back as it was written" {
@@ -60,6 +60,16 @@ test "pages that make no sense are refused" {
   }
 
   expect read(write(dialog(wires: [(host, :tab, phone)]))) is none
+}
+
+test "a tab's wire into another tab's page is left out, and the tab's other wires are kept" {
+  kept = [
+    (network, Key.tab, host),
+    (network, :tab, ok),
+    (network, :up, general),
+    (host, :up, general),
+  ]
+  expect read(write(dialog(wires: kept + [(network, :tab, phone)]))) == dialog(wires: kept)
 }
 
 test "a mark reads back, and a panel with none is written as it always was" {
