@@ -1,8 +1,13 @@
 // Wires that a change of page could leave out of sight.
 import test_tabs { BrowserTab, css }
-import ../page_steps { choose, open_design, select, select_on, stored, summary, wire_tone }
-import ../rules/design { Design }
-import ../rules/page_samples { accounts, add, dialog, general, network, no_proxy, port }
+import ../page_steps {
+  choose, hold_and_move, open_design, select, select_on, selected, show_mode, stored, summary,
+  wire_tone,
+}
+import ../rules/design { Design, Id }
+import ../rules/edits
+import ../rules/mode_edits
+import ../rules/page_samples { accounts, add, dialog, general, host, network, no_proxy, port }
 
 with test_tabs
 
@@ -55,4 +60,32 @@ test "a tab's wire goes when its target moves to another page, and Undo brings i
   tab.type("On page", "Shared by all")
   expect stored(tab)?.wires == wired.wires
   expect tab.has_text(css("#findings"), "Tab skips 4 controls")
+}
+
+// The dialog with a popup, and the id of one of that popup's buttons.
+fn dialog_with_popup() -> (Design, Id) {
+  var design = dialog()
+  _ = mode_edits.add_popup(edit design, 1)
+  button = design.controls[design.controls.size - 1].id
+  (design, button)
+}
+
+test "a popup's control lists its wire into a page that isn't the one behind the popup" {
+  var (design, button) = dialog_with_popup()
+  edits.set_wire(edit design, button, :down, host)
+  tab = open_design(design)
+  show_mode(tab, "Popup 1 open")
+  select(tab, button)
+  expect tab.value("Down arrow goes to") == "guess"
+  expect tab.value("With “Network” showing, Down arrow goes to") == "{host}"
+  tab.type("With “Network” showing, Down arrow goes to", "Port")
+  expect stored(tab)?.wires.map(wire => wire.to) == [port]
+}
+
+test "a tab that's left selected by a dropped lasso lists the wires of its own page" {
+  tab = open_design(dialog(wires: [(accounts, :tab, add)]))
+  hold_and_move(tab, (400, 60), (300, 40))
+  tab.press("escape")
+  tab.pointer_up()
+  expect selected(tab) == ["Accounts"] and tab.value("Tab goes to") == "{add}"
 }
