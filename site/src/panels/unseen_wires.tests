@@ -1,13 +1,16 @@
 // Wires that a change of page could leave out of sight.
 import test_tabs { BrowserTab, css }
 import ../page_steps {
-  choose, hold_and_move, open_design, select, select_on, selected, show_mode, stored, summary,
-  wire_tone,
+  choose, hold_and_move, open_design, piece, select, select_on, selected, show_mode, stored,
+  summary, wire_tone,
 }
 import ../rules/design { Design, Id }
 import ../rules/edits
+import ../rules/keys { Key }
 import ../rules/mode_edits
-import ../rules/page_samples { accounts, add, dialog, general, host, network, no_proxy, port }
+import ../rules/page_samples {
+  accounts, add, cancel, dialog, email, general, host, network, no_proxy, ok, port,
+}
 
 with test_tabs
 
@@ -88,4 +91,33 @@ test "a tab that's left selected by a dropped lasso lists the wires of its own p
   tab.press("escape")
   tab.pointer_up()
   expect selected(tab) == ["Accounts"] and tab.value("Tab goes to") == "{add}"
+}
+
+// Picks the first entry of each list that shows a wire, until none does.
+fn remove_listed_wires(tab: BrowserTab) {
+  while tab.count(css(".wire-row.by-hand")) > 0 {
+    tab.press_in(css(".wire-row:nth-child(1 of .by-hand) select"), "home")
+    tab.press("enter")
+  }
+}
+
+test "whatever a control is, and wherever its wires lead, its lists can remove them all" {
+  set_time_limit(3m)
+  var (design, button) = dialog_with_popup()
+  from = [network, cancel, port, button][each(0..4)]
+  for at, to in [accounts, ok, email, host, add, button] {
+    for key in [Key.all[at], :down] { edits.set_wire(edit design, from, key, to) }
+  }
+
+  expect design.wires.size >= 4
+  tab = open_design(design)
+  for page in [general, network, accounts] {
+    select(tab, page)
+    if from == button { show_mode(tab, "Popup 1 open") }
+    if tab.count(piece(from)) > 0 { select(tab, from) }
+    remove_listed_wires(tab)
+    show_mode(tab, "Everyday")
+  }
+
+  expect stored(tab)?.wires.size == 0
 }
