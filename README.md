@@ -49,6 +49,7 @@ These are proved, for any wires, any mode and any run of keys, apart from what's
 - that a copy isn't chosen, and that a mark only goes when it should
 - that the Tab, Shift+Tab and Right handles cover no badge
 - that arrowing or typing to a list's entry is the same as picking it directly
+- that every wire that's set by hand can be seen and removed in its control's lists
 - which page is on show, which pages a problem names, and which are judged in a mode with no tick
 - what's selected after Undo, Redo or another tab's save
 - that no two controls get the same name
@@ -98,7 +99,7 @@ The ticket for pages left these open.
 
 - **A shared control that keys reach on one page, but not on another, is skipped by Tab on that other.** So a tick means that it works on every page. If a wire takes Tab to another page, what it lands on there doesn't count for this one, apart from the strip.
 - **A trial only says "Trapped"** if the focus is trapped on the page that's showing.
-- **Wiring a shared control's key to a shared control, or to nowhere,** also drops its wire into the showing page, which would otherwise win. Taking away a wire into a page brings back the one that holds on the remaining pages, or else the guess. A popup's controls are wired as shared ones are.
+- **Wiring a shared control's key to a shared control, or to nowhere,** also drops its wire into the showing page, which would otherwise win. Taking away a wire into a page brings back the one that holds on the remaining pages, or else the guess. A popup's controls are wired as shared ones are. The page behind a popup can't be turned, so each of their wires into another page gets a list of its own.
 - **If moving a control would give a key two wires on one page,** the one that already held there stays. A move that was marked as intended is forgotten once no wire could join its ends.
 - **"It's intended" applies to that move on every page.**
 - **A tab stays in the strip until it's deleted,** and its kind can't be changed. The strip stays one Tab stop, takes in only page tabs, and goes with its last tab. The tile "Page tab" still adds a plain shape.

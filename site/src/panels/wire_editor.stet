@@ -7,12 +7,33 @@ import ../state/workspace
 import ./pick_list { PickList }
 
 pub view WireEditor(at: Size) {
+  control = workspace.design.controls[at]
+
   <section>
     <h2>"Wires, in every mode"</h2>
-    <SharedHint control={workspace.design.controls[at]}/>
-    for key in Key.all { <WireRow at={at} wired={key}/> }
+    <SharedHint control={control}/>
+    for key in Key.all { <WireRow at={at} wired={key} page={workspace.page}/> }
     <p class="muted hint">"Or drag one of the keys round the control onto another."</p>
+    if control.popup is not none {
+      for tab in workspace.report.pages.filter_map(each => each) {
+        if tab != workspace.page { <WiresInto at={at} tab={tab}/> }
+      }
+    }
   </section>
+}
+
+// The page behind a popup can't be turned, so its controls' wires into the others are listed too.
+view WiresInto(at: Size, tab: Id) {
+  design = workspace.design
+  keys = Key.all.filter(key => design.hand_wire(design.controls[at].id, key, into: tab) is not none)
+  heading = "With “{names.of_page(design, workspace.control_names, tab)}” showing"
+
+  if keys.is_empty() { return }
+
+  <p class="muted hint">"{heading}:"</p>
+  for key in keys {
+    <WireRow at={at} wired={key} page={tab} prefix="{heading}, "/>
+  }
 }
 
 view SharedHint(control: Control) {
@@ -25,10 +46,9 @@ view SharedHint(control: Control) {
   </p>
 }
 
-view WireRow(at: Size, wired: Key) {
+view WireRow(at: Size, wired: Key, page: Id?, prefix: Str = "") {
   design = workspace.design
   control = design.controls[at]
-  page = workspace.page
   by_hand = design.hand_wire_on(page, control.id, wired)
   guess = workspace.wiring.on(page).guesses[at][Int(wired)]
 
@@ -38,10 +58,10 @@ view WireRow(at: Size, wired: Key) {
   <div class="wire-row" class.by-hand={by_hand is not none}>
     <kbd aria-hidden="true">{wired.symbol}</kbd>
     <PickList
-      aria-label="{wired.label} goes to"
+      aria-label="{prefix}{wired.label} goes to"
       key={(control.id, page)}
       current={if by_hand is some(id) { "{id}" } else { "guess" }}
-      on.pick={workspace.set_wire(control.id, wired, value.to_int())}
+      on.pick={workspace.set_wire_on(page, control.id, wired, value.to_int())}
     >
       <option value="guess">
         if elsewhere is some(id) and id != by_hand and design.position_of(id) is some(other) {
@@ -51,16 +71,16 @@ view WireRow(at: Size, wired: Key) {
         }
       </option>
       <option value="{control.id}">"Nowhere"</option>
-      <Targets from={control} popup={none} label={names.of_panel(design)}/>
+      <Targets from={control} page={page} popup={none} label={names.of_panel(design)}/>
       for popup in design.popups {
-        <Targets from={control} popup={popup.id} label={names.of_popup(popup)}/>
+        <Targets from={control} page={page} popup={popup.id} label={names.of_popup(popup)}/>
       }
     </PickList>
-    if wording.detour(design, workspace.control_names, workspace.checkup, workspace.page, at, wired)
+    if wording.detour(design, workspace.control_names, workspace.checkup, page, at, wired)
         is some(detour) {
       <small class="detour">{detour}</small>
     }
-    if by_hand is some(to) and to != control.id {
+    if by_hand is some(to) and to != control.id and page == workspace.page {
       <WayBack from={to} wired={wired.opposite()} to={at}/>
     }
   </div>
@@ -70,9 +90,9 @@ fn target_name(from: Size, to: Size) -> Text {
   if to == from { "nowhere" } else { workspace.control_names[to] }
 }
 
-view Targets(from: Control, popup: Id?, label: Str) {
+view Targets(from: Control, page: Id?, popup: Id?, label: Str) {
   <optgroup label={label}>
-    for at in workspace.wiring.on(workspace.page).reading_order() {
+    for at in workspace.wiring.on(page).reading_order() {
       target = workspace.design.controls[at]
       if target.popup == popup and target.id != from.id {
         <option value="{target.id}">{workspace.control_names[at]}</option>

@@ -73,4 +73,7 @@ pub fn release(event: PointerEvent) {
   }
 }
 
-pub fn cancel() { @drag = none }
+// What a lasso had swept stays selected.
+pub fn cancel() {
+  if @drag.take()?.hold is some(:lasso(_)) { workspace.follow_selection() }
+}

@@ -106,9 +106,12 @@ pub fn page_for_keys(control: Control) -> Id? {
   if @design.home_of(control) is some(own) { own } else { @page }
 }
 
-// With no `to`, it takes away the wire that holds on this page.
-pub fn set_wire(from: Id, key: Key, to: Id?) {
-  showing = page_for_keys(@design.control(from) else return)
+pub fn set_wire(from: Id, key: Key, to: Id) {
+  set_wire_on(page_for_keys(@design.control(from) else return), from, key, to)
+}
+
+// With no `to`, it takes away the wire that holds on that page.
+pub fn set_wire_on(take showing: Id?, from: Id, key: Key, to: Id?) {
   document.change(changed => edits.rewire_on(edit changed, showing, from, key, to))
   @overlay = Overlay.of(key)
 }
