@@ -64,3 +64,14 @@ pub fn drag(tab: BrowserTab, from: (Int, Int), to: (Int, Int)) {
 
 // The tab that's marked as having its page on show, if there is one.
 pub fn showing(tab: BrowserTab) -> List<Text> { tab.texts(css(".piece[aria-current=page]")) }
+
+// This takes a point in the window, which stays where it is when the page scrolls.
+pub fn point_in_window(tab: BrowserTab, x: F64, y: F64) {
+  body = tab.bounding_box(css("body"))
+  tab.point_at(css("body"), x - body.x, y - body.y)
+}
+
+pub fn middle_of(tab: BrowserTab, target: Str) -> (F64, F64) {
+  box = tab.bounding_box(target)
+  ((box.x + box.width / 2.0).round(), (box.y + box.height / 2.0).round())
+}
