@@ -34,7 +34,7 @@ These are proved, for any wires, any mode and any run of keys, apart from what's
 6. **A suggested fix changes one wire, and harms no usable control,** which is one that the focus can get to and back from. On every page of every mode, such a control stays usable, Tab doesn't begin to skip it, and nothing new is trapped. A fix for a trap frees its entry, and one for unreachable or skipped controls frees at least one. Each suggestion is checked before it's offered, and the proof is that no bad one passes (fixes.stet). That a fix is ever found is only tested, and so is its effect on jumps.
 7. **Every edit leaves a design that can be saved and read back unchanged,** from the browser or from a file. In that design no wire joins two pages or leads from a tab into another tab's page, each page has its tab in the strip, and what's chosen is a member of a one-stop group other than the strip (edits.stet, soundness.stet, saved.stet). A design is also checked each time that it's opened or saved, which covers Undo and Redo. That an edit does what you asked, and nothing else, is only tested.
 8. **A hidden control has no say in which jumps are backward.** With the same start and the same wires, a mode reports the same jumps whatever the place, size or group of its hidden controls (jumps.stet). They can still change the guesses and the start. That deleting them gives the same jumps too is only tested.
-9. **A click on the mockup moves, stretches and rewires nothing,** even if the hand slips by three of the mockup's pixels (gesture.stet). On a large panel, that can be under two pixels of the screen.
+9. **A click on the mockup moves, stretches, rewires and lassoes nothing.** It's a click if the pointer strays by at most three of the screen's pixels, across and down, or ends within three of the mockup's (gesture.stet). Measuring that is only tested, and so is that the mockup stays still in the window while something is held.
 10. **In a mode with a tick, Tab alone gets to every control that may have the focus, or to its one-stop group.** That's from the start on the starting page, and from its own tab on any other. Keys can show every page whose tab may have the focus. A control is listed as skipped on a page just when some keys reach it, but Tab alone doesn't get to it or its one-stop group there (tabbing.stet, report.stet, findings.stet).
 11. **Moving or resizing a control on one page, or changing its kind, changes no guess on another.** Nor does moving it between groups, while the groups themselves stay the same (guesses.stet, wiring.stet). Choosing that control changes another page's guesses only by taking the mark off a member there. That adding or deleting a control changes none is only tested.
 12. **Choosing a member marks it, and changes no arrow and no wire that was set by hand.** On a page that has the chosen member, a guessed Tab or Shift+Tab leads to no other member of its group (edits.stet, guesses.stet, wiring.stet). A hand wire, even one from Fix it, still can. That Tab comes to the group in its turn is only tested.

@@ -22,6 +22,11 @@
   --ink: light-dark(#222b3a, #e3e8f0);
 }
 
+/* A scroll bar that came with a press would shrink the mockup under the pointer. */
+@media (max-width: 1099px) {
+  html { scrollbar-gutter: stable }
+}
+
 .sidebar h2 {
   font-size: 0.85rem;
   font-weight: 650;

@@ -18,7 +18,10 @@
   .app {
     grid-template: "bar bar" "stage stage" "checks details" "counts counts" / minmax(0, 1fr) minmax(0, 1fr);
     height: auto;
+    align-content: start;
   }
+
+  .app.held { min-height: var(--held-height); overflow-anchor: none }
 
   .desk { display: contents }
   .stage { grid-area: stage; background: var(--desk); overflow-x: clip }

@@ -19,6 +19,7 @@ import ./panels/unread_warnings { UnreadWarnings }
 import ./panels/wire_editor { WireEditor }
 import ./state/commands
 import ./state/document
+import ./state/pointer
 import ./state/selection
 import ./state/trial
 import ./state/unread
@@ -30,7 +31,13 @@ claim never uses Storage.set except [document.save, unread.discard]
 claim before document.replace_with(_) { document.may_replace returned true }
 
 view Page() {
-  <div class="app" on.keydown={commands.hear(event)}>
+  // A page that got shorter would scroll, and so move the mockup under a pointer that's held down.
+  <div
+    class="app"
+    class.held={pointer.drag is not none}
+    style.--held-height="{pointer.page_height}px"
+    on.keydown={commands.hear(event)}
+  >
     <TopBar/>
     <aside class="sidebar checks" aria-label="Checks"><ModeList/><FindingList/></aside>
     <main class="desk">

@@ -44,10 +44,7 @@ pub view Board() {
 // Where an event is in the mockup's own pixels.
 fn point_of(event: PointerEvent) -> Point {
   scale = F64(@area.width) / max(event.width, 1.0)
-  Point {
-    x: @area.x + (event.x * scale).round().to_int_clamped(-100_000, 100_000),
-    y: @area.y + (event.y * scale).round().to_int_clamped(-100_000, 100_000),
-  }
+  Point { x: @area.x + pointer.whole(event.x * scale), y: @area.y + pointer.whole(event.y * scale) }
 }
 
 fn hear_arrow(event: KeyEvent) {

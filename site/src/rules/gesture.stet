@@ -9,15 +9,23 @@ import ./status { is_hidden }
 // A lasso adds to the controls that it holds.
 pub type Hold = move(List<Id>) | stretch(Id) | lasso(List<Id>) | wire(Id, Key)
 
-pub data Gesture { pointer: Int, hold: Hold, from: Point, to: Point }
+// `from` and `to` are in the mockup's pixels. `slip` is in the screen's, and is the farthest that the
+// pointer has been from the press, across or down.
+pub data Gesture { pointer: Int, hold: Hold, from: Point, to: Point, slip: Int = 0 }
+
+const most_slip = 3
 
 // A hand slips by a few pixels in a click, which must never change the design.
-spec fn Gesture.is_click(self) -> Bool { -3 <= @to.x - @from.x <= 3 and -3 <= @to.y - @from.y <= 3 }
+spec fn Gesture.is_click(self) -> Bool {
+  @slip <= 3 or (-4 <= @to.x - @from.x <= 3 and -4 <= @to.y - @from.y <= 3)
+}
 
 // Moves or stretches things as far as the drag has gone.
 pub fn Gesture.apply(self, edit design: Design) {
-  claim if @is_click() and is_well_formed(old design) { design == old design }
+  claim if @is_click() { design == old design }
+  claim if is_well_formed(old design) { is_well_formed(design) }
 
+  if not @has_traveled() { return }
   (across, down) = (snapped(@to.x - @from.x), snapped(@to.y - @from.y))
   match @hold {
     :move(ids) => placing.move(edit design, ids, across, down)
@@ -27,7 +35,9 @@ pub fn Gesture.apply(self, edit design: Design) {
 }
 
 pub fn Gesture.has_traveled(self) -> Bool {
-  snapped(@to.x - @from.x) != 0 or snapped(@to.y - @from.y) != 0
+  claim result == not @is_click()
+
+  @slip > most_slip and (snapped(@to.x - @from.x) != 0 or snapped(@to.y - @from.y) != 0)
 }
 
 pub fn Gesture.area(self) -> Bounds {
@@ -40,6 +50,9 @@ pub fn Gesture.area(self) -> Bounds {
 }
 
 pub fn Gesture.touched(self, design: Design) -> List<Id> {
+  claim if @is_click() { result.is_empty() }
+
+  if not @has_traveled() { return [] }
   design.controls.filter(control => control.bounds.overlaps(@area())).map(control => control.id)
 }
 

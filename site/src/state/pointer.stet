@@ -1,4 +1,5 @@
 // What the pointer is doing on the board.
+import page
 import widgets/toasts
 import ../rules/bounds { Point }
 import ../rules/design { Id }
@@ -21,6 +22,10 @@ var clicked: Id? = none
 
 pub var drag: Gesture? = none
 
+// Where the press was in the window, and how tall the page was before it.
+var pressed_at = (0.0, 0.0)
+pub var page_height = 0.0
+
 pub fn aim_at(part: Target) { @target = part }
 
 pub fn press(event: PointerEvent, at: Point) {
@@ -28,6 +33,8 @@ pub fn press(event: PointerEvent, at: Point) {
   if event.button != 0 or trial.is_on { return }
   if @drag is some(held) and held.pointer != event.id { return }
   @clicked = if pressed is :control(id) and not event.shift { id } else { none }
+  @pressed_at = (event.client_x, event.client_y)
+  @page_height = page.rect(".app")?.height else panic("the board is on the page")
   @drag = Gesture { pointer: event.id, hold: take_hold(pressed, event.shift), from: at, to: at }
 }
 
@@ -54,11 +61,14 @@ fn take_hold(pressed: Target, adds: Bool) -> Hold {
 pub fn move(event: PointerEvent, at: Point) {
   held = @drag else return
   if held.pointer != event.id { return }
-  moved = Gesture { ..held, to: at }
+  away = max((event.client_x - @pressed_at.0).abs(), (event.client_y - @pressed_at.1).abs())
+  moved = Gesture { ..held, to: at, slip: max(held.slip, whole(away)) }
   @drag = moved
   if moved.has_traveled() { @clicked = none }
   if moved.hold is :lasso(kept) { selection.sweep(kept + moved.touched(workspace.on_show)) }
 }
+
+pub fn whole(pixels: F64) -> Int { pixels.round().to_int_clamped(-100_000, 100_000) }
 
 pub fn release(event: PointerEvent) {
   if @drag?.pointer != event.id { return }

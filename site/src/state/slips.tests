@@ -59,7 +59,7 @@ test "on a large panel, a slip of three screen pixels is a click, and forty are 
   press_and_slip(tab, piece(ok), 3, 0)
   expect selected(tab) == ["OK"] and stored(tab) == short_form(1200, 960)
   press_and_slip(tab, piece(ok), 40, 0)
-  expect place_of(tab, ok) == Bounds { x: 680, y: 424, width: 96, height: 32 }
+  expect place_of(tab, ok) == Bounds { x: 688, y: 424, width: 96, height: 32 }
 }
 
 type Grip = control | selected_control | group_name | corner | handle | background
