@@ -1,6 +1,10 @@
-import test_tabs { css, open_tab }
-import ../page_steps { open_design, open_finding, show_mode, summary, wire_tone }
+import test_tabs { BrowserTab, css, open_tab }
+import ../page_steps {
+  open_design, open_finding, select, selected, show_mode, stored, summary, wire_tone,
+}
+import ../rules/design { Wire }
 import ../rules/design_samples { two_pages }
+import ../rules/page_samples { cancel, dialog, email, first_name, last_name, phone }
 
 with test_tabs
 
@@ -23,6 +27,38 @@ test "a double click makes one fix, and not the next as well" {
   show_mode(tab, "Everyday")
   tab.double_click("Fix it")
   expect summary(tab, "Everyday") == "Everyday 1 jump"
+}
+
+test "a double click on the example's trap changes one wire" {
+  tab = open_tab("/")
+  tab.resize(1440, 900)
+  tab.double_click("Fix it")
+  expect stored(tab)?.wires == [Wire { from: 10, key: :shift_tab, to: 11 }]
+}
+
+test "a double click accepts one jump, and a separate click accepts the next" {
+  design = dialog(wires: [(email, :down, last_name), (phone, :down, first_name)])
+  tab = open_design(design)
+  tab.resize(1440, 900)
+  tab.double_click("It's intended")
+  expect stored(tab)?.intended == design.wires[..1]
+    and summary(tab, "Everyday") == "Everyday 1 jump"
+  tab.click("It's intended")
+  expect stored(tab)?.intended == design.wires
+}
+
+fn scroll_to_top(tab: BrowserTab, button: Str) {
+  tab.hover(button)
+  tab.scroll_by(button, 0.0, tab.bounding_box(button).y - 4.0)
+}
+
+test "a double click doesn't press the mockup, when the page scrolls that under the pointer" {
+  tab = open_design(dialog(wires: [(email, :down, last_name)]))
+  tab.resize(390, 800)
+  select(tab, cancel)
+  scroll_to_top(tab, "Fix it")
+  tab.double_click("Fix it")
+  expect stored(tab) == dialog() and selected(tab) == ["Cancel"]
 }
 
 test "a jump can be accepted in every mode, but that doesn't hide the trap or the skips" {
