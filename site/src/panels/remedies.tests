@@ -2,9 +2,11 @@ import test_tabs { BrowserTab, css, open_tab }
 import ../page_steps {
   open_design, open_finding, select, selected, show_mode, stored, summary, wire_tone,
 }
-import ../rules/design { Wire }
+import ../rules/design { Design, Wire }
 import ../rules/design_samples { two_pages }
+import ../rules/keys { Key }
 import ../rules/page_samples { cancel, dialog, email, first_name, last_name, phone }
+import ../rules/saved
 
 with test_tabs
 
@@ -59,6 +61,32 @@ test "a double click doesn't press the mockup, when the page scrolls that under 
   scroll_to_top(tab, "Fix it")
   tab.double_click("Fix it")
   expect stored(tab) == dialog() and selected(tab) == ["Cancel"]
+}
+
+// All that's saved and shown, what's selected, and whether the page's focus is with the problems.
+fn outcome(tab: BrowserTab) -> (Design?, Text, List<Text>, Bool) {
+  (stored(tab), tab.screen(), selected(tab), tab.is_focused(css("#findings")))
+}
+
+test "in any window, a double click leaves the whole page just as one click does" {
+  set_time_limit(3m)
+  (button, (width, height)) =
+    (each("Fix it", "It's intended"), each((1440, 900), (960, 1000), (390, 800)))
+  jumps = [(email, Key.down, last_name), (phone, :down, first_name)]
+  design = dialog(wires: jumps[..each(1, 2)])
+  tab = open_design(design)
+  tab.resize(width, height)
+  var outcomes = List<(Design?, Text, List<Text>, Bool)>()
+  for is_double in [false, true] {
+    tab.store(:local, "design", saved.write(design))
+    tab.reload()
+    select(tab, cancel)
+    scroll_to_top(tab, button)
+    if is_double { tab.double_click(button) } else { tab.click(button) }
+    outcomes.push(outcome(tab))
+  }
+
+  expect outcomes[1] == outcomes[0] and stored(tab) != design
 }
 
 test "a jump can be accepted in every mode, but that doesn't hide the trap or the skips" {
