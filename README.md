@@ -50,6 +50,7 @@ These are proved, for any wires, any mode and any run of keys, apart from what's
 - that the Tab, Shift+Tab and Right handles cover no badge
 - that arrowing or typing to a list's entry is the same as picking it directly
 - that every wire that's set by hand can be seen and removed in its control's lists
+- that a double click makes one change
 - which page is on show, which pages a problem names, and which are judged in a mode with no tick
 - what's selected after Undo, Redo or another tab's save
 - that no two controls get the same name
@@ -77,6 +78,7 @@ The brief left these open. The next section says how they carry over to a panel 
 - **When Undo or Redo swaps one panel for another, nothing is selected.** Within a panel the selection stays, and never passes to another control. After another tab's save, a control stays selected only if it has the same label.
 - **A save that can't be read** gets a warning, which offers that exact text as a download. It stays through edits and reloads, in every tab, until it's dismissed, which discards the text. Each such save has its own warning.
 - **An entry that's reached by arrows or typing in a closed list waits** until Enter, until the list is left, or until a shortcut such as Undo. It then does just what picking it directly does, in one step. The entries on the way change nothing.
+- **A double click on Fix it or "It's intended" is one click,** whatever has come to lie under the pointer. Two separate clicks make two changes. The browser says which it was, except that for a second the mockup ignores a press near that spot.
 - **Shift+Tab is one keystroke.**
 - **Controls may share a label.** Outside the mockup they're told apart by their popup, their page or their group, as in "Cancel (Sign in)", or else numbered from the top down, as in "Browse… #2".
 - **A suggested fix** changes one wire, and is offered only if it keeps rule 6. It may cut off a control that was in a trap, or bring a freed control's own jumps to light, or leave that control skipped by Tab. Only a few likely ones are tried, so there may be a fix when none is found.

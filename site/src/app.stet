@@ -19,6 +19,7 @@ import ./panels/unread_warnings { UnreadWarnings }
 import ./panels/wire_editor { WireEditor }
 import ./state/commands
 import ./state/document
+import ./state/double_clicks
 import ./state/pointer
 import ./state/selection
 import ./state/trial
@@ -36,6 +37,7 @@ view Page() {
     class="app"
     class.held={pointer.drag is not none}
     style.--held-height="{pointer.page_height}px"
+    on.mount={double_clicks.listen()}
     on.keydown={commands.hear(event)}
   >
     <TopBar/>

@@ -8,6 +8,7 @@ import ../rules/jumps { Jump }
 import ../rules/strokes { Overlay }
 import ../rules/wording
 import ../state/document
+import ../state/double_clicks
 import ../state/trial
 import ../state/workspace
 
@@ -47,6 +48,7 @@ pub view Remedies(finding: Finding) {
 }
 
 fn apply(fix: Fix) {
+  double_clicks.drop_the_rest()
   (checked, before) = (copy document.design, problem_count())
   trial.end()
 
@@ -69,6 +71,7 @@ fn apply(fix: Fix) {
 fn problem_count() -> Int { workspace.checkups.sum(checkup => checkup.findings.size) }
 
 fn accept(jump: Jump) {
+  double_clicks.drop_the_rest()
   wire = jump.as_wire(document.design)
   document.change(design => edits.mark_intended(edit design, wire))
   Window.focus("findings")
