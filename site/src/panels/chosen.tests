@@ -1,9 +1,10 @@
 // Choosing a member of a one-stop group.
 import test_tabs { BrowserTab, css }
-import ../page_steps { badges, open_design, piece, select, summary, wire_tone }
+import ../page_steps { badges, open_design, piece, select, select_on, summary, wire_tone }
 import ../rules/design { Id, Kind }
 import ../rules/page_samples {
-  apply, dialog, host, large, manual_proxy, medium, network, no_proxy, sizes, system_proxy,
+  accounts, apply, ask, dialog, dialog_with_split_group, host, large, manual_proxy, medium, network,
+  never_ask, no_proxy, sizes, system_proxy,
 }
 
 with test_tabs
@@ -126,5 +127,34 @@ test "a chosen control of any kind has a dot, in every mode" {
   for kind in Kind.all {
     tab.type("Kind", kind.label)
     expect dotted(tab) == ["Large"]
+  }
+}
+
+test "a page's control can't take the mark from another page, or from a shared member" {
+  set_time_limit(2m)
+  tab = open_design(dialog_with_split_group())
+  select(tab, network)
+  toggle_mark(tab, manual_proxy)
+  select_on(tab, accounts, never_ask)
+  expect tab.is_disabled(chosen)
+  expect tab.is_visible(
+    "“Manual proxy” on the “Network” page has the mark. Take it off there first."
+  )
+  select(tab, network)
+  expect wire_tone(tab, "{network} tab {manual_proxy}") == "guess"
+  toggle_mark(tab, system_proxy)
+  expect dotted(tab) == ["System proxy"]
+
+  tab.click(chosen)
+  select(tab, accounts)
+  toggle_mark(tab, never_ask)
+  expect tab.texts(css("#count-{never_ask}")) == ["4"] and tab.texts(css("#count-{ask}")) == ["5"]
+
+  tab.type("On page", "Shared by all")
+  expect dotted(tab) == ["Never"]
+  for (page, id) in [(accounts, ask), (network, manual_proxy)] {
+    select_on(tab, page, id)
+    expect tab.is_disabled(chosen)
+    expect tab.is_visible("“Never” has the mark. Take it off there first.")
   }
 }

@@ -1,7 +1,7 @@
 import ./examples { backup_settings }
 import ./page_samples {
-  accounts, add, cancel, dialog, general, host, labels_on, manual_proxy, network, no_proxy, ok,
-  phone, port, proxies, strip, system_proxy,
+  accounts, add, cancel, dialog, dialog_with_split_group, general, host, labels_on, manual_proxy,
+  network, never_ask, no_proxy, ok, phone, port, proxies, strip, system_proxy,
 }
 
 test "a removed control takes its wires and its part in each mode with it" {
@@ -137,6 +137,15 @@ test "choosing another member moves the mark, which can be taken off again" {
   expect design == dialog(chosen: system_proxy)
   unchoose(edit design, [system_proxy])
   expect design == dialog()
+}
+
+test "a page's control leaves the mark on another page, but a shared one takes it from anywhere" {
+  var design = dialog_with_split_group(chosen: manual_proxy)
+  choose(edit design, never_ask)
+  expect marks(design) == [manual_proxy]
+  design.controls[never_ask - 100].page = none
+  choose(edit design, never_ask)
+  expect marks(design) == [never_ask]
 }
 
 test "only a member of a one-stop group can be chosen, and no tab of the strip" {

@@ -67,7 +67,21 @@ pub fn dialog(wires: [(Id, Key, Id)] = [], chosen: Id? = none) -> Design {
   }
 }
 
-// The same, as it would have been drawn before there were pages.
+pub const ask = 119
+pub const never_ask = 120
+
+// The same, with two more of the proxy group's radios on Accounts.
+pub fn dialog_with_split_group(chosen: Id? = none) -> Design {
+  var design = dialog(chosen: chosen)
+  for (id, label, y) in [(ask, "Ask", 208), (never_ask, "Never", 240)] {
+    radio = placed(:radio, label, 480, y, 96, 24)
+    design.controls.push(Control { ..radio, id, group: proxies, page: accounts })
+  }
+
+  design
+}
+
+// The dialog as it would have been drawn before there were pages.
 pub fn flat_dialog() -> Design {
   design = dialog()
   Design {
