@@ -1,5 +1,6 @@
 // Changes to a design's controls, groups and wires.
 import ./design { Control, Design, Group, Id, Kind, Wire }
+import ./guesses { Layout, other_marks_have_no_say }
 import ./keys { Key }
 import ./placing
 import ./scene { differ_only_in_marks }
@@ -170,11 +171,22 @@ pub fn choose(edit design: Design, id: Id) {
     design.is_chosen(control)
   }
 
+  // It changes no guess on a page that doesn't have this control.
+  claim every page: Id? {
+    if is_well_formed(old design)
+        and not (old design).controls.any(control => control.id == id and control.is_on(page))
+        and Layout.of(old design, page).guesses() returns was
+        and Layout.of(design, page).guesses() returns now {
+      now == was
+    }
+  }
+
   claim if is_well_formed(old design) { is_well_formed(design) }
 
   control = copy design.control(id) else return
   if not design.can_be_chosen(control) { return }
   if edit design.group(control.group) is some(group) { group.chosen = id }
+  proof other_marks_have_no_say(old design, design)
 }
 
 // Takes the mark off any of these controls that has it.
@@ -185,11 +197,23 @@ pub fn unchoose(edit design: Design, ids: [Id]) {
       == if group.chosen is some(id) and ids.has(id) { none } else { group.chosen }
   }
 
+  // It changes no guess on a page that has none of them.
+  claim every page: Id? {
+    if is_well_formed(old design)
+        and not (old design).controls.any(control => ids.has(control.id) and control.is_on(page))
+        and Layout.of(old design, page).guesses() returns was
+        and Layout.of(design, page).guesses() returns now {
+      now == was
+    }
+  }
+
   claim if is_well_formed(old design) { is_well_formed(design) }
 
   for edit group in design.groups {
     if group.chosen is some(id) and ids.has(id) { group.chosen = none }
   }
+
+  proof other_marks_have_no_say(old design, design)
 }
 
 // A tab of the strip stays a tab.

@@ -187,10 +187,7 @@ pub proof fn other_pages_have_no_say(a: Design, b: Design, page: Id?) {
     b.controls[at] == control or not (control.is_on(page) or b.controls[at].is_on(page))
   }
 
-  require every control in a.controls {
-    if control.is_on(page) { a.is_chosen(control) == b.is_chosen(control) }
-  }
-
+  require are_marked_alike(a, b, page)
   claim if Layout.of(a, page).guesses() returns of_a and Layout.of(b, page).guesses() returns of_b {
     of_a == of_b
   }
@@ -198,6 +195,26 @@ pub proof fn other_pages_have_no_say(a: Design, b: Design, page: Id?) {
   prove identical(Layout.of(a, page).is_chosen, Layout.of(b, page).is_chosen)
   prove identical(Layout.of(a, page).layers, Layout.of(b, page).layers)
   prove identical(Layout.of(a, page), Layout.of(b, page))
+}
+
+spec fn are_marked_alike(a: Design, b: Design, page: Id?) -> Bool {
+  every control in a.controls {
+    if control.is_on(page) { a.is_chosen(control) == b.is_chosen(control) }
+  }
+}
+
+// A change of marks alters the guesses only of the pages that gain or lose one.
+pub proof fn other_marks_have_no_say(a: Design, b: Design) {
+  require differ_only_in_marks(a, b)
+  claim every page: Id? {
+    if are_marked_alike(a, b, page)
+        and Layout.of(a, page).guesses() returns of_a
+        and Layout.of(b, page).guesses() returns of_b {
+      of_a == of_b
+    }
+  } by {
+    if are_marked_alike(a, b, page) { other_pages_have_no_say(a, b, page) }
+  }
 }
 
 // Tab goes to the next stop, and round from the last stop to the first. It enters the strip at the

@@ -1,8 +1,10 @@
-import ./book_samples { Book }
+import ./book_samples { Book, book_from }
 import ./design { Control, Group, Wire }
 import ./design_samples { cell, design_of, question, radios, section }
+import ./edits
 import ./hiding_samples { Piece }
 import ./page_samples { accounts, add, cancel, dialog, general, host, network, ok }
+import ./placing
 
 // Where one key's wire leads from each control.
 fn targets(design: Design, key: Key) -> List<Size> {
@@ -147,6 +149,46 @@ test "each page is guessed as a plain panel would be, with the other pages delet
         to = shown[guesses[Int(key)]].id
         expect target(design, page, shown[from].id, key)
           == if to == general and not key.is_arrow() { page } else { to }
+      }
+    }
+  }
+}
+
+// The guesses on a page, by ids, since an edit may change the controls' positions in the list.
+fn guesses_on(design: Design, page: Id?) -> List<(Id, List<Id>)> {
+  wiring = PageWiring.of(design, page)
+  wiring.reading_order()
+    .map(at => (design.controls[at].id, wiring.guesses[at].map(to => design.controls[to].id)))
+}
+
+type Edit = choose | unchoose | remove | duplicate | add | move | retype | group | ungroup | join
+
+fn make(edit design: Design, change: Edit, control: Control) {
+  id = control.id
+  match change {
+    :choose => edits.choose(edit design, id)
+    :unchoose => edits.unchoose(edit design, [id])
+    :remove => edits.remove_controls(edit design, [id])
+    :duplicate => _ = edits.duplicate(edit design, [id])
+    :add => _ = edits.add_control(edit design, :list, none, showing: control.page)
+    :move => placing.move(edit design, [id], 200, -64)
+    :retype => edits.set_kind(edit design, id, :list)
+    :group => edits.make_group(edit design, [id])
+    :ungroup => edits.set_group(edit design, [id], none)
+    :join => edits.set_group(edit design, [id], radios)
+  }
+}
+
+test "no edit of a page's control changes a guess on another page" (seed: u16) {
+  set_time_limit(2m)
+  was = book_from(seed).design()
+  pages: List<Id?> = [none, 100, 101, 102]
+  for control in was.controls {
+    for change in Edit.all {
+      var now = copy was
+      make(edit now, change, control)
+      for page in pages.filter(page => not control.is_on(page)) {
+        expect guesses_on(now, page) == guesses_on(was, page)
       }
     }
   }
