@@ -36,8 +36,8 @@ These are proved, for any wires, any mode and any run of keys, apart from what's
 8. **A hidden control has no say in which jumps are backward.** With the same start and the same wires, a mode reports the same jumps whatever the place, size or group of its hidden controls (jumps.stet). They can still change the guesses and the start. That deleting them gives the same jumps too is only tested.
 9. **A click on the mockup moves, stretches, rewires and lassoes nothing.** It's a click if the pointer strays by at most three of the screen's pixels, across and down, or ends within three of the mockup's (gesture.stet). Measuring that is only tested, and so is that the mockup stays still in the window while something is held.
 10. **In a mode with a tick, Tab alone gets to every control that may have the focus, or to its one-stop group.** That's from the start on the starting page, and from its own tab on any other. Keys can show every page whose tab may have the focus. A control is listed as skipped on a page just when some keys reach it, but Tab alone doesn't get to it or its one-stop group there (tabbing.stet, report.stet, findings.stet).
-11. **Moving or resizing a control on one page, or changing its kind, changes no guess on another.** Nor does moving it between groups, while the groups themselves stay the same (guesses.stet, wiring.stet). Choosing that control changes another page's guesses only by taking the mark off a member there. That adding or deleting a control changes none is only tested.
-12. **Choosing a member marks it, and changes no arrow and no wire that was set by hand.** On a page that has the chosen member, a guessed Tab or Shift+Tab leads to no other member of its group (edits.stet, guesses.stet, wiring.stet). A hand wire, even one from Fix it, still can. That Tab comes to the group in its turn is only tested.
+11. **Nothing on one page changes a guess on another,** whatever a control's place, size, kind or group, and whether you choose it or take its mark off (guesses.stet, wiring.stet, edits.stet). That adding or deleting a control or a group changes none either is only tested.
+12. **Choosing a member marks it, and changes no arrow and no wire that was set by hand.** It's refused just when the member is on one page, and the mark is on a member that isn't on that page. On a page that has the chosen member, a guessed Tab or Shift+Tab leads to no other member of its group (edits.stet, guesses.stet, wiring.stet). A hand wire, even one from Fix it, still can. That Tab comes to the group in its turn is only tested.
 
 **New and Open never replace a panel with work in it until you've agreed.** A panel with no controls, or the untouched example, doesn't count as work. That's checked every time, and it's proved that nothing is replaced until the check has passed (app.stet). The check itself, and the question, are only tested.
 
@@ -118,6 +118,7 @@ One member of a one-stop group may be marked as **chosen**, whatever its kind. T
 
 - **Every guessed Tab or Shift+Tab into the group leads to it.** Choosing changes no arrow, and no wire that was set by hand.
 - **A mode that names no start, and would start in that group,** starts on it.
+- **A control that's on one page can't be chosen** while its group's mark is on a shared member, or on a member on another page. Its details name that member, so that you can take the mark off first. A shared control can take the mark from any member.
 - **The mark goes** when another member is chosen, when its control is deleted or leaves the group, and when the group stops being one Tab stop or becomes the strip. A copy isn't chosen.
 - **The mockup shows it** as a filled dot on a radio, and as a dark frame with a dot in its corner on any other kind. The notes list the chosen controls.
 

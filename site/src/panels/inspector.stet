@@ -5,6 +5,7 @@ import ../rules/edits
 import ../rules/mode_edits { Setting, setting_of }
 import ../rules/names
 import ../rules/page_edits
+import ../rules/wording
 import ../state/document
 import ../state/selection
 import ../state/workspace
@@ -84,15 +85,20 @@ view Identity(control: Control) {
       for kind in Kind.all { <option value={kind.name}>{kind.label}</option> }
     </PickList>
   </label>
-  if workspace.design.can_be_chosen(control) {
+  if workspace.design.can_have_mark(control) {
+    holder = workspace.design.mark_out_of_reach(control)
     <label>
       <input
         type="checkbox"
+        disabled={holder is not none}
         checked={workspace.design.is_chosen(control)}
         on.change={set_chosen(checked)}
       />
       "Chosen in its group"
     </label>
+    if holder is some(at) {
+      <p class="muted">{wording.mark_holder(workspace.design, workspace.control_names, at)}</p>
+    }
   }
 }
 

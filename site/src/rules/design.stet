@@ -96,8 +96,15 @@ pub fn Design.chosen_for(self, control: Control) -> Id? { @group(control.group)?
 
 pub fn Design.is_chosen(self, control: Control) -> Bool { @chosen_for(control) == control.id }
 
-pub fn Design.can_be_chosen(self, control: Control) -> Bool {
+pub fn Design.can_have_mark(self, control: Control) -> Bool {
   @is_one_stop(control.group) and not @is_in_strip(control)
+}
+
+// The position of the chosen member, if this control can't take the mark from it. That's when taking
+// it would change a page that this control isn't on.
+pub fn Design.mark_out_of_reach(self, control: Control) -> Size? {
+  at = try @position_of(try @chosen_for(control))
+  if control.page is none or @controls[at].page == control.page { none } else { at }
 }
 
 pub fn Design.members_of(self, group: Id) -> List<Id> {

@@ -167,8 +167,17 @@ pub fn set_one_stop(edit design: Design, id: Id, is_one_stop: Bool) {
 // Moves its group's mark to this control, if it can have one.
 pub fn choose(edit design: Design, id: Id) {
   claim differ_only_in_marks(old design, design)
-  claim if (old design).control(id) is some(control) and (old design).can_be_chosen(control) {
+
+  // A page's control only takes the mark from a member on that page.
+  claim if is_well_formed(old design)
+      and (old design).control(id) is some(control)
+      and (old design).can_have_mark(control) {
     design.is_chosen(control)
+      == (control.page is none or every other in (old design).controls {
+        if other.group == control.group and (old design).is_chosen(other) {
+          other.page == control.page
+        }
+      })
   }
 
   // It changes no guess on a page that doesn't have this control.
@@ -184,7 +193,7 @@ pub fn choose(edit design: Design, id: Id) {
   claim if is_well_formed(old design) { is_well_formed(design) }
 
   control = copy design.control(id) else return
-  if not design.can_be_chosen(control) { return }
+  if not design.can_have_mark(control) or design.mark_out_of_reach(control) is not none { return }
   if edit design.group(control.group) is some(group) { group.chosen = id }
   proof other_marks_have_no_say(old design, design)
 }

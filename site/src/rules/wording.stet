@@ -88,6 +88,12 @@ pub fn location(design: Design, named: [Text], mode: Mode, focus: Focus) -> Text
   "{quoted(named, focus.at)}{whereabouts(design, named, mode, [focus.page])}"
 }
 
+// Says why another member of its group can't be chosen.
+pub fn mark_holder(design: Design, named: [Text], at: Size) -> Text {
+  page = on_pages(design, named, [design.controls[at].page])
+  "{quoted(named, at)}{page} has the mark. Take it off there first."
+}
+
 // The end of a sentence about the focus. It's empty while a popup is open, since that's on no page.
 fn whereabouts(design: Design, named: [Text], mode: Mode, pages: [Id?]) -> Text {
   if mode.popup is none { on_pages(design, named, pages) } else { "" }
