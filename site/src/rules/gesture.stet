@@ -9,8 +9,8 @@ import ./status { is_hidden }
 // A lasso adds to the controls that it holds.
 pub type Hold = move(List<Id>) | stretch(Id) | lasso(List<Id>) | wire(Id, Key)
 
-// `from` and `to` are in the mockup's pixels. `slip` is in the screen's, and is the farthest that the
-// pointer has been from the press, across or down.
+// `from` and `to` are in the mockup's pixels. `slip` is in the screen's, and is the farthest that
+// the pointer has been from the press, across or down.
 pub data Gesture { pointer: Int, hold: Hold, from: Point, to: Point, slip: Int = 0 }
 
 const most_slip = 3

@@ -2,8 +2,8 @@
 // page does that by itself only for a click on another control, and not for a press.
 import browser
 
-// A pointerdown has no click count, so it's judged by how soon and how near it comes. People may set
-// a double click to be nearly this slow.
+// A pointerdown has no click count, so it's judged by how soon and how near it comes. People may
+// set a double click to be nearly this slow.
 const soon_ms = 1000.0
 const near_pixels = 24.0
 
@@ -20,10 +20,12 @@ pub fn listen() {
     if event.detail <= 1 { @is_dropping = false }
     drop_repeat(event)
   }, capture: true)
+
   window.on_click(event => {
     @latest_click = event
     drop_repeat(event)
   }, capture: true)
+
   window.on_dblclick(event => drop_repeat(event), capture: true)
 }
 
