@@ -17,7 +17,7 @@ pub view PickList(current: Text, children: view(), on.pick: Text, ...select) {
 
     // Enter would open the list too.
     if event.key == "Enter" and @waiting is not none { event.prevent_default() }
-    if event.key is "Enter" | "Escape" or is_shortcut(event) { settle() }
+    if event.key is "Enter" | "Escape" | "Tab" or is_shortcut(event) { settle() }
   }
 
   fn listen(list: HTMLElement) {

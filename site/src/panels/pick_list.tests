@@ -52,7 +52,7 @@ test "a plain tab that's arrowed past the strip doesn't join it" {
   expect stored(tab)?.members_of(strip).size == 3
 }
 
-type Exit = enter | escape | tab_away | other_control | other_page | background | reload
+type Exit = enter | escape | tab_away | blur | other_control | other_page | background | reload
 
 test "an entry that's waiting takes effect on its own control and page, however the list is left" {
   set_time_limit(2m)
@@ -63,6 +63,7 @@ test "an entry that's waiting takes effect on its own control and page, however 
     :enter => tab.press("enter")
     :escape => tab.press("escape")
     :tab_away => tab.press("shift+tab")
+    :blur => tab.focus("Label")
     :other_control => tab.click(piece(ok))
     :other_page => tab.click(piece(accounts))
     :background => drag(tab, (300, 380), (300, 380))
@@ -70,6 +71,13 @@ test "an entry that's waiting takes effect on its own control and page, however 
   }
 
   expect stored(tab) == dialog(wires: [(cancel, :up, host)])
+}
+
+test "Tab goes on to a field that the waiting entry brings" {
+  tab = open_design(dialog())
+  select_on(tab, network, host)
+  pick_by_keys(tab, "Part of", ["down"])
+  expect tab.is_focused("Group name") and tab.value("Group name") == "Proxy"
 }
 
 test "Undo takes back an entry that's waiting, and not the change before it" {
