@@ -22,7 +22,7 @@ The browser saves one design, which all its tabs share. The last 200 changes of 
 ## The rules that it keeps
 These are proved, for any wires, any mode and any run of keys, apart from what's called tested. The files are in site/src/rules, and the terms are explained from "What was decided" on.
 
-**The proofs stop short of the screen.** It's only tested that the page passes your keys, clicks and design to these rules, that it shows their answers and writes them in the notes, and that it never panics. REVIEWS.md lists the bugs that are known there.
+**The proofs stop short of the screen.** It's only tested that the page passes your keys, clicks and design to these rules, that it shows their answers and writes them in the notes, and that it never panics. REVIEWS.md begins with the bugs that are known there.
 
 1. **The focus never lands on a hidden or disabled control, and never leaves an open popup.** It never enters a closed popup, or a page that isn't showing. Only landing on a tab changes the page, so keys never show a page whose tab is disabled or hidden. Every other control may have the focus, and a key goes to the first of them along its wires (report.stet, states.stet, focus_map.stet).
 2. **Keystroke counts are the true minimum, across pages.** The keys given for a control lead to it, and no fewer do. A control is called unreachable just when it may have the focus and no keys lead to it (report.stet).
@@ -72,6 +72,7 @@ The brief left these open. The next section says how they carry over to a panel 
 - **The guesses come from all the controls, hidden or not,** and so does the start of a mode that doesn't name one. So a guessed wire may be reported as a backward jump in a mode that hides something. Rewire it, or mark it as intended.
 - **A one-stop group,** such as a set of radios, is entered at its chosen member, or else at its first control. Disabling or hiding that one cuts off the rest, until you wire another way in.
 - **Every popup is modal,** and a mode has at most one open. Enter and Escape aren't wired, so keys never change the mode.
+- **Changing a mode's popup forgets its start,** even if the same popup is then opened again.
 - **A popup goes with its last control.** One that no mode opens costs no mode its tick.
 - **The notes for developers** name every control of a problem, where the page may name three and count the rest. Under each mode they list the intended moves that would otherwise be problems there, and they name each popup that no mode opens as not checked.
 - **New and Open ask before they replace a panel,** unless it has no controls or is the untouched example. They go by what's saved now, whichever tab saved it, and ask again if another tab saves before the answer. A file that's refused raises no question.
@@ -106,7 +107,7 @@ The ticket for pages left these open.
 - **"It's intended" applies to that move on every page.**
 - **A tab stays in the strip until it's deleted,** and its kind can't be changed. The strip stays one Tab stop, takes in only page tabs, and goes with its last tab. The tile "Page tab" still adds a plain shape.
 - **Making the strip leaves every control shared.** A copy is on its original's page, or shared if that is, and a copy of a tab has an empty page. A group may have members on several pages, and each page has just its own.
-- **The mockup follows the selection,** even after a move or an Undo. With several tabs selected, or a tab and some of a page's controls, it stays where it is. With nothing selected, choosing a mode or its start shows its starting page. Leaving a trial goes back to the page that was being edited.
+- **The mockup follows the selection,** even after a move or an Undo. With several tabs selected, or a tab and some of a page's controls, it stays where it is. With nothing selected, choosing a mode or its start shows its starting page. Choosing a mode may also turn the page while a shared control is selected. Leaving a trial goes back to the page that was being edited.
 - **Opening a problem** stays on the showing page if that's one of its own. A problem that opens by itself doesn't turn the page.
 - **A page that can't show in the mode** is drawn with hidden controls and no wires when you select its tab. While no page is showing, a new control is shared.
 - **A new tab** goes beside the last one if there's room, or else below the strip. Of another page's tab, only the wires to other tabs are drawn.
@@ -127,7 +128,7 @@ The ticket left these open.
 - **If a mode disables or hides the chosen member,** the focus passes over it as over any control, so Tab goes on past the group and the rest are reported as unreachable. A mode that would start in that group starts on its first member that may have the focus.
 - **A mode whose named start can't have the focus** starts as if it named none, so it too may start on the chosen member.
 - **A group with members on several pages has one mark.** A page that doesn't have the chosen member enters the group, and starts in it, as if nothing were chosen. Moving the control to another page, or changing its kind, keeps the mark.
-- **A suggested fix** that adds a wire may lead to any member, as a wire set by hand may.
+- **A suggested fix** that adds a wire may lead to any member, as a wire set by hand may. So Fix it may lead past the chosen member in every mode, even to mend just one.
 
 ## The code
 In site/src, rules/ has plain functions with no vars or views, state/ has the vars, board/ draws the mockup, and panels/ has what's round it.
@@ -138,4 +139,4 @@ It uses Stet's look, icons, data_table, undo, uploads, dialog, menus, toasts, to
 - **tabs** would suit the modes, but a mode governs the whole page and not one panel beside the list. The mockup's own tabs are shapes in a drawing, to be dragged and wired.
 - **sortable** has nothing to order, since the Tab order comes from positions and wires.
 - **panes** would keep three columns on a phone, where these have to stack.
-- **combobox** is more than a wire's target needs. A plain select can already be typed into.
+- **combobox** is more than a wire's target needs. A plain select can already be typed into, and panels/pick_list.stet keeps it from acting on the entries on the way.

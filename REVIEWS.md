@@ -1,5 +1,7 @@
 # Reviews
 
+**Still open:** the first review's bug 4 (handles at the panel's edge), and the second's bugs 3 (the lasso behind a popup) and 4 (a popup over the toolbar). The other bugs are mended, and README.md has the owner's answers to the questions.
+
 ## 2027-01-09, at 21897b5
 
 I read the code and the claims, and drove the built page in Chromium with real key and mouse events.
