@@ -100,8 +100,8 @@ pub fn Design.can_have_mark(self, control: Control) -> Bool {
   @is_one_stop(control.group) and not @is_in_strip(control)
 }
 
-// The position of the chosen member, if this control can't take the mark from it. That's when taking
-// it would change a page that this control isn't on.
+// The position of the chosen member, if this control can't take the mark from it. That's when
+// taking it would change a page that this control isn't on.
 pub fn Design.mark_out_of_reach(self, control: Control) -> Size? {
   at = try @position_of(try @chosen_for(control))
   if control.page is none or @controls[at].page == control.page { none } else { at }
