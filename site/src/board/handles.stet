@@ -4,6 +4,7 @@ import ../rules/clearing
 import ../rules/design { Control }
 import ../rules/frames
 import ../rules/gesture { Gesture }
+import ../rules/hand_wires
 import ../rules/keys { Key }
 import ../state/pointer
 import ../state/selection
@@ -46,10 +47,11 @@ fn corner_of(place: Bounds) -> Bounds {
 
 view KeyHandle(control: Control, wired: Key, center: Point) {
   width = handle_width(wired)
+  is_by_hand = hand_wires.target_on(workspace.design, workspace.page, control.id, wired) is not none
 
   <g
     class="handle"
-    class.by-hand={workspace.design.hand_wire_on(workspace.page, control.id, wired) is not none}
+    class.by-hand={is_by_hand}
     data-key={wired.name}
     aria-hidden="true"
     transform="translate({center.x} {center.y})"

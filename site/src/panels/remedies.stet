@@ -63,7 +63,7 @@ fn apply(fix: Fix) {
     return toasts.show("Another tab has changed the panel, so nothing was rewired.")
   }
 
-  workspace.show_overlay(Overlay.of(fix.key))
+  workspace.show_overlay(Overlay.of(fix.key()))
   toasts.show("Rewired. Problems across all modes: {before} → {problem_count()}.", kind: :success)
   Window.focus("findings")
 }

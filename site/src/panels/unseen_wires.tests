@@ -6,6 +6,7 @@ import ../page_steps {
 }
 import ../rules/design { Design, Id }
 import ../rules/edits
+import ../rules/hand_wires
 import ../rules/keys { Key }
 import ../rules/mode_edits
 import ../rules/page_samples {
@@ -75,7 +76,7 @@ fn dialog_with_popup() -> (Design, Id) {
 
 test "a popup's control lists its wire into a page that isn't the one behind the popup" {
   var (design, button) = dialog_with_popup()
-  edits.set_wire(edit design, button, :down, host)
+  hand_wires.set(edit design, button, :down, host)
   tab = open_design(design)
   show_mode(tab, "Popup 1 open")
   select(tab, button)
@@ -106,7 +107,7 @@ test "whatever a control is, and wherever its wires lead, its lists can remove t
   var (design, button) = dialog_with_popup()
   from = [network, cancel, port, button][each(0..4)]
   for at, to in [accounts, ok, email, host, add, button] {
-    for key in [Key.all[at], :down] { edits.set_wire(edit design, from, key, to) }
+    for key in [Key.all[at], :down] { hand_wires.set(edit design, from, key, to) }
   }
 
   expect design.wires.size >= 4

@@ -1,5 +1,6 @@
 // Where each key leads from the selected control.
 import ../rules/design { Control, Id }
+import ../rules/hand_wires { Fallback, Slot }
 import ../rules/keys { Key }
 import ../rules/names
 import ../rules/wording
@@ -25,7 +26,8 @@ pub view WireEditor(at: Size) {
 // The page behind a popup can't be turned, so its controls' wires into the others are listed too.
 view WiresInto(at: Size, tab: Id) {
   design = workspace.design
-  keys = Key.all.filter(key => design.hand_wire(design.controls[at].id, key, into: tab) is not none)
+  from = design.controls[at].id
+  keys = Key.all.filter(key => Slot { from, key, into: tab }.target(design) is not none)
   heading = "With “{names.of_page(design, workspace.control_names, tab)}” showing"
 
   if keys.is_empty() { return }
@@ -49,11 +51,9 @@ view SharedHint(control: Control) {
 view WireRow(at: Size, wired: Key, page: Id?, prefix: Str = "") {
   design = workspace.design
   control = design.controls[at]
-  by_hand = design.hand_wire_on(page, control.id, wired)
-  guess = workspace.wiring.on(page).guesses[at][Int(wired)]
-
-  // Taking away a wire into this page brings back the one for the remaining pages, if there is one.
-  elsewhere = design.hand_wire(control.id, wired)
+  slot = Slot.on(design, page, control.id, wired)
+  by_hand = slot.target(design)
+  fallback = slot.fallback(design, workspace.wiring.on(page).guesses)
 
   <div class="wire-row" class.by-hand={by_hand is not none}>
     <kbd aria-hidden="true">{wired.symbol}</kbd>
@@ -61,15 +61,15 @@ view WireRow(at: Size, wired: Key, page: Id?, prefix: Str = "") {
       aria-label="{prefix}{wired.label} goes to"
       key={(control.id, page)}
       current={if by_hand is some(id) { "{id}" } else { "guess" }}
-      on.pick={workspace.set_wire_on(page, control.id, wired, value.to_int())}
-    >
-      <option value="guess">
-        if elsewhere is some(id) and id != by_hand and design.position_of(id) is some(other) {
-          "As on the remaining pages: {target_name(at, other)}"
+      on.pick={
+        if value.to_int() is some(to) {
+          workspace.set_wire_on(page, control.id, wired, to)
         } else {
-          "Guess: {target_name(at, guess)}"
+          workspace.remove_wire_on(page, control.id, wired)
         }
-      </option>
+      }
+    >
+      <option value="guess">{fallback_entry(at, fallback)}</option>
       <option value="{control.id}">"Nowhere"</option>
       <Targets from={control} page={page} popup={none} label={names.of_panel(design)}/>
       for popup in design.popups {
@@ -86,8 +86,9 @@ view WireRow(at: Size, wired: Key, page: Id?, prefix: Str = "") {
   </div>
 }
 
-fn target_name(from: Size, to: Size) -> Text {
-  if to == from { "nowhere" } else { workspace.control_names[to] }
+fn fallback_entry(from: Size, fallback: Fallback) -> Text {
+  target = if fallback.to == from { "nowhere" } else { workspace.control_names[fallback.to] }
+  if fallback.is_wire { "As on the remaining pages: {target}" } else { "Guess: {target}" }
 }
 
 view Targets(from: Control, page: Id?, popup: Id?, label: Str) {
@@ -110,7 +111,10 @@ view WayBack(from: Id, wired: Key, to: Size) {
   if not workspace.design.controls[to].is_on(page) { return }
   if workspace.wiring.on(page).wires[at][Int(wired)] == to { return }
 
-  <button class="link" on.click={workspace.set_wire(from, wired, workspace.design.controls[to].id)}>
+  <button
+    class="link"
+    on.click={workspace.set_wire_on(page, from, wired, workspace.design.controls[to].id)}
+  >
     "Wire {wired.label} back to here"
   </button>
 }

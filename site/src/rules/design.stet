@@ -49,7 +49,8 @@ pub data Mode {
   hidden: List<Id> = [],
 }
 
-// A wire from a control to itself means that the key goes nowhere.
+// A wire from a control to itself means that the key goes nowhere. A key may have several wires,
+// and hand_wires.stet says which of them holds.
 pub data Wire { from: Id, key: Key, to: Id }
 
 // `wires` has only those that were set by hand, since the rest are guessed from the layout.
@@ -72,6 +73,11 @@ pub Design is Json
 
 pub fn Design.position_of(self, id: Id) -> Size? {
   @controls.find_where(control => control.id == id)
+}
+
+// For the id of a control that's known to be there.
+pub fn Design.position(self, id: Id) -> Size {
+  @position_of(id) else panic("the design has that control")
 }
 
 pub fn Design.control(self, id: Id) -> edit Control? {
@@ -152,26 +158,6 @@ pub fn Design.joins_two_pages(self, wire: Wire) -> Bool {
     and @home_of(from) is some(one)
     and @page_of(wire.to) is some(other)
     and one != other
-}
-
-// The page that a wire leads into from outside. It holds on that page alone.
-pub fn Design.page_entered(self, wire: Wire) -> Id? {
-  if @page_of(wire.from) is none { @page_of(wire.to) } else { none }
-}
-
-// A key has one wire `into` each page, and one into none.
-pub fn Design.is_wire_for(self, wire: Wire, from: Id, key: Key, into: Id?) -> Bool {
-  wire.from == from and wire.key == key and @page_entered(wire) == into
-}
-
-// Where one of a key's wires leads, if that was set by hand.
-pub fn Design.hand_wire(self, from: Id, key: Key, into: Id? = none) -> Id? {
-  @wires.last_where(wire => @is_wire_for(wire, from, key, into))?.to
-}
-
-// Where a key leads while this page is showing, if that was set by hand.
-pub fn Design.hand_wire_on(self, page: Id?, from: Id, key: Key) -> Id? {
-  if @hand_wire(from, key, into: page) is some(to) { to } else { @hand_wire(from, key) }
 }
 
 pub spec fn Design.has_control(self, id: Id) -> Bool {

@@ -1,7 +1,6 @@
 // Changes to a design's controls, groups and wires.
 import ./design { Control, Design, Group, Id, Kind, Wire }
 import ./guesses { Layout, other_marks_have_no_say }
-import ./keys { Key }
 import ./placing
 import ./scene { differ_only_in_marks }
 import ./soundness {
@@ -17,19 +16,22 @@ pub fn make<R: Owned>(edit design: Design, change: fn(edit Design) -> R) -> R {
 }
 
 // It goes on the panel itself if the popup has gone, and is shared if the page has.
-pub fn add_control(edit design: Design, kind: Kind, popup: Id?, showing: Id? = none) -> Id {
+pub fn add_control(edit design: Design, kind: Kind, popup: Id?, page: Id? = none) -> Id {
   claim if is_well_formed(old design) { is_well_formed(design) }
 
   id = design.unused_id()
   label = numbered(kind.label, design.controls.map(control => control.label))
-  page = if popup is none and showing is some(tab) and design.has_page(tab) {
-    showing
-  } else {
-    none
-  }
+  home = if popup is none and page is some(tab) and design.has_page(tab) { page } else { none }
+  bounds = placing.free_place(design.on_page(home), popup, kind.width, kind.height)
+  design.controls.push(Control {
+    id,
+    kind,
+    label,
+    bounds,
+    popup: design.popup(popup)?.id,
+    page: home,
+  })
 
-  bounds = placing.free_place(design.on_page(page), popup, kind.width, kind.height)
-  design.controls.push(Control { id, kind, label, bounds, popup: design.popup(popup)?.id, page })
   id
 }
 
@@ -233,63 +235,12 @@ pub fn set_kind(edit design: Design, id: Id, kind: Kind) {
   if edit design.control(id) is some(control) { control.kind = kind }
 }
 
-// Sets one of a key's wires. With no `to`, it takes away the one that leads `into` a page, or else
-// the one that leads into none.
-pub fn set_wire(edit design: Design, from: Id, key: Key, to: Id?, into: Id? = none) {
-  spec entered = page_for_wire(old design, from, key, to, into)
-  claim differ_in_one_wire(old design, design, from, key, entered)
-  claim if (old design).has_control(from)
-      and (old design).has_control(to else from)
-      and not (old design).joins_two_pages(Wire { from, key, to: to else from }) {
-    design.hand_wire(from, key, into: entered) == to
-  }
-
-  claim if is_well_formed(old design) { is_well_formed(design) }
-
-  page = page_for_wire(design, from, key, to, into)
-  if design.hand_wire(from, key, into: page) == to { return }
-
-  // Another tab may have deleted or moved a control while its wire was being dragged.
-  if design.control(from) is none or design.control(to else from) is none { return }
-  if design.joins_two_pages(Wire { from, key, to: to else from }) { return }
-  design.wires = design.wires.filter(wire => not design.is_wire_for(wire, from, key, page))
-  if to is some(target) { design.wires.push(Wire { from, key, to: target }) }
-}
-
-// Says which of a key's wires `set_wire` changes.
-pub fn page_for_wire(design: Design, from: Id, key: Key, to: Id?, into: Id?) -> Id? {
-  if to is some(target) { design.page_entered(Wire { from, key, to: target }) } else { into }
-}
-
-// Changes where a key leads on the page that's showing. With no `to`, it takes away the wire that
-// holds there.
-pub fn rewire_on(edit design: Design, showing: Id?, from: Id, key: Key, to: Id?) {
-  claim if is_well_formed(old design) { is_well_formed(design) }
-
-  // A wire into this page would win over a new one to a shared control.
-  if design.hand_wire(from, key, into: showing) is some(target)
-      and to != target
-      and showing is not none {
-    set_wire(edit design, from, key, none, into: showing)
-    if to is none { return }
-  }
-
-  set_wire(edit design, from, key, to)
-}
-
 // Stops a jump from being reported.
 pub fn mark_intended(edit design: Design, jump: Wire) {
   claim if is_well_formed(old design) { is_well_formed(design) }
 
   if design.control(jump.from) is none or design.control(jump.to) is none { return }
   design.intended.push(jump)
-}
-
-// Nothing differs but the one wire for this key from this control into this page, or into none.
-pub spec fn differ_in_one_wire(was: Design, now: Design, from: Id, key: Key, into: Id?) -> Bool {
-  now == Design { ..was, wires: now.wires }
-    and now.wires.filter(wire => not was.is_wire_for(wire, from, key, into))
-      == was.wires.filter(wire => not was.is_wire_for(wire, from, key, into))
 }
 
 // A group, the strip or a popup goes with its last control.

@@ -25,27 +25,12 @@ test "a group of radios is one stop, and the group that they all left has gone" 
     == ["Schedule false", "Encryption false", "Leave out false", "Group 1 true", "Group 2 false"]
 }
 
-test "a key has one wire, which can go back to being guessed" {
-  var design = backup_settings()
-  set_wire(edit design, 11, :tab, 14)
-  expect design.hand_wire(11, :tab) == 14 and design.wires.size == 2
-  set_wire(edit design, 11, :tab, none)
-  expect design.hand_wire(11, :tab) is none and design.wires.size == 1
-}
-
 test "a copy is disabled and hidden wherever its original is" {
   var design = backup_settings()
   expect duplicate(edit design, [12]) == [19]
   expect design.control(19)?.bounds.y == 368 and design.control(19)?.group == 34
   expect design.modes.map(mode => mode.disabled.has(19)) == [true, false, false, false, false]
   expect design.modes.map(mode => mode.hidden.has(19)) == [false, false, false, true, false]
-}
-
-test "a wire needs a control at each end" {
-  var design = backup_settings()
-  set_wire(edit design, 99, :tab, 1)
-  set_wire(edit design, 1, :tab, 99)
-  expect design == backup_settings()
 }
 
 // Another tab may have deleted it a moment ago.
@@ -71,9 +56,9 @@ test "a deleted tab takes its page's controls and their wires, and the last take
 
 test "a new control goes on the showing page, clear of what that shows" {
   var design = dialog()
-  id = add_control(edit design, :button, none, showing: general)
+  id = add_control(edit design, :button, none, page: general)
   expect design.page_of(id) == general and design.control(id)?.bounds.y == 272
-  gone = add_control(edit design, :button, none, showing: cancel)
+  gone = add_control(edit design, :button, none, page: cancel)
   expect design.page_of(gone) is none
   copies = duplicate(edit design, [host, ok, network])
   expect copies.map(each => design.page_of(each)) == [none, none, network]
@@ -87,42 +72,6 @@ test "no change to a group or a kind spoils the strip" {
   set_group(edit design, [general], each(none, some(proxies)))
   set_group(edit design, [ok], strip)
   make_group(edit design, [general, network])
-  expect design == dialog()
-}
-
-fn on_each_page(design: Design) -> List<Id?> {
-  [general, network, accounts].map(page => design.hand_wire_on(page, cancel, :shift_tab))
-}
-
-test "a shared control's key has a wire into each page, and one for the remaining pages" {
-  var design = dialog()
-  rewire_on(edit design, general, cancel, :shift_tab, ok)
-  rewire_on(edit design, network, cancel, :shift_tab, host)
-  rewire_on(edit design, accounts, cancel, :shift_tab, add)
-  expect on_each_page(design) == [ok, host, add]
-  rewire_on(edit design, network, cancel, :shift_tab, port)
-  expect on_each_page(design) == [ok, port, add] and design.wires.size == 3
-  rewire_on(edit design, network, cancel, :shift_tab, none)
-  expect on_each_page(design) == [ok, ok, add]
-  rewire_on(edit design, accounts, cancel, :shift_tab, cancel)
-  expect on_each_page(design) == [cancel, cancel, cancel]
-  rewire_on(edit design, accounts, cancel, :shift_tab, none)
-  expect design == dialog()
-}
-
-test "a page's control has one wire for a key, which can't lead to another page" {
-  var design = dialog()
-  set_wire(edit design, host, :tab, phone)
-  expect design == dialog()
-  for to in [port, ok, port] {
-    rewire_on(edit design, network, host, :tab, to)
-    expect design.wires == [Wire { from: host, key: :tab, to }]
-  }
-}
-
-test "a tab can't be wired into another tab's page" {
-  var design = dialog()
-  rewire_on(edit design, each(general, network), network, :tab, phone)
   expect design == dialog()
 }
 

@@ -2,8 +2,8 @@ import ./design { Wire }
 import ./design_samples {
   along_the_rows, design_of, down_the_columns, placed, question, section, two_pages,
 }
-import ./edits
 import ./examples { backup_settings }
+import ./hand_wires
 import ./hiding_samples { Sample, without_hidden }
 
 const list_loops_on = Finding.jump(Jump { from: 9, key: :shift_tab, to: 10 })
@@ -150,7 +150,7 @@ test "no Tab is called backward that would be guessed from what the mode shows" 
   design.wires.clear()
   for from, guesses in Wiring.of(bare).on(none).guesses {
     for key in [Key.tab, :shift_tab] {
-      edits.set_wire(edit design, bare.controls[from].id, key, bare.controls[guesses[Int(key)]].id)
+      hand_wires.set(edit design, bare.controls[from].id, key, bare.controls[guesses[Int(key)]].id)
     }
   }
 

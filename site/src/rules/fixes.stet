@@ -1,8 +1,8 @@
 // Suggests one wire to change for a finding. Likely changes are proposed, and each is judged by
 // checking every page of every mode again.
-import ./design { Design, Id }
-import ./edits
+import ./design { Design, Id, Wire }
 import ./findings { Checkup, Finding, check, check_every_mode }
+import ./hand_wires { Slot, differ_only_in_slot }
 import ./jumps { Jump }
 import ./keys { Key }
 import ./reading_order { flatten }
@@ -12,18 +12,25 @@ import ./wiring { PageWiring, Wiring }
 // Each one that's tried costs a check of the design.
 const most_tries = 16
 
-// With no `to`, it takes away the wire that leads `into` a page, or else the one that leads into
-// none.
-pub data Fix { from: Size, key: Key, to: Size?, into: Id? = none }
+pub type Fix = set(Wire) | remove(Slot)
+
+pub fn Fix.key(self) -> Key {
+  match self {
+    :set(wire) => wire.key
+    :remove(slot) => slot.key
+  }
+}
 
 pub fn Fix.apply(self, edit design: Design) {
-  claim any into: Id? {
-    edits.differ_in_one_wire(old design, design, (old design).controls[@from].id, @key, into)
+  claim match self {
+    :set(wire) => differ_only_in_slot(old design, design, Slot.of(old design, wire))
+    :remove(slot) => differ_only_in_slot(old design, design, slot)
   }
 
-  to = @to.map(at => design.controls[at].id)
-  from = design.controls[@from].id
-  edits.set_wire(edit design, from, @key, to, into: @into)
+  match self {
+    :set(wire) => hand_wires.set(edit design, wire.from, wire.key, wire.to)
+    :remove(slot) => hand_wires.remove(edit design, slot)
+  }
 }
 
 // The design as it would be with the fix.
@@ -31,15 +38,6 @@ pub fn Fix.applied_to(self, design: Design) -> Design {
   var changed = copy design
   @apply(edit changed)
   changed
-}
-
-// Where the key leads on a page once this wire has been taken away.
-pub fn Fix.beneath(self, design: Design, wiring: PageWiring) -> Size {
-  if @into is not none and design.hand_wire(design.controls[@from].id, @key) is some(id) {
-    return design.position_of(id) else panic("a wire leads to a control")
-  }
-
-  wiring.guesses[@from][Int(@key)]
 }
 
 // The first proposal that mends the finding, and that makes no mode worse.
@@ -83,7 +81,7 @@ pub fn suggest(design: Design, checkup: Checkup, finding: Finding) -> Fix? {
 
   wiring = Wiring.of(design)
   before = check_every_mode(design, wiring)
-  fixes = proposals(design, wiring, checkup, finding).filter(fix => not fix.turns_pages(design))
+  fixes = proposals(design, wiring, checkup, finding).filter(fix => not turns_pages(design, fix))
   for fix in fixes[..min(fixes.size, most_tries)] {
     changed = fix.applied_to(design)
     rewired = Wiring.of(changed)
@@ -225,40 +223,33 @@ fn proposals(design: Design, wiring: Wiring, checkup: Checkup, finding: Finding)
   }
 
   pages = finding.pages(design, report)
-  suspects = undoings(design)
+  suspects = filled_slots(design)
     .filter(
-      fix => pages.any(
-        page => fix.holds_on(design, page)
-          and is_suspect(design, wiring.on(page), report, involved, fix)
+      slot => pages.any(
+        page => slot.holds_on(design, page)
+          and is_suspect(design, wiring.on(page), report, involved, slot)
       )
     )
-    .sorted_by(fix => (not involved.has(fix.from), Int(fix.key)))
-  suspects[..min(suspects.size, most_tries / 2)] + pages.flat_map(
-    page => new_wires(order_on(design, wiring, checkup, page), report, page, finding)
+    .sorted_by(slot => (not involved.has(design.position(slot.from)), Int(slot.key)))
+  removals(suspects) + pages.flat_map(
+    page => new_wires(design, order_on(design, wiring, checkup, page), report, page, finding)
   )
 }
 
 // A shared control's wire to one tab would hold on the other pages too, and lead off them.
-fn Fix.turns_pages(self, design: Design) -> Bool {
-  design.controls[@from].page is none
-    and @to is some(to)
-    and design.is_in_strip(design.controls[to])
+fn turns_pages(design: Design, fix: Fix) -> Bool {
+  fix is :set(wire) and design.page_of(wire.from) is none and design.has_page(wire.to)
 }
 
-fn undoings(design: Design) -> List<Fix> {
-  design.wires.filter_map(wire => Fix {
-    from: try design.position_of(wire.from),
-    key: wire.key,
-    to: none,
-    into: design.page_entered(wire),
-  })
+fn filled_slots(design: Design) -> List<Slot> { design.wires.map(wire => Slot.of(design, wire)) }
+
+// Half of the tries are left for new wires.
+fn removals(suspects: [Slot]) -> List<Fix> {
+  suspects[..min(suspects.size, most_tries / 2)].map(slot => Fix.remove(slot))
 }
 
-// Whether the wire that this takes away is followed while a page is showing.
-fn Fix.holds_on(self, design: Design, page: Id?) -> Bool {
-  from = design.controls[@from]
-  from.is_on(page)
-    and (@into == page or (@into is none and design.hand_wire(from.id, @key, into: page) is none))
+fn wire_between(design: Design, from: Size, key: Key, to: Size) -> Fix {
+  :set(Wire { from: design.controls[from].id, key, to: design.controls[to].id })
 }
 
 // The reading order of what the mode shows of a page. The other pages' tabs are left out, so that
@@ -275,27 +266,32 @@ fn is_suspect(
   wiring: PageWiring,
   report: Report,
   involved: [Size],
-  fix: Fix,
+  slot: Slot,
 ) -> Bool {
-  involved.has(fix.from)
-    or involved.has(fix.beneath(design, wiring))
-    or not report.can_focus(fix.from)
+  from = design.position(slot.from)
+  involved.has(from)
+    or involved.has(slot.fallback(design, wiring.guesses).to)
+    or not report.can_focus(from)
 }
 
 // These join a control to its usable neighbors in `order`.
-fn new_wires(order: [Size], report: Report, page: Id?, finding: Finding) -> List<Fix> {
+fn new_wires(
+  design: Design,
+  order: [Size],
+  report: Report,
+  page: Id?,
+  finding: Finding,
+) -> List<Fix> {
   involved = finding.controls(report)
   var fixes = List<Fix>()
   for at in order.filter(at => involved.has(at)) {
     for key in [Key.tab, :shift_tab] {
       if finding is :unreachable(_) {
-        fixes.push(Fix {
-          from: neighbor(order, report, page, at, key.opposite()) else continue,
-          key,
-          to: at,
-        })
+        from = neighbor(order, report, page, at, key.opposite()) else continue
+        fixes.push(wire_between(design, from, key, at))
       } else {
-        fixes.push(Fix { from: at, key, to: neighbor(order, report, page, at, key) else continue })
+        to = neighbor(order, report, page, at, key) else continue
+        fixes.push(wire_between(design, at, key, to))
       }
     }
   }
@@ -320,12 +316,11 @@ fn tab_proposals(
   skipped: [Size],
 ) -> List<Fix> {
   landed = checkup.report.tab_landings_on(page)
-  suspects = undoings(design).filter(fix => {
-    is_followed = landed[fix.from] or not checkup.report.can_focus(fix.from)
-    fix.key == :tab
-      and fix.holds_on(design, page)
-      and is_followed
-      and not landed[fix.beneath(design, wiring.on(page))]
+  suspects = filled_slots(design).filter(slot => {
+    if slot.key != :tab or not slot.holds_on(design, page) { return false }
+    from = design.position(slot.from)
+    is_followed = landed[from] or not checkup.report.can_focus(from)
+    is_followed and not landed[slot.fallback(design, wiring.on(page).guesses).to]
   })
 
   order = order_on(design, wiring, checkup, page)
@@ -334,9 +329,8 @@ fn tab_proposals(
     if not skipped.has(at) { continue }
     earlier = (order[place + 1..] + order[..place]).reversed()
     distance = earlier.find_where(other => landed[other]) else continue
-    steps.push((distance, Fix { from: earlier[distance], key: :tab, to: at }))
+    steps.push((distance, wire_between(design, earlier[distance], :tab, at)))
   }
 
-  suspects[..min(suspects.size, most_tries / 2)]
-    + steps.sorted_by(step => step.0).map(step => step.1)
+  removals(suspects) + steps.sorted_by(step => step.0).map(step => step.1)
 }

@@ -1,12 +1,17 @@
-import ./book_samples { Model, book_from }
+import ./book_samples { Model, book_from, is_tab }
 import ./design { Mode, Wire }
 import ./design_samples { cell, design_of, radios }
 import ./examples { backup_settings }
+import ./hand_wires
 import ./hiding_samples { Sample, without_hidden }
 import ./names
-import ./page_samples { accounts, add, cancel, dialog, general, host, no_proxy, ok, port }
+import ./page_samples {
+  accounts, add, cancel, dialog, general, host, network, no_proxy, ok, port, system_proxy,
+}
 import ./walk_samples { Maze, expected_cell, is_skipped }
 import ./wording
+
+const tab_from_add = Fix.remove(Slot { from: 11, key: :tab })
 
 fn checkups_of(design: Design) -> List<Checkup> { check_every_mode(design, Wiring.of(design)) }
 
@@ -16,11 +21,11 @@ fn first_fix(design: Design, mode: Size) -> Fix? {
 }
 
 test "a trap is mended by undoing the wire that made it" {
-  expect first_fix(backup_settings(), 0) == Fix { from: 10, key: :tab, to: none }
+  expect first_fix(backup_settings(), 0) == tab_from_add
 }
 
 test "a dead end is traced to the hidden control whose wire causes it" {
-  expect first_fix(backup_settings(), 3) == Fix { from: 10, key: :tab, to: none }
+  expect first_fix(backup_settings(), 3) == tab_from_add
 }
 
 test "in every mode of the example, the skips are traced to the wire that makes them" {
@@ -28,7 +33,7 @@ test "in every mode of the example, the skips are traced to the wire that makes 
   checkup = copy checkups_of(design)[each(0..4)]
   skips =
     checkup.findings.first_where(finding => finding is :skipped(_, _)) else panic("it has some")
-  expect suggest(design, checkup, skips) == Fix { from: 10, key: :tab, to: none }
+  expect suggest(design, checkup, skips) == tab_from_add
 }
 
 test "a skipped control is wired from the radio that Tab lands on, not from the one before it" {
@@ -44,7 +49,7 @@ test "a skipped control is wired from the radio that Tab lands on, not from the 
   design.modes = [Mode { id: 1, name: "", disabled: [102] }]
   design.wires = [Wire { from: 100, key: :tab, to: 104 }, Wire { from: 102, key: :tab, to: 104 }]
   expect checkups_of(design)[0].findings == [:skipped([3], none)]
-  expect first_fix(design, 0) == Fix { from: 0, key: :tab, to: 3 }
+  expect first_fix(design, 0) == Fix.set(Wire { from: 100, key: :tab, to: 103 })
 }
 
 test "following the suggestions clears every mode of the example" {
@@ -72,7 +77,7 @@ test "a way in isn't suggested if it leads on to a trap" {
   expect first_fix(design, 0) is none
 
   design.wires.clear()
-  expect first_fix(design, 0) == Fix { from: 0, key: :tab, to: 2 }
+  expect first_fix(design, 0) == Fix.set(Wire { from: 100, key: :tab, to: 102 })
 }
 
 type Spot = Int where 0 <= it < 6
@@ -83,7 +88,7 @@ test "a suggestion never costs a control in any mode" (
   more_off: [Spot],
 ) {
   var design = design_of(List.filled_by(6, at => cell(at, 0, kind: :field)))
-  for (from, key, to) in wires { edits.set_wire(edit design, 100 + from, key, 100 + to) }
+  for (from, key, to) in wires { hand_wires.set(edit design, 100 + from, key, 100 + to) }
   design.modes = [
     Mode { id: 1, name: "", disabled: off[..min(off.size, 2)].map(at => 100 + at) },
     Mode { id: 2, name: "", hidden: more_off[..min(more_off.size, 2)].map(at => 100 + at) },
@@ -113,18 +118,18 @@ test "a suggested wire skips no usable control, in the order of what the mode sh
   bare = without_hidden(design)
   shown = Wiring.of(bare).order.filter_map(at => design.position_of(bare.controls[at].id))
   for finding in checkup.findings {
-    fix = suggest(design, checkup, finding) else continue
-    to = fix.to else continue
+    some(:set(wire)) = suggest(design, checkup, finding) else continue
+    (from, to) = (design.position(wire.from), design.position(wire.to))
 
     // A wire for skipped controls may pass those that Tab was passing anyway.
     landings = checkup.report.map.trail(checkup.report.start else return, [:tab; 8])
     ring = shown.filter(
-      at => at == fix.from
+      at => at == from
         or at == to
         or if finding is :skipped(_, _) { landings.has(at) } else { is_usable(checkup.report, at) }
     )
-    place = ring.find(fix.from) else panic("a wire is only suggested from a control that shows")
-    step = if fix.key == :tab { 1 } else { -1 }
+    place = ring.find(from) else panic("a wire is only suggested from a control that shows")
+    step = if wire.key == :tab { 1 } else { -1 }
     expect ring[(place + step).floor_mod(ring.size)] == to
   }
 }
@@ -159,14 +164,16 @@ test "a way in isn't suggested if Tab would then skip a control in another mode"
     cell(0, 4),
   ])
   design.modes[0].disabled = [101, 102]
-  expect first_fix(design, 0) == Fix { from: 0, key: :tab, to: 3 }
+  expect first_fix(design, 0) == Fix.set(Wire { from: 100, key: :tab, to: 103 })
   design.modes.push(Mode { id: 2, name: "" })
-  expect first_fix(design, 0) == Fix { from: 4, key: :shift_tab, to: 3 }
+  expect first_fix(design, 0) == Fix.set(Wire { from: 104, key: :shift_tab, to: 103 })
 }
 
 // The model knows nothing of guesses, so a wire that goes back to its guess is set there by hand.
 fn spelled_out(fix: Fix, design: Design) -> Fix {
-  Fix { ..fix, to: fix.to else Wiring.of(design).on(none).guesses[fix.from][Int(fix.key)] }
+  :remove(slot) = fix else return fix
+  guess = Wiring.of(design).on(none).guesses[design.position(slot.from)][Int(slot.key)]
+  :set(Wire { from: slot.from, key: slot.key, to: design.controls[guess].id })
 }
 
 test "no suggestion makes Tab skip a control that worked, in any mode" (maze: Maze) {
@@ -232,7 +239,7 @@ test "a fix changes just one of a key's wires" {
 test "a new wire on a page leads from that page's own tab" {
   var design = dialog()
   design.modes[0].disabled = [no_proxy]
-  expect first_fix(design, 0) == Fix { from: 1, key: :tab, to: 12 }
+  expect first_fix(design, 0) == Fix.set(Wire { from: network, key: :tab, to: system_proxy })
 }
 
 test "a suggestion keeps its promises on every page, by a slow model" (seed: u16) {
@@ -269,8 +276,8 @@ test "no suggestion is a new wire that turns the page" {
     design = book_from(seed).design()
     checkup = copy checkups_of(design)[0]
     for finding in checkup.findings {
-      fix = suggest(design, checkup, finding) else continue
-      if fix.to is some(to) and to < 3 { expect design.controls[fix.from].page == 100 + to }
+      some(:set(wire)) = suggest(design, checkup, finding) else continue
+      if is_tab(wire.to) { expect design.page_of(wire.from) == wire.to }
     }
   }
 }

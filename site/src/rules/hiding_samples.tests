@@ -3,6 +3,7 @@ import ./bounds
 import ./design { Control, Design, Id, Mode }
 import ./design_samples { cell, design_of, question, radios, section }
 import ./edits
+import ./hand_wires
 import ./keys { Key }
 import ./mode_edits { Setting, apply_setting }
 import ./report { Report }
@@ -40,7 +41,7 @@ pub fn Sample.design(self) -> Design {
   for at, piece in @pieces { apply_setting(edit mode, [100 + at], piece.setting) }
   apply_setting(edit mode, [107], @elsewhere.setting)
   design.modes = [mode]
-  for (from, key, to) in @wires { edits.set_wire(edit design, 100 + from, key, 100 + to) }
+  for (from, key, to) in @wires { hand_wires.set(edit design, 100 + from, key, 100 + to) }
   design
 }
 
@@ -66,7 +67,7 @@ pub fn without_hidden(design: Design) -> Design {
   bare.modes[0].start = report.start.map(at => design.controls[at].id)
   for from, control in design.controls {
     for key in Key.all {
-      edits.set_wire(edit bare, control.id, key, design.controls[report.map.press(from, key)].id)
+      hand_wires.set(edit bare, control.id, key, design.controls[report.map.press(from, key)].id)
     }
   }
 

@@ -2,6 +2,7 @@
 import ./bounds { Bounds }
 import ./design { Control, Design, Group, Id, Kind, Wire }
 import ./edits { numbered }
+import ./hand_wires { Slot }
 import ./placing
 import ./soundness { is_on_panel, is_well_formed, names_only_what_exists }
 
@@ -113,6 +114,6 @@ fn drop_wires_between_pages(edit design: Design) {
 
 // If a move would give a key two wires on one page, the one that already held there stays.
 fn is_crowded_out(before: Design, after: Design, page: Id?, wire: Wire) -> Bool {
-  held = before.hand_wire_on(page, wire.from, wire.key) else return false
-  held != wire.to and after.page_entered(Wire { ..wire, to: held }) == after.page_entered(wire)
+  held = hand_wires.target_on(before, page, wire.from, wire.key) else return false
+  held != wire.to and Slot.of(after, Wire { ..wire, to: held }) == Slot.of(after, wire)
 }

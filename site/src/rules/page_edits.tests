@@ -34,7 +34,7 @@ test "no other group becomes the strip" {
 
 test "only page tabs join the strip, and they leave their page" {
   var design = dialog()
-  tab = edits.add_control(edit design, :tab, none, showing: network)
+  tab = edits.add_control(edit design, :tab, none, page: network)
   join_strip(edit design, [tab, host])
   expect design.has_page(tab) and design.page_of(tab) is none
   expect not design.has_page(host) and design.page_of(host) == network

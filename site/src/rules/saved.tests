@@ -2,6 +2,7 @@ import ./design { Kind, Popup, Wire }
 import ./edits
 import ./examples { backup_settings }
 import ./findings
+import ./hand_wires
 import ./keys { Key }
 import ./mode_edits { Setting }
 import ./page_edits
@@ -146,7 +147,7 @@ fn take_step(edit design: Design, mode_number: u8, step: Step) {
     :resize(width, height) => placing.resize_panel(edit design, width, height)
     :group(picks) => edits.make_group(edit design, picked(before, picks))
     :wire(from, key, to) => if picked(before, [from, to]) is [source, target] {
-      edits.set_wire(edit design, source, key, target)
+      hand_wires.set(edit design, source, key, target)
     }
     :set(picks, setting) =>
       mode_edits.set_controls(edit design, mode.id, picked(before, picks), setting)
@@ -155,7 +156,7 @@ fn take_step(edit design: Design, mode_number: u8, step: Step) {
     :add_popup => _ = mode_edits.add_popup(edit design, mode.id)
     :add_page => _ = page_edits.add_page(edit design)
     :add_to_page(kind, page) =>
-      _ = edits.add_control(edit design, kind, mode.popup, showing: picked_page(before, page))
+      _ = edits.add_control(edit design, kind, mode.popup, page: picked_page(before, page))
     :move_to_page(picks, page) =>
       page_edits.move_to_page(edit design, picked(before, picks), picked_page(before, page))
     :join_strip(picks) => page_edits.join_strip(edit design, picked(before, picks))

@@ -1,6 +1,7 @@
 // The wires to draw for a mode. Each ends where the focus really lands.
 import ./design { Design, Id }
 import ./findings { Checkup }
+import ./hand_wires
 import ./keys { Key }
 import ./report { Report }
 import ./status { can_show }
@@ -32,7 +33,7 @@ fn stroke_for(design: Design, checkup: Checkup, state: Size, key: Key) -> Stroke
   (page, from, to) = (report.page_at(state), report.control_at(state), report.control_at(landing))
   tone: Tone = if checkup.has_jump(page, from, key, to) {
     :jump
-  } else if design.hand_wire_on(page, design.controls[from].id, key) is not none {
+  } else if hand_wires.target_on(design, page, design.controls[from].id, key) is not none {
     :by_hand
   } else {
     :guess

@@ -3,6 +3,7 @@
 import ./design { Design, Id, Mode }
 import ./focus_map { Wires }
 import ./guesses { Layout, marks_move_no_arrow }
+import ./hand_wires
 import ./keys { Key }
 import ./reading_order { Stop, flatten, is_among, tab_stops }
 import ./scene { differ_only_in_marks }
@@ -71,6 +72,11 @@ pub fn Wiring.find(self, page: Id?) -> read PageWiring? {
   @pages.first_where(each => each.page == page)
 }
 
+// The pages of the tabs, or else just the one for no page.
+pub fn Wiring.usual_pages(self) -> List<Id?> {
+  if @pages.size == 1 { [none] } else { @pages[1..].map(each => each.page) }
+}
+
 pub fn PageWiring.of(design: Design, page: Id?) -> PageWiring {
   claim result.page == page and result.obeys_hand_wires(design)
   claim if Layout.of(design, page).guesses() returns guessed { result.guesses == guessed }
@@ -82,77 +88,24 @@ pub fn PageWiring.of(design: Design, page: Id?) -> PageWiring {
 
   layout = Layout.of(design, page)
   guesses = layout.guesses()
-  var wires = with_hand_wires(design, none, guesses)
-  if page is not none { wires = with_hand_wires(design, page, wires) }
+  wires = hand_wires.over_guesses(design, page, guesses)
   PageWiring { page, stops: layout.stops(), guesses, wires }
 }
 
-// A wire that was set by hand wins over its guess, and changes no other.
 pub spec fn PageWiring.obeys_hand_wires(self, design: Design) -> Bool {
-  @wires.size == design.controls.size == @guesses.size
-    and if design.is_wired_up() {
-      every from, control in design.controls {
-        every key: Key {
-          spec to = @wires[from][Int(key)]
-          match design.hand_wire_on(@page, control.id, key) {
-            some(id) => to < design.controls.size and design.controls[to].id == id
-            none => to == @guesses[from][Int(key)]
-          }
-        }
-      }
-    }
+  hand_wires.win_over_guesses(design, @page, @guesses, @wires)
 }
 
 // On any page, what's chosen changes no arrow, and no wire that was set by hand.
 pub proof fn marks_change_only_guessed_tabs(a: Design, b: Design, page: Id?, at: Size, key: Key) {
   require differ_only_in_marks(a, b) and a.is_wired_up() and at < a.controls.size
-  require key is not :tab | :shift_tab or a.hand_wire_on(page, a.controls[at].id, key) is not none
+  require key is not :tab | :shift_tab
+    or hand_wires.target_on(a, page, a.controls[at].id, key) is not none
   claim if PageWiring.of(a, page) returns of_a and PageWiring.of(b, page) returns of_b {
     of_a.wires[at][Int(key)] == of_b.wires[at][Int(key)]
   }
 
   marks_move_no_arrow(a, b, page)
-}
-
-// Lays the wires that lead `into` a page, or into none, over those that are `beneath`.
-fn with_hand_wires(design: Design, into: Id?, beneath: List<Wires>) -> List<Wires> {
-  require beneath.size == design.controls.size
-  claim result.size == beneath.size
-  claim if design.is_wired_up() {
-    every from, control in design.controls {
-      every key: Key {
-        spec to = result[from][Int(key)]
-        match design.hand_wire(control.id, key, into: into) {
-          some(id) => to < design.controls.size and design.controls[to].id == id
-          none => to == beneath[from][Int(key)]
-        }
-      }
-    }
-  }
-
-  var wires = copy beneath
-  for done, wire in design.wires {
-    invariant wires.size == beneath.size
-    invariant if design.is_wired_up() {
-      every from, control in design.controls {
-        every key: Key {
-          spec to = wires[from][Int(key)]
-          match design.wires[..done].last_where(
-            wire => design.is_wire_for(wire, control.id, key, into)
-          ) {
-            some(set) => to < design.controls.size and design.controls[to].id == set.to
-            none => to == beneath[from][Int(key)]
-          }
-        }
-      }
-    }
-
-    if design.page_entered(wire) != into { continue }
-    from = design.position_of(wire.from) else continue
-    wires[from][Int(wire.key)] = design.position_of(wire.to) else continue
-  }
-
-  wires
 }
 
 pub fn PageWiring.reading_order(self) -> List<Size> { flatten(@stops) }

@@ -68,7 +68,7 @@ test "choosing a member changes no arrow, and no wire that was set by hand" (boo
     after = copy Wiring.of(now).on(before.page)
     for at, control in was.controls {
       for key in Key.all {
-        if key.is_arrow() or was.hand_wire_on(before.page, control.id, key) is not none {
+        if key.is_arrow() or hand_wires.target_on(was, before.page, control.id, key) is not none {
           expect after.wires[at][Int(key)] == before.wires[at][Int(key)]
         }
       }
@@ -170,7 +170,7 @@ fn make(edit design: Design, change: Edit, control: Control) {
     :unchoose => edits.unchoose(edit design, [id])
     :remove => edits.remove_controls(edit design, [id])
     :duplicate => _ = edits.duplicate(edit design, [id])
-    :add => _ = edits.add_control(edit design, :list, none, showing: control.page)
+    :add => _ = edits.add_control(edit design, :list, none, page: control.page)
     :move => placing.move(edit design, [id], 200, -64)
     :retype => edits.set_kind(edit design, id, :list)
     :group => edits.make_group(edit design, [id])

@@ -2,6 +2,7 @@
 import ./design { Design, Id, Mode }
 import ./findings { Checkup, Finding }
 import ./fixes { Fix }
+import ./hand_wires { Slot }
 import ./jumps { Jump }
 import ./keys { Key }
 import ./states { Focus }
@@ -136,27 +137,29 @@ pub fn detour(
 }
 
 pub fn advice(design: Design, named: [Text], wiring: Wiring, fix: Fix) -> Text {
-  wire = "{fix.key.label} from {quoted(named, fix.from)}"
-  if fix.to is some(to) { return "Wire {wire} to {quoted(named, to)}." }
+  match fix {
+    :set(wire) => {
+      (from, to) = (design.position(wire.from), design.position(wire.to))
+      "Wire {wire.key.label} from {quoted(named, from)} to {quoted(named, to)}."
+    }
+    :remove(slot) => advice_to_remove(design, named, wiring, slot)
+  }
+}
 
-  from = design.controls[fix.from]
-  only = if fix.into is none { design.home_of(from) } else { fix.into }
-  pages = wiring.pages.filter(each => if only is none {
-    each.page is not none or wiring.pages.size == 1
-  } else {
-    each.page == only
-  })
-
-  targets = pages.map(each => fix.beneath(design, each))
-  if targets.any(to => to != targets[0]) {
+fn advice_to_remove(design: Design, named: [Text], wiring: Wiring, slot: Slot) -> Text {
+  from = design.position(slot.from)
+  wire = "{slot.key.label} from {quoted(named, from)}{on_pages(design, named, [slot.into])}"
+  pages: List<Id?> = if slot.own_page(design) is some(own) { [own] } else { wiring.usual_pages() }
+  fallbacks = pages.map(page => slot.fallback(design, wiring.on(page).guesses))
+  fallback = fallbacks[0]
+  if fallbacks.any(other => other != fallback) {
     return "Put {wire} back to its guess, which depends on the page."
   }
 
-  target = if targets[0] == fix.from { "nowhere" } else { quoted(named, targets[0]) }
-  place = on_pages(design, named, [fix.into])
-  if fix.into is not none and design.hand_wire(from.id, fix.key) is not none {
-    return "Have {wire}{place} follow its wire for the remaining pages, to {target}."
+  target = if fallback.to == from { "nowhere" } else { quoted(named, fallback.to) }
+  if fallback.is_wire {
+    return "Have {wire} follow its wire for the remaining pages, to {target}."
   }
 
-  "Put {wire}{place} back to its guess, {target}."
+  "Put {wire} back to its guess, {target}."
 }

@@ -77,7 +77,8 @@ pub fn release(event: PointerEvent) {
   if @clicked is some(id) { return selection.select([id]) }
   :wire(from, key) = ended.hold else return document.change(design => ended.apply(edit design))
   if ended.wire_target(workspace.on_show, workspace.mode) is some(to) {
-    workspace.set_wire(from, key, to.id)
+    home = workspace.page_for_keys(workspace.design.control(from) else return)
+    workspace.set_wire_on(home, from, key, to.id)
   } else {
     toasts.show("To wire a key, drag it onto another control.")
   }

@@ -71,7 +71,7 @@ pub fn toggle(id: Id) {
 pub fn add(kind: Kind) {
   select([
     document.change(
-      design => edits.add_control(edit design, kind, workspace.mode.popup, showing: workspace.page)
+      design => edits.add_control(edit design, kind, workspace.mode.popup, page: workspace.page)
     ),
   ])
 }

@@ -1,7 +1,7 @@
 // The design as it's shown right now, and what the checks say about it.
 import ../rules/design { Control, Design, Id }
-import ../rules/edits
 import ../rules/findings { Finding, check_every_mode }
+import ../rules/hand_wires
 import ../rules/keys { Key }
 import ../rules/mode_edits
 import ../rules/names
@@ -106,13 +106,13 @@ pub fn page_for_keys(control: Control) -> Id? {
   if @design.home_of(control) is some(own) { own } else { @page }
 }
 
-pub fn set_wire(from: Id, key: Key, to: Id) {
-  set_wire_on(page_for_keys(@design.control(from) else return), from, key, to)
+pub fn set_wire_on(take page: Id?, from: Id, key: Key, to: Id) {
+  document.change(changed => hand_wires.set_on(edit changed, page, from, key, to))
+  @overlay = Overlay.of(key)
 }
 
-// With no `to`, it takes away the wire that holds on that page.
-pub fn set_wire_on(take showing: Id?, from: Id, key: Key, to: Id?) {
-  document.change(changed => edits.rewire_on(edit changed, showing, from, key, to))
+pub fn remove_wire_on(take page: Id?, from: Id, key: Key) {
+  document.change(changed => hand_wires.remove_on(edit changed, page, from, key))
   @overlay = Overlay.of(key)
 }
 
