@@ -1,7 +1,7 @@
 // The group that the selected controls are in.
 import ../rules/design { Group, Id }
-import ../rules/edits
 import ../rules/frames
+import ../rules/group_edits
 import ../rules/names
 import ../rules/page_edits
 import ../state/document
@@ -61,7 +61,9 @@ view GroupFields(group: Group) {
       type="checkbox"
       disabled={is_strip}
       checked={group.is_one_stop}
-      on.change={document.change(design => edits.set_one_stop(edit design, group.id, checked))}
+      on.change={document.change(
+        design => group_edits.set_one_stop(edit design, group.id, checked)
+      )}
     />
     "One Tab stop, with arrows inside"
   </label>

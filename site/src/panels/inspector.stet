@@ -1,7 +1,8 @@
 // The details of the selected controls.
 import icons { Icon }
+import ../rules/control_edits
 import ../rules/design { Control, Kind }
-import ../rules/edits
+import ../rules/mark_edits
 import ../rules/mode_edits { Setting, setting_of }
 import ../rules/names
 import ../rules/page_edits
@@ -61,14 +62,14 @@ view Identity(control: Control) {
   }
 
   fn set_kind(kind: Kind) {
-    document.change(design => edits.set_kind(edit design, control.id, kind))
+    document.change(design => control_edits.set_kind(edit design, control.id, kind))
   }
 
   fn set_chosen(is_chosen: Bool) {
     document.change(design => if is_chosen {
-      edits.choose(edit design, control.id)
+      mark_edits.choose(edit design, control.id)
     } else {
-      edits.unchoose(edit design, [control.id])
+      mark_edits.unchoose(edit design, [control.id])
     })
   }
 

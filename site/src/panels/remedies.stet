@@ -1,7 +1,6 @@
 // What can be done about the open finding.
 import icons { Icon }
 import widgets/toasts
-import ../rules/edits
 import ../rules/findings { Finding }
 import ../rules/fixes { Fix }
 import ../rules/jumps { Jump }
@@ -73,7 +72,7 @@ fn problem_count() -> Int { workspace.checkups.sum(checkup => checkup.findings.s
 fn accept(jump: Jump) {
   double_clicks.drop_the_rest()
   wire = jump.as_wire(document.design)
-  document.change(design => edits.mark_intended(edit design, wire))
+  document.change(design => jumps.mark_intended(edit design, wire))
   Window.focus("findings")
 }
 

@@ -1,8 +1,8 @@
 // Generated panels whose mode hides some controls, and the same panels with those deleted.
 import ./bounds
+import ./control_edits
 import ./design { Control, Design, Id, Mode }
 import ./design_samples { cell, design_of, question, radios, section }
-import ./edits
 import ./hand_wires
 import ./keys { Key }
 import ./mode_edits { Setting, apply_setting }
@@ -71,6 +71,6 @@ pub fn without_hidden(design: Design) -> Design {
     }
   }
 
-  edits.remove_controls(edit bare, design.modes[0].hidden)
+  control_edits.remove_controls(edit bare, design.modes[0].hidden)
   bare
 }

@@ -5,6 +5,7 @@ import ./keys { Key }
 import ./reading_order { Stop, flatten }
 import ./report { Report }
 import ./scene { Scene, differ_only_in, same_scene, scene_of, sight_at }
+import ./soundness { is_well_formed }
 import ./wiring { Wiring }
 
 // `to` is where the focus lands, after passing over any controls that can't take it. `pages` has
@@ -177,4 +178,12 @@ fn has_member_ahead(scene: Scene, order: [Size], at: Size, key: Key, gap: Int) -
     way = bearing(control.bounds, key, other.bounds)
     other.group == control.group and way.is_straight_ahead() and way.ahead >= gap
   })
+}
+
+// Stops a jump from being reported.
+pub fn mark_intended(edit design: Design, jump: Wire) {
+  claim if is_well_formed(old design) { is_well_formed(design) }
+
+  if design.control(jump.from) is none or design.control(jump.to) is none { return }
+  design.intended.push(jump)
 }

@@ -3,6 +3,7 @@ import ./bounds { Bounds }
 import ./design { Control, Design, Group, Id, Kind, Wire }
 import ./edits { numbered }
 import ./hand_wires { Slot }
+import ./mark_edits
 import ./placing
 import ./soundness { is_on_panel, is_well_formed, names_only_what_exists }
 
@@ -58,7 +59,7 @@ pub fn make_strip(edit design: Design, id: Id) {
   claim if is_well_formed(old design) { is_well_formed(design) }
 
   if design.groups.any(group => group.id == id and can_be_strip(design, group)) {
-    edits.unchoose(edit design, design.members_of(id))
+    mark_edits.unchoose(edit design, design.members_of(id))
     design.strip = id
   }
 }
@@ -72,7 +73,7 @@ pub fn join_strip(edit design: Design, ids: [Id]) {
     .filter(control => ids.has(control.id) and suits_strip(control))
     .map(tab => tab.id)
   move_to_page(edit design, tabs, none)
-  edits.unchoose(edit design, tabs)
+  mark_edits.unchoose(edit design, tabs)
   for edit control in design.controls {
     if tabs.has(control.id) and suits_strip(control) and control.page is none {
       control.group = strip

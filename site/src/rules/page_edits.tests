@@ -1,4 +1,6 @@
+import ./control_edits
 import ./design_samples { question }
+import ./mark_edits
 import ./page_samples {
   accounts, add, cancel, dialog, flat_dialog, general, host, labels_on, manual_proxy, network, ok,
   port, proxies, strip,
@@ -34,7 +36,7 @@ test "no other group becomes the strip" {
 
 test "only page tabs join the strip, and they leave their page" {
   var design = dialog()
-  tab = edits.add_control(edit design, :tab, none, page: network)
+  tab = control_edits.add_control(edit design, :tab, none, page: network)
   join_strip(edit design, [tab, host])
   expect design.has_page(tab) and design.page_of(tab) is none
   expect not design.has_page(host) and design.page_of(host) == network
@@ -61,7 +63,7 @@ test "a move drops the wires that would join two pages, and no others" {
 
 test "a tab that joins the strip loses its wires into the page that it was on" {
   var design = dialog(wires: [(port, :up, host), (port, :down, ok), (host, :up, port)])
-  edits.set_kind(edit design, port, :tab)
+  control_edits.set_kind(edit design, port, :tab)
   join_strip(edit design, [port])
   expect design.wires == dialog(wires: [(port, :down, ok), (host, :up, port)]).wires
 }
@@ -85,7 +87,7 @@ test targets_after {
 
 test "the mark goes when its group becomes the strip, or its control joins the strip" {
   var design = flat_dialog()
-  edits.choose(edit design, network)
+  mark_edits.choose(edit design, network)
   expect design.groups[0].chosen == network
   make_strip(edit design, strip)
   expect design.strip == strip and design.groups[0].chosen is none
@@ -94,7 +96,7 @@ test "the mark goes when its group becomes the strip, or its control joins the s
   move_to_page(edit design, [manual_proxy], general)
   join_strip(edit design, [manual_proxy])
   expect design.groups[1].chosen == manual_proxy
-  edits.set_kind(edit design, manual_proxy, :tab)
+  control_edits.set_kind(edit design, manual_proxy, :tab)
   join_strip(edit design, [manual_proxy])
   expect design.has_page(manual_proxy) and design.groups[1].chosen is none
 }

@@ -1,9 +1,12 @@
+import ./control_edits
 import ./design { Kind, Popup, Wire }
-import ./edits
 import ./examples { backup_settings }
 import ./findings
+import ./group_edits
 import ./hand_wires
+import ./jumps
 import ./keys { Key }
+import ./mark_edits
 import ./mode_edits { Setting }
 import ./page_edits
 import ./page_samples { dialog, flat_dialog, general, host, manual_proxy, network, ok, phone }
@@ -137,15 +140,15 @@ fn take_step(edit design: Design, mode_number: u8, step: Step) {
   at = Int(mode_number) % design.modes.size
   (before, mode) = (copy design, copy design.modes[at])
   match step {
-    :add(kind) => _ = edits.add_control(edit design, kind, mode.popup)
-    :remove(picks) => edits.remove_controls(edit design, picked(before, picks))
-    :duplicate(picks) => _ = edits.duplicate(edit design, picked(before, picks))
+    :add(kind) => _ = control_edits.add_control(edit design, kind, mode.popup)
+    :remove(picks) => control_edits.remove_controls(edit design, picked(before, picks))
+    :duplicate(picks) => _ = control_edits.duplicate(edit design, picked(before, picks))
     :move(picks, across, down) => placing.move(edit design, picked(before, picks), across, down)
     :stretch(pick, across, down) => for id in picked(before, [pick]) {
       placing.stretch(edit design, id, across, down)
     }
     :resize(width, height) => placing.resize_panel(edit design, width, height)
-    :group(picks) => edits.make_group(edit design, picked(before, picks))
+    :group(picks) => group_edits.make_group(edit design, picked(before, picks))
     :wire(from, key, to) => if picked(before, [from, to]) is [source, target] {
       hand_wires.set(edit design, source, key, target)
     }
@@ -156,25 +159,25 @@ fn take_step(edit design: Design, mode_number: u8, step: Step) {
     :add_popup => _ = mode_edits.add_popup(edit design, mode.id)
     :add_page => _ = page_edits.add_page(edit design)
     :add_to_page(kind, page) =>
-      _ = edits.add_control(edit design, kind, mode.popup, page: picked_page(before, page))
+      _ = control_edits.add_control(edit design, kind, mode.popup, page: picked_page(before, page))
     :move_to_page(picks, page) =>
       page_edits.move_to_page(edit design, picked(before, picks), picked_page(before, page))
     :join_strip(picks) => page_edits.join_strip(edit design, picked(before, picks))
     :set_kind(pick, kind) => for id in picked(before, [pick]) {
-      edits.set_kind(edit design, id, kind)
+      control_edits.set_kind(edit design, id, kind)
     }
-    :choose(picks) => for id in picked(before, picks) { edits.choose(edit design, id) }
-    :unchoose(picks) => edits.unchoose(edit design, picked(before, picks))
+    :choose(picks) => for id in picked(before, picks) { mark_edits.choose(edit design, id) }
+    :unchoose(picks) => mark_edits.unchoose(edit design, picked(before, picks))
     :set_one_stop(pick, is_one_stop) => if picked_group(before, pick) is some(id) {
-      edits.set_one_stop(edit design, id, is_one_stop)
+      group_edits.set_one_stop(edit design, id, is_one_stop)
     }
     :regroup(picks, pick) =>
-      edits.set_group(edit design, picked(before, picks), picked_group(before, pick))
+      group_edits.set_group(edit design, picked(before, picks), picked_group(before, pick))
     :set_group(picks, id) =>
-      edits.set_group(edit design, picked(before, picks), id.map(n => Int(n)))
+      group_edits.set_group(edit design, picked(before, picks), id.map(n => Int(n)))
     :set_start(id) => mode_edits.set_start(edit design, mode.id, id.map(n => Int(n)))
     :open_popup(id) => mode_edits.open_popup(edit design, mode.id, id.map(n => Int(n)))
-    :intend(from, key, to) => edits.mark_intended(edit design, Wire { from, key, to })
+    :intend(from, key, to) => jumps.mark_intended(edit design, Wire { from, key, to })
   }
 }
 

@@ -1,8 +1,10 @@
 import ./book_samples { Book, book_from }
+import ./control_edits
 import ./design { Control, Group, Wire }
 import ./design_samples { cell, design_of, question, radios, section }
-import ./edits
+import ./group_edits
 import ./hiding_samples { Piece }
+import ./mark_edits
 import ./page_samples { accounts, add, cancel, dialog, general, host, network, ok }
 import ./placing
 
@@ -166,16 +168,16 @@ type Edit = choose | unchoose | remove | duplicate | add | move | retype | group
 fn make(edit design: Design, change: Edit, control: Control) {
   id = control.id
   match change {
-    :choose => edits.choose(edit design, id)
-    :unchoose => edits.unchoose(edit design, [id])
-    :remove => edits.remove_controls(edit design, [id])
-    :duplicate => _ = edits.duplicate(edit design, [id])
-    :add => _ = edits.add_control(edit design, :list, none, page: control.page)
+    :choose => mark_edits.choose(edit design, id)
+    :unchoose => mark_edits.unchoose(edit design, [id])
+    :remove => control_edits.remove_controls(edit design, [id])
+    :duplicate => _ = control_edits.duplicate(edit design, [id])
+    :add => _ = control_edits.add_control(edit design, :list, none, page: control.page)
     :move => placing.move(edit design, [id], 200, -64)
-    :retype => edits.set_kind(edit design, id, :list)
-    :group => edits.make_group(edit design, [id])
-    :ungroup => edits.set_group(edit design, [id], none)
-    :join => edits.set_group(edit design, [id], radios)
+    :retype => control_edits.set_kind(edit design, id, :list)
+    :group => group_edits.make_group(edit design, [id])
+    :ungroup => group_edits.set_group(edit design, [id], none)
+    :join => group_edits.set_group(edit design, [id], radios)
   }
 }
 

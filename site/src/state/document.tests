@@ -1,5 +1,6 @@
 import test_tabs { BrowserTab, css, open_tab }
 import ../page_steps { choose, drag, open_finding, piece, show_mode }
+import ../rules/control_edits
 
 with test_tabs
 
@@ -32,7 +33,7 @@ test "whatever a tab does after missing a save, that work is kept or one Undo aw
 
   // Its controls aren't at the positions in the list that this tab knows.
   var work = titled("An hour's work")
-  edits.remove_controls(edit work, [1, 2, 3, 4, 5, 6, 7, 8, 9])
+  control_edits.remove_controls(edit work, [1, 2, 3, 4, 5, 6, 7, 8, 9])
   save_unheard(tab, work)
 
   match each(Act.all) {

@@ -1,6 +1,7 @@
 // The controls that are selected, and what can be done to them.
+import ../rules/control_edits
 import ../rules/design { Control, Design, Id, Kind }
-import ../rules/edits
+import ../rules/group_edits
 import ../rules/keys { Key }
 import ../rules/mode_edits { Setting }
 import ../rules/page_edits
@@ -71,7 +72,12 @@ pub fn toggle(id: Id) {
 pub fn add(kind: Kind) {
   select([
     document.change(
-      design => edits.add_control(edit design, kind, workspace.mode.popup, page: workspace.page)
+      design => control_edits.add_control(
+        edit design,
+        kind,
+        workspace.mode.popup,
+        page: workspace.page,
+      )
     ),
   ])
 }
@@ -87,24 +93,24 @@ pub fn move_to_page(tab: Id?) {
 }
 
 pub fn duplicate() {
-  select(document.change(design => edits.duplicate(edit design, @ids)))
+  select(document.change(design => control_edits.duplicate(edit design, @ids)))
 }
 
 pub fn remove() {
-  document.change(design => edits.remove_controls(edit design, @ids))
+  document.change(design => control_edits.remove_controls(edit design, @ids))
   select([])
   Window.focus("board")
 }
 
 pub fn make_group() {
-  document.change(design => edits.make_group(edit design, @ids))
+  document.change(design => group_edits.make_group(edit design, @ids))
 }
 
 pub fn set_group(group: Id?) {
   document.change(design => if group is not none and group == design.strip {
     page_edits.join_strip(edit design, @ids)
   } else {
-    edits.set_group(edit design, @ids, group)
+    group_edits.set_group(edit design, @ids, group)
   })
 
   workspace.follow_selection()
