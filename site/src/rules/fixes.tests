@@ -1,5 +1,5 @@
 import ./book_samples { Model, book_from, is_tab }
-import ./design { Mode, Wire }
+import ./design { Id, Mode, Wire }
 import ./design_samples { cell, design_of, radios }
 import ./examples { backup_settings }
 import ./hand_wires
@@ -126,7 +126,7 @@ test "a suggested wire skips no usable control, in the order of what the mode sh
     ring = shown.filter(
       at => at == from
         or at == to
-        or if finding is :skipped(_, _) { landings.has(at) } else { is_usable(checkup.report, at) }
+        or if finding is :skipped(_, _) { landings.has(at) } else { checkup.report.is_usable(at) }
     )
     place = ring.find(from) else panic("a wire is only suggested from a control that shows")
     step = if wire.key == :tab { 1 } else { -1 }

@@ -321,3 +321,19 @@ pub fn Report.is_trapped(self, at: Size) -> Bool {
 
   @states.of_control[at].any(state => @is_stuck(state))
 }
+
+pub fn Report.is_usable(self, state: Size) -> Bool {
+  claim result == @serves(state)
+
+  @routes[state] is not none and not @is_stuck(state)
+}
+
+pub fn Report.is_usable_on(self, page: Id?, at: Size) -> Bool {
+  @states.landing(page, at) is some(state) and @is_usable(state)
+}
+
+pub fn Report.is_usable_somewhere(self, at: Size) -> Bool {
+  claim result == @serves_on_some_page(at)
+
+  @states.of_control[at].any(state => @is_usable(state))
+}
