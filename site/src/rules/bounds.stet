@@ -44,6 +44,12 @@ pub fn around(parts: [Bounds]) -> Bounds? {
   Bounds { x, y, width: right - x, height: bottom - y }
 }
 
+pub fn Bounds.centered_on(center: Point, width: Int, height: Int) -> Bounds {
+  Bounds { x: center.x - width / 2, y: center.y - height / 2, width, height }
+}
+
+pub fn Bounds.center(self) -> Point { Point { x: @x + @width / 2, y: @y + @height / 2 } }
+
 // The same rectangle with a margin round it, and more above for a heading.
 pub fn Bounds.padded(self, margin: Int, heading: Int = 0) -> Bounds {
   Bounds {
