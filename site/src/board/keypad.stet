@@ -1,6 +1,5 @@
 // The bar below the board during a trial: where the focus is, and keys to click.
 import ../rules/keys { Key }
-import ../rules/wording
 import ../state/trial
 import ../state/workspace
 
@@ -31,7 +30,7 @@ pub view Keypad() {
 
 view Whereabouts(state: Size) {
   at = workspace.report.control_at(state)
-  name = wording.quoted(workspace.control_names, at)
+  name = workspace.named.quoted(at)
   pressed = trial.keys.size
 
   if pressed == 0 {

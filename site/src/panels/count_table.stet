@@ -5,7 +5,7 @@ import ../rules/names
 import ../state/workspace
 
 pub view CountTable() {
-  live rows = count_sheet.rows(workspace.design, workspace.wiring, workspace.checkups)
+  live rows = count_sheet.rows(workspace.named, workspace.wiring, workspace.checkups)
   live columns = [column("control", "Control", width: 176)]
     + [column("page", "Page", width: 88)].filter(_ => workspace.design.strip is not none)
     + workspace.design.modes.map(

@@ -38,11 +38,9 @@ view FindingCard(finding: Finding) {
     <button class="plain" aria-expanded={@is_open} on.click={workspace.show_finding(finding)}>
       <strong>
         <Icon name={icon_for(finding)}/>
-        {wording.title(workspace.design, workspace.control_names, workspace.checkup, finding)}
+        {wording.title(workspace.named, workspace.checkup, finding)}
       </strong>
-      <span>
-        {wording.explanation(workspace.design, workspace.control_names, workspace.checkup, finding)}
-      </span>
+      <span>{wording.explanation(workspace.named, workspace.checkup, finding)}</span>
     </button>
     if finding.keys(workspace.report) is some(keys) and (@is_open or finding is :trap(_)) {
       <p class="way-in"><span class="muted">"From the start: "</span><KeyRun keys={keys}/></p>

@@ -98,7 +98,7 @@ view Identity(control: Control) {
       "Chosen in its group"
     </label>
     if holder is some(at) {
-      <p class="muted">{wording.mark_holder(workspace.design, workspace.control_names, at)}</p>
+      <p class="muted">{wording.mark_holder(workspace.named, at)}</p>
     }
   }
 }
@@ -121,7 +121,7 @@ view PageChoice() {
       if @is_mixed { <option value="mixed" disabled>"Some are shared"</option> }
       <option value="shared">"Shared by all"</option>
       for id in workspace.report.pages.filter_map(each => each) {
-        <option value="{id}">{names.of_page(workspace.design, workspace.control_names, id)}</option>
+        <option value="{id}">{workspace.named.page_name(id)}</option>
       }
     </PickList>
   </label>

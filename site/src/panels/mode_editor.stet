@@ -1,7 +1,6 @@
 // The settings of the current mode.
 import icons { Icon }
 import ../rules/design { Id, Popup }
-import ../rules/mode_edits
 import ../rules/names
 import ../state/document
 import ../state/workspace
@@ -39,7 +38,7 @@ pub view ModeEditor() {
     if workspace.design.popup(mode.popup) is some(popup) {
       <PopupTitle popup={popup} key={popup.id}/>
     }
-    for popup in mode_edits.unopened_popups(workspace.design) {
+    for popup in workspace.design.unopened_popups() {
       <p class="alert warning">"No mode opens “{names.of_popup(popup)}”, so it isn't checked."</p>
     }
   </section>

@@ -21,9 +21,7 @@ pub view Remedies(finding: Finding) {
   }
 
   if @suggestion is some(fix) {
-    <p class="suggestion">
-      {wording.advice(workspace.design, workspace.control_names, workspace.wiring, fix)}
-    </p>
+    <p class="suggestion">{wording.advice(workspace.named, workspace.wiring, fix)}</p>
   } else if @is_settled {
     <p class="suggestion muted">"No simple fix was found. Select a control to change its wires."</p>
   }

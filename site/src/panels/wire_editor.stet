@@ -28,7 +28,7 @@ view WiresInto(at: Size, tab: Id) {
   design = workspace.design
   from = design.controls[at].id
   keys = Key.all.filter(key => Slot { from, key, into: tab }.target(design) is not none)
-  heading = "With “{names.of_page(design, workspace.control_names, tab)}” showing"
+  heading = "With “{workspace.named.page_name(tab)}” showing"
 
   if keys.is_empty() { return }
 
@@ -41,7 +41,7 @@ view WiresInto(at: Size, tab: Id) {
 view SharedHint(control: Control) {
   if workspace.page is none or workspace.design.home_of(control) is not none { return }
 
-  page = names.of_page(workspace.design, workspace.control_names, workspace.page)
+  page = workspace.named.page_name(workspace.page)
 
   <p class="muted hint">
     "With “{page}” showing. A wire into that page holds there alone, and any other wire holds on the remaining pages too."
@@ -76,8 +76,7 @@ view WireRow(at: Size, wired: Key, page: Id?, prefix: Str = "") {
         <Targets from={control} page={page} popup={popup.id} label={names.of_popup(popup)}/>
       }
     </PickList>
-    if wording.detour(design, workspace.control_names, workspace.checkup, page, at, wired)
-        is some(detour) {
+    if wording.detour(workspace.named, workspace.checkup, page, at, wired) is some(detour) {
       <small class="detour">{detour}</small>
     }
     if by_hand is some(to) and to != control.id and page == workspace.page {

@@ -2,7 +2,7 @@
 import fields
 import ./design { Design }
 import ./findings { Checkup }
-import ./names
+import ./names { NamedDesign }
 import ./status { is_switched_off, may_have_focus, status_of }
 import ./wiring { Wiring }
 
@@ -59,15 +59,14 @@ fn Cell.cost(self) -> Int {
   }
 }
 
-pub fn rows(design: Design, wiring: Wiring, checkups: [Checkup]) -> List<Row> {
+pub fn rows(named: NamedDesign, wiring: Wiring, checkups: [Checkup]) -> List<Row> {
   claim result.map(row => row.at) == wiring.order
 
-  named = names.of_controls(design)
   wiring.order.map(at => Row {
     at,
-    control: named[at],
-    page: names.page_of(design, named, design.controls[at]),
-    worst: checkups.map(checkup => cell(design, checkup, at).cost()).max() else never_enabled,
+    control: named.names[at],
+    page: named.page_name_for(at),
+    worst: checkups.map(checkup => cell(named.design, checkup, at).cost()).max() else never_enabled,
   })
 }
 

@@ -5,7 +5,7 @@ test "every cell of the table agrees with a slow model" (maze: Maze) {
   design = maze.design()
   wiring = Wiring.of(design)
   checkups = check_every_mode(design, wiring)
-  table = rows(design, wiring, checkups)
+  table = rows(NamedDesign.of(design), wiring, checkups)
   expect table.map(row => row.control) == design.controls.map(control => control.label)
   for row in table {
     id = design.controls[row.at].id

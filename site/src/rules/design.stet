@@ -90,6 +90,11 @@ pub fn Design.popup(self, id: Id?) -> edit Popup? { @popups.first_where(popup =>
 
 pub fn Design.group(self, id: Id?) -> edit Group? { @groups.first_where(group => group.id == id) }
 
+// These are never checked, so the page and the notes warn of them.
+pub fn Design.unopened_popups(self) -> List<Popup> {
+  @popups.filter(popup => not @modes.any(mode => mode.popup == popup.id))
+}
+
 pub fn Design.is_one_stop(self, group: Id?) -> Bool { @group(group)?.is_one_stop else false }
 
 // A control's group, if that's one Tab stop.

@@ -112,4 +112,3 @@ fn is_new_jump(was: Checkup, jump: Jump) -> Bool {
       and not was.has_jump(page, jump.from, jump.key, jump.to)
   )
 }
-

@@ -4,7 +4,7 @@ import ./design_samples { cell, design_of, radios }
 import ./examples { backup_settings }
 import ./hand_wires
 import ./hiding_samples { Sample, without_hidden }
-import ./names
+import ./names { NamedDesign }
 import ./page_samples {
   accounts, add, cancel, dialog, general, host, network, no_proxy, ok, port, system_proxy,
 }
@@ -213,7 +213,7 @@ fn advice_for(wires: [(Id, Key, Id)]) -> Text {
   design = dialog(wires: wires)
   fix = first_fix(design, 0) else panic("there's a suggestion")
   expect checkups_of(fix.applied_to(design))[0].findings == []
-  wording.advice(design, names.of_controls(design), Wiring.of(design), fix)
+  wording.advice(NamedDesign.of(design), Wiring.of(design), fix)
 }
 
 test "a problem on any page is traced to its wire" {
@@ -264,9 +264,10 @@ test "a suggestion keeps its promises on every page, by a slow model" (seed: u16
 // The page never makes one, but a file may have it.
 test "a strip with no tabs is advised on as a plain panel is" {
   var design = Design { ..design_of([cell(0, 0), cell(0, 1)]), strip: radios }
+  (design.controls[0].label, design.controls[1].label) = ("A", "B")
   design.wires = [Wire { from: 100, key: :tab, to: 100 }]
   fix = first_fix(design, 0) else panic("there's a suggestion")
-  expect wording.advice(design, ["A", "B"], Wiring.of(design), fix)
+  expect wording.advice(NamedDesign.of(design), Wiring.of(design), fix)
     == "Put Tab from “A” back to its guess, “B”."
 }
 

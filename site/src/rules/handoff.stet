@@ -5,101 +5,100 @@ import ./design { Design }
 import ./findings { Checkup }
 import ./jumps { intended_jumps }
 import ./keys { Key }
-import ./names
+import ./names { NamedDesign }
 import ./start { first_page }
 import ./wiring { PageWiring, Wiring }
 import ./wording
 
 pub fn notes(design: Design) -> Text {
   wiring = Wiring.of(design)
-  named = names.of_controls(design)
+  named = NamedDesign.of(design)
   checkups = findings.check_every_mode(design, wiring)
   lines: List<Text> = ["# {escaped(names.of_panel(design))}: keyboard focus"]
-    + wire_lines(design, named, wiring)
-    + chosen_lines(design, named, wiring)
-    + count_lines(design, named, wiring, checkups)
+    + wire_lines(named, wiring)
+    + chosen_lines(named, wiring)
+    + count_lines(named, wiring, checkups)
     + checkups.flat_map(
-      checkup => mode_lines(design, named, checkup) + intended_lines(design, named, wiring, checkup)
+      checkup => mode_lines(named, checkup) + intended_lines(named, wiring, checkup)
     )
     + unchecked_lines(design)
   lines.join("\n") + "\n"
 }
 
-fn wire_lines(design: Design, named: [Text], wiring: Wiring) -> List<Text> {
+fn wire_lines(named: NamedDesign, wiring: Wiring) -> List<Text> {
   var lines: List<Text> = [
     "",
     "## Wires",
     "",
     "If a wire leads to a control that can't take the focus, follow that control's wire for the same key, and so on. If none can take it, the focus stays.",
     "",
-    "Controls that share a label are told apart by their popup{if design.strip is none { "" } else { ", their page" }} or their group, or else numbered from the top down.",
+    "Controls that share a label are told apart by their popup{if named.design.strip is none { "" } else { ", their page" }} or their group, or else numbered from the top down.",
   ]
-  if design.strip is none { return lines + wire_table(named, wiring.on(none)) }
+  if named.design.strip is none { return lines + wire_table(named, wiring.on(none)) }
 
   lines.extend([
     "",
     "Landing on a tab shows its page, and no other move changes the page. Use the table of the page that's showing. In it, another page's tab has a row only for when the focus passes over that tab.",
   ])
   for page in wiring.pages[1..] {
-    tab = names.of_page(design, named, page.page)
+    tab = named.page_name(page.page)
     lines += ["", "### Page: {escaped(tab)}"] + wire_table(named, page)
   }
 
-  if design.modes.any(mode => first_page(design, wiring, mode) is none) {
+  if named.design.modes.any(mode => first_page(named.design, wiring, mode) is none) {
     lines += ["", "### While no page can show"] + wire_table(named, wiring.on(none))
   }
 
   lines
 }
 
-fn wire_table(named: [Text], wiring: PageWiring) -> List<Text> {
+fn wire_table(named: NamedDesign, wiring: PageWiring) -> List<Text> {
   var lines: List<Text> = [""]
   lines.extend(heading_rows(["From"] + Key.all.map(key => Text(key.label))))
   for from in wiring.reading_order() {
-    targets = wiring.wires[from].map(to => if to == from { Text(names.nowhere) } else { named[to] })
-    lines.push(table_row([named[from]] + targets))
+    targets =
+      wiring.wires[from].map(to => if to == from { Text(names.nowhere) } else { named.names[to] })
+    lines.push(table_row([named.names[from]] + targets))
   }
 
   lines
 }
 
-fn chosen_lines(design: Design, named: [Text], wiring: Wiring) -> List<Text> {
+fn chosen_lines(named: NamedDesign, wiring: Wiring) -> List<Text> {
   var items = List<Text>()
   for at in wiring.order {
-    control = design.controls[at]
-    if design.group(control.group) is some(group) and group.chosen == control.id {
-      items.push("{wording.quoted(named, at)} is chosen in “{names.of_group(group)}”.")
+    control = named.design.controls[at]
+    if named.design.group(control.group) is some(group) and group.chosen == control.id {
+      items.push("{named.quoted(at)} is chosen in “{names.of_group(group)}”.")
     }
   }
 
   list_under("## Chosen", items)
 }
 
-fn count_lines(design: Design, named: [Text], wiring: Wiring, checkups: [Checkup]) -> List<Text> {
+fn count_lines(named: NamedDesign, wiring: Wiring, checkups: [Checkup]) -> List<Text> {
   var lines: List<Text> = ["", "## Fewest keystrokes", ""]
-  titles: List<Text> = if design.strip is none { ["Control"] } else { ["Control", "Page"] }
-  lines.extend(heading_rows(titles + design.modes.map(names.of_mode)))
+  titles: List<Text> = if named.design.strip is none { ["Control"] } else { ["Control", "Page"] }
+  lines.extend(heading_rows(titles + named.design.modes.map(names.of_mode)))
   for at in wiring.order {
-    var cells: List<Text> = [named[at]]
-    if design.strip is not none {
-      cells.push(names.page_of(design, named, design.controls[at]))
-    }
+    var cells: List<Text> = [named.names[at]]
+    if named.design.strip is not none { cells.push(named.page_name_for(at)) }
 
-    cells += checkups.map(checkup => count_sheet.cell(design, checkup, at).text())
+    cells += checkups.map(checkup => count_sheet.cell(named.design, checkup, at).text())
     lines.push(table_row(cells))
   }
 
   lines
 }
 
-fn mode_lines(design: Design, named: [Text], checkup: Checkup) -> List<Text> {
+fn mode_lines(named: NamedDesign, checkup: Checkup) -> List<Text> {
   var lines: List<Text> = ["", "## Mode: {escaped(names.of_mode(checkup.mode))}", ""]
   start = checkup.report.first_focus() else return lines + ["Nothing can take the focus."]
-  lines.push("The focus starts on {escaped(wording.location(design, named, checkup.mode, start))}.")
+  lines.push("The focus starts on {escaped(wording.location(named, checkup.mode, start))}.")
   lines.push("")
   for finding in checkup.findings {
-    explanation = wording.explanation(design, named, checkup, finding, in_full: true)
-    var line = escaped("{wording.title(design, named, checkup, finding)}. {explanation}")
+    explanation = wording.explanation(named, checkup, finding, in_full: true)
+    var line = escaped("{wording.title(named, checkup, finding)}. {explanation}")
     if finding.keys(checkup.report) is some(keys) {
       line.add(" From the start: {keys.map(key => key.label).join(", ")}.")
     }
@@ -111,21 +110,16 @@ fn mode_lines(design: Design, named: [Text], checkup: Checkup) -> List<Text> {
   lines
 }
 
-fn intended_lines(design: Design, named: [Text], wiring: Wiring, checkup: Checkup) -> List<Text> {
-  moves = intended_jumps(design, wiring, checkup.mode, checkup.report)
-  list_under(
-    "Marked as intended:",
-    moves.map(jump => wording.move(design, named, checkup.mode, jump)),
-  )
+fn intended_lines(named: NamedDesign, wiring: Wiring, checkup: Checkup) -> List<Text> {
+  moves = intended_jumps(named.design, wiring, checkup.mode, checkup.report)
+  list_under("Marked as intended:", moves.map(jump => wording.move(named, checkup.mode, jump)))
 }
 
 fn unchecked_lines(design: Design) -> List<Text> {
-  unopened = design.popups.filter(popup => not design.modes.any(mode => mode.popup == popup.id))
   list_under(
     "## Not checked",
-    unopened.map(
-      popup => "The popup “{names.of_popup(popup)}” wasn't checked, since no mode opens it."
-    ),
+    design.unopened_popups()
+      .map(popup => "The popup “{names.of_popup(popup)}” wasn't checked, since no mode opens it."),
   )
 }
 

@@ -206,7 +206,7 @@ test "the notes have the wires for no page if a mode needs them, and an intended
 test "a label that's on two pages is told apart by its page" {
   var design = dialog()
   for at in [5, 11, 14, 17] { design.controls[at].label = "Name" }
-  named = names.of_controls(design)
+  named = NamedDesign.of(design).names
   expect [5, 11, 14, 17].map(at => named[at])
     == ["Name (General)", "Name (Proxy)", "Name", "Name (Accounts)"]
 }

@@ -110,8 +110,3 @@ pub fn add_popup(edit design: Design, over: Id) -> Id {
 
   id
 }
-
-// These are never checked, so the page warns of them.
-pub fn unopened_popups(design: Design) -> List<Popup> {
-  design.popups.filter(popup => not design.modes.any(mode => mode.popup == popup.id))
-}

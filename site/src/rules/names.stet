@@ -5,7 +5,7 @@ fn or_unnamed(name: Str, noun: Str) -> Text {
   if name.is_blank() { "Unnamed {noun}" } else { name.trim() }
 }
 
-// What's drawn on a control. Several may have the same, so refer to one by `of_controls`.
+// What's drawn on a control. Several may have the same, so refer to one by `NamedDesign`.
 pub fn caption(control: Control) -> Text {
   or_unnamed(control.label, control.kind.label.lower_ascii())
 }
@@ -13,17 +13,42 @@ pub fn caption(control: Control) -> Text {
 // What the notes write where a key leads to no control.
 pub const nowhere = "–"
 
+// A design, with the name of each of its controls. Working those out takes a look at them all, so
+// it's done once, and whatever writes about the design is given this.
+pub type NamedDesign { pub readonly design: Design, pub readonly names: List<Text> }
+  claim @names.size == @design.controls.size
+
+pub fn NamedDesign.of(take design: Design) -> NamedDesign {
+  names = of_controls(design)
+  NamedDesign { design, names }
+}
+
+pub fn NamedDesign.quoted(self, at: Size) -> Text { "“{@names[at]}”" }
+
+// A page has its tab's name.
+pub fn NamedDesign.page_name(self, page: Id?) -> Text {
+  @names[@design.position(page else return "(shared)")]
+}
+
+// Says which page a control is on.
+pub fn NamedDesign.page_name_for(self, at: Size) -> Text {
+  control = @design.controls[at]
+  if control.popup is none { @page_name(control.page) } else { nowhere }
+}
+
 // A different name for each control. Those that share a caption are told apart by their popup,
 // their page or their group, and failing that by a number that counts from the top down.
-pub fn of_controls(design: Design) -> List<Text> {
-  shared = repeated(design.controls.map(caption))
+fn of_controls(design: Design) -> List<Text> {
+  claim result.size == design.controls.size
+
+  repeats = repeated(design.controls.map(caption))
   var named = design.controls.map(control => {
-    if shared.has(caption(control)) { with_frame(design, control) } else { caption(control) }
+    if repeats.has(caption(control)) { with_frame(design, control) } else { caption(control) }
   })
 
-  still_shared = repeated(named)
+  still_repeated = repeated(named)
   var taken = Set.of(named)
-  for at in from_the_top(design).filter(at => still_shared.has(named[at])) {
+  for at in from_the_top(design).filter(at => still_repeated.has(named[at])) {
     var number = 1
     while taken.has("{named[at]} #{number}") { number += 1 }
     named[at] = "{named[at]} #{number}"
@@ -59,16 +84,6 @@ fn with_frame(design: Design, control: Control) -> Text {
 fn is_alone_on_page(design: Design, control: Control) -> Bool {
   design.controls.count(other => other.page == control.page and caption(other) == caption(control))
     == 1
-}
-
-// Says which page a control is on. `named` is what `of_controls` gives.
-pub fn page_of(design: Design, named: [Text], control: Control) -> Text {
-  if control.popup is none { of_page(design, named, control.page) } else { nowhere }
-}
-
-pub fn of_page(design: Design, named: [Text], page: Id?) -> Text {
-  tab = page else return "(shared)"
-  named[design.position_of(tab) else panic("a page has a tab")]
 }
 
 fn from_the_top(design: Design) -> List<Size> {

@@ -4,7 +4,7 @@ import ./count_sheet
 import ./design { Design, Id, Mode, Wire }
 import ./findings { Checkup, check, check_every_mode }
 import ./keys { Key }
-import ./names
+import ./names { NamedDesign }
 import ./page_samples {
   accounts, add, cancel, dialog, flat_dialog, general, host, large, manual_proxy, medium, network,
   no_proxy, ok, phone, port, sizes, small, system_proxy,
@@ -16,10 +16,10 @@ import ./wording
 fn checkup_of(design: Design) -> Checkup { check(design, Wiring.of(design), design.modes[0]) }
 
 fn problems(design: Design) -> List<Text> {
-  (named, checkup) = (names.of_controls(design), checkup_of(design))
+  (named, checkup) = (NamedDesign.of(design), checkup_of(design))
   checkup.findings.map(finding => {
-    title = wording.title(design, named, checkup, finding)
-    "{title}. {wording.explanation(design, named, checkup, finding, in_full: true)}"
+    title = wording.title(named, checkup, finding)
+    "{title}. {wording.explanation(named, checkup, finding, in_full: true)}"
   })
 }
 

@@ -1,5 +1,4 @@
 import ./examples { backup_settings }
-import ./names
 
 test "only neighboring presses of a key are counted together" {
   expect runs([:tab, :tab, :down, :tab]).map(run => (run.key, run.times))
@@ -8,7 +7,7 @@ test "only neighboring presses of a key are counted together" {
 }
 
 test "a long list of controls is cut short" {
-  named = names.of_controls(backup_settings())
+  named = NamedDesign.of(backup_settings())
   expect listed(named, [14]) == "“Save”"
   expect listed(named, [10, 11, 13, 14]) == "“Add…”, “Remove”, “Cancel” and “Save”"
   expect listed(named, [10, 11, 13, 14, 0]) == "“Add…”, “Remove”, “Cancel” and 2 others"

@@ -4,7 +4,7 @@ import ../rules/findings { Finding, check_every_mode }
 import ../rules/hand_wires
 import ../rules/keys { Key }
 import ../rules/mode_edits
-import ../rules/names
+import ../rules/names { NamedDesign }
 import ../rules/start { first_page }
 import ../rules/strokes { Overlay }
 import ../rules/wiring { Wiring }
@@ -19,7 +19,8 @@ var chosen_finding: Finding? = none
 pub var overlay = Overlay.tab
 
 pub live design = with_drag(document.design)
-pub live control_names = names.of_controls(@design)
+pub live named = NamedDesign.of(@design)
+pub live control_names = @named.names
 pub live wiring = Wiring.of(@design)
 pub live checkups = check_every_mode(@design, @wiring)
 
