@@ -20,8 +20,8 @@ import ./panels/wire_editor { WireEditor }
 import ./state/commands
 import ./state/document
 import ./state/double_clicks
-import ./state/pointer
 import ./state/selection
+import ./state/steady_height
 import ./state/trial
 import ./state/unread
 
@@ -32,11 +32,10 @@ claim never uses Storage.set except [document.save, unread.discard]
 claim before document.replace_with(_) { document.may_replace returned true }
 
 view Page() {
-  // A page that got shorter would scroll, and so move the mockup under a pointer that's held down.
   <div
     class="app"
-    class.held={pointer.drag is not none}
-    style.--held-height="{pointer.page_height}px"
+    class.held={steady_height.is_held}
+    style.--held-height="{steady_height.pixels}px"
     on.mount={double_clicks.listen()}
     on.keydown={commands.hear(event)}
   >

@@ -1,5 +1,5 @@
 // The drawing in the middle of the page.
-import ../rules/bounds { Point }
+import ../rules/bounds { Point, whole_pixels }
 import ../rules/frames
 import ../rules/keys { Key }
 import ../state/pointer
@@ -44,7 +44,7 @@ pub view Board() {
 // Where an event is in the mockup's own pixels.
 fn point_of(event: PointerEvent) -> Point {
   scale = F64(@area.width) / max(event.width, 1.0)
-  Point { x: @area.x + pointer.whole(event.x * scale), y: @area.y + pointer.whole(event.y * scale) }
+  Point { x: @area.x + whole_pixels(event.x * scale), y: @area.y + whole_pixels(event.y * scale) }
 }
 
 fn hear_arrow(event: KeyEvent) {

@@ -7,6 +7,7 @@ import ../rules/design { Design }
 import ../rules/examples
 import ../rules/names
 import ../state/document
+import ../state/double_clicks
 import ../state/files { Question }
 import ../state/trial
 
@@ -51,9 +52,8 @@ view OpenDialog(on.close) {
 }
 
 view ReplaceDialog(question: Question) {
-  // The second half of a double click would answer a repeated question before it's been read.
-  fn agree(click_count: Int, downloads_first: Bool) {
-    if click_count <= 1 { files.agree(downloads_first) }
+  fn agree(click: PointerEvent, downloads_first: Bool) {
+    if double_clicks.is_first(click) { files.agree(downloads_first) }
   }
 
   <AlertDialog aria-labelledby="replace-title" on.close={files.cancel()}>
@@ -68,8 +68,8 @@ view ReplaceDialog(question: Question) {
     }
     <footer>
       <button autofocus on.click={files.cancel()}>"Cancel"</button>
-      <button on.click={agree(event.click_count, false)}>"Replace"</button>
-      <button class="primary" on.click={agree(event.click_count, true)}>
+      <button on.click={agree(event, false)}>"Replace"</button>
+      <button class="primary" on.click={agree(event, true)}>
         "Download and replace"
       </button>
     </footer>

@@ -3,6 +3,7 @@ import icons { Icon }
 import ../rules/design { Id, Popup }
 import ../rules/names
 import ../state/document
+import ../state/double_clicks
 import ../state/workspace
 import ./pick_list { PickList }
 
@@ -17,8 +18,7 @@ pub view ModeEditor() {
         aria-label="Delete this mode"
         data-tip="Delete this mode"
         disabled={workspace.design.modes.size == 1}
-        // The second half of a double click would delete the mode that takes this one's place.
-        on.click={if event.click_count <= 1 { workspace.remove_mode() }}
+        on.click={if double_clicks.is_first(event) { workspace.remove_mode() }}
       >
         <Icon name={icons.trash_2}/>
       </button>

@@ -26,7 +26,9 @@ pub view Remedies(finding: Finding) {
     <p class="suggestion muted">"No simple fix was found. Select a control to change its wires."</p>
   }
 
-  // A press can change the problems, by leaving a list. With these keys, it then clicks nothing.
+  // Pressing a button here first applies any entry that's waiting in a list, which may change the
+  // problem before the button is released. Its `key` then makes it a new button, so the release
+  // doesn't fix or accept something that nobody has read.
   <div class="row">
     if @suggestion is some(fix) {
       <button class="small fix" key={fix} on.click={apply(fix)}>

@@ -1,5 +1,6 @@
 // A warning for each save that couldn't be read, which stays until it's dismissed.
 import ../state/document
+import ../state/double_clicks
 import ../state/files
 import ../state/unread
 
@@ -15,8 +16,10 @@ pub view UnreadWarnings() {
       </p>
       <div class="row">
         <button class="small" on.click={files.download_unread(text)}>"Download its text"</button>
-        // The second half of a double click would dismiss the warning that takes this one's place.
-        <button class="small" on.click={if event.click_count <= 1 { document.dismiss(text) }}>
+        <button
+          class="small"
+          on.click={if double_clicks.is_first(event) { document.dismiss(text) }}
+        >
           "Dismiss"
         </button>
         <small>"Dismissing this discards the text."</small>

@@ -9,6 +9,9 @@ pub Bounds is Json
 // The stretch that a rectangle covers along one axis.
 pub data Span { from: Int, to: Int }
 
+// The browser measures in fractions of a pixel.
+pub fn whole_pixels(length: F64) -> Int { length.round().to_int_clamped(-100_000, 100_000) }
+
 pub fn Bounds.right(self) -> Int { @x + @width }
 pub fn Bounds.bottom(self) -> Int { @y + @height }
 pub fn Bounds.across(self) -> Span { Span { from: @x, to: @right() } }

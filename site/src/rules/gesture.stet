@@ -17,8 +17,11 @@ const most_slip = 3
 
 // A hand slips by a few pixels in a click, which must never change the design.
 spec fn Gesture.is_click(self) -> Bool {
-  @slip <= 3 or (-4 <= @to.x - @from.x <= 3 and -4 <= @to.y - @from.y <= 3)
+  @slip <= 3 or (rounds_to_no_step(@to.x - @from.x) and rounds_to_no_step(@to.y - @from.y))
 }
+
+// The grid's step is 8, and half a step is rounded up. So 4 is one step, but -4 is none.
+spec fn rounds_to_no_step(distance: Int) -> Bool { -4 <= distance < 4 }
 
 // Moves or stretches things as far as the drag has gone.
 pub fn Gesture.apply(self, edit design: Design) {

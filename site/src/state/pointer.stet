@@ -1,13 +1,13 @@
 // What the pointer is doing on the board.
-import page
 import widgets/toasts
-import ../rules/bounds { Point }
+import ../rules/bounds { Point, whole_pixels }
 import ../rules/design { Id }
 import ../rules/gesture { Gesture, Hold }
 import ../rules/keys { Key }
 import ../rules/strokes { Overlay }
 import ./document
 import ./selection
+import ./steady_height
 import ./trial
 import ./workspace
 
@@ -22,9 +22,8 @@ var clicked: Id? = none
 
 pub var drag: Gesture? = none
 
-// Where the press was in the window, and how tall the page was before it.
+// Where the press was in the window.
 var pressed_at = (0.0, 0.0)
-pub var page_height = 0.0
 
 pub fn aim_at(part: Target) { @target = part }
 
@@ -34,7 +33,7 @@ pub fn press(event: PointerEvent, at: Point) {
   if @drag is some(held) and held.pointer != event.id { return }
   @clicked = if pressed is :control(id) and not event.shift { id } else { none }
   @pressed_at = (event.client_x, event.client_y)
-  @page_height = page.rect(".app")?.height else panic("the board is on the page")
+  steady_height.measure()
   @drag = Gesture { pointer: event.id, hold: take_hold(pressed, event.shift), from: at, to: at }
 }
 
@@ -62,13 +61,11 @@ pub fn move(event: PointerEvent, at: Point) {
   held = @drag else return
   if held.pointer != event.id { return }
   away = max((event.client_x - @pressed_at.0).abs(), (event.client_y - @pressed_at.1).abs())
-  moved = Gesture { ..held, to: at, slip: max(held.slip, whole(away)) }
+  moved = Gesture { ..held, to: at, slip: max(held.slip, whole_pixels(away)) }
   @drag = moved
   if moved.has_traveled() { @clicked = none }
   if moved.hold is :lasso(kept) { selection.sweep(kept + moved.touched(workspace.on_show)) }
 }
-
-pub fn whole(pixels: F64) -> Int { pixels.round().to_int_clamped(-100_000, 100_000) }
 
 pub fn release(event: PointerEvent) {
   if @drag?.pointer != event.id { return }
@@ -77,8 +74,8 @@ pub fn release(event: PointerEvent) {
   if @clicked is some(id) { return selection.select([id]) }
   :wire(from, key) = ended.hold else return document.change(design => ended.apply(edit design))
   if ended.wire_target(workspace.on_show, workspace.mode) is some(to) {
-    home = workspace.page_for_keys(workspace.design.control(from) else return)
-    workspace.set_wire_on(home, from, key, to.id)
+    page = workspace.page_for_keys(workspace.design.control(from) else return)
+    workspace.set_wire_on(page, from, key, to.id)
   } else {
     toasts.show("To wire a key, drag it onto another control.")
   }
