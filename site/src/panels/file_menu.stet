@@ -69,9 +69,7 @@ view ReplaceDialog(question: Question) {
     <footer>
       <button autofocus on.click={files.cancel()}>"Cancel"</button>
       <button on.click={agree(event, false)}>"Replace"</button>
-      <button class="primary" on.click={agree(event, true)}>
-        "Download and replace"
-      </button>
+      <button class="primary" on.click={agree(event, true)}>"Download and replace"</button>
     </footer>
   </AlertDialog>
 }

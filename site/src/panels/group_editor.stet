@@ -7,11 +7,11 @@ import ../rules/page_edits
 import ../state/document
 import ../state/selection
 import ../state/workspace
-import ./pick_list { PickList }
+import ./id_list { IdList }
 
 pub view GroupEditor() {
-  live shared = selection.controls.first()?.group
-  live is_mixed = selection.controls.any(control => control.group != @shared)
+  live group_id = selection.controls.first()?.group
+  live is_mixed = selection.controls.any(control => control.group != @group_id)
   live are_fixed = selection.controls.all(control => workspace.design.is_in_strip(control))
 
   <section>
@@ -23,22 +23,22 @@ pub view GroupEditor() {
     </header>
     <label class="beside">
       "Part of"
-      <PickList
+      <IdList
         key={selection.ids}
         disabled={@are_fixed}
-        current={if @is_mixed { "mixed" } else if @shared is some(id) { "{id}" } else { "none" }}
-        on.pick={selection.set_group(value.to_int())}
+        current={@group_id}
+        none_label="No group"
+        mixed_label={if @is_mixed { some("Several groups") } else { none }}
+        on.pick={selection.set_group(value)}
       >
-        if @is_mixed { <option value="mixed" disabled>"Several groups"</option> }
-        <option value="none">"No group"</option>
         for group in workspace.design.groups {
           if can_join(group) {
             <option value="{group.id}">{names.of_group(group)}</option>
           }
         }
-      </PickList>
+      </IdList>
     </label>
-    if not @is_mixed and workspace.design.group(@shared) is some(group) {
+    if not @is_mixed and workspace.design.group(@group_id) is some(group) {
       <GroupFields group={group} key={group.id}/>
     }
   </section>

@@ -10,6 +10,7 @@ import ../rules/wording
 import ../state/document
 import ../state/selection
 import ../state/workspace
+import ./id_list { IdList }
 import ./key_run { KeyRun }
 import ./pick_list { PickList }
 
@@ -113,17 +114,17 @@ view PageChoice() {
 
   <label class="beside">
     "On page"
-    <PickList
+    <IdList
       key={selection.ids}
-      current={if @is_mixed { "mixed" } else if @page is some(id) { "{id}" } else { "shared" }}
-      on.pick={selection.move_to_page(value.to_int())}
+      current={@page}
+      none_label="Shared by all"
+      mixed_label={if @is_mixed { some("Some are shared") } else { none }}
+      on.pick={selection.move_to_page(value)}
     >
-      if @is_mixed { <option value="mixed" disabled>"Some are shared"</option> }
-      <option value="shared">"Shared by all"</option>
       for id in workspace.report.pages.filter_map(each => each) {
         <option value="{id}">{workspace.named.page_name(id)}</option>
       }
-    </PickList>
+    </IdList>
   </label>
 }
 

@@ -1,11 +1,11 @@
 // The settings of the current mode.
 import icons { Icon }
-import ../rules/design { Id, Popup }
+import ../rules/design { Popup }
 import ../rules/names
 import ../state/document
 import ../state/double_clicks
 import ../state/workspace
-import ./pick_list { PickList }
+import ./id_list { IdList }
 
 pub view ModeEditor() {
   mode = workspace.mode
@@ -44,19 +44,15 @@ pub view ModeEditor() {
   </section>
 }
 
-fn option_for(id: Id?) -> Text {
-  if id is some(number) { "{number}" } else { "none" }
-}
-
 view StartChoice() {
   <label class="beside">
     "Starts on"
-    <PickList
+    <IdList
       key={workspace.mode.id}
-      current={option_for(workspace.mode.start)}
-      on.pick={workspace.set_start(value.to_int())}
+      current={workspace.mode.start}
+      none_label="The first control"
+      on.pick={workspace.set_start(value)}
     >
-      <option value="none">"The first control"</option>
       for at in workspace.wiring.order {
         control = workspace.design.controls[at]
         if workspace.report.can_focus(at) {
@@ -67,7 +63,7 @@ view StartChoice() {
           </option>
         }
       }
-    </PickList>
+    </IdList>
   </label>
   if workspace.report.first_focus() is some(start)
       and workspace.design.is_chosen(workspace.design.controls[start.at])
@@ -81,17 +77,17 @@ view StartChoice() {
 view PopupChoice() {
   <label class="beside">
     "Popup"
-    <PickList
+    <IdList
       aria-label="Open popup"
       key={workspace.mode.id}
-      current={option_for(workspace.mode.popup)}
-      on.pick={workspace.open_popup(value.to_int())}
+      current={workspace.mode.popup}
+      none_label="None is open"
+      on.pick={workspace.open_popup(value)}
     >
-      <option value="none">"None is open"</option>
       for popup in workspace.design.popups {
         <option value="{popup.id}">{names.of_popup(popup)}</option>
       }
-    </PickList>
+    </IdList>
   </label>
 }
 

@@ -13,7 +13,7 @@ test "Add a page makes the strip, and new controls go on the page that's showing
   tab.click("Add a button")
   tab.click("Add a page")
   tab.click("Add a checkbox")
-  expect tab.value("On page") != "shared"
+  expect tab.value("On page") != "none"
   tab.click("Add a page")
   expect showing(tab) == ["Page 2"] and selected(tab) == ["Page 2"]
   tab.click("Add a slider")

@@ -87,7 +87,7 @@ test "Undo takes back an entry that's waiting, and not the change before it" {
   tab.press_in("Up arrow goes to", "h")
   tab.press("ctrl+z")
   expect stored(tab) == dialog(wires: [(cancel, :down, port)])
-  expect tab.value("Up arrow goes to") == "guess"
+  expect tab.value("Up arrow goes to") == "none"
 }
 
 test "two picks from one list are two changes, and a direct one replaces one that's waiting" {

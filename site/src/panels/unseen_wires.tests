@@ -5,7 +5,6 @@ import ../page_steps {
   summary, wire_tone,
 }
 import ../rules/design { Design, Id }
-import ../rules/edits
 import ../rules/hand_wires
 import ../rules/keys { Key }
 import ../rules/mode_edits
@@ -80,7 +79,7 @@ test "a popup's control lists its wire into a page that isn't the one behind the
   tab = open_design(design)
   show_mode(tab, "Popup 1 open")
   select(tab, button)
-  expect tab.value("Down arrow goes to") == "guess"
+  expect tab.value("Down arrow goes to") == "none"
   expect tab.value("With “Network” showing, Down arrow goes to") == "{host}"
   tab.type("With “Network” showing, Down arrow goes to", "Port")
   expect stored(tab)?.wires.map(wire => wire.to) == [port]

@@ -5,7 +5,7 @@ import ../rules/keys { Key }
 import ../rules/names
 import ../rules/wording
 import ../state/workspace
-import ./pick_list { PickList }
+import ./id_list { IdList }
 
 pub view WireEditor(at: Size) {
   control = workspace.design.controls[at]
@@ -57,25 +57,25 @@ view WireRow(at: Size, wired: Key, page: Id?, prefix: Str = "") {
 
   <div class="wire-row" class.by-hand={by_hand is not none}>
     <kbd aria-hidden="true">{wired.symbol}</kbd>
-    <PickList
+    <IdList
       aria-label="{prefix}{wired.label} goes to"
       key={(control.id, page)}
-      current={if by_hand is some(id) { "{id}" } else { "guess" }}
+      current={by_hand}
+      none_label={fallback_label(at, fallback)}
       on.pick={
-        if value.to_int() is some(to) {
+        if value is some(to) {
           workspace.set_wire_on(page, control.id, wired, to)
         } else {
           workspace.remove_wire_on(page, control.id, wired)
         }
       }
     >
-      <option value="guess">{fallback_entry(at, fallback)}</option>
       <option value="{control.id}">"Nowhere"</option>
       <Targets from={control} page={page} popup={none} label={names.of_panel(design)}/>
       for popup in design.popups {
         <Targets from={control} page={page} popup={popup.id} label={names.of_popup(popup)}/>
       }
-    </PickList>
+    </IdList>
     if wording.detour(workspace.named, workspace.checkup, page, at, wired) is some(detour) {
       <small class="detour">{detour}</small>
     }
@@ -85,7 +85,7 @@ view WireRow(at: Size, wired: Key, page: Id?, prefix: Str = "") {
   </div>
 }
 
-fn fallback_entry(from: Size, fallback: Fallback) -> Text {
+fn fallback_label(from: Size, fallback: Fallback) -> Text {
   target = if fallback.to == from { "nowhere" } else { workspace.control_names[fallback.to] }
   if fallback.is_wire { "As on the remaining pages: {target}" } else { "Guess: {target}" }
 }

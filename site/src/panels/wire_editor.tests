@@ -79,7 +79,7 @@ test "a click on a key that lies over the next control doesn't wire it there" {
 
   // This is the next radio's button, with the Shift+Tab key over its edge.
   drag(tab, (76, 311), (76, 311))
-  expect tab.value("Shift+Tab goes to") == "guess" and tab.is_disabled("Undo")
+  expect tab.value("Shift+Tab goes to") == "none" and tab.is_disabled("Undo")
   drag(tab, (76, 311), (120, 316))
   expect tab.value("Shift+Tab goes to") == "5"
 }

@@ -8,4 +8,6 @@ pub var pixels = 0.0
 
 pub live is_held = pointer.drag is not none
 
-pub fn measure() { @pixels = page.rect(".app")?.height else panic("the board is on the page") }
+pub fn measure() {
+  @pixels = page.rect(".app")?.height else panic("the board is on the page")
+}
