@@ -1,5 +1,5 @@
 import test_tabs { css, open_tab }
-import ./page_steps { badges, open_design, select, show_mode, summary, wire_tone }
+import ./browser_steps { badges, open_design, select, show_mode, summary, wire_tone }
 import ./rules/bounds { Bounds }
 import ./rules/design { Control, Design, Group, Mode, Wire }
 

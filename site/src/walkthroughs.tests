@@ -1,6 +1,6 @@
 // Whole jobs, done as a designer would do them, in a window of 1440 × 900.
 import test_tabs { BrowserTab, css }
-import ./page_steps { drag, open_design, piece, select, select_on, showing, stored, summary }
+import ./browser_steps { drag, open_design, piece, select, select_on, showing, stored, summary }
 import ./rules/design { Id, Wire }
 import ./rules/page_samples {
   accounts, add, cancel, dialog, general, host, labels_on, manual_proxy, network, no_proxy, ok,

@@ -1,4 +1,4 @@
-// The drawing in the middle of the page.
+// The drawing in the middle of the web page.
 import ../rules/bounds { Point, whole_pixels }
 import ../rules/frames
 import ../rules/keys { Key }

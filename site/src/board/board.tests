@@ -1,10 +1,10 @@
 // These check where things are really drawn, and so run in Chromium.
 import test_tabs { BrowserTab, css, open_tab, wait }
-import ../page_steps { piece, show_mode }
+import ../browser_steps { piece, show_mode }
 
 with test_tabs
 
-// Whether two things on the page touch, give or take a few pixels.
+// Whether two things in the window touch, give or take a few pixels.
 fn are_touching(tab: BrowserTab, first: Str, second: Str) -> Bool {
   var near = tab.bounding_box(first)
   (near.x, near.y, near.width, near.height) =

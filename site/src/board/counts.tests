@@ -1,9 +1,9 @@
 import test_tabs { BrowserTab, css }
-import ../page_steps { badges, open_design, show_mode }
+import ../browser_steps { badges, open_design, show_mode }
+import ../rules/keys { Key }
 import ../rules/walk_samples {
   expected_cell, expected_worst, landing, maze_from, start_of, takes_focus, two_traps,
 }
-import ../rules/keys { Key }
 
 with test_tabs
 

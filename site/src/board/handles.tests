@@ -1,5 +1,5 @@
 import test_tabs { css, open_tab }
-import ../page_steps { open_design, piece, select, show_mode, wire_tone }
+import ../browser_steps { open_design, piece, select, show_mode, wire_tone }
 import ../rules/page_samples { cancel, dialog, general, network, ok, phone }
 
 test "the Shift+Tab key leaves the badge below it in view" with test_tabs {

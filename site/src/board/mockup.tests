@@ -1,5 +1,5 @@
 import test_tabs { BrowserTab, css, wait }
-import ../page_steps {
+import ../browser_steps {
   badges, drag, open_design, open_finding, piece, select, selected, show_mode, showing, summary,
   wire_tone,
 }

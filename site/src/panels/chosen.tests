@@ -1,6 +1,6 @@
 // Choosing a member of a one-stop group.
 import test_tabs { BrowserTab, css }
-import ../page_steps { badges, open_design, piece, select, select_on, summary, wire_tone }
+import ../browser_steps { badges, open_design, piece, select, select_on, summary, wire_tone }
 import ../rules/design { Id, Kind }
 import ../rules/page_samples {
   accounts, apply, ask, dialog, dialog_with_split_group, host, large, manual_proxy, medium, network,

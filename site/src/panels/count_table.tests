@@ -1,5 +1,5 @@
 import test_tabs { css, open_tab }
-import ../page_steps { open_design, select }
+import ../browser_steps { open_design, select }
 import ../rules/design { Mode }
 import ../rules/page_samples { dialog, network }
 

@@ -14,7 +14,7 @@ import ../state/trial
 pub view FileMenu() {
   var is_opening = false
 
-  // The menu needs the plain keys, so neither a trial nor the page's shortcuts may have them.
+  // The menu needs the plain keys, so neither a trial nor the shortcuts may have them.
   <div
     on.pointerdown={trial.end()}
     on.keydown={if not event.ctrl and not event.meta { event.stop_propagation() }}
@@ -34,8 +34,8 @@ pub view FileMenu() {
 }
 
 view OpenDialog(on.close) {
-  fn open(chosen: [File]) {
-    files.open(chosen.first() else return)
+  fn open(offered: [File]) {
+    files.open(offered.first() else return)
     on.close()
   }
 

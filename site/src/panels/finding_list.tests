@@ -1,8 +1,8 @@
 import test_tabs { css, open_tab, wait }
-import ../page_steps { badges, open_design, show_mode, summary, wire_tone }
+import ../browser_steps { badges, open_design, show_mode, summary, wire_tone }
 import ../rules/design { Design, Wire }
 import ../rules/design_samples {
-  along_the_rows, cell, design_of, down_the_columns, form, two_pages,
+  along_the_rows, cell, design_of, down_the_columns, form, form_over_hidden_list,
 }
 import ../rules/walk_samples { two_traps }
 
@@ -61,14 +61,14 @@ test "the farthest control needn't be the last" {
   expect badges(tab) == "0 1 2 3 2 1" and tab.has_text(css(".verdict"), "within 3 keystrokes of")
 }
 
-test "a page that's wired as it reads gets a tick, whatever another page has in its space" {
-  tab = open_design(two_pages(along_the_rows))
+test "a form that's wired as it reads gets a tick, whatever is hidden in its space" {
+  tab = open_design(form_over_hidden_list(along_the_rows))
   expect summary(tab, "General") == "General clear" and badges(tab) == "0 1 1 1"
   expect tab.count(css(".finding")) == 0 and wire_tone(tab, "101 tab 102") == "by_hand"
 }
 
-test "a page that's wired against how it reads has its jumps listed, counted and colored" {
-  tab = open_design(two_pages(down_the_columns))
+test "a form that's wired against how it reads has its jumps listed, counted and colored" {
+  tab = open_design(form_over_hidden_list(down_the_columns))
   expect summary(tab, "General") == "General 2 jumps"
   expect tab.texts(css(".finding strong")) == ["Shift+Tab jumps backward", "Tab jumps backward"]
   expect tab.texts(css(".finding > button > span"))

@@ -74,7 +74,7 @@ view GroupFields(group: Group) {
   }
 }
 
-// The button goes once it's pressed, so the page's own focus needs somewhere else to be.
+// The button goes once it's pressed, so the browser's focus needs somewhere else to be.
 fn make_strip(id: Id) {
   document.change(design => page_edits.make_strip(edit design, id))
   workspace.follow_selection()

@@ -1,4 +1,4 @@
-// First steps, and the rules behind what the page reports.
+// First steps, and the rules behind what the web page reports.
 import widgets/dialog { Dialog }
 import widgets/shortcuts
 import ../state/commands

@@ -87,7 +87,7 @@ view Identity(control: Control) {
       for kind in Kind.all { <option value={kind.name}>{kind.label}</option> }
     </PickList>
   </label>
-  if workspace.design.can_have_mark(control) {
+  if workspace.design.is_in_markable_group(control) {
     holder = workspace.design.mark_out_of_reach(control)
     <label>
       <input

@@ -1,5 +1,5 @@
 import test_tabs { css, open_tab }
-import ../page_steps { badges, piece, select, selected, show_mode, summary, wire_tone }
+import ../browser_steps { badges, piece, select, selected, show_mode, summary, wire_tone }
 
 with test_tabs
 

@@ -1,5 +1,5 @@
 import test_tabs { css, open_tab }
-import ../page_steps { badges, select, summary }
+import ../browser_steps { badges, select, summary }
 
 with test_tabs
 

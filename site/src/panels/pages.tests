@@ -1,7 +1,8 @@
 // Making pages, and moving controls between them.
 import test_tabs { css, open_tab }
-import ../page_steps {
-  badges, choose, open_design, piece, select, selected, show_mode, showing, stored, summary,
+import ../browser_steps {
+  badges, open_design, pick_from_file_menu, piece, select, selected, show_mode, showing, stored,
+  summary,
 }
 import ../rules/page_samples { accounts, cancel, dialog, flat_dialog, general, host, network, port }
 
@@ -9,7 +10,7 @@ with test_tabs
 
 test "Add a page makes the strip, and new controls go on the page that's showing" {
   tab = open_tab("/")
-  choose(tab, "New empty panel")
+  pick_from_file_menu(tab, "New empty panel")
   tab.click("Add a button")
   tab.click("Add a page")
   tab.click("Add a checkbox")

@@ -1,6 +1,6 @@
 // Picking from the lists by the keyboard.
 import test_tabs { BrowserTab, css }
-import ../page_steps { drag, open_design, piece, select, select_on, show_mode, stored }
+import ../browser_steps { drag, open_design, piece, select, select_on, show_mode, stored }
 import ../rules/design { Design }
 import ../rules/examples { backup_settings }
 import ../rules/keys { Key }

@@ -1,9 +1,9 @@
 import test_tabs { BrowserTab, css, open_tab }
-import ../page_steps {
+import ../browser_steps {
   open_design, open_finding, select, selected, show_mode, stored, summary, wire_tone,
 }
 import ../rules/design { Design, Wire }
-import ../rules/design_samples { two_pages }
+import ../rules/design_samples { form_over_hidden_list }
 import ../rules/keys { Key }
 import ../rules/page_samples { cancel, dialog, email, first_name, last_name, phone }
 import ../rules/saved
@@ -63,7 +63,7 @@ test "a double click doesn't press the mockup, when the page scrolls that under 
   expect stored(tab) == dialog() and selected(tab) == ["Cancel"]
 }
 
-// All that's saved and shown, what's selected, and whether the page's focus is with the problems.
+// All that's saved and shown, what's selected, and whether the real focus is with the problems.
 fn outcome(tab: BrowserTab) -> (Design?, Text, List<Text>, Bool) {
   (stored(tab), tab.screen(), selected(tab), tab.is_focused(css("#findings")))
 }
@@ -104,7 +104,7 @@ test "a jump can be accepted in every mode, but that doesn't hide the trap or th
 }
 
 test "the fixes for guesses that jump backward follow what the mode shows" {
-  tab = open_design(two_pages([]))
+  tab = open_design(form_over_hidden_list([]))
   expect tab.texts(css(".suggestion")) == ["Wire Shift+Tab from “Last name” to “First name”."]
   tab.click("Fix it")
 

@@ -1,4 +1,4 @@
-// The bar along the top of the page.
+// The bar along the top of the web page.
 import icons { Icon }
 import ../state/commands
 import ../state/document

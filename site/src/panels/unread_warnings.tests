@@ -1,5 +1,5 @@
 import test_tabs { BrowserTab, css, open_blank_tab, open_tab }
-import ../page_steps { choose, piece }
+import ../browser_steps { pick_from_file_menu, piece }
 
 with test_tabs
 
@@ -39,7 +39,7 @@ test "the download is the exact text, before a new panel and after" {
   text = each("", " \{\"title\": \"Größe 😀\",\r\n\t", `{"controls":[],"width":-1}`)
   tab = open_with(text)
   expect downloaded(tab) == text
-  choose(tab, "New empty panel")
+  pick_from_file_menu(tab, "New empty panel")
   tab.reload()
   expect downloaded(tab) == text and tab.downloads().size == 2
 }

@@ -1,8 +1,8 @@
 // Wires that a change of page could leave out of sight.
 import test_tabs { BrowserTab, css }
-import ../page_steps {
-  choose, hold_and_move, open_design, piece, select, select_on, selected, show_mode, stored,
-  summary, wire_tone,
+import ../browser_steps {
+  hold_and_move, open_design, pick_from_file_menu, piece, select, select_on, selected, show_mode,
+  stored, summary, wire_tone,
 }
 import ../rules/design { Design, Id }
 import ../rules/hand_wires
@@ -48,7 +48,7 @@ test "a tab's wire goes when its target moves to another page, and Undo brings i
   tab = open_design(wired)
   select_on(tab, network, port)
   tab.type("On page", "Accounts")
-  choose(tab, "Download notes for developers")
+  pick_from_file_menu(tab, "Download notes for developers")
   notes = tab.downloads()[0].text()
   expect notes.contains("| Network | No proxy |") and not notes.contains("| Network | Port |")
 

@@ -1,5 +1,5 @@
 import test_tabs { css, open_tab }
-import ../page_steps {
+import ../browser_steps {
   badges, drag, open_design, piece, select, select_on, show_mode, summary, wire_tone,
 }
 import ../rules/page_samples { accounts, add, cancel, dialog, general, host, network, ok }

@@ -1,6 +1,6 @@
 // Generated panels with three pages, and a slow model of the focus in them. The model goes by ids
-// and by the ticket's words. It takes its guesses and its reading order from a plain panel, which
-// has no strip and nothing chosen, and shares no other code with the checks.
+// and by README.md. It takes its guesses and its reading order from a plain panel, which has no
+// strip and nothing chosen, and shares no other code with the checks.
 import random
 import ./design { Control, Design, Group, Id, Mode, Wire }
 import ./design_samples { cell, design_of, question, radios }

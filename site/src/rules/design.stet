@@ -90,7 +90,7 @@ pub fn Design.popup(self, id: Id?) -> edit Popup? { @popups.first_where(popup =>
 
 pub fn Design.group(self, id: Id?) -> edit Group? { @groups.first_where(group => group.id == id) }
 
-// These are never checked, so the page and the notes warn of them.
+// These are never checked, so the mode's details and the notes warn of them.
 pub fn Design.unopened_popups(self) -> List<Popup> {
   @popups.filter(popup => not @modes.any(mode => mode.popup == popup.id))
 }
@@ -107,7 +107,8 @@ pub fn Design.chosen_for(self, control: Control) -> Id? { @group(control.group)?
 
 pub fn Design.is_chosen(self, control: Control) -> Bool { @chosen_for(control) == control.id }
 
-pub fn Design.can_have_mark(self, control: Control) -> Bool {
+// Its group can have a chosen member. `mark_out_of_reach` says whether that can be this control.
+pub fn Design.is_in_markable_group(self, control: Control) -> Bool {
   @is_one_stop(control.group) and not @is_in_strip(control)
 }
 

@@ -35,9 +35,9 @@ pub fn placed(kind: Kind, label: Str, x: Int, y: Int, width: Int, height: Int) -
   Control { id: 0, kind, label, bounds: Bounds { x, y, width, height } }
 }
 
-// A form of two rows, and in the same space another page's list, which the mode hides. Tab is wired
-// by hand round the positions in `ring`, and Shift+Tab the other way.
-pub fn two_pages(ring: [Size]) -> Design {
+// A form of two rows, and in the same space a list that the mode hides. Tab is wired by hand round
+// the positions in `ring`, and Shift+Tab the other way.
+pub fn form_over_hidden_list(ring: [Size]) -> Design {
   var design = design_of([
     placed(:field, "First name", 32, 104, 296, 32),
     placed(:field, "Last name", 376, 104, 296, 32),
@@ -57,7 +57,7 @@ pub fn two_pages(ring: [Size]) -> Design {
 
 // The same form with nothing hidden behind it.
 pub fn form(ring: [Size]) -> Design {
-  var design = two_pages(ring)
+  var design = form_over_hidden_list(ring)
   design.controls.truncate(4)
   design.modes[0].hidden.clear()
   design

@@ -3,7 +3,7 @@
 import ./design { Design }
 import ./soundness { is_well_formed }
 
-// Every change that the page makes goes through here. The claim is proved for each function that's
+// Every change to a design goes through here. The claim is proved for each function that's
 // passed, so a new edit can't be released until it's known to keep the design readable.
 pub fn make<R: Owned>(edit design: Design, change: fn(edit Design) -> R) -> R {
   claim if is_well_formed(old design) { is_well_formed(design) }

@@ -38,7 +38,7 @@ pub type Checkup {
       not controls.is_empty() and every at in controls { @report.cuts_off(at) }
     }
   }
-  claim every at in 0..@report.one_stops.size {
+  claim every at in 0..@report.control_count() {
     if @report.cuts_off(at) {
       any finding in @findings { finding is :unreachable(controls) and controls.has(at) }
     }
@@ -64,7 +64,7 @@ spec fn lists_as_skipped(findings: [Finding], focus: Focus) -> Bool {
 // and has a way back on every page.
 pub proof fn a_tick_is_earned(checkup: Checkup, at: Size) {
   require checkup.findings.is_empty()
-  require at < checkup.report.one_stops.size and checkup.report.can_focus(at)
+  require at < checkup.report.control_count() and checkup.report.can_focus(at)
   claim checkup.report.reaches(at) and not checkup.report.strands_on_some_page(at)
 }
 

@@ -1,6 +1,6 @@
 import ./design { Wire }
 import ./design_samples {
-  along_the_rows, design_of, down_the_columns, placed, question, section, two_pages,
+  along_the_rows, design_of, down_the_columns, form_over_hidden_list, placed, question, section,
 }
 import ./examples { backup_settings }
 import ./hand_wires
@@ -61,30 +61,30 @@ const swapped_pair: List<Finding> = [
 ]
 
 test "Tab along a form's rows is no problem, though a hidden list lies over both" {
-  general = first_checkup(two_pages(along_the_rows))
+  general = first_checkup(form_over_hidden_list(along_the_rows))
   expect general.findings == []
   expect counts(general) == [0, 1, 1, 1, none]
 }
 
 test "Tab down a form's columns jumps backward, though a hidden list lies over one" {
-  expect first_checkup(two_pages(down_the_columns)).findings == swapped_pair
+  expect first_checkup(form_over_hidden_list(down_the_columns)).findings == swapped_pair
 }
 
 test "the guesses still go by a hidden control, so they can jump backward" {
-  general = first_checkup(two_pages([]))
+  general = first_checkup(form_over_hidden_list([]))
   expect general.report.map.trail(0, [:tab, :tab, :tab]) == down_the_columns
   expect counts(general) == [0, 2, 1, 1, none]
   expect general.findings == swapped_pair
 }
 
 test "a hidden member doesn't stretch its group" {
-  var design = two_pages(along_the_rows)
+  var design = form_over_hidden_list(along_the_rows)
   for at in [0, 4] { design.controls[at].group = section }
   expect first_checkup(design).findings == []
 }
 
 test "a popup is read without its hidden controls too" {
-  var design = two_pages(along_the_rows)
+  var design = form_over_hidden_list(along_the_rows)
   for edit control in design.controls { control.popup = question }
   design.modes[0].popup = question
   expect first_checkup(design).findings == []
@@ -106,7 +106,7 @@ test "a list keeps two columns apart when it's disabled, but not when it's hidde
 
 // The same form, with the list on show down its left side.
 fn with_sidebar(ring: [Size]) -> Design {
-  var design = Design { ..two_pages(ring), width: 880 }
+  var design = Design { ..form_over_hidden_list(ring), width: 880 }
   for at in 0..4 { design.controls[at].bounds.x += 160 }
   design.controls[4].bounds.width = 128
   design.modes[0].hidden.clear()
@@ -121,10 +121,10 @@ test "a form is read along its rows, though a list runs down beside it" {
 
 test "Tab may wrap round only from the last control that the mode shows" {
   // The hidden list reaches down beside Email, and would have that read before Last name.
-  var design = two_pages([0, 1, 2])
+  var design = form_over_hidden_list([0, 1, 2])
   design.modes[0].hidden.push(103)
   expect first_checkup(design).findings == []
-  design.wires = two_pages([0, 2, 1]).wires
+  design.wires = form_over_hidden_list([0, 2, 1]).wires
   expect first_checkup(design).findings
     == [:jump(Jump { from: 0, key: :shift_tab, to: 1 }), :jump(Jump { from: 1, key: :tab, to: 0 })]
       + swapped_pair

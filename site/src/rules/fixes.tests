@@ -261,7 +261,7 @@ test "a suggestion keeps its promises on every page, by a slow model" (seed: u16
   }
 }
 
-// The page never makes one, but a file may have it.
+// No edit makes one, but a file may have it.
 test "a strip with no tabs is advised on as a plain panel is" {
   var design = Design { ..design_of([cell(0, 0), cell(0, 1)]), strip: radios }
   (design.controls[0].label, design.controls[1].label) = ("A", "B")

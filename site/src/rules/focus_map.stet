@@ -1,9 +1,9 @@
-// Where each key sends the focus in one mode. A control is known here by its position in a list. In
-// the searches on this map, a shared control is a different one on each page (see states.stet).
+// Where each key sends the focus in one mode. The map joins states, each of which is a control
+// together with the page that's showing (see states.stet).
 import ./keys { Key }
 
-// The control that each key's wire leads to, in the order of `Key.all`. A key that goes nowhere
-// has a wire back to its own control.
+// Where each key's wire leads, in the order of `Key.all`. That's a state in a map, and a control's
+// position in a page's wiring. A key that goes nowhere has a wire back to where it began.
 pub type Wires = [Size; 6]
 
 pub type FocusMap { pub readonly wires: List<Wires>, pub readonly can_focus: List<Bool> }
@@ -28,7 +28,7 @@ pub fn FocusMap.wire(self, from: Size, key: Key) -> Size {
   @wires[from][Int(key)]
 }
 
-// The control that's this many wires along, whether or not it can take the focus.
+// The state that's this many wires along, whether or not it can take the focus.
 pub spec fn FocusMap.along(self, from: Size, key: Key, hops: Int) -> Size {
   require from < @size()
   claim result < @size()
@@ -36,8 +36,8 @@ pub spec fn FocusMap.along(self, from: Size, key: Key, hops: Int) -> Size {
   if hops <= 0 { from } else { @wire(@along(from, key, hops - 1), key) }
 }
 
-// Where the focus is after one key. It passes over a control that can't take it, and goes on along
-// that control's wire for the same key. If that never leads to one that can, it stays where it was.
+// Where the focus is after one key. It passes over a state that can't take it, and goes on along
+// that state's wire for the same key. If that never leads to one that can, it stays where it was.
 pub fn FocusMap.press(self, from: Size, key: Key) -> Size {
   require from < @size()
   claim result < @size()
@@ -53,7 +53,7 @@ pub fn FocusMap.press(self, from: Size, key: Key) -> Size {
     result == @along(from, key, hops) and @passes_over(from, key, hops - 1)
   }
 
-  // After as many hops as there are controls, the wires can only be going round in a circle.
+  // After as many hops as there are states, the wires can only be going round in a circle.
   var at = from
   for hops in 0..@size() {
     invariant at == @along(from, key, hops) and @passes_over(from, key, hops)
@@ -65,7 +65,7 @@ pub fn FocusMap.press(self, from: Size, key: Key) -> Size {
   from
 }
 
-// None of the first `count` controls along the wires can take the focus.
+// None of the first `count` states along the wires can take the focus.
 pub spec fn FocusMap.passes_over(self, from: Size, key: Key, count: Int) -> Bool {
   require from < @size()
 
@@ -82,7 +82,7 @@ pub spec fn FocusMap.after(self, from: Size, keys: [Key]) -> Size {
   @press(@after(from, keys[..keys.size - 1]), last)
 }
 
-// Every control that the focus visits during a run of keys, beginning with `from`.
+// Every state that the focus visits during a run of keys, beginning with `from`.
 pub fn FocusMap.trail(self, from: Size, keys: [Key]) -> List<Size> {
   require from < @size()
   claim result.size == keys.size + 1
@@ -94,12 +94,12 @@ pub fn FocusMap.trail(self, from: Size, keys: [Key]) -> List<Size> {
   trail
 }
 
-// `press` gives up after as many hops as there are controls, and would find nothing further on.
+// `press` gives up after as many hops as there are states, and would find nothing further on.
 pub proof fn giving_up_is_right(map: FocusMap, from: Size, key: Key, hops: Int) {
   require from < map.size() and map.passes_over(from, key, map.size()) and hops >= 1
   claim not map.can_focus[map.along(from, key, hops)]
 
-  // Some control comes up twice, and from then on the wires go round in a circle.
+  // Some state comes up twice, and from then on the wires go round in a circle.
   spec visits = range_list(0, map.size() + 1).map(count => map.along(from, key, count))
   if visits.all_distinct(at => Int(at)) {
     pigeonhole_in_range(visits, at => Int(at), 0, map.size())

@@ -1,5 +1,7 @@
 import ./design { Control, Group, Mode, Popup, Wire }
-import ./design_samples { design_of, down_the_columns, form, placed, question, section, two_pages }
+import ./design_samples {
+  design_of, down_the_columns, form, form_over_hidden_list, placed, question, section,
+}
 import ./examples { backup_settings }
 import ./page_samples { accounts, add, cancel, dialog, general, host, manual_proxy, network, ok }
 import ./walk_samples { Maze, Spot, expected_cell, two_traps }
@@ -20,11 +22,14 @@ test "the notes have the wires, the counts and each trap's keys" {
 }
 
 test "the notes give a mode's jumps by the order of what it shows" {
-  expect notes(two_pages(down_the_columns)).lines().filter(line => line.starts_with("- ")) == [
-    "- Shift+Tab jumps backward. It goes from “Last name” to “Email”. From the start: Tab, Tab, Shift+Tab.",
-    "- Tab jumps backward. It goes from “Email” to “Last name”. From the start: Tab, Tab.",
-    "- The popup “Question” wasn't checked, since no mode opens it.",
-  ]
+  expect notes(form_over_hidden_list(down_the_columns))
+      .lines()
+      .filter(line => line.starts_with("- "))
+    == [
+      "- Shift+Tab jumps backward. It goes from “Last name” to “Email”. From the start: Tab, Tab, Shift+Tab.",
+      "- Tab jumps backward. It goes from “Email” to “Last name”. From the start: Tab, Tab.",
+      "- The popup “Question” wasn't checked, since no mode opens it.",
+    ]
 }
 
 test "the notes tell apart two buttons with one label" {
@@ -61,7 +66,7 @@ test "the notes give every trap of every mode its own keys" {
   ]
 }
 
-// Labels that look like each other, or like something that the page would write.
+// Labels that look like each other, or like something that the notes would write.
 const awkward_labels: List<Text> = ["OK", " OK", "OK #1", "OK (Section)", "", "Unnamed button", "–"]
 
 // The cells of each row of a table in the notes, below its heading.

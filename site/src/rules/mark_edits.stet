@@ -4,14 +4,14 @@ import ./guesses { Layout, other_marks_have_no_say }
 import ./scene { differ_only_in_marks }
 import ./soundness { is_well_formed }
 
-// Moves its group's mark to this control, if it can have one.
+// Moves its group's mark to this control, if the group can have one and it's within reach.
 pub fn choose(edit design: Design, id: Id) {
   claim differ_only_in_marks(old design, design)
 
   // A page's control only takes the mark from a member on that page.
   claim if is_well_formed(old design)
       and (old design).control(id) is some(control)
-      and (old design).can_have_mark(control) {
+      and (old design).is_in_markable_group(control) {
     design.is_chosen(control)
       == (control.page is none or every other in (old design).controls {
         if other.group == control.group and (old design).is_chosen(other) {
@@ -33,7 +33,10 @@ pub fn choose(edit design: Design, id: Id) {
   claim if is_well_formed(old design) { is_well_formed(design) }
 
   control = copy design.control(id) else return
-  if not design.can_have_mark(control) or design.mark_out_of_reach(control) is not none { return }
+  if not design.is_in_markable_group(control) or design.mark_out_of_reach(control) is not none {
+    return
+  }
+
   if edit design.group(control.group) is some(group) { group.chosen = id }
   proof other_marks_have_no_say(old design, design)
 }

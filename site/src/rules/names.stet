@@ -1,4 +1,4 @@
-// What things are called on the page. A name may be left blank, so each has a stand-in.
+// What things are called. A name may be left blank, so each has a stand-in.
 import ./design { Control, Design, Group, Id, Mode, Popup }
 
 fn or_unnamed(name: Str, noun: Str) -> Text {

@@ -139,7 +139,6 @@ test "the keys that show a jump lead to its page first" {
     == [some([:right, :shift_tab, :tab])]
 }
 
-// These are the answers that the page gave before it had pages.
 test "without its strip, the dialog is checked as one page" {
   expect trail(flat_dialog(), [:tab, :tab]) == ["General", "First name", "Accounts list"]
   expect cells(flat_dialog()) == "0 1 1 2 1 1 3 2 4 3 2 3 4 4 4 3 2 4 3"

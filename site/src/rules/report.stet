@@ -1,4 +1,4 @@
-// What happens to the focus in one mode. The page's three promises are the claims of `Report` and
+// What happens to the focus in one mode. SPEC.md's three promises are the claims of `Report` and
 // `Report.of`.
 import ./design { Design, Id, Mode }
 import ./focus_map { FocusMap }
@@ -25,7 +25,8 @@ pub type Report {
   pub readonly routes: List<Route?>,
   pub readonly traps: List<Trap>,
 }
-  claim @routes.size == @map.size() == @states.all.size and @one_stops.size == @states.opens.size
+  claim @routes.size == @map.size() == @states.all.size
+    and @one_stops.size == @states.of_control.size
   claim every focus in @states.all { @pages.has(focus.page) }
   claim if @start is some(start) { start < @map.size() and @map.can_focus[start] }
   // Each route leads to its state, and no run of keys gets there sooner.
@@ -130,6 +131,8 @@ pub spec fn Report.is_about(self, design: Design, wiring: Wiring, mode: Mode) ->
     and every at, control in design.controls { @one_stops[at] == design.one_stop_of(control) }
 }
 
+pub fn Report.control_count(self) -> Size { @states.of_control.size }
+
 pub fn Report.control_at(self, state: Size) -> Size { @states.all[state].at }
 
 pub fn Report.page_at(self, state: Size) -> Id? { @states.all[state].page }
@@ -167,13 +170,13 @@ pub spec fn Report.serves_on_some_page(self, at: Size) -> Bool {
 
 // This control could take the focus, but no keys lead to it on any page.
 pub spec fn Report.cuts_off(self, at: Size) -> Bool {
-  at < @one_stops.size and @can_focus(at) and not @reaches(at)
+  at < @control_count() and @can_focus(at) and not @reaches(at)
 }
 
 // From where this page is entered, Tab alone gets to this control or to a member of its one-stop
 // group. The page is still showing then, unless that's another page's tab.
 pub spec fn Report.tabs_to(self, page: Id?, at: Size) -> Bool {
-  at < @one_stops.size and @entrance(page) is some(entrance) and any other in 0..@one_stops.size {
+  at < @control_count() and @entrance(page) is some(entrance) and any other in 0..@control_count() {
     @states.landing(page, other) is some(state)
       and can_tab_to(@map, entrance, state)
       and (other == at or (@one_stops[at] is not none and @one_stops[other] == @one_stops[at]))
@@ -202,7 +205,7 @@ pub spec fn Report.takes_exactly(self, at: Size, count: Int) -> Bool {
 }
 
 pub fn Report.can_focus(self, at: Size) -> Bool {
-  require at < @one_stops.size
+  require at < @control_count()
   claim result == any state, focus in @states.all { focus.at == at and @map.can_focus[state] }
 
   @states.of_control[at].any(state => @map.can_focus[state])
@@ -238,7 +241,7 @@ pub fn Report.unreachable(self) -> List<Size> {
   claim every at: Size { result.has(at) == @cuts_off(at) }
 
   var found = List<Size>()
-  for at in 0..@one_stops.size {
+  for at in 0..@control_count() {
     if @can_focus(at) and @keystrokes(at) is none { found.push(at) }
   }
 
@@ -270,7 +273,7 @@ pub fn Report.shown_pages(self) -> List<Id?> { @pages.filter(page => @entrance(p
 
 // For each control, whether Tab alone lands on it from where this page is entered.
 pub fn Report.tab_landings_on(self, page: Id?) -> List<Bool> {
-  claim result.size == @one_stops.size
+  claim result.size == @control_count()
   claim every at, is_landed in result {
     is_landed
       == (@entrance(page) is some(entrance)
@@ -278,9 +281,9 @@ pub fn Report.tab_landings_on(self, page: Id?) -> List<Bool> {
         and can_tab_to(@map, entrance, state))
   }
 
-  entrance = @entrance(page) else return List.filled(@one_stops.size, false)
+  entrance = @entrance(page) else return List.filled(@control_count(), false)
   landed = tab_landings(@map, entrance)
-  List.filled_by(@one_stops.size, at => @states.landing(page, at) is some(state) and landed[state])
+  List.filled_by(@control_count(), at => @states.landing(page, at) is some(state) and landed[state])
 }
 
 pub fn Report.skipped(self, page: Id? = none) -> List<Size> {

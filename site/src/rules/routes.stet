@@ -1,4 +1,5 @@
-// The shortest run of keys from one control to each of the others.
+// The shortest run of keys from one state to each of the others. A state is a control together with
+// the page that's showing (see states.stet).
 import ./focus_map { FocusMap }
 import ./keys { Key }
 
@@ -13,7 +14,7 @@ pub spec fn can_reach(map: FocusMap, from: Size, to: Size) -> Bool {
   any presses: Presses { map.after(from, presses.keys) == to }
 }
 
-// Pressing a route's keys really does end at its control.
+// Pressing a route's keys really does end at its state.
 pub spec fn are_real(map: FocusMap, start: Size, routes: [Route?]) -> Bool {
   require start < map.size()
 
@@ -22,14 +23,14 @@ pub spec fn are_real(map: FocusMap, start: Size, routes: [Route?]) -> Bool {
   }
 }
 
-// Wherever a run of keys ends, that control has a route, which is no longer than the run.
+// Wherever a run of keys ends, that state has a route, which is no longer than the run.
 pub spec fn are_shortest(map: FocusMap, start: Size, routes: [Route?]) -> Bool {
   require start < map.size() == routes.size
 
   every keys: Route { is_within(routes, map.after(start, keys), keys.size) }
 }
 
-// A control has a route just when some run of keys leads to it.
+// A state has a route just when some run of keys leads to it.
 pub spec fn are_complete(map: FocusMap, start: Size, routes: [Route?]) -> Bool {
   require start < map.size()
 
@@ -40,7 +41,7 @@ pub spec fn is_within(routes: [Route?], at: Size, count: Int) -> Bool {
   at < routes.size and routes[at] is some(route) and route.size <= count
 }
 
-// Searches breadth first. A control that no keys lead to has no route.
+// Searches breadth first. A state that no keys lead to has no route.
 pub fn routes_from(map: FocusMap, start: Size) -> List<Route?> {
   require start < map.size()
   claim result.size == map.size()
@@ -85,7 +86,7 @@ pub fn routes_from(map: FocusMap, start: Size) -> List<Route?> {
   routes
 }
 
-// Tries every key at every control of the frontier, and returns the controls that are new.
+// Tries every key at every state of the frontier, and returns the states that are new.
 fn advance(
   map: FocusMap,
   start: Size,
@@ -101,7 +102,7 @@ fn advance(
 
   var found = List<Size>()
   for from in frontier {
-    route = copy routes[from] else panic("a control of the frontier has a route")
+    route = copy routes[from] else panic("a state of the frontier has a route")
     for tried, key in Key.all {
       invariant only_adds(old routes, routes, depth + 1)
       invariant are_real(map, start, routes) and is_frontier(found, routes, depth + 1)
@@ -120,8 +121,7 @@ fn advance(
   found
 }
 
-// No route is longer than `depth`, and the frontier has just the controls whose routes are that
-// long.
+// No route is longer than `depth`, and the frontier has just the states whose routes are that long.
 spec fn is_frontier(frontier: [Size], routes: [Route?], depth: Int) -> Bool {
   (every at in frontier {
     at < routes.size and routes[at] is some(route) and route.size == depth
@@ -131,7 +131,7 @@ spec fn is_frontier(frontier: [Size], routes: [Route?], depth: Int) -> Bool {
     }
 }
 
-// One key from here only leads to controls whose routes are at most one longer than `count`.
+// One key from here only leads to states whose routes are at most one longer than `count`.
 spec fn is_explored(map: FocusMap, routes: [Route?], at: Size, count: Int) -> Bool {
   at < map.size() and every key: Key { is_within(routes, map.press(at, key), count + 1) }
 }
@@ -144,7 +144,7 @@ spec fn only_adds(before: [Route?], routes: [Route?], count: Int) -> Bool {
   }
 }
 
-// Once every control that has a route is explored, no run of keys can beat a route.
+// Once every state that has a route is explored, no run of keys can beat a route.
 proof fn no_shortcut(map: FocusMap, start: Size, routes: [Route?], keys: [Key]) {
   require start < map.size() == routes.size and is_within(routes, start, 0)
   require every at in 0..routes.size {

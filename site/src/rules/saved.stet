@@ -27,7 +27,7 @@ pub proof fn reads_back(design: Design) {
   claim read(json.pretty(write(design))) == design
 }
 
-// Every design that the page can make is sound.
+// Every design that the edits can make is sound.
 pub fn is_sound(design: Design) -> Bool {
   claim result == is_well_formed(design)
 

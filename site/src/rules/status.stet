@@ -21,7 +21,8 @@ pub fn can_show(page: Id?, mode: Mode) -> Bool {
   not mode.disabled.has(tab) and not mode.hidden.has(tab)
 }
 
-// This is the rule as the brief and the tickets give it, and shares nothing with `status_of`.
+// The rule that the proofs go by. It shares nothing with `status_of`, so that one slip can't change
+// both.
 pub spec fn may_have_focus(control: Control, mode: Mode) -> Bool {
   not mode.hidden.has(control.id)
     and not mode.disabled.has(control.id)

@@ -7,7 +7,7 @@ pub spec fn are_all_tabs(keys: [Key]) -> Bool {
   every key in keys { key == :tab }
 }
 
-// That may take no presses at all, so Tab always gets from a control to itself.
+// That may take no presses at all, so Tab always gets from a state to itself.
 pub spec fn can_tab_to(map: FocusMap, from: Size, to: Size) -> Bool {
   require from < map.size()
 
@@ -16,7 +16,7 @@ pub spec fn can_tab_to(map: FocusMap, from: Size, to: Size) -> Bool {
   }
 }
 
-// For each control, whether pressing Tab over and over from the start lands on it.
+// For each state, whether pressing Tab over and over from the start lands on it.
 pub fn tab_landings(map: FocusMap, start: Size) -> List<Bool> {
   require start < map.size()
   claim result.size == map.size()
@@ -60,7 +60,7 @@ proof fn one_more_tab(map: FocusMap, from: Size, to: Size) {
   }
 }
 
-// Once Tab has come to a control for the second time, it finds no new ones.
+// Once Tab has come to a state for the second time, it finds no new ones.
 proof fn goes_round(map: FocusMap, landed: [Bool], start: Size, keys: [Key]) {
   require start < map.size() == landed.size and landed[start] and are_all_tabs(keys)
   require every at in 0..map.size() {

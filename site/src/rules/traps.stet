@@ -33,14 +33,14 @@ pub spec fn ends_at_no_return(map: FocusMap, start: Size, keys: [Key]) -> Bool {
   every count in 0..keys.size { can_reach(map, map.after(start, keys[..count]), start) }
 }
 
-// The focus can get back to the start from this control, unless it's in one of the traps.
+// The focus can get back to the start from this state, unless it's in one of the traps.
 pub spec fn is_accounted_for(map: FocusMap, start: Size, traps: [Trap], at: Size) -> Bool {
   require at < map.size()
 
   can_reach(map, at, start) or any trap in traps { trap.members.has(at) }
 }
 
-// The nearest controls are tried first, so a trap's keys end at the point of no return.
+// The nearest states are tried first, so a trap's keys end at the point of no return.
 pub fn find_traps(map: FocusMap, start: Size, routes: [Route?]) -> List<Trap> {
   proved require start < map.size() == routes.size and are_real(map, start, routes)
   proved require are_shortest(map, start, routes)
@@ -70,7 +70,7 @@ pub fn find_traps(map: FocusMap, start: Size, routes: [Route?]) -> List<Trap> {
 
     if traps.any(trap => trap.members.has(entry)) { continue }
 
-    // Most controls are one key from a nearer one that gets back, which saves a search.
+    // Most states are one key from a nearer one that gets back, which saves a search.
     if Key.all.first_where(key => gets_back[map.press(entry, key)]) is some(key) {
       proof one_key_further(map, entry, key, start)
       gets_back[entry] = true
@@ -98,7 +98,7 @@ pub fn find_traps(map: FocusMap, start: Size, routes: [Route?]) -> List<Trap> {
         }
       }
 
-      // A control on the way here is nearer, so it came first. Had it no way back, its trap would
+      // A state on the way here is nearer, so it came first. Had it no way back, its trap would
       // have held this one.
       prove every count in 0..keys.size {
         can_reach(map, map.after(start, keys[..count]), start)
@@ -146,7 +146,7 @@ fn nearest_first(routes: [Route?]) -> List<Size> {
   reached(routes).sorted_by(at => routes[at]?.size else 0)
 }
 
-// No key leads from one of these controls to any other.
+// No key leads from one of these states to any other.
 spec fn is_sealed(map: FocusMap, members: [Size]) -> Bool {
   every at in members {
     at < map.size() and every key: Key { members.has(map.press(at, key)) }

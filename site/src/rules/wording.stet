@@ -1,4 +1,4 @@
-// The sentences that describe keys and findings, on the page and in the hand-off notes.
+// The sentences that describe keys and findings, on the screen and in the hand-off notes.
 import ./design { Id, Mode }
 import ./findings { Checkup, Finding }
 import ./fixes { Fix }

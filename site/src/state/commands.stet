@@ -1,4 +1,4 @@
-// What the page does with a key that's pressed anywhere on it.
+// What the web page does with a key that's pressed anywhere on it.
 import widgets/shortcuts { Command }
 import ../rules/keys { Key }
 import ./document
@@ -43,7 +43,7 @@ pub fn close_help() { @shows_help = false }
 pub fn hear(event: KeyEvent) {
   if trial.is_on { return hear_in_trial(event) }
   if pointer.drag is not none { return hear_in_drag(event) }
-  if @listener.press(event, commands + [backspace]) is some(chosen) { run(chosen) }
+  if @listener.press(event, commands + [backspace]) is some(command) { run(command) }
 }
 
 fn hear_in_trial(event: KeyEvent) {
@@ -58,8 +58,8 @@ fn hear_in_drag(event: KeyEvent) {
   if event.key == "Escape" { pointer.cancel() }
 }
 
-pub fn run(chosen: Action) {
-  match chosen {
+pub fn run(command: Action) {
+  match command {
     :try_keys => trial.begin()
     :select_all => selection.select(workspace.on_show.controls.map(control => control.id))
     :deselect => selection.clear()

@@ -1,5 +1,5 @@
 import test_tabs { BrowserTab, css, open_tab }
-import ../page_steps { choose, drag, open_finding, piece, show_mode }
+import ../browser_steps { drag, open_finding, pick_from_file_menu, piece, show_mode }
 import ../rules/control_edits
 
 with test_tabs
@@ -19,7 +19,7 @@ test "a tab that missed another's save adds to that work, and doesn't erase it" 
   expect tab.texts(css(".pane")) == ["An hour's work"] and tab.texts(piece(19)) == ["Button 1"]
 }
 
-// One for each way that the page has of saving.
+// One for each way of saving.
 type Act = add | rename | drag | undo | redo | fix | accept | start_again
 
 test "whatever a tab does after missing a save, that work is kept or one Undo away" {
@@ -45,7 +45,7 @@ test "whatever a tab does after missing a save, that work is kept or one Undo aw
     :fix => tab.click("Fix it")
     :accept => tab.click("It's intended")
     :start_again => {
-      choose(tab, "New empty panel")
+      pick_from_file_menu(tab, "New empty panel")
       tab.click("Replace")
     }
   }

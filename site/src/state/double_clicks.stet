@@ -26,7 +26,7 @@ pub fn is_first(click: PointerEvent) -> Bool { click.click_count <= 1 }
 // Call it from a click's handler. It lasts until a separate click begins.
 pub fn drop_the_rest() { @is_dropping = true }
 
-// These hear each event before any part of the page does.
+// These hear each event before any view does.
 pub fn listen() {
   window.on_pointerdown(event => drop_close_press(event), capture: true)
   window.on_mousedown(event => {

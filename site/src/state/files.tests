@@ -1,18 +1,20 @@
 import test_tabs { BrowserTab, becomes_true, css, open_blank_tab, open_tab }
-import ../page_steps { badges, choose, open_design, piece, select, selected, summary }
+import ../browser_steps {
+  badges, open_design, pick_from_file_menu, piece, select, selected, summary,
+}
 import ../rules/examples
 
 with test_tabs
 
 fn open_file(tab: BrowserTab, contents: [u8]) {
   tab.add_file("panel.json", "application/json", contents)
-  choose(tab, "Open a file…")
+  pick_from_file_menu(tab, "Open a file…")
   tab.drop_files(css(".drop-zone"), ["panel.json"])
 }
 
 test "a panel can be built from nothing, and Undo goes back to the one before" {
   tab = open_tab("/")
-  choose(tab, "New empty panel")
+  pick_from_file_menu(tab, "New empty panel")
   for kind in ["checkbox", "dropdown", "button"] { tab.click("Add a {kind}") }
   expect badges(tab) == "0 1 1" and summary(tab, "Everyday") == "Everyday clear"
   for _ in 0..4 { tab.click("Undo") }
@@ -22,13 +24,13 @@ test "a panel can be built from nothing, and Undo goes back to the one before" {
 test "New empty panel asks before it replaces my work, so a reload doesn't lose that" {
   tab = open_tab("/")
   tab.click("Add a list")
-  choose(tab, "New empty panel")
+  pick_from_file_menu(tab, "New empty panel")
   expect tab.texts(css("dialog h2")) == ["Replace “Backup settings”?"]
   tab.click(css("dialog button", text: "Cancel"))
   tab.reload()
   expect tab.texts(piece(19)) == ["List 1"]
 
-  choose(tab, "New empty panel")
+  pick_from_file_menu(tab, "New empty panel")
   tab.click("Download and replace")
   expect tab.count(css(".piece")) == 0
   open_file(tab, tab.downloads()[0].body)
@@ -49,8 +51,8 @@ fn Way.design(self) -> Design {
 
 fn Way.ask(self, tab: BrowserTab) {
   match self {
-    :new_panel => choose(tab, "New empty panel")
-    :example => choose(tab, "Open the example")
+    :new_panel => pick_from_file_menu(tab, "New empty panel")
+    :example => pick_from_file_menu(tab, "Open the example")
     :file => open_file(tab, saved.write(@design()))
   }
 }
@@ -93,7 +95,7 @@ test "whichever tab saved my work, nothing in the File menu replaces it until I 
 test "my answer doesn't cover what another tab saved after the question" {
   set_time_limit(3m)
   (tab, later) = (open_design(titled("Morning")), titled("Afternoon"))
-  choose(tab, "New empty panel")
+  pick_from_file_menu(tab, "New empty panel")
   tab.store(:local, "design", saved.write(later), is_heard: each(true, false))
   tab.double_click(each("Replace", "Download and replace"))
   expect asks_about(tab, later.title) and is_saved(tab, later) and tab.downloads().is_empty()
@@ -116,7 +118,7 @@ test "Cancel keeps the selection and the history, and Enter alone cancels" {
   for kind in ["list", "button"] { tab.click("Add a {kind}") }
   tab.click("Undo")
   select(tab, 19)
-  choose(tab, "Open the example")
+  pick_from_file_menu(tab, "Open the example")
   expect asks_about(tab, "Backup settings")
   tab.press("enter")
   expect tab.count(css("dialog")) == 0 and selected(tab) == ["List 1"] and tab.is_enabled("Redo")
@@ -125,8 +127,8 @@ test "Cancel keeps the selection and the history, and Enter alone cancels" {
 test "a downloaded design opens in another browser" {
   tab = open_tab("/")
   tab.click("Add a slider")
-  choose(tab, "Download the design")
-  choose(tab, "Download notes for developers")
+  pick_from_file_menu(tab, "Download the design")
+  pick_from_file_menu(tab, "Download notes for developers")
   downloads = tab.downloads()
   expect downloads.map(file => file.name)
     == ["Backup settings.focus.json", "Backup settings.focus.md"]

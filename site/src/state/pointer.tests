@@ -1,5 +1,5 @@
 import test_tabs { BrowserTab, css, open_tab }
-import ../page_steps { drag, hold_and_move, piece, select, selected, wire_tone }
+import ../browser_steps { drag, hold_and_move, piece, select, selected, wire_tone }
 
 with test_tabs
 

@@ -27,31 +27,31 @@ pub live only: Size? = if @ids is [id] { workspace.design.position_of(id) } else
 // The page of the selected controls, or else of the one tab among them.
 pub live page: Id? = page_for(document.design, @picked)
 
-fn page_for(design: Design, chosen: [Id]) -> Id? {
-  own = design.controls.filter(control => chosen.has(control.id))
+fn page_for(design: Design, wanted: [Id]) -> Id? {
+  own = design.controls.filter(control => wanted.has(control.id))
   if own.first_where(control => control.page is not none) is some(control) { return control.page }
   if own.filter(control => design.is_in_strip(control)) is [tab] { tab.id } else { none }
 }
 
-pub fn select(chosen: [Id]) {
-  sweep(chosen)
+pub fn select(wanted: [Id]) {
+  sweep(wanted)
   workspace.follow_selection()
 }
 
 // Selects them without turning the page, which mustn't change under a lasso.
-pub fn sweep(chosen: [Id]) {
-  @picked = chosen
+pub fn sweep(wanted: [Id]) {
+  @picked = wanted
   @undone.clear()
 }
 
 // Follows an Undo or a Redo within one panel. Ids are reused, so a control that comes back may not
 // be the one that was selected under its id.
 pub fn follow_step(was: Design, now: Design) {
-  chosen = was.controls.filter(control => @picked.has(control.id))
+  selected = was.controls.filter(control => @picked.has(control.id))
   @picked = now.controls
-    .filter(control => chosen.any(other => other.id == control.id) or @undone.has(control))
+    .filter(control => selected.any(other => other.id == control.id) or @undone.has(control))
     .map(control => control.id)
-  @undone = (@undone + chosen).filter(control => not @picked.has(control.id))
+  @undone = (@undone + selected).filter(control => not @picked.has(control.id))
 }
 
 // Another tab may have opened another panel, and then only the labels tell its controls from these.
@@ -59,7 +59,7 @@ pub fn keep_namesakes(was: Design, now: Design) {
   select(@picked.filter(id => was.control(id)?.label == now.control(id)?.label))
 }
 
-// The page's own focus goes back to the mockup, since the details that had it are about to go.
+// The browser's focus goes back to the mockup, since the details that had it are about to go.
 pub fn clear() {
   if @ids.first() is some(id) { Window.focus("control-{id}") }
   select([])

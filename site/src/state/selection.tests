@@ -1,5 +1,5 @@
 import test_tabs { BrowserTab, css, open_tab }
-import ../page_steps { choose, piece, selected }
+import ../browser_steps { pick_from_file_menu, piece, selected }
 import ../rules/examples
 import ../rules/saved
 
@@ -7,7 +7,7 @@ with test_tabs
 
 test "Undo past New empty panel selects nothing in the panel that comes back" {
   tab = open_tab("/")
-  choose(tab, "New empty panel")
+  pick_from_file_menu(tab, "New empty panel")
   tab.click("Add a button")
   expect selected(tab) == ["Button 1"]
   for _ in 0..2 { tab.click("Undo") }
@@ -23,29 +23,29 @@ test "a swap in either direction selects nothing, though the panels share their 
   set_time_limit(2m)
   (tab, by_key) = (open_tab("/"), each(false, true))
   tab.click("Add a list")
-  choose(tab, "Open the example")
+  pick_from_file_menu(tab, "Open the example")
   tab.click("Replace")
   for button in ["Undo", "Redo", "Undo"] {
-    page_steps.select(tab, 2)
+    browser_steps.select(tab, 2)
     expect selected(tab) == ["Every evening"]
     travel(tab, button, by_key)
     expect selected(tab) == []
   }
 
   // The step before that one is within a panel.
-  page_steps.select(tab, 2)
+  browser_steps.select(tab, 2)
   travel(tab, "Undo", by_key)
   expect selected(tab) == ["Every evening"]
 }
 
 // Each of these frees an id, which the next control to be added then takes.
-test "however an id comes to be reused, Undo and Redo select only the control that I chose" {
+test "however an id comes to be reused, Undo and Redo select only the control that I selected" {
   set_time_limit(2m)
   tab = open_tab("/")
   if each("a new panel", "a deletion") == "a new panel" {
-    choose(tab, "New empty panel")
+    pick_from_file_menu(tab, "New empty panel")
   } else {
-    page_steps.select(tab, 2)
+    browser_steps.select(tab, 2)
     tab.click("Delete")
   }
 
@@ -59,11 +59,11 @@ test "however an id comes to be reused, Undo and Redo select only the control th
   }
 }
 
-test "another tab's save leaves selected only the controls that I chose" {
+test "another tab's save leaves selected only the controls that I selected" {
   set_time_limit(2m)
   (tab, is_heard) = (open_tab("/"), each(true, false))
   if not is_heard { tab.click("Add a list") }
-  page_steps.select(tab, 2)
+  browser_steps.select(tab, 2)
   tab.press_in(piece(3), "shift+enter")
 
   var other = examples.backup_settings()

@@ -1,6 +1,6 @@
-// Telling a click from a drag, at any scale, and whatever the press does to the page's layout.
+// Telling a click from a drag, at any scale, and whatever the press does to the layout.
 import test_tabs { BrowserTab, css }
-import ../page_steps {
+import ../browser_steps {
   middle_of, open_design, piece, point_at, point_in_window, select, selected, stored,
 }
 import ../rules/bounds { Bounds }
@@ -27,7 +27,7 @@ fn place_of(tab: BrowserTab, id: Id) -> Bounds {
   stored(tab)?.control(id)?.bounds else panic("it's in the design")
 }
 
-// Cancel's details make the page long, and those of two controls, or of none, are shorter.
+// Cancel's details make the web page long, and those of two controls, or of none, are shorter.
 fn open_scrolled_down() -> BrowserTab {
   tab = open_design(short_form(720, 480))
   tab.resize(960, 1000)
@@ -116,7 +116,7 @@ test "whatever is dragged, the mockup stays where it is in the window until it's
   set_time_limit(3m)
   var design = grouped(short_form(720, 480))
 
-  // These stop being jumps as the buttons go left, which makes the page shorter too.
+  // These stop being jumps as the buttons go left, which makes the web page shorter too.
   design.wires = [
     Wire { from: first_name, key: :left, to: ok },
     Wire { from: email, key: :left, to: cancel },

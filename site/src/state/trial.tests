@@ -1,5 +1,5 @@
 import test_tabs { BrowserTab, css, open_tab, wait }
-import ../page_steps { show_mode, wire_tone }
+import ../browser_steps { show_mode, wire_tone }
 
 with test_tabs
 

@@ -13,9 +13,10 @@ import ./pointer
 import ./selection
 import ./trial
 
-var chosen_mode: Id? = none
-var chosen_page: Id? = none
-var chosen_finding: Finding? = none
+// What was last asked for. Each is on show for as long as it can be.
+var wanted_mode: Id? = none
+var wanted_page: Id? = none
+var wanted_finding: Finding? = none
 pub var overlay = Overlay.tab
 
 pub live design = with_drag(document.design)
@@ -25,7 +26,7 @@ pub live wiring = Wiring.of(@design)
 pub live checkups = check_every_mode(@design, @wiring)
 
 // The first mode stands in for one that has gone.
-pub live checkup = @checkups[@checkups.find_where(each => each.mode.id == @chosen_mode) else 0]
+pub live checkup = @checkups[@checkups.find_where(each => each.mode.id == @wanted_mode) else 0]
 pub live mode = @checkup.mode
 pub live report = @checkup.report
 
@@ -33,7 +34,7 @@ pub live report = @checkup.report
 // that would be behind a popup.
 pub live page: Id? = if trial.focus is some(state) {
   @report.page_at(state)
-} else if @chosen_page is some(tab)
+} else if @wanted_page is some(tab)
     and @design.has_page(tab)
     and @mode.popup is none
     and not trial.is_on {
@@ -44,10 +45,10 @@ pub live page: Id? = if trial.focus is some(state) {
 
 pub live on_show = @design.on_page(@page)
 
-// When the chosen finding has been mended, the worst of the rest opens.
-pub live open_finding: Finding? = if @chosen_finding is some(chosen)
-    and @checkup.findings.has(chosen) {
-  chosen
+// When the wanted finding has been mended, the worst of the rest opens.
+pub live open_finding: Finding? = if @wanted_finding is some(wanted)
+    and @checkup.findings.has(wanted) {
+  wanted
 } else {
   @checkup.findings.first()
 }
@@ -59,7 +60,7 @@ pub live lit: List<Size> = if @open_finding is some(finding) {
 }
 
 pub fn show_finding(finding: Finding) {
-  @chosen_finding = finding
+  @wanted_finding = finding
   pages = finding.pages(@design, @report)
   if pages.has(@page) {
     turn_to(@page)
@@ -75,16 +76,16 @@ pub fn show_finding(finding: Finding) {
 // What's selected on another page is let go.
 fn turn_to(take shown: Id?) {
   if selection.page is not none and selection.page != shown { selection.select([]) }
-  @chosen_page = shown
+  @wanted_page = shown
 }
 
 // The page on show keeps up with the selection.
 pub fn follow_selection() {
-  if selection.page is some(tab) { @chosen_page = tab }
+  if selection.page is some(tab) { @wanted_page = tab }
 }
 
 pub fn show_mode(id: Id) {
-  (@chosen_mode, @chosen_finding, @chosen_page) = (id, none, selection.page)
+  (@wanted_mode, @wanted_finding, @wanted_page) = (id, none, selection.page)
   trial.forget_keys()
 }
 
@@ -126,7 +127,7 @@ pub fn rename_mode(name: Str) {
 
 pub fn set_start(start: Id?) {
   document.change(changed => mode_edits.set_start(edit changed, @mode.id, start))
-  @chosen_page = selection.page
+  @wanted_page = selection.page
 }
 
 pub fn open_popup(popup: Id?) {

@@ -1,4 +1,4 @@
-// Steps and questions that the page tests share.
+// Steps and questions that the tests in a browser share.
 import test_tabs { BrowserTab, css, open_blank_tab }
 import ./rules/design { Design }
 import ./rules/saved
@@ -14,7 +14,7 @@ pub fn stored(tab: BrowserTab) -> Design? { saved.read(try tab.stored(:local, "d
 
 pub fn show_mode(tab: BrowserTab, name: Str) { tab.click(css(".modes button", showing: name)) }
 
-pub fn choose(tab: BrowserTab, item: Str) {
+pub fn pick_from_file_menu(tab: BrowserTab, item: Str) {
   tab.click("File")
   tab.click(item)
 }
@@ -65,7 +65,7 @@ pub fn drag(tab: BrowserTab, from: (Int, Int), to: (Int, Int)) {
 // The tab that's marked as having its page on show, if there is one.
 pub fn showing(tab: BrowserTab) -> List<Text> { tab.texts(css(".piece[aria-current=page]")) }
 
-// This takes a point in the window, which stays where it is when the page scrolls.
+// This takes a point in the window, which stays where it is when the window scrolls.
 pub fn point_in_window(tab: BrowserTab, x: F64, y: F64) {
   body = tab.bounding_box(css("body"))
   tab.point_at(css("body"), x - body.x, y - body.y)
