@@ -106,6 +106,8 @@ pub proof fn marks_change_only_guessed_tabs(a: Design, b: Design, page: Id?, at:
   }
 
   marks_move_no_arrow(a, b, page)
+  spec from = a.controls[at].id
+  prove hand_wires.target_on(a, page, from, key) == hand_wires.target_on(b, page, from, key)
 }
 
 pub fn PageWiring.reading_order(self) -> List<Size> { flatten(@stops) }
