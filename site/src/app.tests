@@ -2,6 +2,7 @@ import test_tabs { css, open_tab }
 import ./browser_steps { badges, open_design, select, show_mode, summary, wire_tone }
 import ./rules/bounds { Bounds }
 import ./rules/design { Control, Design, Group, Mode, Wire }
+import ./rules/sample_ids { id_at }
 
 with test_tabs
 
@@ -85,13 +86,14 @@ test "random use never breaks the page" {
 // A grid of fields, in several modes, with a dead end to look for a fix for.
 fn large_design(count: Size) -> Design {
   controls = List.filled_by(count, at => Control {
-    id: 100 + at,
+    id: id_at(at),
     kind: :field,
     label: "Field {at}",
     bounds: Bounds { x: 16 + at % 10 * 112, y: 16 + at / 10 * 40, width: 96, height: 32 },
   })
 
-  modes = List.filled_by(8, at => Mode { id: 1 + at, name: "Mode {at}", disabled: [110 + at] })
+  modes =
+    List.filled_by(8, at => Mode { id: 1 + at, name: "Mode {at}", disabled: [id_at(10 + at)] })
   Design {
     width: 1200,
     height: 960,
@@ -109,7 +111,7 @@ fn with_pages(take design: Design) -> Design {
     (design.controls[at].kind, design.controls[at].group) = (:tab, 50)
   }
 
-  for at in 10..190 { design.controls[at].page = 100 + at % 10 }
+  for at in 10..190 { design.controls[at].page = id_at(at % 10) }
   design
 }
 

@@ -1,6 +1,7 @@
 import test_tabs { BrowserTab, css }
 import ../browser_steps { badges, open_design, show_mode }
 import ../rules/keys { Key }
+import ../rules/sample_ids { id_at }
 import ../rules/walk_samples {
   expected_cell, expected_worst, landing, maze_from, start_of, takes_focus, two_traps,
 }
@@ -8,7 +9,7 @@ import ../rules/walk_samples {
 with test_tabs
 
 fn marked(tab: BrowserTab, mark: Str) -> List<Int> {
-  [100, 101, 102, 103, 104, 105, 106].filter(id => tab.count(css("#count-{id}.{mark}")) == 1)
+  List.filled_by(7, at => id_at(at)).filter(id => tab.count(css("#count-{id}.{mark}")) == 1)
 }
 
 test "the badges mark the start, the traps and what's cut off" {

@@ -4,7 +4,7 @@ import ../browser_steps { badges, open_design, piece, select, select_on, summary
 import ../rules/design { Id, Kind }
 import ../rules/page_samples {
   accounts, apply, ask, dialog, dialog_with_split_group, host, large, manual_proxy, medium, network,
-  never_ask, no_proxy, sizes, system_proxy,
+  never_ask, no_proxy, port, sizes, system_proxy,
 }
 
 with test_tabs
@@ -20,7 +20,8 @@ fn dotted(tab: BrowserTab) -> List<Text> { tab.texts(css(".piece:has(.dot)")) }
 
 // The counts of No proxy, System proxy, Manual proxy, Host and Port.
 fn network_counts(tab: BrowserTab) -> Text {
-  List.filled_by(5, at => no_proxy + at).flat_map(id => tab.texts(css("#count-{id}"))).join(" ")
+  ids = [no_proxy, system_proxy, manual_proxy, host, port]
+  ids.flat_map(id => tab.texts(css("#count-{id}"))).join(" ")
 }
 
 fn open_network_page() -> BrowserTab {

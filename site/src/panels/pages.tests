@@ -5,6 +5,7 @@ import ../browser_steps {
   summary,
 }
 import ../rules/page_samples { accounts, cancel, dialog, flat_dialog, general, host, network, port }
+import ../rules/sample_ids { position_for }
 
 with test_tabs
 
@@ -50,7 +51,7 @@ test "a panel that was saved without pages is given them, and Undo brings back a
     ids = dialog().controls.filter(control => control.page == page).map(control => control.id)
     select(tab, ids[0])
     for id in ids[1..] { tab.press_in(piece(id), "shift+enter") }
-    tab.type("On page", dialog().controls[page - 100].label)
+    tab.type("On page", dialog().controls[position_for(page)].label)
     expect selected(tab).size == ids.size
   }
 

@@ -8,6 +8,7 @@ import ../rules/page_samples {
   accounts, cancel, dialog, email, first_name, host, last_name, network, no_proxy, ok, phone, port,
   proxies, strip,
 }
+import ../rules/sample_ids { position_for }
 
 with test_tabs
 
@@ -38,7 +39,7 @@ test "arrowing past another page drops no wire" {
   tab = open_design(design)
   select_on(tab, network, cancel)
   pick_by_keys(tab, "On page", ["down", "down"])
-  design.controls[cancel - 100].page = network
+  design.controls[position_for(cancel)].page = network
   expect stored(tab) == design
 }
 
@@ -145,7 +146,7 @@ fn expect_arrows_pick_directly(tab: BrowserTab, list: Str) {
 test "in each of a control's lists, arrowing to an entry is just like picking it directly" {
   set_time_limit(3m)
   var design = dialog(wires: [(cancel, :up, ok), (cancel, :up, host), (port, :down, cancel)])
-  design.controls[cancel - 100].kind = :tab
+  design.controls[position_for(cancel)].kind = :tab
   tab = open_design(design)
   select_on(tab, network, cancel)
   expect tab.count(css(".details select")) == 3 + Key.all.size

@@ -11,6 +11,7 @@ import ../rules/mode_edits
 import ../rules/page_samples {
   accounts, add, cancel, dialog, email, general, host, network, no_proxy, ok, port,
 }
+import ../rules/sample_ids { position_for }
 
 with test_tabs
 
@@ -26,7 +27,7 @@ fn open_after_moving_add() -> BrowserTab {
 // What those steps used to save.
 fn saved_with_the_wire() -> Design {
   var design = dialog(wires: [(accounts, :right, add)])
-  design.controls[add - 100].page = network
+  design.controls[position_for(add)].page = network
   design.modes[0].disabled = [accounts]
   design
 }

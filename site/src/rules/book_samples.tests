@@ -2,10 +2,11 @@
 // and by README.md. It takes its guesses and its reading order from a plain panel, which has no
 // strip and nothing chosen, and shares no other code with the checks.
 import random
-import ./design { Control, Design, Group, Id, Mode, Wire }
+import ./design { Control, Design, Group, Id, Mode }
 import ./design_samples { cell, design_of, question, radios }
 import ./hiding_samples { Grouping }
 import ./keys { Key }
+import ./sample_ids { id_at, position_for, wire_at }
 import ./wiring { Wiring }
 
 // The first three are the tabs, and the last two are in a popup.
@@ -31,7 +32,7 @@ pub fn Book.design(self) -> Design {
   tabs = List.filled_by(3, at => cell((at + 1) % 3, @strip_row * 2, group: strip, kind: :tab))
   body = List.filled_by(6, at => Control {
     ..cell(at % 2, 1 + at / 2 * 2, group: @body[at].1.group()),
-    page: if @body[at].0 == 3 { none } else { 100 + @body[at].0 },
+    page: if @body[at].0 == 3 { none } else { id_at(@body[at].0) },
   })
 
   var design = design_of(tabs + body + [cell(0, 0, popup: question), cell(1, 0, popup: question)])
@@ -46,19 +47,17 @@ pub fn Book.design(self) -> Design {
   for (from, key, target) in @wires {
     to = target else from
     var pages = [from, to].filter_map(at => design.controls[at].page)
-    if is_tab(100 + from) { pages.push(100 + from) }
-    if pages.all(page => page == pages[0]) {
-      design.wires.push(Wire { from: 100 + from, key, to: 100 + to })
-    }
+    if is_tab(id_at(from)) { pages.push(id_at(from)) }
+    if pages.all(page => page == pages[0]) { design.wires.push(wire_at(from, key, to)) }
   }
 
   design.modes = List.filled_by(2, at => Mode {
     id: 1 + at,
     name: "M{at}",
     popup: if @modes[at].is_open { question } else { none },
-    start: @modes[at].start.map(pick => 100 + pick),
-    disabled: @modes[at].disabled.filter_map(pick => 100 + try pick),
-    hidden: [@modes[at].hidden].filter_map(pick => 100 + try pick),
+    start: @modes[at].start.map(pick => id_at(pick)),
+    disabled: @modes[at].disabled.filter_map(pick => id_at(try pick)),
+    hidden: [@modes[at].hidden].filter_map(pick => id_at(try pick)),
   })
 
   design
@@ -121,17 +120,17 @@ pub fn Model.of(design: Design, mode: Mode) -> Model {
   model
 }
 
-pub fn is_tab(id: Id) -> Bool { id < 103 }
+pub fn is_tab(id: Id) -> Bool { position_for(id) < 3 }
 
 pub fn order_of(plain: Design) -> List<Id> {
   Wiring.of(plain).order.map(at => plain.controls[at].id)
 }
 
-pub fn Model.page_of(self, id: Id) -> Id? { @design.controls[id - 100].page }
+pub fn Model.page_of(self, id: Id) -> Id? { @design.controls[position_for(id)].page }
 
 // The chosen member of a control's group if this page has it, and otherwise that control.
 fn Model.entry(self, page: Id?, id: Id) -> Id {
-  group = @design.controls[id - 100].group
+  group = @design.controls[position_for(id)].group
   chosen = @design.groups.first_where(each => each.id == group)?.chosen else return id
   if @page_of(chosen) is none or @page_of(chosen) == page { chosen } else { id }
 }
@@ -146,7 +145,9 @@ fn Model.pages(self) -> List<Id?> {
 }
 
 pub fn Model.takes_focus(self, id: Id) -> Bool {
-  @design.controls[id - 100].popup == @mode.popup and not @is_off(id) and not @is_off(@page_of(id))
+  @design.controls[position_for(id)].popup == @mode.popup
+    and not @is_off(id)
+    and not @is_off(@page_of(id))
 }
 
 pub fn Model.plain(self, page: Id?) -> Design {
@@ -213,7 +214,7 @@ pub fn Model.is_stuck(self, stand: Stand) -> Bool {
 
 // What the table and the notes should say of a control.
 pub fn Model.cell(self, id: Id) -> Text {
-  popup = @design.controls[id - 100].popup
+  popup = @design.controls[position_for(id)].popup
   is_hidden = @mode.hidden.has(id) or @is_off(@page_of(id))
   if is_hidden and (popup is none or popup == @mode.popup) { return "hidden" }
   if popup != @mode.popup { return "–" }

@@ -1,7 +1,7 @@
-// Small designs for the tests. A control's id is its position plus 100, so that a test notices when
-// one is taken for the other.
+// Small designs for the tests.
 import ./bounds { Bounds }
 import ./design { Control, Design, Group, Id, Kind, Mode, Popup, Wire }
+import ./sample_ids { id_at, with_ids }
 
 pub const section = 10
 pub const radios = 11
@@ -19,10 +19,9 @@ pub fn cell(
   Control { id: 0, kind, label: "", bounds, group, popup }
 }
 
-pub fn design_of(take controls: List<Control>) -> Design {
-  for at in 0..controls.size { controls[at].id = 100 + at }
+pub fn design_of(controls: [Control]) -> Design {
   Design {
-    controls,
+    controls: with_ids(controls),
     groups: [
       Group { id: section, name: "Section" },
       Group { id: radios, name: "Radios", is_one_stop: true },
@@ -47,7 +46,7 @@ pub fn form_over_hidden_list(ring: [Size]) -> Design {
   ])
   design.modes = [Mode { id: 1, name: "General", hidden: [104] }]
   for place, at in ring {
-    (from, to) = (100 + at, 100 + ring[(place + 1) % ring.size])
+    (from, to) = (id_at(at), id_at(ring[(place + 1) % ring.size]))
     design.wires.push(Wire { from, key: :tab, to })
     design.wires.push(Wire { from: to, key: :shift_tab, to: from })
   }

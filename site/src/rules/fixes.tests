@@ -8,6 +8,7 @@ import ./names { NamedDesign }
 import ./page_samples {
   accounts, add, cancel, dialog, general, host, network, no_proxy, ok, port, system_proxy,
 }
+import ./sample_ids { id_at, wire_at }
 import ./walk_samples { Maze, expected_cell, is_skipped }
 import ./wording
 
@@ -88,10 +89,10 @@ test "a suggestion never costs a control in any mode" (
   more_off: [Spot],
 ) {
   var design = design_of(List.filled_by(6, at => cell(at, 0, kind: :field)))
-  for (from, key, to) in wires { hand_wires.set(edit design, 100 + from, key, 100 + to) }
+  for (from, key, to) in wires { hand_wires.set(edit design, id_at(from), key, id_at(to)) }
   design.modes = [
-    Mode { id: 1, name: "", disabled: off[..min(off.size, 2)].map(at => 100 + at) },
-    Mode { id: 2, name: "", hidden: more_off[..min(more_off.size, 2)].map(at => 100 + at) },
+    Mode { id: 1, name: "", disabled: off[..min(off.size, 2)].map(at => id_at(at)) },
+    Mode { id: 2, name: "", hidden: more_off[..min(more_off.size, 2)].map(at => id_at(at)) },
   ]
 
   before = checkups_of(design)
@@ -200,8 +201,8 @@ test "one stray Tab wire that skips controls is always mended, in one step" (
   start: Row,
 ) {
   var design = design_of(List.filled_by(24, row => cell(0, row)))
-  design.modes[0].start = 100 + start
-  design.wires = [Wire { from: 100 + from, key: :tab, to: 100 + to }]
+  design.modes[0].start = id_at(start)
+  design.wires = [wire_at(from, :tab, to)]
   checkup = copy checkups_of(design)[0]
   skips = checkup.findings.first_where(finding => finding is :skipped(_, _)) else return
   fix = suggest(design, checkup, skips) else panic("there's a suggestion")

@@ -4,6 +4,7 @@ import ./design_samples {
 }
 import ./examples { backup_settings }
 import ./page_samples { accounts, add, cancel, dialog, general, host, manual_proxy, network, ok }
+import ./sample_ids { position_for }
 import ./walk_samples { Maze, Spot, expected_cell, two_traps }
 
 test "the notes have the wires, the counts and each trap's keys" {
@@ -219,7 +220,7 @@ test "a label that's on two pages is told apart by its page" {
 test "the notes say which controls are chosen, and give the wires into them" {
   var design = dialog(chosen: manual_proxy)
   design.groups.push(Group { id: 12, name: "", is_one_stop: true, chosen: ok })
-  for id in [cancel, ok] { design.controls[id - 100].group = 12 }
+  for id in [cancel, ok] { design.controls[position_for(id)].group = 12 }
   text = notes(design)
   expect text.contains(
     "\n## Chosen\n\n- “Manual proxy” is chosen in “Proxy”.\n- “OK” is chosen in “Unnamed group”.\n\n##"

@@ -7,6 +7,7 @@ import ./hand_wires
 import ./keys { Key }
 import ./mode_edits { Setting, apply_setting }
 import ./report { Report }
+import ./sample_ids { id_at }
 import ./wiring { Wiring }
 
 pub type Step = Int where 0 <= it < 4
@@ -37,11 +38,11 @@ pub fn Sample.design(self) -> Design {
   open: Id? = if @is_popup { question } else { none }
   other: Id? = if @is_popup { none } else { question }
   var design = design_of(@pieces.map(piece => piece.control(open)) + [@elsewhere.control(other)])
-  var mode = Mode { id: 1, name: "", popup: open, start: @start.map(at => 100 + at) }
-  for at, piece in @pieces { apply_setting(edit mode, [100 + at], piece.setting) }
-  apply_setting(edit mode, [107], @elsewhere.setting)
+  var mode = Mode { id: 1, name: "", popup: open, start: @start.map(at => id_at(at)) }
+  for at, piece in @pieces { apply_setting(edit mode, [id_at(at)], piece.setting) }
+  apply_setting(edit mode, [id_at(7)], @elsewhere.setting)
   design.modes = [mode]
-  for (from, key, to) in @wires { hand_wires.set(edit design, 100 + from, key, 100 + to) }
+  for (from, key, to) in @wires { hand_wires.set(edit design, id_at(from), key, id_at(to)) }
   design
 }
 

@@ -1,6 +1,7 @@
 import ./design { Control, Id }
 import ./design_samples { cell, design_of, placed, radios, section }
 import ./hiding_samples { Piece }
+import ./sample_ids { wire_at }
 
 fn jumps_of(design: Design, disabled: List<Int> = []) -> List<Jump> {
   mode = Mode { id: 1, name: "", disabled }
@@ -10,10 +11,7 @@ fn jumps_of(design: Design, disabled: List<Int> = []) -> List<Jump> {
 
 fn row_with(wires: [(Int, Key, Int)]) -> Design {
   design = design_of(List.filled_by(4, column => cell(column, 0)))
-  Design {
-    ..design,
-    wires: wires.map(((from, key, to)) => Wire { from: 100 + from, key, to: 100 + to }),
-  }
+  Design { ..design, wires: wires.map(((from, key, to)) => wire_at(from, key, to)) }
 }
 
 test "Tab to an earlier control is a jump, and so is Shift+Tab to a later one" {

@@ -4,6 +4,7 @@ import ./page_samples {
   cancel, dialog, dialog_with_split_group, host, manual_proxy, network, never_ask, no_proxy, ok,
   proxies, system_proxy,
 }
+import ./sample_ids { position_for }
 
 test "choosing another member moves the mark, which can be taken off again" {
   var design = dialog()
@@ -22,7 +23,7 @@ test "a page's control leaves the mark on another page, but a shared one takes i
   var design = dialog_with_split_group(chosen: manual_proxy)
   choose(edit design, never_ask)
   expect marks(design) == [manual_proxy]
-  design.controls[never_ask - 100].page = none
+  design.controls[position_for(never_ask)].page = none
   choose(edit design, never_ask)
   expect marks(design) == [never_ask]
 }

@@ -10,6 +10,7 @@ import ./page_samples {
   no_proxy, ok, phone, port, sizes, small, system_proxy,
 }
 import ./reading_order { tab_stops }
+import ./sample_ids { id_at, position_for }
 import ./wiring { Wiring }
 import ./wording
 
@@ -29,7 +30,7 @@ fn cells(design: Design) -> Text {
 }
 
 fn stand(checkup: Checkup, state: Size) -> Stand {
-  (checkup.report.page_at(state), 100 + checkup.report.control_at(state))
+  (checkup.report.page_at(state), id_at(checkup.report.control_at(state)))
 }
 
 // The controls that the focus lands on, from the start.
@@ -55,7 +56,8 @@ test "a mode starts on the page of the control that it names, unless that page c
   var design = started_on(dialog(), host)
   checkup = checkup_of(design)
   expect checkup.report.first_focus()?.page == network
-  expect [network, general, phone].map(id => checkup.report.keystrokes(id - 100)) == [2, 3, 6]
+  expect [network, general, phone].map(id => checkup.report.keystrokes(position_for(id)))
+    == [2, 3, 6]
 
   design.modes[0].disabled = [network]
   expect trail(design, [:right]) == ["General", "Accounts"] and problems(design) == []
@@ -115,7 +117,8 @@ test "a shared control that no keys reach on one page costs the tick" {
   expect problems(design)
     == ["Tab skips 1 control. Tab alone never gets to “Cancel” on the “Network” page."]
   report = copy checkup_of(design).report
-  expect report.states.find(network, cancel - 100) is some(state) and report.routes[state] is none
+  expect report.states.find(network, position_for(cancel)) is some(state)
+    and report.routes[state] is none
 }
 
 test "what Tab lands on after it leaves a page doesn't count for that page" {
@@ -195,8 +198,8 @@ test "a page without the chosen member starts in its group as if nothing were ch
   var design = dialog(chosen: manual_proxy)
   for at in 0..3 { design.controls[at].bounds.y = 424 }
   for id in [no_proxy, system_proxy] {
-    design.controls[id - 100].page = general
-    design.controls[id - 100].bounds.y -= 96
+    design.controls[position_for(id)].page = general
+    design.controls[position_for(id)].bounds.y -= 96
   }
 
   expect trail(design, [:tab, :shift_tab]) == ["No proxy", "First name", "No proxy"]
@@ -253,7 +256,7 @@ fn compare_with_model(book: Book) {
       var skipped = List<Id>(), jumps = Set<Wire>()
       for finding in checkup.findings {
         if finding is :skipped(controls, own) and own == page {
-          skipped = controls.map(at => 100 + at)
+          skipped = controls.map(at => id_at(at))
         }
 
         if finding is :jump(jump) and jump.pages.has(page) and not jump.key.is_arrow() {

@@ -1,7 +1,8 @@
-// A dialog of three pages, for the tests. A control's id is its position plus 100.
+// A dialog of three pages, for the tests. The ids are those that sample_ids.tests gives.
 import ./design { Control, Design, Group, Id, Wire }
 import ./design_samples { placed }
 import ./keys { Key }
+import ./sample_ids { with_ids }
 
 pub const strip = 10
 pub const proxies = 11
@@ -49,15 +50,14 @@ pub fn dialog(wires: [(Id, Key, Id)] = [], chosen: Id? = none) -> Design {
     placed(:button, "Remove", 376, 160, 96, 32),
   ]
 
-  var controls = tabs.map(control => Control { ..control, group: strip })
+  controls = tabs.map(control => Control { ..control, group: strip })
     + buttons
     + on_general.map(control => Control { ..control, page: general })
     + radios.map(control => Control { ..control, page: network, group: proxies })
     + on_network.map(control => Control { ..control, page: network })
     + on_accounts.map(control => Control { ..control, page: accounts })
-  for at in 0..controls.size { controls[at].id = 100 + at }
   Design {
-    controls,
+    controls: with_ids(controls),
     groups: [
       Group { id: strip, name: "Pages", is_one_stop: true },
       Group { id: proxies, name: "Proxy", is_one_stop: true, chosen },
@@ -104,8 +104,10 @@ pub fn sizes(chosen: Id? = none) -> Design {
   }
 
   controls.push(placed(:button, "Apply", 48, 240, 96, 32))
-  for at in 0..controls.size { controls[at].id = 100 + at }
-  Design { controls, groups: [Group { id: 11, name: "Size", is_one_stop: true, chosen }] }
+  Design {
+    controls: with_ids(controls),
+    groups: [Group { id: 11, name: "Size", is_one_stop: true, chosen }],
+  }
 }
 
 pub fn labels_on(design: Design, page: Id?) -> List<Text> {

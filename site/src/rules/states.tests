@@ -1,6 +1,7 @@
 import ./book_samples { Book, Model, Stand, book_from }
 import ./examples { backup_settings }
 import ./page_samples { accounts, cancel, dialog, general, network, no_proxy, ok, port }
+import ./sample_ids { position_for }
 
 fn stand(design: Design, focus: Focus) -> Stand { (focus.page, design.controls[focus.at].id) }
 
@@ -35,7 +36,7 @@ fn check_every_key(book: Book) {
   for mode in design.modes {
     map = states.map(design, Wiring.of(design), mode)
     for (page, id), landings in Model.of(design, mode).moves {
-      from = states.find(page, id - 100) else panic("it's on that page")
+      from = states.find(page, position_for(id)) else panic("it's on that page")
       expect map.can_focus[from]
       expect Key.all.map(key => stand(design, states.all[map.press(from, key)])) == landings
     }

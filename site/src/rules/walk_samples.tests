@@ -1,10 +1,11 @@
 // Generated panels that are full of traps, and a slow model of the focus in them. The model goes by
 // ids and by README.md, and shares no code with the checks.
 import random
-import ./design { Design, Id, Mode, Wire }
+import ./design { Design, Id, Mode }
 import ./design_samples { cell, design_of, question }
 import ./hiding_samples { Grouping }
 import ./keys { Key }
+import ./sample_ids { id_at, wire_at }
 
 pub type Spot = Int where 0 <= it < 7
 
@@ -26,13 +27,11 @@ pub fn Maze.design(self) -> Design {
         else => at
       }
 
-      design.wires.push(Wire { from: 100 + at, key, to: 100 + to })
+      design.wires.push(wire_at(at, key, to))
     }
   }
 
-  for (from, key, to) in @more {
-    design.wires.push(Wire { from: 100 + from, key, to: 100 + to })
-  }
+  for (from, key, to) in @more { design.wires.push(wire_at(from, key, to)) }
 
   design.modes = List.filled_by(2, at => @modes[at].mode(at))
   design
@@ -50,9 +49,9 @@ fn Settings.mode(self, at: Size) -> Mode {
     id: 1 + at,
     name: "M{at}",
     popup: if @is_open { question } else { none },
-    start: @start.map(spot => 100 + spot),
-    disabled: if @disabled is some(spot) { [100 + spot] } else { [] },
-    hidden: if @hidden is some(spot) { [100 + spot] } else { [] },
+    start: @start.map(spot => id_at(spot)),
+    disabled: if @disabled is some(spot) { [id_at(spot)] } else { [] },
+    hidden: if @hidden is some(spot) { [id_at(spot)] } else { [] },
   }
 }
 

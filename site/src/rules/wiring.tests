@@ -7,6 +7,7 @@ import ./hiding_samples { Piece }
 import ./mark_edits
 import ./page_samples { accounts, add, cancel, dialog, general, host, network, ok }
 import ./placing
+import ./sample_ids { id_at, position_for }
 
 // Where one key's wire leads from each control.
 fn targets(design: Design, key: Key) -> List<Size> {
@@ -96,7 +97,7 @@ test "a wire that's set by hand replaces just its own guess" {
 }
 
 fn target(design: Design, page: Id?, from: Id, key: Key) -> Id {
-  100 + Wiring.of(design).on(page).wires[from - 100][Int(key)]
+  id_at(Wiring.of(design).on(page).wires[position_for(from)][Int(key)])
 }
 
 test "Tab and Shift+Tab enter the strip at the showing page's tab" {
@@ -131,7 +132,7 @@ test "each page is guessed as a plain panel would be, with the other pages delet
   var design = design_of(
     dialog().controls[..3] + pieces.map(((piece, home)) => Control {
       ..piece.control(none),
-      page: if home == 3 { none } else { general + home },
+      page: if home == 3 { none } else { id_at(home) },
     })
   )
   design.groups.push(Group { id: 12, name: "Pages", is_one_stop: true })
