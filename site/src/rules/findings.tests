@@ -5,20 +5,16 @@ import ./design_samples {
 import ./examples { backup_settings }
 import ./hand_wires
 import ./hiding_samples { Sample, without_hidden }
+import ./sample_checks { checkups_of, first_checkup }
 
 const list_loops_on = Finding.jump(Jump { from: 9, key: :shift_tab, to: 10 })
 const add_loops_back = Finding.jump(Jump { from: 10, key: :tab, to: 9 })
 
 fn dead_end(at: Size, key: Key) -> Finding { :jump(Jump { from: at, key, to: at }) }
 
-fn example_checkups() -> List<Checkup> {
-  design = backup_settings()
-  check_every_mode(design, Wiring.of(design))
-}
-
 test "each of the example's modes has the problems that it was built to show" {
   [first_run, everyday, offline, managed, confirming] =
-    example_checkups() else panic("it has five modes")
+    checkups_of(backup_settings()) else panic("it has five modes")
   keys: Route = [:shift_tab, :shift_tab, :shift_tab, :shift_tab]
   expect first_run.findings == [
     :trap(Trap { keys, entry: 10, members: [9, 10] }),
@@ -40,11 +36,9 @@ test "each of the example's modes has the problems that it was built to show" {
 }
 
 test "the keys that show a jump end with the jump itself" {
-  report = example_checkups()[0].report
+  report = checkups_of(backup_settings())[0].report
   expect add_loops_back.keys(report) == some([:shift_tab, :shift_tab, :shift_tab, :shift_tab, :tab])
 }
-
-fn first_checkup(design: Design) -> Checkup { check(design, Wiring.of(design), design.modes[0]) }
 
 test "a loop that holds the start is no trap, and what it cuts off isn't skipped as well" {
   var design = backup_settings()

@@ -8,13 +8,12 @@ import ./names { NamedDesign }
 import ./page_samples {
   accounts, add, cancel, dialog, general, host, network, no_proxy, ok, port, system_proxy,
 }
+import ./sample_checks { checkups_of, first_checkup }
 import ./sample_ids { id_at, wire_at }
 import ./walk_samples { Maze, expected_cell, is_skipped }
 import ./wording
 
 const tab_from_add = Fix.remove(Slot { from: 11, key: :tab })
-
-fn checkups_of(design: Design) -> List<Checkup> { check_every_mode(design, Wiring.of(design)) }
 
 fn first_fix(design: Design, mode: Size) -> Fix? {
   checkup = copy checkups_of(design)[mode]
@@ -49,7 +48,7 @@ test "a skipped control is wired from the radio that Tab lands on, not from the 
   // The guess would lead to a disabled control, whose own wire skips the fourth as well.
   design.modes = [Mode { id: 1, name: "", disabled: [102] }]
   design.wires = [Wire { from: 100, key: :tab, to: 104 }, Wire { from: 102, key: :tab, to: 104 }]
-  expect checkups_of(design)[0].findings == [:skipped([3], none)]
+  expect first_checkup(design).findings == [:skipped([3], none)]
   expect first_fix(design, 0) == Fix.set(Wire { from: 100, key: :tab, to: 103 })
 }
 
@@ -74,7 +73,7 @@ test "a way in isn't suggested if it leads on to a trap" {
   ])
   design.modes[0].disabled = [101]
   design.wires = [Key.tab, :shift_tab].map(key => Wire { from: 103, key, to: 103 })
-  expect checkups_of(design)[0].findings == [:unreachable([2, 3])]
+  expect first_checkup(design).findings == [:unreachable([2, 3])]
   expect first_fix(design, 0) is none
 
   design.wires.clear()
@@ -115,7 +114,7 @@ test "a suggested wire skips no usable control, in the order of what the mode sh
   sample: Sample,
 ) {
   design = sample.design()
-  checkup = copy checkups_of(design)[0]
+  checkup = first_checkup(design)
   bare = without_hidden(design)
   shown = Wiring.of(bare).order.filter_map(at => design.position_of(bare.controls[at].id))
   for finding in checkup.findings {
@@ -203,17 +202,17 @@ test "one stray Tab wire that skips controls is always mended, in one step" (
   var design = design_of(List.filled_by(24, row => cell(0, row)))
   design.modes[0].start = id_at(start)
   design.wires = [wire_at(from, :tab, to)]
-  checkup = copy checkups_of(design)[0]
+  checkup = first_checkup(design)
   skips = checkup.findings.first_where(finding => finding is :skipped(_, _)) else return
   fix = suggest(design, checkup, skips) else panic("there's a suggestion")
-  expect checkups_of(fix.applied_to(design))[0].findings == []
+  expect first_checkup(fix.applied_to(design)).findings == []
 }
 
 // The advice for the dialog's first problem, which has to earn the tick.
 fn advice_for(wires: [(Id, Key, Id)]) -> Text {
   design = dialog(wires: wires)
   fix = first_fix(design, 0) else panic("there's a suggestion")
-  expect checkups_of(fix.applied_to(design))[0].findings == []
+  expect first_checkup(fix.applied_to(design)).findings == []
   wording.advice(NamedDesign.of(design), Wiring.of(design), fix)
 }
 
@@ -276,7 +275,7 @@ test "no suggestion is a new wire that turns the page" {
   set_time_limit(2m)
   for seed in 0..150 {
     design = book_from(seed).design()
-    checkup = copy checkups_of(design)[0]
+    checkup = first_checkup(design)
     for finding in checkup.findings {
       some(:set(wire)) = suggest(design, checkup, finding) else continue
       if is_tab(wire.to) { expect design.page_of(wire.from) == wire.to }

@@ -4,6 +4,7 @@ import ./design_samples {
 }
 import ./examples { backup_settings }
 import ./page_samples { accounts, add, cancel, dialog, general, host, manual_proxy, network, ok }
+import ./sample_checks { first_checkup }
 import ./sample_ids { position_for }
 import ./walk_samples { Maze, Spot, expected_cell, two_traps }
 
@@ -121,7 +122,7 @@ test "a mode with a tick still owns up to its intended jumps, and to a popup tha
     popup: question,
   })
 
-  expect findings.check(design, Wiring.of(design), design.modes[0]).findings == []
+  expect first_checkup(design).findings == []
   expect from_heading(notes(design), "Mode: General") == [
     "The focus starts on “First name”.",
     "No problems were found.",
@@ -150,7 +151,7 @@ test "an intended move is listed only under the modes where it would be a proble
 test "marking jumps as intended takes no line out of any mode's notes" (maze: Maze, marks: [Bool]) {
   var design = maze.design()
   before = notes(design)
-  jumps = findings.check(design, Wiring.of(design), design.modes[0]).findings
+  jumps = first_checkup(design).findings
   for at, finding in jumps {
     if finding is :jump(jump) and marks.get(at) != false {
       design.intended.push(jump.as_wire(design))

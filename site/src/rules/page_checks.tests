@@ -1,48 +1,18 @@
 // The checks of a panel with pages, from the counts to the words of each problem.
 import ./book_samples { Book, Model, Stand, book_from, is_tab }
 import ./count_sheet
-import ./design { Design, Id, Mode, Wire }
-import ./findings { Checkup, check, check_every_mode }
+import ./design { Id, Mode, Wire }
+import ./findings { Checkup }
 import ./keys { Key }
-import ./names { NamedDesign }
 import ./page_samples {
-  accounts, add, cancel, dialog, flat_dialog, general, host, large, manual_proxy, medium, network,
-  no_proxy, ok, phone, port, sizes, small, system_proxy,
+  accounts, add, cancel, dialog, flat_dialog, general, host, network, ok, phone, port,
 }
 import ./reading_order { tab_stops }
+import ./sample_checks { cells, checkups_of, first_checkup, problems, started_on, trail }
 import ./sample_ids { id_at, position_for }
-import ./wiring { Wiring }
-import ./wording
-
-fn checkup_of(design: Design) -> Checkup { check(design, Wiring.of(design), design.modes[0]) }
-
-fn problems(design: Design) -> List<Text> {
-  (named, checkup) = (NamedDesign.of(design), checkup_of(design))
-  checkup.findings.map(finding => {
-    title = wording.title(named, checkup, finding)
-    "{title}. {wording.explanation(named, checkup, finding, in_full: true)}"
-  })
-}
-
-fn cells(design: Design) -> Text {
-  checkup = checkup_of(design)
-  List.filled_by(design.controls.size, at => count_sheet.cell(design, checkup, at).text()).join(" ")
-}
 
 fn stand(checkup: Checkup, state: Size) -> Stand {
   (checkup.report.page_at(state), id_at(checkup.report.control_at(state)))
-}
-
-// The controls that the focus lands on, from the start.
-fn trail(design: Design, keys: [Key]) -> List<Text> {
-  report = copy checkup_of(design).report
-  report.map.trail(report.start else return [], keys)
-    .map(state => design.controls[report.control_at(state)].label)
-}
-
-fn started_on(take design: Design, start: Id) -> Design {
-  design.modes[0].start = start
-  design
 }
 
 test "the dialog has a tick, and its counts are the fewest across its pages" {
@@ -54,7 +24,7 @@ test "the dialog has a tick, and its counts are the fewest across its pages" {
 
 test "a mode starts on the page of the control that it names, unless that page can't show" {
   var design = started_on(dialog(), host)
-  checkup = checkup_of(design)
+  checkup = first_checkup(design)
   expect checkup.report.first_focus()?.page == network
   expect [network, general, phone].map(id => checkup.report.keystrokes(position_for(id)))
     == [2, 3, 6]
@@ -76,7 +46,7 @@ test "a page with no way off it is a trap, which holds the shared controls too" 
     expect problems(started) == [
       "Trap at “Accounts”. No key takes the focus out of “Accounts”, “Cancel”, “OK”, “Accounts list”, “Add” and “Remove”.",
     ]
-    checkup = checkup_of(started)
+    checkup = first_checkup(started)
     expect checkup.findings[0].keys(checkup.report) == keys[spared..]
   }
 
@@ -103,7 +73,7 @@ test "each page's skips are one problem, and a control is tallied once" {
   design = dialog(wires: [(port, :tab, ok), (add, :tab, ok)])
   expect problems(design)[1]
     == "Tab skips 2 controls. Tab alone never gets to “Cancel” and “Remove” on the “Accounts” page."
-  expect checkup_of(design).tally().skipped == 2
+  expect first_checkup(design).tally().skipped == 2
 }
 
 test "a shared control that no keys reach on one page costs the tick" {
@@ -116,7 +86,7 @@ test "a shared control that no keys reach on one page costs the tick" {
   ])
   expect problems(design)
     == ["Tab skips 1 control. Tab alone never gets to “Cancel” on the “Network” page."]
-  report = copy checkup_of(design).report
+  report = copy first_checkup(design).report
   expect report.states.find(network, position_for(cancel)) is some(state)
     and report.routes[state] is none
 }
@@ -137,7 +107,7 @@ test "a jump on several pages is listed once, and names them" {
 }
 
 test "the keys that show a jump lead to its page first" {
-  checkup = checkup_of(dialog(wires: [(ok, :tab, port)]))
+  checkup = first_checkup(dialog(wires: [(ok, :tab, port)]))
   expect checkup.findings.map(finding => finding.keys(checkup.report))
     == [some([:right, :shift_tab, :tab])]
 }
@@ -146,63 +116,6 @@ test "without its strip, the dialog is checked as one page" {
   expect trail(flat_dialog(), [:tab, :tab]) == ["General", "First name", "Accounts list"]
   expect cells(flat_dialog()) == "0 1 1 2 1 1 3 2 4 3 2 3 4 4 4 3 2 4 3"
     and problems(flat_dialog()) == []
-}
-
-// The counts of No proxy, System proxy, Manual proxy, Host and Port.
-fn network_counts(design: Design) -> Text { cells(design).split(' ').list()[11..16].join(" ") }
-
-test "the counts follow Tab into a group at its chosen member" {
-  design = dialog(chosen: manual_proxy)
-  expect trail(design, [:right, :tab, :tab, :shift_tab, :down]).join(", ")
-    == "General, Network, Manual proxy, Host, Manual proxy, No proxy"
-  expect network_counts(design) == "3 3 2 3 3" and problems(design) == []
-  expect network_counts(dialog(chosen: system_proxy)) == "3 2 3 3 3"
-}
-
-test "a wire that was set by hand still leads to another member" {
-  design = dialog(wires: [(network, :tab, no_proxy)], chosen: manual_proxy)
-  expect trail(design, [:right, :tab, :tab, :shift_tab]).join(", ")
-    == "General, Network, No proxy, Host, Manual proxy"
-  expect network_counts(design) == "2 3 3 3 3" and problems(design) == []
-}
-
-test "a mode that would start in a group starts on its chosen member, unless it names another" {
-  expect cells(sizes()) == "0 1 2 1 1"
-  expect cells(sizes(chosen: large)) == "2 1 0 1 1" and problems(sizes(chosen: large)) == []
-  design = started_on(sizes(chosen: large), small)
-  expect cells(design) == "0 1 2 1 1" and problems(design) == []
-  expect trail(design, [:down, :tab, :tab]) == ["Small", "Medium", "Apply", "Large"]
-}
-
-test "a start that can't have the focus gives way to the chosen member" {
-  var design = started_on(sizes(chosen: large), each(small, medium))
-  design.modes[0].disabled = [small, medium]
-  expect trail(design, []) == ["Large"]
-}
-
-test "the focus never rests on a chosen member that's disabled or hidden" {
-  var design = sizes(chosen: large), paged = dialog(chosen: manual_proxy)
-  if each(false, true) {
-    (design.modes[0].hidden, paged.modes[0].hidden) = ([large], [manual_proxy])
-  } else {
-    (design.modes[0].disabled, paged.modes[0].disabled) = ([large], [manual_proxy])
-  }
-
-  expect trail(design, [:tab, :tab]) == ["Small", "Apply", "Apply"]
-  expect trail(paged, [:right, :tab]) == ["General", "Network", "Host"]
-  expect problems(paged)
-    == ["2 unreachable controls. No keys lead to “No proxy” and “System proxy”."]
-}
-
-test "a page without the chosen member starts in its group as if nothing were chosen" {
-  var design = dialog(chosen: manual_proxy)
-  for at in 0..3 { design.controls[at].bounds.y = 424 }
-  for id in [no_proxy, system_proxy] {
-    design.controls[position_for(id)].page = general
-    design.controls[position_for(id)].bounds.y -= 96
-  }
-
-  expect trail(design, [:tab, :shift_tab]) == ["No proxy", "First name", "No proxy"]
 }
 
 // The Tab and Shift+Tab keys that go backward or nowhere on a page, by README.md.
@@ -232,7 +145,7 @@ fn tab_jumps(model: Model, page: Id?) -> List<Wire> {
 
 fn compare_with_model(book: Book) {
   design = book.design()
-  for checkup in check_every_mode(design, Wiring.of(design)) {
+  for checkup in checkups_of(design) {
     (model, report) = (Model.of(design, checkup.mode), copy checkup.report)
     expect report.start.map(state => stand(checkup, state)) == model.start
     expect report.shown_pages() == model.shown_pages()
@@ -292,5 +205,5 @@ test "the guesses alone make no trap, skip or jump, wherever the strip is and wh
 ) {
   var design = Book { ..book, wires: [] }.design()
   design.modes = [Mode { id: 1, name: "", start: design.modes[0].start }]
-  expect checkup_of(design).findings.filter(finding => finding is not :unreachable(_)) == []
+  expect first_checkup(design).findings.filter(finding => finding is not :unreachable(_)) == []
 }

@@ -1,7 +1,6 @@
 import ./control_edits
 import ./design { Kind, Popup, Wire }
 import ./examples { backup_settings }
-import ./findings
 import ./group_edits
 import ./hand_wires
 import ./jumps
@@ -10,7 +9,7 @@ import ./mark_edits
 import ./mode_edits { Setting }
 import ./page_edits
 import ./page_samples { dialog, flat_dialog, general, host, manual_proxy, network, ok, phone }
-import ./wiring { Wiring }
+import ./sample_checks { checkups_of }
 
 test "a design reads back as it was written" {
   expect read(write(backup_settings())) == backup_settings()
@@ -193,5 +192,5 @@ test "whatever is done to a design, it can be saved, read back and checked" (
   }
 
   expect read(write(design)) == design
-  expect findings.check_every_mode(design, Wiring.of(design)).size == design.modes.size
+  expect checkups_of(design).size == design.modes.size
 }
