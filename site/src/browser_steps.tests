@@ -1,13 +1,21 @@
 // Steps and questions that the tests in a browser share.
 import test_tabs { BrowserTab, css, open_blank_tab }
-import ./rules/design { Design }
+import ./rules/design { Design, Id }
 import ./rules/saved
 
-pub fn open_design(design: Design) -> BrowserTab {
+// Opens the web page with this text saved as its design.
+pub fn open_saved(text: Str) -> BrowserTab {
   tab = open_blank_tab()
-  tab.store(:local, "design", saved.write(design))
+  tab.store(:local, "design", text)
   tab.visit("/")
   tab
+}
+
+pub fn open_design(design: Design) -> BrowserTab { open_saved(saved.write(design)) }
+
+// A tab that's frozen, or that's kept for the Back button, doesn't hear of another tab's save.
+pub fn save_in_another_tab(tab: BrowserTab, design: Design, is_heard: Bool = true) {
+  tab.store(:local, "design", saved.write(design), is_heard: is_heard)
 }
 
 pub fn stored(tab: BrowserTab) -> Design? { saved.read(try tab.stored(:local, "design")) }
@@ -47,6 +55,9 @@ pub fn select_on(tab: BrowserTab, page: Int, id: Int) {
 }
 
 pub fn selected(tab: BrowserTab) -> List<Text> { tab.texts(css(".piece[aria-pressed=true]")) }
+
+// The control that has the focus ring during a trial.
+pub fn ringed(tab: BrowserTab) -> Id? { (try tab.attribute(css(".focus-ring"), "data-on")).to_int() }
 
 // These take points in the mockup's own pixels.
 pub fn point_at(tab: BrowserTab, x: Int, y: Int) { tab.point_at(css("#drawing"), F64(x), F64(y)) }

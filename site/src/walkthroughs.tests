@@ -1,7 +1,9 @@
 // Whole jobs, done as a designer would do them, in a window of 1440 × 900.
 import test_tabs { BrowserTab, css }
-import ./browser_steps { drag, open_design, piece, select, select_on, showing, stored, summary }
-import ./rules/design { Id, Wire }
+import ./browser_steps {
+  drag, open_design, piece, ringed, select, select_on, showing, stored, summary,
+}
+import ./rules/design { Wire }
 import ./rules/page_samples {
   accounts, add, cancel, dialog, general, host, labels_on, manual_proxy, network, no_proxy, ok,
   port, system_proxy,
@@ -17,8 +19,6 @@ fn open_dialog() -> BrowserTab {
 
 // The words that a closed list shows.
 fn entry(tab: BrowserTab, list: Str) -> Text { tab.texts(list)[0] }
-
-fn ringed(tab: BrowserTab) -> Id? { (try tab.attribute(css(".focus-ring"), "data-on")).to_int() }
 
 test "dragging a key to a shared control takes over the showing page, and leaves another's wire" {
   set_time_limit(2m)

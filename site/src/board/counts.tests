@@ -1,5 +1,5 @@
 import test_tabs { BrowserTab, css }
-import ../browser_steps { badges, open_design, show_mode }
+import ../browser_steps { badges, open_design, ringed, show_mode }
 import ../rules/keys { Key }
 import ../rules/sample_ids { id_at }
 import ../rules/walk_samples {
@@ -44,7 +44,7 @@ test "the badges, the table and a trial agree with a slow model" {
   for key in [Key.tab, :up, :shift_tab, :up, :tab] {
     tab.press(key.name.replace("_", "+"))
     focus = landing(design, mode, focus, key)
-    expect tab.attribute(css(".focus-ring"), "data-on") == "{focus}"
+    expect ringed(tab) == focus
     expect tab.count(css(".focus-ring.trapped")) == trapped.count(id => id == focus)
   }
 }

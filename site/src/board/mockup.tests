@@ -1,7 +1,7 @@
 import test_tabs { BrowserTab, css, wait }
 import ../browser_steps {
-  badges, drag, open_design, open_finding, piece, select, selected, show_mode, showing, summary,
-  wire_tone,
+  badges, drag, open_design, open_finding, piece, ringed, select, selected, show_mode, showing,
+  summary, wire_tone,
 }
 import ../rules/design { Mode }
 import ../rules/page_samples { accounts, add, cancel, dialog, general, host, network, ok, port }
@@ -11,7 +11,7 @@ with test_tabs
 const shared: List<Text> = ["General", "Network", "Accounts", "Cancel", "OK"]
 const on_network: List<Text> = ["No proxy", "System proxy", "Manual proxy", "Host", "Port"]
 
-fn ringed(tab: BrowserTab) -> Text { tab.texts(css(".log li span:last-child")).last() else "" }
+fn last_logged(tab: BrowserTab) -> Text { tab.texts(css(".log li span:last-child")).last() else "" }
 
 test "the mockup shows one page and the shared controls, and selecting a tab turns it" {
   tab = open_design(dialog())
@@ -46,15 +46,15 @@ test "trying the keys turns the page, and the page that was being edited comes b
   tab.click("Try the keys")
   expect showing(tab) == ["General"]
   tab.press("right")
-  expect ringed(tab) == "Network" and tab.texts(css(".piece")) == shared + on_network
+  expect last_logged(tab) == "Network" and tab.texts(css(".piece")) == shared + on_network
   tab.press("tab")
-  expect ringed(tab) == "No proxy"
+  expect last_logged(tab) == "No proxy"
   for label in ["Network", "OK", "Cancel", "Port"] {
     tab.press("shift+tab")
-    expect ringed(tab) == label and showing(tab) == ["Network"]
+    expect last_logged(tab) == label and showing(tab) == ["Network"]
   }
 
-  expect tab.attribute(css(".focus-ring"), "data-on") == "{port}"
+  expect ringed(tab) == port
   for key in ["tab", "tab", "tab", "right"] { tab.press(key) }
   expect tab.count(css(".wire")) == 2 and wire_tone(tab, "101 right 102") == "trail"
   tab.press("escape")

@@ -1,6 +1,8 @@
 // Choosing a member of a one-stop group.
 import test_tabs { BrowserTab, css }
-import ../browser_steps { badges, open_design, piece, select, select_on, summary, wire_tone }
+import ../browser_steps {
+  badges, open_design, piece, ringed, select, select_on, summary, wire_tone,
+}
 import ../rules/design { Id, Kind }
 import ../rules/page_samples {
   accounts, apply, ask, dialog, dialog_with_split_group, host, large, manual_proxy, medium, network,
@@ -116,7 +118,7 @@ test "a mode starts on the chosen radio unless it names another, and keys don't 
   tab.click("Try the keys")
   for (key, id) in [("down", medium), ("tab", apply), ("tab", large)] {
     tab.press(key)
-    expect tab.attribute(css(".focus-ring"), "data-on") == "{id}" and dotted(tab) == ["Large"]
+    expect ringed(tab) == id and dotted(tab) == ["Large"]
   }
 }
 

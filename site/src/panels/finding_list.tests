@@ -1,5 +1,5 @@
 import test_tabs { css, open_tab, wait }
-import ../browser_steps { badges, open_design, show_mode, summary, wire_tone }
+import ../browser_steps { badges, open_design, ringed, show_mode, summary, wire_tone }
 import ../rules/design { Design, Wire }
 import ../rules/design_samples {
   along_the_rows, cell, design_of, down_the_columns, form, form_over_hidden_list,
@@ -84,5 +84,5 @@ test "each of two traps has its own keys, and playing them ends in it" {
   tab.click(css(".finding > button", showing: "Trap at “C2”"))
   tab.click("Play the keys")
   wait(3s)
-  expect tab.attribute(css(".focus-ring.trapped"), "data-on") == "102"
+  expect ringed(tab) == 102 and tab.count(css(".focus-ring.trapped")) == 1
 }

@@ -1,14 +1,7 @@
-import test_tabs { BrowserTab, css, open_blank_tab, open_tab }
-import ../browser_steps { pick_from_file_menu, piece }
+import test_tabs { BrowserTab, css, open_tab }
+import ../browser_steps { open_saved, pick_from_file_menu, piece }
 
 with test_tabs
-
-fn open_with(text: Str) -> BrowserTab {
-  tab = open_blank_tab()
-  tab.store(:local, "design", text)
-  tab.visit("/")
-  tab
-}
 
 fn warnings(tab: BrowserTab) -> Size { tab.count(css(".stage .alert")) }
 
@@ -22,7 +15,7 @@ fn downloaded(tab: BrowserTab, warning: Int = 1) -> Text? {
 }
 
 test "the warning and its text stay through edits and reloads, until it's dismissed" {
-  tab = open_with("broken")
+  tab = open_saved("broken")
   expect tab.texts(css(".pane")) == ["Backup settings"] and warnings(tab) == 1
   tab.click("Add a list")
   expect tab.is_visible("A panel that was saved here earlier couldn't be read.")
@@ -37,7 +30,7 @@ test "the warning and its text stay through edits and reloads, until it's dismis
 test "the download is the exact text, before a new panel and after" {
   set_time_limit(2m)
   text = each("", " \{\"title\": \"Größe 😀\",\r\n\t", `{"controls":[],"width":-1}`)
-  tab = open_with(text)
+  tab = open_saved(text)
   expect downloaded(tab) == text
   pick_from_file_menu(tab, "New empty panel")
   tab.reload()
@@ -45,7 +38,7 @@ test "the download is the exact text, before a new panel and after" {
 }
 
 test "a warning that's dismissed before any edit stays away, until a save is damaged again" {
-  tab = open_with("broken")
+  tab = open_saved("broken")
   press(tab, "Dismiss")
   tab.reload()
   expect warnings(tab) == 0
@@ -57,7 +50,7 @@ test "a warning that's dismissed before any edit stays away, until a save is dam
 }
 
 test "a second damaged save gets its own warning, and a double click dismisses only one" {
-  tab = open_with("first")
+  tab = open_saved("first")
   tab.click("Add a list")
   tab.store(:local, "design", "second", is_heard: false)
   tab.click("Add a button")
@@ -69,7 +62,7 @@ test "a second damaged save gets its own warning, and a double click dismisses o
 }
 
 test "every tab shows the warning, and dismissing it erases no tab's work" {
-  (first, second) = (open_with("broken"), open_tab("/"))
+  (first, second) = (open_saved("broken"), open_tab("/"))
   second.click("Add a list")
   expect warnings(first) == 1 and warnings(second) == 1
   press(first, "Dismiss")
@@ -79,7 +72,7 @@ test "every tab shows the warning, and dismissing it erases no tab's work" {
 }
 
 test "dismissing it in a tab that missed a save keeps that save" {
-  tab = open_with("broken")
+  tab = open_saved("broken")
   work = `{"title":"An hour's work","controls":[]}`
   tab.store(:local, "design", work, is_heard: false)
   press(tab, "Dismiss")
@@ -88,7 +81,7 @@ test "dismissing it in a tab that missed a save keeps that save" {
 }
 
 test "edits that there was no room to save outlast the warning" {
-  tab = open_with("broken")
+  tab = open_saved("broken")
   tab.set_storage_full(true)
   tab.click("Add a list")
   expect downloaded(tab) == "broken"

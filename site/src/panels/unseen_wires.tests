@@ -1,8 +1,8 @@
 // Wires that a change of page could leave out of sight.
 import test_tabs { BrowserTab, css }
 import ../browser_steps {
-  hold_and_move, open_design, pick_from_file_menu, piece, select, select_on, selected, show_mode,
-  stored, summary, wire_tone,
+  hold_and_move, open_design, pick_from_file_menu, piece, ringed, select, select_on, selected,
+  show_mode, stored, summary, wire_tone,
 }
 import ../rules/design { Design, Id }
 import ../rules/hand_wires
@@ -39,7 +39,7 @@ test "the focus follows no wire from a disabled tab into another page, even in a
   tab.click("Try the keys")
   for id in [network, general] {
     tab.press("right")
-    expect tab.attribute(css(".focus-ring"), "data-on") == "{id}"
+    expect ringed(tab) == id
   }
 }
 

@@ -1,6 +1,6 @@
 import test_tabs { css, open_tab }
 import ../browser_steps {
-  badges, drag, open_design, piece, select, select_on, show_mode, summary, wire_tone,
+  badges, drag, open_design, piece, ringed, select, select_on, show_mode, summary, wire_tone,
 }
 import ../rules/page_samples { accounts, add, cancel, dialog, general, host, network, ok }
 
@@ -40,7 +40,7 @@ test "a wire out of an open popup is never followed" {
   expect tab.texts(css(".detour")) == ["That's behind the popup, so the focus stays put."]
   tab.click("Try the keys")
   tab.press("down")
-  expect tab.attribute(css(".focus-ring"), "data-on") == "17"
+  expect ringed(tab) == 17
 }
 
 test "dragging a key onto a control wires it, and frees the trap" {

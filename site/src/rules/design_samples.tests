@@ -1,6 +1,7 @@
 // Small designs for the tests.
 import ./bounds { Bounds }
 import ./design { Control, Design, Group, Id, Kind, Mode, Popup, Wire }
+import ./examples { backup_settings }
 import ./sample_ids { id_at, with_ids }
 
 pub const section = 10
@@ -64,3 +65,6 @@ pub fn form(ring: [Size]) -> Design {
 
 pub const along_the_rows: List<Size> = [0, 1, 2, 3]
 pub const down_the_columns: List<Size> = [0, 2, 1, 3]
+
+// The example, told apart from it by its title.
+pub fn titled(title: Str) -> Design { Design { ..backup_settings(), title } }

@@ -1,19 +1,15 @@
-import test_tabs { BrowserTab, css, open_tab }
-import ../browser_steps { drag, open_finding, pick_from_file_menu, piece, show_mode }
+import test_tabs { css, open_tab }
+import ../browser_steps {
+  drag, open_finding, pick_from_file_menu, piece, save_in_another_tab, show_mode,
+}
 import ../rules/control_edits
+import ../rules/design_samples { titled }
 
 with test_tabs
 
-// A tab that's frozen, or that's kept for the Back button, doesn't hear of another tab's save.
-fn save_unheard(tab: BrowserTab, design: Design) {
-  tab.store(:local, "design", saved.write(design), is_heard: false)
-}
-
-fn titled(title: Str) -> Design { Design { ..examples.backup_settings(), title } }
-
 test "a tab that missed another's save adds to that work, and doesn't erase it" {
   tab = open_tab("/")
-  save_unheard(tab, titled("An hour's work"))
+  save_in_another_tab(tab, titled("An hour's work"), is_heard: false)
   tab.click("Add a button")
   tab.reload()
   expect tab.texts(css(".pane")) == ["An hour's work"] and tab.texts(piece(19)) == ["Button 1"]
@@ -34,7 +30,7 @@ test "whatever a tab does after missing a save, that work is kept or one Undo aw
   // Its controls aren't at the positions in the list that this tab knows.
   var work = titled("An hour's work")
   control_edits.remove_controls(edit work, [1, 2, 3, 4, 5, 6, 7, 8, 9])
-  save_unheard(tab, work)
+  save_in_another_tab(tab, work, is_heard: false)
 
   match each(Act.all) {
     :add => tab.click("Add a list")

@@ -1,7 +1,9 @@
-import test_tabs { BrowserTab, becomes_true, css, open_blank_tab, open_tab }
+import test_tabs { BrowserTab, becomes_true, css, open_tab }
 import ../browser_steps {
-  badges, open_design, pick_from_file_menu, piece, select, selected, summary,
+  badges, open_design, open_saved, pick_from_file_menu, piece, save_in_another_tab, select,
+  selected, summary,
 }
+import ../rules/design_samples { titled }
 import ../rules/examples
 
 with test_tabs
@@ -57,8 +59,6 @@ fn Way.ask(self, tab: BrowserTab) {
   }
 }
 
-fn titled(title: Str) -> Design { Design { ..examples.backup_settings(), title } }
-
 fn is_saved(tab: BrowserTab, design: Design) -> Bool {
   tab.stored(:local, "design") == saved.write(design)
 }
@@ -72,7 +72,7 @@ test "whichever tab saved my work, nothing in the File menu replaces it until I 
   (tab, way, work) = (open_tab("/"), each(Way.all), titled("An hour's work"))
   match each("this tab", "another tab", "another tab, unheard") {
     "this tab" => tab.type("Title", work.title)
-    saver => tab.store(:local, "design", saved.write(work), is_heard: saver == "another tab")
+    saver => save_in_another_tab(tab, work, is_heard: saver == "another tab")
   }
 
   way.ask(tab)
@@ -96,7 +96,7 @@ test "my answer doesn't cover what another tab saved after the question" {
   set_time_limit(3m)
   (tab, later) = (open_design(titled("Morning")), titled("Afternoon"))
   pick_from_file_menu(tab, "New empty panel")
-  tab.store(:local, "design", saved.write(later), is_heard: each(true, false))
+  save_in_another_tab(tab, later, is_heard: each(true, false))
   tab.double_click(each("Replace", "Download and replace"))
   expect asks_about(tab, later.title) and is_saved(tab, later) and tab.downloads().is_empty()
   tab.click("Download and replace")
@@ -108,7 +108,7 @@ test "nothing is asked if what's saved now has no controls, or is the untouched 
   set_time_limit(3m)
   (tab, way) = (open_design(titled("Long gone")), each(Way.all))
   spare = each(Design { title: "Only a title", controls: [] }, examples.backup_settings())
-  tab.store(:local, "design", saved.write(spare), is_heard: false)
+  save_in_another_tab(tab, spare, is_heard: false)
   way.ask(tab)
   expect becomes_true(2s, () => is_saved(tab, way.design())) and tab.count(css("dialog")) == 0
 }
@@ -151,9 +151,7 @@ test "a file that isn't a design changes nothing, and raises no question" {
 }
 
 test "a damaged save is owned up to" {
-  tab = open_blank_tab()
-  tab.store(:local, "design", `{"controls":[],"width":-1}`)
-  tab.visit("/")
+  tab = open_saved(`{"controls":[],"width":-1}`)
   expect tab.is_visible("The panel that was saved here couldn't be read, so this is the example.")
 }
 

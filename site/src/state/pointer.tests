@@ -5,16 +5,16 @@ with test_tabs
 
 const on_save = (650, 440)
 
-fn place_of(tab: BrowserTab, id: Int) -> Text? { tab.attribute(piece(id), "transform") }
+fn drawn_at(tab: BrowserTab, id: Int) -> Text? { tab.attribute(piece(id), "transform") }
 
 test "the guesses follow a control as it's dragged, and the drag is one step to undo" {
   tab = open_tab("/")
   hold_and_move(tab, on_save, (348, 442))
   expect wire_tone(tab, "13 tab 15") == "guess" and tab.is_disabled("Undo")
   tab.pointer_up()
-  expect place_of(tab, 15) == "translate(296 424)" and wire_tone(tab, "15 tab 14") == "guess"
+  expect drawn_at(tab, 15) == "translate(296 424)" and wire_tone(tab, "15 tab 14") == "guess"
   tab.click("Undo")
-  expect place_of(tab, 15) == "translate(600 424)" and tab.is_disabled("Undo")
+  expect drawn_at(tab, 15) == "translate(600 424)" and tab.is_disabled("Undo")
 }
 
 test "Escape drops a drag, and Delete does nothing during one" {
@@ -23,16 +23,16 @@ test "Escape drops a drag, and Delete does nothing during one" {
   tab.press("delete")
   tab.press("escape")
   tab.pointer_up()
-  expect place_of(tab, 15) == "translate(600 424)" and tab.is_disabled("Undo")
+  expect drawn_at(tab, 15) == "translate(600 424)" and tab.is_disabled("Undo")
 }
 
 test "a touch that's interrupted changes nothing" {
   tab = open_tab("/")
   tab.finger_down(css("#drawing"), 650.0, 440.0)
   tab.finger_move(css("#drawing"), 350.0, 440.0)
-  expect place_of(tab, 15) != "translate(600 424)"
+  expect drawn_at(tab, 15) != "translate(600 424)"
   tab.cancel_touch()
-  expect place_of(tab, 15) == "translate(600 424)" and tab.is_disabled("Undo")
+  expect drawn_at(tab, 15) == "translate(600 424)" and tab.is_disabled("Undo")
 }
 
 test "a lasso selects what it touches, and they move together as far as the edge" {
@@ -40,7 +40,7 @@ test "a lasso selects what it touches, and they move together as far as the edge
   drag(tab, (440, 410), (620, 440))
   expect selected(tab) == ["Cancel", "Save"]
   drag(tab, on_save, (719, 440))
-  expect place_of(tab, 14) == "translate(504 424)" and place_of(tab, 15) == "translate(624 424)"
+  expect drawn_at(tab, 14) == "translate(504 424)" and drawn_at(tab, 15) == "translate(624 424)"
   expect selected(tab) == ["Cancel", "Save"]
   tab.click(piece(14))
   expect selected(tab) == ["Cancel"]
@@ -63,7 +63,7 @@ test "a control is resized by its corner, and moved or resized by the arrows" {
   select(tab, 13)
   drag(tab, (192, 456), (232, 464))
   for key in ["right", "right", "up", "shift+left"] { tab.press_in(piece(13), key) }
-  expect place_of(tab, 13) == "translate(56 416)"
+  expect drawn_at(tab, 13) == "translate(56 416)"
   expect tab.attribute(css("#control-13 .outline"), "width") == "184"
   expect tab.attribute(css("#control-13 .outline"), "height") == "40"
 }
@@ -72,5 +72,5 @@ test "nothing can be dragged during a trial" {
   tab = open_tab("/")
   tab.click("Try the keys")
   drag(tab, on_save, (350, 440))
-  expect place_of(tab, 15) == "translate(600 424)"
+  expect drawn_at(tab, 15) == "translate(600 424)"
 }

@@ -1,7 +1,6 @@
 import test_tabs { BrowserTab, css, open_tab }
-import ../browser_steps { pick_from_file_menu, piece, selected }
+import ../browser_steps { pick_from_file_menu, piece, save_in_another_tab, selected }
 import ../rules/examples
-import ../rules/saved
 
 with test_tabs
 
@@ -69,7 +68,7 @@ test "another tab's save leaves selected only the controls that I selected" {
   var other = examples.backup_settings()
   other.controls[1].label = "A stranger"
   other.controls[2].bounds.x += 8
-  tab.store(:local, "design", saved.write(other), is_heard: is_heard)
+  save_in_another_tab(tab, other, is_heard: is_heard)
   if not is_heard { tab.click("Undo") }
   expect selected(tab) == ["Keep 90 days"]
 }

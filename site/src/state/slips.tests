@@ -23,7 +23,7 @@ fn press_and_slip(tab: BrowserTab, target: Str, across: Int, down: Int) {
   tab.pointer_up()
 }
 
-fn place_of(tab: BrowserTab, id: Id) -> Bounds {
+fn saved_bounds(tab: BrowserTab, id: Id) -> Bounds {
   stored(tab)?.control(id)?.bounds else panic("it's in the design")
 }
 
@@ -49,8 +49,8 @@ test "a real drag goes as far as the hand did, though it makes a scrolled page s
   tab = open_scrolled_down()
   tab.key_down("shift")
   press_and_slip(tab, piece(ok), -40, 0)
-  expect place_of(tab, cancel) == Bounds { x: 448, y: 424, width: 96, height: 32 }
-  expect place_of(tab, ok) == Bounds { x: 568, y: 424, width: 96, height: 32 }
+  expect saved_bounds(tab, cancel) == Bounds { x: 448, y: 424, width: 96, height: 32 }
+  expect saved_bounds(tab, ok) == Bounds { x: 568, y: 424, width: 96, height: 32 }
 }
 
 test "on a large panel, a slip of three screen pixels is a click, and forty are a drag" {
@@ -59,7 +59,7 @@ test "on a large panel, a slip of three screen pixels is a click, and forty are 
   press_and_slip(tab, piece(ok), 3, 0)
   expect selected(tab) == ["OK"] and stored(tab) == short_form(1200, 960)
   press_and_slip(tab, piece(ok), 40, 0)
-  expect place_of(tab, ok) == Bounds { x: 688, y: 424, width: 96, height: 32 }
+  expect saved_bounds(tab, ok) == Bounds { x: 688, y: 424, width: 96, height: 32 }
 }
 
 type Grip = control | selected_control | group_name | corner | handle | background
@@ -151,5 +151,5 @@ test "turning the wheel during a drag carries the control along" {
   tab.scroll_by(piece(ok), 0.0, -200.0)
   point_at(tab, 650, 360)
   tab.pointer_up()
-  expect place_of(tab, ok).y == 344
+  expect saved_bounds(tab, ok).y == 344
 }
