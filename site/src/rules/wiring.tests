@@ -1,12 +1,9 @@
 import ./book_samples { Book, book_from }
-import ./control_edits
 import ./design { Control, Group, Wire }
 import ./design_samples { cell, design_of, question, radios, section }
-import ./group_edits
+import ./edit_samples { steps_for, take_step }
 import ./hiding_samples { Piece }
-import ./mark_edits
 import ./page_samples { accounts, add, cancel, dialog, general, host, network, ok }
-import ./placing
 import ./sample_ids { id_at, position_for }
 
 // Where one key's wire leads from each control.
@@ -164,32 +161,14 @@ fn guesses_on(design: Design, page: Id?) -> List<(Id, List<Id>)> {
     .map(at => (design.controls[at].id, wiring.guesses[at].map(to => design.controls[to].id)))
 }
 
-type Edit = choose | unchoose | remove | duplicate | add | move | retype | group | ungroup | join
-
-fn make(edit design: Design, change: Edit, control: Control) {
-  id = control.id
-  match change {
-    :choose => mark_edits.choose(edit design, id)
-    :unchoose => mark_edits.unchoose(edit design, [id])
-    :remove => control_edits.remove_controls(edit design, [id])
-    :duplicate => _ = control_edits.duplicate(edit design, [id])
-    :add => _ = control_edits.add_control(edit design, :list, none, page: control.page)
-    :move => placing.move(edit design, [id], 200, -64)
-    :retype => control_edits.set_kind(edit design, id, :list)
-    :group => group_edits.make_group(edit design, [id])
-    :ungroup => group_edits.set_group(edit design, [id], none)
-    :join => group_edits.set_group(edit design, [id], radios)
-  }
-}
-
 test "no edit of a page's control changes a guess on another page" (seed: u16) {
   set_time_limit(2m)
   was = book_from(seed).design()
-  pages: List<Id?> = [none, 100, 101, 102]
-  for control in was.controls {
-    for change in Edit.all {
+  pages: List<Id?> = [none, id_at(0), id_at(1), id_at(2)]
+  for at, control in was.controls {
+    for step in steps_for(was, at, radios) {
       var now = copy was
-      make(edit now, change, control)
+      take_step(edit now, 0, step)
       for page in pages.filter(page => not control.is_on(page)) {
         expect guesses_on(now, page) == guesses_on(was, page)
       }
