@@ -1,7 +1,8 @@
 // Whole jobs, done as a designer would do them, in a window of 1440 × 900.
-import test_tabs { BrowserTab, css }
+import test_tabs { BrowserTab, css, open_tab, wait }
 import ./browser_steps {
-  drag, open_design, piece, ringed, select, select_on, showing, stored, summary,
+  drag, open_design, pick_from_file_menu, piece, ringed, select, select_on, show_mode, showing,
+  stored, summary,
 }
 import ./rules/design { Wire }
 import ./rules/page_samples {
@@ -19,6 +20,31 @@ fn open_dialog() -> BrowserTab {
 
 // The words that a closed list shows.
 fn entry(tab: BrowserTab, list: Str) -> Text { tab.texts(list)[0] }
+
+test "README.md's example goes from a trap to five ticks and the notes, as it says" {
+  set_time_limit(2m)
+  tab = open_tab("/")
+  tab.resize(1440, 900)
+  expect tab.texts(css(".finding strong"))[0] == "Trap at “Add…”"
+  tab.click("Play the keys")
+  wait(3s)
+  expect tab.has_text(css("#whereabouts"), "after 4 keystrokes. Trapped: no key leads back.")
+  expect tab.is_visible("Put Tab from “Add…” back to its guess, “Remove”.")
+  tab.click("Fix it")
+  expect tab.is_visible("Rewired. Problems across all modes: 16 → 5.")
+  expect tab.texts(css(".finding strong")) == ["Shift+Tab jumps backward"]
+  tab.click("Fix it")
+  show_mode(tab, "Offline")
+  expect tab.is_visible("No keys lead to “Network drive” and “External disk”.")
+  tab.click("Fix it")
+  expect tab.count(css(".modes [data-kind=clear]")) == 5
+
+  pick_from_file_menu(tab, "Download notes for developers")
+  notes = tab.downloads()[0]
+  expect notes.name == "Backup settings.focus.md"
+  expect notes.text()
+    .contains("\n| Show passphrase | Network drive | Passphrase | – | – | Passphrase | – |\n")
+}
 
 test "dragging a key to a shared control takes over the showing page, and leaves another's wire" {
   set_time_limit(2m)
