@@ -57,7 +57,9 @@ pub fn select_on(tab: BrowserTab, page: Int, id: Int) {
 pub fn selected(tab: BrowserTab) -> List<Text> { tab.texts(css(".piece[aria-pressed=true]")) }
 
 // The control that has the focus ring during a trial.
-pub fn ringed(tab: BrowserTab) -> Id? { (try tab.attribute(css(".focus-ring"), "data-on")).to_int() }
+pub fn ringed(tab: BrowserTab) -> Id? {
+  (try tab.attribute(css(".focus-ring"), "data-on")).to_int()
+}
 
 // These take points in the mockup's own pixels.
 pub fn point_at(tab: BrowserTab, x: Int, y: Int) { tab.point_at(css("#drawing"), F64(x), F64(y)) }

@@ -9,7 +9,9 @@ import ./wording
 
 pub fn checkups_of(design: Design) -> List<Checkup> { check_every_mode(design, Wiring.of(design)) }
 
-pub fn first_checkup(design: Design) -> Checkup { check(design, Wiring.of(design), design.modes[0]) }
+pub fn first_checkup(design: Design) -> Checkup {
+  check(design, Wiring.of(design), design.modes[0])
+}
 
 // Each problem's title and explanation.
 pub fn problems(design: Design) -> List<Text> {
@@ -37,4 +39,3 @@ pub fn started_on(take design: Design, start: Id) -> Design {
   design.modes[0].start = start
   design
 }
-
